@@ -1,0 +1,63 @@
+// The routes that create and describe quilts.
+import error
+import json { Json }
+import server/http { Created, Reply, Request, Response, SignedIn }
+import server/verbs { Verbs }
+import ./access
+import ./grid { Grid, Length, Tile }
+import ./state { database, Quilt, StripWidth, TileSize, Title }
+
+const max_tiles = 4_096
+
+pub fn add_routes(edit router: http.Router<Text>) {
+  router.write("POST /quilts", create)
+  router.read("GET /quilts/:quilt_id", show)
+}
+
+type Starts = List<Tile> where 1 <= it.size <= 64
+
+data NewQuilt is Json {
+  title: Title,
+  columns: Length,
+  rows: Length,
+  starts: Starts,
+  tile_size: TileSize = 64,
+  strip_width: StripWidth = 4,
+}
+
+data QuiltReply is Json {
+  id: Text,
+  title: Text,
+  columns: Int,
+  rows: Int,
+  starts: List<Tile>,
+  tile_size: Int,
+  strip_width: Int,
+}
+
+fn describe(id: Str, quilt: Quilt) -> QuiltReply {
+  Quilt { title, grid, starts, tile_size, strip_width, .. } = quilt
+  QuiltReply { id, title, columns: grid.columns, rows: grid.rows, starts, tile_size, strip_width }
+}
+
+fn create(caller: SignedIn<Text>, request: Request, new: NewQuilt) -> Response {
+  NewQuilt { title, columns, rows, starts, tile_size, strip_width } = new
+  grid = Grid { columns, rows }
+  error.check(grid.size() <= max_tiles, "a quilt has at most {max_tiles} tiles")
+  error.check(starts.all(tile => grid.has(tile)), "a starting tile is outside the quilt")
+  error.check(2 * strip_width < tile_size, "strip_width has to be under half of tile_size")
+
+  database.write(request, caller, (state, tx) => {
+    id = tx.new_id()
+    quilt = Quilt { curator: tx.user_id, title, grid, starts, tile_size, strip_width }
+    state.quilts.insert(id, quilt)
+    Created(describe(id, quilt)).respond()
+  })
+}
+
+fn show(caller: SignedIn<Text>, request: Request, quilt_id: Str) -> QuiltReply {
+  database.read(
+    request,
+    state => describe(quilt_id, access.viewer_for(state, caller, quilt_id).quilt),
+  )
+}

@@ -1,0 +1,35 @@
+// These tests break each rule in `State.rules` on purpose. The routes never do, so nothing else
+// would notice if a rule were weakened.
+
+fn quilt_of(curator: Str) -> Quilt {
+  grid = Grid { columns: 3, rows: 3 }
+  Quilt { curator, title: "Rio", grid, starts: [], tile_size: 4, strip_width: 1 }
+}
+
+// Returns whether the rules let `user_id` make this edit, when Cora curates the quilt "q".
+fn is_allowed(user_id: Str, make_edit: fn(edit State)) -> Bool {
+  var before = State {}
+  before.quilts.put("q", quilt_of("cora"))
+  var after = copy before, tx = saved_state.fake_tx(user_id, Moment.epoch())
+  make_edit(edit after)
+  saved_state.run_rules(before, after, edit tx)
+  tx.broken_rule is none
+}
+
+test "a quilt's settings never change" {
+  expect not is_allowed("cora", state => state.quilts.remove("q"))
+  expect not is_allowed("ana", state => state.quilts.put("q", quilt_of("ana")))
+}
+
+test "a quilt's curator is the member who created it" {
+  expect is_allowed("ana", state => state.quilts.put("new", quilt_of("ana")))
+  expect not is_allowed("ana", state => state.quilts.put("new", quilt_of("cora")))
+}
+
+test "a curator has at most 100 quilts" {
+  expect is_allowed("ana", state => for i in 0..100 { state.quilts.put("{i}", quilt_of("ana")) })
+  expect not is_allowed(
+    "ana",
+    state => for i in 0..101 { state.quilts.put("{i}", quilt_of("ana")) },
+  )
+}
