@@ -4,9 +4,24 @@ import json { Json }
 pub const max_side = 256
 
 pub type Length = Int where 1 <= it <= max_side
+pub type Coordinate = Int where 0 <= it < max_side
 
-// The position may be outside the quilt, as a neighbor of a tile on the rim is.
-pub data Tile is Json { x: Int, y: Int }
+pub data Tile is Json { x: Coordinate, y: Coordinate }
+
+pub type Side = north | east | south | west
+
+// The tile across this side. To the east or the south, it may be outside the quilt.
+pub fn Tile.neighbor(self, side: Side) -> Tile? {
+  match side {
+    :north => Tile { x: @x, y: try Coordinate.of(@y - 1) }
+    :east => Tile { x: try Coordinate.of(@x + 1), y: @y }
+    :south => Tile { x: @x, y: try Coordinate.of(@y + 1) }
+    :west => Tile { x: try Coordinate.of(@x - 1), y: @y }
+  }
+}
+
+// The number of edges to cross, so it's 1 for tiles that share an edge.
+pub fn Tile.distance_to(self, other: Tile) -> Int { (@x - other.x).abs() + (@y - other.y).abs() }
 
 // A quilt's size in tiles.
 pub data Grid { columns: Length, rows: Length }

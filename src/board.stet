@@ -1,0 +1,133 @@
+// Who has each tile of a quilt, and when. Only this module can change a Board, and it's proved to
+// keep the rules about neighbors, whatever the planner asks of it.
+import server/store
+import ./calendar { Day, Days }
+import ./grid { Grid, Side, Tile }
+
+pub type TurnDays = Int where 1 <= it <= 60
+
+// The settings of a quilt that its schedule depends on.
+pub data Layout { grid: Grid, starts: List<Tile>, turn_days: TurnDays }
+
+// A tile is being drawn while its turn is open.
+pub type Stage = booked | open | finished(Day)
+
+pub data Turn { request_id: Text, artist: Text, days: Days, stage: Stage = :booked }
+
+pub fn Turn.is_finished(self) -> Bool { @stage is :finished(_) }
+
+// A turn that's finished early no longer needs the rest of its days.
+pub fn Turn.is_busy_during(self, days: Days) -> Bool { not @is_finished() and @days.overlaps(days) }
+
+pub fn Turn.is_overdue(self, today: Day) -> Bool { not @is_finished() and @days.last < today }
+
+type Turns = Map<Tile, Turn>
+
+// A tile with no turn is unclaimed.
+pub type Board { pub readonly layout: Layout, pub readonly today: Day, pub readonly turns: Turns }
+  // allow(slow-guard): the inner loop only compares two artists' ids
+  claim every tile, turn in @turns { suits_neighbors(@turns, tile, turn) }
+  claim every _, turn in @turns { turn.stage is not :open or turn.days.has(@today) }
+  // allow(slow-guard): a quilt has at most 64 starting tiles
+  claim every tile, turn in @turns {
+    turn.stage is :booked or @layout.starts.has(tile) or has_finished_neighbor(@turns, tile)
+  }
+
+pub Board is store.Row
+
+fn turn_beside(turns: Turns, tile: Tile, side: Side) -> read Turn? {
+  turns.get(try tile.neighbor(side))
+}
+
+fn any_neighbor(turns: Turns, tile: Tile, test: fn(Turn) -> Bool) -> Bool {
+  (turn_beside(turns, tile, :north) is some(north) and test(north))
+    or (turn_beside(turns, tile, :east) is some(east) and test(east))
+    or (turn_beside(turns, tile, :south) is some(south) and test(south))
+    or (turn_beside(turns, tile, :west) is some(west) and test(west))
+}
+
+fn clash(a: Turn, b: Turn) -> Bool {
+  a.artist == b.artist or (not a.is_finished() and b.is_busy_during(a.days))
+}
+
+fn suits_neighbors(turns: Turns, tile: Tile, turn: Turn) -> Bool {
+  not any_neighbor(turns, tile, other => clash(turn, other))
+}
+
+fn has_finished_neighbor(turns: Turns, tile: Tile) -> Bool {
+  any_neighbor(turns, tile, other => other.is_finished())
+}
+
+pub fn Board.new(take layout: Layout, today: Day) -> Board { Board { layout, today, turns: Map() } }
+
+pub fn Board.beside(self, tile: Tile, side: Side) -> read Turn? { turn_beside(@turns, tile, side) }
+
+pub fn Board.has_room_for(self, tile: Tile, turn: Turn) -> Bool {
+  not @turns.has(tile) and suits_neighbors(@turns, tile, turn)
+}
+
+spec fn Board.keeps_work_of(self, earlier: Board) -> Bool {
+  every tile, turn in earlier.turns { not turn.is_finished() or @turns.get(tile) == turn }
+}
+
+pub fn Board.book(edit self, tile: Tile, take turn: Turn) {
+  proved require turn.stage is :booked and @has_room_for(tile, turn)
+  claim @keeps_work_of(old self)
+
+  @turns[tile] = turn
+}
+
+// Opens a booked turn, if this is one of its days and it has something to grow from.
+pub fn Board.open(edit self, tile: Tile) -> Bool {
+  claim @keeps_work_of(old self)
+
+  turn = @turns.get(tile) else return false
+  if turn.stage is not :booked or not turn.days.has(@today) { return false }
+  if not @layout.starts.has(tile) and not has_finished_neighbor(@turns, tile) { return false }
+  @turns[tile] = Turn { ..turn, stage: :open }
+  true
+}
+
+// Returns false unless the tile's turn was open.
+pub fn Board.finish(edit self, tile: Tile) -> Bool {
+  claim result == ((old @turns).get(tile)?.stage == :open)
+  claim @keeps_work_of(old self)
+
+  turn = @turns.get(tile) else return false
+  if turn.stage is not :open { return false }
+  @turns[tile] = Turn { ..turn, stage: :finished(@today) }
+  true
+}
+
+// Makes an unfinished tile unclaimed again.
+pub fn Board.release(edit self, tile: Tile) {
+  require @turns.get(tile) is some(turn) and not turn.is_finished()
+  claim not @turns.has(tile) and @keeps_work_of(old self)
+
+  _ = @turns.swap_remove(tile)
+}
+
+// Moves on to `today`, and releases each tile whose deadline has passed.
+pub fn Board.begin_day(edit self, today: Day) {
+  require today > @today
+  claim every _, turn in @turns { turn.stage is :finished(_) or today <= turn.days.last }
+  claim @keeps_work_of(old self)
+
+  @turns.retain((_, turn) => not turn.is_overdue(today))
+  @today = today
+}
+
+// The spec's rules in its own terms, with none of the helpers that the code uses.
+pub proof fn neighbors_are_kept_apart(board: Board, a: Tile, b: Tile) {
+  require (a.x - b.x).abs() + (a.y - b.y).abs() == 1
+  claim if board.turns.get(a) is some(one) and board.turns.get(b) is some(other) {
+    one.artist != other.artist and not (one.stage is :open and other.stage is :open)
+  }
+}
+
+pub proof fn turns_open_beside_finished_tiles(board: Board, a: Tile) {
+  require board.turns.get(a)?.stage == :open and not board.layout.starts.has(a)
+  claim any b, turn in board.turns {
+    (a.x - b.x).abs() + (a.y - b.y).abs() == 1 and turn.stage is :finished(_)
+  }
+}
