@@ -29,3 +29,21 @@ pub data Grid { columns: Length, rows: Length }
 pub fn Grid.size(self) -> Size { @columns * @rows }
 
 pub fn Grid.has(self, tile: Tile) -> Bool { 0 <= tile.x < @columns and 0 <= tile.y < @rows }
+
+// The tile's place in `tiles()`.
+pub fn Grid.index_of(self, tile: Tile) -> Size { tile.y * @columns + tile.x }
+
+// Every tile, row by row.
+pub fn Grid.tiles(self) -> List<Tile> {
+  List.filled_by(@size(), index => Tile { x: index % @columns, y: index / @columns })
+}
+
+// Returns none if that side of the tile is on the rim.
+pub fn Grid.neighbor(self, tile: Tile, side: Side) -> Tile? {
+  neighbor = try tile.neighbor(side)
+  if @has(neighbor) { neighbor } else { none }
+}
+
+pub fn Grid.is_on_rim(self, tile: Tile) -> Bool {
+  tile.x == 0 or tile.y == 0 or tile.x == @columns - 1 or tile.y == @rows - 1
+}
