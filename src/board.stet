@@ -62,8 +62,17 @@ pub fn Board.new(take layout: Layout, today: Day) -> Board { Board { layout, tod
 
 pub fn Board.beside(self, tile: Tile, side: Side) -> read Turn? { turn_beside(@turns, tile, side) }
 
-pub fn Board.has_room_for(self, tile: Tile, turn: Turn) -> Bool {
-  not @turns.has(tile) and suits_neighbors(@turns, tile, turn)
+pub fn Board.adjoins_tile_of(self, tile: Tile, artist: Str) -> Bool {
+  any_neighbor(@turns, tile, other => other.artist == artist)
+}
+
+pub fn Board.has_room_for(self, tile: Tile, artist: Str, days: Days) -> Bool {
+  not @turns.has(tile)
+    and not any_neighbor(
+      @turns,
+      tile,
+      other => other.is_busy_during(days) or other.artist == artist,
+    )
 }
 
 spec fn Board.keeps_work_of(self, earlier: Board) -> Bool {
@@ -71,7 +80,7 @@ spec fn Board.keeps_work_of(self, earlier: Board) -> Bool {
 }
 
 pub fn Board.book(edit self, tile: Tile, take turn: Turn) {
-  proved require turn.stage is :booked and @has_room_for(tile, turn)
+  proved require turn.stage is :booked and @has_room_for(tile, turn.artist, turn.days)
   claim @keeps_work_of(old self)
 
   @turns[tile] = turn

@@ -18,10 +18,10 @@ fn started_board() -> Board {
 test "neighbors share neither an artist nor a day, but diagonal tiles may" {
   board = started_board()
   below = Tile { x: 0, y: 1 }
-  expect not board.has_room_for(corner, turn_of("caio", 8, 9))
-  expect not board.has_room_for(below, turn_of("ana", 8, 9))
-  expect not board.has_room_for(below, turn_of("caio", 1, 2))
-  expect board.has_room_for(below, turn_of("bia", 2, 3))
+  expect not board.has_room_for(corner, "caio", Days { first: 8, last: 9 })
+  expect not board.has_room_for(below, "ana", Days { first: 8, last: 9 })
+  expect not board.has_room_for(below, "caio", Days { first: 1, last: 2 })
+  expect board.has_room_for(below, "bia", Days { first: 2, last: 3 })
 }
 
 test "a turn opens on its first day, beside a finished tile" {

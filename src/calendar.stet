@@ -9,3 +9,21 @@ pub data Days { first: Day, last: Day }
 pub fn Days.has(self, day: Day) -> Bool { @first <= day <= @last }
 
 pub fn Days.overlaps(self, other: Days) -> Bool { @first <= other.last and other.first <= @last }
+
+// Every run of `length` consecutive days among `free_days`, earliest first.
+pub fn runs(free_days: [Day], length: Int) -> List<Days> {
+  require length >= 1
+
+  var days = free_days.sorted(), found = List<Days>()
+  days.dedup()
+  for end in length - 1..days.size {
+    run = Days { first: days[end - (length - 1)], last: days[end] }
+    if run.last - run.first == length - 1 { found.push(run) }
+  }
+
+  found
+}
+
+expect runs([], 1) == []
+expect runs([1, 3, 3], 3) == []
+expect runs([7, 2, 1, 3, 2], 2) == [Days { first: 1, last: 2 }, Days { first: 2, last: 3 }]

@@ -47,3 +47,10 @@ pub fn Grid.neighbor(self, tile: Tile, side: Side) -> Tile? {
 pub fn Grid.is_on_rim(self, tile: Tile) -> Bool {
   tile.x == 0 or tile.y == 0 or tile.x == @columns - 1 or tile.y == @rows - 1
 }
+
+// A rectangle of tiles, given by its top left one.
+pub data Region is Json { x: Coordinate, y: Coordinate, columns: Length = 1, rows: Length = 1 }
+
+pub fn Region.has(self, tile: Tile) -> Bool {
+  @x <= tile.x < @x + @columns and @y <= tile.y < @y + @rows
+}
