@@ -55,12 +55,17 @@ pub fn Schedule.begin_day(edit self, today: Day) -> List<Ended> {
   overdue = @bookings().values().filter(((_, turn)) => turn.is_overdue(today))
   @board.begin_day(today)
 
-  var ended = List<Ended>()
+  var ended = List<Ended>(), displaced = Map<Text, Tile>()
   for (tile, turn) in overdue {
-    if turn.stage is :open { ended.push(@end(turn.request_id, :missed(tile, turn.days))) }
+    if turn.stage is :open {
+      ended.push(@end(turn.request_id, :missed(tile, turn.days)))
+    } else {
+      // It never opened, because the server was down for all of its days.
+      displaced[turn.request_id] = tile
+    }
   }
 
-  @replan()
+  @replan(displaced)
   ended
 }
 
@@ -83,8 +88,38 @@ fn Schedule.applicant(self, request: TileRequest, asking: Str?) -> Applicant {
   Applicant { request_id: request.id, artist: request.artist, region: request.region, runs }
 }
 
-fn Schedule.replan(edit self, asking: Str? = none) {
-  applicants = @waiting().map(request => @applicant(request, asking))
-  planner.book_all(edit @board, applicants)
+// `displaced` has the tiles of the requests that have just lost their days. Those come first in
+// line for the same tiles, and only look elsewhere if that comes to nothing.
+fn Schedule.replan(edit self, take displaced: Map<Text, Tile> = Map(), asking: Str? = none) {
+  @release_unsupported(edit displaced)
+
+  var shifted = List<Applicant>(), others = List<Applicant>()
+  for request in @waiting() {
+    applicant = @applicant(request, asking)
+    if displaced.get(request.id) is some(tile) {
+      shifted.push(Applicant { ..applicant, region: Region { x: tile.x, y: tile.y } })
+    } else {
+      others.push(applicant)
+    }
+  }
+
+  planner.book_all(edit @board, shifted + others)
+  if not shifted.is_empty() {
+    rest = @waiting().map(request => @applicant(request, asking))
+    planner.book_all(edit @board, rest)
+  }
+
   for tile in @board.turns.keys() { _ = @board.open(tile) }
+}
+
+// Releases each booked turn that would have no finished neighbor on its first day. A turn depends
+// only on earlier ones, so one pass in order of time follows every chain to its end.
+fn Schedule.release_unsupported(edit self, edit displaced: Map<Text, Tile>) {
+  booked = @bookings().values().filter(((_, turn)) => turn.stage is :booked)
+  for (tile, turn) in booked.sorted_by(((_, turn)) => turn.days.first) {
+    opening_day = max(turn.days.first, @board.today)
+    if planner.ready_day(@board, tile) is some(ready) and ready <= opening_day { continue }
+    @board.release(tile)
+    displaced[turn.request_id] = tile
+  }
 }

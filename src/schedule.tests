@@ -67,3 +67,53 @@ test "a clock that's set back changes nothing" {
   expect schedule.begin_day(-5) == []
   expect schedule.board.today == 0 and schedule.shown() == "ana0* - - -"
 }
+
+test "a missed deadline shifts a whole chain of turns, and each keeps its tile" {
+  var schedule = row()
+  for name in ["ana", "bia", "caio"] { schedule.ask(name, whole_row) }
+  schedule.ask("davi", only(0))
+  _ = schedule.begin_day(2)
+  expect schedule.shown() == "davi3 bia5 caio7 -"
+}
+
+test "if nobody else wants a missed tile, the turns that depended on it move up" {
+  var schedule = row()
+  for name in ["ana", "bia", "caio"] { schedule.ask(name, whole_row) }
+  _ = schedule.begin_day(2)
+  expect schedule.shown() == "bia3 caio5 - -"
+}
+
+test "a turn that can't shift yet keeps its place in line" {
+  var schedule = row()
+  schedule.ask("ana", only(0))
+  for name in ["bia", "caio"] { schedule.ask(name, only(1)) }
+  _ = schedule.begin_day(2)
+  expect schedule.shown() == "- - - -"
+  schedule.ask("davi", only(0))
+  expect schedule.shown() == "davi2* bia4 - -"
+}
+
+test "a turn with another finished neighbor doesn't shift" {
+  var schedule = row([at(0), at(2)])
+  schedule.ask("ana", only(0))
+  schedule.ask("bia", only(1))
+  schedule.ask("caio", only(2))
+  _ = schedule.finish(at(2))
+  _ = schedule.begin_day(2)
+  expect schedule.shown() == "- bia2* caio0! -"
+}
+
+test "a turn that passed while the server was down is shifted, and not missed" {
+  var schedule = row()
+  for name in ["ana", "bia", "caio"] { schedule.ask(name, whole_row) }
+  _ = schedule.finish(at(0))
+  expect schedule.begin_day(5) == []
+  expect schedule.shown() == "ana0! bia6 caio8 -"
+}
+
+test "a turn that began while the server was down opens late" {
+  var schedule = row()
+  schedule.ask("ana", only(0), first: 2)
+  _ = schedule.begin_day(3)
+  expect schedule.shown() == "ana2* - - -"
+}
