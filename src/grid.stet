@@ -54,3 +54,13 @@ pub data Region is Json { x: Coordinate, y: Coordinate, columns: Length = 1, row
 pub fn Region.has(self, tile: Tile) -> Bool {
   @x <= tile.x < @x + @columns and @y <= tile.y < @y + @rows
 }
+
+pub fn Region.fits(self, grid: Grid) -> Bool {
+  @x + @columns <= grid.columns and @y + @rows <= grid.rows
+}
+
+// Every tile, row by row, of a region that fits in a quilt.
+pub fn Region.tiles(self) -> List<Tile> {
+  Grid { columns: @columns, rows: @rows }.tiles()
+    .map(tile => Tile { x: @x + tile.x, y: @y + tile.y })
+}

@@ -13,6 +13,8 @@ pub type Outcome = finished(Tile, Days) | missed(Tile, Days) | unfilled
 
 pub data Ended { request: TileRequest, outcome: Outcome }
 
+pub type Refusal = too_few_days | no_tile_left | turn_is_open
+
 // The requests are oldest first. One that has no turn on the board is waiting.
 pub type Schedule { pub readonly board: Board, pub readonly requests: List<TileRequest> }
 pub Schedule is store.Row
@@ -36,8 +38,38 @@ pub fn Schedule.bookings(self) -> Map<Text, (Tile, Turn)> {
 }
 
 pub fn Schedule.add(edit self, request: TileRequest) {
+  if @obstacle(request, asking: request.id) is some(refusal) { fail refusal }
   @requests.push(request)
   @replan(asking: request.id)
+}
+
+// A booked turn stays where it is if its artist is still free then.
+pub fn Schedule.change_free_days(edit self, id: Str, free_days: [Day]) {
+  place = @place_of(id)
+  booking = @bookings().swap_remove(id)
+  if booking is some((_, turn)) and turn.stage is :open { fail Refusal.turn_is_open }
+  changed = TileRequest { ..@requests[place], free_days }
+  runs = @applicant(changed, asking: id).runs
+  if runs.is_empty() { fail Refusal.too_few_days }
+
+  @requests[place] = changed
+  var displaced = Map<Text, Tile>()
+  if booking is some((tile, turn)) and not runs.has(turn.days) {
+    @board.release(tile)
+    displaced[id] = tile
+  }
+
+  @replan(displaced, asking: id)
+}
+
+// Drops these requests, and releases their tiles.
+pub fn Schedule.withdraw(edit self, ids: [Text]) {
+  for id, (tile, _) in @bookings() {
+    if ids.has(id) { @board.release(tile) }
+  }
+
+  @requests.retain(request => not ids.has(request.id))
+  @replan()
 }
 
 // Returns none unless the tile's turn was open.
@@ -66,13 +98,35 @@ pub fn Schedule.begin_day(edit self, today: Day) -> List<Ended> {
   }
 
   @replan(displaced)
+  for request in @waiting() {
+    if @obstacle(request, asking: none) is not none { ended.push(@end(request.id, :unfilled)) }
+  }
+
   ended
 }
 
+fn Schedule.place_of(self, id: Str) -> Size {
+  @requests.find_where(request => request.id == id) else panic("the request hasn't ended")
+}
+
 fn Schedule.end(edit self, id: Str, outcome: Outcome) -> Ended {
-  place =
-    @requests.find_where(request => request.id == id) else panic("an unfinished turn has a request")
-  Ended { request: @requests.remove(place), outcome }
+  Ended { request: @requests.remove(@place_of(id)), outcome }
+}
+
+// Why there would be no point in this request's waiting.
+fn Schedule.obstacle(self, request: TileRequest, asking: Str?) -> Refusal? {
+  if @applicant(request, asking).runs.is_empty() { return :too_few_days }
+  has_tile = request.region.tiles().any(tile => @could_go_to(tile, request.artist))
+  if has_tile { none } else { :no_tile_left }
+}
+
+// A tile that someone else has claimed counts, since they may yet lose it.
+fn Schedule.could_go_to(self, tile: Tile, artist: Str) -> Bool {
+  if @board.turns.get(tile) is some(turn) and (turn.is_finished() or turn.artist == artist) {
+    return false
+  }
+
+  not @board.adjoins_tile_of(tile, artist)
 }
 
 fn Schedule.waiting(self) -> List<TileRequest> {

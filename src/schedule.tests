@@ -1,4 +1,6 @@
+import random
 import ./grid { Coordinate, Grid }
+import ./model
 
 const whole_row = Region { x: 0, y: 0, columns: 4 }
 
@@ -116,4 +118,89 @@ test "a turn that began while the server was down opens late" {
   schedule.ask("ana", only(0), first: 2)
   _ = schedule.begin_day(3)
   expect schedule.shown() == "ana2* - - -"
+}
+
+test "a request that can't be met is refused" {
+  var schedule = row()
+  expect schedule.ask("ana", whole_row, first: -3, last: 0) fails :too_few_days
+  schedule.ask("ana", only(0))
+  expect schedule.ask("ana", only(each(0, 1))) fails :no_tile_left
+  _ = schedule.finish(at(0))
+  expect schedule.ask("bia", only(0)) fails :no_tile_left
+}
+
+test "a waiting request ends once its days or its tiles run out" {
+  var schedule = row()
+  for name in ["ana", "bia"] { schedule.ask(name, only(0)) }
+  schedule.ask("caio", only(3), last: 3)
+  _ = schedule.finish(at(0))
+  expect schedule.begin_day(1).map(it => (it.request.id, it.outcome)) == [("bia", :unfilled)]
+  expect schedule.begin_day(2).map(it => (it.request.id, it.outcome)) == [("caio", :unfilled)]
+}
+
+test "new free days move a turn only if they have to" {
+  var schedule = row()
+  for name in ["ana", "bia", "caio"] { schedule.ask(name, whole_row) }
+  expect schedule.change_free_days("ana", [8, 9]) fails :turn_is_open
+  expect schedule.change_free_days("bia", [8]) fails :too_few_days
+  schedule.change_free_days("bia", [8, 9])
+  expect schedule.shown() == "ana0* bia8 caio10 -"
+  schedule.change_free_days("bia", [2, 3, 8, 9])
+  expect schedule.shown() == "ana0* bia8 caio10 -"
+}
+
+test "withdrawing releases the tile" {
+  var schedule = row()
+  for name in ["ana", "bia", "caio"] { schedule.ask(name, whole_row) }
+  schedule.withdraw(["bia"])
+  expect schedule.shown() == "ana0* caio2 - -"
+}
+
+fn expect_sound(schedule: Schedule) {
+  (turns, today) = (schedule.board.turns, schedule.board.today)
+  expect schedule.bookings().size == turns.count((_, turn) => turn.stage is not :finished(_))
+  for tile, turn in turns {
+    if turn.stage is :finished(_) { continue }
+    request = schedule.request(turn.request_id) else panic("a turn has no request")
+    expect request.artist == turn.artist and model.is_inside(tile, request.region)
+    expect turn.days.last == turn.days.first + 1 and today <= turn.days.last
+    expect request.free_days.has(turn.days.first) and request.free_days.has(turn.days.last)
+    expect (turn.stage is :open) == (turn.days.first <= today)
+    expect not model.has_conflict(turns, tile, turn.artist, turn.days)
+    expect schedule.board.layout.starts.has(tile) or model.has_support(turns, tile, turn.days)
+  }
+}
+
+test "whatever happens, every turn suits its artist and can open on time" (seed: u64) {
+  grid = Grid { columns: 5, rows: 5 }
+  var rng = random.new(seed)
+  var schedule = Schedule(Layout { grid, starts: [at(0), Tile { x: 3, y: 3 }], turn_days: 2 }, 0)
+  for step in 0..150 {
+    before = copy schedule
+    today = before.board.today
+    free_days = List.filled_by(20, n => today + n).filter(_ => rng.below(4) > 0)
+    someone = rng.choice(before.requests)
+    match rng.below(10) {
+      0..=3 => {
+        region = Region { x: rng.below(3), y: rng.below(4), columns: 3, rows: 2 }
+        request = TileRequest { id: "{step}", artist: "{rng.below(6)}", region, free_days }
+        schedule.add(request) catch _ { expect schedule == before }
+
+        // A newcomer moves nobody, and makes no hole.
+        expect before.board.turns.all((tile, turn) => schedule.board.turns.get(tile) == turn)
+        old_holes = model.holes(grid, before.board.turns.keys())
+        expect model.holes(grid, schedule.board.turns.keys()).all(hole => old_holes.has(hole))
+      }
+      4..=6 => for tile in before.board.turns.keys() { _ = schedule.finish(tile) }
+      7 | 8 => {
+        ended = schedule.begin_day(today + 1 + rng.below(3))
+        expect schedule.requests.size + ended.size == before.requests.size
+      }
+      else => if someone is some(request) {
+        schedule.change_free_days(request.id, free_days) catch _ { schedule.withdraw([request.id]) }
+      }
+    }
+
+    expect_sound(schedule)
+  }
 }
