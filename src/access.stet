@@ -3,12 +3,30 @@ import error
 import server/http
 import ./state { Quilt, State }
 
-// Someone who belongs to a quilt.
-pub check Viewer { pub readonly quilt_id: Text, pub readonly quilt: Quilt }
+// The curator of a quilt, or one of its artists.
+pub check Viewer { pub readonly quilt_id: Text, pub readonly quilt: Quilt, id: Text }
 
 // To an outsider, the quilt doesn't exist.
 pub fn viewer_for(state: State, caller: http.SignedIn<Text>, quilt_id: Str) -> Viewer {
-  quilt = error.found(state.quilts.get(quilt_id))
-  if quilt.curator != caller.id { fail error.not_found() }
-  Viewer { quilt_id, quilt }
+  claim if succeeds {
+    result.id == caller.id and state.quilts.row(result.quilt_id) == result.quilt
+  }
+
+  viewer = Viewer { quilt_id, quilt: error.found(state.quilts.get(quilt_id)), id: caller.id }
+  if not viewer.is_curator() and not state.artists.has((quilt_id, caller.id)) {
+    fail error.not_found()
+  }
+
+  viewer
 }
+
+fn Viewer.is_curator(self) -> Bool { @id == @quilt.curator }
+
+pub fn Viewer.must_curate(self) {
+  if not @is_curator() {
+    fail error.forbidden("only the curator may do that", code: "curator_only")
+  }
+}
+
+// An artist's affairs are their own and the curator's.
+pub fn Viewer.may_manage(self, artist: Str) -> Bool { @is_curator() or @id == artist }

@@ -9,12 +9,14 @@ import server/http
 import server/members
 import server/saved_state
 import ./accounts
+import ./artists
 import ./quilts
 import ./state { database }
 
 fn add_routes(edit router: http.Router<Text>) {
   accounts.add_routes(edit router)
   quilts.add_routes(edit router)
+  artists.add_routes(edit router)
   router.health("/healthz", () => true)
 }
 

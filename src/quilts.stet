@@ -11,6 +11,7 @@ const max_tiles = 4_096
 
 pub fn add_routes(edit router: http.Router<Text>) {
   router.write("POST /quilts", create)
+  router.read("GET /quilts", list)
   router.read("GET /quilts/:quilt_id", show)
 }
 
@@ -60,4 +61,25 @@ fn show(caller: SignedIn<Text>, request: Request, quilt_id: Str) -> QuiltReply {
     request,
     state => describe(quilt_id, access.viewer_for(state, caller, quilt_id).quilt),
   )
+}
+
+data Listed is Json { id: Text, title: Text }
+
+// `next` is the cursor for more of `drawing`.
+data QuiltList is Json { curating: List<Listed>, drawing: List<Listed>, next: Text? }
+
+data Cursor is http.Query { from: Text = "" }
+
+fn list(caller: SignedIn<Text>, request: Request, cursor: Cursor) -> QuiltList {
+  database.read(request, state => {
+    curated = state.quilts.all_with_key(it => it.curator, caller.id).to_list()
+    joined = state.artists.all_with_key(it => it.member, caller.id)
+    page = joined.page(cursor.from, 100, ((id, _), _) => {
+      quilt = state.quilts.get(id) else panic("quilts are never removed")
+      Listed { id, title: quilt.title }
+    })
+
+    curating = curated.map(((id, quilt)) => Listed { id, title: quilt.title })
+    QuiltList { curating, drawing: page.items, next: page.next }
+  })
 }

@@ -6,10 +6,14 @@ fn quilt_of(curator: Str) -> Quilt {
   Quilt { curator, title: "Rio", grid, starts: [], tile_size: 4, strip_width: 1 }
 }
 
-// Returns whether the rules let `user_id` make this edit, when Cora curates the quilt "q".
+fn add_artist(edit state: State, name: Str) { state.artists.put(("q", name), Artist { name }) }
+
+// Returns whether the rules let `user_id` make this edit, when Cora curates the quilt "q" and
+// Ana is its artist.
 fn is_allowed(user_id: Str, make_edit: fn(edit State)) -> Bool {
   var before = State {}
   before.quilts.put("q", quilt_of("cora"))
+  add_artist(edit before, "ana")
   var after = copy before, tx = saved_state.fake_tx(user_id, Moment.epoch())
   make_edit(edit after)
   saved_state.run_rules(before, after, edit tx)
@@ -32,4 +36,20 @@ test "a curator has at most 100 quilts" {
     "ana",
     state => for i in 0..101 { state.quilts.put("{i}", quilt_of("ana")) },
   )
+}
+
+test "only the curator picks the artists, though any of them may leave" {
+  expect is_allowed("cora", state => add_artist(edit state, "bia"))
+  expect not is_allowed(each("ana", "bia"), state => add_artist(edit state, "bia"))
+  expect is_allowed(each("ana", "cora"), state => state.artists.remove(("q", "ana")))
+  expect not is_allowed("bia", state => state.artists.remove(("q", "ana")))
+}
+
+test "a curator doesn't draw" {
+  expect not is_allowed("cora", state => add_artist(edit state, "cora"))
+}
+
+test "a quilt has at most 5,000 artists" {
+  expect is_allowed("cora", state => for i in 1..5_000 { add_artist(edit state, "{i}") })
+  expect not is_allowed("cora", state => for i in 1..5_001 { add_artist(edit state, "{i}") })
 }
