@@ -28,5 +28,14 @@ pub fn Viewer.must_curate(self) {
   }
 }
 
+// Returns the viewer's id.
+pub fn Viewer.as_artist(self) -> Text {
+  if @is_curator() {
+    fail error.forbidden("only an artist may do that", code: "artist_only")
+  }
+
+  @id
+}
+
 // An artist's affairs are their own and the curator's.
 pub fn Viewer.may_manage(self, artist: Str) -> Bool { @is_curator() or @id == artist }

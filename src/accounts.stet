@@ -26,3 +26,7 @@ fn log_in(_: Anyone<NoLimit>, request: Request) -> Response {
 fn log_out(caller: SignedIn<Text>, request: Request) -> Response {
   members.log_out(request, caller, database)
 }
+
+pub fn name_of(people: members.Members, id: Str) -> Text {
+  people.get(id)?.name else panic("accounts are never removed")
+}

@@ -1,7 +1,16 @@
 // Whole days, which are the unit of a schedule.
+import time { Date }
+import zone { Zone }
 
 // A date in a quilt's time zone, counted from 1970-01-01.
 pub type Day = Int
+
+pub fn date_of(day: Day) -> Date { Date.from_day_number(day) }
+
+pub fn day_at(local: Zone, moment: Moment) -> Day { local.to_local(moment).date.day_number() }
+
+// The midnight at which the next day begins.
+pub fn end_of(local: Zone, day: Day) -> Moment { local.start_of_day(date_of(day + 1)) }
 
 // A run of days that includes both of its ends.
 pub data Days { first: Day, last: Day }

@@ -11,12 +11,16 @@ import server/saved_state
 import ./accounts
 import ./artists
 import ./quilts
+import ./requests
 import ./state { database }
+import ./timekeeper
 
 fn add_routes(edit router: http.Router<Text>) {
   accounts.add_routes(edit router)
   quilts.add_routes(edit router)
   artists.add_routes(edit router)
+  requests.add_routes(edit router)
+  timekeeper.add_job(edit router)
   router.health("/healthz", () => true)
 }
 
@@ -30,7 +34,7 @@ fn main() {
   host = settings.host("HOST") else "127.0.0.1"
   port = settings.port("PORT") else 8080
 
-  http_config = http.Config { max_body: 65_536, logged_params: ["quilt_id"] }
+  http_config = http.Config { max_body: 65_536, logged_params: ["quilt_id", "id"] }
 
   // Check the settings first, since opening the data may upgrade it, and that can't be undone.
   http_config.validate(host)

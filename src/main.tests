@@ -1,8 +1,11 @@
 // These tests run the real server on a simulated network, disk and clock. Each begins on
 // 2027-03-01 at 09:00 UTC.
+import json
+import tasks
 import server/access_test { Customer }
 import server/request_search
-import server/scenarios { TestClient, anonymous, as_user, kill, start }
+import server/scenarios { Reply, TestClient, anonymous, as_user, day, kill, start, wait }
+import ./grid { Coordinate, Tile }
 
 with scenarios
 
@@ -12,8 +15,8 @@ fn sign_up(name: Str) -> TestClient {
   as_user(name).with_login(anonymous().post("/join", "name={name}&password={name}+password", :form))
 }
 
-const small_quilt =
-  `{"title":"Rio","columns":3,"rows":2,"starts":[{"x":0,"y":0}],` + `"tile_size":3,"strip_width":1}`
+const small_quilt = `{"title":"Rio","columns":3,"rows":2,"starts":[{"x":0,"y":0}],`
+  + `"turn_days":2,"tile_size":3,"strip_width":1}`
 
 // Returns the new quilt's path.
 fn create_quilt(curator: TestClient, title: Str = "Rio") -> Text {
@@ -37,6 +40,8 @@ test "a quilt with impossible settings is refused" {
     cora = sign_up("cora")
     for (good, bad) in [
       (`"x":0`, `"x":3`),
+      (`"turn_days":2`, `"turn_days":0`),
+      (`"turn_days":2`, `"time_zone":"America/Atlantis"`),
       (`"y":0`, `"y":-1`),
       (`{"x":0,"y":0}`, ""),
       (`"columns":3,"rows":2`, `"columns":65,"rows":64`),
@@ -70,12 +75,100 @@ test "the curator picks the artists" {
   })
 }
 
+// Asks for one tile, with the first twelve days of March free.
+fn send_request(artist: TestClient, quilt: Str, x: Coordinate, y: Coordinate) -> Reply {
+  free_days = List.filled_by(12, n => "2027-03-{(n + 1).zero_pad(2)}")
+  body = json.object().put("tile", Tile { x, y }).put("free_days", free_days).finish()
+  artist.post("{quilt}/requests", body)
+}
+
+// Returns the new request's path.
+fn ask(artist: TestClient, quilt: Str, x: Coordinate, y: Coordinate) -> Text {
+  "{quilt}/requests/{send_request(artist, quilt, x, y).text_at("id")}"
+}
+
+// Cora's small quilt, and its three artists.
+data Studio { quilt: Text, cora: TestClient, ana: TestClient, bia: TestClient, caio: TestClient }
+
+fn open_studio() -> Studio {
+  cora = sign_up("cora")
+  quilt = create_quilt(cora)
+  (ana, bia) = (add_artist(cora, quilt, "ana"), add_artist(cora, quilt, "bia"))
+  Studio { caio: add_artist(cora, quilt, "caio"), quilt, cora, ana, bia }
+}
+
+test "a deadline is missed at midnight in São Paulo, and the next turn shifts" {
+  with_server(() => {
+    Studio { quilt, cora, ana, bia, caio } = open_studio()
+    (first, second, spare) = (ask(ana, quilt, 0, 0), ask(bia, quilt, 1, 0), ask(caio, quilt, 0, 0))
+    expect ana.get(first).text_at("turn.deadline") == "2027-03-03T03:00:00.000Z"
+    expect bia.get(second).text_at("turn.first_day") == "2027-03-03"
+    expect caio.get(spare).text_at("status") == "waiting"
+    expect bia.get(first).status() == 404 and cora.get(first).text_at("artist") == "ana"
+
+    wait(41h + 58m)
+    expect ana.get(first).text_at("status") == "open"
+    wait(3m)
+    expect ana.get(first).text_at("status") == "missed"
+    expect caio.get(spare).text_at("turn.first_day") == "2027-03-04"
+    expect bia.get(second).text_at("turn.first_day") == "2027-03-06"
+  })
+}
+
+test "a server that was down catches up" {
+  with_server(() => {
+    Studio { quilt, ana, bia, .. } = open_studio()
+    (first, second) = (ask(ana, quilt, 0, 0), ask(bia, quilt, 0, 0))
+    kill()
+    wait(day * 5)
+    start([])
+    wait(1m)
+    expect ana.get(first).text_at("status") == "missed"
+    expect bia.get(second).text_at("turn.first_day") == "2027-03-07"
+  })
+}
+
+test "when three artists ask for one tile at once, one gets it" {
+  with_server(() => {
+    Studio { quilt, ana, bia, caio, .. } = open_studio()
+    rivals = [ana, bia, caio]
+    replies =
+      simulate(only: [], () => tasks.map_index(3, i => send_request(rivals[i], quilt, 0, 0)))
+    expect replies.map(reply => reply.text_at("status")).sorted() == ["open", "waiting", "waiting"]
+  })
+}
+
+test "a request that makes no sense is refused" {
+  with_server(() => {
+    Studio { quilt, cora, ana, .. } = open_studio()
+    for body in [
+      `{"free_days":["2027-03-01","2027-03-02"]}`,
+      `{"tile":{"x":0,"y":0},"region":{"x":0,"y":0},"free_days":["2027-03-01","2027-03-02"]}`,
+      `{"region":{"x":1,"y":0,"columns":3},"free_days":["2027-03-01","2027-03-02"]}`,
+      `{"tile":{"x":0,"y":0},"free_days":[]}`,
+      `{"tile":{"x":0,"y":0},"free_days":["2027-02-28","2027-03-01","2027-03-01","2027-03-03"]}`,
+      `{"tile":{"x":0,"y":0},"free_days":["9999-12-30","9999-12-31"]}`,
+    ] {
+      expect ana.post("{quilt}/requests", body).status() == 400
+    }
+
+    expect send_request(cora, quilt, 0, 0).status() == 403
+    expect send_request(ana, quilt, 0, 0).status() == 201
+    expect send_request(ana, quilt, 0, 1).text_at("error") == "no_tile_left"
+  })
+}
+
 // A customer is a collective with a quilt of its own.
 fn set_up_customer(name: Str) -> Customer {
   curator = sign_up(name)
   quilt = create_quilt(curator, name)
   artist = add_artist(curator, quilt, "{name}_artist")
   leaver = add_artist(curator, quilt, "{name}_leaver")
+  _ = ask(artist, quilt, 0, 0)
+  _ = ask(leaver, quilt, 1, 0)
+  for_region =
+    `{"region":{"x":2,"y":0,"columns":1,"rows":2},"free_days":["2027-03-05","2027-03-06"]}`
+  _ = artist.post("{quilt}/requests", for_region)
   Customer {
     people: [curator, artist],
     leavers: [(leaver, curator.new_request("DELETE", "{quilt}/artists/{name}_leaver", ""))],

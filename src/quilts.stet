@@ -1,11 +1,16 @@
 // The routes that create and describe quilts.
 import error
 import json { Json }
+import tzdata
 import server/http { Created, Reply, Request, Response, SignedIn }
 import server/verbs { Verbs }
 import ./access
+import ./board { Layout, TurnDays }
+import ./calendar
 import ./grid { Grid, Length, Tile }
+import ./schedule { Schedule }
 import ./state { database, Quilt, StripWidth, TileSize, Title }
+import ./timekeeper
 
 const max_tiles = 4_096
 
@@ -22,6 +27,8 @@ data NewQuilt is Json {
   columns: Length,
   rows: Length,
   starts: Starts,
+  turn_days: TurnDays = 3,
+  time_zone: Text = "America/Sao_Paulo",
   tile_size: TileSize = 64,
   strip_width: StripWidth = 4,
 }
@@ -32,26 +39,32 @@ data QuiltReply is Json {
   columns: Int,
   rows: Int,
   starts: List<Tile>,
+  turn_days: Int,
+  time_zone: Text,
   tile_size: Int,
   strip_width: Int,
 }
 
 fn describe(id: Str, quilt: Quilt) -> QuiltReply {
-  Quilt { title, grid, starts, tile_size, strip_width, .. } = quilt
-  QuiltReply { id, title, columns: grid.columns, rows: grid.rows, starts, tile_size, strip_width }
+  Quilt { title, layout, time_zone, tile_size, strip_width, .. } = quilt
+  Layout { grid: Grid { columns, rows }, starts, turn_days } = layout
+  QuiltReply { id, title, columns, rows, starts, turn_days, time_zone, tile_size, strip_width }
 }
 
 fn create(caller: SignedIn<Text>, request: Request, new: NewQuilt) -> Response {
-  NewQuilt { title, columns, rows, starts, tile_size, strip_width } = new
+  NewQuilt { title, columns, rows, starts, turn_days, time_zone, tile_size, strip_width } = new
   grid = Grid { columns, rows }
   error.check(grid.size() <= max_tiles, "a quilt has at most {max_tiles} tiles")
   error.check(starts.all(tile => grid.has(tile)), "a starting tile is outside the quilt")
   error.check(2 * strip_width < tile_size, "strip_width has to be under half of tile_size")
+  error.check(tzdata.load(time_zone) is not none, "time_zone has to be an IANA name")
+  layout = Layout { grid, starts, turn_days }
 
   database.write(request, caller, (state, tx) => {
     id = tx.new_id()
-    quilt = Quilt { curator: tx.user_id, title, grid, starts, tile_size, strip_width }
+    quilt = Quilt { curator: tx.user_id, title, layout, time_zone, tile_size, strip_width }
     state.quilts.insert(id, quilt)
+    timekeeper.save(edit state, id, Schedule(layout, calendar.day_at(quilt.zone(), tx.now)))
     Created(describe(id, quilt)).respond()
   })
 }
@@ -74,11 +87,8 @@ fn list(caller: SignedIn<Text>, request: Request, cursor: Cursor) -> QuiltList {
   database.read(request, state => {
     curated = state.quilts.all_with_key(it => it.curator, caller.id).to_list()
     joined = state.artists.all_with_key(it => it.member, caller.id)
-    page = joined.page(cursor.from, 100, ((id, _), _) => {
-      quilt = state.quilts.get(id) else panic("quilts are never removed")
-      Listed { id, title: quilt.title }
-    })
-
+    page =
+      joined.page(cursor.from, 100, ((id, _), _) => Listed { id, title: state.quilt(id).title })
     curating = curated.map(((id, quilt)) => Listed { id, title: quilt.title })
     QuiltList { curating, drawing: page.items, next: page.next }
   })

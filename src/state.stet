@@ -1,7 +1,10 @@
 // The stored data, and the rules that every change to it has to pass.
+import tzdata
+import zone { Zone }
 import server/saved_state { Tx }
 import server/store
-import ./grid { Grid, Tile }
+import ./board { Layout }
+import ./schedule { Ended, Schedule }
 
 pub type Title = Text where 1 <= it.char_count() <= 200
 
@@ -13,11 +16,15 @@ pub type StripWidth = Int where 1 <= it <= 127
 pub data Quilt {
   curator: Text,
   title: Title,
-  grid: Grid,
-  starts: List<Tile>,
+  layout: Layout,
+  time_zone: Text,
   tile_size: TileSize,
   strip_width: StripWidth,
 } where 2 * strip_width < tile_size
+
+pub fn Quilt.zone(self) -> Zone {
+  tzdata.load(@time_zone) else panic("a time zone is checked before it's stored")
+}
 
 pub data QuiltIndexes { curator: store.Index<Text> }
 
@@ -33,17 +40,44 @@ pub ArtistIndexes is store.Indexes<(Text, Text), Artist> {
   fn add_keys(edit self, key: (Text, Text), _artist: Artist) { @member.add(key.1) }
 }
 
+// `midnight` is when the schedule's day ends, or none if it has no requests to look after.
+pub data StoredSchedule { schedule: Schedule, midnight: Moment? }
+
+pub data ScheduleIndexes { midnight: store.Due }
+
+pub ScheduleIndexes is store.Indexes<Text, StoredSchedule> {
+  fn add_keys(edit self, _id: Text, stored: StoredSchedule) { @midnight.add(stored.midnight) }
+}
+
 // Every key begins with a quilt's id.
 pub type State {
   pub quilts: store.Table<Text, Quilt, store.InMemory, QuiltIndexes> = store.Table(),
 
   // By quilt and member.
   pub artists: store.Table<(Text, Text), Artist, store.InMemory, ArtistIndexes> = store.Table(),
+
+  // A schedule is one row, so that what's proved of a Board holds of what's stored.
+  pub schedules: store.Table<Text, StoredSchedule, store.InMemory, ScheduleIndexes> = store.Table(),
+
+  // By quilt and request.
+  pub history: store.Table<(Text, Text), Ended> = store.Table(),
 }
 
 pub State is store.Tables
 
 pub const database = saved_state.Database<State>.new()
+
+pub fn State.quilt(self, id: Str) -> Quilt {
+  @quilts.get(id) else panic("quilts are never removed")
+}
+
+pub fn State.schedule(self, quilt_id: Str) -> Schedule {
+  @schedules.get(quilt_id)?.schedule else panic("every quilt has a schedule")
+}
+
+pub fn State.add_to_history(edit self, quilt_id: Str, ended: Ended) {
+  @history.insert((quilt_id, ended.request.id), ended)
+}
 
 fn State.is_curator(self, quilt_id: Str, member: Str) -> Bool {
   @quilts.get(quilt_id) is some(quilt) and quilt.curator == member
@@ -54,7 +88,7 @@ pub State is saved_state.Stored {
 
   fn rules(before: State, after: State, edit tx: Tx) {
     // A new table won't compile until it's listed here.
-    State { quilts, artists } = after
+    State { quilts, artists, schedules, history } = after
 
     tx.guard_rule("a quilt's settings never change", quilts.all_old_rows(before.quilts, _ => false))
 
@@ -82,6 +116,17 @@ pub State is saved_state.Stored {
       ),
       message: "The curator sees the whole picture, and so can't be one of its artists.",
     )
+
+    tx.guard_rule(
+      "a quilt has at most 1,000 live requests, and an artist 20 of them",
+      schedules.all_changes(before.schedules, (_, _, stored) => {
+        requests = stored?.schedule.requests else return true
+        requests.size <= 1_000 and requests.count(request => request.artist == tx.user_id) <= 20
+      }),
+      message: "A quilt can have 1,000 requests under way, and each artist 20 of them.",
+    )
+
+    tx.guard_rule("history is never rewritten", history.all_old_rows(before.history, _ => false))
 
     tx.guard_rule(
       "a quilt has at most 5,000 artists",

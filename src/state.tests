@@ -1,9 +1,13 @@
 // These tests break each rule in `State.rules` on purpose. The routes never do, so nothing else
 // would notice if a rule were weakened.
+import ./grid { Grid, Region, Tile }
+import ./schedule { TileRequest }
+
+const corner = Tile { x: 0, y: 0 }
+const small = Layout { grid: Grid { columns: 3, rows: 3 }, starts: [corner], turn_days: 1 }
 
 fn quilt_of(curator: Str) -> Quilt {
-  grid = Grid { columns: 3, rows: 3 }
-  Quilt { curator, title: "Rio", grid, starts: [], tile_size: 4, strip_width: 1 }
+  Quilt { curator, title: "Rio", layout: small, time_zone: "UTC", tile_size: 4, strip_width: 1 }
 }
 
 fn add_artist(edit state: State, name: Str) { state.artists.put(("q", name), Artist { name }) }
@@ -14,6 +18,7 @@ fn is_allowed(user_id: Str, make_edit: fn(edit State)) -> Bool {
   var before = State {}
   before.quilts.put("q", quilt_of("cora"))
   add_artist(edit before, "ana")
+  before.add_to_history("q", Ended { request: request_of("ana", 0), outcome: :unfilled })
   var after = copy before, tx = saved_state.fake_tx(user_id, Moment.epoch())
   make_edit(edit after)
   saved_state.run_rules(before, after, edit tx)
@@ -52,4 +57,28 @@ test "a curator doesn't draw" {
 test "a quilt has at most 5,000 artists" {
   expect is_allowed("cora", state => for i in 1..5_000 { add_artist(edit state, "{i}") })
   expect not is_allowed("cora", state => for i in 1..5_001 { add_artist(edit state, "{i}") })
+}
+
+fn request_of(artist: Str, id: Int) -> TileRequest {
+  TileRequest { id: "{id}", artist, region: Region { x: 2, y: 2 }, free_days: [0] }
+}
+
+// Saves a schedule that has a request from each of these artists.
+fn queue_up(edit state: State, artists: [Text]) {
+  var schedule = Schedule(small, 0)
+  for id, artist in artists {
+    schedule.add(request_of(artist, id)) catch _ { panic("refused") }
+  }
+
+  state.schedules.put("q", StoredSchedule { schedule, midnight: none })
+}
+
+test "a quilt has at most 1,000 live requests, and an artist 20 of them" {
+  expect is_allowed("ana", state => queue_up(edit state, List.filled(20, "ana")))
+  expect not is_allowed("ana", state => queue_up(edit state, List.filled(21, "ana")))
+  expect not is_allowed("ana", state => queue_up(edit state, List.filled_by(1_001, n => "{n}")))
+}
+
+test "history is never rewritten" {
+  expect not is_allowed("cora", state => state.history.remove(("q", "0")))
 }

@@ -1,0 +1,149 @@
+// The routes by which artists ask for tiles, and follow their turns.
+import error
+import json { Json }
+import time { Date }
+import zone { Zone }
+import server/http { Created, Reply, Request, Response, SignedIn }
+import server/members { Members }
+import server/verbs { Verbs }
+import ./access { Viewer }
+import ./accounts
+import ./board { Turn }
+import ./calendar { Day, Days }
+import ./grid { Region, Tile }
+import ./schedule { Ended, Refusal, Schedule, TileRequest }
+import ./state { database, State }
+import ./timekeeper
+
+const days_ahead = 366
+
+pub fn add_routes(edit router: http.Router<Text>) {
+  router.write("POST /quilts/:quilt_id/requests", create)
+  router.read("GET /quilts/:quilt_id/requests/:id", show)
+}
+
+type Status = waiting | booked | open | finished | missed | unfilled
+
+// How far a request has got.
+data Progress { request: TileRequest, status: Status, turn: (Tile, Days)? = none }
+
+fn progress_of_live(request: TileRequest, bookings: Map<Text, (Tile, Turn)>) -> Progress {
+  (tile, turn) = bookings.get(request.id) else return Progress { request, status: :waiting }
+  status: Status = if turn.stage is :open { :open } else { :booked }
+  Progress { request, status, turn: (tile, turn.days) }
+}
+
+fn progress_of_ended(ended: Ended) -> Progress {
+  Ended { request, outcome } = ended
+  match outcome {
+    :finished(tile, days) => Progress { request, status: :finished, turn: (tile, days) }
+    :missed(tile, days) => Progress { request, status: :missed, turn: (tile, days) }
+    :unfilled => Progress { request, status: :unfilled }
+  }
+}
+
+// Another artist's request gets 404, as if it didn't exist.
+fn find(state: State, viewer: Viewer, schedule: Schedule, id: Str) -> Progress {
+  progress = if schedule.request(id) is some(live) {
+    progress_of_live(live, schedule.bookings())
+  } else {
+    progress_of_ended(error.found(state.history.get((viewer.quilt_id, id))))
+  }
+
+  if not viewer.may_manage(progress.request.artist) { fail error.not_found() }
+  progress
+}
+
+data TurnReply is Json { tile: Tile, first_day: Date, last_day: Date, deadline: Moment }
+
+data RequestReply is Json {
+  id: Text,
+  artist: Text,
+  status: Status,
+  turn: TurnReply?,
+  region: Region,
+  free_days: List<Date>,
+}
+
+fn describe(progress: Progress, local: Zone, people: Members) -> RequestReply {
+  TileRequest { id, artist, region, free_days } = progress.request
+  turn = progress.turn.map(((tile, days)) => TurnReply {
+    tile,
+    first_day: calendar.date_of(days.first),
+    last_day: calendar.date_of(days.last),
+    deadline: calendar.end_of(local, days.last),
+  })
+
+  RequestReply {
+    id,
+    artist: accounts.name_of(people, artist),
+    status: progress.status,
+    turn,
+    region,
+    free_days: free_days.map(calendar.date_of),
+  }
+}
+
+fn explain(refusal: Refusal) -> error.Error {
+  match refusal {
+    :too_few_days => error.bad_request(
+      "a whole turn has to fit in consecutive free days, from today on",
+      code: "too_few_days",
+    )
+    :no_tile_left => error.conflict(
+      "every tile there is finished, is yours or adjoins one of yours",
+      code: "no_tile_left",
+    )
+    :turn_is_open => error.conflict("the turn has already opened", code: "turn_is_open")
+  }
+}
+
+// Days that are past are dropped, so that a client can send an old list again.
+fn coming_days(dates: [Date], today: Day) -> List<Day> {
+  var days: List<Day> = dates.map(date => Int(date.day_number())).filter(day => day >= today)
+  error.check(
+    days.all(day => day <= today + days_ahead),
+    "a free day is at most {days_ahead} days ahead",
+  )
+  days.sort()
+  days.dedup()
+  days
+}
+
+data NewRequest is Json { tile: Tile?, region: Region?, free_days: List<Date> }
+
+fn NewRequest.wanted_region(self) -> Region {
+  match (@tile, @region) {
+    (some(tile), none) => Region { x: tile.x, y: tile.y }
+    (none, some(region)) => region
+    else => fail error.bad_request("give either a tile or a region")
+  }
+}
+
+fn create(caller: SignedIn<Text>, request: Request, quilt_id: Str, new: NewRequest) -> Response {
+  database.write(request, caller, (state, tx) => {
+    viewer = access.viewer_for(state, caller, quilt_id)
+    artist = viewer.as_artist()
+    region = new.wanted_region()
+    error.check(region.fits(viewer.quilt.layout.grid), "that reaches outside the quilt")
+
+    var schedule = timekeeper.catch_up(edit state, quilt_id, tx.now)
+    (id, free_days) = (tx.new_id(), coming_days(new.free_days, schedule.board.today))
+    schedule.add(TileRequest { id, artist, region, free_days }) catch refusal {
+      fail explain(refusal)
+    }
+
+    reply = describe(find(state, viewer, schedule, id), viewer.quilt.zone(), tx.members)
+    timekeeper.save(edit state, quilt_id, schedule)
+    Created(reply).respond()
+  })
+}
+
+fn show(caller: SignedIn<Text>, request: Request, quilt_id: Str, id: Str) -> RequestReply {
+  (progress, local) = database.read(request, state => {
+    viewer = access.viewer_for(state, caller, quilt_id)
+    (find(state, viewer, state.schedule(quilt_id), id), viewer.quilt.zone())
+  })
+
+  describe(progress, local, database.members())
+}
