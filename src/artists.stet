@@ -6,6 +6,7 @@ import server/http { Request, Response, SignedIn }
 import server/verbs { Verbs }
 import ./access
 import ./state { Artist, database }
+import ./timekeeper
 
 pub fn add_routes(edit router: http.Router<Text>) {
   router.read("GET /quilts/:quilt_id/artists", list)
@@ -32,6 +33,7 @@ fn add(caller: SignedIn<Text>, request: Request, quilt_id: Str, name: Str) -> Re
   })
 }
 
+// The artist's requests go with them, and their finished tiles stay.
 fn remove(caller: SignedIn<Text>, request: Request, quilt_id: Str, name: Str) -> Response {
   database.write(request, caller, (state, tx) => {
     viewer = access.viewer_for(state, caller, quilt_id)
@@ -41,6 +43,10 @@ fn remove(caller: SignedIn<Text>, request: Request, quilt_id: Str, name: Str) ->
     }
 
     state.artists.remove((quilt_id, member.id))
+    var schedule = timekeeper.catch_up(edit state, quilt_id, tx.now)
+    theirs = schedule.requests.filter(live => live.artist == member.id)
+    schedule.withdraw(theirs.map(live => live.id))
+    timekeeper.save(edit state, quilt_id, schedule)
     http.empty(204)
   })
 }

@@ -158,6 +158,45 @@ test "a request that makes no sense is refused" {
   })
 }
 
+test "artists list their own requests, and the curator everyone's" {
+  with_server(() => {
+    Studio { quilt, cora, ana, bia, .. } = open_studio()
+    _ = (ask(ana, quilt, 0, 0), ask(bia, quilt, 1, 0))
+    people = [cora, ana, bia]
+    expect people.map(it => it.get("{quilt}/requests").int_at("requests.size")) == [2, 1, 1]
+    wait(day * 2)
+    expect people.map(it => it.get("{quilt}/requests").int_at("requests.size")) == [1, 0, 1]
+    expect people.map(it => it.get("{quilt}/history").int_at("requests.size")) == [1, 1, 0]
+  })
+}
+
+const april_days = `{"free_days":["2027-04-02","2027-04-01"]}`
+
+test "only its artist changes a request's free days, and only until its turn opens" {
+  with_server(() => {
+    Studio { quilt, cora, ana, bia, .. } = open_studio()
+    (first, second) = (ask(ana, quilt, 0, 0), ask(bia, quilt, 1, 0))
+    expect ana.put("{second}/free-days", april_days).status() == 404
+    expect cora.put("{second}/free-days", april_days).status() == 403
+    expect bia.put("{second}/free-days", april_days).text_at("turn.first_day") == "2027-04-01"
+    expect ana.put("{first}/free-days", april_days).text_at("error") == "turn_is_open"
+    wait(day * 2)
+    expect ana.put("{first}/free-days", april_days).text_at("error") == "ended"
+  })
+}
+
+test "a tile is passed on when its request is withdrawn or its artist is removed" {
+  with_server(() => {
+    Studio { quilt, cora, ana, bia, caio } = open_studio()
+    (first, second, third) = (ask(ana, quilt, 0, 0), ask(bia, quilt, 0, 0), ask(caio, quilt, 0, 0))
+    expect bia.delete(first).status() == 404
+    expect [ana, cora][each(0, 1)].delete(first).status() == 204
+    expect bia.get(second).text_at("status") == "booked"
+    expect cora.delete("{quilt}/artists/bia").status() == 204
+    expect caio.get(third).text_at("status") == "booked"
+  })
+}
+
 // A customer is a collective with a quilt of its own.
 fn set_up_customer(name: Str) -> Customer {
   curator = sign_up(name)
@@ -168,7 +207,8 @@ fn set_up_customer(name: Str) -> Customer {
   _ = ask(leaver, quilt, 1, 0)
   for_region =
     `{"region":{"x":2,"y":0,"columns":1,"rows":2},"free_days":["2027-03-05","2027-03-06"]}`
-  _ = artist.post("{quilt}/requests", for_region)
+  later = artist.post("{quilt}/requests", for_region).text_at("id")
+  _ = artist.put("{quilt}/requests/{later}/free-days", april_days)
   Customer {
     people: [curator, artist],
     leavers: [(leaver, curator.new_request("DELETE", "{quilt}/artists/{name}_leaver", ""))],

@@ -81,7 +81,7 @@ data Listed is Json { id: Text, title: Text }
 // `next` is the cursor for more of `drawing`.
 data QuiltList is Json { curating: List<Listed>, drawing: List<Listed>, next: Text? }
 
-data Cursor is http.Query { from: Text = "" }
+pub data Cursor is http.Query { from: Text = "" }
 
 fn list(caller: SignedIn<Text>, request: Request, cursor: Cursor) -> QuiltList {
   database.read(request, state => {

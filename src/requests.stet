@@ -11,6 +11,7 @@ import ./accounts
 import ./board { Turn }
 import ./calendar { Day, Days }
 import ./grid { Region, Tile }
+import ./quilts { Cursor }
 import ./schedule { Ended, Refusal, Schedule, TileRequest }
 import ./state { database, State }
 import ./timekeeper
@@ -19,7 +20,11 @@ const days_ahead = 366
 
 pub fn add_routes(edit router: http.Router<Text>) {
   router.write("POST /quilts/:quilt_id/requests", create)
+  router.read("GET /quilts/:quilt_id/requests", list_live)
   router.read("GET /quilts/:quilt_id/requests/:id", show)
+  router.write("PUT /quilts/:quilt_id/requests/:id/free-days", change_free_days)
+  router.write("DELETE /quilts/:quilt_id/requests/:id", withdraw)
+  router.read("GET /quilts/:quilt_id/history", list_ended)
 }
 
 type Status = waiting | booked | open | finished | missed | unfilled
@@ -51,6 +56,15 @@ fn find(state: State, viewer: Viewer, schedule: Schedule, id: Str) -> Progress {
   }
 
   if not viewer.may_manage(progress.request.artist) { fail error.not_found() }
+  progress
+}
+
+fn find_live(state: State, viewer: Viewer, schedule: Schedule, id: Str) -> Progress {
+  progress = find(state, viewer, schedule, id)
+  if schedule.request(id) is none {
+    fail error.conflict("the request has ended as {progress.status}", code: "ended")
+  }
+
   progress
 }
 
@@ -146,4 +160,73 @@ fn show(caller: SignedIn<Text>, request: Request, quilt_id: Str, id: Str) -> Req
   })
 
   describe(progress, local, database.members())
+}
+
+// `next` is the cursor for the next page, if there is one.
+data RequestList is Json { requests: List<RequestReply>, next: Text? = none }
+
+fn list_live(caller: SignedIn<Text>, request: Request, quilt_id: Str) -> RequestList {
+  (found, local) = database.read(request, state => {
+    viewer = access.viewer_for(state, caller, quilt_id)
+    schedule = state.schedule(quilt_id)
+    bookings = schedule.bookings()
+    visible = schedule.requests.filter(live => viewer.may_manage(live.artist))
+    (visible.map(live => progress_of_live(live, bookings)), viewer.quilt.zone())
+  })
+
+  people = database.members()
+  RequestList { requests: found.map(progress => describe(progress, local, people)) }
+}
+
+fn list_ended(
+  caller: SignedIn<Text>,
+  request: Request,
+  quilt_id: Str,
+  cursor: Cursor,
+) -> RequestList {
+  (page, local) = database.read(request, state => {
+    viewer = access.viewer_for(state, caller, quilt_id)
+    visible = state.history.all().under(quilt_id).reversed().page(cursor.from, 100, (_, ended) => {
+      if viewer.may_manage(ended.request.artist) { some(progress_of_ended(ended)) } else { none }
+    })
+
+    (visible, viewer.quilt.zone())
+  })
+
+  people = database.members()
+  requests = page.items.map(progress => describe(progress, local, people))
+  RequestList { requests, next: page.next }
+}
+
+data NewFreeDays is Json { free_days: List<Date> }
+
+fn change_free_days(
+  caller: SignedIn<Text>,
+  request: Request,
+  quilt_id: Str,
+  id: Str,
+  new: NewFreeDays,
+) -> Response {
+  database.write(request, caller, (state, tx) => {
+    viewer = access.viewer_for(state, caller, quilt_id)
+    _ = viewer.as_artist()
+    var schedule = timekeeper.catch_up(edit state, quilt_id, tx.now)
+    _ = find_live(state, viewer, schedule, id)
+
+    free_days = coming_days(new.free_days, schedule.board.today)
+    schedule.change_free_days(id, free_days) catch refusal { fail explain(refusal) }
+    reply = describe(find(state, viewer, schedule, id), viewer.quilt.zone(), tx.members)
+    timekeeper.save(edit state, quilt_id, schedule)
+    http.json_of(200, reply)
+  })
+}
+
+fn withdraw(caller: SignedIn<Text>, request: Request, quilt_id: Str, id: Str) -> Response {
+  database.write(request, caller, (state, tx) => {
+    viewer = access.viewer_for(state, caller, quilt_id)
+    var schedule = timekeeper.catch_up(edit state, quilt_id, tx.now)
+    schedule.withdraw([find_live(state, viewer, schedule, id).request.id])
+    timekeeper.save(edit state, quilt_id, schedule)
+    http.empty(204)
+  })
 }
