@@ -10,6 +10,15 @@ pub data Tile is Json { x: Coordinate, y: Coordinate }
 
 pub type Side = north | east | south | west
 
+pub fn Side.opposite(self) -> Side {
+  match self {
+    :north => :south
+    :east => :west
+    :south => :north
+    :west => :east
+  }
+}
+
 // The tile across this side. To the east or the south, it may be outside the quilt.
 pub fn Tile.neighbor(self, side: Side) -> Tile? {
   match side {

@@ -7,19 +7,27 @@ import server/auth
 import server/config
 import server/http
 import server/members
+import server/private_rows
 import server/saved_state
+import server/saved_state_disk
+import ./access
 import ./accounts
 import ./artists
+import ./artwork
 import ./quilts
 import ./requests
 import ./state { database }
 import ./timekeeper
+
+// No route can get at stored pixels in any other way.
+claim never uses private_rows.read_as except [access.strips_around]
 
 fn add_routes(edit router: http.Router<Text>) {
   accounts.add_routes(edit router)
   quilts.add_routes(edit router)
   artists.add_routes(edit router)
   requests.add_routes(edit router)
+  artwork.add_routes(edit router)
   timekeeper.add_job(edit router)
   router.health("/healthz", () => true)
 }
@@ -38,7 +46,7 @@ fn main() {
 
   // Check the settings first, since opening the data may upgrade it, and that can't be undone.
   http_config.validate(host)
-  with saved_state.Store = database.open() {
+  with saved_state.Store = saved_state_disk.open(database) {
     cores.each(config.core_count(port), _ => {
       http.serve(
         host,

@@ -197,6 +197,87 @@ test "a tile is passed on when its request is withdrawn or its artist is removed
   })
 }
 
+// A PPM file whose pixels are the shades of gray that these letters stand for. A dot is blank.
+fn ppm(rows: [Str]) -> List<u8> {
+  shades = rows.join("").bytes.map(shade => if shade == '.' { u8(128) } else { shade })
+  concat(["P6\n{rows[0].size} {rows.size}\n255\n", shades.flat_map(shade => List.filled(3, shade))])
+}
+
+const sketch: [Str; 3] = ["abc", "def", "ghi"]
+
+fn hand_in(artist: TestClient, tile: Str, rows: [Str] = sketch) -> Reply {
+  artist.call_with_bytes("PUT", tile, ppm(rows))
+}
+
+test "an artist sees the facing strips of finished neighbors, and only during their turn" {
+  with_server(() => {
+    Studio { quilt, ana, bia, caio, .. } = open_studio()
+    _ = (ask(ana, quilt, 0, 0), ask(bia, quilt, 1, 0), ask(ana, quilt, 1, 1))
+    expect ana.get("{quilt}/tiles/0/0/canvas").bytes() == ppm(List.filled(5, "....."[..]))
+    expect hand_in(ana, "{quilt}/tiles/0/0").status() == 204
+    expect bia.get("{quilt}/tiles/1/0/canvas").status() == 403
+
+    wait(day * 2)
+    expect ana.get("{quilt}/tiles/1/0/canvas").status() == 403
+    expect bia.get("{quilt}/tiles/1/0/canvas").bytes()
+      == ppm([".....", "c....", "f....", "i....", "....."])
+    expect hand_in(bia, "{quilt}/tiles/1/0", [".....", "cjkl.", "fmno.", "ipqr.", "....."]).status()
+      == 204
+    expect ana.get("{quilt}/tiles/0/0/canvas").status() == 403
+
+    wait(day * 2)
+    expect ana.get("{quilt}/tiles/1/1/canvas").bytes()
+      == ppm([".pqr.", ".....", ".....", ".....", "....."])
+    expect hand_in(ana, "{quilt}/tiles/1/1", ["123", "456", "789"]).status() == 204
+    _ = ask(caio, quilt, 0, 1)
+    expect caio.get("{quilt}/tiles/0/1/canvas").bytes()
+      == ppm([".ghi.", "....1", "....4", "....7", "....."])
+  })
+}
+
+test "a tile is taken once, from its artist, at the right size and in time" {
+  with_server(() => {
+    Studio { quilt, cora, ana, bia, .. } = open_studio()
+    (first, _) = (ask(ana, quilt, 0, 0), ask(bia, quilt, 1, 0))
+    for other in [bia, cora] { expect hand_in(other, "{quilt}/tiles/0/0").status() == 403 }
+    expect hand_in(ana, "{quilt}/tiles/0/0", ["abc", "def"]).status() == 400
+    expect ana.put("{quilt}/tiles/0/0", "not a picture", :text).status() == 400
+    expect hand_in(ana, "{quilt}/tiles/0/0").status() == 204
+    expect hand_in(ana, "{quilt}/tiles/0/0").status() == 403
+    expect ana.get(first).text_at("status") == "finished" and ana.delete(first).status() == 409
+
+    expect hand_in(bia, "{quilt}/tiles/1/0").status() == 403
+    wait(day * 4)
+    expect hand_in(bia, "{quilt}/tiles/1/0").status() == 403
+  })
+}
+
+test "a tile that's handed in as the curator withdraws it is either finished or released" {
+  with_server(() => {
+    Studio { quilt, cora, ana, .. } = open_studio()
+    first = ask(ana, quilt, 0, 0)
+    replies = simulate(only: [], () => tasks.map_index(2, i => {
+      if i == 0 { hand_in(ana, "{quilt}/tiles/0/0") } else { cora.delete(first) }
+    }))
+
+    expect replies.map(reply => reply.status()) is [204, 409] | [403, 204]
+  })
+}
+
+test "whatever fails, an acknowledged tile is kept, and a retry saves one that wasn't" {
+  with_server(() => {
+    Studio { quilt, ana, bia, .. } = open_studio()
+    first = ask(ana, quilt, 0, 0)
+    sender = ana.with_header("idempotency-key", "corner")
+    reply = simulate(() => hand_in(sender, "{quilt}/tiles/0/0"))
+    if reply.end is :status(204) { expect ana.get(first).text_at("status") == "finished" }
+
+    expect hand_in(sender, "{quilt}/tiles/0/0").status() == 204
+    _ = ask(bia, quilt, 0, 1)
+    expect bia.get("{quilt}/tiles/0/1/canvas").bytes().contains("ggghhhiii")
+  })
+}
+
 // A customer is a collective with a quilt of its own.
 fn set_up_customer(name: Str) -> Customer {
   curator = sign_up(name)
@@ -204,13 +285,17 @@ fn set_up_customer(name: Str) -> Customer {
   artist = add_artist(curator, quilt, "{name}_artist")
   leaver = add_artist(curator, quilt, "{name}_leaver")
   _ = ask(artist, quilt, 0, 0)
+  _ = hand_in(artist, "{quilt}/tiles/0/0")
   _ = ask(leaver, quilt, 1, 0)
+  painter = add_artist(curator, quilt, "{name}_painter")
+  _ = ask(painter, quilt, 0, 1)
+  _ = painter.get("{quilt}/tiles/0/1/canvas")
   for_region =
     `{"region":{"x":2,"y":0,"columns":1,"rows":2},"free_days":["2027-03-05","2027-03-06"]}`
   later = artist.post("{quilt}/requests", for_region).text_at("id")
   _ = artist.put("{quilt}/requests/{later}/free-days", april_days)
   Customer {
-    people: [curator, artist],
+    people: [curator, artist, painter],
     leavers: [(leaver, curator.new_request("DELETE", "{quilt}/artists/{name}_leaver", ""))],
     refused: [(artist, "GET PUT /quilts/:quilt_id/artists/*")],
   }

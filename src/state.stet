@@ -1,9 +1,12 @@
 // The stored data, and the rules that every change to it has to pass.
 import tzdata
 import zone { Zone }
+import server/private_rows { Private }
 import server/saved_state { Tx }
 import server/store
+import ./bitmap { Bitmap }
 import ./board { Layout }
+import ./grid { Tile }
 import ./schedule { Ended, Schedule }
 
 pub type Title = Text where 1 <= it.char_count() <= 200
@@ -61,6 +64,9 @@ pub type State {
 
   // By quilt and request.
   pub history: store.Table<(Text, Text), Ended> = store.Table(),
+
+  // The finished tiles, by quilt, y and x. Only access.stet can look inside them.
+  pub artwork: store.Table<(Text, Int, Int), Private<Bitmap>, store.OnDisk> = store.Table(),
 }
 
 pub State is store.Tables
@@ -88,7 +94,7 @@ pub State is saved_state.Stored {
 
   fn rules(before: State, after: State, edit tx: Tx) {
     // A new table won't compile until it's listed here.
-    State { quilts, artists, schedules, history } = after
+    State { quilts, artists, schedules, history, artwork } = after
 
     tx.guard_rule("a quilt's settings never change", quilts.all_old_rows(before.quilts, _ => false))
 
@@ -127,6 +133,15 @@ pub State is saved_state.Stored {
     )
 
     tx.guard_rule("history is never rewritten", history.all_old_rows(before.history, _ => false))
+    tx.guard_rule("a finished tile never changes", artwork.all_old_rows(before.artwork, _ => false))
+
+    is_own_work = artwork.all_changes(before.artwork, ((quilt_id, y, x), _, _) => {
+      after.schedule(quilt_id).board.turns.get(Tile { x, y }) is some(turn)
+        and turn.artist == tx.user_id
+        and turn.is_finished()
+    })
+
+    tx.guard_rule("a tile's pixels come from the artist who finished it", is_own_work)
 
     tx.guard_rule(
       "a quilt has at most 5,000 artists",

@@ -12,13 +12,27 @@ fn quilt_of(curator: Str) -> Quilt {
 
 fn add_artist(edit state: State, name: Str) { state.artists.put(("q", name), Artist { name }) }
 
+fn finish_corner(edit state: State, quilt_id: Str) {
+  var schedule = Schedule(small, 0)
+  request = TileRequest { ..request_of("ana", 0), region: Region { x: 0, y: 0 } }
+  schedule.add(request) catch _ { panic("refused") }
+  _ = schedule.finish(corner)
+  state.schedules.put(quilt_id, StoredSchedule { schedule, midnight: none })
+}
+
+fn paint_corner(edit state: State, quilt_id: Str, size: Size) {
+  state.artwork.put((quilt_id, 0, 0), Private(quilt_id, Bitmap.blank(size, size)))
+}
+
 // Returns whether the rules let `user_id` make this edit, when Cora curates the quilt "q" and
-// Ana is its artist.
+// Ana has finished its first tile.
 fn is_allowed(user_id: Str, make_edit: fn(edit State)) -> Bool {
   var before = State {}
   before.quilts.put("q", quilt_of("cora"))
   add_artist(edit before, "ana")
   before.add_to_history("q", Ended { request: request_of("ana", 0), outcome: :unfilled })
+  finish_corner(edit before, "q")
+  paint_corner(edit before, "q", 4)
   var after = copy before, tx = saved_state.fake_tx(user_id, Moment.epoch())
   make_edit(edit after)
   saved_state.run_rules(before, after, edit tx)
@@ -81,4 +95,19 @@ test "a quilt has at most 1,000 live requests, and an artist 20 of them" {
 
 test "history is never rewritten" {
   expect not is_allowed("cora", state => state.history.remove(("q", "0")))
+}
+
+test "a finished tile never changes" {
+  expect not is_allowed("ana", state => paint_corner(edit state, "q", 5))
+  expect not is_allowed("ana", state => state.artwork.remove(("q", 0, 0)))
+}
+
+test "a tile's pixels come from the artist who finished it" {
+  sender = each("ana", "bia")
+  is_saved = is_allowed(sender, state => {
+    finish_corner(edit state, "new")
+    paint_corner(edit state, "new", 4)
+  })
+
+  expect is_saved == (sender == "ana")
 }

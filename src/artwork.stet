@@ -1,0 +1,80 @@
+// The routes that carry pixels: an artist's canvas, their finished tile, and the curator's picture.
+import error
+import server/http { Request, Response, SignedIn }
+import server/private_rows { Private }
+import server/verbs { Verbs }
+import ./access
+import ./bitmap { Bitmap }
+import ./grid { Coordinate, Tile }
+import ./state { database, Quilt }
+import ./timekeeper
+
+const ppm_type = "image/x-portable-pixmap"
+
+pub fn add_routes(edit router: http.Router<Text>) {
+  router.read("GET /quilts/:quilt_id/tiles/:x/:y/canvas", show_canvas)
+
+  // The largest canvas is 510 pixels square.
+  router.with(http.Options { max_body: 800_000 }, group => {
+    group.write("PUT /quilts/:quilt_id/tiles/:x/:y", hand_in)
+  })
+}
+
+fn show_canvas(
+  caller: SignedIn<Text>,
+  request: Request,
+  quilt_id: Str,
+  x: Coordinate,
+  y: Coordinate,
+) -> Response {
+  now = Clock.now()
+  canvas = database.read(request, state => {
+    viewer = access.viewer_for(state, caller, quilt_id)
+    (schedule, _) = timekeeper.as_of(state, quilt_id, now)
+    strips = access.strips_around(state, viewer, schedule.board, Tile { x, y })
+    bitmap.canvas(viewer.quilt.tile_size, viewer.quilt.strip_width, strips)
+  })
+
+  http.bytes(200, ppm_type, canvas.to_ppm())
+}
+
+// An artist may send just their tile, or the whole canvas that they painted it on.
+fn tile_in(file: [u8], quilt: Quilt) -> Bitmap {
+  picture = Bitmap.from_ppm(file) else fail error.bad_request(
+    "send a binary PPM file (P6) with 8 bits a sample",
+    code: "bad_picture",
+  )
+  (size, margin) = (quilt.tile_size, quilt.strip_width)
+  canvas_size = size + 2 * margin
+  if picture.width == size and picture.height == size { return picture }
+  if picture.width == canvas_size and picture.height == canvas_size {
+    return picture.crop(margin, margin, size, size)
+  }
+
+  fail error.bad_request(
+    "a tile is {size} pixels square, or {canvas_size} with its canvas",
+    code: "bad_picture",
+  )
+}
+
+fn hand_in(
+  caller: SignedIn<Text>,
+  request: Request,
+  quilt_id: Str,
+  x: Coordinate,
+  y: Coordinate,
+  body: http.Body,
+) -> Response {
+  tile = Tile { x, y }
+  database.write(request, caller, (state, tx) => {
+    viewer = access.viewer_for(state, caller, quilt_id)
+    var schedule = timekeeper.catch_up(edit state, quilt_id, tx.now)
+    viewer.must_be_drawing(schedule.board, tile)
+
+    pixels = tile_in(body.bytes, viewer.quilt)
+    state.artwork.insert((quilt_id, y, x), Private(quilt_id, pixels))
+    state.add_to_history(quilt_id, schedule.finish(tile) else panic("the turn is open"))
+    timekeeper.save(edit state, quilt_id, schedule)
+    http.empty(204)
+  })
+}
