@@ -72,3 +72,11 @@ pub fn strips_around(
     (side, neighbor.strip(side.opposite(), viewer.quilt.strip_width))
   })
 }
+
+// Returns none if the tile isn't finished.
+pub fn whole_tile(state: State, viewer: Viewer, tile: Tile) -> Bitmap? {
+  claim if succeeds { viewer.id == viewer.quilt.curator }
+
+  viewer.must_curate()
+  pixels_of(state, viewer.quilt_id, tile)
+}

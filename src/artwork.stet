@@ -3,16 +3,18 @@ import error
 import server/http { Request, Response, SignedIn }
 import server/private_rows { Private }
 import server/verbs { Verbs }
-import ./access
+import ./access { Viewer }
 import ./bitmap { Bitmap }
 import ./grid { Coordinate, Tile }
-import ./state { database, Quilt }
+import ./state { database, Quilt, State }
 import ./timekeeper
 
 const ppm_type = "image/x-portable-pixmap"
 
 pub fn add_routes(edit router: http.Router<Text>) {
   router.read("GET /quilts/:quilt_id/tiles/:x/:y/canvas", show_canvas)
+  router.read("GET /quilts/:quilt_id/tiles/:x/:y", show_tile)
+  router.stream("GET /quilts/:quilt_id/picture", send_picture)
 
   // The largest canvas is 510 pixels square.
   router.with(http.Options { max_body: 800_000 }, group => {
@@ -77,4 +79,44 @@ fn hand_in(
     timekeeper.save(edit state, quilt_id, schedule)
     http.empty(204)
   })
+}
+
+fn show_tile(
+  caller: SignedIn<Text>,
+  request: Request,
+  quilt_id: Str,
+  x: Coordinate,
+  y: Coordinate,
+) -> Response {
+  pixels = database.read(request, state => {
+    access.whole_tile(state, access.viewer_for(state, caller, quilt_id), Tile { x, y })
+  })
+
+  http.bytes(200, ppm_type, error.found(pixels).to_ppm())
+}
+
+// A picture can take 800 MB, so this reads and sends one row of tiles at a time.
+fn send_picture(caller: SignedIn<Text>, edit out: http.Stream, request: Request, quilt_id: Str) {
+  viewer = access.viewer_for(database.state(), caller, quilt_id)
+  viewer.must_curate()
+  (grid, size) = (viewer.quilt.layout.grid, viewer.quilt.tile_size)
+  out.send_with(http.bytes(200, ppm_type, []), to => {
+    to.add(bitmap.ppm_header(grid.columns * size, grid.rows * size))
+    for y in 0..grid.rows {
+      band = database.read(request, state => row_of_tiles(state, viewer, y))
+      for line in band.rgb.chunks(band.width * 3) { to.add(line) }
+    }
+  })
+}
+
+fn row_of_tiles(state: State, viewer: Viewer, y: Coordinate) -> Bitmap {
+  (columns, size) = (viewer.quilt.layout.grid.columns, viewer.quilt.tile_size)
+  var band = Bitmap.blank(columns * size, size)
+  for x in 0..columns {
+    if access.whole_tile(state, viewer, Tile { x, y }) is some(tile) {
+      band.paste(tile, x * size, 0)
+    }
+  }
+
+  band
 }

@@ -20,7 +20,7 @@ import ./state { database }
 import ./timekeeper
 
 // No route can get at stored pixels in any other way.
-claim never uses private_rows.read_as except [access.strips_around]
+claim never uses private_rows.read_as except [access.strips_around, access.whole_tile]
 
 fn add_routes(edit router: http.Router<Text>) {
   accounts.add_routes(edit router)

@@ -5,6 +5,7 @@ import tasks
 import server/access_test { Customer }
 import server/request_search
 import server/scenarios { Reply, TestClient, anonymous, as_user, day, kill, start, wait }
+import server/two_worlds
 import ./grid { Coordinate, Tile }
 
 with scenarios
@@ -278,6 +279,50 @@ test "whatever fails, an acknowledged tile is kept, and a retry saves one that w
   })
 }
 
+test "only the curator sees whole tiles and the picture" {
+  with_server(() => {
+    Studio { quilt, cora, ana, bia, caio } = open_studio()
+    for (artist, x, y, rows) in [
+      (ana, 0, 0, sketch),
+      (bia, 1, 0, ["jkl", "mno", "pqr"]),
+      (caio, 1, 1, ["123", "456", "789"]),
+    ] {
+      _ = ask(artist, quilt, x, y)
+      expect hand_in(artist, "{quilt}/tiles/{x}/{y}", rows).status() == 204
+    }
+
+    expect cora.get("{quilt}/tiles/0/0").bytes() == ppm(sketch)
+    expect cora.get("{quilt}/tiles/0/1").status() == 404
+    expect cora.get("{quilt}/picture").bytes()
+      == ppm(["abcjkl...", "defmno...", "ghipqr...", "...123...", "...456...", "...789..."])
+    for path in ["tiles/0/0", "tiles/1/0", "picture"] {
+      expect ana.get("{quilt}/{path}").status() == 403
+    }
+  })
+}
+
+// This tries every word of the scene in every input of every route, so keep the scene's words few.
+test "no route tells an artist what lies beyond the strip" {
+  set_time_limit(2m)
+  two_worlds.run(with_server, worlds => {
+    cora = sign_up("cora")
+    quilt = create_quilt(cora)
+    (ana, bia) = (add_artist(cora, quilt, "ana"), add_artist(cora, quilt, "bia"))
+    corner = `{"tile":{"x":0,"y":0},"free_days":["2027-03-01","2027-03-02"]}`
+    _ = ana.post("{quilt}/requests", corner)
+    _ = worlds.secretly_either(
+      owner: cora,
+      outsiders: [bia],
+      () => hand_in(ana, "{quilt}/tiles/0/0", ["abc", "def", "ghi"]),
+      () => hand_in(ana, "{quilt}/tiles/0/0", ["12c", "34f", "56i"]),
+    )
+    id = bia.post("{quilt}/requests", corner.replace(`"x":0`, `"x":1`)).text_at("id")
+    _ = bia.put("{quilt}/requests/{id}/free-days", `{"free_days":[]}`)
+    expect bia.get("{quilt}/tiles/1/0/canvas").status() == 200
+    worlds.also_get(["{quilt}/tiles/0/0", "{quilt}/tiles/1/0/canvas", "{quilt}/tiles/0/1/canvas"])
+  })
+}
+
 // A customer is a collective with a quilt of its own.
 fn set_up_customer(name: Str) -> Customer {
   curator = sign_up(name)
@@ -286,6 +331,7 @@ fn set_up_customer(name: Str) -> Customer {
   leaver = add_artist(curator, quilt, "{name}_leaver")
   _ = ask(artist, quilt, 0, 0)
   _ = hand_in(artist, "{quilt}/tiles/0/0")
+  _ = curator.get("{quilt}/tiles/0/0")
   _ = ask(leaver, quilt, 1, 0)
   painter = add_artist(curator, quilt, "{name}_painter")
   _ = ask(painter, quilt, 0, 1)
@@ -297,7 +343,11 @@ fn set_up_customer(name: Str) -> Customer {
   Customer {
     people: [curator, artist, painter],
     leavers: [(leaver, curator.new_request("DELETE", "{quilt}/artists/{name}_leaver", ""))],
-    refused: [(artist, "GET PUT /quilts/:quilt_id/artists/*")],
+    refused: [
+      (artist, "GET PUT /quilts/:quilt_id/artists/*"),
+      (artist, "GET /quilts/:quilt_id/picture"),
+      (painter, "GET /quilts/:quilt_id/tiles/:x/:y"),
+    ],
   }
 }
 
