@@ -15,6 +15,8 @@ pub fn end_of(local: Zone, day: Day) -> Moment { local.start_of_day(date_of(day 
 // A run of days that includes both of its ends.
 pub data Days { first: Day, last: Day }
 
+pub fn Days.count(self) -> Int { @last - @first + 1 }
+
 pub fn Days.has(self, day: Day) -> Bool { @first <= day <= @last }
 
 pub fn Days.overlaps(self, other: Days) -> Bool { @first <= other.last and other.first <= @last }

@@ -14,6 +14,7 @@ import ./access
 import ./accounts
 import ./artists
 import ./artwork
+import ./overview
 import ./quilts
 import ./requests
 import ./state { database }
@@ -28,6 +29,7 @@ fn add_routes(edit router: http.Router<Text>) {
   artists.add_routes(edit router)
   requests.add_routes(edit router)
   artwork.add_routes(edit router)
+  overview.add_routes(edit router)
   timekeeper.add_job(edit router)
   router.health("/healthz", () => true)
 }

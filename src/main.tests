@@ -323,6 +323,32 @@ test "no route tells an artist what lies beyond the strip" {
   })
 }
 
+test "the curator's forecast moves back when a deadline is missed" {
+  with_server(() => {
+    Studio { quilt, cora, ana, bia, caio } = open_studio()
+    expect ana.get("{quilt}/forecast").status() == 403
+    expect cora.get("{quilt}/forecast").json_at("complete_on") == "null"
+    _ = (ask(ana, quilt, 0, 0), ask(bia, quilt, 1, 0), ask(caio, quilt, 0, 0))
+    expect cora.get("{quilt}/forecast").body
+      == `{"basis":"pace","complete_on":"2027-03-12","pace":{"tiles":2,"days":4},`
+        + `"finished":0,"open":1,"booked":1,"unclaimed":4,"holes":[],"needs_new_artist":[]}`
+    wait(day * 2)
+    expect cora.get("{quilt}/forecast").text_at("complete_on") == "2027-03-15"
+  })
+}
+
+test "artists see which tiles are claimed, but not by whom" {
+  with_server(() => {
+    Studio { quilt, cora, ana, bia, .. } = open_studio()
+    _ = ask(ana, quilt, 0, 0)
+    expect bia.get("{quilt}/tiles").json_at("tiles")
+      == `[{"tile":{"x":0,"y":0},"status":"open","first_day":"2027-03-01","last_day":"2027-03-02"}]`
+    for client in [ana, cora] {
+      expect client.get("{quilt}/tiles").text_at("tiles.0.artist") == "ana"
+    }
+  })
+}
+
 // A customer is a collective with a quilt of its own.
 fn set_up_customer(name: Str) -> Customer {
   curator = sign_up(name)
@@ -346,6 +372,7 @@ fn set_up_customer(name: Str) -> Customer {
     refused: [
       (artist, "GET PUT /quilts/:quilt_id/artists/*"),
       (artist, "GET /quilts/:quilt_id/picture"),
+      (artist, "GET /quilts/:quilt_id/forecast"),
       (painter, "GET /quilts/:quilt_id/tiles/:x/:y"),
     ],
   }

@@ -1,0 +1,80 @@
+// Estimates when a quilt will be complete.
+import ./board { Board, Turn }
+import ./calendar { Day, Days }
+import ./grid { Side, Tile }
+import ./planner
+
+// The pace is measured over this many days on each side of today.
+const pace_window = 28
+
+// How many tiles were finished, or are due, within `days`.
+pub data Pace { tiles: Size, days: Days }
+
+pub type Basis = complete | bookings | pace | stalled
+
+pub data Forecast {
+  basis: Basis,
+  complete_on: Day?,  // It's none if the work has stalled.
+  pace: Pace?,
+}
+
+fn end_day(turn: Turn) -> Day {
+  if turn.stage is :finished(day) { day } else { turn.days.last }
+}
+
+pub fn Forecast.of(board: Board) -> Forecast {
+  turns = board.turns.values()
+  (last_end, pace) = (turns.map(end_day).max(), pace_of(turns, board.today))
+  unclaimed = board.layout.grid.size() - turns.size
+  if unclaimed == 0 {
+    basis: Basis = if turns.all(turn => turn.is_finished()) { :complete } else { :bookings }
+    return Forecast { basis, complete_on: last_end, pace }
+  }
+
+  (some(booked_until), some(recent)) = (last_end, pace)
+    else return Forecast { basis: :stalled, complete_on: none, pace }
+  at_this_pace = recent.days.last + (unclaimed * recent.days.count()).ceil_div(recent.tiles)
+  complete_on = max(max(booked_until, at_this_pace), fastest_growth(board))
+  Forecast { basis: :pace, complete_on, pace }
+}
+
+// Idle days count against the pace, except those before the first turn or beyond the last booking.
+fn pace_of(turns: [Turn], today: Day) -> Pace? {
+  window = Days { first: today - pace_window, last: today + pace_window }
+  ends = turns.map(end_day).filter(day => window.has(day))
+  work_began = try turns.map(turn => turn.days.first).min()
+  days = Days { first: max(window.first, work_began), last: max(today, try ends.max()) }
+  Pace { tiles: ends.size, days }
+}
+
+// The day that the last unclaimed tile would be due if there were always an artist for it. Each
+// still has to wait for a neighbor, so this is a search for shortest paths.
+fn fastest_growth(board: Board) -> Day {
+  (grid, turn_days) = (board.layout.grid, board.layout.turn_days)
+  var reached = Set.of(board.turns.keys()), frontier = Heap<(Day, Tile)>(), last = board.today
+  for tile in grid.tiles() {
+    if planner.ready_day(board, tile) is some(day) { frontier.push((day, tile), is_sooner) }
+  }
+
+  while frontier.pop(is_sooner) is some((ready, tile)) {
+    if reached.has(tile) { continue }
+    reached.add(tile)
+    last = ready + turn_days - 1
+    for side in Side.all {
+      if grid.neighbor(tile, side) is some(next) { frontier.push((last + 1, next), is_sooner) }
+    }
+  }
+
+  last
+}
+
+fn is_sooner(a: (Day, Tile), b: (Day, Tile)) -> Bool { a.0 < b.0 }
+
+// The unclaimed tiles that none of these artists may take, since each has a tile beside it.
+pub fn needing_new_artist(board: Board, artists: [Text]) -> List<Tile> {
+  board.layout.grid.tiles().filter(tile => {
+    not board.turns.has(tile)
+      and planner.ready_day(board, tile) is not none
+      and artists.all(artist => board.adjoins_tile_of(tile, artist))
+  })
+}

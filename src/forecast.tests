@@ -1,0 +1,68 @@
+import ./board { Layout }
+import ./grid { Grid, Length }
+
+// A quilt with turns of two days, which are booked along its top row from these first days.
+fn booked(columns: Length, rows: Length, first_days: [Day]) -> Board {
+  starts: List<Tile> = [Tile { x: 0, y: 0 }]
+  var board = Board(Layout { grid: Grid { columns, rows }, starts, turn_days: 2 }, 0)
+  for x, first in first_days {
+    days = Days { first, last: first + 1 }
+    board.book(Tile { x, y: 0 }, Turn { request_id: "{x}", artist: "{x}", days })
+  }
+
+  board
+}
+
+fn draw(edit board: Board, x: Int) {
+  expect board.open(Tile { x, y: 0 }) and board.finish(Tile { x, y: 0 })
+}
+
+fn outlook(board: Board) -> (Basis, Day?) {
+  Forecast { basis, complete_on, .. } = Forecast.of(board)
+  (basis, complete_on)
+}
+
+test "with no recent or coming work there's no date" {
+  expect outlook(booked(3, 3, [])) == (:stalled, none)
+  expect outlook(booked(3, 3, [300])) == (:stalled, none)
+}
+
+test "a fully booked quilt is due with its last turn, and complete when that's handed in" {
+  var board = booked(2, 1, [0, 50])
+  expect outlook(board) == (:bookings, 51)
+  draw(edit board, 0)
+  board.begin_day(50)
+  draw(edit board, 1)
+  board.begin_day(200)
+  expect outlook(board) == (:complete, 50)
+}
+
+test "unclaimed tiles are expected at the current pace" {
+  // Two tiles take days 0 to 5, so the other seven take 21 more.
+  expect outlook(booked(3, 3, [0, 4])) == (:pace, 26)
+}
+
+test "a distant booking sets the date, but doesn't slow the pace" {
+  expect outlook(booked(3, 3, [0, 4, 300])) == (:pace, 301)
+}
+
+test "idle days push the date back" {
+  var board = booked(3, 3, [0])
+  draw(edit board, 0)
+  board.begin_day(9)
+  expect outlook(board) == (:pace, 89)
+  board.begin_day(29)
+  expect outlook(board) == (:stalled, none)
+}
+
+test "however fast the artists are, a row grows one turn at a time" {
+  var board = booked(10, 1, [0])
+  draw(edit board, 0)
+  expect outlook(board) == (:pace, 17)
+}
+
+test "a tile beside every artist needs a new one" {
+  board = booked(3, 1, [0])
+  expect needing_new_artist(board, ["0"]) == [Tile { x: 1, y: 0 }]
+  expect needing_new_artist(board, ["0", "ana"]) == []
+}
