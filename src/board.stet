@@ -75,6 +75,16 @@ pub fn Board.has_room_for(self, tile: Tile, artist: Str, days: Days) -> Bool {
     )
 }
 
+// The last day of any neighboring turn that needs some of these days.
+pub fn Board.neighbors_busy_until(self, tile: Tile, days: Days) -> Day? {
+  last_days = Side.all.filter_map(side => {
+    turn = try @beside(tile, side)
+    if turn.is_busy_during(days) { some(turn.days.last) } else { none }
+  })
+
+  last_days.max()
+}
+
 spec fn Board.keeps_work_of(self, earlier: Board) -> Bool {
   every tile, turn in earlier.turns { not turn.is_finished() or @turns.get(tile) == turn }
 }

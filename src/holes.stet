@@ -32,6 +32,7 @@ fn Survey.visit(edit self, tile: Tile, depth: Int) -> Int {
       :claimed => {}
       :reached(earlier) => least = min(least, earlier)
       :unreached => {
+        // allow(may-not-terminate): each call marks one more of at most 4,096 tiles as reached
         beyond = @visit(neighbor, depth + 1)
         if beyond >= depth { @is_cut[@grid.index_of(tile)] = true }
         least = min(least, beyond)
@@ -45,4 +46,8 @@ fn Survey.visit(edit self, tile: Tile, depth: Int) -> Int {
 pub fn Survey.is_hole(self, tile: Tile) -> Bool { @cells[@grid.index_of(tile)] is :unreached }
 
 // Whether claiming this tile would turn another into a hole.
-pub fn Survey.would_enclose(self, tile: Tile) -> Bool { @is_cut[@grid.index_of(tile)] }
+fn Survey.would_enclose(self, tile: Tile) -> Bool { @is_cut[@grid.index_of(tile)] }
+
+pub fn Survey.may_claim(self, tile: Tile) -> Bool {
+  @cells[@grid.index_of(tile)] is not :claimed and not @would_enclose(tile)
+}

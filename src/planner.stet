@@ -7,6 +7,10 @@ import ./holes { Survey }
 // A waiting request. `runs` are the days that its turn could take, earliest first.
 pub data Applicant { request_id: Text, artist: Text, region: Region, runs: List<Days> }
 
+fn Applicant.first_run_from(self, day: Day) -> Days? {
+  @runs.get(@runs.partition_point(run => run.first < day))
+}
+
 // An unclaimed tile that the picture can grow into from the day `ready`.
 data Offer { tile: Tile, ready: Day, distance_from_start: Int }
 
@@ -32,9 +36,14 @@ fn offer_of(board: Board, tile: Tile) -> Offer? {
 fn earliest_run(board: Board, applicant: Applicant, offer: Offer) -> Days? {
   claim if result is some(days) { board.has_room_for(offer.tile, applicant.artist, days) }
 
-  runs = applicant.runs[applicant.runs.partition_point(run => run.first < offer.ready)..]
-  if runs.is_empty() or board.adjoins_tile_of(offer.tile, applicant.artist) { return none }
-  runs.first_where(days => board.has_room_for(offer.tile, applicant.artist, days))
+  var days = try applicant.first_run_from(offer.ready)
+  while not board.has_room_for(offer.tile, applicant.artist, days) {
+    // Waiting helps only if what's in the way is a neighbor's turn.
+    busy_until = try board.neighbors_busy_until(offer.tile, days)
+    days = try applicant.first_run_from(busy_until + 1)
+  }
+
+  days
 }
 
 data Choice { offer: Offer, days: Days, fills_hole: Bool }
@@ -44,18 +53,31 @@ fn Choice.rank(self) -> (Day, Bool, Int, Int, Int) {
   (@days.first, not @fills_hole, @offer.distance_from_start, @offer.tile.y, @offer.tile.x)
 }
 
+fn Choice.beats(self, best: Choice?) -> Bool { @rank() < (best else return true).rank() }
+
 fn best_choice(board: Board, survey: Survey, applicant: Applicant, offers: [Offer]) -> Choice? {
   claim if result is some(choice) {
     board.has_room_for(choice.offer.tile, applicant.artist, choice.days)
   }
 
-  choices = offers.filter_map(offer => {
-    if not applicant.region.has(offer.tile) or survey.would_enclose(offer.tile) { return none }
-    days = try earliest_run(board, applicant, offer)
-    Choice { offer, days, fills_hole: survey.is_hole(offer.tile) }
-  })
+  var best: Choice? = none
+  for offer in offers {
+    invariant if best is some(choice) {
+      board.has_room_for(choice.offer.tile, applicant.artist, choice.days)
+    }
 
-  choices.min_by(choice => choice.rank())
+    if not applicant.region.has(offer.tile) or not survey.may_claim(offer.tile) { continue }
+
+    // Most offers would lose even on their earliest days, so their neighbors needn't be looked up.
+    soonest = applicant.first_run_from(offer.ready) else continue
+    var choice = Choice { offer, days: soonest, fills_hole: survey.is_hole(offer.tile) }
+    if not choice.beats(best) { continue }
+
+    choice.days = earliest_run(board, applicant, offer) else continue
+    if choice.beats(best) { best = choice }
+  }
+
+  best
 }
 
 // An applicant, who has no use for the first `offers_seen` offers.
