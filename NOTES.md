@@ -16,3 +16,37 @@
 6. Nobody is booked outside the region and the free days that they gave.
 7. A missed deadline releases its tile and shifts the turns that depended on it, and finished work
    is never lost.
+
+## Other rules
+Booking
+- A turn takes `turn_days` consecutive free days, and its deadline is the midnight that ends the
+  last of them, in the quilt's time zone.
+- The oldest request that can be booked goes first. It gets its earliest possible days. Between
+  tiles that tie, it gets a hole, or else the nearest to a starting tile, then the top left one.
+- A turn may be booked beside a tile that isn't finished yet, to begin after that tile's deadline.
+- An artist has one turn at a time in a quilt. Quilts don't know of each other's turns.
+- A turn is booked for today only in reply to its artist's own request or new free days. Anyone else
+  is booked from tomorrow. Nothing is sent to artists, so they have to check their requests.
+- Finishing early frees the rest of a turn's days, but doesn't move the turns already booked.
+- A request is refused if no turn fits its free days, or if each of its tiles is finished, is the
+  artist's or adjoins one of theirs. A waiting one that comes to that ends at midnight, `unfilled`.
+
+Shifting
+- A booked turn moves only if no neighbor would be finished in time, or its artist is no longer
+  free. It's then first in line for the same tile. If that fails, its request goes back to its old
+  place in the queue, for any tile in its region.
+- Withdrawing a request shifts turns as a missed deadline does, and leaves no history. Removing an
+  artist withdraws their requests, and their finished tiles stay theirs.
+- A released tile that's surrounded by claimed ones becomes a hole. Nobody is moved to prevent that.
+- An artist who missed a deadline may ask again, at the back of the queue.
+- Deadlines pass while the server is down, but a turn that never got to open isn't missed. It opens
+  late if it has days left, and otherwise shifts. A quilt's day never goes back, even if the clock
+  does.
+
+Limits
+- A quilt has at most 4,096 tiles, 256 to a side, 64 starting tiles and 5,000 artists. A tile is 3
+  to 256 pixels square, a strip is under half of that, and a turn is at most 60 days.
+- A quilt has at most 1,000 requests under way, and an artist 20 of them.
+- Free days are at most 366 days ahead, and those that are past are ignored.
+- A curator has at most 100 quilts. A quilt's settings can't be changed, and neither quilts nor
+  accounts can be deleted.

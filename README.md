@@ -1,4 +1,107 @@
 # Turns on a Pixel Quilt
 
-An HTTP service that books artists' turns on the tiles of a shared picture. SPEC.md describes it,
-and NOTES.md lists its rules.
+An HTTP service that books artists' turns on the tiles of a shared picture, called a quilt. A
+curator creates the quilt and picks its artists. Each artist asks for a tile, or any tile in a
+region, and gives their free days. The service books turns that grow outward from finished work,
+shows each artist just the border strips of finished neighbors, shifts turns when a deadline is
+missed, and forecasts when the picture will be complete. NOTES.md has the finer rules.
+
+## Running it
+
+    stet build
+    tmp/main
+
+It listens on `HOST` (127.0.0.1) and `PORT` (8080), and keeps its data in the folder `DATA` (data).
+Set `HOSTS` to the names that it's reached by. This example needs curl, jq and ImageMagick:
+
+```sh
+api=http://127.0.0.1:8080
+join() { curl -s $api/join -d "name=$1&password=a+long+password" | jq -r .token; }
+as() { token=$1; shift; curl -s -H "Authorization: Bearer $token" "$@"; }
+cora=$(join cora) ana=$(join ana) bia=$(join bia)
+
+# Cora creates a quilt, and picks two artists.
+quilt=$api/quilts/$(as $cora $api/quilts --json \
+  '{"title":"Rio","columns":4,"rows":3,"starts":[{"x":1,"y":1}],"turn_days":1}' | jq -r .id)
+as $cora -X PUT $quilt/artists/ana
+as $cora -X PUT $quilt/artists/bia
+
+# Ana draws the starting tile today.
+free="\"free_days\":[\"$(TZ=America/Sao_Paulo date +%F)\"]"
+as $ana $quilt/requests --json '{"tile":{"x":1,"y":1},'$free'}'
+convert -size 64x64 gradient:gold-green -depth 8 tile.ppm
+as $ana -T tile.ppm $quilt/tiles/1/1
+
+# Bia takes any tile on the right. She gets (2, 1), and a canvas with Ana's strip on its left.
+as $bia $quilt/requests --json '{"region":{"x":2,"y":0,"columns":2,"rows":3},'$free'}'
+as $bia $quilt/tiles/2/1/canvas | convert - canvas.png
+
+as $cora $quilt/forecast
+as $cora $quilt/picture | convert - picture.png
+```
+
+## Routes
+
+`POST /join` and `POST /login` take a `name` and a `password`, and return a bearer `token`, which
+`POST /logout` ends. Below, `…` is `/quilts/:id`, and tile (0, 0) is at the top left.
+
+| Route | Who | What it does |
+|-|-|-|
+| `POST /quilts` | any account | Creates a quilt from `title`, `columns`, `rows` and `starts`. It may also have `turn_days` (3), `time_zone` (America/Sao_Paulo), and in pixels `tile_size` (64) and `strip_width` (4) |
+| `GET /quilts` | any account | Lists the quilts that you're `curating` or `drawing` |
+| `GET …` | both | Shows the quilt's settings |
+| `GET …/artists` | curator | Lists the artists |
+| `PUT …/artists/:name` | curator | Adds an artist |
+| `DELETE …/artists/:name` | both | Removes an artist, or leaves |
+| `POST …/requests` | artist | Asks for one turn, with a `tile` or a `region`, and `free_days` |
+| `GET …/requests` | both | Lists the requests that are `waiting`, `booked` or `open`, oldest first |
+| `GET …/history` | both | Lists those that are `finished`, `missed` or `unfilled`, newest first |
+| `GET …/requests/:id` | both | Shows a request's `status`, and its `turn`: the tile, days and deadline |
+| `PUT …/requests/:id/free-days` | artist | Replaces its `free_days`, until its turn opens |
+| `DELETE …/requests/:id` | both | Withdraws it, and releases its tile |
+| `GET …/tiles` | both | Lists the claimed tiles |
+| `GET …/tiles/:x/:y/canvas` | artist | During your turn, gives a blank tile with the neighbors' strips around it |
+| `PUT …/tiles/:x/:y` | artist | Hands in the tile, alone or on its canvas, which finishes your turn |
+| `GET …/tiles/:x/:y` | curator | Gives a finished tile |
+| `GET …/picture` | curator | Gives the picture so far, with gray for what isn't drawn |
+| `GET …/forecast` | curator | Gives the forecast |
+
+An artist sees and changes only their own requests. Pictures are binary PPM files (P6, 8 bits a
+sample). If a list has a `next`, pass it as `?from=` to get more. An error has an `error` code and a
+`message`.
+
+The forecast's `basis` says where its `complete_on` comes from:
+
+- `complete`: the day that the last tile was handed in.
+- `bookings`: every tile is claimed, and this is the last turn's last day.
+- `pace`: the unclaimed tiles are expected at the pace of those finished or due within 28 days of
+  today. The date is no sooner than the last booking, or than whole turns could reach every tile.
+- `stalled`: nothing is finished or due within those days, so there's no date.
+
+It also lists any `holes`, and under `needs_new_artist` the tiles that adjoin one of every artist's.
+
+## What's proved, and what's tested
+
+Proved, of every schedule that the server can hold (src/board.stet):
+
+- Two tiles that share an edge never have open turns at once, and never have the same artist.
+- An open turn is on a starting tile or beside a finished one.
+- Moving to a new day releases every tile that's overdue, and no change to the board releases a
+  finished one.
+
+Also proved (src/main.stet and src/access.stet): stored pixels are read by just two functions. The
+one for whole tiles answers only the curator. The one for strips answers only the artist whose turn
+is open on the board that it's given. That it's given today's board, and cuts out nothing but the
+facing strips, is only tested.
+
+Checked on every change (src/state.stet): a tile's pixels come from the artist who finished it and
+never change, only the curator adds artists, and a curator doesn't draw.
+
+Only tested:
+
+- Turns do get booked and opened, in order of asking, within the artist's region and free days, and
+  without enclosing a hole. The planner is compared with a slow, plain one on random quilts.
+- Shifting, deadlines at local midnight, and the forecast.
+- Keeping quilts and artists apart, simultaneous requests, crashes and disk faults.
+- The largest quilt and queue, on the built server (test/largest.py), and the largest picture
+  (slow/largest_picture.sh).
