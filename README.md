@@ -12,7 +12,7 @@ missed, and forecasts when the picture will be complete. NOTES.md has the finer 
     tmp/main
 
 It listens on `HOST` (127.0.0.1) and `PORT` (8080), and keeps its data in the folder `DATA` (data).
-Set `HOSTS` to the names that it's reached by. This example needs curl, jq and ImageMagick:
+Set `HOSTS` to the names that it's reached by. This example needs curl and jq:
 
 ```sh
 api=http://127.0.0.1:8080
@@ -26,18 +26,18 @@ quilt=$api/quilts/$(as $cora $api/quilts --json \
 as $cora -X PUT $quilt/artists/ana
 as $cora -X PUT $quilt/artists/bia
 
-# Ana draws the starting tile today.
+# Ana draws the starting tile today, in plain black.
 free="\"free_days\":[\"$(TZ=America/Sao_Paulo date +%F)\"]"
 as $ana $quilt/requests --json '{"tile":{"x":1,"y":1},'$free'}'
-convert -size 64x64 gradient:gold-green -depth 8 tile.ppm
+{ echo 'P6 64 64 255'; head -c $((64 * 64 * 3)) /dev/zero; } > tile.ppm
 as $ana -T tile.ppm $quilt/tiles/1/1
 
 # Bia takes any tile on the right. She gets (2, 1), and a canvas with Ana's strip on its left.
 as $bia $quilt/requests --json '{"region":{"x":2,"y":0,"columns":2,"rows":3},'$free'}'
-as $bia $quilt/tiles/2/1/canvas | convert - canvas.png
+as $bia $quilt/tiles/2/1/canvas > canvas.ppm
 
 as $cora $quilt/forecast
-as $cora $quilt/picture | convert - picture.png
+as $cora $quilt/picture > picture.ppm
 ```
 
 ## Routes
@@ -78,7 +78,8 @@ The forecast's `basis` says where its `complete_on` comes from:
   today. The date is no sooner than the last booking, or than whole turns could reach every tile.
 - `stalled`: nothing is finished or due within those days, so there's no date.
 
-It also lists any `holes`, and under `needs_new_artist` the tiles that adjoin one of every artist's.
+It also lists any `holes`, and under `needs_new_artist` the tiles that nobody may take, because
+every artist already has one beside them.
 
 ## What's proved, and what's tested
 
