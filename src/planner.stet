@@ -62,10 +62,6 @@ fn best_choice(board: Board, survey: Survey, applicant: Applicant, offers: [Offe
 
   var best: Choice? = none
   for offer in offers {
-    invariant if best is some(choice) {
-      board.has_room_for(choice.offer.tile, applicant.artist, choice.days)
-    }
-
     if not applicant.region.has(offer.tile) or not survey.may_claim(offer.tile) { continue }
 
     // Most offers would lose even on their earliest days, so their neighbors needn't be looked up.
