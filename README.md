@@ -87,8 +87,7 @@ Proved, of every schedule that the server can hold (src/board.stet):
 
 - Two tiles that share an edge never have open turns at once, and never have the same artist.
 - An open turn is on a starting tile or beside a finished one.
-- Moving to a new day releases every tile that's overdue, and no change to the board releases a
-  finished one.
+- Moving to a new day releases every tile that's overdue, and none that's finished.
 
 Also proved (src/main.stet and src/access.stet): stored pixels are read by just two functions. The
 one for whole tiles answers only the curator. The one for strips answers only the artist whose turn
@@ -96,7 +95,8 @@ is open on the board that it's given. That it's given today's board, and cuts ou
 facing strips, is only tested.
 
 Checked on every change (src/state.stet): a tile's pixels come from the artist who finished it and
-never change, only the curator adds artists, and a curator doesn't draw.
+never change, only the curator adds artists, and a curator doesn't draw. Each withdrawal or shift
+also checks that the tile it releases isn't finished.
 
 Only tested:
 
