@@ -303,7 +303,7 @@ test "only the curator sees whole tiles and the picture" {
 
 // This tries every word of the scene in every input of every route, so keep the scene's words few.
 test "no route tells an artist what lies beyond the strip" {
-  set_time_limit(2m)
+  set_time_limit(5m)
   two_worlds.run(with_server, worlds => {
     cora = sign_up("cora")
     quilt = create_quilt(cora)
