@@ -2,9 +2,12 @@
 // 2027-03-01 at 09:00 UTC.
 import json
 import tasks
+import time { Date }
 import server/access_test { Customer }
 import server/request_search
-import server/scenarios { Reply, TestClient, anonymous, as_user, day, kill, start, wait }
+import server/scenarios {
+  Reply, TestClient, anonymous, as_user, day, kill, move_clock, start, wait,
+}
 import server/two_worlds
 import ./grid { Coordinate, Tile }
 
@@ -20,8 +23,8 @@ const small_quilt = `{"title":"Rio","columns":3,"rows":2,"starts":[{"x":0,"y":0}
   + `"turn_days":2,"tile_size":3,"strip_width":1}`
 
 // Returns the new quilt's path.
-fn create_quilt(curator: TestClient, title: Str = "Rio") -> Text {
-  "/quilts/{curator.post("/quilts", small_quilt.replace("Rio", title)).text_at("id")}"
+fn create_quilt(curator: TestClient, settings: Str = small_quilt) -> Text {
+  "/quilts/{curator.post("/quilts", settings).text_at("id")}"
 }
 
 test "a quilt survives a crash, and outsiders can't find it" {
@@ -76,24 +79,37 @@ test "the curator picks the artists" {
   })
 }
 
-// Asks for one tile, with the first twelve days of March free.
-fn send_request(artist: TestClient, quilt: Str, x: Coordinate, y: Coordinate) -> Reply {
-  free_days = List.filled_by(12, n => "2027-03-{(n + 1).zero_pad(2)}")
+const early_march: List<Date> = List.filled_by(12, n => Date { year: 2027, month: 3, day: n + 1 })
+
+// Asks for one tile.
+fn send_request(
+  artist: TestClient,
+  quilt: Str,
+  x: Coordinate,
+  y: Coordinate,
+  free_days: [Date] = early_march,
+) -> Reply {
   body = json.object().put("tile", Tile { x, y }).put("free_days", free_days).finish()
   artist.post("{quilt}/requests", body)
 }
 
 // Returns the new request's path.
-fn ask(artist: TestClient, quilt: Str, x: Coordinate, y: Coordinate) -> Text {
-  "{quilt}/requests/{send_request(artist, quilt, x, y).text_at("id")}"
+fn ask(
+  artist: TestClient,
+  quilt: Str,
+  x: Coordinate,
+  y: Coordinate,
+  free_days: [Date] = early_march,
+) -> Text {
+  "{quilt}/requests/{send_request(artist, quilt, x, y, free_days).text_at("id")}"
 }
 
 // Cora's small quilt, and its three artists.
 data Studio { quilt: Text, cora: TestClient, ana: TestClient, bia: TestClient, caio: TestClient }
 
-fn open_studio() -> Studio {
+fn open_studio(settings: Str = small_quilt) -> Studio {
   cora = sign_up("cora")
-  quilt = create_quilt(cora)
+  quilt = create_quilt(cora, settings)
   (ana, bia) = (add_artist(cora, quilt, "ana"), add_artist(cora, quilt, "bia"))
   Studio { caio: add_artist(cora, quilt, "caio"), quilt, cora, ana, bia }
 }
@@ -113,6 +129,63 @@ test "a deadline is missed at midnight in São Paulo, and the next turn shifts" 
     expect ana.get(first).text_at("status") == "missed"
     expect caio.get(spare).text_at("turn.first_day") == "2027-03-04"
     expect bia.get(second).text_at("turn.first_day") == "2027-03-06"
+  })
+}
+
+test "one turn ends as the next opens, at the quilt's own midnight, whatever its clocks do" {
+  (time_zone, last_day, deadline) = each(
+    ("Pacific/Kiritimati", "2027-03-05", "2027-03-05T10:00:00.000Z"),
+    ("Pacific/Pago_Pago", "2027-03-05", "2027-03-06T11:00:00.000Z"),
+    ("Asia/Kathmandu", "2027-03-05", "2027-03-05T18:15:00.000Z"),
+    ("Europe/Lisbon", "2027-03-28", "2027-03-28T23:00:00.000Z"),     // The day has 23 hours.
+    ("America/Santiago", "2027-04-03", "2027-04-04T04:00:00.000Z"),  // Its last hour comes twice.
+    ("Asia/Beirut", "2027-03-27", "2027-03-27T22:00:00.000Z"),       // Midnight is skipped.
+    ("Atlantic/Azores", "2027-10-30", "2027-10-31T00:00:00.000Z"),   // Midnight comes twice.
+  )
+  due = Date.parse(last_day) else panic("it's a date")
+  midnight = time.parse(deadline) else panic("it's a time")
+  free_days = [-1, 0, 1, 2].filter_map(n => due.plus_days(n))
+  with_server(() => {
+    move_clock(midnight - 36h - Clock.now())
+    settings = small_quilt.replace(`"starts":[`, `"time_zone":"ZONE","starts":[{"x":1,"y":0},`)
+    Studio { quilt, ana, bia, .. } = open_studio(settings.replace("ZONE", time_zone))
+    (first, second) = (ask(ana, quilt, 0, 0, free_days), ask(bia, quilt, 1, 0, free_days))
+    expect ana.get(first).text_at("turn.deadline") == deadline
+
+    wait(midnight - 1m - Clock.now())
+    expect [ana.get(first), bia.get(second)].map(it => it.text_at("status")) == ["open", "booked"]
+    expect ana.get("{quilt}/tiles/0/0/canvas").status() == 200
+
+    // The second look comes after any hour that's repeated.
+    for pause in [2m, 1h] {
+      wait(pause)
+      expect [ana.get(first), bia.get(second)].map(it => it.text_at("status")) == ["missed", "open"]
+      expect ana.get("{quilt}/tiles/0/0/canvas").status() == 403
+    }
+  })
+}
+
+test "a deadline holds even if the job that passes midnight is late" {
+  with_server(() => {
+    Studio { quilt, ana, .. } = open_studio()
+    first = ask(ana, quilt, 0, 0)
+    move_clock(day * 2)
+    expect ana.get("{quilt}/tiles/0/0/canvas").status() == 403
+    expect hand_in(ana, "{quilt}/tiles/0/0").status() == 403
+    expect ana.get(first).text_at("status") == "open"  // So the job hadn't run.
+  })
+}
+
+test "a missed turn doesn't come back when the server's clock is set back" {
+  with_server(() => {
+    Studio { quilt, ana, bia, .. } = open_studio()
+    first = ask(ana, quilt, 0, 0)
+    wait(day * 2)
+    move_clock(day * -2)
+    wait(1m)
+    expect ana.get(first).text_at("status") == "missed"
+    expect hand_in(ana, "{quilt}/tiles/0/0").status() == 403
+    expect send_request(bia, quilt, 0, 0).text_at("turn.first_day") == "2027-03-03"
   })
 }
 
@@ -352,7 +425,7 @@ test "artists see which tiles are claimed, but not by whom" {
 // A customer is a collective with a quilt of its own.
 fn set_up_customer(name: Str) -> Customer {
   curator = sign_up(name)
-  quilt = create_quilt(curator, name)
+  quilt = create_quilt(curator, small_quilt.replace("Rio", name))
   artist = add_artist(curator, quilt, "{name}_artist")
   leaver = add_artist(curator, quilt, "{name}_leaver")
   _ = ask(artist, quilt, 0, 0)
