@@ -33,8 +33,8 @@ Booking
 
 Shifting
 - A booked turn moves only if no neighbor would be finished in time, or its artist is no longer
-  free. It's then first in line for the same tile. If that fails, its request goes back to its old
-  place in the queue, for any tile in its region.
+  free. It's then first in line for the same tile, while those who were waiting are booked. If that
+  fails, its request goes back to its old place in the queue, for any tile in its region.
 - Withdrawing a request shifts turns as a missed deadline does, and leaves no history. Removing an
   artist withdraws their requests, and their finished tiles stay theirs.
 - A released tile that's surrounded by claimed ones becomes a hole. Nobody is moved to prevent that.

@@ -1,9 +1,10 @@
 // Slow, plain versions of the rules, written from the words in NOTES.md and README.md. They call
 // nothing of the code that they check.
-import ./board { Board, Turn }
-import ./calendar { Days }
+import ./board { Layout, Turn }
+import ./calendar { Day, Days }
 import ./grid { Grid, Region, Tile }
 import ./planner { Applicant }
+import ./schedule { Ended, Refusal, TileRequest }
 
 pub fn steps_between(a: Tile, b: Tile) -> Int { (a.x - b.x).abs() + (a.y - b.y).abs() }
 
@@ -59,9 +60,9 @@ pub fn has_conflict(turns: Map<Tile, Turn>, tile: Tile, artist: Str, days: Days)
   })
 }
 
-fn best_turn(board: Board, turns: Map<Tile, Turn>, applicant: Applicant) -> (Tile, Turn)? {
+fn best_turn(layout: Layout, turns: Map<Tile, Turn>, applicant: Applicant) -> (Tile, Turn)? {
   Applicant { request_id, artist, region, runs } = applicant
-  (grid, starts, claimed) = (board.layout.grid, board.layout.starts, turns.keys())
+  (grid, starts, claimed) = (layout.grid, layout.starts, turns.keys())
   wanted = unclaimed(grid, claimed).filter(tile => is_inside(tile, region))
   for days in runs {
     allowed = wanted.filter(tile => {
@@ -81,11 +82,15 @@ fn best_turn(board: Board, turns: Map<Tile, Turn>, applicant: Applicant) -> (Til
   none
 }
 
-// The turns that the board should have once these applicants are booked.
-pub fn book_all(board: Board, applicants: [Applicant]) -> Map<Tile, Turn> {
-  var turns = board.turns, queue = copy applicants, place = 0
+// The turns that a board should have once these applicants are booked.
+pub fn book_all(
+  layout: Layout,
+  take earlier: Map<Tile, Turn>,
+  applicants: [Applicant],
+) -> Map<Tile, Turn> {
+  var turns = earlier, queue = copy applicants, place = 0
   while place < queue.size {
-    if best_turn(board, turns, queue[place]) is some((tile, turn)) {
+    if best_turn(layout, turns, queue[place]) is some((tile, turn)) {
       turns[tile] = turn
       _ = queue.remove(place)
       place = 0
@@ -95,4 +100,141 @@ pub fn book_all(board: Board, applicants: [Applicant]) -> Map<Tile, Turn> {
   }
 
   turns
+}
+
+// All that a Schedule holds. During a change, `shifted` has the tile that each request has lost.
+pub data Plan {
+  layout: Layout,
+  today: Day = 0,
+  turns: Map<Tile, Turn> = Map(),
+  requests: List<TileRequest> = [],
+  shifted: Map<Text, Tile> = Map(),
+}
+
+fn Plan.tile_of(self, id: Str) -> Tile? {
+  @turns.keys().first_where(tile => @turns[tile].request_id == id)
+}
+
+// Each run of free days that could hold a turn. Only the one who is asking may begin today.
+fn Plan.runs_of(self, request: TileRequest, is_asking: Bool) -> List<Days> {
+  length = @layout.turn_days
+  request.free_days.sorted()
+    .filter(first => first > @today or (first == @today and is_asking))
+    .filter(first => List.filled_by(length, n => first + n).all(day => request.free_days.has(day)))
+    .map(first => Days { first, last: first + length - 1 })
+}
+
+fn Plan.refusal(self, request: TileRequest, is_asking: Bool) -> Refusal? {
+  if @runs_of(request, is_asking).is_empty() { return :too_few_days }
+  wanted = unclaimed(@layout.grid, []).filter(tile => is_inside(tile, request.region))
+  is_hopeless = wanted.all(tile => @turns.any((other, turn) => {
+    (other == tile and turn.stage is :finished(_))
+      or (steps_between(tile, other) <= 1 and turn.artist == request.artist)
+  }))
+
+  if is_hopeless { :no_tile_left } else { none }
+}
+
+fn Plan.shift(edit self, tile: Tile) {
+  @shifted[@turns[tile].request_id] = tile
+  _ = @turns.swap_remove(tile)
+}
+
+// A booked turn that no neighbor would be finished in time for.
+fn Plan.stranded_tile(self) -> Tile? {
+  @turns.keys().first_where(tile => {
+    @turns[tile].stage is :booked
+      and not @layout.starts.has(tile)
+      and not has_support(@turns, tile, @turns[tile].days)
+  })
+}
+
+// The requests that have no turn, oldest first.
+fn Plan.queue(self, asking: Str) -> List<Applicant> {
+  @requests.filter(request => @tile_of(request.id) is none).map(request => {
+    TileRequest { id, artist, region, .. } = request
+    Applicant { request_id: id, artist, region, runs: @runs_of(request, id == asking) }
+  })
+}
+
+fn Plan.settle(edit self, asking: Str = "") {
+  while @stranded_tile() is some(tile) { @shift(tile) }
+
+  // Those who were shifted are first in line, each for just the tile that they had.
+  first_in_line = @queue(asking).filter_map(applicant => {
+    tile = try @shifted.get(applicant.request_id)
+    Applicant { ..applicant, region: Region { x: tile.x, y: tile.y } }
+  })
+
+  others = @queue(asking).filter(applicant => not @shifted.has(applicant.request_id))
+  @turns = book_all(@layout, @turns, first_in_line + others)
+
+  // Whoever is still waiting is then back in their old place, for their whole region.
+  @turns = book_all(@layout, @turns, @queue(asking))
+  @shifted.clear()
+
+  for _, edit turn in @turns {
+    if turn.stage is :booked and turn.days.first <= @today { turn.stage = :open }
+  }
+}
+
+fn Plan.take_request(edit self, id: Str) -> TileRequest {
+  @requests.remove(@requests.find_where(request => request.id == id) else panic("it has ended"))
+}
+
+pub fn Plan.add(edit self, request: TileRequest) -> Refusal? {
+  if @refusal(request, true) is some(refusal) { return refusal }
+  @requests.push(request)
+  @settle(request.id)
+  none
+}
+
+pub fn Plan.change_free_days(edit self, place: Size, free_days: [Day]) -> Refusal? {
+  changed = TileRequest { ..@requests[place], free_days }
+  (held, runs) = (@tile_of(changed.id), @runs_of(changed, true))
+  if held is some(tile) and @turns[tile].stage is :open { return :turn_is_open }
+  if runs.is_empty() { return :too_few_days }
+  if held is some(tile) and not runs.has(@turns[tile].days) { @shift(tile) }
+  @requests[place] = changed
+  @settle(changed.id)
+  none
+}
+
+pub fn Plan.withdraw(edit self, ids: [Text]) {
+  for id in ids { _ = @take_request(id) }
+  @turns.retain((_, turn) => not ids.has(turn.request_id))
+  @settle()
+}
+
+pub fn Plan.finish(edit self, tile: Tile) -> Ended? {
+  turn = copy try @turns.get(tile)
+  if turn.stage is not :open { return none }
+  @turns[tile] = Turn { ..turn, stage: :finished(@today) }
+  ended = Ended { request: @take_request(turn.request_id), outcome: :finished(tile, turn.days) }
+  @settle()
+  ended
+}
+
+// The server sees none of the days between.
+pub fn Plan.skip_to(edit self, today: Day) -> List<Ended> {
+  @today = today
+  var ended = List<Ended>()
+  for tile, turn in copy @turns {
+    if turn.days.last >= today { continue }
+    if turn.stage is :booked { @shift(tile) }
+    if turn.stage is :open {
+      _ = @turns.swap_remove(tile)
+      request = @take_request(turn.request_id)
+      ended.push(Ended { request, outcome: :missed(tile, turn.days) })
+    }
+  }
+
+  @settle()
+  for request in copy @requests {
+    if @tile_of(request.id) is none and @refusal(request, false) is not none {
+      ended.push(Ended { request: @take_request(request.id), outcome: :unfilled })
+    }
+  }
+
+  ended
 }

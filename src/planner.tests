@@ -61,7 +61,7 @@ test "the planner agrees with trying everything" (seed: u64) {
       asks("{rng.below(6)}", region, first, first + rng.below(16))
     })
 
-    expected = model.book_all(board, applicants)
+    expected = model.book_all(board.layout, board.turns, applicants)
     book_all(edit board, applicants)
     expect board.turns == expected
 

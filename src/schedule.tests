@@ -85,6 +85,18 @@ test "if nobody else wants a missed tile, the turns that depended on it move up"
   expect schedule.shown() == "bia3 caio5 - -"
 }
 
+test "a shifted turn is first in line for its tile, even ahead of an older request" {
+  var schedule = row()
+  schedule.ask("ana", only(0))
+  schedule.ask("bia", only(1), first: 1, last: 2)
+  schedule.ask("caio", only(1))
+  schedule.change_free_days("bia", [5, 6])
+  schedule.ask("davi", only(0))
+  expect schedule.shown() == "ana0* caio2 - -"
+  _ = schedule.begin_day(2)
+  expect schedule.shown() == "davi3 caio5 - -"
+}
+
 test "a turn that can't shift yet keeps its place in line" {
   var schedule = row()
   schedule.ask("ana", only(0))
@@ -149,6 +161,17 @@ test "new free days move a turn only if they have to" {
   expect schedule.shown() == "ana0* bia8 caio10 -"
 }
 
+test "new free days that rule out a turn's tile may get another, even today" {
+  var schedule = row([at(0), at(3)])
+  schedule.ask("ana", only(0))
+  schedule.ask("bia", whole_row, first: 2)
+  schedule.ask("caio", Region { x: 1, y: 0, columns: 3 }, first: 2)
+  schedule.withdraw(["bia"])
+  expect schedule.shown() == "ana0* caio2 - -"
+  schedule.change_free_days("caio", [0, 1])
+  expect schedule.shown() == "ana0* - - caio0*"
+}
+
 test "withdrawing releases the tile" {
   var schedule = row()
   for name in ["ana", "bia", "caio"] { schedule.ask(name, whole_row) }
@@ -202,5 +225,66 @@ test "whatever happens, every turn suits its artist and can open on time" (seed:
     }
 
     expect_sound(schedule)
+  }
+}
+
+type Move =
+  | ask(TileRequest)
+  | change_free_days(Size, List<Day>)
+  | withdraw(List<Text>)
+  | finish(Tile)
+  | skip_to(Day)
+
+fn random_move(edit rng: random.Rng, plan: model.Plan, new_id: Str) -> Move {
+  (grid, requests) = (plan.layout.grid, plan.requests)
+  (first, artist) = (plan.today + rng.below(3), "{rng.below(9)}")
+  free_days = List.filled_by(2 + rng.below(20), n => first + n).filter(_ => rng.below(8) > 0)
+  open = plan.turns.keys().filter(tile => plan.turns[tile].stage is :open)
+  match rng.below(16) {
+    0 | 1 | 2 if rng.choice(open) is some(tile) => :finish(tile)
+    3 | 4 => :skip_to(plan.today + 1 + rng.below(2) * rng.below(4))
+    5 | 6 if not requests.is_empty() => :change_free_days(rng.below(requests.size), free_days)
+    7 => :withdraw(requests.filter(request => request.artist == artist).map(request => request.id))
+    else => {
+      (x, y) = (rng.below(grid.columns), rng.below(grid.rows))
+      (columns, rows) = (1 + rng.below(grid.columns - x), 1 + rng.below(grid.rows - y))
+      :ask(TileRequest { id: new_id, artist, region: Region { x, y, columns, rows }, free_days })
+    }
+  }
+}
+
+fn refusal_of(change: fn() fails Refusal) -> Refusal? {
+  change() catch refusal { return refusal }
+  none
+}
+
+fn by_id(ended: [Ended]) -> List<Ended> { ended.sorted_by(it => it.request.id[..]) }
+
+test "a schedule agrees with a plain model about who moves, who stays and who goes first" (
+  seed: u64,
+) {
+  var rng = random.new(seed)
+  grid = Grid { columns: 3 + rng.below(3), rows: 3 + rng.below(2) }
+  starts = List.filled_by(1 + rng.below(3), _ => grid.tiles()[rng.below(grid.size())])
+  layout = Layout { grid, starts, turn_days: 1 + rng.below(3) }
+  var schedule = Schedule(layout, 0), plan = model.Plan { layout }
+  for step in 0..80 {
+    match random_move(edit rng, plan, "{step}") {
+      :ask(request) => expect refusal_of(() => schedule.add(request)) == plan.add(request)
+      :change_free_days(place, days) => {
+        id = copy plan.requests[place].id
+        refusal = refusal_of(() => schedule.change_free_days(id, days))
+        expect refusal == plan.change_free_days(place, days)
+      }
+      :withdraw(ids) => {
+        schedule.withdraw(ids)
+        plan.withdraw(ids)
+      }
+      :finish(tile) => expect schedule.finish(tile) == plan.finish(tile)
+      :skip_to(day) => expect by_id(schedule.begin_day(day)) == by_id(plan.skip_to(day))
+    }
+
+    expect schedule.board.turns == plan.turns
+    expect schedule.requests == plan.requests
   }
 }
