@@ -179,6 +179,34 @@ test "withdrawing releases the tile" {
   expect schedule.shown() == "ana0* caio2 - -"
 }
 
+type Trigger = hand_in | missed_deadline | withdrawal | new_free_days
+
+test "whatever sets off new bookings, they don't close a ring around an unclaimed tile" {
+  grid = Grid { columns: 3, rows: 3 }
+  (north, west, east) = (Tile { x: 1, y: 0 }, Tile { x: 0, y: 1 }, Tile { x: 2, y: 1 })
+  south = Tile { x: 1, y: 2 }
+  var schedule = Schedule(Layout { grid, starts: [north, west, east, south], turn_days: 2 }, 0)
+  for (artist, tile, first) in [
+    ("ana", north, 0),
+    ("bia", west, 4),
+    ("caio", east, 4),
+    ("davi", south, 0),
+    ("eva", north, 0),
+  ] {
+    schedule.ask(artist, Region { x: tile.x, y: tile.y }, first)
+  }
+
+  // Davi's tile would close the ring. If Ana loses hers, he gets it, and then Eva's would.
+  match each(Trigger.all) {
+    :hand_in => expect schedule.finish(north) is not none
+    :missed_deadline => expect schedule.begin_day(2).size == 1
+    :withdrawal => schedule.withdraw(["ana"])
+    :new_free_days => schedule.change_free_days("bia", [8, 9])
+  }
+
+  expect schedule.board.turns.size == 3
+}
+
 fn expect_sound(schedule: Schedule) {
   (turns, today) = (schedule.board.turns, schedule.board.today)
   expect schedule.bookings().size == turns.count((_, turn) => turn.stage is not :finished(_))
@@ -186,12 +214,25 @@ fn expect_sound(schedule: Schedule) {
     if turn.stage is :finished(_) { continue }
     request = schedule.request(turn.request_id) else panic("a turn has no request")
     expect request.artist == turn.artist and model.is_inside(tile, request.region)
-    expect turn.days.last == turn.days.first + 1 and today <= turn.days.last
-    expect request.free_days.has(turn.days.first) and request.free_days.has(turn.days.last)
+    days = List.filled_by(schedule.board.layout.turn_days, n => turn.days.first + n)
+    expect days.last() == turn.days.last and today <= turn.days.last
+    expect days.all(day => request.free_days.has(day))
     expect (turn.stage is :open) == (turn.days.first <= today)
     expect not model.has_conflict(turns, tile, turn.artist, turn.days)
     expect schedule.board.layout.starts.has(tile) or model.has_support(turns, tile, turn.days)
   }
+}
+
+// A release may leave a hole, but the turns that are then booked add none.
+fn expect_no_hole_from_booking(before: Board, after: Board) {
+  grid = before.layout.grid
+  stayed = before.turns.keys().filter(tile => {
+    (was, now) = (before.turns[tile], after.turns.get(tile) else return false)
+    (was.request_id, was.days) == (now.request_id, now.days)
+  })
+
+  left_by_releases = model.holes(grid, stayed)
+  expect model.holes(grid, after.turns.keys()).all(hole => left_by_releases.has(hole))
 }
 
 test "whatever happens, every turn suits its artist and can open on time" (seed: u64) {
@@ -225,6 +266,7 @@ test "whatever happens, every turn suits its artist and can open on time" (seed:
     }
 
     expect_sound(schedule)
+    expect_no_hole_from_booking(before.board, schedule.board)
   }
 }
 
@@ -269,6 +311,7 @@ test "a schedule agrees with a plain model about who moves, who stays and who go
   layout = Layout { grid, starts, turn_days: 1 + rng.below(3) }
   var schedule = Schedule(layout, 0), plan = model.Plan { layout }
   for step in 0..80 {
+    before = copy schedule.board
     match random_move(edit rng, plan, "{step}") {
       :ask(request) => expect refusal_of(() => schedule.add(request)) == plan.add(request)
       :change_free_days(place, days) => {
@@ -284,6 +327,8 @@ test "a schedule agrees with a plain model about who moves, who stays and who go
       :skip_to(day) => expect by_id(schedule.begin_day(day)) == by_id(plan.skip_to(day))
     }
 
+    expect_sound(schedule)
+    expect_no_hole_from_booking(before, schedule.board)
     expect schedule.board.turns == plan.turns
     expect schedule.requests == plan.requests
   }
