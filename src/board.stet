@@ -32,6 +32,7 @@ pub type Board { pub readonly layout: Layout, pub readonly today: Day, pub reado
   claim every tile, turn in @turns {
     turn.stage is :booked or @layout.starts.has(tile) or has_finished_neighbor(@turns, tile)
   }
+  claim every method { @follows(old self) }
 
 pub Board is store.Row
 
@@ -85,21 +86,22 @@ pub fn Board.neighbors_busy_until(self, tile: Tile, days: Days) -> Day? {
   last_days.max()
 }
 
-spec fn Board.keeps_work_of(self, earlier: Board) -> Bool {
-  every tile, turn in earlier.turns { not turn.is_finished() or @turns.get(tile) == turn }
+// Whether this can be a later state of that board: the same quilt, no earlier day, and with each
+// turn that was finished still as it was.
+pub fn Board.follows(self, earlier: Board) -> Bool {
+  @layout == earlier.layout and @today >= earlier.today and every tile, turn in earlier.turns {
+    turn.stage is not :finished(_) or @turns.get(tile) == turn
+  }
 }
 
 pub fn Board.book(edit self, tile: Tile, take turn: Turn) {
   proved require turn.stage is :booked and @has_room_for(tile, turn.artist, turn.days)
-  claim @keeps_work_of(old self)
 
   @turns[tile] = turn
 }
 
 // Opens a booked turn, if this is one of its days and it has something to grow from.
 pub fn Board.open(edit self, tile: Tile) -> Bool {
-  claim @keeps_work_of(old self)
-
   turn = @turns.get(tile) else return false
   if turn.stage is not :booked or not turn.days.has(@today) { return false }
   if not @layout.starts.has(tile) and not has_finished_neighbor(@turns, tile) { return false }
@@ -110,7 +112,6 @@ pub fn Board.open(edit self, tile: Tile) -> Bool {
 // Returns false unless the tile's turn was open.
 pub fn Board.finish(edit self, tile: Tile) -> Bool {
   claim result == ((old @turns).get(tile)?.stage == :open)
-  claim @keeps_work_of(old self)
 
   turn = @turns.get(tile) else return false
   if turn.stage is not :open { return false }
@@ -121,7 +122,7 @@ pub fn Board.finish(edit self, tile: Tile) -> Bool {
 // Makes an unfinished tile unclaimed again.
 pub fn Board.release(edit self, tile: Tile) {
   require @turns.get(tile) is some(turn) and not turn.is_finished()
-  claim not @turns.has(tile) and @keeps_work_of(old self)
+  claim not @turns.has(tile)
 
   _ = @turns.swap_remove(tile)
 }
@@ -130,7 +131,6 @@ pub fn Board.release(edit self, tile: Tile) {
 pub fn Board.begin_day(edit self, today: Day) {
   require today > @today
   claim every _, turn in @turns { turn.stage is :finished(_) or today <= turn.days.last }
-  claim @keeps_work_of(old self)
 
   @turns.retain((_, turn) => not turn.is_overdue(today))
   @today = today

@@ -9,8 +9,7 @@ import ./board { Layout, TurnDays }
 import ./calendar
 import ./grid { Grid, Length, Tile }
 import ./schedule { Schedule }
-import ./state { database, Quilt, StripWidth, TileSize, Title }
-import ./timekeeper
+import ./state { database, Quilt, StoredSchedule, StripWidth, TileSize, Title }
 
 const max_tiles = 4_096
 
@@ -64,7 +63,8 @@ fn create(caller: SignedIn<Text>, request: Request, new: NewQuilt) -> Response {
     id = tx.new_id()
     quilt = Quilt { curator: tx.user_id, title, layout, time_zone, tile_size, strip_width }
     state.quilts.insert(id, quilt)
-    timekeeper.save(edit state, id, Schedule(layout, calendar.day_at(quilt.zone(), tx.now)))
+    schedule = Schedule(layout, calendar.day_at(quilt.zone(), tx.now))
+    state.schedules.insert(id, StoredSchedule { schedule, midnight: none })
     Created(describe(id, quilt)).respond()
   })
 }

@@ -17,6 +17,8 @@ pub type Refusal = too_few_days | no_tile_left | turn_is_open
 
 // The requests are oldest first. One that has no turn on the board is waiting.
 pub type Schedule { pub readonly board: Board, pub readonly requests: List<TileRequest> }
+  claim every method { @board.follows(old @board) }
+
 pub Schedule is store.Row
 
 pub fn Schedule.new(take layout: Layout, today: Day) -> Schedule {

@@ -132,6 +132,24 @@ pub State is saved_state.Stored {
       message: "A quilt can have 1,000 requests under way, and each artist 20 of them.",
     )
 
+    only_goes_forward = schedules.all_changes(before.schedules, (_, earlier, stored) => {
+      board = stored?.schedule.board else return false
+      board.follows(earlier?.schedule.board else return true)
+    })
+
+    kept_work = tx.keeps_rule(
+      "a schedule never loses finished work, changes its layout or goes back a day",
+      only_goes_forward,
+    )
+    proved require kept_work
+
+    begins_as_quilt = schedules.all_changes(before.schedules, (id, earlier, stored) => {
+      earlier is not none or quilts.get(id)?.layout == stored?.schedule.board.layout
+    })
+
+    kept_layout = tx.keeps_rule("a new schedule has its quilt's layout", begins_as_quilt)
+    proved require kept_layout
+
     tx.guard_rule("history is never rewritten", history.all_old_rows(before.history, _ => false))
     tx.guard_rule("a finished tile never changes", artwork.all_old_rows(before.artwork, _ => false))
 

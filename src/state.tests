@@ -12,31 +12,43 @@ fn quilt_of(curator: Str) -> Quilt {
 
 fn add_artist(edit state: State, name: Str) { state.artists.put(("q", name), Artist { name }) }
 
-fn finish_corner(edit state: State, quilt_id: Str) {
+fn finish_corner(edit state: State, quilt_id: Str, artist: Str = "ana") {
   var schedule = Schedule(small, 0)
-  request = TileRequest { ..request_of("ana", 0), region: Region { x: 0, y: 0 } }
+  request = TileRequest { ..request_of(artist, 0), region: Region { x: 0, y: 0 } }
   schedule.add(request) catch _ { panic("refused") }
   _ = schedule.finish(corner)
-  state.schedules.put(quilt_id, StoredSchedule { schedule, midnight: none })
+  save(edit state, quilt_id, schedule)
 }
 
 fn paint_corner(edit state: State, quilt_id: Str, size: Size) {
   state.artwork.put((quilt_id, 0, 0), Private(quilt_id, Bitmap.blank(size, size)))
 }
 
-// Returns whether the rules let `user_id` make this edit, when Cora curates the quilt "q" and
-// Ana has finished its first tile.
-fn is_allowed(user_id: Str, make_edit: fn(edit State)) -> Bool {
+fn save(edit state: State, quilt_id: Str, schedule: Schedule) {
+  state.schedules.put(quilt_id, StoredSchedule { schedule, midnight: none })
+}
+
+// Returns the rule that stops `user_id` from making this edit, when Cora curates the quilts "q" and
+// "blank", and Ana has finished the first tile of "q".
+fn broken_rule(user_id: Str, make_edit: fn(edit State)) -> Text? {
   var before = State {}
-  before.quilts.put("q", quilt_of("cora"))
-  add_artist(edit before, "ana")
+  for id in ["q", "blank"] {
+    before.quilts.put(id, quilt_of("cora"))
+    save(edit before, id, Schedule(small, 0))
+    before.artists.put((id, "ana"), Artist { name: "ana" })
+  }
+
   before.add_to_history("q", Ended { request: request_of("ana", 0), outcome: :unfilled })
   finish_corner(edit before, "q")
   paint_corner(edit before, "q", 4)
   var after = copy before, tx = saved_state.fake_tx(user_id, Moment.epoch())
   make_edit(edit after)
   saved_state.run_rules(before, after, edit tx)
-  tx.broken_rule is none
+  tx.broken_rule.map(rule => "{rule}")
+}
+
+fn is_allowed(user_id: Str, make_edit: fn(edit State)) -> Bool {
+  broken_rule(user_id, make_edit) is none
 }
 
 test "a quilt's settings never change" {
@@ -84,13 +96,42 @@ fn queue_up(edit state: State, artists: [Text]) {
     schedule.add(request_of(artist, id)) catch _ { panic("refused") }
   }
 
-  state.schedules.put("q", StoredSchedule { schedule, midnight: none })
+  save(edit state, "blank", schedule)
 }
 
 test "a quilt has at most 1,000 live requests, and an artist 20 of them" {
   expect is_allowed("ana", state => queue_up(edit state, List.filled(20, "ana")))
   expect not is_allowed("ana", state => queue_up(edit state, List.filled(21, "ana")))
   expect not is_allowed("ana", state => queue_up(edit state, List.filled_by(1_001, n => "{n}")))
+}
+
+test "a schedule never loses finished work, changes its layout or goes back a day" {
+  expect is_allowed("", state => {
+    var schedule = state.schedule("q")
+    _ = schedule.begin_day(5)
+    save(edit state, "q", schedule)
+  })
+
+  rule = "a schedule never loses finished work, changes its layout or goes back a day"
+  longer_turns = Layout { ..small, turn_days: 2 }
+  expect broken_rule("cora", state => state.schedules.remove("q")) == rule
+  expect broken_rule("cora", state => save(edit state, "q", Schedule(small, 0))) == rule
+  expect broken_rule("bia", state => finish_corner(edit state, "q", "bia")) == rule
+  expect broken_rule("cora", state => save(edit state, "blank", Schedule(small, -1))) == rule
+  expect broken_rule("cora", state => save(edit state, "blank", Schedule(longer_turns, 0))) == rule
+}
+
+fn add_quilt(edit state: State, layout: Layout) {
+  state.quilts.put("new", quilt_of("cora"))
+  save(edit state, "new", Schedule(layout, 0))
+}
+
+test "a new schedule has its quilt's layout" {
+  rule = "a new schedule has its quilt's layout"
+  more_starts = Layout { ..small, starts: [corner, Tile { x: 2, y: 2 }] }
+  expect is_allowed("cora", state => add_quilt(edit state, small))
+  expect broken_rule("cora", state => add_quilt(edit state, more_starts)) == rule
+  expect broken_rule("cora", state => save(edit state, "nowhere", Schedule(small, 0))) == rule
 }
 
 test "history is never rewritten" {
@@ -105,8 +146,8 @@ test "a finished tile never changes" {
 test "a tile's pixels come from the artist who finished it" {
   sender = each("ana", "bia")
   is_saved = is_allowed(sender, state => {
-    finish_corner(edit state, "new")
-    paint_corner(edit state, "new", 4)
+    finish_corner(edit state, "blank")
+    paint_corner(edit state, "blank", 4)
   })
 
   expect is_saved == (sender == "ana")
