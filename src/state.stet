@@ -6,6 +6,7 @@ import server/saved_state { Tx }
 import server/store
 import ./bitmap { Bitmap }
 import ./board { Layout }
+import ./calendar
 import ./grid { Tile }
 import ./schedule { Ended, Schedule }
 
@@ -150,6 +151,27 @@ pub State is saved_state.Stored {
     kept_layout = tx.keeps_rule("a new schedule has its quilt's layout", begins_as_quilt)
     proved require kept_layout
 
+    // It takes two tests, since a change could add the request or remove the artist.
+    asks_as_artist = schedules.all_changes(before.schedules, (quilt_id, _, stored) => {
+      requests = stored?.schedule.requests else return true
+      requests.all(request => artists.has((quilt_id, request.artist)))
+    })
+
+    leaves_no_request = artists.all_changes(before.artists, ((quilt_id, member), _, artist) => {
+      requests = schedules.get(quilt_id)?.schedule.requests else return true
+      artist is not none or requests.all(request => request.artist != member)
+    })
+
+    tx.guard_rule("a live request's artist is in the quilt", asks_as_artist and leaves_no_request)
+
+    is_watched = schedules.all_changes(before.schedules, (quilt_id, _, stored) => {
+      StoredSchedule { schedule, midnight } = stored else return true
+      schedule.requests.is_empty()
+        or midnight == calendar.end_of(after.quilt(quilt_id).zone(), schedule.board.today)
+    })
+
+    tx.guard_rule("a schedule that has requests is due at its quilt's midnight", is_watched)
+
     tx.guard_rule("history is never rewritten", history.all_old_rows(before.history, _ => false))
     tx.guard_rule("a finished tile never changes", artwork.all_old_rows(before.artwork, _ => false))
 
@@ -160,6 +182,17 @@ pub State is saved_state.Stored {
     })
 
     tx.guard_rule("a tile's pixels come from the artist who finished it", is_own_work)
+
+    has_pixels = schedules.all_changes(before.schedules, (quilt_id, earlier, stored) => {
+      turns = stored?.schedule.board.turns else return true
+      turns.all((tile, turn) => {
+        not turn.is_finished()
+          or earlier?.schedule.board.turns.get(tile)?.stage == turn.stage
+          or artwork.has((quilt_id, tile.y, tile.x))
+      })
+    })
+
+    tx.guard_rule("a turn is finished only with its tile's pixels", has_pixels)
 
     tx.guard_rule(
       "a quilt has at most 5,000 artists",

@@ -25,20 +25,22 @@ fn paint_corner(edit state: State, quilt_id: Str, size: Size) {
 }
 
 fn save(edit state: State, quilt_id: Str, schedule: Schedule) {
-  state.schedules.put(quilt_id, StoredSchedule { schedule, midnight: none })
+  midnight = Moment.epoch() + 24h * (schedule.board.today + 1)
+  state.schedules.put(quilt_id, StoredSchedule { schedule, midnight })
 }
 
-// Returns the rule that stops `user_id` from making this edit, when Cora curates the quilts "q" and
-// "blank", and Ana has finished the first tile of "q".
+// Returns the rule that stops `user_id` from making this edit, when Cora curates three quilts. Ana
+// has finished the first tile of "q", has a request in "busy", and has done nothing in "blank".
 fn broken_rule(user_id: Str, make_edit: fn(edit State)) -> Text? {
   var before = State {}
-  for id in ["q", "blank"] {
+  for id in ["q", "busy", "blank"] {
     before.quilts.put(id, quilt_of("cora"))
     save(edit before, id, Schedule(small, 0))
     before.artists.put((id, "ana"), Artist { name: "ana" })
   }
 
   before.add_to_history("q", Ended { request: request_of("ana", 0), outcome: :unfilled })
+  queue_up(edit before, "busy", ["ana"])
   finish_corner(edit before, "q")
   paint_corner(edit before, "q", 4)
   var after = copy before, tx = saved_state.fake_tx(user_id, Moment.epoch())
@@ -90,19 +92,26 @@ fn request_of(artist: Str, id: Int) -> TileRequest {
 }
 
 // Saves a schedule that has a request from each of these artists.
-fn queue_up(edit state: State, artists: [Text]) {
+fn queue_up(edit state: State, quilt_id: Str, artists: [Text]) {
   var schedule = Schedule(small, 0)
   for id, artist in artists {
     schedule.add(request_of(artist, id)) catch _ { panic("refused") }
   }
 
-  save(edit state, "blank", schedule)
+  save(edit state, quilt_id, schedule)
 }
 
 test "a quilt has at most 1,000 live requests, and an artist 20 of them" {
-  expect is_allowed("ana", state => queue_up(edit state, List.filled(20, "ana")))
-  expect not is_allowed("ana", state => queue_up(edit state, List.filled(21, "ana")))
-  expect not is_allowed("ana", state => queue_up(edit state, List.filled_by(1_001, n => "{n}")))
+  expect is_allowed("ana", state => queue_up(edit state, "blank", List.filled(20, "ana")))
+  expect not is_allowed("ana", state => queue_up(edit state, "blank", List.filled(21, "ana")))
+  crowd = List.filled_by(1_001, n => "{n}")
+  count = each(1_000, 1_001)
+  is_saved = is_allowed("cora", state => {
+    for name in crowd { state.artists.put(("blank", name), Artist { name }) }
+    queue_up(edit state, "blank", crowd[..count])
+  })
+
+  expect is_saved == (count == 1_000)
 }
 
 test "a schedule never loses finished work, changes its layout or goes back a day" {
@@ -132,6 +141,30 @@ test "a new schedule has its quilt's layout" {
   expect is_allowed("cora", state => add_quilt(edit state, small))
   expect broken_rule("cora", state => add_quilt(edit state, more_starts)) == rule
   expect broken_rule("cora", state => save(edit state, "nowhere", Schedule(small, 0))) == rule
+}
+
+test "a live request's artist is in the quilt" {
+  rule = "a live request's artist is in the quilt"
+  expect broken_rule("bia", state => queue_up(edit state, "blank", ["ana", "bia"])) == rule
+  expect broken_rule("cora", state => state.artists.remove(("busy", "ana"))) == rule
+  expect is_allowed("cora", state => {
+    state.artists.remove(("busy", "ana"))
+    save(edit state, "busy", Schedule(small, 0))
+  })
+}
+
+test "a schedule that has requests is due at its quilt's midnight" {
+  midnight = each(none, some(Moment.epoch() + 25h))
+  rule = broken_rule("cora", state => {
+    state.schedules.put("busy", StoredSchedule { schedule: state.schedule("busy"), midnight })
+  })
+
+  expect rule == "a schedule that has requests is due at its quilt's midnight"
+}
+
+test "a turn is finished only with its tile's pixels" {
+  expect broken_rule("ana", state => finish_corner(edit state, "blank"))
+    == "a turn is finished only with its tile's pixels"
 }
 
 test "history is never rewritten" {
