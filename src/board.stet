@@ -3,6 +3,7 @@
 import server/store
 import ./calendar { Day, Days }
 import ./grid { Grid, Side, Tile }
+import ./holes
 
 pub type TurnDays = Int where 1 <= it <= 60
 
@@ -33,6 +34,9 @@ pub type Board { pub readonly layout: Layout, pub readonly today: Day, pub reado
     turn.stage is :booked or @layout.starts.has(tile) or has_finished_neighbor(@turns, tile)
   }
   claim every method { @follows(old self) }
+  claim every method except [book] {
+    every tile, _ in @turns { (old @turns).has(tile) }
+  }
 
 pub Board is store.Row
 
@@ -96,6 +100,11 @@ pub fn Board.follows(self, earlier: Board) -> Bool {
 
 pub fn Board.book(edit self, tile: Tile, take turn: Turn) {
   proved require turn.stage is :booked and @has_room_for(tile, turn.artist, turn.days)
+  proved require holes.encloses_nothing(@layout.grid, @turns.keys(), tile)
+  claim @turns.get(tile) == turn
+  claim every other: Tile {
+    other == tile or @turns.get(other) == (old @turns).get(other)
+  }
 
   @turns[tile] = turn
 }

@@ -44,6 +44,10 @@ pub fn Grid.index_of(self, tile: Tile) -> Size { tile.y * @columns + tile.x }
 
 // Every tile, row by row.
 pub fn Grid.tiles(self) -> List<Tile> {
+  claim every tile: Tile { result.has(tile) == @has(tile) } by {
+    prove if @has(tile) { result[@index_of(tile)] == tile }
+  }
+
   List.filled_by(@size(), index => Tile { x: index % @columns, y: index / @columns })
 }
 

@@ -3,38 +3,136 @@
 // Take the unclaimed tiles as a graph, with one more node for the outside. A tile that would
 // enclose a hole is then a cut vertex, and one depth-first search finds them all (Hopcroft and
 // Tarjan's method).
+part proofs/holes
+
 import ./grid { Grid, Side, Tile }
+
+spec fn adjoin(a: Tile, b: Tile) -> Bool { (a.x - b.x).abs() + (a.y - b.y).abs() == 1 }
+
+spec fn is_inland(grid: Grid, tile: Tile) -> Bool {
+  0 < tile.x < grid.columns - 1 and 0 < tile.y < grid.rows - 1
+}
+
+// A pocket is a group of unclaimed tiles, away from the rim, that no step leads out of.
+spec fn is_pocket(grid: Grid, claimed: [Tile], pocket: [Tile]) -> Bool {
+  every tile in pocket {
+    is_inland(grid, tile) and not claimed.has(tile) and every next: Tile {
+      if adjoin(tile, next) { claimed.has(next) or pocket.has(next) }
+    }
+  }
+}
+
+spec fn is_enclosed(grid: Grid, claimed: [Tile], tile: Tile) -> Bool {
+  any pocket: List<Tile> { is_pocket(grid, claimed, pocket) and pocket.has(tile) }
+}
+
+// Each tile that would be a hole once `tile` is claimed is a hole already.
+pub spec fn encloses_nothing(grid: Grid, claimed: [Tile], tile: Tile) -> Bool {
+  opaque
+  every other: Tile {
+    if is_enclosed(grid, claimed + [tile], other) { is_enclosed(grid, claimed, other) }
+  }
+}
 
 // The search starts outside, which is at depth 0. Any tile that it doesn't reach is a hole.
 type Cell = claimed | unreached | reached(depth: Int)
 
 pub type Survey { grid: Grid, cells: List<Cell>, is_cut: List<Bool> }
+  claim @cells.size == @grid.size() and @is_cut.size == @grid.size()
 
 pub fn Survey.new(grid: Grid, claimed: [Tile]) -> Survey {
-  var cells = List.filled(grid.size(), Cell.unreached)
-  for tile in claimed { cells[grid.index_of(tile)] = :claimed }
+  claim every tile: Tile {
+    if result.may_claim(tile) { encloses_nothing(grid, claimed, tile) }
+  }
 
-  var survey = Survey { grid, cells, is_cut: List.filled(grid.size(), false) }
-  for tile in grid.tiles() {
+  size = grid.size()
+  var survey = Survey {
+    grid,
+    cells: List.filled(size, Cell.unreached),
+    is_cut: List.filled(size, false),
+  }
+
+  for done, tile in claimed {
+    invariant survey.grid == grid and survey.is_fresh(claimed[..done])
+
+    survey.mark(tile, :claimed)
+  }
+
+  spec fresh = survey
+  tiles = grid.tiles()
+  for done, tile in tiles {
+    invariant survey.extends(fresh) and survey.has_explored_since(fresh)
+    invariant survey.keeps_guards_of(fresh)
+    invariant every earlier in tiles[..done] {
+      is_inland(grid, earlier) or survey.at(earlier) is not :unreached
+    }
+
     if grid.is_on_rim(tile) and survey.is_hole(tile) { _ = survey.visit(tile, 1) }
   }
+
+  proof finds_every_cut(fresh, survey, claimed)
 
   survey
 }
 
+fn Survey.mark(edit self, tile: Tile, cell: Cell) {
+  require @grid.has(tile)
+  claim @grid == old @grid
+  claim every other: Tile {
+    @at(other) == if other == tile { cell } else { (old self).at(other) }
+  }
+
+  claim every other: Tile { @cuts(other) == (old self).cuts(other) }
+
+  @cells[@grid.index_of(tile)] = cell
+}
+
+fn Survey.mark_cut(edit self, tile: Tile) {
+  require @grid.has(tile)
+  claim @grid == old @grid
+  claim every other: Tile { @at(other) == (old self).at(other) }
+  claim every other: Tile { @cuts(other) == (other == tile or (old self).cuts(other)) }
+
+  @is_cut[@grid.index_of(tile)] = true
+}
+
 // Returns the least depth that this tile touches, or any tile that's first reached through it.
 fn Survey.visit(edit self, tile: Tile, depth: Int) -> Int {
-  @cells[@grid.index_of(tile)] = :reached(depth)
+  proved require @at(tile) is :unreached
+  claim @extends(old self) and @at(tile) is :reached(_)
+  claim @has_explored_since(old self)
+  claim @stays_fenced(old self, tile, depth, result)
+  claim @stays_guarded(old self, tile)
+
+  @mark(tile, :reached(depth))
   var least = if @grid.is_on_rim(tile) { 0 } else { depth }
-  for side in Side.all {
+  for done, side in Side.all {
+    invariant @extends(old self) and @at(tile) == :reached(depth)
+    invariant every other: Tile {
+      if other != tile and (old self).at(other) is :unreached and @at(other) is :reached(_) {
+        @is_explored(other)
+      }
+    }
+
+    invariant every earlier in Side.all[..done] {
+      if tile.neighbor(earlier) is some(next) { @at(next) is not :unreached }
+    }
+
+    invariant @stays_fenced(old self, tile, depth, least)
+    invariant @stays_guarded(old self, tile)
+
     neighbor = @grid.neighbor(tile, side) else continue
     match @cells[@grid.index_of(neighbor)] {
       :claimed => {}
       :reached(earlier) => least = min(least, earlier)
       :unreached => {
+        spec before = self
+
         // allow(may-not-terminate): each call marks one more of at most 4,096 tiles as reached
         beyond = @visit(neighbor, depth + 1)
-        if beyond >= depth { @is_cut[@grid.index_of(tile)] = true }
+        spec after = self
+        if beyond >= depth { @mark_cut(tile) }
+        proof descent_keeps_guards(before, after, self, tile, neighbor, depth, beyond)
         least = min(least, beyond)
       }
     }
@@ -49,5 +147,5 @@ pub fn Survey.is_hole(self, tile: Tile) -> Bool { @cells[@grid.index_of(tile)] i
 fn Survey.would_enclose(self, tile: Tile) -> Bool { @is_cut[@grid.index_of(tile)] }
 
 pub fn Survey.may_claim(self, tile: Tile) -> Bool {
-  @cells[@grid.index_of(tile)] is not :claimed and not @would_enclose(tile)
+  @grid.has(tile) and @cells[@grid.index_of(tile)] is not :claimed and not @would_enclose(tile)
 }

@@ -58,6 +58,7 @@ fn Choice.beats(self, best: Choice?) -> Bool { @rank() < (best else return true)
 fn best_choice(board: Board, survey: Survey, applicant: Applicant, offers: [Offer]) -> Choice? {
   claim if result is some(choice) {
     board.has_room_for(choice.offer.tile, applicant.artist, choice.days)
+      and survey.may_claim(choice.offer.tile)
   }
 
   var best: Choice? = none
