@@ -21,18 +21,38 @@ pub fn Days.has(self, day: Day) -> Bool { @first <= day <= @last }
 
 pub fn Days.overlaps(self, other: Days) -> Bool { @first <= other.last and other.first <= @last }
 
+// Whether these are exactly `length` days, and all of them free.
+pub spec fn Days.is_run_of(self, free_days: [Day], length: Int) -> Bool {
+  @last - @first + 1 == length and every day in @first..=@last { free_days.has(day) }
+}
+
 // Every run of `length` consecutive days among `free_days`, earliest first.
 pub fn runs(free_days: [Day], length: Int) -> List<Days> {
   require length >= 1
+  claim every run in result { run.is_run_of(free_days, length) }
 
   var days = free_days.sorted(), found = List<Days>()
   days.dedup()
   for end in length - 1..days.size {
     run = Days { first: days[end - (length - 1)], last: days[end] }
-    if run.last - run.first == length - 1 { found.push(run) }
+    if run.last - run.first == length - 1 {
+      proof has_no_gap(days, end - (length - 1), end)
+      found.push(run)
+    }
   }
 
   found
+}
+
+// Days that only go up are at least as far apart as their places, and more if one is skipped.
+proof fn has_no_gap(days: [Day], start: Int, end: Int) {
+  require 0 <= start <= end < days.size, every at in 1..days.size { days[at - 1] < days[at] }
+  claim days[end] - days[start] >= end - start
+  claim if days[end] - days[start] == end - start {
+    every day in days[start]..=days[end] { days.has(day) }
+  }
+
+  if start < end { has_no_gap(days, start, end - 1) }
 }
 
 expect runs([], 1) == []

@@ -1,4 +1,6 @@
 // Chooses a tile and days for each request that's waiting.
+part proofs/planner
+
 import ./board { Board, Turn }
 import ./calendar { Day, Days }
 import ./grid { Region, Side, Tile }
@@ -7,7 +9,36 @@ import ./holes { Survey }
 // A waiting request. `runs` are the days that its turn could take, earliest first.
 pub data Applicant { request_id: Text, artist: Text, region: Region, runs: List<Days> }
 
+pub spec fn Applicant.accepts(self, tile: Tile, turn: Turn) -> Bool {
+  turn.request_id == @request_id
+    and turn.artist == @artist
+    and @region.has(tile)
+    and @runs.has(turn.days)
+}
+
+pub spec fn are_distinct(applicants: [Applicant]) -> Bool {
+  every i, one in applicants {
+    every j, other in applicants { i == j or one.request_id != other.request_id }
+  }
+}
+
+// The earlier turns stay. Each new one is what an applicant asked for, and no applicant gets two.
+pub spec fn is_booked_for(board: Board, earlier: Board, applicants: [Applicant]) -> Bool {
+  every tile, turn in earlier.turns { board.turns.get(tile) == turn }
+    and every tile, turn in board.turns {
+      earlier.turns.has(tile)
+        or (turn.stage is :booked and any applicant in applicants { applicant.accepts(tile, turn) })
+    }
+    and every a, one in board.turns {
+      every b, other in board.turns {
+        a == b or earlier.turns.has(a) or earlier.turns.has(b) or one.request_id != other.request_id
+      }
+    }
+}
+
 fn Applicant.first_run_from(self, day: Day) -> Days? {
+  claim if result is some(run) { @runs.has(run) }
+
   @runs.get(@runs.partition_point(run => run.first < day))
 }
 
@@ -34,7 +65,9 @@ fn offer_of(board: Board, tile: Tile) -> Offer? {
 }
 
 fn earliest_run(board: Board, applicant: Applicant, offer: Offer) -> Days? {
-  claim if result is some(days) { board.has_room_for(offer.tile, applicant.artist, days) }
+  claim if result is some(days) {
+    board.has_room_for(offer.tile, applicant.artist, days) and applicant.runs.has(days)
+  }
 
   var days = try applicant.first_run_from(offer.ready)
   while not board.has_room_for(offer.tile, applicant.artist, days) {
@@ -59,6 +92,8 @@ fn best_choice(board: Board, survey: Survey, applicant: Applicant, offers: [Offe
   claim if result is some(choice) {
     board.has_room_for(choice.offer.tile, applicant.artist, choice.days)
       and survey.may_claim(choice.offer.tile)
+      and applicant.region.has(choice.offer.tile)
+      and applicant.runs.has(choice.days)
   }
 
   var best: Choice? = none
@@ -82,6 +117,8 @@ data Waiting { applicant: Applicant, offers_seen: Size = 0 }
 
 // An artist draws one tile at a time.
 fn keep_clear_of(edit queue: List<Waiting>, turn: Turn) {
+  claim narrows_each(queue, old queue)
+
   for edit waiting in queue {
     if waiting.applicant.artist == turn.artist {
       waiting.applicant.runs.retain(run => not run.overlaps(turn.days))
@@ -94,22 +131,44 @@ fn keep_clear_of(edit queue: List<Waiting>, turn: Turn) {
 // A booking can only make things easier on the four tiles beside it. So those are offered again,
 // and an applicant who was passed over looks at just the offers that are new.
 pub fn book_all(edit board: Board, applicants: [Applicant]) {
+  claim board.follows(old board)
+  claim if are_distinct(applicants) { is_booked_for(board, old board, applicants) }
+
   grid = board.layout.grid
   var queue = applicants.map(applicant => Waiting { applicant })
   for _, turn in board.turns {
+    invariant if are_distinct(applicants) { is_left_over(queue, board, board, applicants) }
+
     if not turn.is_finished() { keep_clear_of(edit queue, turn) }
   }
 
   var offers = grid.tiles().filter_map(tile => offer_of(board, tile))
   while book_first(edit board, edit queue, offers) is some(tile) {
+    invariant board.follows(old board)
+    invariant if are_distinct(applicants) {
+      is_booked_for(board, old board, applicants)
+        and is_left_over(queue, board, old board, applicants)
+    }
+
     offers.append(Side.all.filter_map(side => offer_of(board, try grid.neighbor(tile, side))))
   }
 }
 
 // Returns the tile that it booked.
 fn book_first(edit board: Board, edit queue: List<Waiting>, offers: [Offer]) -> Tile? {
+  claim board.follows(old board)
+  claim if result is some(tile) {
+    any place in 0..(old queue).size {
+      is_one_booking(old board, old queue, board, queue, place, tile)
+    }
+  } else {
+    identical(board, old board)
+  }
+
   survey = Survey(board.layout.grid, board.turns.keys())
   for place in 0..queue.size {
+    invariant narrows_each(queue, old queue) and identical(board, old board)
+
     Waiting { applicant, offers_seen } = queue[place]
     if best_choice(board, survey, applicant, offers[offers_seen..]) is some(choice) {
       turn = Turn { request_id: applicant.request_id, artist: applicant.artist, days: choice.days }

@@ -1,0 +1,81 @@
+// Why `book_all` gives each applicant at most one turn, and only one that they asked for.
+part of planner
+
+// Whether this asks for nothing that the other didn't.
+spec fn Applicant.narrows(self, other: Applicant) -> Bool {
+  @request_id == other.request_id
+    and @artist == other.artist
+    and @region == other.region
+    and every run in @runs { other.runs.has(run) }
+}
+
+spec fn narrows_each(queue: [Waiting], earlier: [Waiting]) -> Bool {
+  queue.size == earlier.size
+    and every place in 0..queue.size { queue[place].applicant.narrows(earlier[place].applicant) }
+}
+
+// Everyone in the queue is one of the applicants, is there once, and has no new turn yet.
+spec fn is_left_over(
+  queue: [Waiting],
+  board: Board,
+  earlier: Board,
+  applicants: [Applicant],
+) -> Bool {
+  every waiting in queue {
+    any applicant in applicants { waiting.applicant.narrows(applicant) }
+  }
+    and every i, one in queue {
+      every j, other in queue {
+        i == j or one.applicant.request_id != other.applicant.request_id
+      }
+    }
+    and every waiting in queue {
+      every tile, turn in board.turns {
+        earlier.turns.has(tile) or turn.request_id != waiting.applicant.request_id
+      }
+    }
+}
+
+// The applicant at `place` has been booked on `tile` and has left the queue.
+spec fn is_one_booking(
+  board: Board,
+  queue: [Waiting],
+  next_board: Board,
+  next_queue: [Waiting],
+  place: Int,
+  tile: Tile,
+) -> Bool {
+  0 <= place < queue.size
+    and narrows_each(next_queue, queue.without(place))
+    and not board.turns.has(tile)
+    and next_board.turns.get(tile) is some(turn)
+    and turn.stage is :booked
+    and queue[place].applicant.accepts(tile, turn)
+    and every other: Tile {
+      other == tile or next_board.turns.get(other) == board.turns.get(other)
+    }
+}
+
+proof fn one_more_booking(
+  first: Board,
+  applicants: [Applicant],
+  board: Board,
+  queue: [Waiting],
+  next_board: Board,
+  next_queue: [Waiting],
+  place: Int,
+  tile: Tile,
+) {
+  about is_one_booking(board, queue, next_board, next_queue, place, tile),
+    is_left_over(queue, board, first, applicants)
+
+  require is_one_booking(board, queue, next_board, next_queue, place, tile)
+  require is_booked_for(board, first, applicants), is_left_over(queue, board, first, applicants)
+
+  claim is_booked_for(next_board, first, applicants)
+  claim is_left_over(next_queue, next_board, first, applicants)
+
+  prove every at in 0..next_queue.size {
+    next_queue[at].applicant.narrows(queue[if at < place { at } else { at + 1 }].applicant)
+  }
+}
