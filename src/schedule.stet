@@ -1,5 +1,7 @@
 // A quilt's requests, from when they're made until they end. Every change is followed by a new
 // plan, in which the turns that can still go ahead keep their tiles and days.
+part proofs/schedule
+
 import server/store
 import ./board { Board, Layout, Turn }
 import ./calendar { Day, Days }
@@ -18,10 +20,43 @@ pub type Refusal = too_few_days | no_tile_left | turn_is_open
 // The requests are oldest first. One that has no turn on the board is waiting.
 pub type Schedule { pub readonly board: Board, pub readonly requests: List<TileRequest> }
   claim every method { @board.follows(old @board) }
+  claim every method except [end, book] {
+    if (old self).is_sound() { @is_sound() }
+  }
 
 pub Schedule is store.Row
 
+spec fn TileRequest.allows(self, tile: Tile, turn: Turn, turn_days: Int) -> Bool {
+  turn.request_id == @id
+    and turn.artist == @artist
+    and 0 <= tile.x - @region.x < @region.columns
+    and 0 <= tile.y - @region.y < @region.rows
+    and turn.days.is_run_of(@free_days, turn_days)
+}
+
+// Each unfinished turn is what a live request asked for, and is that request's only turn. This
+// isn't a claim of the type, which would be tested, at some cost, of each row that's loaded.
+pub spec fn Schedule.is_sound(self) -> Bool {
+  every tile, turn in @board.turns {
+    turn.stage is :finished(_)
+      or any request in @requests { request.allows(tile, turn, @board.layout.turn_days) }
+  }
+    and every a, one in @board.turns {
+      every b, other in @board.turns {
+        a == b
+          or one.stage is :finished(_)
+          or other.stage is :finished(_)
+          or one.request_id != other.request_id
+      }
+    }
+    and every i, one in @requests {
+      every j, other in @requests { i == j or one.id != other.id }
+    }
+}
+
 pub fn Schedule.new(take layout: Layout, today: Day) -> Schedule {
+  claim result.is_sound()
+
   Schedule { board: Board(layout, today), requests: [] }
 }
 
@@ -31,6 +66,12 @@ pub fn Schedule.request(self, id: Str) -> read TileRequest? {
 
 // The turns that are booked or open, by their requests' ids.
 pub fn Schedule.bookings(self) -> Map<Text, (Tile, Turn)> {
+  claim every id, (tile, turn) in result {
+    @board.turns.get(tile) == turn and turn.request_id == id and not turn.is_finished()
+  }
+
+  claim every _, turn in @board.turns { turn.is_finished() or result.has(turn.request_id) }
+
   var bookings = Map<Text, (Tile, Turn)>()
   for tile, turn in @board.turns {
     if not turn.is_finished() { bookings[turn.request_id] = (tile, turn) }
@@ -41,6 +82,7 @@ pub fn Schedule.bookings(self) -> Map<Text, (Tile, Turn)> {
 
 pub fn Schedule.add(edit self, request: TileRequest) {
   if @obstacle(request, asking: request.id) is some(refusal) { fail refusal }
+  if @request(request.id) is not none { panic("each request has an id of its own") }
   @requests.push(request)
   @replan(asking: request.id)
 }
@@ -66,11 +108,20 @@ pub fn Schedule.change_free_days(edit self, id: Str, free_days: [Day]) {
 
 // Drops these requests, and releases their tiles.
 pub fn Schedule.withdraw(edit self, ids: [Text]) {
-  for id, (tile, _) in @bookings() {
+  bookings = @bookings()
+  for id, (tile, _) in bookings {
+    invariant @is_release_from(old self)
+    invariant if (old self).is_sound() {
+      every _, turn in @board.turns {
+        turn.is_finished() or not ids.has(turn.request_id) or _rest.has(turn.request_id)
+      }
+    }
+
     if ids.has(id) { @board.release(tile) }
   }
 
   @requests.retain(request => not ids.has(request.id))
+  prove if (old self).is_sound() { @is_sound() }
   @replan()
 }
 
@@ -90,7 +141,15 @@ pub fn Schedule.begin_day(edit self, today: Day) -> List<Ended> {
   @board.begin_day(today)
 
   var ended = List<Ended>(), displaced = Map<Text, Tile>()
+  prove if (old self).is_sound() {
+    every (_, turn) in overdue { @has_no_turn_for(turn.request_id) }
+  }
+
+  spec released = @board
   for (tile, turn) in overdue {
+    invariant identical(@board, released)
+    invariant if (old self).is_sound() { @is_sound() }
+
     if turn.stage is :open {
       ended.push(@end(turn.request_id, :missed(tile, turn.days)))
     } else {
@@ -100,7 +159,11 @@ pub fn Schedule.begin_day(edit self, today: Day) -> List<Ended> {
   }
 
   @replan(displaced)
+  spec planned = @board
   for request in @waiting() {
+    invariant identical(@board, planned)
+    invariant if (old self).is_sound() { @is_sound() }
+
     if @obstacle(request, asking: none) is not none { ended.push(@end(request.id, :unfilled)) }
   }
 
@@ -112,6 +175,9 @@ fn Schedule.place_of(self, id: Str) -> Size {
 }
 
 fn Schedule.end(edit self, id: Str, outcome: Outcome) -> Ended {
+  claim identical(@board, old @board)
+  claim if (old self).is_sound() and @has_no_turn_for(id) { @is_sound() }
+
   Ended { request: @requests.remove(@place_of(id)), outcome }
 }
 
@@ -132,6 +198,13 @@ fn Schedule.could_go_to(self, tile: Tile, artist: Str) -> Bool {
 }
 
 fn Schedule.waiting(self) -> List<TileRequest> {
+  claim every request in result { @requests.has(request) and @has_no_turn_for(request.id) }
+  claim if @is_sound() {
+    every i, one in result {
+      every j, other in result { i == j or one.id != other.id }
+    }
+  }
+
   bookings = @bookings()
   @requests.filter(request => not bookings.has(request.id))
 }
@@ -139,6 +212,11 @@ fn Schedule.waiting(self) -> List<TileRequest> {
 // A turn can begin today only for the request that's `asking`, whose artist will see the reply.
 // Anyone else could lose the day before they knew of it.
 fn Schedule.applicant(self, request: TileRequest, asking: Str?) -> Applicant {
+  claim result.request_id == request.id
+    and result.artist == request.artist
+    and result.region == request.region
+  claim every run in result.runs { run.is_run_of(request.free_days, @board.layout.turn_days) }
+
   earliest = if asking == request.id { @board.today } else { @board.today + 1 }
   runs = calendar.runs(request.free_days.filter(day => day >= earliest), @board.layout.turn_days)
   Applicant { request_id: request.id, artist: request.artist, region: request.region, runs }
@@ -150,22 +228,39 @@ fn Schedule.replan(edit self, take displaced: Map<Text, Tile> = Map(), asking: S
   @release_unsupported(edit displaced)
 
   var shifted = List<Applicant>(), others = List<Applicant>()
-  for request in @waiting() {
+  waiting = @waiting()
+  for done, request in waiting {
+    invariant if @is_sound() { @may_book(shifted + others) }
+    invariant if @is_sound() {
+      every applicant in shifted + others {
+        every later in done..waiting.size { waiting[later].id != applicant.request_id }
+      }
+    }
+
     applicant = @applicant(request, asking)
-    if displaced.get(request.id) is some(tile) {
+    if displaced.get(request.id) is some(tile) and request.region.has(tile) {
       shifted.push(Applicant { ..applicant, region: Region { x: tile.x, y: tile.y } })
     } else {
       others.push(applicant)
     }
   }
 
-  planner.book_all(edit @board, shifted + others)
+  @book(shifted + others)
   if not shifted.is_empty() {
-    rest = @waiting().map(request => @applicant(request, asking))
-    planner.book_all(edit @board, rest)
+    @book(@waiting().map(request => @applicant(request, asking)))
   }
 
-  for tile in @board.turns.keys() { _ = @board.open(tile) }
+  for tile in @board.turns.keys() {
+    invariant if (old self).is_sound() { @is_sound() }
+
+    _ = @board.open(tile)
+  }
+}
+
+fn Schedule.book(edit self, applicants: [Applicant]) {
+  claim if (old self).is_sound() and (old self).may_book(applicants) { @is_sound() }
+
+  planner.book_all(edit @board, applicants)
 }
 
 // Releases each booked turn that would have no finished neighbor on its first day. A turn depends

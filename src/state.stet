@@ -90,6 +90,14 @@ fn State.is_curator(self, quilt_id: Str, member: Str) -> Bool {
   @quilts.get(quilt_id) is some(quilt) and quilt.curator == member
 }
 
+spec fn State.is_valid(self) -> Bool {
+  every quilt_id: Text {
+    if @schedules.row(quilt_id) is some(stored) { stored.schedule.is_sound() }
+  }
+}
+
+pub proof fn new_state_is_valid() { claim State {}.is_valid() }
+
 pub State is saved_state.Stored {
   keeps_members = true
 
@@ -202,5 +210,9 @@ pub State is saved_state.Stored {
       ),
       message: "This quilt has too many artists.",
     )
+
+    if not tx.skips_proof {
+      proved require if before.is_valid() { after.is_valid() }
+    }
   }
 }
