@@ -13,7 +13,11 @@ pub check Viewer { pub readonly quilt_id: Text, pub readonly quilt: Quilt, id: T
 // To an outsider, the quilt doesn't exist.
 pub fn viewer_for(state: State, caller: http.SignedIn<Text>, quilt_id: Str) -> Viewer {
   claim if succeeds {
-    result.id == caller.id and state.quilts.row(result.quilt_id) == result.quilt
+    result.id == caller.id
+      and result.quilt_id == quilt_id
+      and state.quilts.row(quilt_id) == result.quilt
+      and (caller.id == result.quilt.curator
+        or state.artists.row((quilt_id, caller.id)) is not none)
   }
 
   viewer = Viewer { quilt_id, quilt: error.found(state.quilts.get(quilt_id)), id: caller.id }

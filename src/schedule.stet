@@ -54,6 +54,11 @@ pub spec fn Schedule.is_sound(self) -> Bool {
     }
 }
 
+pub spec fn Schedule.has_request_from(self, artist: Str) -> Bool {
+  opaque
+  any request in @requests { request.artist == artist }
+}
+
 pub fn Schedule.new(take layout: Layout, today: Day) -> Schedule {
   claim result.is_sound()
 
@@ -81,6 +86,12 @@ pub fn Schedule.bookings(self) -> Map<Text, (Tile, Turn)> {
 }
 
 pub fn Schedule.add(edit self, request: TileRequest) {
+  claim every artist: Text {
+    if @has_request_from(artist) {
+      artist == request.artist or (old self).has_request_from(artist)
+    }
+  }
+
   if @obstacle(request, asking: request.id) is some(refusal) { fail refusal }
   if @request(request.id) is not none { panic("each request has an id of its own") }
   @requests.push(request)
@@ -108,6 +119,8 @@ pub fn Schedule.change_free_days(edit self, id: Str, free_days: [Day]) {
 
 // Drops these requests, and releases their tiles.
 pub fn Schedule.withdraw(edit self, ids: [Text]) {
+  claim every request in @requests { (old @requests).has(request) and not ids.has(request.id) }
+
   bookings = @bookings()
   for id, (tile, _) in bookings {
     invariant @is_release_from(old self)
@@ -225,6 +238,8 @@ fn Schedule.applicant(self, request: TileRequest, asking: Str?) -> Applicant {
 // `displaced` has the tiles of the requests that have just lost their days. Those come first in
 // line for the same tiles, and only look elsewhere if that comes to nothing.
 fn Schedule.replan(edit self, take displaced: Map<Text, Tile> = Map(), asking: Str? = none) {
+  claim @requests == old @requests
+
   @release_unsupported(edit displaced)
 
   var shifted = List<Applicant>(), others = List<Applicant>()

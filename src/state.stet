@@ -92,7 +92,11 @@ fn State.is_curator(self, quilt_id: Str, member: Str) -> Bool {
 
 spec fn State.is_valid(self) -> Bool {
   every quilt_id: Text {
-    if @schedules.row(quilt_id) is some(stored) { stored.schedule.is_sound() }
+    if @schedules.row(quilt_id) is some(stored) {
+      stored.schedule.is_sound() and every member: Text {
+        if stored.schedule.has_request_from(member) { @artists.row((quilt_id, member)) is not none }
+      }
+    }
   }
 }
 
