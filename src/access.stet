@@ -4,8 +4,9 @@ import server/http
 import server/private_rows
 import ./bitmap { Bitmap }
 import ./board { Board }
-import ./grid { Side, Tile }
+import ./grid { Coordinate, Side, Tile }
 import ./state { Quilt, State }
+import ./timekeeper
 
 // The curator of a quilt, or one of its artists.
 pub check Viewer { pub readonly quilt_id: Text, pub readonly quilt: Quilt, id: Text }
@@ -54,8 +55,40 @@ pub fn Viewer.must_be_drawing(self, board: Board, tile: Tile) {
 }
 
 fn pixels_of(state: State, quilt_id: Str, tile: Tile) -> Bitmap? {
+  claim result == stored_pixels(state, quilt_id, tile.x, tile.y)
+
   stored = try state.artwork.get((quilt_id, tile.y, tile.x))
   stored.read(private_rows.read_as(quilt_id)) else panic("a tile belongs to its quilt")
+}
+
+spec fn stored_pixels(state: State, quilt_id: Str, x: Coordinate, y: Coordinate) -> Bitmap? {
+  stored = try state.artwork.row((quilt_id, y, x))
+  stored.read(private_rows.read_as(quilt_id))
+}
+
+// Whether `other` is the tile across this side of `tile`.
+spec fn lies_across(other: Tile, tile: Tile, side: Side) -> Bool {
+  (other.x - tile.x, other.y - tile.y) == match side {
+    :north => (0, -1)
+    :east => (1, 0)
+    :south => (0, 1)
+    :west => (-1, 0)
+  }
+}
+
+// Whether this is the strip along the near edge of the neighbor on this side, and nothing more.
+spec fn is_facing_strip(strip: Bitmap, neighbor: Bitmap, side: Side, depth: Int) -> Bool {
+  (width, height) = (neighbor.width, neighbor.height)
+  match side {
+    :north => strip.width == width
+      and strip.height == depth
+      and strip.is_part_of(neighbor, 0, height - depth)
+    :east => strip.width == depth and strip.height == height and strip.is_part_of(neighbor, 0, 0)
+    :south => strip.width == width and strip.height == depth and strip.is_part_of(neighbor, 0, 0)
+    :west => strip.width == depth
+      and strip.height == height
+      and strip.is_part_of(neighbor, width - depth, 0)
+  }
 }
 
 // All that an artist ever sees: on each side of their tile, the facing strip of a finished
@@ -63,15 +96,30 @@ fn pixels_of(state: State, quilt_id: Str, tile: Tile) -> Bitmap? {
 pub fn strips_around(
   state: State,
   viewer: Viewer,
-  board: Board,
   tile: Tile,
+  now: Moment,
 ) -> List<(Side, Bitmap)> {
+  spec turns = timekeeper.as_of(state, viewer.quilt_id, now).0.board.turns
+  claim succeeds
+    == (turns.get(tile) is some(turn) and turn.artist == viewer.id and turn.stage is :open)
   claim if succeeds {
-    board.turns.get(tile) is some(turn) and turn.artist == viewer.id and turn.stage is :open
+    every (side, strip) in result {
+      any other, turn in turns {
+        lies_across(other, tile, side)
+          and turn.stage is :finished(_)
+          and stored_pixels(state, viewer.quilt_id, other.x, other.y) is some(neighbor)
+          and is_facing_strip(strip, neighbor, side, viewer.quilt.strip_width)
+      }
+    }
   }
 
-  viewer.must_be_drawing(board, tile)
+  // So a refusal can't give any pixels away.
+  claim if fails { private_rows.read_as never called }
+
+  (schedule, _) = timekeeper.as_of(state, viewer.quilt_id, now)
+  viewer.must_be_drawing(schedule.board, tile)
   Side.all.filter_map(side => {
+    if not (try schedule.board.beside(tile, side)).is_finished() { return none }
     neighbor = try pixels_of(state, viewer.quilt_id, try tile.neighbor(side))
     (side, neighbor.strip(side.opposite(), viewer.quilt.strip_width))
   })
@@ -79,7 +127,12 @@ pub fn strips_around(
 
 // Returns none if the tile isn't finished.
 pub fn whole_tile(state: State, viewer: Viewer, tile: Tile) -> Bitmap? {
-  claim if succeeds { viewer.id == viewer.quilt.curator }
+  claim succeeds == (viewer.id == viewer.quilt.curator)
+  claim if succeeds {
+    result == stored_pixels(state, viewer.quilt_id, tile.x, tile.y)
+  }
+
+  claim if fails { private_rows.read_as never called }
 
   viewer.must_curate()
   pixels_of(state, viewer.quilt_id, tile)

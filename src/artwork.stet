@@ -29,11 +29,12 @@ fn show_canvas(
   x: Coordinate,
   y: Coordinate,
 ) -> Response {
+  claim before access.strips_around(_, _, _, moment) { Clock.now returned moment }
+
   now = Clock.now()
   canvas = database.read(request, state => {
     viewer = access.viewer_for(state, caller, quilt_id)
-    (schedule, _) = timekeeper.as_of(state, quilt_id, now)
-    strips = access.strips_around(state, viewer, schedule.board, Tile { x, y })
+    strips = access.strips_around(state, viewer, Tile { x, y }, now)
     bitmap.canvas(viewer.quilt.tile_size, viewer.quilt.strip_width, strips)
   })
 

@@ -11,11 +11,35 @@ pub fn Bitmap.blank(width: Size, height: Size) -> Bitmap {
 
 fn Bitmap.offset(self, x: Size, y: Size) -> Size { (y * @width + x) * 3 }
 
+// Whether this is, byte for byte, the rectangle of `whole` whose corner is at `left` and `top`.
+pub spec fn Bitmap.is_part_of(self, whole: Bitmap, left: Int, top: Int) -> Bool {
+  0 <= left
+    and left + @width <= whole.width
+    and 0 <= top
+    and top + @height <= whole.height
+    and every y in 0..@height {
+      every at in 0..@width * 3 {
+        @rgb.get(y * @width * 3 + at) == whole.rgb.get(((top + y) * whole.width + left) * 3 + at)
+      }
+    }
+}
+
 pub fn Bitmap.crop(self, left: Size, top: Size, width: Size, height: Size) -> Bitmap {
   require left + width <= @width, top + height <= @height
+  claim result.width == width and result.height == height and result.is_part_of(self, left, top)
 
   var rgb = List<u8>()
-  for y in top..top + height { rgb.extend(@rgb[@offset(left, y)..@offset(left + width, y)]) }
+  for y in top..top + height {
+    invariant rgb.size == (y - top) * width * 3
+    invariant every row in 0..y - top {
+      every at in 0..width * 3 {
+        rgb.get(row * width * 3 + at) == @rgb.get(((top + row) * @width + left) * 3 + at)
+      }
+    }
+
+    rgb.extend(@rgb[@offset(left, y)..@offset(left + width, y)])
+  }
+
   Bitmap { width, height, rgb }
 }
 

@@ -309,6 +309,80 @@ test "an artist sees the facing strips of finished neighbors, and only during th
   })
 }
 
+type Color = [u8; 3]
+
+// A square PPM file, with a color for each x and y.
+fn painted(size: Size, color: fn(Int, Int) -> Color) -> List<u8> {
+  var file = concat(["P6\n{size} {size}\n255\n"])
+  for y in 0..size {
+    for x in 0..size { file.extend(color(x, y)) }
+  }
+
+  file
+}
+
+test "a canvas has just the strips of all four neighbors, at any size, and from its own quilt" {
+  (size, width) = each((4, 1), (5, 2), (12, 3), (64, 4))
+  around: List<(Coordinate, Coordinate)> = [(1, 0), (0, 1), (2, 1), (1, 2)]
+  settings = json.object()
+    .put("title", "Rio")
+    .put("columns", 3)
+    .put("rows", 3)
+    .put("starts", around.map(((x, y)) => Tile { x, y }))
+    .put("tile_size", size)
+    .put("strip_width", width)
+    .finish()
+  with_server(() => {
+    Studio { quilt, cora, ana, bia, .. } = open_studio(settings)
+    twin = create_quilt(cora, settings)
+    for name in ["ana", "bia"] { expect cora.put("{twin}/artists/{name}", "").status() == 204 }
+
+    // A pixel's color is its place in the picture, and the number of its quilt.
+    for number, path in [quilt, twin] {
+      for done, (column, row) in around {
+        // The last side would enclose the middle, so Bia claims that first, for later.
+        if done == 3 { _ = ask(bia, path, 1, 1, early_march[3..]) }
+        _ = ask(ana, path, column, row)
+        file = painted(size, (x, y) => [u8(column * size + x), u8(row * size + y), u8(number)])
+        expect ana.call_with_bytes("PUT", "{path}/tiles/{column}/{row}", file).status() == 204
+      }
+    }
+
+    wait(day * 3)
+    for number, path in [quilt, twin] {
+      expected = painted(size + 2 * width, (x, y) => {
+        (left, top) = (size - width + x, size - width + y)
+        is_drawn = around.any(((column, row)) => column == left / size and row == top / size)
+        if is_drawn { [u8(left), u8(top), u8(number)] } else { [128, 128, 128] }
+      })
+
+      expect bia.get("{path}/tiles/1/1/canvas").bytes() == expected
+      expect bia.call_with_bytes("PUT", "{path}/tiles/1/1", painted(size + 2 * width, (x, y) => [
+        u8(x),
+        u8(y),
+        9,
+      ])).status() == 204
+      expect cora.get("{path}/tiles/1/1").bytes()
+        == painted(size, (x, y) => [u8(width + x), u8(width + y), 9])
+    }
+  })
+}
+
+test "an open turn shows nothing in another quilt" {
+  with_server(() => {
+    Studio { quilt, cora, ana, bia, .. } = open_studio()
+    twin = create_quilt(cora)
+    for name in ["ana", "bia"] { expect cora.put("{twin}/artists/{name}", "").status() == 204 }
+    for path in [quilt, twin] {
+      _ = ask(ana, path, 0, 0)
+      expect hand_in(ana, "{path}/tiles/0/0").status() == 204
+    }
+
+    _ = ask(bia, quilt, 1, 0)
+    expect [quilt, twin].map(path => bia.get("{path}/tiles/1/0/canvas").status()) == [200, 403]
+  })
+}
+
 test "a tile is taken once, from its artist, at the right size and in time" {
   with_server(() => {
     Studio { quilt, cora, ana, bia, .. } = open_studio()

@@ -131,7 +131,7 @@ fn keep_clear_of(edit queue: List<Waiting>, turn: Turn) {
 // A booking can only make things easier on the four tiles beside it. So those are offered again,
 // and an applicant who was passed over looks at just the offers that are new.
 pub fn book_all(edit board: Board, applicants: [Applicant]) {
-  claim board.follows(old board)
+  claim board.follows(old board) and board.today == old board.today
   claim if are_distinct(applicants) { is_booked_for(board, old board, applicants) }
 
   grid = board.layout.grid
@@ -144,7 +144,7 @@ pub fn book_all(edit board: Board, applicants: [Applicant]) {
 
   var offers = grid.tiles().filter_map(tile => offer_of(board, tile))
   while book_first(edit board, edit queue, offers) is some(tile) {
-    invariant board.follows(old board)
+    invariant board.follows(old board) and board.today == old board.today
     invariant if are_distinct(applicants) {
       is_booked_for(board, old board, applicants)
         and is_left_over(queue, board, old board, applicants)
@@ -156,7 +156,7 @@ pub fn book_all(edit board: Board, applicants: [Applicant]) {
 
 // Returns the tile that it booked.
 fn book_first(edit board: Board, edit queue: List<Waiting>, offers: [Offer]) -> Tile? {
-  claim board.follows(old board)
+  claim board.follows(old board) and board.today == old board.today
   claim if result is some(tile) {
     any place in 0..(old queue).size {
       is_one_booking(old board, old queue, board, queue, place, tile)

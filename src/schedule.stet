@@ -20,6 +20,7 @@ pub type Refusal = too_few_days | no_tile_left | turn_is_open
 // The requests are oldest first. One that has no turn on the board is waiting.
 pub type Schedule { pub readonly board: Board, pub readonly requests: List<TileRequest> }
   claim every method { @board.follows(old @board) }
+  claim every method except [begin_day] { @board.today == old @board.today }
   claim every method except [end, book] {
     if (old self).is_sound() { @is_sound() }
   }
@@ -149,6 +150,8 @@ pub fn Schedule.finish(edit self, tile: Tile) -> Ended? {
 
 // Returns the requests that have ended since the schedule's last day.
 pub fn Schedule.begin_day(edit self, today: Day) -> List<Ended> {
+  claim @board.today == max(today, old @board.today)
+
   if today <= @board.today { return [] }
   overdue = @bookings().values().filter(((_, turn)) => turn.is_overdue(today))
   @board.begin_day(today)

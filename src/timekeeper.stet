@@ -20,6 +20,11 @@ fn pass_midnight(edit state: State, edit tx: Tx, quilt_id: Str) {
 
 // The schedule as it stands at `now`, and the requests that have ended since it was saved.
 pub fn as_of(state: State, quilt_id: Str, now: Moment) -> (Schedule, List<Ended>) {
+  claim state.schedules.row(quilt_id) is some(stored)
+    and state.quilts.row(quilt_id) is some(quilt)
+    and result.0.board.follows(stored.schedule.board)
+    and result.0.board.today == max(stored.schedule.board.today, calendar.day_at(quilt.zone(), now))
+
   var schedule = state.schedule(quilt_id)
   ended = schedule.begin_day(calendar.day_at(state.quilt(quilt_id).zone(), now))
   (schedule, ended)
