@@ -169,7 +169,7 @@ test "a deadline holds even if the job that passes midnight is late" {
   with_server(() => {
     Studio { quilt, ana, .. } = open_studio()
     first = ask(ana, quilt, 0, 0)
-    move_clock(day * 2)
+    move_clock(42h)  // It's now just past midnight on 3 March.
     expect ana.get("{quilt}/tiles/0/0/canvas").status() == 403
     expect hand_in(ana, "{quilt}/tiles/0/0").status() == 403
     expect ana.get(first).text_at("status") == "open"  // So the job hadn't run.
@@ -209,6 +209,22 @@ test "when three artists ask for one tile at once, one gets it" {
     replies =
       simulate(only: [], () => tasks.map_index(3, i => send_request(rivals[i], quilt, 0, 0)))
     expect replies.map(reply => reply.text_at("status")).sorted() == ["open", "waiting", "waiting"]
+  })
+}
+
+test "a request is kept as it was sent, and booked within it" {
+  with_server(() => {
+    Studio { quilt, ana, bia, .. } = open_studio()
+    _ = ask(ana, quilt, 0, 0)
+    region = `{"x":0,"y":1,"columns":3,"rows":1}`
+    sent = `["2027-03-09","2027-02-28","2027-03-06","2027-03-03","2027-03-08","2027-03-09"]`
+    id = bia.post("{quilt}/requests", `{"region":` + region + `,"free_days":` + sent + "}")
+      .text_at("id")
+    saved = bia.get("{quilt}/requests/{id}")
+    expect saved.json_at("region") == region
+    expect saved.json_at("free_days") == `["2027-03-03","2027-03-06","2027-03-08","2027-03-09"]`
+    expect saved.json_at("turn.tile") == `{"x":0,"y":1}`
+    expect saved.text_at("turn.first_day") == "2027-03-08"
   })
 }
 
