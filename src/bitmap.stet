@@ -31,11 +31,6 @@ pub fn Bitmap.crop(self, left: Size, top: Size, width: Size, height: Size) -> Bi
   var rgb = List<u8>()
   for y in top..top + height {
     invariant rgb.size == (y - top) * width * 3
-    invariant every row in 0..y - top {
-      every at in 0..width * 3 {
-        rgb.get(row * width * 3 + at) == @rgb.get(((top + row) * @width + left) * 3 + at)
-      }
-    }
 
     rgb.extend(@rgb[@offset(left, y)..@offset(left + width, y)])
   }

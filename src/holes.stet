@@ -118,6 +118,7 @@ fn Survey.visit(edit self, tile: Tile, depth: Int) -> Int {
       if tile.neighbor(earlier) is some(next) { @at(next) is not :unreached }
     }
 
+    // The two halves of the argument: one for a visit inside a pocket, and one for a visit outside.
     invariant @stays_fenced(old self, tile, depth, least)
     invariant @stays_guarded(old self, tile)
 

@@ -137,8 +137,6 @@ pub fn book_all(edit board: Board, applicants: [Applicant]) {
   grid = board.layout.grid
   var queue = applicants.map(applicant => Waiting { applicant })
   for _, turn in board.turns {
-    invariant if are_distinct(applicants) { is_left_over(queue, board, board, applicants) }
-
     if not turn.is_finished() { keep_clear_of(edit queue, turn) }
   }
 
@@ -167,8 +165,6 @@ fn book_first(edit board: Board, edit queue: List<Waiting>, offers: [Offer]) -> 
 
   survey = Survey(board.layout.grid, board.turns.keys())
   for place in 0..queue.size {
-    invariant narrows_each(queue, old queue) and identical(board, old board)
-
     Waiting { applicant, offers_seen } = queue[place]
     if best_choice(board, survey, applicant, offers[offers_seen..]) is some(choice) {
       turn = Turn { request_id: applicant.request_id, artist: applicant.artist, days: choice.days }

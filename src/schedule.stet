@@ -24,6 +24,11 @@ pub type Schedule { pub readonly board: Board, pub readonly requests: List<TileR
   claim every method except [end, book] {
     if (old self).is_sound() { @is_sound() }
   }
+  claim every method except [add] {
+    every artist: Text {
+      if @has_request_from(artist) { (old self).has_request_from(artist) }
+    }
+  }
 
 pub Schedule is store.Row
 

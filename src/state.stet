@@ -90,6 +90,7 @@ fn State.is_curator(self, quilt_id: Str, member: Str) -> Bool {
   @quilts.get(quilt_id) is some(quilt) and quilt.curator == member
 }
 
+// Each turn suits its request, and each request's artist is in the quilt.
 spec fn State.is_valid(self) -> Bool {
   every quilt_id: Text {
     if @schedules.row(quilt_id) is some(stored) {

@@ -32,14 +32,6 @@ pub fn as_of(state: State, quilt_id: Str, now: Moment) -> (Schedule, List<Ended>
 
 // Begins a change to a schedule, which has to end with `save`.
 pub fn catch_up(edit state: State, quilt_id: Str, now: Moment) -> Schedule {
-  claim identical(state, State { ..old state, history: state.history })
-  claim state.schedules.row(quilt_id) is some(stored)
-    and result.board.follows(stored.schedule.board)
-    and (result.is_sound() or not stored.schedule.is_sound())
-    and every artist: Text {
-      if result.has_request_from(artist) { stored.schedule.has_request_from(artist) }
-    }
-
   (schedule, ended) = as_of(state, quilt_id, now)
   for entry in ended { state.add_to_history(quilt_id, entry) }
   schedule

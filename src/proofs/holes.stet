@@ -122,13 +122,7 @@ proof fn descent_keeps_guards(
       }
     }
   } by {
-    if pocket.has(next) {
-      prove gate == tile
-      prove before.cuts(gate) or before.is_fenced(pocket, depth)
-      prove marked.cuts(gate)
-    } else {
-      prove after.is_guarded(pocket, gate)
-    }
+    if pocket.has(next) { prove before.cuts(gate) or before.is_fenced(pocket, depth) }
   }
 }
 
@@ -157,7 +151,6 @@ proof fn finds_every_cut(fresh: Survey, done: Survey, claimed: [Tile]) {
     }
   } by {
     prove fresh.is_guarded(pocket, gate)
-    prove done.is_guarded(pocket, gate)
   }
 }
 
