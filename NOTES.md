@@ -13,7 +13,7 @@
 3. No artist gets two adjoining tiles.
 4. No artist sees beyond the border strips of finished neighbors.
 5. No booking encloses an unclaimed hole.
-6. Nobody is booked outside the region and the free days that they gave.
+6. Nobody is booked outside the region and the free days that they gave, or once they've left.
 7. A missed deadline releases its tile and shifts the turns that depended on it, and finished work
    is never lost.
 

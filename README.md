@@ -83,26 +83,62 @@ every artist already has one beside them.
 
 ## What's proved, and what's tested
 
-Proved, of every schedule that the server can hold (src/board.stet):
+The numbers are those of the rules in NOTES.md. The proofs take the store and the other libraries at
+their word, and cover calls that don't panic. A change that panics saves nothing.
 
-- Two tiles that share an edge never have open turns at once, and never have the same artist.
-- An open turn is on a starting tile or beside a finished one.
-- Moving to a new day releases every tile that's overdue, and none that's finished.
+### Proved
 
-Also proved (src/main.stet and src/access.stet): stored pixels are read by just two functions. The
-one for whole tiles answers only the curator. The one for strips answers only the artist whose turn
-is open on the board that it's given. That it's given today's board, and cuts out nothing but the
-facing strips, is only tested.
+Of every schedule that the server can hold (src/board.stet):
 
-Checked on every change (src/state.stet): a tile's pixels come from the artist who finished it and
-never change, only the curator adds artists, and a curator doesn't draw. Each withdrawal or shift
-also checks that the tile it releases isn't finished.
+- Two tiles that share an edge never have open turns at once (1), and never have the same
+  artist (3).
+- An open turn is on a starting tile or beside a finished one (2), and the schedule's day is one of
+  its days.
+- No booking turns an unclaimed tile into a hole, whatever led to it (5, and src/holes.stet).
+  Releasing a tile still can.
+- Moving to a new day releases every tile that's overdue (7).
 
-Only tested:
+Of the stored data, for every route and job, including any that's added later (src/state.stet):
 
-- Turns do get booked and opened, in order of asking, within the artist's region and free days, and
-  without enclosing a hole. The planner is compared with a slow, plain one on random quilts.
-- Shifting, deadlines at local midnight, and the forecast.
-- Keeping quilts and artists apart, simultaneous requests, crashes and disk faults.
+- A schedule has the layout that its quilt was created with, is never removed, never goes back a
+  day, and never loses or alters a finished turn (7). This is also checked on every change.
+- Each unfinished turn belongs to a live request of the same artist, and is its only turn. It lies
+  in that request's region, and takes exactly `turn_days` of its free days (6). Each live request's
+  artist is in the quilt. The proof is that a new server starts out this way and that every change
+  keeps it so, and it doesn't inspect rows that an earlier build saved.
+
+Of who sees pixels (4, in src/access.stet and src/main.stet):
+
+- Stored pixels are read by just two functions, and neither reads any if it refuses.
+- The one for whole tiles answers the quilt's curator and nobody else.
+- The one for strips answers just the artist whose turn on that tile is open, in that quilt's
+  schedule as it stands at the time that the canvas route reads from the clock. Each strip is, byte
+  for byte, the `strip_width` rows or columns along the near edge of a finished neighbor in the same
+  quilt.
+
+### Checked on every change
+
+These are in src/state.stet, and a change that breaks one is refused.
+
+- A turn is finished only with its tile's pixels, which come from its artist and never change.
+- A quilt's settings and history never change, only the curator adds artists, and a curator doesn't
+  draw.
+- A live request's artist is in the quilt, and a schedule that has requests is due at its next
+  midnight.
+- The limits on quilts, artists and requests.
+
+### Only tested
+
+- That anyone does get booked, and that turns open on time. A planner that booked nobody would pass
+  the proofs. Who gets which tile and days, which turns shift, who is then first in line and which
+  requests end are compared with a slow, plain model (src/model.tests) on random histories.
+- That a request is stored with the region and days that were sent.
+- Which day it is. Deadlines are tried in every time zone at each change of its clocks until 2040,
+  and on the server in seven zones, with a late job, and with a clock that's set back.
+- That a canvas has every strip that it should, each in its place, and that a tile is stored as it
+  was handed in.
+- The forecast.
+- Signing in, keeping quilts and artists' requests apart, simultaneous requests, crashes and disk
+  faults.
 - The largest quilt and queue, on the built server (test/largest.py), and the largest picture
   (slow/largest_picture.sh).
