@@ -127,6 +127,8 @@ These are in src/state.stet, and a change that breaks one is refused.
   midnight.
 - The limits on quilts, artists and requests.
 
+Each new request is also checked to have an id of its own, which the proof of rule 6 relies on.
+
 ### Only tested
 
 - That anyone does get booked, and that turns open on time. A planner that booked nobody would pass

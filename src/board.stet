@@ -131,6 +131,7 @@ pub fn Board.finish(edit self, tile: Tile) -> Bool {
 // Makes an unfinished tile unclaimed again.
 pub fn Board.release(edit self, tile: Tile) {
   require @turns.get(tile) is some(turn) and not turn.is_finished()
+  proved require @turns.get(tile)?.stage is not some(:finished(_))
   claim not @turns.has(tile)
 
   _ = @turns.swap_remove(tile)

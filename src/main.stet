@@ -22,6 +22,7 @@ import ./timekeeper
 
 // No route can get at stored pixels in any other way.
 claim never uses private_rows.read_as except [access.strips_around, access.whole_tile]
+claim never uses private_rows.Private.read_for_index
 
 fn add_routes(edit router: http.Router<Text>) {
   accounts.add_routes(edit router)
