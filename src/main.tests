@@ -79,6 +79,13 @@ test "the curator picks the artists" {
   })
 }
 
+test "an email address is refused as a name, since no curator could pick its owner" {
+  with_server(() => {
+    reply = anonymous().post("/join", "name=ana@example.com&password=ana+password", :form)
+    expect reply.status() == 400 and reply.text_at("error") == "bad_name"
+  })
+}
+
 const early_march: List<Date> = List.filled_by(12, n => Date { year: 2027, month: 3, day: n + 1 })
 
 // Asks for one tile.
