@@ -86,6 +86,26 @@ test "an email address is refused as a name, since no curator could pick its own
   })
 }
 
+test "whoever can join can be picked as an artist, and removed, by the name that they gave" {
+  marks = List.filled_by(95, n => Char(u8(32 + n))) + "ãÇßİ＠光".char_list()
+  with_server(() => {
+    cora = sign_up("cora")
+    quilt = create_quilt(cora)
+    var joined = List<Text>()
+    for number, mark in marks {
+      for name in ["{mark}x{number}", "x{mark}y{number}"] {
+        login = json.object().put("name", name).put("password", "a long password").finish()
+        if anonymous().post("/join", login).status() == 400 { continue }
+        joined.push(name)
+        path = "{quilt}/artists/{name.percent_encode()}"
+        expect (name, cora.put(path, "").status(), cora.delete(path).status()) == (name, 204, 204)
+      }
+    }
+
+    expect ["x y0", "@x32", "xãy95"].all(name => joined.has(name))
+  })
+}
+
 const early_march: List<Date> = List.filled_by(12, n => Date { year: 2027, month: 3, day: n + 1 })
 
 // Asks for one tile.
