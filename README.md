@@ -43,7 +43,8 @@ as $cora $quilt/picture > picture.ppm
 ## Routes
 
 `POST /join` and `POST /login` take a `name` and a `password`, and return a bearer `token`, which
-`POST /logout` ends. Below, `…` is `/quilts/:id`, and tile (0, 0) is at the top left.
+`POST /logout` ends. A name can't be an email address, so it may have an @ only at its start. Below,
+`…` is `/quilts/:id`, and tile (0, 0) is at the top left.
 
 | Route | Who | What it does |
 |-|-|-|

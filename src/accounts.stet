@@ -1,4 +1,5 @@
 // Signing up, and logging in and out.
+import error
 import server/http { Anyone, NoLimit, Request, Response, SignedIn }
 import server/members
 import server/verbs { Verbs }
@@ -16,7 +17,13 @@ pub fn add_routes(edit router: http.Router<Text>) {
 
 // server/members limits these two itself.
 fn join(_: Anyone<NoLimit>, request: Request) -> Response {
-  members.sign_up_by_name(request, database)
+  login = members.login_in(request, "name")
+  members.sign_up_and_log_in(request, login, database, (_, joined) => {
+    // Nothing here confirms an address, so no curator could ever pick its owner.
+    member = joined.to_member()
+    error.check(not member.unconfirmed, "a name can't be an email address", code: "bad_name")
+    member.to_response()
+  })
 }
 
 fn log_in(_: Anyone<NoLimit>, request: Request) -> Response {
