@@ -1,12 +1,12 @@
-import ./board { Layout }
+import ./board { Layout, TurnDays }
 import ./grid { Grid, Length }
 
-// A quilt with turns of two days, which are booked along its top row from these first days.
-fn booked(columns: Length, rows: Length, first_days: [Day]) -> Board {
+// A quilt whose turns are booked along its top row from these first days.
+fn booked(columns: Length, rows: Length, first_days: [Day], turn_days: TurnDays = 2) -> Board {
   starts: List<Tile> = [Tile { x: 0, y: 0 }]
-  var board = Board(Layout { grid: Grid { columns, rows }, starts, turn_days: 2 }, 0)
+  var board = Board(Layout { grid: Grid { columns, rows }, starts, turn_days }, 0)
   for x, first in first_days {
-    days = Days { first, last: first + 1 }
+    days = Days { first, last: first + turn_days - 1 }
     board.book(Tile { x, y: 0 }, Turn { request_id: "{x}", artist: "{x}", days })
   }
 
@@ -40,6 +40,12 @@ test "a fully booked quilt is due with its last turn, and complete when that's h
 test "unclaimed tiles are expected at the current pace" {
   // Two tiles take days 0 to 5, so the other seven take 21 more.
   expect outlook(booked(3, 3, [0, 4])) == (:pace, 26)
+}
+
+test "a quilt with long turns has a date while they're being drawn" {
+  var board = booked(3, 3, [0], turn_days: 30)
+  expect board.open(Tile { x: 0, y: 0 })
+  expect outlook(board) == (:pace, 269)
 }
 
 test "a distant booking sets the date, but doesn't slow the pace" {
