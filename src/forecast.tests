@@ -48,6 +48,23 @@ test "a quilt with long turns has a date while they're being drawn" {
   expect outlook(board) == (:pace, 269)
 }
 
+test "if tiles are drawn one straight after another, the forecast is right on every day" {
+  turn_days = each(1..=60)
+  var board = booked(5, 4, [], turn_days)
+  tiles = board.layout.grid.tiles()
+  last_day = tiles.size * turn_days - 1
+  for place, tile in tiles {
+    days = Days { first: place * turn_days, last: (place + 1) * turn_days - 1 }
+    board.book(tile, Turn { request_id: "{place}", artist: "{place}", days })
+    expect board.open(tile)
+    for day in 1..=turn_days {
+      if day == turn_days { expect board.finish(tile) }
+      expect Forecast.of(board).complete_on == last_day
+      board.begin_day(board.today + 1)
+    }
+  }
+}
+
 test "a distant booking sets the date, but doesn't slow the pace" {
   expect outlook(booked(3, 3, [0, 4, 300])) == (:pace, 301)
 }
