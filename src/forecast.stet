@@ -1,10 +1,10 @@
 // Estimates when a quilt will be complete.
-import ./board { Board, Turn }
+import ./board { Board, Turn, TurnDays }
 import ./calendar { Day, Days }
 import ./grid { Side, Tile }
 import ./planner
 
-// The pace is measured over this many days on each side of today.
+// The pace is measured over this many days on each side of today, or over a turn if that's longer.
 const pace_window = 28
 
 // How many tiles were finished, or are due, within `days`.
@@ -24,7 +24,7 @@ fn end_day(turn: Turn) -> Day {
 
 pub fn Forecast.of(board: Board) -> Forecast {
   turns = board.turns.values()
-  (last_end, pace) = (turns.map(end_day).max(), pace_of(turns, board.today))
+  (last_end, pace) = (turns.map(end_day).max(), pace_of(turns, board.today, board.layout.turn_days))
   unclaimed = board.layout.grid.size() - turns.size
   if unclaimed == 0 {
     basis: Basis = if turns.all(turn => turn.is_finished()) { :complete } else { :bookings }
@@ -39,12 +39,16 @@ pub fn Forecast.of(board: Board) -> Forecast {
 }
 
 // Idle days count against the pace, except those before the first turn or beyond the last booking.
-fn pace_of(turns: [Turn], today: Day) -> Pace? {
-  window = Days { first: today - pace_window, last: today + pace_window }
-  ends = turns.map(end_day).filter(day => window.has(day))
+fn pace_of(turns: [Turn], today: Day, turn_days: TurnDays) -> Pace? {
+  (ends, reach) = (turns.map(end_day), max(pace_window, turn_days))
+  window = Days { first: today - reach, last: today + reach }
+  last = max(today, try ends.filter(day => window.has(day)).max())
+
+  // It looks back by whole turns, or a tile would count with only some of the days that it took.
+  length = (last - window.first + 1).round_up(turn_days)
   work_began = try turns.map(turn => turn.days.first).min()
-  days = Days { first: max(window.first, work_began), last: max(today, try ends.max()) }
-  Pace { tiles: ends.size, days }
+  days = Days { first: max(last - length + 1, work_began), last }
+  Pace { tiles: ends.count(day => days.has(day)), days }
 }
 
 // The day that the last unclaimed tile would be due if there were always an artist for it. Each
