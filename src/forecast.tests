@@ -65,6 +65,11 @@ test "if tiles are drawn one straight after another, the forecast is right on ev
   }
 }
 
+test "turns that are booked far ahead still take their time" {
+  expect outlook(booked(6, 2, [0, 10], turn_days: 10)) == (:pace, 119)
+  expect outlook(booked(6, 2, [0, 10, 20, 30, 40, 50], turn_days: 10)) == (:pace, 119)
+}
+
 test "a distant booking sets the date, but doesn't slow the pace" {
   expect outlook(booked(3, 3, [0, 4, 300])) == (:pace, 301)
 }
