@@ -49,13 +49,16 @@ test "a quilt with long turns has a date while they're being drawn" {
 }
 
 test "if tiles are drawn one straight after another, the forecast is right on every day" {
-  turn_days = each(1..=60)
+  (turn_days, booked_ahead) = (each(1..=60), each(1, 2, 7, 15))
   var board = booked(5, 4, [], turn_days)
   tiles = board.layout.grid.tiles()
   last_day = tiles.size * turn_days - 1
   for place, tile in tiles {
-    days = Days { first: place * turn_days, last: (place + 1) * turn_days - 1 }
-    board.book(tile, Turn { request_id: "{place}", artist: "{place}", days })
+    for next in board.turns.size..min(place + booked_ahead, tiles.size) {
+      days = Days { first: next * turn_days, last: (next + 1) * turn_days - 1 }
+      board.book(tiles[next], Turn { request_id: "{next}", artist: "{next}", days })
+    }
+
     expect board.open(tile)
     for day in 1..=turn_days {
       if day == turn_days { expect board.finish(tile) }
