@@ -75,9 +75,10 @@ The forecast's `basis` says where its `complete_on` comes from:
 
 - `complete`: the day that the last tile was handed in.
 - `bookings`: every tile is claimed, and this is the last turn's last day.
-- `pace`: the unclaimed tiles are expected at the pace of those finished or due within 28 days of
-  today, or within `turn_days` if that's more. Its days are counted back in whole turns.
-  The date is no sooner than the last booking, or than whole turns could reach every tile.
+- `pace`: the tiles that are finished or due within 28 days of today, or `turn_days` if that's more,
+  set a pace, whose days are counted back in whole turns. The tiles that are unclaimed or due later
+  are expected at that pace. The date is no sooner than the last booking, or than whole turns could
+  reach every tile.
 - `stalled`: nothing is finished or due within those days, so there's no date.
 
 It also lists any `holes`, and under `needs_new_artist` the tiles that nobody may take, because

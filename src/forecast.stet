@@ -33,7 +33,8 @@ pub fn Forecast.of(board: Board) -> Forecast {
 
   (some(booked_until), some(recent)) = (last_end, pace)
     else return Forecast { basis: :stalled, complete_on: none, pace }
-  at_this_pace = recent.days.last + (unclaimed * recent.days.count()).ceil_div(recent.tiles)
+  remaining = unclaimed + turns.count(turn => end_day(turn) > recent.days.last)
+  at_this_pace = recent.days.last + (remaining * recent.days.count()).ceil_div(recent.tiles)
   complete_on = max(max(booked_until, at_this_pace), fastest_growth(board))
   Forecast { basis: :pace, complete_on, pace }
 }
