@@ -120,7 +120,8 @@ pub fn strips_around(
   viewer.must_be_drawing(schedule.board, tile)
   Side.all.filter_map(side => {
     if not (try schedule.board.beside(tile, side)).is_finished() { return none }
-    neighbor = try pixels_of(state, viewer.quilt_id, try tile.neighbor(side))
+    neighbor = pixels_of(state, viewer.quilt_id, try tile.neighbor(side))
+      else panic("a finished tile has pixels")
     (side, neighbor.strip(side.opposite(), viewer.quilt.strip_width))
   })
 }

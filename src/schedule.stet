@@ -261,7 +261,8 @@ fn Schedule.replan(edit self, take displaced: Map<Text, Tile> = Map(), asking: S
     }
 
     applicant = @applicant(request, asking)
-    if displaced.get(request.id) is some(tile) and request.region.has(tile) {
+    if displaced.get(request.id) is some(tile) {
+      if not request.region.has(tile) { panic("a turn lies in its request's region") }
       shifted.push(Applicant { ..applicant, region: Region { x: tile.x, y: tile.y } })
     } else {
       others.push(applicant)
