@@ -100,6 +100,8 @@ Of every schedule that the server can hold (src/board.stet):
 - No booking turns an unclaimed tile into a hole, whatever led to it (5, and src/holes.stet).
   Releasing a tile still can.
 - Moving to a new day releases every tile that's overdue (7).
+- No new day, booking or shift takes an open turn from its artist before its last day is over, and
+  nor does withdrawing or finishing another (src/schedule.stet).
 
 Of the stored data, for every route and job, including any that's added later (src/state.stet):
 

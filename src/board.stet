@@ -34,6 +34,7 @@ pub type Board { pub readonly layout: Layout, pub readonly today: Day, pub reado
     turn.stage is :booked or @layout.starts.has(tile) or has_finished_neighbor(@turns, tile)
   }
   claim every method { @follows(old self) }
+  claim every method except [finish, release] { @keeps_open_turns_of(old self) }
   claim every method except [book] {
     every tile, _ in @turns { (old @turns).has(tile) }
   }
@@ -95,6 +96,13 @@ pub fn Board.neighbors_busy_until(self, tile: Tile, days: Days) -> Day? {
 pub fn Board.follows(self, earlier: Board) -> Bool {
   @layout == earlier.layout and @today >= earlier.today and every tile, turn in earlier.turns {
     turn.stage is not :finished(_) or @turns.get(tile) == turn
+  }
+}
+
+// Nobody who was drawing has lost their turn, unless its last day is over.
+pub spec fn Board.keeps_open_turns_of(self, earlier: Board) -> Bool {
+  every tile, turn in earlier.turns {
+    if turn.stage is :open and @today <= turn.days.last { @turns.get(tile) == turn }
   }
 }
 

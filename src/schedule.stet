@@ -21,6 +21,7 @@ pub type Refusal = too_few_days | no_tile_left | turn_is_open
 pub type Schedule { pub readonly board: Board, pub readonly requests: List<TileRequest> }
   claim every method { @board.follows(old @board) }
   claim every method except [begin_day] { @board.today == old @board.today }
+  claim every method except [withdraw, finish] { @board.keeps_open_turns_of(old @board) }
   claim every method except [end, book] {
     if (old self).is_sound() { @is_sound() }
   }
@@ -126,10 +127,17 @@ pub fn Schedule.change_free_days(edit self, id: Str, free_days: [Day]) {
 // Drops these requests, and releases their tiles.
 pub fn Schedule.withdraw(edit self, ids: [Text]) {
   claim every request in @requests { (old @requests).has(request) and not ids.has(request.id) }
+  claim every tile, turn in old @board.turns {
+    if turn.stage is :open and not ids.has(turn.request_id) { @board.turns.get(tile) == turn }
+  }
 
   bookings = @bookings()
   for id, (tile, _) in bookings {
     invariant @is_release_from(old self)
+    invariant every other, turn in old @board.turns {
+      ids.has(turn.request_id) or @board.turns.get(other) == turn
+    }
+
     invariant if (old self).is_sound() {
       every _, turn in @board.turns {
         turn.is_finished() or not ids.has(turn.request_id) or _rest.has(turn.request_id)
@@ -146,6 +154,10 @@ pub fn Schedule.withdraw(edit self, ids: [Text]) {
 
 // Returns none unless the tile's turn was open.
 pub fn Schedule.finish(edit self, tile: Tile) -> Ended? {
+  claim every other, turn in old @board.turns {
+    if turn.stage is :open and other != tile { @board.turns.get(other) == turn }
+  }
+
   if not @board.finish(tile) { return none }
   turn = @board.turns[tile]
   ended = @end(turn.request_id, :finished(tile, turn.days))
