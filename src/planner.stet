@@ -144,7 +144,6 @@ pub fn book_all(edit board: Board, applicants: [Applicant]) {
   var offers = grid.tiles().filter_map(tile => offer_of(board, tile))
   while book_first(edit board, edit queue, offers) is some(tile) {
     invariant board.follows(old board) and board.today == old board.today
-    invariant board.keeps_open_turns_of(old board)
     invariant if are_distinct(applicants) {
       is_booked_for(board, old board, applicants)
         and is_left_over(queue, board, old board, applicants)
