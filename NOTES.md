@@ -42,6 +42,8 @@ Shifting
 - Deadlines pass while the server is down, but a turn that never got to open isn't missed. It opens
   late if it has days left, and otherwise shifts. A quilt's day never goes back, even if the clock
   does.
+- Requests, history and the list of tiles show what has been saved. While midnight's change can't
+  be, as on a full disk, they're out of date. The canvas and the forecast go by the clock.
 
 Limits
 - A quilt has at most 4,096 tiles, 256 to a side, 64 starting tiles and 5,000 artists. A tile is 3

@@ -12,7 +12,8 @@ missed, and forecasts when the picture will be complete. NOTES.md has the finer 
     tmp/main
 
 It listens on `HOST` (127.0.0.1) and `PORT` (8080), and keeps its data in the folder `DATA` (data).
-Set `HOSTS` to the names that it's reached by. This example needs curl and jq:
+Set `HOSTS` to the names that it's reached by, and `STET_MEMORY` (as in 2G) to the memory that it
+may use, since each download of a picture holds up to 50 MB. This example needs curl and jq:
 
 ```sh
 api=http://127.0.0.1:8080
@@ -130,7 +131,8 @@ These are in src/state.stet, and a change that breaks one is refused.
   draw.
 - A live request's artist is in the quilt, and a schedule that has requests is due at its next
   midnight.
-- The limits on quilts, artists and requests.
+- The limits on how many quilts, artists and requests there are. An artist's 20 requests are counted
+  only on their own changes.
 
 Each new request is also checked to have an id of its own, which the proof of rule 6 relies on.
 
@@ -139,12 +141,15 @@ Each new request is also checked to have an id of its own, which the proof of ru
 - That anyone does get booked, and that turns open on time. A planner that booked nobody would pass
   the proofs. Who gets which tile and days, which turns shift, who is then first in line and which
   requests end are compared with a slow, plain model (src/model.tests) on random histories.
-- That a request is stored with the region and days that were sent.
+- That an artist has one turn at a time.
+- That a request is stored with the region and days that were sent, and is withdrawn only by its
+  artist or the curator.
+- That a route catches up with the clock before it changes a schedule, so a late tile is refused.
 - Which day it is. Deadlines are tried in every time zone at each change of its clocks until 2040,
   and on the server in seven zones, with a late job, and with a clock that's set back.
 - That a canvas has every strip that it should, each in its place, and that a tile is stored as it
   was handed in.
-- The forecast.
+- The forecast. For tiles drawn one straight after another it's exact, with any length of turn.
 - Signing in, keeping quilts and artists' requests apart, simultaneous requests, crashes and disk
   faults.
 - The largest quilt and queue, on the built server (test/largest.py), and the largest picture

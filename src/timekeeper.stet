@@ -1,5 +1,5 @@
 // Keeps each stored schedule up with the clock. A job does that at midnight, but a job can be late,
-// so whatever depends on a deadline catches up first.
+// so changes, canvases and forecasts catch up first.
 import server/http
 import server/jobs
 import server/saved_state { Tx }
