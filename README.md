@@ -152,5 +152,5 @@ Each new request is also checked to have an id of its own, which the proof of ru
 - The forecast. For tiles drawn one straight after another it's exact, with any length of turn.
 - Signing in, keeping quilts and artists' requests apart, simultaneous requests, crashes and disk
   faults.
-- The largest quilt and queue, on the built server (test/largest.py), and the largest picture
-  (slow/largest_picture.sh).
+- The largest quilt and queue, on the built server (test/largest.py and test/longest_queue.py), and
+  the largest picture (slow/largest_picture.sh).

@@ -1,5 +1,5 @@
 #!/usr/bin/env python3
-"""Runs the built server with the most tiles, requests and free days that it allows.
+"""Runs the built server with the largest canvas and quilt that it allows.
 
 The full quilt has small tiles unless TILE_SIZE says otherwise. At 256, it needs several GB of disk.
 """
@@ -26,6 +26,13 @@ def start():
     )
     assert server.stdout.readline(), "the server didn't start"
     return server
+
+
+def stop_and_report(server):
+    server.kill()
+    server.wait()
+    for label, seconds in slowest.items():
+        print(f"{seconds * 1000:6.0f} ms  {label}")
 
 
 def call(label, token, method, path, body=None, status=None):
@@ -68,24 +75,6 @@ def largest_canvas(curator, artists):
     assert call("tile", curator, "GET", f"{quilt}/tiles/0/0") == ppm(256, 7)
 
 
-def longest_queue(curator, artists, turn_days, starts):
-    """Makes 1,000 requests, and withdraws the first, on which many of the others depend."""
-    quilt = create_quilt(curator, artists, starts=starts, turn_days=turn_days)
-    wanted = {"region": {"x": 0, "y": 0, "columns": SIDE, "rows": SIDE}, "free_days": YEAR}
-    label = f"{turn_days}-day turns from {len(starts)}"
-    made = [
-        call(f"ask, {label}", artist, "POST", f"{quilt}/requests", wanted)
-        for _ in range(20)
-        for artist in artists.values()
-    ]
-    call(f"ask, {label}", artists["artist0"], "POST", f"{quilt}/requests", wanted, status=409)
-    call(f"withdraw, {label}", curator, "DELETE", f"{quilt}/requests/{made[0]['id']}")
-    live = call("list requests", curator, "GET", f"{quilt}/requests")["requests"]
-    assert len(live) == 999
-    assert turn_days > 1 or all("turn" in request for request in live)
-    call("forecast", curator, "GET", f"{quilt}/forecast")
-
-
 def fill_quilt(curator, artists):
     """Two artists draw every tile, as the squares of a chessboard. Returns the quilt's path."""
     names = ["artist0", "artist1"]
@@ -115,21 +104,16 @@ def main():
     server = start()
     try:
         curator = join("cora")
-        artists = {f"artist{n}": join(f"artist{n}") for n in range(50)}
+        artists = {f"artist{n}": join(f"artist{n}") for n in range(2)}
         largest_canvas(curator, artists)
-        longest_queue(curator, artists, 1, [{"x": 32, "y": 32}])
-        scattered = [{"x": x, "y": y} for x in range(4, SIDE, 8) for y in range(4, SIDE, 8)]
-        longest_queue(curator, artists, 60, scattered)
         quilt = fill_quilt(curator, artists)
         server.kill()
         server.wait()
         server = start()
         check_full_quilt(curator, quilt)
     finally:
-        server.kill()
-        server.wait()
-        for label, seconds in slowest.items():
-            print(f"{seconds * 1000:6.0f} ms  {label}")
+        stop_and_report(server)
 
 
-main()
+if __name__ == "__main__":
+    main()

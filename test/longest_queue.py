@@ -1,0 +1,39 @@
+#!/usr/bin/env python3
+"""Runs the built server with the most requests and free days that it allows."""
+import sys
+
+sys.dont_write_bytecode = True
+from largest import SIDE, YEAR, call, create_quilt, join, start, stop_and_report
+
+
+def longest_queue(curator, artists, turn_days, starts):
+    """Makes 1,000 requests, and withdraws the first, on which many of the others depend."""
+    quilt = create_quilt(curator, artists, starts=starts, turn_days=turn_days)
+    wanted = {"region": {"x": 0, "y": 0, "columns": SIDE, "rows": SIDE}, "free_days": YEAR}
+    label = f"{turn_days}-day turns from {len(starts)}"
+    made = [
+        call(f"ask, {label}", artist, "POST", f"{quilt}/requests", wanted)
+        for _ in range(20)
+        for artist in artists.values()
+    ]
+    call(f"ask, {label}", artists["artist0"], "POST", f"{quilt}/requests", wanted, status=409)
+    call(f"withdraw, {label}", curator, "DELETE", f"{quilt}/requests/{made[0]['id']}")
+    live = call("list requests", curator, "GET", f"{quilt}/requests")["requests"]
+    assert len(live) == 999
+    assert turn_days > 1 or all("turn" in request for request in live)
+    call("forecast", curator, "GET", f"{quilt}/forecast")
+
+
+def main():
+    server = start()
+    try:
+        curator = join("cora")
+        artists = {f"artist{n}": join(f"artist{n}") for n in range(50)}
+        longest_queue(curator, artists, 1, [{"x": 32, "y": 32}])
+        scattered = [{"x": x, "y": y} for x in range(4, SIDE, 8) for y in range(4, SIDE, 8)]
+        longest_queue(curator, artists, 60, scattered)
+    finally:
+        stop_and_report(server)
+
+
+main()
