@@ -1,29 +1,7 @@
 # Notes
 
 ## Open questions
-- May artists see the picture once it's complete? The spec says that no artist sees beyond the
-  strips, and gives no end to that. So only the curator ever gets the picture, to publish as they
-  like, and a curator can't draw in their own quilt.
-- Do tiles that only touch at a corner adjoin? Here they don't: neighbors share an edge.
-- What is a hole? Here it's an unclaimed tile with no path of unclaimed tiles to the picture's rim.
-  So a tile on the rim is never one, and a booking inside a hole may split it in two.
-- Should turns move so that a released tile doesn't become a hole? Here they don't, even one that
-  hasn't opened and will close the ring. The hole is listed for the curator, and wins ties for the
-  next booking. The alternative takes turns from other artists, all the way to the rim.
-- May a distant booking hold up the picture? Here whoever gets the only starting tile for next year
-  blocks everyone, until the curator withdraws that request. The alternative is to book only some
-  weeks ahead, or to let an artist who can draw sooner take the tile over.
-- Who gets a missed tile? Here it's whoever was waiting for it, even a later asker with distant
-  days, and the turns that depended on it may then end `unfilled`. The alternative is to offer it
-  first to those turns, where their regions allow.
-- Should a withdrawn turn leave a trace? Here it doesn't, so an artist can open and withdraw turns
-  all along the picture's edge, and see each one's strips, without the curator finding it later.
-- Should a deadline be extended if the server was down or full? Here an open turn is still missed.
-- Should there be a way to undo a clock that was wrongly set ahead? Here a quilt that has reached
-  that day stays on it until the calendar catches up, and ignores all earlier free days.
-- Who may join and curate? Here anyone may, and may add any account as an artist without asking.
-  Nothing is deleted, so one stranger's 100 quilts can come to 80 GB of tiles and over 1 GB of
-  memory. A server that the public can reach needs invitations or smaller quotas.
+None.
 
 ## Rules that must always hold
 1. Tiles that share an edge are never being drawn at the same time.
@@ -34,9 +12,19 @@
 6. Nobody is booked outside the region and the free days that they gave, or once they've left.
 7. A missed deadline releases its tile and shifts the turns that depended on it, and finished work
    is never lost.
+8. Every turn that opens is either still open or in the history.
+9. With `CURATORS` set, nobody else creates a quilt.
 
 ## Other rules
+Access
+- Only the curator sees the picture, even when it's complete, and a curator can't draw in their own
+  quilt.
+- Anyone may join, and a curator may add any account as an artist without asking.
+
 Booking
+- Tiles adjoin only if they share an edge, and not if they just touch at a corner.
+- A hole is an unclaimed tile with no path of unclaimed tiles to the picture's rim. So a tile on the
+  rim is never one, and a booking inside a hole may split it in two.
 - A turn takes `turn_days` consecutive free days, and its deadline is the midnight that ends the
   last of them, in the quilt's time zone.
 - The oldest request that can be booked goes first. It gets its earliest possible days. Between
@@ -53,13 +41,17 @@ Shifting
 - A booked turn moves only if no neighbor would be finished in time, or its artist is no longer
   free. It's then first in line for the same tile, while those who were waiting are booked. If that
   fails, its request goes back to its old place in the queue, for any tile in its region.
-- Withdrawing a request shifts turns as a missed deadline does, and leaves no history. Removing an
-  artist withdraws their requests, and their finished tiles stay theirs.
-- A released tile that's surrounded by claimed ones becomes a hole.
+- Withdrawing a request shifts turns as a missed deadline does. If its turn is open, it ends as
+  `withdrawn` and stays in the history with that turn, whoever withdrew it. A `waiting` or `booked`
+  one leaves nothing.
+- An artist's requests are withdrawn when they leave or are removed, and their finished tiles stay
+  theirs.
+- A released tile that's surrounded by claimed ones becomes a hole. No turn moves to prevent that.
 - An artist who missed a deadline may ask again, at the back of the queue.
-- Deadlines pass while the server is down, but a turn that never got to open isn't missed. It opens
-  late if it has days left, and otherwise shifts. A quilt's day never goes back, even if the clock
-  does.
+- An outage doesn't extend a deadline, but a turn that never got to open isn't missed. It opens late
+  if it has days left, and otherwise shifts.
+- A quilt's day never goes back, even if the clock does. So a clock that was wrongly set ahead can't
+  be undone.
 - Requests, history and the list of tiles show what has been saved. While midnight's change can't
   be, as on a full disk, they're out of date. The canvas and the forecast go by the clock.
 

@@ -13,7 +13,13 @@ missed, and forecasts when the picture will be complete. NOTES.md has the finer 
 
 It listens on `HOST` (127.0.0.1) and `PORT` (8080), and keeps its data in the folder `DATA` (data).
 Set `HOSTS` to the names that it's reached by, and `STET_MEMORY` (as in 2G) to the memory that it
-may use, since each download of a picture holds up to 50 MB. This example needs curl and jq:
+may use, since each download of a picture holds up to 50 MB.
+
+**Keep the server's clock right.** If it's wrongly set ahead, that can't be undone. Deadlines pass,
+and a quilt that has reached the wrong day stays on it until the calendar catches up, ignoring all
+earlier free days.
+
+This example needs curl and jq:
 
 ```sh
 api=http://127.0.0.1:8080
