@@ -9,7 +9,7 @@ import server/scenarios {
   Reply, TestClient, anonymous, as_user, day, kill, move_clock, start, wait,
 }
 import server/two_worlds
-import ./grid { Coordinate, Tile }
+import ./grid { Coordinate, Region, Tile }
 
 with scenarios
 
@@ -536,6 +536,67 @@ test "artists see which tiles are claimed, but not by whom" {
     for client in [ana, cora] {
       expect client.get("{quilt}/tiles").text_at("tiles.0.artist") == "ana"
     }
+  })
+}
+
+// Three tiles in a row, with one day for each turn.
+const row_quilt = small_quilt.replace(`"rows":2`, `"rows":1`).replace(`_days":2`, `_days":1`)
+
+// A test begins on day 0.
+fn on_day(number: Int) -> Date { early_march[0].plus_days(number) else panic("it's a date") }
+
+fn days(first: Int, last: Int) -> List<Date> {
+  List.filled_by(last - first + 1, n => on_day(first + n))
+}
+
+// Asks for any tile of `row_quilt`, and returns the new request's path.
+fn ask_anywhere(artist: TestClient, quilt: Str, free_days: [Date]) -> Text {
+  region = Region { x: 0, y: 0, columns: 3 }
+  body = json.object().put("region", region).put("free_days", free_days).finish()
+  "{quilt}/requests/{artist.post("{quilt}/requests", body).text_at("id")}"
+}
+
+// A request's status, with the tile and the first day of any turn.
+fn standing(viewer: TestClient, request: Str) -> Text {
+  reply = viewer.get(request)
+  status = reply.text_at("status")
+  if not reply.body.contains(`"turn":`) { return status }
+  first = Date.parse(reply.text_at("turn.first_day")) else panic("it's a date")
+  tile = (reply.int_at("turn.tile.x"), reply.int_at("turn.tile.y"))
+  "{status} on {tile} for day {first.day_number() - on_day(0).day_number()}"
+}
+
+test "a distant request doesn't hold up the only starting tile" {
+  with_server(() => {
+    Studio { quilt, ana, bia, .. } = open_studio(row_quilt)
+    distant = send_request(ana, quilt, 0, 0, [on_day(300)])
+    expect (distant.status(), distant.text_at("status")) == (201, "waiting")
+    expect standing(bia, ask_anywhere(bia, quilt, days(0, 5))) == "open on (0, 0) for day 0"
+    expect hand_in(bia, "{quilt}/tiles/0/0").status() == 204
+    wait(day)
+    expect standing(ana, "{quilt}/requests/{distant.text_at("id")}") == "unfilled"
+  })
+}
+
+test "a request is booked at the midnight that brings it within 28 days" {
+  free_day = each(28, 29)
+  with_server(() => {
+    Studio { quilt, ana, .. } = open_studio(row_quilt)
+    (request, booked) =
+      (ask(ana, quilt, 0, 0, [on_day(free_day)]), "booked on (0, 0) for day {free_day}")
+    expect standing(ana, request) == if free_day == 28 { booked } else { "waiting" }
+    wait(day)
+    expect standing(ana, request) == booked
+  })
+}
+
+test "turns of over 28 days are booked one turn ahead" {
+  with_server(() => {
+    Studio { quilt, cora, ana, bia, caio } = open_studio(row_quilt.replace(`_days":1`, `_days":40`))
+    asked = [ana, bia, caio].map(artist => ask_anywhere(artist, quilt, days(0, 199)))
+    expect asked.map(request => standing(cora, request))
+      == ["open on (0, 0) for day 0", "booked on (1, 0) for day 40", "waiting"]
+    expect bia.get(asked[1]).text_at("turn.last_day") == "{on_day(79)}"
   })
 }
 
