@@ -109,6 +109,7 @@ pub spec fn Board.keeps_open_turns_of(self, earlier: Board) -> Bool {
 pub fn Board.book(edit self, tile: Tile, take turn: Turn) {
   proved require turn.stage is :booked and @has_room_for(tile, turn.artist, turn.days)
   proved require holes.encloses_nothing(@layout.grid, @turns.keys(), tile)
+  proved require turn.days.first - @today <= max(28, @layout.turn_days)
   claim @turns.get(tile) == turn
   claim every other: Tile {
     other == tile or @turns.get(other) == (old @turns).get(other)

@@ -149,11 +149,13 @@ fn Plan.stranded_tile(self) -> Tile? {
   })
 }
 
-// The requests that have no turn, oldest first.
+// The requests that have no turn, oldest first, with the days that are near enough to book.
 fn Plan.queue(self, asking: Str) -> List<Applicant> {
   @requests.filter(request => @tile_of(request.id) is none).map(request => {
     TileRequest { id, artist, region, .. } = request
-    Applicant { request_id: id, artist, region, runs: @runs_of(request, id == asking) }
+    runs = @runs_of(request, id == asking)
+      .filter(run => run.first - @today <= 28 or run.first - @today <= @layout.turn_days)
+    Applicant { request_id: id, artist, region, runs }
   })
 }
 

@@ -1,4 +1,5 @@
 import random
+import ./board { TurnDays }
 import ./grid { Coordinate, Grid }
 import ./model
 
@@ -8,9 +9,9 @@ fn at(x: Coordinate) -> Tile { Tile { x, y: 0 } }
 
 fn only(x: Coordinate) -> Region { Region { x, y: 0 } }
 
-// One row of four tiles, with two days for each turn.
-fn row(starts: [Tile] = [at(0)]) -> Schedule {
-  Schedule(Layout { grid: Grid { columns: 4, rows: 1 }, starts, turn_days: 2 }, 0)
+// One row of four tiles.
+fn row(starts: [Tile] = [at(0)], turn_days: TurnDays = 2) -> Schedule {
+  Schedule(Layout { grid: Grid { columns: 4, rows: 1 }, starts, turn_days }, 0)
 }
 
 // The request's id is the artist's name.
@@ -179,6 +180,41 @@ test "withdrawing releases the tile" {
   expect schedule.shown() == "ana0* caio2 - -"
 }
 
+test "a turn is booked at most 28 days ahead, or one turn if that's more" {
+  turn_days = each(1..=60)
+  first = max(28, turn_days) + 2
+  var schedule = row(turn_days: turn_days)
+  schedule.ask("ana", only(0), first, last: first + turn_days - 1)
+  expect schedule.begin_day(1) == [] and schedule.shown() == "- - - -"
+  expect schedule.begin_day(2) == [] and schedule.shown() == "ana{first} - - -"
+}
+
+test "a distant request keeps its place in line" {
+  var schedule = row()
+  for name in ["ana", "bia"] { schedule.ask(name, only(0), first: 300, last: 301) }
+  expect schedule.begin_day(271) == [] and schedule.shown() == "- - - -"
+  expect schedule.begin_day(272) == [] and schedule.shown() == "ana300 - - -"
+}
+
+test "a turn that would shift too far ahead waits, and holds no tile" {
+  var schedule = row()
+  for name in ["ana", "bia"] { schedule.ask(name, whole_row, first: 1, last: 99) }
+  schedule.change_free_days("ana", [27, 28])
+  expect schedule.shown() == "ana27 - - -"
+  schedule.change_free_days("ana", [300, 301])
+  expect schedule.shown() == "bia1 - - -" and schedule.requests.size == 2
+}
+
+test "a turn that an earlier build booked far ahead stays booked" {
+  var board = copy row().board
+  board.book(at(0), Turn { request_id: "ana", artist: "ana", days: Days { first: 300, last: 301 } })
+  request = TileRequest { id: "ana", artist: "ana", region: only(0), free_days: [300, 301] }
+  var schedule = Schedule { board, requests: [request] }
+  schedule.ask("bia", whole_row, last: 366)
+  schedule.change_free_days("ana", [5, 6, 300, 301])
+  expect schedule.begin_day(1) == [] and schedule.shown() == "ana300 - - -"
+}
+
 type Trigger = hand_in | missed_deadline | withdrawal | new_free_days
 
 test "whatever sets off new bookings, they don't close a ring around an unclaimed tile" {
@@ -279,7 +315,8 @@ type Move =
 
 fn random_move(edit rng: random.Rng, plan: model.Plan, new_id: Str) -> Move {
   (grid, requests) = (plan.layout.grid, plan.requests)
-  (first, artist) = (plan.today + rng.below(3), "{rng.below(9)}")
+  delay = if rng.below(5) == 0 { 20 + rng.below(16) } else { rng.below(3) }
+  (first, artist) = (plan.today + delay, "{rng.below(9)}")
   free_days = List.filled_by(2 + rng.below(20), n => first + n).filter(_ => rng.below(8) > 0)
   open = plan.turns.keys().filter(tile => plan.turns[tile].stage is :open)
   match rng.below(16) {
