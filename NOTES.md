@@ -14,6 +14,7 @@ None.
    is never lost.
 8. Every turn that opens is either still open or in the history.
 9. With `CURATORS` set, nobody else creates a quilt.
+10. No new booking begins more than 28 days ahead, or one turn's length if that's more.
 
 ## Other rules
 Access
@@ -29,6 +30,9 @@ Booking
   last of them, in the quilt's time zone.
 - The oldest request that can be booked goes first. It gets its earliest possible days. Between
   tiles that tie, it gets a hole, or else the nearest to a starting tile, then the top left one.
+- A request whose days are all too distant to book is `waiting`, even if it was shifted. It holds no
+  tile, keeps its place in the queue, and can be booked from the midnight that brings them within
+  reach. A turn that an earlier build booked further ahead stays booked.
 - A turn may be booked beside a tile that isn't finished yet, to begin after that tile's deadline.
 - An artist has one turn at a time in a quilt. Quilts don't know of each other's turns.
 - A turn is booked for today only in reply to its artist's own request or new free days. Anyone else

@@ -106,6 +106,8 @@ Of every schedule that the server can hold (src/board.stet):
   its days.
 - No booking turns an unclaimed tile into a hole, whatever led to it (5, and src/holes.stet).
   Releasing a tile still can.
+- No turn is booked or shifted to begin more than 28 days after the schedule's day, or `turn_days`
+  if that's more (10).
 - Moving to a new day releases every tile that's overdue (7).
 - No new day, booking or shift takes an open turn from its artist before its last day is over, and
   nor does withdrawing or finishing another (src/schedule.stet).

@@ -295,7 +295,9 @@ test "only its artist changes a request's free days, and only until its turn ope
     (first, second) = (ask(ana, quilt, 0, 0), ask(bia, quilt, 1, 0))
     expect ana.put("{second}/free-days", april_days).status() == 404
     expect cora.put("{second}/free-days", april_days).status() == 403
-    expect bia.put("{second}/free-days", april_days).text_at("turn.first_day") == "2027-04-01"
+    late_march = `{"free_days":["2027-03-30","2027-03-29"]}`
+    expect bia.put("{second}/free-days", late_march).text_at("turn.first_day") == "2027-03-29"
+    expect bia.put("{second}/free-days", april_days).text_at("status") == "waiting"
     expect ana.put("{first}/free-days", april_days).text_at("error") == "turn_is_open"
     wait(day * 2)
     expect ana.put("{first}/free-days", april_days).text_at("error") == "ended"

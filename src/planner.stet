@@ -6,6 +6,9 @@ import ./calendar { Day, Days }
 import ./grid { Region, Side, Tile }
 import ./holes { Survey }
 
+// A turn is booked at most this many days before it begins, or one turn's length if that's more.
+const booking_window = 28
+
 // A waiting request. `runs` are the days that its turn could take, earliest first.
 pub data Applicant { request_id: Text, artist: Text, region: Region, runs: List<Days> }
 
@@ -126,6 +129,24 @@ fn keep_clear_of(edit queue: List<Waiting>, turn: Turn) {
   }
 }
 
+// Leaves each applicant the runs that are near enough to book, and clear of their artist's turns.
+fn line_up(board: Board, applicants: [Applicant]) -> List<Waiting> {
+  claim is_within_reach(result, board)
+  claim narrows_each(result, applicants.map(applicant => Waiting { applicant }))
+
+  latest = board.today + max(booking_window, board.layout.turn_days)
+  var queue = applicants.map(applicant => {
+    runs = applicant.runs.filter(run => run.first <= latest)
+    Waiting { applicant: Applicant { ..applicant, runs } }
+  })
+
+  for _, turn in board.turns {
+    if not turn.is_finished() { keep_clear_of(edit queue, turn) }
+  }
+
+  queue
+}
+
 // Books the first applicant who can be booked, again and again, until nobody can.
 //
 // A booking can only make things easier on the four tiles beside it. So those are offered again,
@@ -136,14 +157,11 @@ pub fn book_all(edit board: Board, applicants: [Applicant]) {
   claim if are_distinct(applicants) { is_booked_for(board, old board, applicants) }
 
   grid = board.layout.grid
-  var queue = applicants.map(applicant => Waiting { applicant })
-  for _, turn in board.turns {
-    if not turn.is_finished() { keep_clear_of(edit queue, turn) }
-  }
-
+  var queue = line_up(board, applicants)
   var offers = grid.tiles().filter_map(tile => offer_of(board, tile))
   while book_first(edit board, edit queue, offers) is some(tile) {
     invariant board.follows(old board) and board.today == old board.today
+    invariant is_within_reach(queue, board)
     invariant if are_distinct(applicants) {
       is_booked_for(board, old board, applicants)
         and is_left_over(queue, board, old board, applicants)
@@ -155,6 +173,8 @@ pub fn book_all(edit board: Board, applicants: [Applicant]) {
 
 // Returns the tile that it booked.
 fn book_first(edit board: Board, edit queue: List<Waiting>, offers: [Offer]) -> Tile? {
+  proved require is_within_reach(queue, board)
+  claim is_within_reach(queue, board)
   claim board.follows(old board) and board.today == old board.today
   claim if result is some(tile) {
     any place in 0..(old queue).size {

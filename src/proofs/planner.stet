@@ -14,6 +14,14 @@ spec fn narrows_each(queue: [Waiting], earlier: [Waiting]) -> Bool {
     and every place in 0..queue.size { queue[place].applicant.narrows(earlier[place].applicant) }
 }
 
+spec fn is_within_reach(queue: [Waiting], board: Board) -> Bool {
+  every waiting in queue {
+    every run in waiting.applicant.runs {
+      run.first - board.today <= max(booking_window, board.layout.turn_days)
+    }
+  }
+}
+
 // Everyone in the queue is one of the applicants, is there once, and has no new turn yet.
 spec fn is_left_over(
   queue: [Waiting],
