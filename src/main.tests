@@ -602,6 +602,37 @@ test "turns of over 28 days are booked one turn ahead" {
   })
 }
 
+test "a missed tile goes to whoever can begin soonest, and on a tie to one who was waiting" {
+  (caio_free, for_bia, for_caio) = each(
+    (20, "booked on (0, 0) for day 2", "waiting"),
+    (2, "booked on (1, 0) for day 3", "booked on (0, 0) for day 2"),
+  )
+  with_server(() => {
+    Studio { quilt, cora, ana, bia, caio } = open_studio(row_quilt)
+    (first, second) = (ask(ana, quilt, 0, 0, [on_day(0)]), ask_anywhere(bia, quilt, days(1, 5)))
+    third = ask(caio, quilt, 0, 0, [on_day(caio_free)])
+    expect [second, third].map(it => standing(cora, it))
+      == ["booked on (1, 0) for day 1", "waiting"]
+    wait(day)
+    expect [first, second, third].map(it => standing(cora, it))
+      == ["missed on (0, 0) for day 0", for_bia, for_caio]
+  })
+}
+
+test "a withdrawn tile goes to whoever can begin soonest, and then to the oldest request" {
+  with_server(() => {
+    Studio { quilt, cora, ana, bia, caio } = open_studio(row_quilt)
+    dani = add_artist(cora, quilt, "dani")
+    first = ask(ana, quilt, 0, 0, [on_day(0)])
+    others = [(bia, 9), (caio, 3), (dani, 3)].map(((artist, free)) => ask(artist, quilt, 0, 0, [
+      on_day(free),
+    ]))
+    expect ana.delete([first, "{quilt}/artists/ana"][each(0, 1)]).status() == 204
+    expect others.map(it => standing(cora, it))
+      == ["waiting", "booked on (0, 0) for day 3", "waiting"]
+  })
+}
+
 // A customer is a collective with a quilt of its own.
 fn set_up_customer(name: Str) -> Customer {
   curator = sign_up(name)
