@@ -102,13 +102,15 @@ pub fn book_all(
   turns
 }
 
-// All that a Schedule holds. During a change, `shifted` has the tile that each request has lost.
+// All that a Schedule holds. During a change, `shifted` has the tile that each request has lost,
+// and `released` has the tiles that were missed or withdrawn.
 pub data Plan {
   layout: Layout,
   today: Day = 0,
   turns: Map<Tile, Turn> = Map(),
   requests: List<TileRequest> = [],
   shifted: Map<Text, Tile> = Map(),
+  released: List<Tile> = [],
 }
 
 fn Plan.tile_of(self, id: Str) -> Tile? {
@@ -159,8 +161,28 @@ fn Plan.queue(self, asking: Str) -> List<Applicant> {
   })
 }
 
+// Gives the tile to whoever can begin on it soonest. On a tie, one who was waiting wins, and then
+// the oldest.
+fn Plan.offer(edit self, tile: Tile) {
+  var bids = List<(Turn, Int)>()
+  for place, applicant in @queue("") {
+    if not is_inside(tile, applicant.region) { continue }
+    for_tile = Applicant { ..applicant, region: Region { x: tile.x, y: tile.y } }
+    if best_turn(@layout, @turns, for_tile) is some((_, turn)) { bids.push((turn, place)) }
+  }
+
+  best = bids.min_by(((turn, place)) => (turn.days.first, @shifted.has(turn.request_id), place))
+  if best is some((turn, _)) { @turns[tile] = turn }
+}
+
 fn Plan.settle(edit self, asking: Str = "") {
   while @stranded_tile() is some(tile) { @shift(tile) }
+
+  for tile in unclaimed(@layout.grid, []) {
+    if @released.has(tile) { @offer(tile) }
+  }
+
+  @released.clear()
 
   // Those who were shifted are first in line, each for just the tile that they had.
   first_in_line = @queue(asking).filter_map(applicant => {
@@ -204,6 +226,7 @@ pub fn Plan.change_free_days(edit self, place: Size, free_days: [Day]) -> Refusa
 
 pub fn Plan.withdraw(edit self, ids: [Text]) {
   for id in ids { _ = @take_request(id) }
+  @released = ids.filter_map(id => @tile_of(id))
   @turns.retain((_, turn) => not ids.has(turn.request_id))
   @settle()
 }
@@ -226,6 +249,7 @@ pub fn Plan.skip_to(edit self, today: Day) -> List<Ended> {
     if turn.stage is :booked { @shift(tile) }
     if turn.stage is :open {
       _ = @turns.swap_remove(tile)
+      @released.push(tile)
       request = @take_request(turn.request_id)
       ended.push(Ended { request, outcome: :missed(tile, turn.days) })
     }

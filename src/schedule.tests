@@ -64,6 +64,45 @@ test "a missed tile goes to the next in line" {
   expect schedule.shown() == "bia3 - - -"
 }
 
+test "a released starting tile isn't idle on a day when someone who wants it could begin" (
+  seed: u64,
+) {
+  var rng = random.new(seed), schedule = row()
+  schedule.ask("ana", only(0))
+  for artist in 0..rng.below(6) {
+    first = rng.below(2) * rng.below(40) + rng.below(4)
+    schedule.ask(
+      "{artist}",
+      [only(0), only(1), whole_row][rng.below(3)],
+      first,
+      first + 1 + rng.below(6),
+    )
+  }
+
+  wanting = schedule.requests[1..].filter(request => request.region.x == 0)
+  if rng.below(2) == 0 { _ = schedule.begin_day(2) } else { schedule.withdraw(["ana"]) }
+  possible = List.filled_by(28, n => schedule.board.today + 1 + n).filter(day => {
+    wanting.any(request => request.free_days.has(day) and request.free_days.has(day + 1))
+  })
+
+  expect schedule.board.turns.get(at(0))?.days.first == possible.first()
+}
+
+test "tiles that are released together are offered by row, and then from the left" {
+  starts = [Tile { x: 0, y: 2 }, at(3), at(1)]
+  var schedule = Schedule(Layout { grid: Grid { columns: 4, rows: 3 }, starts, turn_days: 2 }, 0)
+  for artist, tile in starts {
+    schedule.ask("{artist}", Region { x: tile.x, y: tile.y }, first: 27)
+  }
+
+  for (name, first) in [("ana", 5), ("bia", 3), ("caio", 1)] {
+    schedule.ask(name, Region { ..whole_row, rows: 3 }, first, last: 9)
+  }
+
+  schedule.withdraw(["0", "1", "2"])
+  expect schedule.shown() == "- caio1 - bia3 - - - - ana5 - - -"
+}
+
 test "a clock that's set back changes nothing" {
   var schedule = row()
   schedule.ask("ana", only(0))
