@@ -42,9 +42,17 @@ Booking
   artist's or adjoins one of theirs. A waiting one that comes to that ends at midnight, `unfilled`.
 
 Shifting
-- A booked turn moves only if no neighbor would be finished in time, or its artist is no longer
-  free. It's then first in line for the same tile, while those who were waiting are booked. If that
-  fails, its request goes back to its old place in the queue, for any tile in its region.
+- A booked turn loses its days only if no neighbor would be finished in time, its artist is no longer
+  free, or the server was down for all of them.
+- A tile that's released by a missed deadline, a withdrawal or an artist's removal is offered before
+  anything else is booked. It goes to the request that can begin on it soonest under all the booking
+  rules, among those that were waiting and those whose turns have just lost their days. On a tie,
+  one that was waiting wins, and then the oldest.
+- Tiles that are released together are offered once each, by row from the top, then from the left.
+  One that nobody can take is an ordinary unclaimed tile.
+- A turn that lost its days and got no released tile is then first in line for the tile that it had,
+  while those who were waiting are booked. If that fails, its request goes back to its old place in
+  the queue, for any tile in its region.
 - Withdrawing a request shifts turns as a missed deadline does. If its turn is open, it ends as
   `withdrawn` and stays in the history with that turn, whoever withdrew it. A `waiting` or `booked`
   one leaves nothing.

@@ -147,8 +147,9 @@ Each new request is also checked to have an id of its own, which the proof of ru
 ### Only tested
 
 - That anyone does get booked, and that turns open on time. A planner that booked nobody would pass
-  the proofs. Who gets which tile and days, which turns shift, who is then first in line and which
-  requests end are compared with a slow, plain model (src/model.tests) on random histories.
+  the proofs. Who gets which tile and days, who gets a released tile, which turns shift, who is then
+  first in line and which requests end are compared with a slow, plain model (src/model.tests) on
+  random histories.
 - That an artist has one turn at a time.
 - That a request is stored with the region and days that were sent, and is withdrawn only by its
   artist or the curator.

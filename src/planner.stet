@@ -188,10 +188,7 @@ fn book_first(edit board: Board, edit queue: List<Waiting>, offers: [Offer]) -> 
   for place in 0..queue.size {
     Waiting { applicant, offers_seen } = queue[place]
     if best_choice(board, survey, applicant, offers[offers_seen..]) is some(choice) {
-      turn = Turn { request_id: applicant.request_id, artist: applicant.artist, days: choice.days }
-      _ = queue.remove(place)
-      keep_clear_of(edit queue, turn)
-      board.book(choice.offer.tile, turn)
+      book_from_queue(edit board, edit queue, place, choice.offer.tile, choice.days)
       return choice.offer.tile
     }
 
@@ -199,4 +196,70 @@ fn book_first(edit board: Board, edit queue: List<Waiting>, offers: [Offer]) -> 
   }
 
   none
+}
+
+// Offers each of these tiles once, row by row, to the applicant who can begin on it soonest. The
+// first of them wins a tie.
+pub fn pass_on(edit board: Board, tiles: [Tile], applicants: [Applicant]) {
+  claim board.follows(old board) and board.today == old board.today
+  claim board.keeps_open_turns_of(old board)
+  claim if are_distinct(applicants) { is_booked_for(board, old board, applicants) }
+
+  var queue = line_up(board, applicants)
+  for tile in tiles.sorted_by(tile => (tile.y, tile.x)) {
+    invariant board.follows(old board) and board.today == old board.today
+    invariant board.keeps_open_turns_of(old board)
+    invariant is_within_reach(queue, board)
+    invariant if are_distinct(applicants) {
+      is_booked_for(board, old board, applicants)
+        and is_left_over(queue, board, old board, applicants)
+    }
+
+    (place, days) = soonest_taker(board, queue, tile) else continue
+    book_from_queue(edit board, edit queue, place, tile, days)
+  }
+}
+
+// The place in the queue of whoever can begin on this tile soonest, and their days.
+fn soonest_taker(board: Board, queue: [Waiting], tile: Tile) -> (Size, Days)? {
+  claim if result is some((place, days)) {
+    place < queue.size
+      and queue[place].applicant.fits(board, tile, days)
+      and holes.encloses_nothing(board.layout.grid, board.turns.keys(), tile)
+  }
+
+  offer = try offer_of(board, tile)
+  var best: (Size, Days)? = none
+  for place, Waiting { applicant, .. } in queue {
+    invariant if best is some((at, run)) {
+      at < queue.size and queue[at].applicant.fits(board, tile, run)
+    }
+
+    if not applicant.region.has(tile) { continue }
+    days = earliest_run(board, applicant, offer) else continue
+    if best is some((_, soonest)) and soonest.first <= days.first { continue }
+    best = (place, days)
+  }
+
+  taker = try best
+  if Survey(board.layout.grid, board.turns.keys()).may_claim(tile) { taker } else { none }
+}
+
+fn book_from_queue(
+  edit board: Board,
+  edit queue: List<Waiting>,
+  place: Size,
+  tile: Tile,
+  days: Days,
+) {
+  proved require is_within_reach(queue, board)
+  proved require place < queue.size and queue[place].applicant.fits(board, tile, days)
+  proved require holes.encloses_nothing(board.layout.grid, board.turns.keys(), tile)
+  claim is_within_reach(queue, board)
+  claim is_one_booking(old board, old queue, board, queue, place, tile)
+
+  Applicant { request_id, artist, .. } = queue.remove(place).applicant
+  turn = Turn { request_id, artist, days }
+  keep_clear_of(edit queue, turn)
+  board.book(tile, turn)
 }

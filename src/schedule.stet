@@ -132,6 +132,7 @@ pub fn Schedule.withdraw(edit self, ids: [Text]) {
   }
 
   bookings = @bookings()
+  var released = List<Tile>()
   for id, (tile, _) in bookings {
     invariant @is_release_from(old self)
     invariant every other, turn in old @board.turns {
@@ -144,12 +145,14 @@ pub fn Schedule.withdraw(edit self, ids: [Text]) {
       }
     }
 
-    if ids.has(id) { @board.release(tile) }
+    if not ids.has(id) { continue }
+    @board.release(tile)
+    released.push(tile)
   }
 
   @requests.retain(request => not ids.has(request.id))
   prove if (old self).is_sound() { @is_sound() }
-  @replan()
+  @replan(released: released)
 }
 
 // Returns none unless the tile's turn was open.
@@ -173,7 +176,7 @@ pub fn Schedule.begin_day(edit self, today: Day) -> List<Ended> {
   overdue = @bookings().values().filter(((_, turn)) => turn.is_overdue(today))
   @board.begin_day(today)
 
-  var ended = List<Ended>(), displaced = Map<Text, Tile>()
+  var ended = List<Ended>(), displaced = Map<Text, Tile>(), missed = List<Tile>()
   prove if (old self).is_sound() {
     every (_, turn) in overdue { @has_no_turn_for(turn.request_id) }
   }
@@ -185,13 +188,14 @@ pub fn Schedule.begin_day(edit self, today: Day) -> List<Ended> {
 
     if turn.stage is :open {
       ended.push(@end(turn.request_id, :missed(tile, turn.days)))
+      missed.push(tile)
     } else {
       // It never opened, because the server was down for all of its days.
       displaced[turn.request_id] = tile
     }
   }
 
-  @replan(displaced)
+  @replan(displaced, released: missed)
   spec planned = @board
   for request in @waiting() {
     invariant identical(@board, planned)
@@ -255,12 +259,19 @@ fn Schedule.applicant(self, request: TileRequest, asking: Str?) -> Applicant {
   Applicant { request_id: request.id, artist: request.artist, region: request.region, runs }
 }
 
-// `displaced` has the tiles of the requests that have just lost their days. Those come first in
-// line for the same tiles, and only look elsewhere if that comes to nothing.
-fn Schedule.replan(edit self, take displaced: Map<Text, Tile> = Map(), asking: Str? = none) {
+// The tiles that were `released` by a missed deadline or a withdrawal are passed on first.
+// `displaced` has the tiles of the requests that have just lost their days. Those then come first
+// in line for the same tiles, and only look elsewhere if that comes to nothing.
+fn Schedule.replan(
+  edit self,
+  take displaced: Map<Text, Tile> = Map(),
+  released: [Tile] = [],
+  asking: Str? = none,
+) {
   claim @requests == old @requests
 
   @release_unsupported(edit displaced)
+  if not released.is_empty() { @pass_on(released, displaced) }
 
   var shifted = List<Applicant>(), others = List<Applicant>()
   waiting = @waiting()
@@ -291,6 +302,16 @@ fn Schedule.replan(edit self, take displaced: Map<Text, Tile> = Map(), asking: S
 
     _ = @board.open(tile)
   }
+}
+
+// On a tie, a request that was already waiting wins, and then the oldest.
+fn Schedule.pass_on(edit self, released: [Tile], displaced: Map<Text, Tile>) {
+  claim @requests == old @requests
+
+  in_line = @waiting().sorted_by(request => displaced.has(request.id))
+  applicants = in_line.map(request => @applicant(request, asking: none))
+  prove if @is_sound() { @may_book(applicants) }
+  planner.pass_on(edit @board, released, applicants)
 }
 
 fn Schedule.book(edit self, applicants: [Applicant]) {

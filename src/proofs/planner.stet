@@ -1,4 +1,4 @@
-// Why `book_all` gives each applicant at most one turn, and only one that they asked for.
+// Why the planner gives each applicant at most one turn, and only one that they asked for.
 part of planner
 
 // Whether this asks for nothing that the other didn't.
@@ -20,6 +20,10 @@ spec fn is_within_reach(queue: [Waiting], board: Board) -> Bool {
       run.first - board.today <= max(booking_window, board.layout.turn_days)
     }
   }
+}
+
+spec fn Applicant.fits(self, board: Board, tile: Tile, days: Days) -> Bool {
+  @region.has(tile) and @runs.has(days) and board.has_room_for(tile, @artist, days)
 }
 
 // Everyone in the queue is one of the applicants, is there once, and has no new turn yet.
