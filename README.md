@@ -63,10 +63,10 @@ as $cora $quilt/picture > picture.ppm
 | `DELETE …/artists/:name` | both | Removes an artist, or leaves |
 | `POST …/requests` | artist | Asks for one turn, with a `tile` or a `region`, and `free_days` |
 | `GET …/requests` | both | Lists the requests that are `waiting`, `booked` or `open`, oldest first |
-| `GET …/history` | both | Lists those that are `finished`, `missed` or `unfilled`, newest first |
+| `GET …/history` | both | Lists those that are `finished`, `missed`, `withdrawn` or `unfilled`, newest first |
 | `GET …/requests/:id` | both | Shows a request's `status`, and its `turn`: the tile, days and deadline |
 | `PUT …/requests/:id/free-days` | artist | Replaces its `free_days`, until its turn opens |
-| `DELETE …/requests/:id` | both | Withdraws it, and releases its tile |
+| `DELETE …/requests/:id` | both | Withdraws it, and releases its tile. If its turn was open, it stays in the history |
 | `GET …/tiles` | both | Lists the claimed tiles |
 | `GET …/tiles/:x/:y/canvas` | artist | During your turn, gives a blank tile with the neighbors' strips around it |
 | `PUT …/tiles/:x/:y` | artist | Hands in the tile, alone or on its canvas, which finishes your turn |
@@ -135,6 +135,7 @@ Of who sees pixels (4, in src/access.stet and src/main.stet):
 These are in src/state.stet, and a change that breaks one is refused.
 
 - A turn is finished only with its tile's pixels, which come from its artist and never change.
+- A turn that's been saved as open stays open, or goes into the history with its tile and days (8).
 - A quilt's settings and history never change, only the curator adds artists, and a curator doesn't
   draw.
 - A live request's artist is in the quilt, and a schedule that has requests is due at its next
@@ -151,6 +152,8 @@ Each new request is also checked to have an id of its own, which the proof of ru
   first in line and which requests end are compared with a slow, plain model (src/model.tests) on
   random histories.
 - That an artist has one turn at a time.
+- That a turn is in the history if it opens and ends in one change, as it can when midnight's job is
+  late.
 - That a request is stored with the region and days that were sent, and is withdrawn only by its
   artist or the curator.
 - That a route catches up with the clock before it changes a schedule, so a late tile is refused.

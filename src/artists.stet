@@ -33,7 +33,7 @@ fn add(caller: SignedIn<Text>, request: Request, quilt_id: Str, name: Str) -> Re
   })
 }
 
-// The artist's requests go with them, and their finished tiles stay.
+// The artist's requests are withdrawn, and their finished tiles stay.
 fn remove(caller: SignedIn<Text>, request: Request, quilt_id: Str, name: Str) -> Response {
   database.write(request, caller, (state, tx) => {
     viewer = access.viewer_for(state, caller, quilt_id)
@@ -45,7 +45,8 @@ fn remove(caller: SignedIn<Text>, request: Request, quilt_id: Str, name: Str) ->
     state.artists.remove((quilt_id, member.id))
     var schedule = timekeeper.catch_up(edit state, quilt_id, tx.now)
     theirs = schedule.requests.filter(live => live.artist == member.id)
-    schedule.withdraw(theirs.map(live => live.id))
+    withdrawn = schedule.withdraw(theirs.map(live => live.id))
+    state.add_to_history(quilt_id, withdrawn)
     timekeeper.save(edit state, quilt_id, schedule)
     http.empty(204)
   })

@@ -76,7 +76,7 @@ fn hand_in(
 
     pixels = tile_in(body.bytes, viewer.quilt)
     state.artwork.insert((quilt_id, y, x), Private(quilt_id, pixels))
-    state.add_to_history(quilt_id, schedule.finish(tile) else panic("the turn is open"))
+    state.add_to_history(quilt_id, [schedule.finish(tile) else panic("the turn is open")])
     timekeeper.save(edit state, quilt_id, schedule)
     http.empty(204)
   })

@@ -633,6 +633,85 @@ test "a withdrawn tile goes to whoever can begin soonest, and then to the oldest
   })
 }
 
+// The path of each request in the history, newest first.
+fn history(viewer: TestClient, quilt: Str) -> List<Text> {
+  reply = viewer.get("{quilt}/history")
+  List.filled_by(
+    reply.int_at("requests.size"),
+    n => "{quilt}/requests/{reply.text_at("requests.{n}.id")}",
+  )
+}
+
+test "an open turn that's withdrawn stays in the history, whoever withdraws it" {
+  with_server(() => {
+    Studio { quilt, cora, ana, bia, .. } = open_studio(row_quilt)
+    first = ask(ana, quilt, 0, 0)
+    expect [ana, cora][each(0, 1)].delete(first).status() == 204
+    if each(false, true) {
+      kill()
+      start([])
+    }
+
+    for viewer in [ana, cora] {
+      expect standing(viewer, first) == "withdrawn on (0, 0) for day 0"
+      expect viewer.get("{quilt}/history").json_at("requests") == "[{viewer.get(first).body}]"
+    }
+
+    expect bia.get(first).status() == 404 and history(bia, quilt) == []
+    again = ana.delete(first)
+    expect (again.status(), again.text_at("error")) == (409, "ended")
+  })
+}
+
+test "a waiting or booked request that's withdrawn leaves nothing" {
+  with_server(() => {
+    Studio { quilt, cora, ana, .. } = open_studio(row_quilt)
+    request = ask(ana, quilt, 0, 0, [on_day(each(1, 300))])
+    expect ana.delete(request).status() == 204
+    expect cora.get(request).status() == 404 and history(cora, quilt) == []
+  })
+}
+
+test "when artists leave or are removed, just their open turns go into the history" {
+  with_server(() => {
+    Studio { quilt, cora, ana, bia, .. } = open_studio(row_quilt)
+    (first, second) = (ask(ana, quilt, 0, 0), ask(bia, quilt, 1, 0))
+    expect standing(bia, second) == "booked on (1, 0) for day 1"
+    they_leave = each(false, true)
+    for (artist, name) in [(bia, "bia"), (ana, "ana")] {
+      remover = if they_leave { artist } else { cora }
+      expect remover.delete("{quilt}/artists/{name}").status() == 204
+    }
+
+    expect history(cora, quilt) == [first]
+    expect standing(cora, first) == "withdrawn on (0, 0) for day 0"
+  })
+}
+
+test "a turn that opened before the late job could save it is withdrawn into the history" {
+  with_server(() => {
+    Studio { quilt, cora, ana, .. } = open_studio(row_quilt)
+    first = ask(ana, quilt, 0, 0, [on_day(1)])
+    move_clock(day)
+    expect standing(ana, first) == "booked on (0, 0) for day 1"  // So the job hasn't run.
+    expect ana.delete([first, "{quilt}/artists/ana"][each(0, 1)]).status() == 204
+    expect standing(cora, first) == "withdrawn on (0, 0) for day 1"
+  })
+}
+
+test "a turn that's withdrawn as its artist is removed goes into the history once" {
+  with_server(() => {
+    Studio { quilt, cora, ana, .. } = open_studio(row_quilt)
+    first = ask(ana, quilt, 0, 0)
+    replies = simulate(only: [], () => tasks.map_index(2, i => {
+      if i == 0 { ana.delete(first) } else { cora.delete("{quilt}/artists/ana") }
+    }))
+
+    expect replies.map(reply => reply.status()) is [204, 204] | [404, 204]
+    expect history(cora, quilt) == [first]
+  })
+}
+
 // A customer is a collective with a quilt of its own.
 fn set_up_customer(name: Str) -> Customer {
   curator = sign_up(name)

@@ -224,11 +224,20 @@ pub fn Plan.change_free_days(edit self, place: Size, free_days: [Day]) -> Refusa
   none
 }
 
-pub fn Plan.withdraw(edit self, ids: [Text]) {
-  for id in ids { _ = @take_request(id) }
-  @released = ids.filter_map(id => @tile_of(id))
+pub fn Plan.withdraw(edit self, ids: [Text]) -> List<Ended> {
+  var ended = List<Ended>()
+  for id in ids {
+    request = @take_request(id)
+    tile = @tile_of(id) else continue
+    @released.push(tile)
+    if @turns[tile].stage is :open {
+      ended.push(Ended { request, outcome: :withdrawn(tile, @turns[tile].days) })
+    }
+  }
+
   @turns.retain((_, turn) => not ids.has(turn.request_id))
   @settle()
+  ended
 }
 
 pub fn Plan.finish(edit self, tile: Tile) -> Ended? {

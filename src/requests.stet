@@ -27,7 +27,7 @@ pub fn add_routes(edit router: http.Router<Text>) {
   router.read("GET /quilts/:quilt_id/history", list_ended)
 }
 
-type Status = waiting | booked | open | finished | missed | unfilled
+type Status = waiting | booked | open | finished | missed | withdrawn | unfilled
 
 // How far a request has got.
 data Progress { request: TileRequest, status: Status, turn: (Tile, Days)? = none }
@@ -43,6 +43,7 @@ fn progress_of_ended(ended: Ended) -> Progress {
   match outcome {
     :finished(tile, days) => Progress { request, status: :finished, turn: (tile, days) }
     :missed(tile, days) => Progress { request, status: :missed, turn: (tile, days) }
+    :withdrawn(tile, days) => Progress { request, status: :withdrawn, turn: (tile, days) }
     :unfilled => Progress { request, status: :unfilled }
   }
 }
@@ -225,7 +226,8 @@ fn withdraw(caller: SignedIn<Text>, request: Request, quilt_id: Str, id: Str) ->
   database.write(request, caller, (state, tx) => {
     viewer = access.viewer_for(state, caller, quilt_id)
     var schedule = timekeeper.catch_up(edit state, quilt_id, tx.now)
-    schedule.withdraw([find_live(state, viewer, schedule, id).request.id])
+    withdrawn = schedule.withdraw([find_live(state, viewer, schedule, id).request.id])
+    state.add_to_history(quilt_id, withdrawn)
     timekeeper.save(edit state, quilt_id, schedule)
     http.empty(204)
   })

@@ -11,7 +11,7 @@ import ./planner { Applicant }
 // An artist's request for one tile, anywhere in `region`.
 pub data TileRequest { id: Text, artist: Text, region: Region, free_days: List<Day> }
 
-pub type Outcome = finished(Tile, Days) | missed(Tile, Days) | unfilled
+pub type Outcome = finished(Tile, Days) | missed(Tile, Days) | unfilled | withdrawn(Tile, Days)
 
 pub data Ended { request: TileRequest, outcome: Outcome }
 
@@ -124,16 +124,16 @@ pub fn Schedule.change_free_days(edit self, id: Str, free_days: [Day]) {
   @replan(displaced, asking: id)
 }
 
-// Drops these requests, and releases their tiles.
-pub fn Schedule.withdraw(edit self, ids: [Text]) {
+// Drops these requests, and releases their tiles. Returns those whose turns were open.
+pub fn Schedule.withdraw(edit self, ids: [Text]) -> List<Ended> {
   claim every request in @requests { (old @requests).has(request) and not ids.has(request.id) }
   claim every tile, turn in old @board.turns {
     if turn.stage is :open and not ids.has(turn.request_id) { @board.turns.get(tile) == turn }
   }
 
   bookings = @bookings()
-  var released = List<Tile>()
-  for id, (tile, _) in bookings {
+  var released = List<Tile>(), ended = List<Ended>()
+  for id, (tile, Turn { stage, days, .. }) in bookings {
     invariant @is_release_from(old self)
     invariant every other, turn in old @board.turns {
       ids.has(turn.request_id) or @board.turns.get(other) == turn
@@ -148,11 +148,15 @@ pub fn Schedule.withdraw(edit self, ids: [Text]) {
     if not ids.has(id) { continue }
     @board.release(tile)
     released.push(tile)
+    if stage is :open {
+      ended.push(Ended { request: @requests[@place_of(id)], outcome: :withdrawn(tile, days) })
+    }
   }
 
   @requests.retain(request => not ids.has(request.id))
   prove if (old self).is_sound() { @is_sound() }
   @replan(released: released)
+  ended
 }
 
 // Returns none unless the tile's turn was open.

@@ -80,7 +80,7 @@ test "a released starting tile isn't idle on a day when someone who wants it cou
   }
 
   wanting = schedule.requests[1..].filter(request => request.region.x == 0)
-  if rng.below(2) == 0 { _ = schedule.begin_day(2) } else { schedule.withdraw(["ana"]) }
+  if rng.below(2) == 0 { _ = schedule.begin_day(2) } else { _ = schedule.withdraw(["ana"]) }
   possible = List.filled_by(28, n => schedule.board.today + 1 + n).filter(day => {
     wanting.any(request => request.free_days.has(day) and request.free_days.has(day + 1))
   })
@@ -99,7 +99,7 @@ test "tiles that are released together are offered by row, and then from the lef
     schedule.ask(name, Region { ..whole_row, rows: 3 }, first, last: 9)
   }
 
-  schedule.withdraw(["0", "1", "2"])
+  _ = schedule.withdraw(["0", "1", "2"])
   expect schedule.shown() == "- caio1 - bia3 - - - - ana5 - - -"
 }
 
@@ -206,7 +206,7 @@ test "new free days that rule out a turn's tile may get another, even today" {
   schedule.ask("ana", only(0))
   schedule.ask("bia", whole_row, first: 2)
   schedule.ask("caio", Region { x: 1, y: 0, columns: 3 }, first: 2)
-  schedule.withdraw(["bia"])
+  _ = schedule.withdraw(["bia"])
   expect schedule.shown() == "ana0* caio2 - -"
   schedule.change_free_days("caio", [0, 1])
   expect schedule.shown() == "ana0* - - caio0*"
@@ -215,7 +215,7 @@ test "new free days that rule out a turn's tile may get another, even today" {
 test "withdrawing releases the tile" {
   var schedule = row()
   for name in ["ana", "bia", "caio"] { schedule.ask(name, whole_row) }
-  schedule.withdraw(["bia"])
+  _ = schedule.withdraw(["bia"])
   expect schedule.shown() == "ana0* caio2 - -"
 }
 
@@ -275,7 +275,7 @@ test "whatever sets off new bookings, they don't close a ring around an unclaime
   match each(Trigger.all) {
     :hand_in => expect schedule.finish(north) is not none
     :missed_deadline => expect schedule.begin_day(2).size == 1
-    :withdrawal => schedule.withdraw(["ana"])
+    :withdrawal => expect schedule.withdraw(["ana"]).size == 1
     :new_free_days => schedule.change_free_days("bia", [8, 9])
   }
 
@@ -336,7 +336,9 @@ test "whatever happens, every turn suits its artist and can open on time" (seed:
         expect schedule.requests.size + ended.size == before.requests.size
       }
       else => if someone is some(request) {
-        schedule.change_free_days(request.id, free_days) catch _ { schedule.withdraw([request.id]) }
+        schedule.change_free_days(request.id, free_days) catch _ {
+          _ = schedule.withdraw([request.id])
+        }
       }
     }
 
@@ -395,10 +397,7 @@ test "a schedule agrees with a plain model about who moves, who stays and who go
         refusal = refusal_of(() => schedule.change_free_days(id, days))
         expect refusal == plan.change_free_days(place, days)
       }
-      :withdraw(ids) => {
-        schedule.withdraw(ids)
-        plan.withdraw(ids)
-      }
+      :withdraw(ids) => expect by_id(schedule.withdraw(ids)) == by_id(plan.withdraw(ids))
       :finish(tile) => expect schedule.finish(tile) == plan.finish(tile)
       :skip_to(day) => expect by_id(schedule.begin_day(day)) == by_id(plan.skip_to(day))
     }

@@ -5,7 +5,7 @@ import server/private_rows { Private }
 import server/saved_state { Tx }
 import server/store
 import ./bitmap { Bitmap }
-import ./board { Layout }
+import ./board { Layout, Turn }
 import ./calendar
 import ./grid { Tile }
 import ./schedule { Ended, Schedule }
@@ -82,12 +82,23 @@ pub fn State.schedule(self, quilt_id: Str) -> Schedule {
   @schedules.get(quilt_id)?.schedule else panic("every quilt has a schedule")
 }
 
-pub fn State.add_to_history(edit self, quilt_id: Str, ended: Ended) {
-  @history.insert((quilt_id, ended.request.id), ended)
+pub fn State.add_to_history(edit self, quilt_id: Str, ended: [Ended]) {
+  claim identical(self, State { ..old self, history: @history })
+
+  for entry in ended { @history.insert((quilt_id, entry.request.id), entry) }
 }
 
 fn State.is_curator(self, quilt_id: Str, member: Str) -> Bool {
   @quilts.get(quilt_id) is some(quilt) and quilt.curator == member
+}
+
+fn State.has_in_history(self, quilt_id: Str, tile: Tile, turn: Turn) -> Bool {
+  ended = @history.get((quilt_id, turn.request_id)) else return false
+  match ended.outcome {
+    :finished(at, days) | :missed(at, days) | :withdrawn(at, days) =>
+      at == tile and days == turn.days
+    :unfilled => false
+  }
 }
 
 // Each turn suits its request, and each request's artist is in the quilt.
@@ -184,6 +195,17 @@ pub State is saved_state.Stored {
     })
 
     tx.guard_rule("a schedule that has requests is due at its quilt's midnight", is_watched)
+
+    leaves_trace = schedules.all_changes(before.schedules, (quilt_id, earlier, stored) => {
+      turns = earlier?.schedule.board.turns else return true
+      turns.all((tile, turn) => {
+        turn.stage is not :open
+          or stored?.schedule.board.turns.get(tile) == turn
+          or after.has_in_history(quilt_id, tile, turn)
+      })
+    })
+
+    tx.guard_rule("an open turn stays open or goes into the history", leaves_trace)
 
     tx.guard_rule("history is never rewritten", history.all_old_rows(before.history, _ => false))
     tx.guard_rule("a finished tile never changes", artwork.all_old_rows(before.artwork, _ => false))

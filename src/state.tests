@@ -1,7 +1,8 @@
 // These tests break each rule in `State.rules` on purpose. The routes never do, so nothing else
 // would notice if a rule were weakened.
+import ./calendar { Days }
 import ./grid { Grid, Region, Tile }
-import ./schedule { TileRequest }
+import ./schedule { Outcome, TileRequest }
 
 const corner = Tile { x: 0, y: 0 }
 const small = Layout { grid: Grid { columns: 3, rows: 3 }, starts: [corner], turn_days: 1 }
@@ -12,10 +13,16 @@ fn quilt_of(curator: Str) -> Quilt {
 
 fn add_artist(edit state: State, name: Str) { state.artists.put(("q", name), Artist { name }) }
 
-fn finish_corner(edit state: State, quilt_id: Str, artist: Str = "ana") {
+// A schedule in which this artist's turn on the corner is open.
+fn open_corner(artist: Str) -> Schedule {
   var schedule = Schedule(small, 0)
   request = TileRequest { ..request_of(artist, 0), region: Region { x: 0, y: 0 } }
   schedule.add(request) catch _ { panic("refused") }
+  schedule
+}
+
+fn finish_corner(edit state: State, quilt_id: Str, artist: Str = "ana") {
+  var schedule = open_corner(artist)
   _ = schedule.finish(corner)
   save(edit state, quilt_id, schedule)
 }
@@ -29,18 +36,20 @@ fn save(edit state: State, quilt_id: Str, schedule: Schedule) {
   state.schedules.put(quilt_id, StoredSchedule { schedule, midnight })
 }
 
-// Returns the rule that stops `user_id` from making this edit, when Cora curates three quilts. Ana
-// has finished the first tile of "q", has a request in "busy", and has done nothing in "blank".
+// Returns the rule that stops `user_id` from making this edit, when Cora curates four quilts. Ana
+// has finished the first tile of "q", is drawing that of "open", has a request in "busy", and has
+// done nothing in "blank".
 fn broken_rule(user_id: Str, make_edit: fn(edit State)) -> Text? {
   var before = State {}
-  for id in ["q", "busy", "blank"] {
+  for id in ["q", "open", "busy", "blank"] {
     before.quilts.put(id, quilt_of("cora"))
     save(edit before, id, Schedule(small, 0))
     before.artists.put((id, "ana"), Artist { name: "ana" })
   }
 
-  before.add_to_history("q", Ended { request: request_of("ana", 0), outcome: :unfilled })
+  before.add_to_history("q", [Ended { request: request_of("ana", 0), outcome: :unfilled }])
   queue_up(edit before, "busy", ["ana"])
+  save(edit before, "open", open_corner("ana"))
   finish_corner(edit before, "q")
   paint_corner(edit before, "q", 4)
   var after = copy before, tx = saved_state.fake_tx(user_id, Moment.epoch())
@@ -165,6 +174,30 @@ test "a schedule that has requests is due at its quilt's midnight" {
 test "a turn is finished only with its tile's pixels" {
   expect broken_rule("ana", state => finish_corner(edit state, "blank"))
     == "a turn is finished only with its tile's pixels"
+}
+
+test "an open turn stays open or goes into the history" {
+  days = Days { first: 0, last: 0 }
+  right = Outcome.withdrawn(corner, days)
+  recorded: Outcome? = each(
+    right,
+    none,
+    :unfilled,
+    :withdrawn(Tile { x: 1, y: 0 }, days),
+    :withdrawn(corner, Days { first: 1, last: 1 }),
+  )
+  rule = broken_rule("ana", state => {
+    save(edit state, "open", Schedule(small, 0))
+    if recorded is some(outcome) {
+      state.add_to_history("open", [Ended { request: request_of("ana", 0), outcome }])
+    }
+  })
+
+  if recorded == right {
+    expect rule is none
+  } else {
+    expect rule == "an open turn stays open or goes into the history"
+  }
 }
 
 test "history is never rewritten" {

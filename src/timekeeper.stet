@@ -33,7 +33,7 @@ pub fn as_of(state: State, quilt_id: Str, now: Moment) -> (Schedule, List<Ended>
 // Begins a change to a schedule, which has to end with `save`.
 pub fn catch_up(edit state: State, quilt_id: Str, now: Moment) -> Schedule {
   (schedule, ended) = as_of(state, quilt_id, now)
-  for entry in ended { state.add_to_history(quilt_id, entry) }
+  state.add_to_history(quilt_id, ended)
   schedule
 }
 
