@@ -6,7 +6,7 @@ import time { Date }
 import server/access_test { Customer }
 import server/request_search
 import server/scenarios {
-  Reply, TestClient, anonymous, as_user, day, kill, move_clock, start, wait,
+  Reply, TestClient, anonymous, as_user, day, kill, move_clock, set_disk_fault, start, wait,
 }
 import server/two_worlds
 import ./grid { Coordinate, Region, Tile }
@@ -696,6 +696,21 @@ test "a turn that opened before the late job could save it is withdrawn into the
     expect standing(ana, first) == "booked on (0, 0) for day 1"  // So the job hasn't run.
     expect ana.delete([first, "{quilt}/artists/ana"][each(0, 1)]).status() == 204
     expect standing(cora, first) == "withdrawn on (0, 0) for day 1"
+  })
+}
+
+test "whoever has seen a turn's canvas is in the history, even if the disk was full for that turn" {
+  with_server(() => {
+    Studio { quilt, cora, ana, .. } = open_studio(row_quilt)
+    first = ask(ana, quilt, 0, 0, days(1, 9))
+    set_disk_fault(:full)
+    wait(day)
+    has_seen = ana.get("{quilt}/tiles/0/0/canvas").status() == 200
+    wait(day)
+    set_disk_fault(:ok)
+    wait(10m)
+    expect ana.delete(first).status() == 204
+    expect has_seen == history(cora, quilt).has(first)
   })
 }
 
