@@ -6,7 +6,8 @@ import time { Date }
 import server/access_test { Customer }
 import server/request_search
 import server/scenarios {
-  Reply, TestClient, anonymous, as_user, day, kill, move_clock, set_disk_fault, start, wait,
+  Reply, TestClient, anonymous, as_user, day, kill, move_clock, power_loss, set_disk_fault, start,
+  wait,
 }
 import server/two_worlds
 import ./grid { Coordinate, Region, Tile }
@@ -711,6 +712,25 @@ test "whoever has seen a turn's canvas is in the history, even if the disk was f
     wait(10m)
     expect ana.delete(first).status() == 204
     expect has_seen == history(cora, quilt).has(first)
+  })
+}
+
+test "a canvas is shown only for a turn that's saved as open, so no outage can erase it" {
+  (first_day, job_is_late, disk_is_full) = (each(0, 1), each(false, true), each(false, true))
+  with_server(() => {
+    Studio { quilt, cora, ana, .. } = open_studio()
+    first = ask(ana, quilt, 0, 0, days(first_day, 20))
+    if disk_is_full { set_disk_fault(:full, optional: true) }
+    if job_is_late { move_clock(day) } else { wait(day) }
+    can_be_open = first_day == 0 or not disk_is_full
+    expect ana.get("{quilt}/tiles/0/0/canvas").status() == if can_be_open { 200 } else { 507 }
+
+    power_loss()
+    set_disk_fault(:ok)
+    wait(day * 3)
+    start([])
+    wait(1m)
+    expect cora.get(first).text_at("status") == if can_be_open { "missed" } else { "booked" }
   })
 }
 
