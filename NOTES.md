@@ -65,7 +65,8 @@ Shifting
 - A quilt's day never goes back, even if the clock does. So a clock that was wrongly set ahead can't
   be undone.
 - Requests, history and the list of tiles show what has been saved. While midnight's change can't
-  be, as on a full disk, they're out of date. The canvas and the forecast go by the clock.
+  be, as on a full disk, they're out of date. The canvas and the forecast go by the clock, but a
+  turn's canvas is refused until the turn can be saved as open.
 
 Limits
 - A quilt has at most 4,096 tiles, 256 to a side, 64 starting tiles and 5,000 artists. A tile is 3

@@ -153,7 +153,7 @@ Each new request is also checked to have an id of its own, which the proof of ru
   random histories.
 - That an artist has one turn at a time.
 - That a turn is in the history if it opens and ends in one change, as it can when midnight's job is
-  late.
+  late, and that it's saved as open before its canvas is shown.
 - That a request is stored with the region and days that were sent, and is withdrawn only by its
   artist or the curator.
 - That a route catches up with the clock before it changes a schedule, so a late tile is refused.

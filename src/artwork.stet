@@ -12,7 +12,7 @@ import ./timekeeper
 const ppm_type = "image/x-portable-pixmap"
 
 pub fn add_routes(edit router: http.Router<Text>) {
-  router.read("GET /quilts/:quilt_id/tiles/:x/:y/canvas", show_canvas)
+  router.write("GET /quilts/:quilt_id/tiles/:x/:y/canvas", show_canvas)
   router.read("GET /quilts/:quilt_id/tiles/:x/:y", show_tile)
   router.stream("GET /quilts/:quilt_id/picture", send_picture)
 
@@ -31,12 +31,22 @@ fn show_canvas(
 ) -> Response {
   claim before access.strips_around(_, _, _, moment) { Clock.now returned moment }
 
-  now = Clock.now()
-  canvas = database.read(request, state => {
+  (tile, now) = (Tile { x, y }, Clock.now())
+  (canvas, is_saved) = database.read(request, state => {
     viewer = access.viewer_for(state, caller, quilt_id)
-    strips = access.strips_around(state, viewer, Tile { x, y }, now)
-    bitmap.canvas(viewer.quilt.tile_size, viewer.quilt.strip_width, strips)
+    strips = access.strips_around(state, viewer, tile, now)
+    saved_stage = state.schedule(quilt_id).board.turns.get(tile)?.stage
+    (bitmap.canvas(viewer.quilt.tile_size, viewer.quilt.strip_width, strips), saved_stage == :open)
   })
+
+  // If midnight's job hasn't saved the turn as open, an outage could leave no trace of it.
+  if not is_saved {
+    database.change(caller, (state, tx) => {
+      schedule = timekeeper.catch_up(edit state, quilt_id, tx.now)
+      access.viewer_for(state, caller, quilt_id).must_be_drawing(schedule.board, tile)
+      timekeeper.save(edit state, quilt_id, schedule)
+    })
+  }
 
   http.bytes(200, ppm_type, canvas.to_ppm())
 }
