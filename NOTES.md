@@ -21,6 +21,9 @@ Access
 - Only the curator sees the picture, even when it's complete, and a curator can't draw in their own
   quilt.
 - Anyone may join, and a curator may add any account as an artist without asking.
+- An account that `CURATORS` leaves out gets 403 `not_a_curator`, even if its quilt is invalid too.
+- `CURATORS` names nobody if it's empty, or has just commas and spaces. A name that has no account
+  doesn't stop the server, and counts once someone joins by it. A name with a comma can't be listed.
 
 Booking
 - Tiles adjoin only if they share an edge, and not if they just touch at a corner.

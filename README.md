@@ -15,6 +15,11 @@ It listens on `HOST` (127.0.0.1) and `PORT` (8080), and keeps its data in the fo
 Set `HOSTS` to the names that it's reached by, and `STET_MEMORY` (as in 2G) to the memory that it
 may use, since each download of a picture holds up to 50 MB.
 
+**Set `CURATORS` before the server is public,** or any stranger can fill it with quilts. It lists the
+accounts that may create them, as in `CURATORS=cora,dora`, and names are matched as at login. Set it
+once those accounts have joined, since anyone may still join and could take a name that's free. If
+it's set but names nobody, the server refuses to start. Existing quilts keep their curators.
+
 **Keep the server's clock right.** If it's wrongly set ahead, that can't be undone. Deadlines pass,
 and a quilt that has reached the wrong day stays on it until the calendar catches up, ignoring all
 earlier free days.
@@ -55,7 +60,7 @@ as $cora $quilt/picture > picture.ppm
 
 | Route | Who | What it does |
 |-|-|-|
-| `POST /quilts` | any account | Creates a quilt from `title`, `columns`, `rows` and `starts`. It may also have `turn_days` (3), `time_zone` (America/Sao_Paulo), and in pixels `tile_size` (64) and `strip_width` (4) |
+| `POST /quilts` | any account, or just `CURATORS` if that's set | Creates a quilt from `title`, `columns`, `rows` and `starts`. It may also have `turn_days` (3), `time_zone` (America/Sao_Paulo), and in pixels `tile_size` (64) and `strip_width` (4) |
 | `GET /quilts` | any account | Lists the quilts that you're `curating` or `drawing` |
 | `GET …` | both | Shows the quilt's settings |
 | `GET …/artists` | curator | Lists the artists |
@@ -136,6 +141,8 @@ These are in src/state.stet, and a change that breaks one is refused.
 
 - A turn is finished only with its tile's pixels, which come from its artist and never change.
 - A turn that's been saved as open stays open, or goes into the history with its tile and days (8).
+- With `CURATORS` set, nobody else creates a quilt (9). Reading that setting and matching its names
+  are only tested.
 - A quilt's settings and history never change, only the curator adds artists, and a curator doesn't
   draw.
 - A live request's artist is in the quilt, and a schedule that has requests is due at its next

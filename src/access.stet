@@ -1,12 +1,42 @@
 // Who may do what. Handlers don't test the caller themselves.
 import error
+import settings
 import server/http
+import server/members { Members }
 import server/private_rows
 import ./bitmap { Bitmap }
 import ./board { Board }
 import ./grid { Coordinate, Side, Tile }
 import ./state { Quilt, State }
 import ./timekeeper
+
+// Who may create quilts.
+pub type Curators = anyone | only(names: List<Text>)
+
+pub fn Curators.from_settings() -> Curators {
+  // `settings` takes an empty variable as unset, which would let anyone in.
+  if Env.get("CURATORS") is none { return :anyone }
+  names = settings.list("CURATORS") else []
+  if names.is_empty() {
+    fail settings.invalid("CURATORS", "has to name an account, or be unset")
+  }
+
+  :only(names)
+}
+
+pub fn may_create_quilts(people: Members, member: Str) -> Bool {
+  match settings.Given<Curators>.get() {
+    :anyone => true
+    // Like a login, this finds an older account whose name is an email address.
+    :only(names) => names.any(name => people.any_by_name(name)?.id == member)
+  }
+}
+
+pub fn must_be_a_curator(people: Members, caller: http.SignedIn<Text>) {
+  if not may_create_quilts(people, caller.id) {
+    fail error.forbidden("only this server's curators may create quilts", code: "not_a_curator")
+  }
+}
 
 // The curator of a quilt, or one of its artists.
 pub check Viewer { pub readonly quilt_id: Text, pub readonly quilt: Quilt, id: Text }

@@ -80,6 +80,43 @@ test "the curator picks the artists" {
   })
 }
 
+test "with CURATORS set, just those accounts create quilts, and others keep theirs" {
+  with_server(() => {
+    (cora, dora, eva) = (sign_up("cora"), sign_up("Dora"), sign_up("eva"))
+    quilt = create_quilt(eva)
+    start(["CURATORS={each("Cora,dora", " nobody, CORA ,, dora,")}"])
+    for curator in [cora, dora] { expect curator.post("/quilts", small_quilt).status() == 201 }
+    for other in [eva, sign_up("cor"), sign_up("Cora,dora")] {
+      for body in [small_quilt, `{"title":""}`] {
+        reply = other.post("/quilts", body)
+        expect (reply.status(), reply.text_at("error")) == (403, "not_a_curator")
+      }
+    }
+
+    expect anonymous().post("/quilts", small_quilt).status() == 401
+    expect eva.get("/quilts").int_at("curating.size") == 1
+    _ = add_artist(eva, quilt, "ana")
+  })
+}
+
+test "a name in CURATORS matches just the account that it would log in to" {
+  listed = each("joão", "JOÃO", "joao", "joa\u{303}o", "ｊoão")
+  scenarios.run(main, settings: ["CURATORS={listed}"], () => {
+    joao = sign_up("joão")
+    login = json.object().put("name", listed).put("password", "joão password").finish()
+    statuses =
+      [anonymous().post("/login", login), joao.post("/quilts", small_quilt)].map(it => it.status())
+    expect statuses is [200, 201] | [401, 403]
+  })
+}
+
+test "the server doesn't start if CURATORS names nobody" {
+  scenarios.run(main, autostart: false, () => {
+    ended = scenarios.run_command("CURATORS='{each("", ",", " ", " , ")}'")
+    expect ended.exit_code == 2 and ended.stderr.contains("CURATORS")
+  })
+}
+
 test "an email address is refused as a name, since no curator could pick its owner" {
   with_server(() => {
     reply = anonymous().post("/join", "name=ana@example.com&password=ana+password", :form)

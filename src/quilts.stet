@@ -50,7 +50,9 @@ fn describe(id: Str, quilt: Quilt) -> QuiltReply {
   QuiltReply { id, title, columns, rows, starts, turn_days, time_zone, tile_size, strip_width }
 }
 
-fn create(caller: SignedIn<Text>, request: Request, new: NewQuilt) -> Response {
+fn create(caller: SignedIn<Text>, request: Request, body: http.Later<NewQuilt>) -> Response {
+  access.must_be_a_curator(database.members(), caller)
+  new = body.read()
   NewQuilt { title, columns, rows, starts, turn_days, time_zone, tile_size, strip_width } = new
   grid = Grid { columns, rows }
   error.check(grid.size() <= max_tiles, "a quilt has at most {max_tiles} tiles")

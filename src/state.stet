@@ -4,6 +4,7 @@ import zone { Zone }
 import server/private_rows { Private }
 import server/saved_state { Tx }
 import server/store
+import ./access
 import ./bitmap { Bitmap }
 import ./board { Layout, Turn }
 import ./calendar
@@ -126,6 +127,13 @@ pub State is saved_state.Stored {
     is_creator =
       quilts.all_new_values(before.quilts, quilt => quilt.curator, id => id == tx.user_id)
     tx.guard_rule("a quilt's curator is the member who created it", is_creator)
+
+    is_named = quilts.all_new_values(
+      before.quilts,
+      quilt => quilt.curator,
+      id => access.may_create_quilts(tx.members, id),
+    )
+    tx.guard_rule("with CURATORS set, nobody else creates a quilt", is_named)
 
     tx.guard_rule(
       "a curator has at most 100 quilts",

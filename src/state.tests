@@ -1,8 +1,12 @@
 // These tests break each rule in `State.rules` on purpose. The routes never do, so nothing else
 // would notice if a rule were weakened.
+import settings
+import ./access { Curators }
 import ./calendar { Days }
 import ./grid { Grid, Region, Tile }
 import ./schedule { Outcome, TileRequest }
+
+with settings.Given = settings.give(Curators.anyone)
 
 const corner = Tile { x: 0, y: 0 }
 const small = Layout { grid: Grid { columns: 3, rows: 3 }, starts: [corner], turn_days: 1 }
@@ -70,6 +74,13 @@ test "a quilt's settings never change" {
 test "a quilt's curator is the member who created it" {
   expect is_allowed("ana", state => state.quilts.put("new", quilt_of("ana")))
   expect not is_allowed("ana", state => state.quilts.put("new", quilt_of("cora")))
+}
+
+test "with CURATORS set, nobody else creates a quilt" {
+  with settings.Given = settings.give(Curators.only(["cora"])) {
+    expect broken_rule("eva", state => state.quilts.put("new", quilt_of("eva")))
+      == "with CURATORS set, nobody else creates a quilt"
+  }
 }
 
 test "a curator has at most 100 quilts" {
