@@ -69,7 +69,8 @@ Shifting
   be undone.
 - Requests, history and the list of tiles show what has been saved. While midnight's change can't
   be, as on a full disk, they're out of date. The canvas and the forecast go by the clock, but a
-  turn's canvas is refused until the turn can be saved as open.
+  turn's canvas is refused until the turn can be saved as open. Since that route may write, it
+  doesn't answer HEAD.
 
 Limits
 - A quilt has at most 4,096 tiles, 256 to a side, 64 starting tiles and 5,000 artists. A tile is 3
