@@ -6,11 +6,12 @@ sys.dont_write_bytecode = True
 from largest import SIDE, YEAR, call, create_quilt, join, start, stop_and_report
 
 
-def longest_queue(curator, artists, turn_days, starts):
+def longest_queue(curator, artists, turn_days, starts, first_free=0):
     """Makes 1,000 requests, and withdraws the first, on which many of the others depend."""
     quilt = create_quilt(curator, artists, starts=starts, turn_days=turn_days)
-    wanted = {"region": {"x": 0, "y": 0, "columns": SIDE, "rows": SIDE}, "free_days": YEAR}
-    label = f"{turn_days}-day turns from {len(starts)}"
+    everywhere = {"x": 0, "y": 0, "columns": SIDE, "rows": SIDE}
+    wanted = {"region": everywhere, "free_days": YEAR[first_free:]}
+    label = f"{turn_days}-day turns from {len(starts)}, free from day {first_free}"
     made = [
         call(f"ask, {label}", artist, "POST", f"{quilt}/requests", wanted)
         for _ in range(20)
@@ -20,7 +21,7 @@ def longest_queue(curator, artists, turn_days, starts):
     call(f"withdraw, {label}", curator, "DELETE", f"{quilt}/requests/{made[0]['id']}")
     live = call("list requests", curator, "GET", f"{quilt}/requests")["requests"]
     assert len(live) == 999
-    assert turn_days > 1 or all("turn" in request for request in live)
+    assert turn_days > 1 or all(("turn" in request) == (first_free == 0) for request in live)
     call("forecast", curator, "GET", f"{quilt}/forecast")
 
 
@@ -32,6 +33,7 @@ def main():
         longest_queue(curator, artists, 1, [{"x": 32, "y": 32}])
         scattered = [{"x": x, "y": y} for x in range(4, SIDE, 8) for y in range(4, SIDE, 8)]
         longest_queue(curator, artists, 60, scattered)
+        longest_queue(curator, artists, 1, scattered, first_free=29)
     finally:
         stop_and_report(server)
 
