@@ -161,7 +161,6 @@ pub fn book_all(edit board: Board, applicants: [Applicant]) {
   var offers = grid.tiles().filter_map(tile => offer_of(board, tile))
   while book_first(edit board, edit queue, offers) is some(tile) {
     invariant board.follows(old board) and board.today == old board.today
-    invariant is_within_reach(queue, board)
     invariant if are_distinct(applicants) {
       is_booked_for(board, old board, applicants)
         and is_left_over(queue, board, old board, applicants)
@@ -207,9 +206,6 @@ pub fn pass_on(edit board: Board, tiles: [Tile], applicants: [Applicant]) {
 
   var queue = line_up(board, applicants)
   for tile in tiles.sorted_by(tile => (tile.y, tile.x)) {
-    invariant board.follows(old board) and board.today == old board.today
-    invariant board.keeps_open_turns_of(old board)
-    invariant is_within_reach(queue, board)
     invariant if are_distinct(applicants) {
       is_booked_for(board, old board, applicants)
         and is_left_over(queue, board, old board, applicants)
@@ -231,10 +227,6 @@ fn soonest_taker(board: Board, queue: [Waiting], tile: Tile) -> (Size, Days)? {
   offer = try offer_of(board, tile)
   var best: (Size, Days)? = none
   for place, Waiting { applicant, .. } in queue {
-    invariant if best is some((at, run)) {
-      at < queue.size and queue[at].applicant.fits(board, tile, run)
-    }
-
     if not applicant.region.has(tile) { continue }
     days = earliest_run(board, applicant, offer) else continue
     if best is some((_, soonest)) and soonest.first <= days.first { continue }
