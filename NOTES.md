@@ -45,8 +45,8 @@ Booking
   artist's or adjoins one of theirs. A waiting one that comes to that ends at midnight, `unfilled`.
 
 Shifting
-- A booked turn loses its days only if no neighbor would be finished in time, its artist is no longer
-  free, or the server was down for all of them.
+- A booked turn loses its days only if no neighbor would be finished in time, its artist is no
+  longer free, or the server was down for all of them.
 - A tile that's released by a missed deadline, a withdrawal or an artist's removal is offered before
   anything else is booked. It goes to the request that can begin on it soonest under all the booking
   rules, among those that were waiting and those whose turns have just lost their days. On a tie,

@@ -79,6 +79,10 @@ as $cora $quilt/picture > picture.ppm
 | `GET …/picture` | curator | Gives the picture so far, with gray for what isn't drawn |
 | `GET …/forecast` | curator | Gives the forecast |
 
+Free days may be up to 366 days ahead, but a turn is booked only once its first day is within 28
+days, or `turn_days` if that's more. Until then its request is `waiting`. A tile that's missed or
+withdrawn goes to whoever can begin on it soonest.
+
 An artist sees and changes only their own requests. Pictures are binary PPM files (P6, 8 bits a
 sample). If a list has a `next`, pass it as `?from=` to get more. An error has an `error` code and a
 `message`.

@@ -271,7 +271,7 @@ test "whatever sets off new bookings, they don't close a ring around an unclaime
     schedule.ask(artist, Region { x: tile.x, y: tile.y }, first)
   }
 
-  // Davi's tile would close the ring. If Ana loses hers, he gets it, and then Eva's would.
+  // Davi's tile would close the ring. If Ana loses hers, Eva gets it, and so his still would.
   match each(Trigger.all) {
     :hand_in => expect schedule.finish(north) is not none
     :missed_deadline => expect schedule.begin_day(2).size == 1
