@@ -12,9 +12,12 @@ None.
 6. Nobody is booked outside the region and the free days that they gave, or once they've left.
 7. A missed deadline releases its tile and shifts the turns that depended on it, and finished work
    is never lost.
-8. Every turn that opens is either still open or in the history.
+8. Every turn that opens is still open, is `handed_in` or is in the history.
 9. With `CURATORS` set, nobody else creates a quilt.
-10. No new booking begins more than 28 days ahead, or one turn's length if that's more.
+10. No new booking begins more than 28 days ahead, or `turn_days` if that's more.
+11. No artist sees a strip of a tile that hasn't been approved, and no turn is open beside a tile
+    that's `handed_in`.
+12. An approved tile is never lost or changed, and its pixels are the ones last handed in.
 
 ## Other rules
 Access
@@ -36,33 +39,53 @@ Booking
 - A request whose days are all too distant to book is `waiting`, even if it was shifted. It holds no
   tile, keeps its place in the queue, and can be booked from the midnight that brings them within
   reach. A turn that an earlier build booked further ahead stays booked.
-- A turn may be booked beside a tile that isn't finished yet, to begin after that tile's deadline.
-- An artist has one turn at a time in a quilt. Quilts don't know of each other's turns.
+- A turn's last day is followed by the quilt's `review_days`, which needn't be free days. Between
+  neighboring tiles they count as part of the turn, so neither's days of either kind overlap the
+  other's.
+- A turn may be booked beside a tile that isn't finished yet. If it depends on that tile, it begins
+  after that tile's deadline and review days.
+- An artist has one turn at a time in a quilt, not counting review days. Quilts don't know of each
+  other's turns.
 - A turn is booked for today only in reply to its artist's own request or new free days. Anyone else
   is booked from tomorrow. Nothing is sent to artists, so they have to check their requests.
-- Finishing early frees the rest of a turn's days, but doesn't move the turns already booked.
+- Finishing early frees the rest of a turn's days and review days, but doesn't move the turns already
+  booked.
 - A request is refused if no turn fits its free days, or if each of its tiles is finished, is the
   artist's or adjoins one of theirs. A waiting one that comes to that ends at midnight, `unfilled`.
+
+Review, in a quilt whose `review_days` isn't 0
+- A `handed_in` request is still under way, and keeps its tile and all its days. Its tile isn't
+  finished, so others may still ask for it. Its artist can't see its canvas, hand it in again or
+  change its free days.
+- Approving finishes the tile that day. If the curator hasn't decided by the midnight that ends
+  `review_until`, it's approved as of that day, before anything is shifted, booked or opened. An
+  outage doesn't extend the review.
+- Sending a tile back discards its pixels. Before the deadline its turn is `open` again, and nothing
+  else moves. After it, the request ends as `rejected`, and its tile is released as a missed one is.
+- A request shows the latest `note` that it was sent back with, whatever becomes of it.
+- Approving and sending back refuse in this order: 403 `curator_only`, 404 for an unknown request,
+  409 `not_handed_in`, and then 400 for a bad note.
+- A turn shows its `review_until` in the history too, even if it ended before that day.
 
 Shifting
 - A booked turn loses its days only if no neighbor would be finished in time, its artist is no
   longer free, or the server was down for all of them.
-- A tile that's released by a missed deadline, a withdrawal or an artist's removal is offered before
-  anything else is booked. It goes to the request that can begin on it soonest under all the booking
-  rules, among those that were waiting and those whose turns have just lost their days. On a tie,
-  one that was waiting wins, and then the oldest.
+- A tile that's released by a missed deadline, a rejection, a withdrawal or an artist's removal is
+  offered before anything else is booked. It goes to the request that can begin on it soonest under
+  all the booking rules, among those that were waiting and those whose turns have just lost their
+  days. On a tie, one that was waiting wins, and then the oldest.
 - Tiles that are released together are offered once each, by row from the top, then from the left.
   One that nobody can take is an ordinary unclaimed tile.
 - A turn that lost its days and got no released tile is then first in line for the tile that it had,
   while those who were waiting are booked. If that fails, its request goes back to its old place in
   the queue, for any tile in its region.
-- Withdrawing a request shifts turns as a missed deadline does. If its turn is open, it ends as
-  `withdrawn` and stays in the history with that turn, whoever withdrew it. A `waiting` or `booked`
-  one leaves nothing.
+- Withdrawing a request shifts turns as a missed deadline does. If it's `open` or `handed_in`, it
+  ends as `withdrawn` and stays in the history with that turn, whoever withdrew it, and any pixels
+  are discarded. A `waiting` or `booked` one leaves nothing.
 - An artist's requests are withdrawn when they leave or are removed, and their finished tiles stay
   theirs.
 - A released tile that's surrounded by claimed ones becomes a hole. No turn moves to prevent that.
-- An artist who missed a deadline may ask again, at the back of the queue.
+- An artist who missed a deadline or was rejected may ask again, at the back of the queue.
 - An outage doesn't extend a deadline, but a turn that never got to open isn't missed. It opens late
   if it has days left, and otherwise shifts.
 - A quilt's day never goes back, even if the clock does. So a clock that was wrongly set ahead can't
@@ -74,7 +97,8 @@ Shifting
 
 Limits
 - A quilt has at most 4,096 tiles, 256 to a side, 64 starting tiles and 5,000 artists. A tile is 3
-  to 256 pixels square, a strip is under half of that, and a turn is at most 60 days.
+  to 256 pixels square, a strip is under half of that, and a turn is at most 60 days, with at most
+  14 review days.
 - A quilt has at most 1,000 requests under way, and an artist 20 of them.
 - Free days are at most 366 days ahead, and those that are past are ignored.
 - A curator has at most 100 quilts. A quilt's settings can't be changed, and neither quilts nor
