@@ -6,9 +6,13 @@ import ./grid { Grid, Side, Tile }
 import ./holes
 
 pub type TurnDays = Int where 1 <= it <= 60
+pub type ReviewDays = Int where 0 <= it <= 14
 
 // The settings of a quilt that its schedule depends on.
-pub data Layout { grid: Grid, starts: List<Tile>, turn_days: TurnDays }
+pub data Layout { grid: Grid, starts: List<Tile>, turn_days: TurnDays, review_days: ReviewDays = 0 }
+
+// The last review day of a turn on these days, or its own last day if the quilt has no reviews.
+pub fn Layout.review_until(self, days: Days) -> Day { days.last + @review_days }
 
 // A tile is being drawn while its turn is open.
 pub type Stage = booked | open | finished(Day)
@@ -17,8 +21,11 @@ pub data Turn { request_id: Text, artist: Text, days: Days, stage: Stage = :book
 
 pub fn Turn.is_finished(self) -> Bool { @stage is :finished(_) }
 
-// A turn that's finished early no longer needs the rest of its days.
-pub fn Turn.is_busy_during(self, days: Days) -> Bool { not @is_finished() and @days.overlaps(days) }
+// Whether this keeps a neighbor from being drawn on these days. Both turns' review days count, but
+// one that's finished early no longer needs the rest of its days.
+fn Turn.is_in_the_way(self, days: Days, review_days: ReviewDays) -> Bool {
+  not @is_finished() and @days.overlaps_if_extended(days, review_days)
+}
 
 pub fn Turn.is_overdue(self, today: Day) -> Bool { not @is_finished() and @days.last < today }
 
@@ -27,7 +34,7 @@ type Turns = Map<Tile, Turn>
 // A tile with no turn is unclaimed.
 pub type Board { pub readonly layout: Layout, pub readonly today: Day, pub readonly turns: Turns }
   // allow(slow-guard): the inner loop only compares two artists' ids
-  claim every tile, turn in @turns { suits_neighbors(@turns, tile, turn) }
+  claim every tile, turn in @turns { suits_neighbors(@turns, tile, turn, @layout.review_days) }
   claim every _, turn in @turns { turn.stage is not :open or turn.days.has(@today) }
   // allow(slow-guard): a quilt has at most 64 starting tiles
   claim every tile, turn in @turns {
@@ -52,12 +59,12 @@ fn any_neighbor(turns: Turns, tile: Tile, test: fn(Turn) -> Bool) -> Bool {
     or (turn_beside(turns, tile, :west) is some(west) and test(west))
 }
 
-fn clash(a: Turn, b: Turn) -> Bool {
-  a.artist == b.artist or (not a.is_finished() and b.is_busy_during(a.days))
+fn clash(a: Turn, b: Turn, review_days: ReviewDays) -> Bool {
+  a.artist == b.artist or (not a.is_finished() and b.is_in_the_way(a.days, review_days))
 }
 
-fn suits_neighbors(turns: Turns, tile: Tile, turn: Turn) -> Bool {
-  not any_neighbor(turns, tile, other => clash(turn, other))
+fn suits_neighbors(turns: Turns, tile: Tile, turn: Turn, review_days: ReviewDays) -> Bool {
+  not any_neighbor(turns, tile, other => clash(turn, other, review_days))
 }
 
 fn has_finished_neighbor(turns: Turns, tile: Tile) -> Bool {
@@ -77,15 +84,16 @@ pub fn Board.has_room_for(self, tile: Tile, artist: Str, days: Days) -> Bool {
     and not any_neighbor(
       @turns,
       tile,
-      other => other.is_busy_during(days) or other.artist == artist,
+      other => other.is_in_the_way(days, @layout.review_days) or other.artist == artist,
     )
 }
 
-// The last day of any neighboring turn that needs some of these days.
+// The last day, counting its review, of any neighboring turn that's in the way of these days.
 pub fn Board.neighbors_busy_until(self, tile: Tile, days: Days) -> Day? {
   last_days = Side.all.filter_map(side => {
     turn = try @beside(tile, side)
-    if turn.is_busy_during(days) { some(turn.days.last) } else { none }
+    if not turn.is_in_the_way(days, @layout.review_days) { return none }
+    @layout.review_until(turn.days)
   })
 
   last_days.max()

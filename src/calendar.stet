@@ -21,6 +21,12 @@ pub fn Days.has(self, day: Day) -> Bool { @first <= day <= @last }
 
 pub fn Days.overlaps(self, other: Days) -> Bool { @first <= other.last and other.first <= @last }
 
+// Whether these would overlap if each went on for `extra` more days. Stored boards are tested with
+// this as they're loaded, so it mustn't overflow.
+pub fn Days.overlaps_if_extended(self, other: Days, extra: Int) -> Bool {
+  @first <= i128(other.last) + extra and other.first <= i128(@last) + extra
+}
+
 // Whether these are exactly `length` days, and all of them free.
 pub spec fn Days.is_run_of(self, free_days: [Day], length: Int) -> Bool {
   @last - @first + 1 == length and every day in @first..=@last { free_days.has(day) }

@@ -46,6 +46,8 @@ test "a quilt with impossible settings is refused" {
     for (good, bad) in [
       (`"x":0`, `"x":3`),
       (`"turn_days":2`, `"turn_days":0`),
+      (`"turn_days":2`, `"review_days":-1`),
+      (`"turn_days":2`, `"review_days":15`),
       (`"turn_days":2`, `"time_zone":"America/Atlantis"`),
       (`"y":0`, `"y":-1`),
       (`{"x":0,"y":0}`, ""),
@@ -781,6 +783,40 @@ test "a turn that's withdrawn as its artist is removed goes into the history onc
 
     expect replies.map(reply => reply.status()) is [204, 204] | [404, 204]
     expect history(cora, quilt) == [first]
+  })
+}
+
+// Three tiles in a row, with two days for each turn and two for its review.
+const reviewed_quilt = small_quilt.replace(`"rows":2`, `"rows":1,"review_days":2`)
+
+fn with_second_start(settings: Str, x: Coordinate) -> Text {
+  settings.replace(`"starts":[`, `"starts":[` + json.encode(Tile { x, y: 0 }) + ",")
+}
+
+test "a quilt has no reviews unless it asks for them" {
+  with_server(() => {
+    Studio { quilt, cora, ana, .. } = open_studio()
+    first = ask(ana, quilt, 0, 0)
+    expect ana.get(quilt).int_at("review_days") == 0
+    expect not ana.get(first).contains("review_until")
+    expect hand_in(ana, "{quilt}/tiles/0/0").status() == 204
+    expect ana.get(first).text_at("status") == "finished"
+
+    longest = create_quilt(cora, small_quilt.replace(`"turn_days":2`, `"review_days":14`))
+    expect cora.get(longest).int_at("review_days") == 14
+  })
+}
+
+test "a turn isn't booked if its review would last into a neighbor's turn" {
+  with_server(() => {
+    Studio { quilt, ana, bia, .. } = open_studio(with_second_start(reviewed_quilt, 1))
+    expect standing(bia, ask(bia, quilt, 1, 0, days(5, 6))) == "booked on (1, 0) for day 5"
+    request = ask(ana, quilt, 0, 0, days(2, 3))
+    expect standing(ana, request) == "waiting"
+    moved = ana.put("{request}/free-days", json.object().put("free_days", days(1, 2)).finish())
+    expect standing(ana, request) == "booked on (0, 0) for day 1"
+    expect moved.text_at("turn.deadline") == "{on_day(3)}T03:00:00.000Z"
+    expect moved.text_at("turn.review_until") == "{on_day(4)}"
   })
 }
 

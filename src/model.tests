@@ -40,18 +40,27 @@ pub fn is_inside(tile: Tile, region: Region) -> Bool {
   0 <= tile.x - region.x < region.columns and 0 <= tile.y - region.y < region.rows
 }
 
-// Whether a tile beside this one is finished, or is due before these days.
-pub fn has_support(turns: Map<Tile, Turn>, tile: Tile, days: Days) -> Bool {
+// Whether a tile beside this one is finished, or its review ends before these days.
+pub fn has_support(layout: Layout, turns: Map<Tile, Turn>, tile: Tile, days: Days) -> Bool {
   turns.any((other, turn) => {
-    steps_between(tile, other) == 1 and (turn.stage is :finished(_) or turn.days.last < days.first)
+    steps_between(tile, other) == 1
+      and (turn.stage is :finished(_) or turn.days.last + layout.review_days < days.first)
   })
 }
 
-// Whether a turn on any other tile rules this one out.
-pub fn has_conflict(turns: Map<Tile, Turn>, tile: Tile, artist: Str, days: Days) -> Bool {
+// Whether a turn on any other tile rules this one out. Review days count only between neighbors.
+pub fn has_conflict(
+  layout: Layout,
+  turns: Map<Tile, Turn>,
+  tile: Tile,
+  artist: Str,
+  days: Days,
+) -> Bool {
   turns.any((other, turn) => {
-    is_apart =
-      turn.stage is :finished(_) or turn.days.last < days.first or days.last < turn.days.first
+    review = if steps_between(tile, other) == 1 { layout.review_days } else { 0 }
+    is_apart = turn.stage is :finished(_)
+      or turn.days.last + review < days.first
+      or days.last + review < turn.days.first
     match steps_between(tile, other) {
       0 => false
       1 => turn.artist == artist or not is_apart
@@ -66,8 +75,8 @@ fn best_turn(layout: Layout, turns: Map<Tile, Turn>, applicant: Applicant) -> (T
   wanted = unclaimed(grid, claimed).filter(tile => is_inside(tile, region))
   for days in runs {
     allowed = wanted.filter(tile => {
-      (starts.has(tile) or has_support(turns, tile, days))
-        and not has_conflict(turns, tile, artist, days)
+      (starts.has(tile) or has_support(layout, turns, tile, days))
+        and not has_conflict(layout, turns, tile, artist, days)
         and not encloses(grid, claimed, tile)
     })
 
@@ -147,7 +156,7 @@ fn Plan.stranded_tile(self) -> Tile? {
   @turns.keys().first_where(tile => {
     @turns[tile].stage is :booked
       and not @layout.starts.has(tile)
-      and not has_support(@turns, tile, @turns[tile].days)
+      and not has_support(@layout, @turns, tile, @turns[tile].days)
   })
 }
 

@@ -6,7 +6,7 @@ import ./calendar { Day, Days }
 import ./grid { Region, Side, Tile }
 import ./holes { Survey }
 
-// A turn is booked at most this many days before it begins, or one turn's length if that's more.
+// A turn is booked at most this many days before it begins, or `turn_days` if that's more.
 const booking_window = 28
 
 // A waiting request. `runs` are the days that its turn could take, earliest first.
@@ -48,12 +48,13 @@ fn Applicant.first_run_from(self, day: Day) -> Days? {
 // An unclaimed tile that the picture can grow into from the day `ready`.
 data Offer { tile: Tile, ready: Day, distance_from_start: Int }
 
-// The first day on which a turn could open here, if the turns that are booked keep their deadlines.
+// The first day on which a turn could open here, if the turns that are booked keep their deadlines
+// and are approved.
 pub fn ready_day(board: Board, tile: Tile) -> Day? {
   if board.layout.starts.has(tile) { return board.today }
   days = Side.all.filter_map(side => {
     turn = try board.beside(tile, side)
-    if turn.is_finished() { board.today } else { turn.days.last + 1 }
+    if turn.is_finished() { board.today } else { board.layout.review_until(turn.days) + 1 }
   })
 
   days.min()
@@ -118,7 +119,7 @@ fn best_choice(board: Board, survey: Survey, applicant: Applicant, offers: [Offe
 // An applicant, who has no use for the first `offers_seen` offers.
 data Waiting { applicant: Applicant, offers_seen: Size = 0 }
 
-// An artist draws one tile at a time.
+// An artist draws one tile at a time, but may draw on another's review days.
 fn keep_clear_of(edit queue: List<Waiting>, turn: Turn) {
   claim narrows_each(queue, old queue)
 

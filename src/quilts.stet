@@ -5,7 +5,7 @@ import tzdata
 import server/http { Created, Reply, Request, Response, SignedIn }
 import server/verbs { Verbs }
 import ./access
-import ./board { Layout, TurnDays }
+import ./board { Layout, ReviewDays, TurnDays }
 import ./calendar
 import ./grid { Grid, Length, Tile }
 import ./schedule { Schedule }
@@ -27,6 +27,7 @@ data NewQuilt is Json {
   rows: Length,
   starts: Starts,
   turn_days: TurnDays = 3,
+  review_days: ReviewDays = 0,
   time_zone: Text = "America/Sao_Paulo",
   tile_size: TileSize = 64,
   strip_width: StripWidth = 4,
@@ -39,6 +40,7 @@ data QuiltReply is Json {
   rows: Int,
   starts: List<Tile>,
   turn_days: Int,
+  review_days: Int,
   time_zone: Text,
   tile_size: Int,
   strip_width: Int,
@@ -46,20 +48,31 @@ data QuiltReply is Json {
 
 fn describe(id: Str, quilt: Quilt) -> QuiltReply {
   Quilt { title, layout, time_zone, tile_size, strip_width, .. } = quilt
-  Layout { grid: Grid { columns, rows }, starts, turn_days } = layout
-  QuiltReply { id, title, columns, rows, starts, turn_days, time_zone, tile_size, strip_width }
+  Layout { grid: Grid { columns, rows }, starts, turn_days, review_days } = layout
+  QuiltReply {
+    id,
+    title,
+    columns,
+    rows,
+    starts,
+    turn_days,
+    review_days,
+    time_zone,
+    tile_size,
+    strip_width,
+  }
 }
 
 fn create(caller: SignedIn<Text>, request: Request, body: http.Later<NewQuilt>) -> Response {
   access.must_be_a_curator(database.members(), caller)
   new = body.read()
-  NewQuilt { title, columns, rows, starts, turn_days, time_zone, tile_size, strip_width } = new
+  NewQuilt { title, columns, rows, starts, time_zone, tile_size, strip_width, .. } = new
   grid = Grid { columns, rows }
   error.check(grid.size() <= max_tiles, "a quilt has at most {max_tiles} tiles")
   error.check(starts.all(tile => grid.has(tile)), "a starting tile is outside the quilt")
   error.check(2 * strip_width < tile_size, "strip_width has to be under half of tile_size")
   error.check(tzdata.load(time_zone) is not none, "time_zone has to be an IANA name")
-  layout = Layout { grid, starts, turn_days }
+  layout = Layout { grid, starts, turn_days: new.turn_days, review_days: new.review_days }
 
   database.write(request, caller, (state, tx) => {
     id = tx.new_id()

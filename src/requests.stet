@@ -8,12 +8,12 @@ import server/members { Members }
 import server/verbs { Verbs }
 import ./access { Viewer }
 import ./accounts
-import ./board { Turn }
+import ./board { Layout, Turn }
 import ./calendar { Day, Days }
 import ./grid { Region, Tile }
 import ./quilts { Cursor }
 import ./schedule { Ended, Refusal, Schedule, TileRequest }
-import ./state { database, State }
+import ./state { database, Quilt, State }
 import ./timekeeper
 
 const days_ahead = 366
@@ -69,7 +69,13 @@ fn find_live(state: State, viewer: Viewer, schedule: Schedule, id: Str) -> Progr
   progress
 }
 
-data TurnReply is Json { tile: Tile, first_day: Date, last_day: Date, deadline: Moment }
+data TurnReply is Json {
+  tile: Tile,
+  first_day: Date,
+  last_day: Date,
+  deadline: Moment,
+  review_until: Date?,
+}
 
 data RequestReply is Json {
   id: Text,
@@ -80,13 +86,18 @@ data RequestReply is Json {
   free_days: List<Date>,
 }
 
-fn describe(progress: Progress, local: Zone, people: Members) -> RequestReply {
+fn describe(progress: Progress, layout: Layout, local: Zone, people: Members) -> RequestReply {
   TileRequest { id, artist, region, free_days } = progress.request
   turn = progress.turn.map(((tile, days)) => TurnReply {
     tile,
     first_day: calendar.date_of(days.first),
     last_day: calendar.date_of(days.last),
     deadline: calendar.end_of(local, days.last),
+    review_until: if layout.review_days > 0 {
+      calendar.date_of(layout.review_until(days))
+    } else {
+      none
+    },
   })
 
   RequestReply {
@@ -97,6 +108,15 @@ fn describe(progress: Progress, local: Zone, people: Members) -> RequestReply {
     region,
     free_days: free_days.map(calendar.date_of),
   }
+}
+
+fn describe_one(progress: Progress, quilt: Quilt, people: Members) -> RequestReply {
+  describe(progress, quilt.layout, quilt.zone(), people)
+}
+
+fn describe_all(found: [Progress], quilt: Quilt, people: Members) -> List<RequestReply> {
+  local = quilt.zone()
+  found.map(progress => describe(progress, quilt.layout, local, people))
 }
 
 fn explain(refusal: Refusal) -> error.Error {
@@ -148,35 +168,34 @@ fn create(caller: SignedIn<Text>, request: Request, quilt_id: Str, new: NewReque
       fail explain(refusal)
     }
 
-    reply = describe(find(state, viewer, schedule, id), viewer.quilt.zone(), tx.members)
+    reply = describe_one(find(state, viewer, schedule, id), viewer.quilt, tx.members)
     timekeeper.save(edit state, quilt_id, schedule)
     Created(reply).respond()
   })
 }
 
 fn show(caller: SignedIn<Text>, request: Request, quilt_id: Str, id: Str) -> RequestReply {
-  (progress, local) = database.read(request, state => {
+  (progress, quilt) = database.read(request, state => {
     viewer = access.viewer_for(state, caller, quilt_id)
-    (find(state, viewer, state.schedule(quilt_id), id), viewer.quilt.zone())
+    (find(state, viewer, state.schedule(quilt_id), id), viewer.quilt)
   })
 
-  describe(progress, local, database.members())
+  describe_one(progress, quilt, database.members())
 }
 
 // `next` is the cursor for the next page, if there is one.
 data RequestList is Json { requests: List<RequestReply>, next: Text? = none }
 
 fn list_live(caller: SignedIn<Text>, request: Request, quilt_id: Str) -> RequestList {
-  (found, local) = database.read(request, state => {
+  (found, quilt) = database.read(request, state => {
     viewer = access.viewer_for(state, caller, quilt_id)
     schedule = state.schedule(quilt_id)
     bookings = schedule.bookings()
     visible = schedule.requests.filter(live => viewer.may_manage(live.artist))
-    (visible.map(live => progress_of_live(live, bookings)), viewer.quilt.zone())
+    (visible.map(live => progress_of_live(live, bookings)), viewer.quilt)
   })
 
-  people = database.members()
-  RequestList { requests: found.map(progress => describe(progress, local, people)) }
+  RequestList { requests: describe_all(found, quilt, database.members()) }
 }
 
 fn list_ended(
@@ -185,18 +204,16 @@ fn list_ended(
   quilt_id: Str,
   cursor: Cursor,
 ) -> RequestList {
-  (page, local) = database.read(request, state => {
+  (page, quilt) = database.read(request, state => {
     viewer = access.viewer_for(state, caller, quilt_id)
     visible = state.history.all().under(quilt_id).reversed().page(cursor.from, 100, (_, ended) => {
       if viewer.may_manage(ended.request.artist) { some(progress_of_ended(ended)) } else { none }
     })
 
-    (visible, viewer.quilt.zone())
+    (visible, viewer.quilt)
   })
 
-  people = database.members()
-  requests = page.items.map(progress => describe(progress, local, people))
-  RequestList { requests, next: page.next }
+  RequestList { requests: describe_all(page.items, quilt, database.members()), next: page.next }
 }
 
 data NewFreeDays is Json { free_days: List<Date> }
@@ -216,7 +233,7 @@ fn change_free_days(
 
     free_days = coming_days(new.free_days, schedule.board.today)
     schedule.change_free_days(id, free_days) catch refusal { fail explain(refusal) }
-    reply = describe(find(state, viewer, schedule, id), viewer.quilt.zone(), tx.members)
+    reply = describe_one(find(state, viewer, schedule, id), viewer.quilt, tx.members)
     timekeeper.save(edit state, quilt_id, schedule)
     http.json_of(200, reply)
   })

@@ -1,5 +1,5 @@
 import random
-import ./board { TurnDays }
+import ./board { ReviewDays, TurnDays }
 import ./grid { Coordinate, Grid }
 import ./model
 
@@ -10,8 +10,8 @@ fn at(x: Coordinate) -> Tile { Tile { x, y: 0 } }
 fn only(x: Coordinate) -> Region { Region { x, y: 0 } }
 
 // One row of four tiles.
-fn row(starts: [Tile] = [at(0)], turn_days: TurnDays = 2) -> Schedule {
-  Schedule(Layout { grid: Grid { columns: 4, rows: 1 }, starts, turn_days }, 0)
+fn row(starts: [Tile] = [at(0)], turn_days: TurnDays = 2, review_days: ReviewDays = 0) -> Schedule {
+  Schedule(Layout { grid: Grid { columns: 4, rows: 1 }, starts, turn_days, review_days }, 0)
 }
 
 // The request's id is the artist's name.
@@ -254,6 +254,19 @@ test "a turn that an earlier build booked far ahead stays booked" {
   expect schedule.begin_day(1) == [] and schedule.shown() == "ana300 - - -"
 }
 
+test "a turn begins after the review of the neighbor that it depends on" {
+  var schedule = row(review_days: 3)
+  for name in ["ana", "bia", "caio"] { schedule.ask(name, whole_row) }
+  expect schedule.shown() == "ana0* bia5 caio10 -"
+}
+
+test "review days don't bring a distant turn within reach" {
+  var schedule = row(turn_days: 30, review_days: 14)
+  for name in ["ana", "bia"] { schedule.ask(name, whole_row, last: 99) }
+  expect schedule.begin_day(13) == [] and schedule.shown() == "ana0* - - -"
+  expect schedule.begin_day(14) == [] and schedule.shown() == "ana0* bia44 - -"
+}
+
 type Trigger = hand_in | missed_deadline | withdrawal | new_free_days
 
 test "whatever sets off new bookings, they don't close a ring around an unclaimed tile" {
@@ -283,18 +296,18 @@ test "whatever sets off new bookings, they don't close a ring around an unclaime
 }
 
 fn expect_sound(schedule: Schedule) {
-  (turns, today) = (schedule.board.turns, schedule.board.today)
+  Board { layout, today, turns } = schedule.board
   expect schedule.bookings().size == turns.count((_, turn) => turn.stage is not :finished(_))
   for tile, turn in turns {
     if turn.stage is :finished(_) { continue }
     request = schedule.request(turn.request_id) else panic("a turn has no request")
     expect request.artist == turn.artist and model.is_inside(tile, request.region)
-    days = List.filled_by(schedule.board.layout.turn_days, n => turn.days.first + n)
+    days = List.filled_by(layout.turn_days, n => turn.days.first + n)
     expect days.last() == turn.days.last and today <= turn.days.last
     expect days.all(day => request.free_days.has(day))
     expect (turn.stage is :open) == (turn.days.first <= today)
-    expect not model.has_conflict(turns, tile, turn.artist, turn.days)
-    expect schedule.board.layout.starts.has(tile) or model.has_support(turns, tile, turn.days)
+    expect not model.has_conflict(layout, turns, tile, turn.artist, turn.days)
+    expect layout.starts.has(tile) or model.has_support(layout, turns, tile, turn.days)
   }
 }
 
@@ -384,9 +397,10 @@ test "a schedule agrees with a plain model about who moves, who stays and who go
   seed: u64,
 ) {
   var rng = random.new(seed)
+  review_days = each(0, 1 + rng.below(4))
   grid = Grid { columns: 3 + rng.below(3), rows: 3 + rng.below(2) }
   starts = List.filled_by(1 + rng.below(3), _ => grid.tiles()[rng.below(grid.size())])
-  layout = Layout { grid, starts, turn_days: 1 + rng.below(3) }
+  layout = Layout { grid, starts, turn_days: 1 + rng.below(3), review_days }
   var schedule = Schedule(layout, 0), plan = model.Plan { layout }
   for step in 0..80 {
     before = copy schedule.board
