@@ -156,7 +156,7 @@ pub fn strips_around(
   })
 }
 
-// Returns none if the tile isn't finished.
+// Returns none unless the tile is handed in or finished.
 pub fn whole_tile(state: State, viewer: Viewer, tile: Tile) -> Bitmap? {
   claim succeeds == (viewer.id == viewer.quilt.curator)
   claim if succeeds {

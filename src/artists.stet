@@ -46,7 +46,7 @@ fn remove(caller: SignedIn<Text>, request: Request, quilt_id: Str, name: Str) ->
     var schedule = timekeeper.catch_up(edit state, quilt_id, tx.now)
     theirs = schedule.requests.filter(live => live.artist == member.id)
     withdrawn = schedule.withdraw(theirs.map(live => live.id))
-    state.add_to_history(quilt_id, withdrawn)
+    state.record_withdrawals(quilt_id, withdrawn)
     timekeeper.save(edit state, quilt_id, schedule)
     http.empty(204)
   })

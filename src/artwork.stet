@@ -1,4 +1,4 @@
-// The routes that carry pixels: an artist's canvas, their finished tile, and the curator's picture.
+// The routes that carry pixels: an artist's canvas, their tile, and the curator's picture.
 import error
 import server/http { Request, Response, SignedIn }
 import server/private_rows { Private }
@@ -86,7 +86,12 @@ fn hand_in(
 
     pixels = tile_in(body.bytes, viewer.quilt)
     state.artwork.insert((quilt_id, y, x), Private(quilt_id, pixels))
-    state.add_to_history(quilt_id, [schedule.finish(tile) else panic("the turn is open")])
+    if schedule.board.layout.review_days > 0 {
+      schedule.hand_in(tile)
+    } else {
+      state.add_to_history(quilt_id, [schedule.finish(tile) else panic("the turn is open")])
+    }
+
     timekeeper.save(edit state, quilt_id, schedule)
     http.empty(204)
   })

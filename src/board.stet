@@ -14,12 +14,21 @@ pub data Layout { grid: Grid, starts: List<Tile>, turn_days: TurnDays, review_da
 // The last review day of a turn on these days, or its own last day if the quilt has no reviews.
 pub fn Layout.review_until(self, days: Days) -> Day { days.last + @review_days }
 
-// A tile is being drawn while its turn is open.
-pub type Stage = booked | open | finished(Day)
+// A tile is being drawn while its turn is open. Only a quilt that has reviews uses `handed_in`.
+pub type Stage = booked | open | handed_in | finished(Day)
 
 pub data Turn { request_id: Text, artist: Text, days: Days, stage: Stage = :booked }
 
 pub fn Turn.is_finished(self) -> Bool { @stage is :finished(_) }
+
+pub fn Turn.is_open_or_handed_in(self) -> Bool { @stage is :open | :handed_in }
+
+pub fn Turn.has_pixels(self) -> Bool { @stage is :handed_in | :finished(_) }
+
+// Whether this is the same turn, at any stage.
+pub fn Turn.continues(self, earlier: Turn) -> Bool {
+  @request_id == earlier.request_id and @artist == earlier.artist and @days == earlier.days
+}
 
 // Whether this keeps a neighbor from being drawn on these days. Both turns' review days count, but
 // one that's finished early no longer needs the rest of its days.
@@ -27,7 +36,14 @@ fn Turn.is_in_the_way(self, days: Days, review_days: ReviewDays) -> Bool {
   not @is_finished() and @days.overlaps_if_extended(days, review_days)
 }
 
-pub fn Turn.is_overdue(self, today: Day) -> Bool { not @is_finished() and @days.last < today }
+// Whether its time has run out: for the curator if it's handed in, and otherwise for its artist.
+pub fn Turn.is_overdue(self, layout: Layout, today: Day) -> Bool {
+  match @stage {
+    :booked | :open => @days.last < today
+    :handed_in => layout.review_until(@days) < today
+    :finished(_) => false
+  }
+}
 
 type Turns = Map<Tile, Turn>
 
@@ -36,12 +52,16 @@ pub type Board { pub readonly layout: Layout, pub readonly today: Day, pub reado
   // allow(slow-guard): the inner loop only compares two artists' ids
   claim every tile, turn in @turns { suits_neighbors(@turns, tile, turn, @layout.review_days) }
   claim every _, turn in @turns { turn.stage is not :open or turn.days.has(@today) }
+  claim every _, turn in @turns {
+    turn.stage is not :handed_in
+      or turn.days.first <= @today <= turn.days.last + @layout.review_days
+  }
   // allow(slow-guard): a quilt has at most 64 starting tiles
   claim every tile, turn in @turns {
     turn.stage is :booked or @layout.starts.has(tile) or has_finished_neighbor(@turns, tile)
   }
   claim every method { @follows(old self) }
-  claim every method except [finish, release] { @keeps_open_turns_of(old self) }
+  claim every method except [hand_in, finish, release] { @keeps_open_turns_of(old self) }
   claim every method except [book] {
     every tile, _ in @turns { (old @turns).has(tile) }
   }
@@ -135,12 +155,21 @@ pub fn Board.open(edit self, tile: Tile) -> Bool {
   true
 }
 
-// Returns false unless the tile's turn was open.
+// Holds an open turn's tile for review.
+pub fn Board.hand_in(edit self, tile: Tile) {
+  require @layout.review_days > 0, @turns.get(tile)?.stage == :open
+
+  @turns[tile] = Turn { ..@turns[tile], stage: :handed_in }
+}
+
+// Returns false unless the tile's turn was handed in, or was open in a quilt that has no reviews.
 pub fn Board.finish(edit self, tile: Tile) -> Bool {
-  claim result == ((old @turns).get(tile)?.stage == :open)
+  spec stage = (old @turns).get(tile)?.stage
+  claim result == if @layout.review_days > 0 { stage == :handed_in } else { stage == :open }
 
   turn = @turns.get(tile) else return false
-  if turn.stage is not :open { return false }
+  last_stage: Stage = if @layout.review_days > 0 { :handed_in } else { :open }
+  if turn.stage != last_stage { return false }
   @turns[tile] = Turn { ..turn, stage: :finished(@today) }
   true
 }
@@ -154,12 +183,21 @@ pub fn Board.release(edit self, tile: Tile) {
   _ = @turns.swap_remove(tile)
 }
 
-// Moves on to `today`, and releases each tile whose deadline has passed.
+// Moves on to `today`. Each tile whose review has ended is approved as of the review's last day,
+// and each that wasn't handed in by its deadline is released.
 pub fn Board.begin_day(edit self, today: Day) {
   require today > @today
-  claim every _, turn in @turns { turn.stage is :finished(_) or today <= turn.days.last }
+  claim every _, turn in @turns {
+    turn.stage is :finished(_) | :handed_in or today <= turn.days.last
+  }
 
-  @turns.retain((_, turn) => not turn.is_overdue(today))
+  for _, edit turn in @turns {
+    if turn.stage is :handed_in and turn.is_overdue(@layout, today) {
+      turn.stage = :finished(@layout.review_until(turn.days))
+    }
+  }
+
+  @turns.retain((_, turn) => not turn.is_overdue(@layout, today))
   @today = today
 }
 

@@ -820,6 +820,118 @@ test "a turn isn't booked if its review would last into a neighbor's turn" {
   })
 }
 
+const red: Color = [255, 0, 0]
+const gray: Color = [128, 128, 128]
+
+fn plain_tile(color: Color) -> List<u8> { painted(3, (_, _) => color) }
+
+fn canvas_with_left_strip(color: Color) -> List<u8> {
+  painted(5, (x, y) => if x == 0 and 1 <= y <= 3 { color } else { gray })
+}
+
+// The picture of `reviewed_quilt`, with just its first tile drawn.
+fn picture_starting_with(color: Color) -> List<u8> {
+  line = List.filled_by(9, x => if x < 3 { color } else { gray }).flat_map(pixel => copy pixel[..])
+  concat(["P6\n9 3\n255\n", line, line, line])
+}
+
+fn paint(artist: TestClient, quilt: Str, color: Color) -> Reply {
+  artist.call_with_bytes("PUT", "{quilt}/tiles/0/0", plain_tile(color))
+}
+
+fn refusal(reply: Reply) -> (Int, Text) { (reply.status(), reply.text_at("error")) }
+
+// Ana hands in a red starting tile on day 0, and Bia is booked beside it. Returns their requests.
+fn begin_review(studio: Studio) -> (Text, Text) {
+  Studio { quilt, ana, bia, .. } = studio
+  (first, second) = (ask(ana, quilt, 0, 0, days(0, 1)), ask_anywhere(bia, quilt, days(0, 20)))
+  expect standing(ana, first) == "open on (0, 0) for day 0"
+  expect ana.get(first).text_at("turn.review_until") == "{on_day(3)}"
+  expect standing(bia, second) == "booked on (1, 0) for day 4"
+  expect paint(ana, quilt, red).status() == 204
+  (first, second)
+}
+
+test "a tile that's handed in is still under way, and just the curator sees it" {
+  with_server(() => {
+    studio = open_studio(reviewed_quilt)
+    Studio { quilt, cora, ana, bia, .. } = studio
+    (first, _) = begin_review(studio)
+    expect ana.get("{quilt}/requests").text_at("requests.0.status") == "handed_in"
+    expect ana.get("{quilt}/tiles").text_at("tiles.0.status") == "handed_in"
+    expect history(cora, quilt) == []
+
+    expect refusal(ana.get("{quilt}/tiles/0/0/canvas")) == (403, "not_your_turn")
+    expect refusal(paint(ana, quilt, gray)) == (403, "not_your_turn")
+    expect refusal(ana.put("{first}/free-days", april_days)) == (409, "turn_is_open")
+    expect cora.get("{quilt}/tiles/0/0").bytes() == plain_tile(red)
+    expect cora.get("{quilt}/picture").bytes() == picture_starting_with(red)
+    for path in ["tiles/0/0", "picture", "tiles/1/0/canvas"] {
+      for artist in [ana, bia] { expect artist.get("{quilt}/{path}").status() == 403 }
+    }
+  })
+}
+
+test "a tile that nobody decides on is approved when its review ends" {
+  with_server(() => {
+    studio = open_studio(reviewed_quilt)
+    Studio { quilt, cora, ana, bia, .. } = studio
+    (first, second) = begin_review(studio)
+    kill()
+    start([])
+    wait(day * 3)
+    expect standing(ana, first) == "handed_in on (0, 0) for day 0"
+    expect bia.get("{quilt}/tiles/1/0/canvas").status() == 403
+
+    // The canvas doesn't wait for a job that's late.
+    if each(false, true) { move_clock(day) } else { wait(day) }
+    expect bia.get("{quilt}/tiles/1/0/canvas").bytes() == canvas_with_left_strip(red)
+    expect standing(ana, first) == "finished on (0, 0) for day 0"
+    expect standing(bia, second) == "open on (1, 0) for day 4"
+    expect history(cora, quilt) == [first]
+  })
+}
+
+test "a tile that's withdrawn during its review is discarded and released" {
+  with_server(() => {
+    studio = open_studio(reviewed_quilt)
+    Studio { quilt, cora, ana, bia, .. } = studio
+    (first, second) = begin_review(studio)
+    expect [ana, cora][each(0, 1)].delete([first, "{quilt}/artists/ana"][each(0, 1)]).status()
+      == 204
+    expect history(cora, quilt) == [first]
+    expect standing(cora, first) == "withdrawn on (0, 0) for day 0"
+    expect cora.get("{quilt}/tiles/0/0").status() == 404
+    expect standing(bia, second) == "booked on (0, 0) for day 1"
+  })
+}
+
+test "a tile whose review has ended stays when its artist leaves, even if the job is late" {
+  with_server(() => {
+    studio = open_studio(reviewed_quilt)
+    Studio { quilt, cora, ana, .. } = studio
+    (first, _) = begin_review(studio)
+    move_clock(day * 4)
+    expect refusal(ana.delete(first)) == (409, "ended")
+    expect standing(cora, first) == "handed_in on (0, 0) for day 0"  // So the job hasn't run.
+    expect ana.delete("{quilt}/artists/ana").status() == 204
+    expect standing(cora, first) == "finished on (0, 0) for day 0"
+    expect cora.get("{quilt}/tiles/0/0").bytes() == plain_tile(red)
+  })
+}
+
+test "an artist may draw elsewhere on their review days, but not on their turn's own" {
+  with_server(() => {
+    Studio { quilt, ana, .. } = open_studio(with_second_start(reviewed_quilt, 2))
+    first = ask(ana, quilt, 0, 0, days(0, 3))
+    expect paint(ana, quilt, red).status() == 204
+    second = ask(ana, quilt, 2, 0, days(0, 3))
+    expect standing(ana, second) == "booked on (2, 0) for day 2"
+    wait(day * 2)
+    expect [first, second].map(it => ana.get(it).text_at("status")) == ["handed_in", "open"]
+  })
+}
+
 // A customer is a collective with a quilt of its own.
 fn set_up_customer(name: Str) -> Customer {
   curator = sign_up(name)

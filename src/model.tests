@@ -225,7 +225,7 @@ pub fn Plan.add(edit self, request: TileRequest) -> Refusal? {
 pub fn Plan.change_free_days(edit self, place: Size, free_days: [Day]) -> Refusal? {
   changed = TileRequest { ..@requests[place], free_days }
   (held, runs) = (@tile_of(changed.id), @runs_of(changed, true))
-  if held is some(tile) and @turns[tile].stage is :open { return :turn_is_open }
+  if held is some(tile) and @turns[tile].stage is not :booked { return :turn_is_open }
   if runs.is_empty() { return :too_few_days }
   if held is some(tile) and not runs.has(@turns[tile].days) { @shift(tile) }
   @requests[place] = changed
@@ -239,7 +239,7 @@ pub fn Plan.withdraw(edit self, ids: [Text]) -> List<Ended> {
     request = @take_request(id)
     tile = @tile_of(id) else continue
     @released.push(tile)
-    if @turns[tile].stage is :open {
+    if @turns[tile].stage is not :booked {
       ended.push(Ended { request, outcome: :withdrawn(tile, @turns[tile].days) })
     }
   }
@@ -249,11 +249,21 @@ pub fn Plan.withdraw(edit self, ids: [Text]) -> List<Ended> {
   ended
 }
 
-pub fn Plan.finish(edit self, tile: Tile) -> Ended? {
-  turn = copy try @turns.get(tile)
-  if turn.stage is not :open { return none }
-  @turns[tile] = Turn { ..turn, stage: :finished(@today) }
-  ended = Ended { request: @take_request(turn.request_id), outcome: :finished(tile, turn.days) }
+fn Plan.finish_on(edit self, tile: Tile, day: Day) -> Ended {
+  turn = copy @turns[tile]
+  @turns[tile].stage = :finished(day)
+  Ended { request: @take_request(turn.request_id), outcome: :finished(tile, turn.days) }
+}
+
+pub fn Plan.hand_in(edit self, tile: Tile) -> Ended? {
+  if @layout.review_days == 0 { return @approve(tile) }
+  @turns[tile].stage = :handed_in
+  @settle()
+  none
+}
+
+pub fn Plan.approve(edit self, tile: Tile) -> Ended {
+  ended = @finish_on(tile, @today)
   @settle()
   ended
 }
@@ -262,6 +272,13 @@ pub fn Plan.finish(edit self, tile: Tile) -> Ended? {
 pub fn Plan.skip_to(edit self, today: Day) -> List<Ended> {
   @today = today
   var ended = List<Ended>()
+  for tile, turn in copy @turns {
+    review_until = turn.days.last + @layout.review_days
+    if turn.stage is :handed_in and review_until < today {
+      ended.push(@finish_on(tile, review_until))
+    }
+  }
+
   for tile, turn in copy @turns {
     if turn.days.last >= today { continue }
     if turn.stage is :booked { @shift(tile) }

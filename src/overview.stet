@@ -40,6 +40,7 @@ fn list_tiles(caller: SignedIn<Text>, request: Request, quilt_id: Str) -> TileLi
     status: match turn.stage {
       :booked => "booked"
       :open => "open"
+      :handed_in => "handed_in"
       :finished(_) => "finished"
     },
     first_day: calendar.date_of(turn.days.first),

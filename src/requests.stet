@@ -27,14 +27,20 @@ pub fn add_routes(edit router: http.Router<Text>) {
   router.read("GET /quilts/:quilt_id/history", list_ended)
 }
 
-type Status = waiting | booked | open | finished | missed | withdrawn | unfilled
+type Status = waiting | booked | open | handed_in | finished | missed | withdrawn | unfilled
 
 // How far a request has got.
 data Progress { request: TileRequest, status: Status, turn: (Tile, Days)? = none }
 
 fn progress_of_live(request: TileRequest, bookings: Map<Text, (Tile, Turn)>) -> Progress {
   (tile, turn) = bookings.get(request.id) else return Progress { request, status: :waiting }
-  status: Status = if turn.stage is :open { :open } else { :booked }
+  status: Status = match turn.stage {
+    :booked => :booked
+    :open => :open
+    :handed_in => :handed_in
+    :finished(_) => panic("a finished turn's request has ended")
+  }
+
   Progress { request, status, turn: (tile, turn.days) }
 }
 
@@ -244,7 +250,7 @@ fn withdraw(caller: SignedIn<Text>, request: Request, quilt_id: Str, id: Str) ->
     viewer = access.viewer_for(state, caller, quilt_id)
     var schedule = timekeeper.catch_up(edit state, quilt_id, tx.now)
     withdrawn = schedule.withdraw([find_live(state, viewer, schedule, id).request.id])
-    state.add_to_history(quilt_id, withdrawn)
+    state.record_withdrawals(quilt_id, withdrawn)
     timekeeper.save(edit state, quilt_id, schedule)
     http.empty(204)
   })

@@ -1,5 +1,6 @@
-// A quilt's requests, from when they're made until they end. Every change is followed by a new
-// plan, in which the turns that can still go ahead keep their tiles and days.
+// A quilt's requests, from when they're made until they end. Every change that could affect a
+// booking is followed by a new plan, in which the turns that can still go ahead keep their tiles
+// and days.
 part proofs/schedule
 
 import server/store
@@ -21,7 +22,7 @@ pub type Refusal = too_few_days | no_tile_left | turn_is_open
 pub type Schedule { pub readonly board: Board, pub readonly requests: List<TileRequest> }
   claim every method { @board.follows(old @board) }
   claim every method except [begin_day] { @board.today == old @board.today }
-  claim every method except [withdraw, finish] { @board.keeps_open_turns_of(old @board) }
+  claim every method except [withdraw, hand_in, finish] { @board.keeps_open_turns_of(old @board) }
   claim every method except [end, book] {
     if (old self).is_sound() { @is_sound() }
   }
@@ -76,7 +77,7 @@ pub fn Schedule.request(self, id: Str) -> read TileRequest? {
   @requests.first_where(request => request.id == id)
 }
 
-// The turns that are booked or open, by their requests' ids.
+// The turns that aren't finished, by their requests' ids.
 pub fn Schedule.bookings(self) -> Map<Text, (Tile, Turn)> {
   claim every id, (tile, turn) in result {
     @board.turns.get(tile) == turn and turn.request_id == id and not turn.is_finished()
@@ -109,7 +110,7 @@ pub fn Schedule.add(edit self, request: TileRequest) {
 pub fn Schedule.change_free_days(edit self, id: Str, free_days: [Day]) {
   place = @place_of(id)
   booking = @bookings().swap_remove(id)
-  if booking is some((_, turn)) and turn.stage is :open { fail Refusal.turn_is_open }
+  if booking is some((_, turn)) and turn.is_open_or_handed_in() { fail Refusal.turn_is_open }
   changed = TileRequest { ..@requests[place], free_days }
   runs = @applicant(changed, asking: id).runs
   if runs.is_empty() { fail Refusal.too_few_days }
@@ -124,7 +125,7 @@ pub fn Schedule.change_free_days(edit self, id: Str, free_days: [Day]) {
   @replan(displaced, asking: id)
 }
 
-// Drops these requests, and releases their tiles. Returns those whose turns were open.
+// Drops these requests, and releases their tiles. Returns those whose turns had opened.
 pub fn Schedule.withdraw(edit self, ids: [Text]) -> List<Ended> {
   claim every request in @requests { (old @requests).has(request) and not ids.has(request.id) }
   claim every tile, turn in old @board.turns {
@@ -148,7 +149,7 @@ pub fn Schedule.withdraw(edit self, ids: [Text]) -> List<Ended> {
     if not ids.has(id) { continue }
     @board.release(tile)
     released.push(tile)
-    if stage is :open {
+    if stage is :open | :handed_in {
       ended.push(Ended { request: @requests[@place_of(id)], outcome: :withdrawn(tile, days) })
     }
   }
@@ -159,7 +160,10 @@ pub fn Schedule.withdraw(edit self, ids: [Text]) -> List<Ended> {
   ended
 }
 
-// Returns none unless the tile's turn was open.
+// The turn keeps its tile and all its days, so nothing else moves.
+pub fn Schedule.hand_in(edit self, tile: Tile) { @board.hand_in(tile) }
+
+// Returns none unless the tile's turn was handed in, or was open in a quilt that has no reviews.
 pub fn Schedule.finish(edit self, tile: Tile) -> Ended? {
   claim every other, turn in old @board.turns {
     if turn.stage is :open and other != tile { @board.turns.get(other) == turn }
@@ -177,7 +181,7 @@ pub fn Schedule.begin_day(edit self, today: Day) -> List<Ended> {
   claim @board.today == max(today, old @board.today)
 
   if today <= @board.today { return [] }
-  overdue = @bookings().values().filter(((_, turn)) => turn.is_overdue(today))
+  overdue = @bookings().values().filter(((_, turn)) => turn.is_overdue(@board.layout, today))
   @board.begin_day(today)
 
   var ended = List<Ended>(), displaced = Map<Text, Tile>(), missed = List<Tile>()
@@ -193,6 +197,8 @@ pub fn Schedule.begin_day(edit self, today: Day) -> List<Ended> {
     if turn.stage is :open {
       ended.push(@end(turn.request_id, :missed(tile, turn.days)))
       missed.push(tile)
+    } else if turn.stage is :handed_in {
+      ended.push(@end(turn.request_id, :finished(tile, turn.days)))
     } else {
       // It never opened, because the server was down for all of its days.
       displaced[turn.request_id] = tile

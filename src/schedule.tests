@@ -20,13 +20,15 @@ fn Schedule.ask(edit self, artist: Str, region: Region, first: Day = 0, last: Da
   @add(TileRequest { id: artist, artist, region, free_days })
 }
 
-// Each tile's artist and first day, with * if its turn is open and ! if it's finished.
+// Each tile's artist and first day, with * if its turn is open, ? if it's handed in and ! if it's
+// finished.
 fn Schedule.shown(self) -> Text {
   tiles = @board.layout.grid.tiles().map(tile => {
     turn = @board.turns.get(tile) else return "-"
     mark = match turn.stage {
       :booked => ""
       :open => "*"
+      :handed_in => "?"
       :finished(_) => "!"
     }
 
@@ -267,6 +269,34 @@ test "review days don't bring a distant turn within reach" {
   expect schedule.begin_day(14) == [] and schedule.shown() == "ana0* bia44 - -"
 }
 
+test "a tile that nobody decides on is approved as of its review's last day, even in an outage" {
+  var schedule = row(review_days: 2)
+  for name in ["ana", "bia"] { schedule.ask(name, whole_row) }
+  expect schedule.finish(at(0)) is none
+  schedule.hand_in(at(0))
+  expect schedule.begin_day(each(0..=3)) == [] and schedule.shown() == "ana0? bia4 - -"
+
+  (today, shown) = each((4, "ana0! bia4* - -"), (5, "ana0! bia4* - -"), (6, "ana0! bia7 - -"))
+  expect schedule.begin_day(today).map(it => it.outcome)
+    == [:finished(at(0), Days { first: 0, last: 1 })]
+  expect schedule.board.turns[at(0)].stage == :finished(3) and schedule.shown() == shown
+}
+
+test "a turn that's handed in keeps its days, until its approval frees them" {
+  var schedule = row(review_days: 2)
+  schedule.ask("ana", only(0))
+  schedule.ask("bia", only(1), last: 3)
+  schedule.hand_in(at(0))
+  expect schedule.shown() == "ana0? - - -"
+  expect schedule.finish(at(0)) is not none and schedule.shown() == "ana0! bia1 - -"
+}
+
+test "review days don't extend a deadline" {
+  var schedule = row(review_days: 2)
+  schedule.ask("ana", only(0))
+  expect schedule.begin_day(2) is [Ended { outcome: :missed(_, _), .. }]
+}
+
 type Trigger = hand_in | missed_deadline | withdrawal | new_free_days
 
 test "whatever sets off new bookings, they don't close a ring around an unclaimed tile" {
@@ -303,9 +333,10 @@ fn expect_sound(schedule: Schedule) {
     request = schedule.request(turn.request_id) else panic("a turn has no request")
     expect request.artist == turn.artist and model.is_inside(tile, request.region)
     days = List.filled_by(layout.turn_days, n => turn.days.first + n)
-    expect days.last() == turn.days.last and today <= turn.days.last
+    due = turn.days.last + if turn.stage is :handed_in { layout.review_days } else { 0 }
+    expect days.last() == turn.days.last and today <= due
     expect days.all(day => request.free_days.has(day))
-    expect (turn.stage is :open) == (turn.days.first <= today)
+    expect (turn.stage is :open | :handed_in) == (turn.days.first <= today)
     expect not model.has_conflict(layout, turns, tile, turn.artist, turn.days)
     expect layout.starts.has(tile) or model.has_support(layout, turns, tile, turn.days)
   }
@@ -364,7 +395,8 @@ type Move =
   | ask(TileRequest)
   | change_free_days(Size, List<Day>)
   | withdraw(List<Text>)
-  | finish(Tile)
+  | hand_in(Tile)
+  | approve(Tile)
   | skip_to(Day)
 
 fn random_move(edit rng: random.Rng, plan: model.Plan, new_id: Str) -> Move {
@@ -373,11 +405,13 @@ fn random_move(edit rng: random.Rng, plan: model.Plan, new_id: Str) -> Move {
   (first, artist) = (plan.today + delay, "{rng.below(9)}")
   free_days = List.filled_by(2 + rng.below(20), n => first + n).filter(_ => rng.below(8) > 0)
   open = plan.turns.keys().filter(tile => plan.turns[tile].stage is :open)
+  handed_in = plan.turns.keys().filter(tile => plan.turns[tile].stage is :handed_in)
   match rng.below(16) {
-    0 | 1 | 2 if rng.choice(open) is some(tile) => :finish(tile)
+    0 | 1 | 2 if rng.choice(open) is some(tile) => :hand_in(tile)
     3 | 4 => :skip_to(plan.today + 1 + rng.below(2) * rng.below(4))
     5 | 6 if not requests.is_empty() => :change_free_days(rng.below(requests.size), free_days)
     7 => :withdraw(requests.filter(request => request.artist == artist).map(request => request.id))
+    8 if rng.choice(handed_in) is some(tile) => :approve(tile)
     else => {
       (x, y) = (rng.below(grid.columns), rng.below(grid.rows))
       (columns, rows) = (1 + rng.below(grid.columns - x), 1 + rng.below(grid.rows - y))
@@ -412,7 +446,12 @@ test "a schedule agrees with a plain model about who moves, who stays and who go
         expect refusal == plan.change_free_days(place, days)
       }
       :withdraw(ids) => expect by_id(schedule.withdraw(ids)) == by_id(plan.withdraw(ids))
-      :finish(tile) => expect schedule.finish(tile) == plan.finish(tile)
+      :hand_in(tile) if review_days == 0 => expect schedule.finish(tile) == plan.hand_in(tile)
+      :hand_in(tile) => {
+        schedule.hand_in(tile)
+        expect plan.hand_in(tile) is none
+      }
+      :approve(tile) => expect schedule.finish(tile) == plan.approve(tile)
       :skip_to(day) => expect by_id(schedule.begin_day(day)) == by_id(plan.skip_to(day))
     }
 

@@ -67,7 +67,8 @@ pub type State {
   // By quilt and request.
   pub history: store.Table<(Text, Text), Ended> = store.Table(),
 
-  // The finished tiles, by quilt, y and x. Only access.stet can look inside them.
+  // The tiles that are handed in or finished, by quilt, y and x. Only access.stet can look inside
+  // them.
   pub artwork: store.Table<(Text, Int, Int), Private<Bitmap>, store.OnDisk> = store.Table(),
 }
 
@@ -87,6 +88,20 @@ pub fn State.add_to_history(edit self, quilt_id: Str, ended: [Ended]) {
   claim identical(self, State { ..old self, history: @history })
 
   for entry in ended { @history.insert((quilt_id, entry.request.id), entry) }
+}
+
+pub fn State.discard_pixels(edit self, quilt_id: Str, tile: Tile) {
+  @artwork.remove((quilt_id, tile.y, tile.x))
+}
+
+// Puts these requests in the history, and discards any tiles that they had handed in.
+pub fn State.record_withdrawals(edit self, quilt_id: Str, ended: [Ended]) {
+  claim identical(self, State { ..old self, history: @history, artwork: @artwork })
+
+  @add_to_history(quilt_id, ended)
+  for entry in ended {
+    if entry.outcome is :withdrawn(tile, _) { @discard_pixels(quilt_id, tile) }
+  }
 }
 
 fn State.is_curator(self, quilt_id: Str, member: Str) -> Bool {
@@ -207,35 +222,58 @@ pub State is saved_state.Stored {
     leaves_trace = schedules.all_changes(before.schedules, (quilt_id, earlier, stored) => {
       turns = earlier?.schedule.board.turns else return true
       turns.all((tile, turn) => {
-        turn.stage is not :open
-          or stored?.schedule.board.turns.get(tile) == turn
+        not turn.is_open_or_handed_in()
+          or (stored?.schedule.board.turns.get(tile) is some(later)
+            and later.is_open_or_handed_in()
+            and later.continues(turn))
           or after.has_in_history(quilt_id, tile, turn)
       })
     })
 
-    tx.guard_rule("an open turn stays open or goes into the history", leaves_trace)
+    tx.guard_rule("a turn that has opened is open, handed in or in the history", leaves_trace)
 
     tx.guard_rule("history is never rewritten", history.all_old_rows(before.history, _ => false))
-    tx.guard_rule("a finished tile never changes", artwork.all_old_rows(before.artwork, _ => false))
 
-    is_own_work = artwork.all_changes(before.artwork, ((quilt_id, y, x), _, _) => {
-      after.schedule(quilt_id).board.turns.get(Tile { x, y }) is some(turn)
-        and turn.artist == tx.user_id
-        and turn.is_finished()
+    keeps_pixels = artwork.all_changes(before.artwork, ((quilt_id, y, x), earlier, pixels) => {
+      if earlier is none { return true }
+      pixels is none
+        and after.schedule(quilt_id).board.turns.get(Tile { x, y })?.has_pixels() != true
     })
 
-    tx.guard_rule("a tile's pixels come from the artist who finished it", is_own_work)
+    tx.guard_rule("a tile that's handed in or finished never changes", keeps_pixels)
+
+    is_own_work = artwork.all_changes(before.artwork, ((quilt_id, y, x), _, pixels) => {
+      if pixels is none { return true }
+      after.schedule(quilt_id).board.turns.get(Tile { x, y }) is some(turn)
+        and turn.artist == tx.user_id
+        and turn.has_pixels()
+    })
+
+    tx.guard_rule("a tile's pixels come from the artist who handed it in", is_own_work)
 
     has_pixels = schedules.all_changes(before.schedules, (quilt_id, earlier, stored) => {
       turns = stored?.schedule.board.turns else return true
       turns.all((tile, turn) => {
-        not turn.is_finished()
+        not turn.has_pixels()
           or earlier?.schedule.board.turns.get(tile)?.stage == turn.stage
           or artwork.has((quilt_id, tile.y, tile.x))
       })
     })
 
-    tx.guard_rule("a turn is finished only with its tile's pixels", has_pixels)
+    tx.guard_rule("a turn is handed in or finished only with its tile's pixels", has_pixels)
+
+    leaves_no_pixels = schedules.all_changes(before.schedules, (quilt_id, earlier, stored) => {
+      turns = earlier?.schedule.board.turns else return true
+      turns.all((tile, turn) => {
+        turn.stage is not :handed_in
+          or (stored?.schedule.board.turns.get(tile) is some(later)
+            and later.has_pixels()
+            and later.continues(turn))
+          or not artwork.has((quilt_id, tile.y, tile.x))
+      })
+    })
+
+    tx.guard_rule("a tile that's sent back or withdrawn loses its pixels", leaves_no_pixels)
 
     tx.guard_rule(
       "a quilt has at most 5,000 artists",

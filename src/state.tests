@@ -10,6 +10,7 @@ with settings.Given = settings.give(Curators.anyone)
 
 const corner = Tile { x: 0, y: 0 }
 const small = Layout { grid: Grid { columns: 3, rows: 3 }, starts: [corner], turn_days: 1 }
+const reviewed = Layout { ..small, review_days: 2 }
 
 fn quilt_of(curator: Str) -> Quilt {
   Quilt { curator, title: "Rio", layout: small, time_zone: "UTC", tile_size: 4, strip_width: 1 }
@@ -18,8 +19,8 @@ fn quilt_of(curator: Str) -> Quilt {
 fn add_artist(edit state: State, name: Str) { state.artists.put(("q", name), Artist { name }) }
 
 // A schedule in which this artist's turn on the corner is open.
-fn open_corner(artist: Str) -> Schedule {
-  var schedule = Schedule(small, 0)
+fn open_corner(artist: Str, layout: Layout = small) -> Schedule {
+  var schedule = Schedule(layout, 0)
   request = TileRequest { ..request_of(artist, 0), region: Region { x: 0, y: 0 } }
   schedule.add(request) catch _ { panic("refused") }
   schedule
@@ -28,6 +29,12 @@ fn open_corner(artist: Str) -> Schedule {
 fn finish_corner(edit state: State, quilt_id: Str, artist: Str = "ana") {
   var schedule = open_corner(artist)
   _ = schedule.finish(corner)
+  save(edit state, quilt_id, schedule)
+}
+
+fn hand_in_corner(edit state: State, quilt_id: Str) {
+  var schedule = open_corner("ana", reviewed)
+  schedule.hand_in(corner)
   save(edit state, quilt_id, schedule)
 }
 
@@ -40,9 +47,9 @@ fn save(edit state: State, quilt_id: Str, schedule: Schedule) {
   state.schedules.put(quilt_id, StoredSchedule { schedule, midnight })
 }
 
-// Returns the rule that stops `user_id` from making this edit, when Cora curates four quilts. Ana
+// Returns the rule that stops `user_id` from making this edit, when Cora curates six quilts. Ana
 // has finished the first tile of "q", is drawing that of "open", has a request in "busy", and has
-// done nothing in "blank".
+// done nothing in "blank". Two have reviews: she's drawing in "drawing", and done in "handed_in".
 fn broken_rule(user_id: Str, make_edit: fn(edit State)) -> Text? {
   var before = State {}
   for id in ["q", "open", "busy", "blank"] {
@@ -51,6 +58,14 @@ fn broken_rule(user_id: Str, make_edit: fn(edit State)) -> Text? {
     before.artists.put((id, "ana"), Artist { name: "ana" })
   }
 
+  for id in ["drawing", "handed_in"] {
+    before.quilts.put(id, Quilt { ..quilt_of("cora"), layout: reviewed })
+    before.artists.put((id, "ana"), Artist { name: "ana" })
+    save(edit before, id, open_corner("ana", reviewed))
+  }
+
+  hand_in_corner(edit before, "handed_in")
+  paint_corner(edit before, "handed_in", 4)
   before.add_to_history("q", [Ended { request: request_of("ana", 0), outcome: :unfilled }])
   queue_up(edit before, "busy", ["ana"])
   save(edit before, "open", open_corner("ana"))
@@ -182,12 +197,13 @@ test "a schedule that has requests is due at its quilt's midnight" {
   expect rule == "a schedule that has requests is due at its quilt's midnight"
 }
 
-test "a turn is finished only with its tile's pixels" {
-  expect broken_rule("ana", state => finish_corner(edit state, "blank"))
-    == "a turn is finished only with its tile's pixels"
+test "a turn is handed in or finished only with its tile's pixels" {
+  rule = "a turn is handed in or finished only with its tile's pixels"
+  expect broken_rule("ana", state => finish_corner(edit state, "blank")) == rule
+  expect broken_rule("ana", state => hand_in_corner(edit state, "drawing")) == rule
 }
 
-test "an open turn stays open or goes into the history" {
+test "a turn that has opened is open, handed in or in the history" {
   days = Days { first: 0, last: 0 }
   right = Outcome.withdrawn(corner, days)
   recorded: Outcome? = each(
@@ -197,17 +213,19 @@ test "an open turn stays open or goes into the history" {
     :withdrawn(Tile { x: 1, y: 0 }, days),
     :withdrawn(corner, Days { first: 1, last: 1 }),
   )
+  (quilt_id, layout) = each(("open", small), ("handed_in", reviewed))
   rule = broken_rule("ana", state => {
-    save(edit state, "open", Schedule(small, 0))
+    save(edit state, quilt_id, Schedule(layout, 0))
+    state.discard_pixels(quilt_id, corner)
     if recorded is some(outcome) {
-      state.add_to_history("open", [Ended { request: request_of("ana", 0), outcome }])
+      state.add_to_history(quilt_id, [Ended { request: request_of("ana", 0), outcome }])
     }
   })
 
   if recorded == right {
     expect rule is none
   } else {
-    expect rule == "an open turn stays open or goes into the history"
+    expect rule == "a turn that has opened is open, handed in or in the history"
   }
 }
 
@@ -215,12 +233,24 @@ test "history is never rewritten" {
   expect not is_allowed("cora", state => state.history.remove(("q", "0")))
 }
 
-test "a finished tile never changes" {
-  expect not is_allowed("ana", state => paint_corner(edit state, "q", 5))
-  expect not is_allowed("ana", state => state.artwork.remove(("q", 0, 0)))
+test "a tile that's handed in or finished never changes" {
+  (quilt_id, rule) = (each("q", "handed_in"), "a tile that's handed in or finished never changes")
+  expect broken_rule("ana", state => paint_corner(edit state, quilt_id, 5)) == rule
+  expect broken_rule("ana", state => state.artwork.remove((quilt_id, 0, 0))) == rule
 }
 
-test "a tile's pixels come from the artist who finished it" {
+test "a tile that's sent back or withdrawn loses its pixels" {
+  rule = "a tile that's sent back or withdrawn loses its pixels"
+  reopened = open_corner("ana", reviewed)
+  expect broken_rule("cora", state => save(edit state, "handed_in", reopened)) == rule
+  expect rule == broken_rule("ana", state => {
+    var schedule = state.schedule("handed_in")
+    state.add_to_history("handed_in", schedule.withdraw(["0"]))
+    save(edit state, "handed_in", schedule)
+  })
+}
+
+test "a tile's pixels come from the artist who handed it in" {
   sender = each("ana", "bia")
   is_saved = is_allowed(sender, state => {
     finish_corner(edit state, "blank")
@@ -228,4 +258,10 @@ test "a tile's pixels come from the artist who finished it" {
   })
 
   expect is_saved == (sender == "ana")
+  expect (sender == "ana") == is_allowed(sender, state => {
+    hand_in_corner(edit state, "drawing")
+    paint_corner(edit state, "drawing", 4)
+  })
+
+  expect not is_allowed(sender, state => paint_corner(edit state, "drawing", 4))
 }
