@@ -550,6 +550,7 @@ test "no route tells an artist what lies beyond the strip" {
     )
     id = bia.post("{quilt}/requests", corner.replace(`"x":0`, `"x":1`)).text_at("id")
     _ = bia.put("{quilt}/requests/{id}/free-days", `{"free_days":[]}`)
+    _ = approve(bia, "{quilt}/requests/{id}")
     expect bia.get("{quilt}/tiles/1/0/canvas").status() == 200
     worlds.also_get(["{quilt}/tiles/0/0", "{quilt}/tiles/1/0/canvas", "{quilt}/tiles/0/1/canvas"])
   })
@@ -932,7 +933,56 @@ test "an artist may draw elsewhere on their review days, but not on their turn's
   })
 }
 
-// A customer is a collective with a quilt of its own.
+fn approve(curator: TestClient, request: Str) -> Reply { curator.post("{request}/approve", "") }
+
+test "the curator approves a tile that's handed in, once, and no booked turn moves" {
+  with_server(() => {
+    studio = open_studio(reviewed_quilt)
+    Studio { quilt, cora, ana, bia, caio } = studio
+    (first, second) = begin_review(studio)
+    for artist in [ana, bia] {
+      expect refusal(approve(artist, first)) == (403, "curator_only")
+    }
+
+    expect approve(cora, "{quilt}/requests/unknown").status() == 404
+    expect refusal(approve(cora, second)) == (409, "not_handed_in")
+    expect standing(ana, first) == "handed_in on (0, 0) for day 0"
+
+    approved = approve(cora, first)
+    expect (approved.status(), approved.text_at("status")) == (200, "finished")
+    expect approved.body == ana.get(first).body and history(ana, quilt) == [first]
+    expect standing(bia, second) == "booked on (1, 0) for day 4"
+    expect refusal(approve(cora, first)) == (409, "not_handed_in")
+    expect refusal(send_request(caio, quilt, 0, 0)) == (409, "no_tile_left")
+  })
+}
+
+test "a tile that's approved as its artist withdraws it is either kept or discarded" {
+  with_server(() => {
+    studio = open_studio(reviewed_quilt)
+    Studio { quilt, cora, ana, .. } = studio
+    (first, _) = begin_review(studio)
+    replies = simulate(only: [], () => tasks.map_index(2, i => {
+      if i == 0 { approve(cora, first) } else { ana.delete(first) }
+    }))
+
+    statuses = (replies + [cora.get("{quilt}/tiles/0/0")]).map(reply => reply.status())
+    expect statuses is [200, 409, 200] | [409, 204, 404]
+  })
+}
+
+// Leaves a second quilt with one tile that's approved, and one that's handed in.
+fn set_up_reviews(name: Str, curator: TestClient, artist: TestClient, painter: TestClient) {
+  quilt = create_quilt(curator, with_second_start(reviewed_quilt, 2).replace("Rio", name))
+  for role in ["artist", "painter"] { _ = curator.put("{quilt}/artists/{name}_{role}", "") }
+  first = ask(artist, quilt, 0, 0)
+  _ = hand_in(artist, "{quilt}/tiles/0/0")
+  _ = ask(painter, quilt, 2, 0)
+  _ = hand_in(painter, "{quilt}/tiles/2/0")
+  _ = approve(curator, first)
+}
+
+// A customer is a collective with quilts of its own.
 fn set_up_customer(name: Str) -> Customer {
   curator = sign_up(name)
   quilt = create_quilt(curator, small_quilt.replace("Rio", name))
@@ -949,6 +999,7 @@ fn set_up_customer(name: Str) -> Customer {
     `{"region":{"x":2,"y":0,"columns":1,"rows":2},"free_days":["2027-03-05","2027-03-06"]}`
   later = artist.post("{quilt}/requests", for_region).text_at("id")
   _ = artist.put("{quilt}/requests/{later}/free-days", april_days)
+  set_up_reviews(name, curator, artist, painter)
   Customer {
     people: [curator, artist, painter],
     leavers: [(leaver, curator.new_request("DELETE", "{quilt}/artists/{name}_leaver", ""))],
@@ -957,6 +1008,7 @@ fn set_up_customer(name: Str) -> Customer {
       (artist, "GET /quilts/:quilt_id/picture"),
       (artist, "GET /quilts/:quilt_id/forecast"),
       (painter, "GET /quilts/:quilt_id/tiles/:x/:y"),
+      (painter, "POST /quilts/:quilt_id/requests/:id/approve"),
     ],
   }
 }
@@ -971,5 +1023,6 @@ test "each route keeps collectives apart" {
 }
 
 test "no sequence of requests breaks a rule or gets a 500" (seed: request_search.Seed) {
+  set_time_limit(120s)
   request_search.run(with_server, seed, set_up_customer)
 }

@@ -1,4 +1,4 @@
-// The routes by which artists ask for tiles, and follow their turns.
+// The routes by which artists ask for tiles and follow their turns, and the curator reviews them.
 import error
 import json { Json }
 import time { Date }
@@ -24,6 +24,7 @@ pub fn add_routes(edit router: http.Router<Text>) {
   router.read("GET /quilts/:quilt_id/requests/:id", show)
   router.write("PUT /quilts/:quilt_id/requests/:id/free-days", change_free_days)
   router.write("DELETE /quilts/:quilt_id/requests/:id", withdraw)
+  router.write("POST /quilts/:quilt_id/requests/:id/approve", approve)
   router.read("GET /quilts/:quilt_id/history", list_ended)
 }
 
@@ -73,6 +74,12 @@ fn find_live(state: State, viewer: Viewer, schedule: Schedule, id: Str) -> Progr
   }
 
   progress
+}
+
+fn find_handed_in(state: State, viewer: Viewer, schedule: Schedule, id: Str) -> Tile {
+  Progress { status, turn, .. } = find(state, viewer, schedule, id)
+  if status is :handed_in and turn is some((tile, _)) { return tile }
+  fail error.conflict("the request is {status}, and not handed in", code: "not_handed_in")
 }
 
 data TurnReply is Json {
@@ -253,5 +260,19 @@ fn withdraw(caller: SignedIn<Text>, request: Request, quilt_id: Str, id: Str) ->
     state.record_withdrawals(quilt_id, withdrawn)
     timekeeper.save(edit state, quilt_id, schedule)
     http.empty(204)
+  })
+}
+
+fn approve(caller: SignedIn<Text>, request: Request, quilt_id: Str, id: Str) -> Response {
+  database.write(request, caller, (state, tx) => {
+    viewer = access.viewer_for(state, caller, quilt_id)
+    viewer.must_curate()
+    var schedule = timekeeper.catch_up(edit state, quilt_id, tx.now)
+    tile = find_handed_in(state, viewer, schedule, id)
+
+    state.add_to_history(quilt_id, [schedule.finish(tile) else panic("the tile is handed in")])
+    reply = describe_one(find(state, viewer, schedule, id), viewer.quilt, tx.members)
+    timekeeper.save(edit state, quilt_id, schedule)
+    http.json_of(200, reply)
   })
 }

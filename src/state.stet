@@ -275,6 +275,19 @@ pub State is saved_state.Stored {
 
     tx.guard_rule("a tile that's sent back or withdrawn loses its pixels", leaves_no_pixels)
 
+    is_approved = schedules.all_changes(before.schedules, (quilt_id, earlier, stored) => {
+      board = stored?.schedule.board else return true
+      board.layout.review_days == 0 or board.turns.all((tile, turn) => {
+        :finished(day) = turn.stage else return true
+        was = earlier?.schedule.board.turns.get(tile) else return false
+        has_lapsed = day == board.layout.review_until(turn.days) and day < board.today
+        was.is_finished()
+          or (was.stage is :handed_in and (has_lapsed or after.is_curator(quilt_id, tx.user_id)))
+      })
+    })
+
+    tx.guard_rule("only the curator or the end of its review approves a tile", is_approved)
+
     tx.guard_rule(
       "a quilt has at most 5,000 artists",
       artists.all_changes(

@@ -265,3 +265,26 @@ test "a tile's pixels come from the artist who handed it in" {
 
   expect not is_allowed(sender, state => paint_corner(edit state, "drawing", 4))
 }
+
+fn approve_corner(edit state: State, quilt_id: Str) {
+  var schedule = open_corner("ana", reviewed)
+  schedule.hand_in(corner)
+  state.add_to_history(quilt_id, [schedule.finish(corner) else panic("it's handed in")])
+  save(edit state, quilt_id, schedule)
+}
+
+test "only the curator or the end of its review approves a tile" {
+  expect is_allowed("cora", state => approve_corner(edit state, "handed_in"))
+  expect is_allowed(each("", "ana"), state => {
+    var schedule = state.schedule("handed_in")
+    state.add_to_history("handed_in", schedule.begin_day(3))
+    save(edit state, "handed_in", schedule)
+  })
+
+  rule = "only the curator or the end of its review approves a tile"
+  expect broken_rule(each("", "ana"), state => approve_corner(edit state, "handed_in")) == rule
+  expect rule == broken_rule("ana", state => {
+    approve_corner(edit state, "drawing")
+    paint_corner(edit state, "drawing", 4)
+  })
+}
