@@ -162,6 +162,16 @@ pub fn Board.hand_in(edit self, tile: Tile) {
   @turns[tile] = Turn { ..@turns[tile], stage: :handed_in }
 }
 
+// Opens a turn that was handed in again. Returns false if its deadline has passed.
+pub fn Board.reopen(edit self, tile: Tile) -> Bool {
+  require @turns.get(tile)?.stage == :handed_in
+
+  turn = @turns[tile]
+  if turn.days.last < @today { return false }
+  @turns[tile] = Turn { ..turn, stage: :open }
+  true
+}
+
 // Returns false unless the tile's turn was handed in, or was open in a quilt that has no reviews.
 pub fn Board.finish(edit self, tile: Tile) -> Bool {
   spec stage = (old @turns).get(tile)?.stage

@@ -551,6 +551,7 @@ test "no route tells an artist what lies beyond the strip" {
     id = bia.post("{quilt}/requests", corner.replace(`"x":0`, `"x":1`)).text_at("id")
     _ = bia.put("{quilt}/requests/{id}/free-days", `{"free_days":[]}`)
     _ = approve(bia, "{quilt}/requests/{id}")
+    _ = send_back(bia, "{quilt}/requests/{id}", "Rio")
     expect bia.get("{quilt}/tiles/1/0/canvas").status() == 200
     worlds.also_get(["{quilt}/tiles/0/0", "{quilt}/tiles/1/0/canvas", "{quilt}/tiles/0/1/canvas"])
   })
@@ -822,6 +823,7 @@ test "a turn isn't booked if its review would last into a neighbor's turn" {
 }
 
 const red: Color = [255, 0, 0]
+const blue: Color = [0, 0, 255]
 const gray: Color = [128, 128, 128]
 
 fn plain_tile(color: Color) -> List<u8> { painted(3, (_, _) => color) }
@@ -971,15 +973,160 @@ test "a tile that's approved as its artist withdraws it is either kept or discar
   })
 }
 
+fn send_back(curator: TestClient, request: Str, note: Str) -> Reply {
+  curator.post("{request}/send-back", json.object().put("note", note).finish())
+}
+
+test "a refusal to send a tile back changes nothing, and an approval is final" {
+  with_server(() => {
+    studio = open_studio(reviewed_quilt)
+    Studio { quilt, cora, ana, .. } = studio
+    (first, second) = begin_review(studio)
+    wait(day)
+    before = cora.get("{quilt}/requests").body
+    for note in ["Too dark", ""] {
+      expect refusal(send_back(ana, first, note)) == (403, "curator_only")
+      expect send_back(cora, "{quilt}/requests/unknown", note).status() == 404
+      expect refusal(send_back(cora, second, note)) == (409, "not_handed_in")
+    }
+
+    for note in ["", "a".repeat(501)] { expect send_back(cora, first, note).status() == 400 }
+    expect cora.post("{first}/send-back", `{}`).status() == 400
+    expect cora.get("{quilt}/requests").body == before and not before.contains("note")
+
+    // The second way is that the review ends, though the job is late.
+    if each(true, false) {
+      expect approve(cora, first).status() == 200
+    } else {
+      move_clock(day * 3)
+    }
+
+    expect refusal(send_back(cora, first, "Too dark")) == (409, "not_handed_in")
+    expect cora.get("{quilt}/tiles/0/0").bytes() == plain_tile(red)
+  })
+}
+
+test "a tile that's sent back before the deadline can be handed in again, or missed" {
+  with_server(() => {
+    studio = open_studio(reviewed_quilt)
+    Studio { quilt, cora, ana, bia, .. } = studio
+    (first, second) = begin_review(studio)
+    turn = ana.get(first).json_at("turn")
+    wait(day)
+    sent = send_back(cora, first, "Wrong file")
+    expect (sent.status(), sent.text_at("status"), sent.text_at("note"))
+      == (200, "open", "Wrong file")
+    expect sent.json_at("turn") == turn and standing(bia, second) == "booked on (1, 0) for day 4"
+    expect cora.get("{quilt}/tiles/0/0").status() == 404
+    expect cora.get("{quilt}/picture").bytes() == picture_starting_with(gray)
+    expect ana.get("{quilt}/tiles/0/0/canvas").bytes() == canvas_with_left_strip(gray)
+
+    if each(true, false) {
+      expect paint(ana, quilt, blue).status() == 204
+      expect approve(cora, first).text_at("status") == "finished"
+      wait(day * 3)
+      expect bia.get("{quilt}/tiles/1/0/canvas").bytes() == canvas_with_left_strip(blue)
+    } else {
+      wait(day)
+      expect standing(ana, first) == "missed on (0, 0) for day 0"
+      expect standing(bia, second) == "booked on (0, 0) for day 3"
+    }
+
+    expect ana.get("{quilt}/history").text_at("requests.0.note") == "Wrong file"
+  })
+}
+
+test "a request shows its latest note, which may have 500 characters of any size" {
+  with_server(() => {
+    studio = open_studio(reviewed_quilt)
+    Studio { quilt, cora, ana, .. } = studio
+    (first, _) = begin_review(studio)
+    for note in ["光".repeat(500), "?"] {
+      expect send_back(cora, first, note).status() == 200
+      expect paint(ana, quilt, blue).status() == 204
+      expect ana.get(first).text_at("note") == note
+    }
+  })
+}
+
+test "a tile that's sent back after the deadline is rejected, and offered as a missed one is" {
+  with_server(() => {
+    studio = open_studio(reviewed_quilt)
+    Studio { quilt, cora, ana, bia, caio } = studio
+    (first, second) = begin_review(studio)
+    third = send_request(caio, quilt, 0, 0, days(9, 10))
+    expect (third.status(), third.text_at("status")) == (201, "waiting")
+    if each(false, true) { move_clock(day * 2) } else { wait(day * 2) }
+    sent = send_back(cora, first, "Too dark")
+    expect (sent.status(), sent.text_at("status"), sent.text_at("note"))
+      == (200, "rejected", "Too dark")
+    expect standing(ana, first) == "rejected on (0, 0) for day 0"
+    expect sent.text_at("turn.last_day") == "{on_day(1)}"
+    for viewer in [ana, cora] {
+      expect viewer.get("{quilt}/history").json_at("requests") == "[{sent.body}]"
+    }
+
+    expect bia.get(first).status() == 404 and cora.get("{quilt}/tiles/0/0").status() == 404
+    expect standing(bia, second) == "booked on (0, 0) for day 3"
+    expect standing(caio, "{quilt}/requests/{third.text_at("id")}") == "waiting"
+    expect refusal(approve(cora, first)) == (409, "not_handed_in")
+    expect send_request(ana, quilt, 0, 0).status() == 201
+
+    wait(day)
+    expect paint(bia, quilt, blue).status() == 204
+    expect cora.get("{quilt}/tiles/0/0").bytes() == plain_tile(blue)
+  })
+}
+
+test "when a tile is approved, sent back and drawn again at once, its pixels are the last handed in" {
+  with_server(() => {
+    studio = open_studio(reviewed_quilt)
+    Studio { quilt, cora, ana, .. } = studio
+    (first, _) = begin_review(studio)
+    replies = simulate(only: [], () => tasks.map_index(3, i => match i {
+      0 => approve(cora, first)
+      1 => send_back(cora, first, "Too dark")
+      else => paint(ana, quilt, blue)
+    }))
+
+    (status, tile) = (cora.get(first).text_at("status"), cora.get("{quilt}/tiles/0/0"))
+    match replies.map(reply => reply.status()) {
+      [200, 409, 403] => expect status == "finished" and tile.bytes() == plain_tile(red)
+      [200, 200, 204] => expect status == "finished" and tile.bytes() == plain_tile(blue)
+      [409, 200, 204] => expect status == "handed_in" and tile.bytes() == plain_tile(blue)
+      other => expect other == [409, 200, 403] and status == "open" and tile.status() == 404
+    }
+  })
+}
+
+test "whatever fails, a tile is sent back whole or not at all, and a retry spares the next one" {
+  with_server(() => {
+    studio = open_studio(reviewed_quilt)
+    Studio { quilt, cora, ana, .. } = studio
+    (first, _) = begin_review(studio)
+    sender = cora.with_header("idempotency-key", "red")
+    reply = simulate(() => send_back(sender, first, "Too dark"))
+    found = (cora.get(first).text_at("status"), cora.get("{quilt}/tiles/0/0").status())
+    expect found == ("open", 404) or (found == ("handed_in", 200) and reply.end is not :status(200))
+
+    expect send_back(sender, first, "Too dark").status() == 200
+    expect paint(ana, quilt, blue).status() == 204
+    expect send_back(sender, first, "Too dark").status() == 200
+    expect cora.get("{quilt}/tiles/0/0").bytes() == plain_tile(blue)
+  })
+}
+
 // Leaves a second quilt with one tile that's approved, and one that's handed in.
 fn set_up_reviews(name: Str, curator: TestClient, artist: TestClient, painter: TestClient) {
   quilt = create_quilt(curator, with_second_start(reviewed_quilt, 2).replace("Rio", name))
   for role in ["artist", "painter"] { _ = curator.put("{quilt}/artists/{name}_{role}", "") }
   first = ask(artist, quilt, 0, 0)
   _ = hand_in(artist, "{quilt}/tiles/0/0")
-  _ = ask(painter, quilt, 2, 0)
+  second = ask(painter, quilt, 2, 0)
   _ = hand_in(painter, "{quilt}/tiles/2/0")
   _ = approve(curator, first)
+  _ = send_back(curator, second, "Too dark for {name}")
+  _ = hand_in(painter, "{quilt}/tiles/2/0")
 }
 
 // A customer is a collective with quilts of its own.
@@ -1009,6 +1156,7 @@ fn set_up_customer(name: Str) -> Customer {
       (artist, "GET /quilts/:quilt_id/forecast"),
       (painter, "GET /quilts/:quilt_id/tiles/:x/:y"),
       (painter, "POST /quilts/:quilt_id/requests/:id/approve"),
+      (painter, "POST /quilts/:quilt_id/requests/:id/send-back"),
     ],
   }
 }

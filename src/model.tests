@@ -4,7 +4,7 @@ import ./board { Layout, Turn }
 import ./calendar { Day, Days }
 import ./grid { Grid, Region, Tile }
 import ./planner { Applicant }
-import ./schedule { Ended, Refusal, TileRequest }
+import ./schedule { Ended, Note, Refusal, TileRequest }
 
 pub fn steps_between(a: Tile, b: Tile) -> Int { (a.x - b.x).abs() + (a.y - b.y).abs() }
 
@@ -112,7 +112,7 @@ pub fn book_all(
 }
 
 // All that a Schedule holds. During a change, `shifted` has the tile that each request has lost,
-// and `released` has the tiles that were missed or withdrawn.
+// and `released` has the tiles that were missed, rejected or withdrawn.
 pub data Plan {
   layout: Layout,
   today: Day = 0,
@@ -264,6 +264,24 @@ pub fn Plan.hand_in(edit self, tile: Tile) -> Ended? {
 
 pub fn Plan.approve(edit self, tile: Tile) -> Ended {
   ended = @finish_on(tile, @today)
+  @settle()
+  ended
+}
+
+pub fn Plan.send_back(edit self, tile: Tile, note: Note) -> Ended? {
+  turn = copy @turns[tile]
+  for edit request in @requests {
+    if request.id == turn.request_id { request.note = note }
+  }
+
+  if @today <= turn.days.last {
+    @turns[tile].stage = :open
+    return none
+  }
+
+  _ = @turns.swap_remove(tile)
+  @released.push(tile)
+  ended = Ended { request: @take_request(turn.request_id), outcome: :rejected(tile, turn.days) }
   @settle()
   ended
 }

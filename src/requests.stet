@@ -12,7 +12,7 @@ import ./board { Layout, Turn }
 import ./calendar { Day, Days }
 import ./grid { Region, Tile }
 import ./quilts { Cursor }
-import ./schedule { Ended, Refusal, Schedule, TileRequest }
+import ./schedule { Ended, Note, Refusal, Schedule, TileRequest }
 import ./state { database, Quilt, State }
 import ./timekeeper
 
@@ -25,10 +25,20 @@ pub fn add_routes(edit router: http.Router<Text>) {
   router.write("PUT /quilts/:quilt_id/requests/:id/free-days", change_free_days)
   router.write("DELETE /quilts/:quilt_id/requests/:id", withdraw)
   router.write("POST /quilts/:quilt_id/requests/:id/approve", approve)
+  router.write("POST /quilts/:quilt_id/requests/:id/send-back", send_back)
   router.read("GET /quilts/:quilt_id/history", list_ended)
 }
 
-type Status = waiting | booked | open | handed_in | finished | missed | withdrawn | unfilled
+type Status =
+  | waiting
+  | booked
+  | open
+  | handed_in
+  | finished
+  | missed
+  | withdrawn
+  | rejected
+  | unfilled
 
 // How far a request has got.
 data Progress { request: TileRequest, status: Status, turn: (Tile, Days)? = none }
@@ -51,6 +61,7 @@ fn progress_of_ended(ended: Ended) -> Progress {
     :finished(tile, days) => Progress { request, status: :finished, turn: (tile, days) }
     :missed(tile, days) => Progress { request, status: :missed, turn: (tile, days) }
     :withdrawn(tile, days) => Progress { request, status: :withdrawn, turn: (tile, days) }
+    :rejected(tile, days) => Progress { request, status: :rejected, turn: (tile, days) }
     :unfilled => Progress { request, status: :unfilled }
   }
 }
@@ -97,10 +108,11 @@ data RequestReply is Json {
   turn: TurnReply?,
   region: Region,
   free_days: List<Date>,
+  note: Note?,
 }
 
 fn describe(progress: Progress, layout: Layout, local: Zone, people: Members) -> RequestReply {
-  TileRequest { id, artist, region, free_days } = progress.request
+  TileRequest { id, artist, region, free_days, note } = progress.request
   turn = progress.turn.map(((tile, days)) => TurnReply {
     tile,
     first_day: calendar.date_of(days.first),
@@ -120,6 +132,7 @@ fn describe(progress: Progress, layout: Layout, local: Zone, people: Members) ->
     turn,
     region,
     free_days: free_days.map(calendar.date_of),
+    note,
   }
 }
 
@@ -271,6 +284,32 @@ fn approve(caller: SignedIn<Text>, request: Request, quilt_id: Str, id: Str) -> 
     tile = find_handed_in(state, viewer, schedule, id)
 
     state.add_to_history(quilt_id, [schedule.finish(tile) else panic("the tile is handed in")])
+    reply = describe_one(find(state, viewer, schedule, id), viewer.quilt, tx.members)
+    timekeeper.save(edit state, quilt_id, schedule)
+    http.json_of(200, reply)
+  })
+}
+
+data SendBack is Json { note: Note }
+
+fn send_back(
+  caller: SignedIn<Text>,
+  request: Request,
+  quilt_id: Str,
+  id: Str,
+  body: http.Later<SendBack>,
+) -> Response {
+  database.write(request, caller, (state, tx) => {
+    viewer = access.viewer_for(state, caller, quilt_id)
+    viewer.must_curate()
+    var schedule = timekeeper.catch_up(edit state, quilt_id, tx.now)
+    tile = find_handed_in(state, viewer, schedule, id)
+
+    if schedule.send_back(tile, body.read().note) is some(rejected) {
+      state.add_to_history(quilt_id, [rejected])
+    }
+
+    state.discard_pixels(quilt_id, tile)
     reply = describe_one(find(state, viewer, schedule, id), viewer.quilt, tx.members)
     timekeeper.save(edit state, quilt_id, schedule)
     http.json_of(200, reply)

@@ -9,10 +9,23 @@ import ./calendar { Day, Days }
 import ./grid { Region, Tile }
 import ./planner { Applicant }
 
-// An artist's request for one tile, anywhere in `region`.
-pub data TileRequest { id: Text, artist: Text, region: Region, free_days: List<Day> }
+pub type Note = Text where 1 <= it.char_count() <= 500
 
-pub type Outcome = finished(Tile, Days) | missed(Tile, Days) | unfilled | withdrawn(Tile, Days)
+// An artist's request for one tile, anywhere in `region`. `note` says why it was last sent back.
+pub data TileRequest {
+  id: Text,
+  artist: Text,
+  region: Region,
+  free_days: List<Day>,
+  note: Note? = none,
+}
+
+pub type Outcome =
+  | finished(Tile, Days)
+  | missed(Tile, Days)
+  | unfilled
+  | withdrawn(Tile, Days)
+  | rejected(Tile, Days)
 
 pub data Ended { request: TileRequest, outcome: Outcome }
 
@@ -176,6 +189,18 @@ pub fn Schedule.finish(edit self, tile: Tile) -> Ended? {
   ended
 }
 
+// Gives a tile that was handed in back to its artist. After the deadline, that ends the request.
+pub fn Schedule.send_back(edit self, tile: Tile, note: Note) -> Ended? {
+  Turn { request_id, days, .. } = copy @board.turns[tile]
+  @requests[@place_of(request_id)].note = note
+  if @board.reopen(tile) { return none }
+
+  @board.release(tile)
+  ended = @end(request_id, :rejected(tile, days))
+  @replan(released: [tile])
+  ended
+}
+
 // Returns the requests that have ended since the schedule's last day.
 pub fn Schedule.begin_day(edit self, today: Day) -> List<Ended> {
   claim @board.today == max(today, old @board.today)
@@ -269,9 +294,9 @@ fn Schedule.applicant(self, request: TileRequest, asking: Str?) -> Applicant {
   Applicant { request_id: request.id, artist: request.artist, region: request.region, runs }
 }
 
-// The tiles that were `released` by a missed deadline or a withdrawal are passed on first.
-// `displaced` has the tiles of the requests that have just lost their days. Those then come first
-// in line for the same tiles, and only look elsewhere if that comes to nothing.
+// The tiles that were `released` by a missed deadline, a rejection or a withdrawal are passed on
+// first. `displaced` has the tiles of the requests that have just lost their days. Those then come
+// first in line for the same tiles, and only look elsewhere if that comes to nothing.
 fn Schedule.replan(
   edit self,
   take displaced: Map<Text, Tile> = Map(),

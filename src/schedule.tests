@@ -397,6 +397,7 @@ type Move =
   | withdraw(List<Text>)
   | hand_in(Tile)
   | approve(Tile)
+  | send_back(Tile)
   | skip_to(Day)
 
 fn random_move(edit rng: random.Rng, plan: model.Plan, new_id: Str) -> Move {
@@ -412,6 +413,7 @@ fn random_move(edit rng: random.Rng, plan: model.Plan, new_id: Str) -> Move {
     5 | 6 if not requests.is_empty() => :change_free_days(rng.below(requests.size), free_days)
     7 => :withdraw(requests.filter(request => request.artist == artist).map(request => request.id))
     8 if rng.choice(handed_in) is some(tile) => :approve(tile)
+    9 if rng.choice(handed_in) is some(tile) => :send_back(tile)
     else => {
       (x, y) = (rng.below(grid.columns), rng.below(grid.rows))
       (columns, rows) = (1 + rng.below(grid.columns - x), 1 + rng.below(grid.rows - y))
@@ -452,6 +454,8 @@ test "a schedule agrees with a plain model about who moves, who stays and who go
         expect plan.hand_in(tile) is none
       }
       :approve(tile) => expect schedule.finish(tile) == plan.approve(tile)
+      :send_back(tile) =>
+        expect schedule.send_back(tile, "{step}") == plan.send_back(tile, "{step}")
       :skip_to(day) => expect by_id(schedule.begin_day(day)) == by_id(plan.skip_to(day))
     }
 

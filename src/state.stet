@@ -111,7 +111,7 @@ fn State.is_curator(self, quilt_id: Str, member: Str) -> Bool {
 fn State.has_in_history(self, quilt_id: Str, tile: Tile, turn: Turn) -> Bool {
   ended = @history.get((quilt_id, turn.request_id)) else return false
   match ended.outcome {
-    :finished(at, days) | :missed(at, days) | :withdrawn(at, days) =>
+    :finished(at, days) | :missed(at, days) | :withdrawn(at, days) | :rejected(at, days) =>
       at == tile and days == turn.days
     :unfilled => false
   }
