@@ -32,23 +32,29 @@ fn show_canvas(
   claim before access.strips_around(_, _, _, moment) { Clock.now returned moment }
 
   (tile, now) = (Tile { x, y }, Clock.now())
-  (canvas, is_saved) = database.read(request, state => {
+  (quilt, found, is_saved) = database.read(request, state => {
     viewer = access.viewer_for(state, caller, quilt_id)
     strips = access.strips_around(state, viewer, tile, now)
     saved_stage = state.schedule(quilt_id).board.turns.get(tile)?.stage
-    (bitmap.canvas(viewer.quilt.tile_size, viewer.quilt.strip_width, strips), saved_stage == :open)
+    (viewer.quilt, strips, saved_stage == :open)
   })
 
-  // If midnight's job hasn't saved the turn as open, an outage could leave no trace of it.
-  if not is_saved {
+  // If midnight's job hasn't saved the turn as open, an outage could leave no trace of it. And a
+  // neighbor that the clock has approved may yet be rejected by a change from just before midnight,
+  // so the strips are read again.
+  strips = if is_saved {
+    found
+  } else {
     database.change(caller, (state, tx) => {
+      viewer = access.viewer_for(state, caller, quilt_id)
       schedule = timekeeper.catch_up(edit state, quilt_id, tx.now)
-      access.viewer_for(state, caller, quilt_id).must_be_drawing(schedule.board, tile)
+      viewer.must_be_drawing(schedule.board, tile)
       timekeeper.save(edit state, quilt_id, schedule)
+      access.strips_around(state, viewer, tile, now)
     })
   }
 
-  http.bytes(200, ppm_type, canvas.to_ppm())
+  http.bytes(200, ppm_type, bitmap.canvas(quilt.tile_size, quilt.strip_width, strips).to_ppm())
 }
 
 // An artist may send just their tile, or the whole canvas that they painted it on.

@@ -1116,6 +1116,28 @@ test "whatever fails, a tile is sent back whole or not at all, and a retry spare
   })
 }
 
+test "a tile that's rejected in the last moment of its review shows no strip after midnight" {
+  with_server(() => {
+    // Bia has a starting tile, so her turn opens whatever becomes of Ana's.
+    studio = open_studio(with_second_start(reviewed_quilt, 1))
+    Studio { quilt, cora, bia, .. } = studio
+    (first, _) = begin_review(studio)
+    midnight = time.parse("{on_day(4)}T03:00:00Z") else panic("it's a time")
+    wait(midnight - 500ms - Clock.now())
+
+    // Bia asks for her canvas after midnight, while the rejection is still being saved.
+    set_disk_fault(:slow(2s))
+    replies = tasks.map_index(2, i => {
+      if i == 0 { return send_back(cora, first, "Too dark") }
+      wait(1s)
+      bia.get("{quilt}/tiles/1/0/canvas")
+    })
+
+    expect replies[0].text_at("status") == "rejected"
+    expect replies[1].bytes() == canvas_with_left_strip(gray)
+  })
+}
+
 // Leaves a second quilt with one tile that's approved, and one that's handed in.
 fn set_up_reviews(name: Str, curator: TestClient, artist: TestClient, painter: TestClient) {
   quilt = create_quilt(curator, with_second_start(reviewed_quilt, 2).replace("Rio", name))
