@@ -1,5 +1,5 @@
 // Estimates when a quilt will be complete.
-import ./board { Board, Turn, TurnDays }
+import ./board { Board, Layout, Turn }
 import ./calendar { Day, Days }
 import ./grid { Side, Tile }
 import ./planner
@@ -18,13 +18,17 @@ pub data Forecast {
   pace: Pace?,
 }
 
-fn end_day(turn: Turn) -> Day {
-  if turn.stage is :finished(day) { day } else { turn.days.last }
+// To a forecast, a turn's review days are part of it.
+fn turn_length(layout: Layout) -> Int { layout.turn_days + layout.review_days }
+
+fn end_day(turn: Turn, layout: Layout) -> Day {
+  if turn.stage is :finished(day) { day } else { layout.review_until(turn.days) }
 }
 
 pub fn Forecast.of(board: Board) -> Forecast {
   turns = board.turns.values()
-  (last_end, pace) = (turns.map(end_day).max(), pace_of(turns, board.today, board.layout.turn_days))
+  ends = turns.map(turn => end_day(turn, board.layout))
+  (last_end, pace) = (ends.max(), pace_of(turns, board.today, board.layout))
   unclaimed = board.layout.grid.size() - turns.size
   if unclaimed == 0 {
     basis: Basis = if turns.all(turn => turn.is_finished()) { :complete } else { :bookings }
@@ -33,20 +37,20 @@ pub fn Forecast.of(board: Board) -> Forecast {
 
   (some(booked_until), some(recent)) = (last_end, pace)
     else return Forecast { basis: :stalled, complete_on: none, pace }
-  remaining = unclaimed + turns.count(turn => end_day(turn) > recent.days.last)
+  remaining = unclaimed + ends.count(day => day > recent.days.last)
   at_this_pace = recent.days.last + (remaining * recent.days.count()).ceil_div(recent.tiles)
   complete_on = max(max(booked_until, at_this_pace), fastest_growth(board))
   Forecast { basis: :pace, complete_on, pace }
 }
 
 // Idle days count against the pace, except those before the first turn or beyond the last booking.
-fn pace_of(turns: [Turn], today: Day, turn_days: TurnDays) -> Pace? {
-  (ends, reach) = (turns.map(end_day), max(pace_window, turn_days))
+fn pace_of(turns: [Turn], today: Day, layout: Layout) -> Pace? {
+  (ends, reach) = (turns.map(turn => end_day(turn, layout)), max(pace_window, turn_length(layout)))
   window = Days { first: today - reach, last: today + reach }
   last = max(today, try ends.filter(day => window.has(day)).max())
 
   // It looks back by whole turns, or a tile would count with only some of the days that it took.
-  length = (last - window.first + 1).round_up(turn_days)
+  length = (last - window.first + 1).round_up(turn_length(layout))
   work_began = try turns.map(turn => turn.days.first).min()
   days = Days { first: max(last - length + 1, work_began), last }
   Pace { tiles: ends.count(day => days.has(day)), days }
@@ -55,7 +59,7 @@ fn pace_of(turns: [Turn], today: Day, turn_days: TurnDays) -> Pace? {
 // The day that the last unclaimed tile would be due if there were always an artist for it. Each
 // still has to wait for a neighbor, so this is a search for shortest paths.
 fn fastest_growth(board: Board) -> Day {
-  (grid, turn_days) = (board.layout.grid, board.layout.turn_days)
+  grid = board.layout.grid
   var reached = Set.of(board.turns.keys()), frontier = Heap<(Day, Tile)>(), last = board.today
   for tile in grid.tiles() {
     if planner.ready_day(board, tile) is some(day) { frontier.push((day, tile), is_sooner) }
@@ -64,7 +68,7 @@ fn fastest_growth(board: Board) -> Day {
   while frontier.pop(is_sooner) is some((ready, tile)) {
     if reached.has(tile) { continue }
     reached.add(tile)
-    last = ready + turn_days - 1
+    last = ready + turn_length(board.layout) - 1
     for side in Side.all {
       if grid.neighbor(tile, side) is some(next) { frontier.push((last + 1, next), is_sooner) }
     }

@@ -1,10 +1,16 @@
-import ./board { Layout, TurnDays }
+import ./board { ReviewDays, TurnDays }
 import ./grid { Grid, Length }
 
 // A quilt whose turns are booked along its top row from these first days.
-fn booked(columns: Length, rows: Length, first_days: [Day], turn_days: TurnDays = 2) -> Board {
+fn booked(
+  columns: Length,
+  rows: Length,
+  first_days: [Day],
+  turn_days: TurnDays = 2,
+  review_days: ReviewDays = 0,
+) -> Board {
   starts: List<Tile> = [Tile { x: 0, y: 0 }]
-  var board = Board(Layout { grid: Grid { columns, rows }, starts, turn_days }, 0)
+  var board = Board(Layout { grid: Grid { columns, rows }, starts, turn_days, review_days }, 0)
   for x, first in first_days {
     days = Days { first, last: first + turn_days - 1 }
     board.book(Tile { x, y: 0 }, Turn { request_id: "{x}", artist: "{x}", days })
@@ -66,6 +72,46 @@ test "if tiles are drawn one straight after another, the forecast is right on ev
       board.begin_day(board.today + 1)
     }
   }
+}
+
+test "if each review takes all its days, the forecast is right on every day" {
+  (turn_days, review_days, booked_ahead) = (each(1, 2, 20, 28, 60), each(1, 9, 14), each(1, 2, 7))
+  var board = booked(5, 4, [], turn_days, review_days)
+  (tiles, length) = (board.layout.grid.tiles(), turn_days + review_days)
+  for place, tile in tiles {
+    for next in board.turns.size..min(place + booked_ahead, tiles.size) {
+      days = Days { first: next * length, last: next * length + turn_days - 1 }
+      board.book(tiles[next], Turn { request_id: "{next}", artist: "{next}", days })
+    }
+
+    expect board.open(tile)
+    for day in 1..=length {
+      if day == turn_days { board.hand_in(tile) }
+      expect Forecast.of(board).complete_on == tiles.size * length - 1
+      board.begin_day(board.today + 1)
+    }
+  }
+}
+
+test "a tile is due when its review ends, and complete on the day that it's approved" {
+  var board = booked(1, 1, [0], review_days: 5)
+  tile = Tile { x: 0, y: 0 }
+  expect board.open(tile)
+  board.hand_in(tile)
+  board.begin_day(3)
+  expect outlook(board) == (:bookings, 6)
+  is_approved = each(true, false)
+  if is_approved { expect board.finish(tile) }
+  board.begin_day(200)
+  expect outlook(board) == (:complete, if is_approved { 3 } else { 6 })
+}
+
+test "however fast the curator is, a row is expected to grow one turn and review at a time" {
+  var board = booked(10, 1, [0], review_days: 3)
+  expect board.open(Tile { x: 0, y: 0 })
+  board.hand_in(Tile { x: 0, y: 0 })
+  expect board.finish(Tile { x: 0, y: 0 })
+  expect outlook(board) == (:pace, 44)
 }
 
 test "turns that are booked far ahead still take their time" {

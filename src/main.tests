@@ -565,7 +565,8 @@ test "the curator's forecast moves back when a deadline is missed" {
     _ = (ask(ana, quilt, 0, 0), ask(bia, quilt, 1, 0), ask(caio, quilt, 0, 0))
     expect cora.get("{quilt}/forecast").body
       == `{"basis":"pace","complete_on":"2027-03-12","pace":{"tiles":2,"days":4},`
-        + `"finished":0,"open":1,"booked":1,"unclaimed":4,"holes":[],"needs_new_artist":[]}`
+        + `"finished":0,"handed_in":0,"open":1,"booked":1,"unclaimed":4,`
+        + `"holes":[],"needs_new_artist":[]}`
     wait(day * 2)
     expect cora.get("{quilt}/forecast").text_at("complete_on") == "2027-03-15"
   })
@@ -872,6 +873,17 @@ test "a tile that's handed in is still under way, and just the curator sees it" 
     for path in ["tiles/0/0", "picture", "tiles/1/0/canvas"] {
       for artist in [ana, bia] { expect artist.get("{quilt}/{path}").status() == 403 }
     }
+  })
+}
+
+test "the forecast counts a tile that's handed in apart, and allows for reviews" {
+  with_server(() => {
+    studio = open_studio(reviewed_quilt)
+    _ = begin_review(studio)
+    expect studio.cora.get("{studio.quilt}/forecast").body
+      == `{"basis":"pace","complete_on":"2027-03-12","pace":{"tiles":2,"days":8},`
+        + `"finished":0,"handed_in":1,"open":0,"booked":1,"unclaimed":1,`
+        + `"holes":[],"needs_new_artist":[]}`
   })
 }
 

@@ -58,6 +58,7 @@ data ForecastReply {
   complete_on: Date?,
   pace: PaceReply?,
   finished: Int,
+  handed_in: Int,
   open: Int,
   booked: Int,
   unclaimed: Int,
@@ -82,6 +83,7 @@ fn show_forecast(caller: SignedIn<Text>, request: Request, quilt_id: Str) -> For
       complete_on: complete_on.map(calendar.date_of),
       pace: pace.map(it => PaceReply { tiles: it.tiles, days: it.days.count() }),
       finished: turns.count(turn => turn.is_finished()),
+      handed_in: turns.count(turn => turn.stage is :handed_in),
       open: turns.count(turn => turn.stage is :open),
       booked: turns.count(turn => turn.stage is :booked),
       unclaimed: grid.size() - turns.size,
