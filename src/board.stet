@@ -62,6 +62,7 @@ pub type Board { pub readonly layout: Layout, pub readonly today: Day, pub reado
   }
   claim every method { @follows(old self) }
   claim every method except [hand_in, finish, release] { @keeps_open_turns_of(old self) }
+  claim every method except [reopen, finish, release] { @keeps_reviews_of(old self) }
   claim every method except [book] {
     every tile, _ in @turns { (old @turns).has(tile) }
   }
@@ -134,6 +135,31 @@ pub spec fn Board.keeps_open_turns_of(self, earlier: Board) -> Bool {
   }
 }
 
+// Each tile that was handed in still is, unless its review is over, and then it was approved as of
+// the review's last day.
+pub spec fn Board.keeps_reviews_of(self, earlier: Board) -> Bool {
+  every tile, turn in earlier.turns {
+    if turn.stage is :handed_in {
+      @turns.get(tile) is some(later)
+        and later.continues(turn)
+        and if @today <= turn.days.last + @layout.review_days {
+          later.stage is :handed_in
+        } else {
+          later.stage is :finished(day) and day == turn.days.last + @layout.review_days
+        }
+    }
+  }
+}
+
+// The turn on this tile is at this stage now, and no turn has changed in any other way.
+pub spec fn Board.has_only_moved(self, earlier: Board, tile: Tile, stage: Stage) -> Bool {
+  earlier.turns.get(tile) is some(turn)
+    and @turns.get(tile) == Turn { ..turn, stage }
+    and every other: Tile {
+      other == tile or @turns.get(other) == earlier.turns.get(other)
+    }
+}
+
 pub fn Board.book(edit self, tile: Tile, take turn: Turn) {
   proved require turn.stage is :booked and @has_room_for(tile, turn.artist, turn.days)
   proved require holes.encloses_nothing(@layout.grid, @turns.keys(), tile)
@@ -158,6 +184,7 @@ pub fn Board.open(edit self, tile: Tile) -> Bool {
 // Holds an open turn's tile for review.
 pub fn Board.hand_in(edit self, tile: Tile) {
   require @layout.review_days > 0, @turns.get(tile)?.stage == :open
+  claim @has_only_moved(old self, tile, :handed_in)
 
   @turns[tile] = Turn { ..@turns[tile], stage: :handed_in }
 }
@@ -198,7 +225,9 @@ pub fn Board.release(edit self, tile: Tile) {
 pub fn Board.begin_day(edit self, today: Day) {
   require today > @today
   claim every _, turn in @turns {
-    turn.stage is :finished(_) | :handed_in or today <= turn.days.last
+    turn.stage is :finished(_)
+      or today <= turn.days.last
+      or (turn.stage is :handed_in and today <= turn.days.last + @layout.review_days)
   }
 
   for _, edit turn in @turns {
@@ -207,7 +236,20 @@ pub fn Board.begin_day(edit self, today: Day) {
     }
   }
 
+  prove every tile, turn in old @turns {
+    if turn.is_finished() { @turns.get(tile) == turn }
+  }
+
+  spec approved = @turns
   @turns.retain((_, turn) => not turn.is_overdue(@layout, today))
+  prove every tile, turn in approved {
+    if turn.is_finished() { @turns.get(tile) == turn }
+  }
+
+  prove every tile: Tile {
+    if has_finished_neighbor(old @turns, tile) { has_finished_neighbor(@turns, tile) }
+  }
+
   @today = today
 }
 
@@ -216,6 +258,21 @@ pub proof fn neighbors_are_kept_apart(board: Board, a: Tile, b: Tile) {
   require (a.x - b.x).abs() + (a.y - b.y).abs() == 1
   claim if board.turns.get(a) is some(one) and board.turns.get(b) is some(other) {
     one.artist != other.artist and not (one.stage is :open and other.stage is :open)
+  }
+}
+
+pub proof fn nobody_draws_beside_a_review(board: Board, a: Tile, b: Tile) {
+  require (a.x - b.x).abs() + (a.y - b.y).abs() == 1
+  claim not (board.turns.get(a)?.stage == :open and board.turns.get(b)?.stage == :handed_in)
+}
+
+pub proof fn neighbors_share_no_review_day(board: Board, a: Tile, b: Tile) {
+  require (a.x - b.x).abs() + (a.y - b.y).abs() == 1
+  claim if board.turns.get(a) is some(one) and board.turns.get(b) is some(other) {
+    one.stage is :finished(_)
+      or other.stage is :finished(_)
+      or one.days.last + board.layout.review_days < other.days.first
+      or other.days.last + board.layout.review_days < one.days.first
   }
 }
 

@@ -154,7 +154,7 @@ fn line_up(board: Board, applicants: [Applicant]) -> List<Waiting> {
 // and an applicant who was passed over looks at just the offers that are new.
 pub fn book_all(edit board: Board, applicants: [Applicant]) {
   claim board.follows(old board) and board.today == old board.today
-  claim board.keeps_open_turns_of(old board)
+  claim board.keeps_open_turns_of(old board) and board.keeps_reviews_of(old board)
   claim if are_distinct(applicants) { is_booked_for(board, old board, applicants) }
 
   grid = board.layout.grid
@@ -202,7 +202,7 @@ fn book_first(edit board: Board, edit queue: List<Waiting>, offers: [Offer]) -> 
 // first of them wins a tie.
 pub fn pass_on(edit board: Board, tiles: [Tile], applicants: [Applicant]) {
   claim board.follows(old board) and board.today == old board.today
-  claim board.keeps_open_turns_of(old board)
+  claim board.keeps_open_turns_of(old board) and board.keeps_reviews_of(old board)
   claim if are_distinct(applicants) { is_booked_for(board, old board, applicants) }
 
   var queue = line_up(board, applicants)

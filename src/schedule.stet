@@ -36,6 +36,7 @@ pub type Schedule { pub readonly board: Board, pub readonly requests: List<TileR
   claim every method { @board.follows(old @board) }
   claim every method except [begin_day] { @board.today == old @board.today }
   claim every method except [withdraw, hand_in, finish] { @board.keeps_open_turns_of(old @board) }
+  claim every method except [withdraw, finish, send_back] { @board.keeps_reviews_of(old @board) }
   claim every method except [end, book] {
     if (old self).is_sound() { @is_sound() }
   }
@@ -142,7 +143,9 @@ pub fn Schedule.change_free_days(edit self, id: Str, free_days: [Day]) {
 pub fn Schedule.withdraw(edit self, ids: [Text]) -> List<Ended> {
   claim every request in @requests { (old @requests).has(request) and not ids.has(request.id) }
   claim every tile, turn in old @board.turns {
-    if turn.stage is :open and not ids.has(turn.request_id) { @board.turns.get(tile) == turn }
+    if turn.stage is :open | :handed_in and not ids.has(turn.request_id) {
+      @board.turns.get(tile) == turn
+    }
   }
 
   bookings = @bookings()
@@ -174,12 +177,16 @@ pub fn Schedule.withdraw(edit self, ids: [Text]) -> List<Ended> {
 }
 
 // The turn keeps its tile and all its days, so nothing else moves.
-pub fn Schedule.hand_in(edit self, tile: Tile) { @board.hand_in(tile) }
+pub fn Schedule.hand_in(edit self, tile: Tile) {
+  claim @board.has_only_moved(old @board, tile, :handed_in)
+
+  @board.hand_in(tile)
+}
 
 // Returns none unless the tile's turn was handed in, or was open in a quilt that has no reviews.
 pub fn Schedule.finish(edit self, tile: Tile) -> Ended? {
   claim every other, turn in old @board.turns {
-    if turn.stage is :open and other != tile { @board.turns.get(other) == turn }
+    if turn.stage is :open | :handed_in and other != tile { @board.turns.get(other) == turn }
   }
 
   if not @board.finish(tile) { return none }
@@ -191,6 +198,13 @@ pub fn Schedule.finish(edit self, tile: Tile) -> Ended? {
 
 // Gives a tile that was handed in back to its artist. After the deadline, that ends the request.
 pub fn Schedule.send_back(edit self, tile: Tile, note: Note) -> Ended? {
+  claim (result is none)
+    == ((old @board).turns.get(tile) is some(turn) and @board.today <= turn.days.last)
+  claim if result is none { @board.has_only_moved(old @board, tile, :open) }
+  claim every other, turn in old @board.turns {
+    if turn.stage is :handed_in and other != tile { @board.turns.get(other) == turn }
+  }
+
   Turn { request_id, days, .. } = copy @board.turns[tile]
   @requests[@place_of(request_id)].note = note
   if @board.reopen(tile) { return none }
@@ -358,6 +372,10 @@ fn Schedule.book(edit self, applicants: [Applicant]) {
 // Releases each booked turn that would have no finished neighbor on its first day. A turn depends
 // only on earlier ones, so one pass in order of time follows every chain to its end.
 fn Schedule.release_unsupported(edit self, edit displaced: Map<Text, Tile>) {
+  claim every tile, turn in old @board.turns {
+    turn.stage is :booked or @board.turns.get(tile) == turn
+  }
+
   booked = @bookings().values().filter(((_, turn)) => turn.stage is :booked)
   for (tile, turn) in booked.sorted_by(((_, turn)) => turn.days.first) {
     opening_day = max(turn.days.first, @board.today)
