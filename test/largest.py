@@ -2,6 +2,7 @@
 """Runs the built server with the largest canvas and quilt that it allows.
 
 The full quilt has small tiles unless TILE_SIZE says otherwise. At 256, it needs several GB of disk.
+It has no reviews unless REVIEW_DAYS says otherwise.
 """
 import datetime
 import http.client
@@ -12,11 +13,13 @@ import time
 
 SIDE = 64
 TILE_SIZE = int(os.environ.get("TILE_SIZE", 3))
+REVIEW_DAYS = int(os.environ.get("REVIEW_DAYS", 0))
 TODAY = datetime.datetime.now(datetime.timezone.utc)
 
 # It's about noon in this zone, so no midnight passes during the run.
 ZONE = f"Etc/GMT{TODAY.hour - 12:+d}"
 YEAR = [str(TODAY.date() + datetime.timedelta(n)) for n in range(367)]
+LONGEST_NOTE = {"note": "\N{ARTIST PALETTE}" * 500}
 slowest = {}
 
 
@@ -75,18 +78,34 @@ def largest_canvas(curator, artists):
     assert call("tile", curator, "GET", f"{quilt}/tiles/0/0") == ppm(256, 7)
 
 
-def fill_quilt(curator, artists):
+def largest_review(curator, artists):
+    corner, artist = {"x": 0, "y": 0}, artists["artist0"]
+    quilt = create_quilt(
+        curator, ["artist0"], starts=[corner], tile_size=256, strip_width=127, review_days=14
+    )
+    made = call("ask", artist, "POST", f"{quilt}/requests", {"tile": corner, "free_days": YEAR})
+    request = f"{quilt}/requests/{made['id']}"
+    call("hand in", artist, "PUT", f"{quilt}/tiles/0/0", ppm(510, 7))
+    call("send back", curator, "POST", f"{request}/send-back", LONGEST_NOTE)
+    call("tile", curator, "GET", f"{quilt}/tiles/0/0", status=404)
+    call("hand in", artist, "PUT", f"{quilt}/tiles/0/0", ppm(510, 8))
+    assert call("approve", curator, "POST", f"{request}/approve")["note"] == LONGEST_NOTE["note"]
+    assert call("tile", curator, "GET", f"{quilt}/tiles/0/0") == ppm(256, 8)
+
+
+def fill_quilt(curator, artists, review_days):
     """Two artists draw every tile, as the squares of a chessboard. Returns the quilt's path."""
     names = ["artist0", "artist1"]
-    quilt = create_quilt(
-        curator, names, starts=[{"x": 0, "y": 0}], turn_days=1, tile_size=TILE_SIZE, strip_width=1
-    )
+    settings = dict(turn_days=1, review_days=review_days, tile_size=TILE_SIZE, strip_width=1)
+    quilt = create_quilt(curator, names, starts=[{"x": 0, "y": 0}], **settings)
     for y in range(SIDE):
         for x in range(SIDE):
             artist = artists[names[(x + y) % 2]]
             wanted = {"tile": {"x": x, "y": y}, "free_days": YEAR[:1]}
-            call("ask", artist, "POST", f"{quilt}/requests", wanted)
+            made = call("ask", artist, "POST", f"{quilt}/requests", wanted)
             call("hand in", artist, "PUT", f"{quilt}/tiles/{x}/{y}", ppm(TILE_SIZE, x + 3 * y))
+            if review_days:
+                call("approve", curator, "POST", f"{quilt}/requests/{made['id']}/approve")
     return quilt
 
 
@@ -106,7 +125,8 @@ def main():
         curator = join("cora")
         artists = {f"artist{n}": join(f"artist{n}") for n in range(2)}
         largest_canvas(curator, artists)
-        quilt = fill_quilt(curator, artists)
+        largest_review(curator, artists)
+        quilt = fill_quilt(curator, artists, REVIEW_DAYS)
         server.kill()
         server.wait()
         server = start()
