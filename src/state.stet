@@ -6,7 +6,7 @@ import server/saved_state { Tx }
 import server/store
 import ./access
 import ./bitmap { Bitmap }
-import ./board { Layout, Turn }
+import ./board { Board, Layout, Turn }
 import ./calendar
 import ./grid { Tile }
 import ./schedule { Ended, Schedule }
@@ -115,6 +115,35 @@ fn State.has_in_history(self, quilt_id: Str, tile: Tile, turn: Turn) -> Bool {
       at == tile and days == turn.days
     :unfilled => false
   }
+}
+
+// Whether each tile that has been handed in or finished since `earlier` has pixels.
+fn State.has_pixels_for(self, quilt_id: Str, board: Board, earlier: StoredSchedule?) -> Bool {
+  board.turns.all((tile, turn) => {
+    not turn.has_pixels()
+      or earlier?.schedule.board.turns.get(tile)?.stage == turn.stage
+      or @artwork.has((quilt_id, tile.y, tile.x))
+  })
+}
+
+// Whether each tile that was handed in still is, or is finished, or has no pixels.
+fn State.has_discarded_pixels(self, quilt_id: Str, board: Board, earlier: StoredSchedule?) -> Bool {
+  turns = earlier?.schedule.board.turns else return true
+  turns.all((tile, turn) => {
+    turn.stage is not :handed_in
+      or (board.turns.get(tile) is some(later) and later.has_pixels() and later.continues(turn))
+      or not @artwork.has((quilt_id, tile.y, tile.x))
+  })
+}
+
+// Whether each tile that has been finished since `earlier` had any approval that it needs.
+fn has_approvals(board: Board, earlier: StoredSchedule?, is_by_curator: Bool) -> Bool {
+  board.layout.review_days == 0 or board.turns.all((tile, turn) => {
+    :finished(day) = turn.stage else return true
+    was = earlier?.schedule.board.turns.get(tile) else return false
+    has_lapsed = day == board.layout.review_until(turn.days) and day < board.today
+    was.is_finished() or (was.stage is :handed_in and (has_lapsed or is_by_curator))
+  })
 }
 
 // Each turn suits its request, and each request's artist is in the quilt.
@@ -251,41 +280,21 @@ pub State is saved_state.Stored {
 
     tx.guard_rule("a tile's pixels come from the artist who handed it in", is_own_work)
 
-    has_pixels = schedules.all_changes(before.schedules, (quilt_id, earlier, stored) => {
-      turns = stored?.schedule.board.turns else return true
-      turns.all((tile, turn) => {
-        not turn.has_pixels()
-          or earlier?.schedule.board.turns.get(tile)?.stage == turn.stage
-          or artwork.has((quilt_id, tile.y, tile.x))
-      })
+    // These share one pass, since each pass copies the schedules that have changed.
+    var has_pixels = true, leaves_no_pixels = true, is_approved = true
+    _ = schedules.all_changes(before.schedules, (quilt_id, earlier, stored) => {
+      board = stored?.schedule.board else return true
+      if not after.has_pixels_for(quilt_id, board, earlier) { has_pixels = false }
+      if not after.has_discarded_pixels(quilt_id, board, earlier) { leaves_no_pixels = false }
+      if not has_approvals(board, earlier, after.is_curator(quilt_id, tx.user_id)) {
+        is_approved = false
+      }
+
+      true
     })
 
     tx.guard_rule("a turn is handed in or finished only with its tile's pixels", has_pixels)
-
-    leaves_no_pixels = schedules.all_changes(before.schedules, (quilt_id, earlier, stored) => {
-      turns = earlier?.schedule.board.turns else return true
-      turns.all((tile, turn) => {
-        turn.stage is not :handed_in
-          or (stored?.schedule.board.turns.get(tile) is some(later)
-            and later.has_pixels()
-            and later.continues(turn))
-          or not artwork.has((quilt_id, tile.y, tile.x))
-      })
-    })
-
     tx.guard_rule("a tile that's sent back or withdrawn loses its pixels", leaves_no_pixels)
-
-    is_approved = schedules.all_changes(before.schedules, (quilt_id, earlier, stored) => {
-      board = stored?.schedule.board else return true
-      board.layout.review_days == 0 or board.turns.all((tile, turn) => {
-        :finished(day) = turn.stage else return true
-        was = earlier?.schedule.board.turns.get(tile) else return false
-        has_lapsed = day == board.layout.review_until(turn.days) and day < board.today
-        was.is_finished()
-          or (was.stage is :handed_in and (has_lapsed or after.is_curator(quilt_id, tx.user_id)))
-      })
-    })
-
     tx.guard_rule("only the curator or the end of its review approves a tile", is_approved)
 
     tx.guard_rule(
