@@ -48,8 +48,8 @@ Booking
   other's turns.
 - A turn is booked for today only in reply to its artist's own request or new free days. Anyone else
   is booked from tomorrow. Nothing is sent to artists, so they have to check their requests.
-- Finishing early frees the rest of a turn's days and review days, but doesn't move the turns already
-  booked.
+- Finishing early frees the rest of a turn's days and review days, but doesn't move the turns
+  already booked.
 - A request is refused if no turn fits its free days, or if each of its tiles is finished, is the
   artist's or adjoins one of theirs. A waiting one that comes to that ends at midnight, `unfilled`.
 

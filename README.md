@@ -4,7 +4,8 @@ An HTTP service that books artists' turns on the tiles of a shared picture, call
 curator creates the quilt and picks its artists. Each artist asks for a tile, or any tile in a
 region, and gives their free days. The service books turns that grow outward from finished work,
 shows each artist just the border strips of finished neighbors, shifts turns when a deadline is
-missed, and forecasts when the picture will be complete. NOTES.md has the finer rules.
+missed, and forecasts when the picture will be complete. A quilt can have the curator approve each
+tile before anyone builds on it. NOTES.md has the finer rules.
 
 ## Running it
 
@@ -60,38 +61,47 @@ as $cora $quilt/picture > picture.ppm
 
 | Route | Who | What it does |
 |-|-|-|
-| `POST /quilts` | any account, or just `CURATORS` if that's set | Creates a quilt from `title`, `columns`, `rows` and `starts`. It may also have `turn_days` (3), `time_zone` (America/Sao_Paulo), and in pixels `tile_size` (64) and `strip_width` (4) |
+| `POST /quilts` | any account, or just `CURATORS` if that's set | Creates a quilt from `title`, `columns`, `rows` and `starts`. It may also have `turn_days` (3), `review_days` (0), `time_zone` (America/Sao_Paulo), and in pixels `tile_size` (64) and `strip_width` (4) |
 | `GET /quilts` | any account | Lists the quilts that you're `curating` or `drawing` |
 | `GET …` | both | Shows the quilt's settings |
 | `GET …/artists` | curator | Lists the artists |
 | `PUT …/artists/:name` | curator | Adds an artist |
 | `DELETE …/artists/:name` | both | Removes an artist, or leaves |
 | `POST …/requests` | artist | Asks for one turn, with a `tile` or a `region`, and `free_days` |
-| `GET …/requests` | both | Lists the requests that are `waiting`, `booked` or `open`, oldest first |
-| `GET …/history` | both | Lists those that are `finished`, `missed`, `withdrawn` or `unfilled`, newest first |
-| `GET …/requests/:id` | both | Shows a request's `status`, and its `turn`: the tile, days and deadline |
+| `GET …/requests` | both | Lists the requests that are `waiting`, `booked`, `open` or `handed_in`, oldest first |
+| `GET …/history` | both | Lists those that are `finished`, `missed`, `withdrawn`, `rejected` or `unfilled`, newest first |
+| `GET …/requests/:id` | both | Shows a request's `status`, any `note`, and its `turn`: the tile, days, deadline and any `review_until` |
 | `PUT …/requests/:id/free-days` | artist | Replaces its `free_days`, until its turn opens |
-| `DELETE …/requests/:id` | both | Withdraws it, and releases its tile. If its turn was open, it stays in the history |
+| `DELETE …/requests/:id` | both | Withdraws it, and releases its tile. If its turn had opened, it stays in the history |
+| `POST …/requests/:id/approve` | curator | Finishes a tile that's `handed_in`, for good |
+| `POST …/requests/:id/send-back` | curator | Discards a tile that's `handed_in`, with a `note` of 1 to 500 characters |
 | `GET …/tiles` | both | Lists the claimed tiles |
 | `GET …/tiles/:x/:y/canvas` | artist | During your turn, gives a blank tile with the neighbors' strips around it |
-| `PUT …/tiles/:x/:y` | artist | Hands in the tile, alone or on its canvas, which finishes your turn |
-| `GET …/tiles/:x/:y` | curator | Gives a finished tile |
+| `PUT …/tiles/:x/:y` | artist | Hands in the tile, alone or on its canvas, which finishes it unless the quilt has reviews |
+| `GET …/tiles/:x/:y` | curator | Gives a tile that's finished or `handed_in` |
 | `GET …/picture` | curator | Gives the picture so far, with gray for what isn't drawn |
 | `GET …/forecast` | curator | Gives the forecast |
 
 Free days may be up to 366 days ahead, but a turn is booked only once its first day is within 28
-days, or `turn_days` if that's more. Until then its request is `waiting`. A tile that's missed or
-withdrawn goes to whoever can begin on it soonest.
+days, or `turn_days` if that's more. Until then its request is `waiting`. A tile that's missed,
+rejected or withdrawn goes to whoever can begin on it soonest.
+
+A quilt may have up to 14 `review_days`, which follow each turn and end on its `review_until`. No
+neighbor is drawn on them. A tile is then `handed_in` until the curator decides, and only the
+curator sees it, alone and in the picture. If it's sent back before the deadline, its turn is `open`
+again. After the deadline it's `rejected`, and its tile is released. **If the curator hasn't decided
+by the end of `review_until`, it's approved,** even if the server was down.
 
 An artist sees and changes only their own requests. Pictures are binary PPM files (P6, 8 bits a
 sample). If a list has a `next`, pass it as `?from=` to get more. An error has an `error` code and a
 `message`.
 
-The forecast's `basis` says where its `complete_on` comes from:
+The forecast counts the tiles that are `finished`, `handed_in`, `open`, `booked` and `unclaimed`. It
+takes a turn's review days as part of the turn. Its `basis` says where its `complete_on` comes from:
 
-- `complete`: the day that the last tile was handed in.
+- `complete`: the day that the last tile was finished.
 - `bookings`: every tile is claimed, and this is the last turn's last day.
-- `pace`: the tiles that are finished or due within 28 days of today, or `turn_days` if that's more,
+- `pace`: the tiles that are finished or due within 28 days of today, or one turn if that's more,
   set a pace, whose days are counted back in whole turns. The tiles that are unclaimed or due later
   are expected at that pace. The date is no sooner than the last booking, or than whole turns could
   reach every tile.
@@ -111,40 +121,51 @@ Of every schedule that the server can hold (src/board.stet):
 
 - Two tiles that share an edge never have open turns at once (1), and never have the same
   artist (3).
+- No turn is open beside a tile that's `handed_in` (11), and two unfinished neighbors share no day,
+  counting their review days.
 - An open turn is on a starting tile or beside a finished one (2), and the schedule's day is one of
   its days.
 - No booking turns an unclaimed tile into a hole, whatever led to it (5, and src/holes.stet).
   Releasing a tile still can.
 - No turn is booked or shifted to begin more than 28 days after the schedule's day, or `turn_days`
   if that's more (10).
-- Moving to a new day releases every tile that's overdue (7).
+- After moving to a new day, no turn is booked or open past its deadline (7), or `handed_in` past
+  its `review_until`.
 - No new day, booking or shift takes an open turn from its artist before its last day is over, and
-  nor does withdrawing or finishing another (src/schedule.stet).
+  nor does withdrawing, handing in, finishing or sending back another (src/schedule.stet).
+- None of those takes away a turn that's `handed_in`, either. If a new day ends its review, it's
+  finished as of its `review_until`.
+- Sending a tile back opens its turn again just if the deadline hasn't passed, and then no other
+  turn changes. Nor does one when a tile is handed in for review.
 
 Of the stored data, for every route and job, including any that's added later (src/state.stet):
 
 - A schedule has the layout that its quilt was created with, is never removed, never goes back a
-  day, and never loses or alters a finished turn (7). This is also checked on every change.
+  day, and never loses or alters a finished turn (7, 12). This is also checked on every change.
 - Each unfinished turn belongs to a live request of the same artist, and is its only turn. It lies
   in that request's region, and takes exactly `turn_days` of its free days (6). Each live request's
   artist is in the quilt. The proof is that a new server starts out this way and that every change
   keeps it so, and it doesn't inspect rows that an earlier build saved.
 
-Of who sees pixels (4, in src/access.stet and src/main.stet):
+Of who sees pixels (4 and 11, in src/access.stet and src/main.stet):
 
 - Stored pixels are read by just two functions, and neither reads any if it refuses.
 - The one for whole tiles answers the quilt's curator and nobody else.
 - The one for strips answers just the artist whose turn on that tile is open, in that quilt's
   schedule as it stands at the time that the canvas route reads from the clock. Each strip is, byte
-  for byte, the `strip_width` rows or columns along the near edge of a finished neighbor in the same
-  quilt.
+  for byte, the `strip_width` rows or columns along the near edge of a neighbor in the same quilt
+  that's finished in that schedule, and so not `handed_in`.
 
 ### Checked on every change
 
 These are in src/state.stet, and a change that breaks one is refused.
 
-- A turn is finished only with its tile's pixels, which come from its artist and never change.
-- A turn that's been saved as open stays open, or goes into the history with its tile and days (8).
+- A turn is handed in or finished only with its tile's pixels, which come from its artist and don't
+  change. They're discarded if it's sent back or withdrawn, and never once it's finished (12).
+- In a quilt with reviews, a tile is finished only after it's handed in, and only by the curator or
+  by the end of its review.
+- A turn that's been saved as open stays open or `handed_in`, or goes into the history with its tile
+  and days (8).
 - With `CURATORS` set, nobody else creates a quilt (9). Reading that setting and matching its names
   are only tested.
 - A quilt's settings and history never change, only the curator adds artists, and a curator doesn't
@@ -165,15 +186,20 @@ Each new request is also checked to have an id of its own, which the proof of ru
 - That an artist has one turn at a time.
 - That a turn is in the history if it opens and ends in one change, as it can when midnight's job is
   late, and that it's saved as open before its canvas is shown.
+- That the approvals that a canvas relies on are saved before it's shown, so that no rejection from
+  just before midnight can undo one (11).
+- That only the curator sends a tile back, and that its request keeps the latest note.
 - That a request is stored with the region and days that were sent, and is withdrawn only by its
   artist or the curator.
-- That a route catches up with the clock before it changes a schedule, so a late tile is refused.
+- That a route catches up with the clock before it changes a schedule, so a late tile is refused, and
+  so is a late decision.
 - Which day it is. Deadlines are tried in every time zone at each change of its clocks until 2040,
   and on the server in seven zones, with a late job, and with a clock that's set back.
 - That a canvas has every strip that it should, each in its place, and that a tile is stored as it
   was handed in.
-- The forecast. For tiles drawn one straight after another it's exact, with any length of turn.
+- The forecast. For tiles drawn one straight after another it's exact, with any length of turn, and
+  with reviews that take all their days.
 - Signing in, keeping quilts and artists' requests apart, simultaneous requests, crashes and disk
   faults.
-- The largest quilt and queue, on the built server (test/largest.py and test/longest_queue.py), and
-  the largest picture (slow/largest_picture.sh).
+- The largest quilt and queue, on the built server (test/largest.py, test/longest_queue.py and
+  test/most_reviews.py), and the largest picture (slow/largest_picture.sh).
