@@ -191,8 +191,8 @@ Each new request is also checked to have an id of its own, which the proof of ru
 - That only the curator sends a tile back, and that its request keeps the latest note.
 - That a request is stored with the region and days that were sent, and is withdrawn only by its
   artist or the curator.
-- That a route catches up with the clock before it changes a schedule, so a late tile is refused, and
-  so is a late decision.
+- That a route catches up with the clock before it changes a schedule, so a late tile or decision is
+  refused.
 - Which day it is. Deadlines are tried in every time zone at each change of its clocks until 2040,
   and on the server in seven zones, with a late job, and with a clock that's set back.
 - That a canvas has every strip that it should, each in its place, and that a tile is stored as it
@@ -201,5 +201,6 @@ Each new request is also checked to have an id of its own, which the proof of ru
   with reviews that take all their days.
 - Signing in, keeping quilts and artists' requests apart, simultaneous requests, crashes and disk
   faults.
+- That data from before there were reviews still opens, as a quilt that has none.
 - The largest quilt and queue, on the built server (test/largest.py, test/longest_queue.py and
   test/most_reviews.py), and the largest picture (slow/largest_picture.sh).

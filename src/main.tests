@@ -810,6 +810,32 @@ test "a quilt has no reviews unless it asks for them" {
   })
 }
 
+// The last build without reviews saved these. Ana has finished (0, 0), and Bia is drawing (1, 0).
+const old_start: [u8] = embed "before_reviews/state.0"
+const old_journal: [u8] = embed "before_reviews/state.1"
+
+test "a quilt that was saved before there were reviews has none" {
+  scenarios.run(
+    main,
+    autostart: false,
+    files: [("data/state.0", old_start), ("data/state.1", old_journal)],
+    () => {
+      move_clock(day * -51)  // It's the day after they were saved.
+      start([])
+
+      // A scene can't check a real password's hash, so Bia uses her session from that data.
+      token = "s_b3efafef6b85681de6e5a4fea2c96103"
+      bia = as_user("bia").with_header("authorization", "Bearer {token}")
+      quilt = "/quilts/{bia.get("/quilts").text_at("drawing.0.id")}"
+      expect bia.get(quilt).int_at("review_days") == 0
+      expect not bia.get("{quilt}/requests").contains("review_until")
+      expect bia.get("{quilt}/tiles/1/0/canvas").bytes() == canvas_with_left_strip(['a', 'a', 'a'])
+      expect hand_in(bia, "{quilt}/tiles/1/0").status() == 204
+      expect bia.get("{quilt}/history").text_at("requests.0.status") == "finished"
+    },
+  )
+}
+
 test "a turn isn't booked if its review would last into a neighbor's turn" {
   with_server(() => {
     Studio { quilt, ana, bia, .. } = open_studio(with_second_start(reviewed_quilt, 1))
