@@ -1,7 +1,9 @@
 # Notes
 
 ## Open questions
-None.
+- Should more days for an open turn cost other artists theirs? The ticket doesn't mention the turns
+  that are booked in the way, and lists no refusal for them. So they shift, which keeps rules 1 and
+  11. One whose artist has no later free days can end `unfilled`, and the curator isn't warned.
 
 ## Rules that must always hold
 1. Tiles that share an edge are never being drawn at the same time.
@@ -9,7 +11,8 @@ None.
 3. No artist gets two adjoining tiles.
 4. No artist sees beyond the border strips of finished neighbors.
 5. No booking encloses an unclaimed hole.
-6. Nobody is booked outside the region and the free days that they gave, or once they've left.
+6. Nobody is booked outside the region and the free days that they gave, or once they've left. Only
+   the days that the curator adds to an open turn needn't be free.
 7. A missed deadline releases its tile and shifts the turns that depended on it, and finished work
    is never lost.
 8. Every turn that opens is still open, is `handed_in` or is in the history.
@@ -18,6 +21,8 @@ None.
 11. No artist sees a strip of a tile that hasn't been approved, and no turn is open beside a tile
     that's `handed_in`.
 12. An approved tile is never lost or changed, and its pixels are the ones last handed in.
+13. Once a turn has been given more days, it isn't missed before its new deadline.
+14. An open turn's deadline never moves earlier, and only the curator moves it later.
 
 ## Other rules
 Access
@@ -32,8 +37,8 @@ Booking
 - Tiles adjoin only if they share an edge, and not if they just touch at a corner.
 - A hole is an unclaimed tile with no path of unclaimed tiles to the picture's rim. So a tile on the
   rim is never one, and a booking inside a hole may split it in two.
-- A turn takes `turn_days` consecutive free days, and its deadline is the midnight that ends the
-  last of them, in the quilt's time zone.
+- A turn is booked for `turn_days` consecutive free days. Its deadline is the midnight that ends its
+  last day, in the quilt's time zone.
 - The oldest request that can be booked goes first. It gets its earliest possible days. Between
   tiles that tie, it gets a hole, or else the nearest to a starting tile, then the top left one.
 - A request whose days are all too distant to book is `waiting`, even if it was shifted. It holds no
@@ -67,9 +72,24 @@ Review, in a quilt whose `review_days` isn't 0
   409 `not_handed_in`, and then 400 for a bad note.
 - A turn shows its `review_until` in the history too, even if it ended before that day.
 
+More days
+- The curator may move an `open` turn's last day later, more than once, to at most 14 days after the
+  one that it was booked with. It keeps its tile and first day, and its review days follow the new
+  last day. Giving the last day that it already has changes nothing.
+- The added days count as the turn's own everywhere, but its request's `free_days` don't change.
+  Whoever gets the tile next has `turn_days`.
+- It refuses in this order: 403 `curator_only`, 404 for an unknown request, 409 `not_open`, and then
+  400 for a bad `last_day`.
+- A booked turn is in the way if it's on a neighboring tile and would share a drawing or review day,
+  or if it's the same artist's and would share a drawing day. It shifts at once, along with the
+  turns that depended on it. Their tiles aren't offered as released ones are.
+- The forecast looks no further ahead for a turn that has more days. So if that's the only recent
+  work, and is now due beyond the pace's window, the forecast is `stalled` until it comes within it.
+
 Shifting
 - A booked turn loses its days only if no neighbor would be finished in time, its artist is no
-  longer free, or the server was down for all of them.
+  longer free, it's in the way of a turn that's given more days, or the server was down for all of
+  them.
 - A tile that's released by a missed deadline, a rejection, a withdrawal or an artist's removal is
   offered before anything else is booked. It goes to the request that can begin on it soonest under
   all the booking rules, among those that were waiting and those whose turns have just lost their
@@ -97,8 +117,8 @@ Shifting
 
 Limits
 - A quilt has at most 4,096 tiles, 256 to a side, 64 starting tiles and 5,000 artists. A tile is 3
-  to 256 pixels square, a strip is under half of that, and a turn is at most 60 days, with at most
-  14 review days.
+  to 256 pixels square, a strip is under half of that, and a turn is booked for at most 60 days,
+  with at most 14 review days.
 - A quilt has at most 1,000 requests under way, and an artist 20 of them.
 - Free days are at most 366 days ahead, and those that are past are ignored.
 - A curator has at most 100 quilts. A quilt's settings can't be changed, and neither quilts nor
