@@ -8,11 +8,17 @@ import ./holes
 pub type TurnDays = Int where 1 <= it <= 60
 pub type ReviewDays = Int where 0 <= it <= 14
 
+// A turn may be given this many days in all, beyond those that it was booked for.
+pub const max_added_days = 14
+
 // The settings of a quilt that its schedule depends on.
 pub data Layout { grid: Grid, starts: List<Tile>, turn_days: TurnDays, review_days: ReviewDays = 0 }
 
 // The last review day of a turn on these days, or its own last day if the quilt has no reviews.
 pub fn Layout.review_until(self, days: Days) -> Day { days.last + @review_days }
+
+// The last day that a turn on these days was booked with, before it was given any more.
+pub fn Layout.booked_until(self, days: Days) -> Day { days.first + @turn_days - 1 }
 
 // A tile is being drawn while its turn is open. Only a quilt that has reviews uses `handed_in`.
 pub type Stage = booked | open | handed_in | finished(Day)
@@ -32,7 +38,7 @@ pub fn Turn.continues(self, earlier: Turn) -> Bool {
 
 // Whether this keeps a neighbor from being drawn on these days. Both turns' review days count, but
 // one that's finished early no longer needs the rest of its days.
-fn Turn.is_in_the_way(self, days: Days, review_days: ReviewDays) -> Bool {
+pub fn Turn.is_in_the_way(self, days: Days, review_days: ReviewDays) -> Bool {
   not @is_finished() and @days.overlaps_if_extended(days, review_days)
 }
 
@@ -179,6 +185,13 @@ pub fn Board.open(edit self, tile: Tile) -> Bool {
   if not @layout.starts.has(tile) and not has_finished_neighbor(@turns, tile) { return false }
   @turns[tile] = Turn { ..turn, stage: :open }
   true
+}
+
+// Gives an open turn a later last day. Any neighbor that's in the way has to be released first.
+pub fn Board.extend(edit self, tile: Tile, last_day: Day) {
+  require @turns.get(tile) is some(open) and open.stage is :open and open.days.last < last_day
+
+  @turns[tile].days.last = last_day
 }
 
 // Holds an open turn's tile for review.

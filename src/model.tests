@@ -249,6 +249,24 @@ pub fn Plan.withdraw(edit self, ids: [Text]) -> List<Ended> {
   ended
 }
 
+pub fn Plan.extend(edit self, tile: Tile, last_day: Day) -> Refusal? {
+  Days { first, last } = @turns[tile].days
+  if last_day < last or last_day - first + 1 > @layout.turn_days + 14 { return :bad_last_day }
+  if last_day == last { return none }
+  @turns[tile].days.last = last_day
+
+  // Each turn that couldn't be booked now, because of this one alone, shifts.
+  just_this = Map.of_pairs([(tile, @turns[tile])])
+  for other, turn in copy @turns {
+    if turn.stage is :booked and has_conflict(@layout, just_this, other, turn.artist, turn.days) {
+      @shift(other)
+    }
+  }
+
+  @settle()
+  none
+}
+
 fn Plan.finish_on(edit self, tile: Tile, day: Day) -> Ended {
   turn = copy @turns[tile]
   @turns[tile].stage = :finished(day)

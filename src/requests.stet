@@ -8,7 +8,7 @@ import server/members { Members }
 import server/verbs { Verbs }
 import ./access { Viewer }
 import ./accounts
-import ./board { Layout, Turn }
+import ./board { Layout, max_added_days, Turn }
 import ./calendar { Day, Days }
 import ./grid { Region, Tile }
 import ./quilts { Cursor }
@@ -156,6 +156,10 @@ fn explain(refusal: Refusal) -> error.Error {
       code: "no_tile_left",
     )
     :turn_is_open => error.conflict("the turn has already opened", code: "turn_is_open")
+    :bad_last_day => error.bad_request(
+      "a last day only moves later, and by at most {max_added_days} days in all",
+      code: "bad_last_day",
+    )
   }
 }
 

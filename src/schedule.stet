@@ -4,7 +4,7 @@
 part proofs/schedule
 
 import server/store
-import ./board { Board, Layout, Turn }
+import ./board { Board, Layout, max_added_days, Turn }
 import ./calendar { Day, Days }
 import ./grid { Region, Tile }
 import ./planner { Applicant }
@@ -29,7 +29,7 @@ pub type Outcome =
 
 pub data Ended { request: TileRequest, outcome: Outcome }
 
-pub type Refusal = too_few_days | no_tile_left | turn_is_open
+pub type Refusal = too_few_days | no_tile_left | turn_is_open | bad_last_day
 
 // The requests are oldest first. One that has no turn on the board is waiting.
 pub type Schedule { pub readonly board: Board, pub readonly requests: List<TileRequest> }
@@ -174,6 +174,35 @@ pub fn Schedule.withdraw(edit self, ids: [Text]) -> List<Ended> {
   prove if (old self).is_sound() { @is_sound() }
   @replan(released: released)
   ended
+}
+
+// Gives the open turn on this tile more days. The booked turns that are then in its way shift, on
+// neighboring tiles or its artist's others.
+pub fn Schedule.extend(edit self, tile: Tile, last_day: Day) {
+  require @board.turns.get(tile)?.stage == :open
+
+  Turn { artist, days, .. } = copy @board.turns[tile]
+  latest = @board.layout.booked_until(days) + max_added_days
+  if not days.last <= last_day <= latest { fail Refusal.bad_last_day }
+  if last_day == days.last { return }
+
+  longer = Days { ..days, last: last_day }
+  var displaced = Map<Text, Tile>()
+  for id, (other, turn) in @bookings() {
+    is_in_the_way = if other.distance_to(tile) == 1 {
+      turn.is_in_the_way(longer, @board.layout.review_days)
+    } else {
+      turn.artist == artist and turn.days.overlaps(longer)
+    }
+
+    if turn.stage is :booked and is_in_the_way {
+      @board.release(other)
+      displaced[id] = other
+    }
+  }
+
+  @board.extend(tile, last_day)
+  @replan(displaced)
 }
 
 // The turn keeps its tile and all its days, so nothing else moves.

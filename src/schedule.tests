@@ -297,7 +297,76 @@ test "review days don't extend a deadline" {
   expect schedule.begin_day(2) is [Ended { outcome: :missed(_, _), .. }]
 }
 
-type Trigger = hand_in | missed_deadline | withdrawal | new_free_days
+test "a turn gains at most 14 days in all, even if it opened late, and never loses one" {
+  turn_days = each(2, 60)
+  booked_until = turn_days + 1
+  var schedule = row(turn_days: turn_days)
+  schedule.ask("ana", only(0), first: 2, last: booked_until)
+  _ = schedule.begin_day(3)
+  for last_day in [booked_until, booked_until + 1, booked_until + 14] {
+    schedule.extend(at(0), last_day)
+    before = copy schedule
+    expect before.board.turns[at(0)].days == Days { first: 2, last: last_day }
+    for refused in [Int.min_value(), last_day - 1, booked_until + 15, Int.max_value()] {
+      expect schedule.extend(at(0), refused) fails :bad_last_day
+    }
+
+    schedule.extend(at(0), last_day)
+    expect schedule == before
+  }
+}
+
+test "more days shift a whole chain of turns, and each keeps its tile" {
+  var schedule = row()
+  for name in ["ana", "bia", "caio"] { schedule.ask(name, whole_row) }
+  schedule.ask("davi", only(1))
+  schedule.extend(at(0), 2)
+  expect schedule.shown() == "ana0* bia3 caio5 -"
+}
+
+test "more days shift a neighbor that doesn't depend on the turn, but only if it's in the way" {
+  review_days = each(0, 3)
+  var schedule = row([at(0), at(1)], review_days: review_days)
+  schedule.ask("ana", only(0))
+  schedule.ask("bia", only(1), first: 8)
+  schedule.extend(at(0), 7 - review_days)
+  expect schedule.shown() == "ana0* bia8 - -"
+  schedule.extend(at(0), 8 - review_days)
+  expect schedule.shown() == "ana0* bia9 - -"
+}
+
+test "more days shift their artist's next turn, though not for review days" {
+  var schedule = row([at(0), at(3)], review_days: each(0, 3))
+  schedule.ask("ana", only(0))
+  schedule.add(TileRequest { id: "next", artist: "ana", region: only(3), free_days: [4, 5, 6] })
+  schedule.extend(at(0), 3)
+  expect schedule.shown() == "ana0* - - ana4"
+  schedule.extend(at(0), 4)
+  expect schedule.shown() == "ana0* - - ana5"
+}
+
+test "a turn that more days leave no room for waits, and can use the days of an early finish" {
+  var schedule = row()
+  schedule.ask("ana", only(0))
+  schedule.ask("bia", only(1), last: 3)
+  schedule.extend(at(0), 2)
+  expect schedule.shown() == "ana0* - - -"
+  if each(true, false) {
+    expect schedule.finish(at(0)) is not none and schedule.shown() == "ana0! bia1 - -"
+  } else {
+    expect schedule.begin_day(2).map(it => (it.request.id, it.outcome)) == [("bia", :unfilled)]
+  }
+}
+
+test "more days push no turn over 28 days ahead" {
+  var schedule = row(turn_days: 20)
+  for name in ["ana", "bia"] { schedule.ask(name, whole_row, last: 99) }
+  schedule.extend(at(0), 28)
+  expect schedule.shown() == "ana0* - - -"
+  expect schedule.begin_day(1) == [] and schedule.shown() == "ana0* bia29 - -"
+}
+
+type Trigger = hand_in | missed_deadline | withdrawal | new_free_days | more_days
 
 test "whatever sets off new bookings, they don't close a ring around an unclaimed tile" {
   grid = Grid { columns: 3, rows: 3 }
@@ -320,6 +389,7 @@ test "whatever sets off new bookings, they don't close a ring around an unclaime
     :missed_deadline => expect schedule.begin_day(2).size == 1
     :withdrawal => expect schedule.withdraw(["ana"]).size == 1
     :new_free_days => schedule.change_free_days("bia", [8, 9])
+    :more_days => schedule.extend(north, 5)
   }
 
   expect schedule.board.turns.size == 3
@@ -334,7 +404,9 @@ fn expect_sound(schedule: Schedule) {
     expect request.artist == turn.artist and model.is_inside(tile, request.region)
     days = List.filled_by(layout.turn_days, n => turn.days.first + n)
     due = turn.days.last + if turn.stage is :handed_in { layout.review_days } else { 0 }
-    expect days.last() == turn.days.last and today <= due
+    added_days = turn.days.count() - layout.turn_days
+    expect (added_days == 0 or (turn.stage is not :booked and 0 < added_days <= 14))
+      and today <= due
     expect days.all(day => request.free_days.has(day))
     expect (turn.stage is :open | :handed_in) == (turn.days.first <= today)
     expect not model.has_conflict(layout, turns, tile, turn.artist, turn.days)
@@ -395,6 +467,7 @@ type Move =
   | ask(TileRequest)
   | change_free_days(Size, List<Day>)
   | withdraw(List<Text>)
+  | extend(Tile, Day)
   | hand_in(Tile)
   | approve(Tile)
   | send_back(Tile)
@@ -407,13 +480,15 @@ fn random_move(edit rng: random.Rng, plan: model.Plan, new_id: Str) -> Move {
   free_days = List.filled_by(2 + rng.below(20), n => first + n).filter(_ => rng.below(8) > 0)
   open = plan.turns.keys().filter(tile => plan.turns[tile].stage is :open)
   handed_in = plan.turns.keys().filter(tile => plan.turns[tile].stage is :handed_in)
-  match rng.below(16) {
+  match rng.below(18) {
     0 | 1 | 2 if rng.choice(open) is some(tile) => :hand_in(tile)
     3 | 4 => :skip_to(plan.today + 1 + rng.below(2) * rng.below(4))
     5 | 6 if not requests.is_empty() => :change_free_days(rng.below(requests.size), free_days)
     7 => :withdraw(requests.filter(request => request.artist == artist).map(request => request.id))
     8 if rng.choice(handed_in) is some(tile) => :approve(tile)
     9 if rng.choice(handed_in) is some(tile) => :send_back(tile)
+    10 | 11 if rng.choice(open) is some(tile) =>
+      :extend(tile, plan.turns[tile].days.last - 1 + rng.below([5, 18][rng.below(2)]))
     else => {
       (x, y) = (rng.below(grid.columns), rng.below(grid.rows))
       (columns, rows) = (1 + rng.below(grid.columns - x), 1 + rng.below(grid.rows - y))
@@ -438,7 +513,7 @@ test "a schedule agrees with a plain model about who moves, who stays and who go
   starts = List.filled_by(1 + rng.below(3), _ => grid.tiles()[rng.below(grid.size())])
   layout = Layout { grid, starts, turn_days: 1 + rng.below(3), review_days }
   var schedule = Schedule(layout, 0), plan = model.Plan { layout }
-  for step in 0..80 {
+  for step in 0..90 {
     before = copy schedule.board
     match random_move(edit rng, plan, "{step}") {
       :ask(request) => expect refusal_of(() => schedule.add(request)) == plan.add(request)
@@ -448,6 +523,8 @@ test "a schedule agrees with a plain model about who moves, who stays and who go
         expect refusal == plan.change_free_days(place, days)
       }
       :withdraw(ids) => expect by_id(schedule.withdraw(ids)) == by_id(plan.withdraw(ids))
+      :extend(tile, day) =>
+        expect refusal_of(() => schedule.extend(tile, day)) == plan.extend(tile, day)
       :hand_in(tile) if review_days == 0 => expect schedule.finish(tile) == plan.hand_in(tile)
       :hand_in(tile) => {
         schedule.hand_in(tile)
