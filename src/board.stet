@@ -36,6 +36,14 @@ pub fn Turn.continues(self, earlier: Turn) -> Bool {
   @request_id == earlier.request_id and @artist == earlier.artist and @days == earlier.days
 }
 
+// Whether this is the same turn, at any stage, with the same last day or a later one.
+pub fn Turn.extends(self, earlier: Turn) -> Bool {
+  @request_id == earlier.request_id
+    and @artist == earlier.artist
+    and @days.first == earlier.days.first
+    and @days.last >= earlier.days.last
+}
+
 // Whether this keeps a neighbor from being drawn on these days. Both turns' review days count, but
 // one that's finished early no longer needs the rest of its days.
 pub fn Turn.is_in_the_way(self, days: Days, review_days: ReviewDays) -> Bool {

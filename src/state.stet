@@ -146,6 +146,14 @@ fn has_approvals(board: Board, earlier: StoredSchedule?, is_by_curator: Bool) ->
   })
 }
 
+// Whether each turn that has more days than it was booked for had them all in `earlier`.
+fn adds_no_days(board: Board, earlier: StoredSchedule?) -> Bool {
+  board.turns.all((tile, turn) => {
+    turn.days.last <= board.layout.booked_until(turn.days)
+      or (earlier?.schedule.board.turns.get(tile) is some(was) and turn.continues(was))
+  })
+}
+
 // Each turn suits its request, and each request's artist is in the quilt.
 spec fn State.is_valid(self) -> Bool {
   every quilt_id: Text {
@@ -254,7 +262,7 @@ pub State is saved_state.Stored {
         not turn.is_open_or_handed_in()
           or (stored?.schedule.board.turns.get(tile) is some(later)
             and later.is_open_or_handed_in()
-            and later.continues(turn))
+            and (later.continues(turn) or (turn.stage is :open and later.extends(turn))))
           or after.has_in_history(quilt_id, tile, turn)
       })
     })
@@ -281,21 +289,21 @@ pub State is saved_state.Stored {
     tx.guard_rule("a tile's pixels come from the artist who handed it in", is_own_work)
 
     // These share one pass, since each pass copies the schedules that have changed.
-    var has_pixels = true, leaves_no_pixels = true, is_approved = true
+    var has_pixels = true, leaves_no_pixels = true, is_approved = true, keeps_days = true
     _ = schedules.all_changes(before.schedules, (quilt_id, earlier, stored) => {
       board = stored?.schedule.board else return true
       if not after.has_pixels_for(quilt_id, board, earlier) { has_pixels = false }
       if not after.has_discarded_pixels(quilt_id, board, earlier) { leaves_no_pixels = false }
-      if not has_approvals(board, earlier, after.is_curator(quilt_id, tx.user_id)) {
-        is_approved = false
-      }
-
+      is_by_curator = after.is_curator(quilt_id, tx.user_id)
+      if not has_approvals(board, earlier, is_by_curator) { is_approved = false }
+      if not is_by_curator and not adds_no_days(board, earlier) { keeps_days = false }
       true
     })
 
     tx.guard_rule("a turn is handed in or finished only with its tile's pixels", has_pixels)
     tx.guard_rule("a tile that's sent back or withdrawn loses its pixels", leaves_no_pixels)
     tx.guard_rule("only the curator or the end of its review approves a tile", is_approved)
+    tx.guard_rule("only the curator gives a turn more days", keeps_days)
 
     tx.guard_rule(
       "a quilt has at most 5,000 artists",

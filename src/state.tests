@@ -47,12 +47,13 @@ fn save(edit state: State, quilt_id: Str, schedule: Schedule) {
   state.schedules.put(quilt_id, StoredSchedule { schedule, midnight })
 }
 
-// Returns the rule that stops `user_id` from making this edit, when Cora curates six quilts. Ana
-// has finished the first tile of "q", is drawing that of "open", has a request in "busy", and has
-// done nothing in "blank". Two have reviews: she's drawing in "drawing", and done in "handed_in".
+// Returns the rule that stops `user_id` from making this edit, when Cora curates seven quilts. Ana
+// has finished the first tile of "q", is drawing that of "open", has until day 3 for that of
+// "extended", has a request in "busy", and has done nothing in "blank". Two have reviews: she's
+// drawing in "drawing", and done in "handed_in".
 fn broken_rule(user_id: Str, make_edit: fn(edit State)) -> Text? {
   var before = State {}
-  for id in ["q", "open", "busy", "blank"] {
+  for id in ["q", "open", "extended", "busy", "blank"] {
     before.quilts.put(id, quilt_of("cora"))
     save(edit before, id, Schedule(small, 0))
     before.artists.put((id, "ana"), Artist { name: "ana" })
@@ -69,6 +70,7 @@ fn broken_rule(user_id: Str, make_edit: fn(edit State)) -> Text? {
   before.add_to_history("q", [Ended { request: request_of("ana", 0), outcome: :unfilled }])
   queue_up(edit before, "busy", ["ana"])
   save(edit before, "open", open_corner("ana"))
+  extend_corner(edit before, "extended", 3)
   finish_corner(edit before, "q")
   paint_corner(edit before, "q", 4)
   var after = copy before, tx = saved_state.fake_tx(user_id, Moment.epoch())
@@ -287,4 +289,41 @@ test "only the curator or the end of its review approves a tile" {
     approve_corner(edit state, "drawing")
     paint_corner(edit state, "drawing", 4)
   })
+}
+
+fn extend_corner(edit state: State, quilt_id: Str, last_day: Int) {
+  var schedule = open_corner("ana")
+  schedule.extend(corner, last_day) catch _ { panic("refused") }
+  save(edit state, quilt_id, schedule)
+}
+
+test "only the curator gives a turn more days" {
+  // In "blank", the turn opens and gets its days in one change, as it can when the job is late.
+  quilt_id = each("open", "extended", "blank")
+  expect is_allowed("cora", state => extend_corner(edit state, quilt_id, 4))
+  expect broken_rule(each("", "ana"), state => extend_corner(edit state, quilt_id, 4))
+    == "only the curator gives a turn more days"
+}
+
+test "anyone's change may keep a turn's added days, and nobody's takes one away" {
+  user_id = each("", "ana", "cora")
+  expect is_allowed(user_id, state => {
+    var schedule = state.schedule("extended")
+    expect schedule.begin_day(3) == []
+    save(edit state, "extended", schedule)
+  })
+
+  expect broken_rule(user_id, state => extend_corner(edit state, "extended", each(0, 2)))
+    == "a turn that has opened is open, handed in or in the history"
+}
+
+test "a turn that's handed in gets no more days" {
+  rule = broken_rule("cora", state => {
+    var schedule = open_corner("ana", reviewed)
+    schedule.extend(corner, 1) catch _ { panic("refused") }
+    schedule.hand_in(corner)
+    save(edit state, "handed_in", schedule)
+  })
+
+  expect rule == "a turn that has opened is open, handed in or in the history"
 }
