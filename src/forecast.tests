@@ -114,6 +114,15 @@ test "however fast the curator is, a row is expected to grow one turn and review
   expect outlook(board) == (:pace, 44)
 }
 
+test "more days don't widen the window that the pace is measured in" {
+  var board = booked(3, 1, [0], turn_days: 20)
+  expect board.open(Tile { x: 0, y: 0 })
+  board.extend(Tile { x: 0, y: 0 }, 29)
+  expect outlook(board) == (:stalled, none)
+  board.begin_day(1)
+  expect outlook(board) == (:pace, 89)
+}
+
 test "turns that are booked far ahead still take their time" {
   expect outlook(booked(6, 2, [0, 10], turn_days: 10)) == (:pace, 119)
   expect outlook(booked(6, 2, [0, 10, 20, 30, 40, 50], turn_days: 10)) == (:pace, 119)

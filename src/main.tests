@@ -1,5 +1,6 @@
 // These tests run the real server on a simulated network, disk and clock. Each begins on
 // 2027-03-01 at 09:00 UTC.
+import arrays
 import json
 import tasks
 import time { Date }
@@ -550,6 +551,7 @@ test "no route tells an artist what lies beyond the strip" {
     )
     id = bia.post("{quilt}/requests", corner.replace(`"x":0`, `"x":1`)).text_at("id")
     _ = bia.put("{quilt}/requests/{id}/free-days", `{"free_days":[]}`)
+    _ = give_until(bia, "{quilt}/requests/{id}", 1)
     _ = approve(bia, "{quilt}/requests/{id}")
     _ = send_back(bia, "{quilt}/requests/{id}", "Rio")
     expect bia.get("{quilt}/tiles/1/0/canvas").status() == 200
@@ -1176,6 +1178,153 @@ test "a tile that's rejected in the last moment of its review shows no strip aft
   })
 }
 
+// Three tiles in a row, with two days for each turn and no reviews.
+const unreviewed_quilt = small_quilt.replace(`"rows":2`, `"rows":1`)
+
+fn set_last_day(curator: TestClient, request: Str, last_day: Str) -> Reply {
+  curator.put("{request}/last-day", json.object().put("last_day", last_day).finish())
+}
+
+fn give_until(curator: TestClient, request: Str, last_day: Int) -> Reply {
+  set_last_day(curator, request, "{on_day(last_day)}")
+}
+
+// The first and last day of the turn at this path in a reply.
+fn days_in(reply: Reply, turn: Str = "turn") -> [Int; 2] {
+  arrays.map(["first_day", "last_day"], field => {
+    date = Date.parse(reply.text_at("{turn}.{field}")) else panic("it's a date")
+    Int(date.day_number() - on_day(0).day_number())
+  })
+}
+
+test "a turn that's given more days shows them everywhere, and is handed in on its new last day" {
+  with_server(() => {
+    Studio { quilt, cora, ana, .. } = open_studio(unreviewed_quilt)
+    first = ask(ana, quilt, 0, 0, days(0, 1))
+    given = give_until(cora, first, 3)
+    expect (given.status(), given.text_at("status"), days_in(given)) == (200, "open", [0, 3])
+    expect given.text_at("turn.deadline") == "{on_day(4)}T03:00:00.000Z"
+    expect given.json_at("free_days") == json.encode(days(0, 1))
+    expect ana.get("{quilt}/requests").json_at("requests") == "[{given.body}]"
+    expect days_in(ana.get("{quilt}/tiles"), "tiles.0") == [0, 3]
+
+    kill()
+    start([])
+    wait(day * 3)
+    expect ana.get("{quilt}/tiles/0/0/canvas").status() == 200
+    expect hand_in(ana, "{quilt}/tiles/0/0").status() == 204
+    ended = ana.get("{quilt}/history")
+    expect ended.text_at("requests.0.status") == "finished"
+    expect days_in(ended, "requests.0.turn") == [0, 3]
+  })
+}
+
+test "a turn is missed at its new deadline, and the next artist gets the usual days" {
+  with_server(() => {
+    Studio { quilt, cora, ana, bia, .. } = open_studio(unreviewed_quilt)
+    (first, second) = (ask(ana, quilt, 0, 0, days(0, 1)), ask(bia, quilt, 0, 0, days(9, 12)))
+    expect standing(bia, second) == "waiting"
+    expect give_until(cora, first, 3).status() == 200
+    wait(day * 3 + 17h + 58m)  // It's now just before the midnight that ends day 3.
+    expect standing(ana, first) == "open on (0, 0) for day 0"
+    wait(3m)
+    expect standing(ana, first) == "missed on (0, 0) for day 0"
+    expect days_in(ana.get(first)) == [0, 3]
+    expect standing(bia, second) == "booked on (0, 0) for day 9"
+    expect days_in(bia.get(second)) == [9, 10]
+    expect refusal(give_until(cora, first, 5)) == (409, "not_open")
+  })
+}
+
+test "a last day is a date, never moves earlier, and moves at most 14 days in all" {
+  with_server(() => {
+    Studio { quilt, cora, ana, .. } = open_studio(unreviewed_quilt)
+    first = ask(ana, quilt, 0, 0, days(0, 1))
+    before = ana.get(first).body
+    unchanged = give_until(cora, first, 1)
+    expect unchanged.status() == 200 and unchanged.body == before
+    for last_day in [0, 16] { expect give_until(cora, first, last_day).status() == 400 }
+    for text in ["soon", "", "2027-02-30", "2027-03-04T00:00:00Z", "0001-01-01", "9999-12-31"] {
+      expect set_last_day(cora, first, text).status() == 400
+    }
+
+    for body in ["", `{}`, `{"last_day":null}`, `{"last_day":3}`] {
+      expect cora.put("{first}/last-day", body).status() == 400
+    }
+
+    expect ana.get(first).body == before
+    expect [8, 15, 14, 16].map(it => give_until(cora, first, it).status()) == [200, 200, 400, 400]
+    expect days_in(ana.get(first)) == [0, 15]
+  })
+}
+
+test "only the curator gives more days, and only to a turn that's open" {
+  with_server(() => {
+    Studio { quilt, cora, ana, bia, caio } = open_studio(unreviewed_quilt)
+    (first, second) = (ask(ana, quilt, 0, 0, days(0, 1)), ask(bia, quilt, 0, 0, days(9, 10)))
+    (third, unknown) = (ask(caio, quilt, 1, 0), "{quilt}/requests/unknown")
+    expect [second, third].map(it => cora.get(it).text_at("status")) == ["waiting", "booked"]
+    before = cora.get("{quilt}/requests").body
+    for text in ["{on_day(3)}", "soon"] {
+      for request in [first, second, unknown] {
+        expect refusal(set_last_day(ana, request, text)) == (403, "curator_only")
+      }
+
+      expect set_last_day(cora, unknown, text).status() == 404
+      for request in [second, third] {
+        expect refusal(set_last_day(cora, request, text)) == (409, "not_open")
+      }
+    }
+
+    expect give_until(cora, first, 16).status() == 400
+    expect cora.get("{quilt}/requests").body == before
+    expect hand_in(ana, "{quilt}/tiles/0/0").status() == 204
+    expect refusal(give_until(cora, first, 3)) == (409, "not_open")
+  })
+}
+
+test "a tile that's sent back can be given more days, and its review follows them" {
+  with_server(() => {
+    Studio { quilt, cora, ana, .. } = open_studio(reviewed_quilt)
+    first = ask(ana, quilt, 0, 0, days(0, 1))
+    wait(day)
+    expect paint(ana, quilt, red).status() == 204
+    expect refusal(give_until(cora, first, 4)) == (409, "not_open")
+    expect send_back(cora, first, "Wrong file").status() == 200
+    given = give_until(cora, first, 4)
+    expect (given.status(), given.text_at("note")) == (200, "Wrong file")
+    expect given.text_at("turn.review_until") == "{on_day(6)}"
+
+    wait(day * 2)
+    expect paint(ana, quilt, red).status() == 204
+    wait(day)
+    expect send_back(cora, first, "Too dark").text_at("status") == "open"
+    expect paint(ana, quilt, blue).status() == 204
+    wait(day * 2)
+    expect ana.get(first).text_at("status") == "handed_in"
+    wait(day)
+    expect ana.get(first).text_at("status") == "finished"
+  })
+}
+
+test "the forecast takes a turn as due by its new dates" {
+  (columns, before, after) = each(
+    (3, ("pace", 5, `{"tiles":1,"days":2}`), ("pace", 11, `{"tiles":1,"days":4}`)),
+    (1, ("bookings", 1, `{"tiles":1,"days":2}`), ("bookings", 3, `{"tiles":1,"days":4}`)),
+  )
+  with_server(() => {
+    settings = unreviewed_quilt.replace(`"columns":3`, "\"columns\":{columns}")
+    Studio { quilt, cora, ana, .. } = open_studio(settings)
+    first = ask(ana, quilt, 0, 0, days(0, 1))
+    for (last_day, (basis, complete_on, pace)) in [(1, before), (3, after)] {
+      if last_day > 1 { expect give_until(cora, first, last_day).status() == 200 }
+      forecast = cora.get("{quilt}/forecast")
+      expect (forecast.text_at("basis"), forecast.json_at("pace")) == (basis, pace)
+      expect forecast.text_at("complete_on") == "{on_day(complete_on)}"
+    }
+  })
+}
+
 // Leaves a second quilt with one tile that's approved, and one that's handed in.
 fn set_up_reviews(name: Str, curator: TestClient, artist: TestClient, painter: TestClient) {
   quilt = create_quilt(curator, with_second_start(reviewed_quilt, 2).replace("Rio", name))
@@ -1200,7 +1349,7 @@ fn set_up_customer(name: Str) -> Customer {
   _ = curator.get("{quilt}/tiles/0/0")
   _ = ask(leaver, quilt, 1, 0)
   painter = add_artist(curator, quilt, "{name}_painter")
-  _ = ask(painter, quilt, 0, 1)
+  _ = give_until(curator, ask(painter, quilt, 0, 1), 2)
   _ = painter.get("{quilt}/tiles/0/1/canvas")
   for_region =
     `{"region":{"x":2,"y":0,"columns":1,"rows":2},"free_days":["2027-03-05","2027-03-06"]}`
@@ -1215,6 +1364,7 @@ fn set_up_customer(name: Str) -> Customer {
       (artist, "GET /quilts/:quilt_id/picture"),
       (artist, "GET /quilts/:quilt_id/forecast"),
       (painter, "GET /quilts/:quilt_id/tiles/:x/:y"),
+      (painter, "PUT /quilts/:quilt_id/requests/:id/last-day"),
       (painter, "POST /quilts/:quilt_id/requests/:id/approve"),
       (painter, "POST /quilts/:quilt_id/requests/:id/send-back"),
     ],

@@ -23,6 +23,7 @@ pub fn add_routes(edit router: http.Router<Text>) {
   router.read("GET /quilts/:quilt_id/requests", list_live)
   router.read("GET /quilts/:quilt_id/requests/:id", show)
   router.write("PUT /quilts/:quilt_id/requests/:id/free-days", change_free_days)
+  router.write("PUT /quilts/:quilt_id/requests/:id/last-day", change_last_day)
   router.write("DELETE /quilts/:quilt_id/requests/:id", withdraw)
   router.write("POST /quilts/:quilt_id/requests/:id/approve", approve)
   router.write("POST /quilts/:quilt_id/requests/:id/send-back", send_back)
@@ -85,6 +86,12 @@ fn find_live(state: State, viewer: Viewer, schedule: Schedule, id: Str) -> Progr
   }
 
   progress
+}
+
+fn find_open(state: State, viewer: Viewer, schedule: Schedule, id: Str) -> Tile {
+  Progress { status, turn, .. } = find(state, viewer, schedule, id)
+  if status is :open and turn is some((tile, _)) { return tile }
+  fail error.conflict("the request is {status}, and not open", code: "not_open")
 }
 
 fn find_handed_in(state: State, viewer: Viewer, schedule: Schedule, id: Str) -> Tile {
@@ -263,6 +270,29 @@ fn change_free_days(
 
     free_days = coming_days(new.free_days, schedule.board.today)
     schedule.change_free_days(id, free_days) catch refusal { fail explain(refusal) }
+    reply = describe_one(find(state, viewer, schedule, id), viewer.quilt, tx.members)
+    timekeeper.save(edit state, quilt_id, schedule)
+    http.json_of(200, reply)
+  })
+}
+
+data NewLastDay is Json { last_day: Date }
+
+fn change_last_day(
+  caller: SignedIn<Text>,
+  request: Request,
+  quilt_id: Str,
+  id: Str,
+  body: http.Later<NewLastDay>,
+) -> Response {
+  database.write(request, caller, (state, tx) => {
+    viewer = access.viewer_for(state, caller, quilt_id)
+    viewer.must_curate()
+    var schedule = timekeeper.catch_up(edit state, quilt_id, tx.now)
+    tile = find_open(state, viewer, schedule, id)
+
+    last_day = body.read().last_day.day_number()
+    schedule.extend(tile, last_day) catch refusal { fail explain(refusal) }
     reply = describe_one(find(state, viewer, schedule, id), viewer.quilt, tx.members)
     timekeeper.save(edit state, quilt_id, schedule)
     http.json_of(200, reply)
