@@ -1325,6 +1325,75 @@ test "the forecast takes a turn as due by its new dates" {
   })
 }
 
+test "whether a turn can be given more days goes by the clock, even if the job is late" {
+  with_server(() => {
+    Studio { quilt, cora, ana, bia, .. } = open_studio(with_second_start(unreviewed_quilt, 1))
+    (first, second) = (ask(ana, quilt, 0, 0), ask(bia, quilt, 1, 0))
+    move_clock(day * 2)
+    expect refusal(give_until(cora, first, 3)) == (409, "not_open")
+    expect standing(bia, second) == "booked on (1, 0) for day 2"  // So the job hasn't run.
+    expect days_in(give_until(cora, second, 4)) == [2, 4]
+    expect standing(ana, first) == "missed on (0, 0) for day 0"
+  })
+}
+
+test "days that are given in the last moment save the turn, and its neighbor doesn't open" {
+  with_server(() => {
+    // Bia has a starting tile, so her turn would open whatever became of Ana's.
+    Studio { quilt, cora, ana, bia, .. } = open_studio(with_second_start(unreviewed_quilt, 1))
+    (first, second) = (ask(ana, quilt, 0, 0), ask(bia, quilt, 1, 0))
+    midnight = time.parse(ana.get(first).text_at("turn.deadline")) else panic("it's a time")
+    wait(midnight - 500ms - Clock.now())
+
+    // Bia asks for her canvas after midnight, while the new last day is still being saved.
+    set_disk_fault(:slow(2s))
+    replies = tasks.map_index(2, i => {
+      if i == 0 { return give_until(cora, first, 2) }
+      wait(1s)
+      bia.get("{quilt}/tiles/1/0/canvas")
+    })
+
+    expect replies.map(reply => reply.status()) == [200, 403]
+    wait(1m)
+    expect [first, second].map(it => standing(cora, it))
+      == ["open on (0, 0) for day 0", "booked on (1, 0) for day 3"]
+  })
+}
+
+test "when two last days are given as the tile is handed in, the latest that was accepted stands" {
+  with_server(() => {
+    Studio { quilt, cora, ana, .. } = open_studio(unreviewed_quilt)
+    first = ask(ana, quilt, 0, 0)
+    replies = simulate(only: [], () => tasks.map_index(3, i => match i {
+      0 => give_until(cora, first, 3)
+      1 => give_until(cora, first, 5)
+      else => hand_in(ana, "{quilt}/tiles/0/0")
+    }))
+
+    ended = ana.get(first)
+    expect ended.text_at("status") == "finished"
+    match replies.map(reply => reply.status()) {
+      [200 | 400 | 409, 200, 204] => expect days_in(ended) == [0, 5]
+      [200, 409, 204] => expect days_in(ended) == [0, 3]
+      other => expect other == [409, 409, 204] and days_in(ended) == [0, 1]
+    }
+  })
+}
+
+test "whatever fails, more days and the shift that they cause are saved together or not at all" {
+  with_server(() => {
+    Studio { quilt, cora, ana, bia, .. } = open_studio(unreviewed_quilt)
+    (first, second) = (ask(ana, quilt, 0, 0), ask(bia, quilt, 1, 0))
+    reply = simulate(() => give_until(cora, first, 3))
+    found = [first, second].map(it => days_in(cora.get(it)))
+    expect found == [[0, 3], [4, 5]]
+      or (found == [[0, 1], [2, 3]] and reply.end is not :status(200))
+
+    expect give_until(cora, first, 3).status() == 200
+    expect [first, second].map(it => days_in(cora.get(it))) == [[0, 3], [4, 5]]
+  })
+}
+
 // Leaves a second quilt with one tile that's approved, and one that's handed in.
 fn set_up_reviews(name: Str, curator: TestClient, artist: TestClient, painter: TestClient) {
   quilt = create_quilt(curator, with_second_start(reviewed_quilt, 2).replace("Rio", name))
