@@ -75,7 +75,7 @@ pub type Board { pub readonly layout: Layout, pub readonly today: Day, pub reado
     turn.stage is :booked or @layout.starts.has(tile) or has_finished_neighbor(@turns, tile)
   }
   claim every method { @follows(old self) }
-  claim every method except [hand_in, finish, release] { @keeps_open_turns_of(old self) }
+  claim every method except [extend, hand_in, finish, release] { @keeps_open_turns_of(old self) }
   claim every method except [reopen, finish, release] { @keeps_reviews_of(old self) }
   claim every method except [book] {
     every tile, _ in @turns { (old @turns).has(tile) }
@@ -174,6 +174,12 @@ pub spec fn Board.has_only_moved(self, earlier: Board, tile: Tile, stage: Stage)
     }
 }
 
+// The turn on this tile has this last day now, and is otherwise as it was.
+pub spec fn Board.has_extended(self, earlier: Board, tile: Tile, last_day: Day) -> Bool {
+  earlier.turns.get(tile) is some(turn)
+    and @turns.get(tile) == Turn { ..turn, days: Days { first: turn.days.first, last: last_day } }
+}
+
 pub fn Board.book(edit self, tile: Tile, take turn: Turn) {
   proved require turn.stage is :booked and @has_room_for(tile, turn.artist, turn.days)
   proved require holes.encloses_nothing(@layout.grid, @turns.keys(), tile)
@@ -198,6 +204,16 @@ pub fn Board.open(edit self, tile: Tile) -> Bool {
 // Gives an open turn a later last day. Any neighbor that's in the way has to be released first.
 pub fn Board.extend(edit self, tile: Tile, last_day: Day) {
   require @turns.get(tile) is some(open) and open.stage is :open and open.days.last < last_day
+  proved require @turns.get(tile) is some(turn)
+    and not any_neighbor(
+      @turns,
+      tile,
+      other => other.is_in_the_way(Days { ..turn.days, last: last_day }, @layout.review_days),
+    )
+  claim @has_extended(old self, tile, last_day)
+  claim every other: Tile {
+    other == tile or @turns.get(other) == (old @turns).get(other)
+  }
 
   @turns[tile].days.last = last_day
 }

@@ -27,9 +27,14 @@ pub fn Days.overlaps_if_extended(self, other: Days, extra: Int) -> Bool {
   @first <= i128(other.last) + extra and other.first <= i128(@last) + extra
 }
 
+// Whether the `length` days from the first of these on are all free.
+pub spec fn Days.begins_with_run_of(self, free_days: [Day], length: Int) -> Bool {
+  every day in @first..@first + length { free_days.has(day) }
+}
+
 // Whether these are exactly `length` days, and all of them free.
 pub spec fn Days.is_run_of(self, free_days: [Day], length: Int) -> Bool {
-  @last - @first + 1 == length and every day in @first..=@last { free_days.has(day) }
+  @last - @first + 1 == length and @begins_with_run_of(free_days, length)
 }
 
 // Every run of `length` consecutive days among `free_days`, earliest first.

@@ -35,7 +35,9 @@ pub type Refusal = too_few_days | no_tile_left | turn_is_open | bad_last_day
 pub type Schedule { pub readonly board: Board, pub readonly requests: List<TileRequest> }
   claim every method { @board.follows(old @board) }
   claim every method except [begin_day] { @board.today == old @board.today }
-  claim every method except [withdraw, hand_in, finish] { @board.keeps_open_turns_of(old @board) }
+  claim every method except [withdraw, extend, hand_in, finish] {
+    @board.keeps_open_turns_of(old @board)
+  }
   claim every method except [withdraw, finish, send_back] { @board.keeps_reviews_of(old @board) }
   claim every method except [end, book] {
     if (old self).is_sound() { @is_sound() }
@@ -48,12 +50,15 @@ pub type Schedule { pub readonly board: Board, pub readonly requests: List<TileR
 
 pub Schedule is store.Row
 
+// A turn is booked on free days. Once it has opened, it may have up to 14 more of any kind.
 spec fn TileRequest.allows(self, tile: Tile, turn: Turn, turn_days: Int) -> Bool {
+  added_days = turn.days.last - turn.days.first + 1 - turn_days
   turn.request_id == @id
     and turn.artist == @artist
     and 0 <= tile.x - @region.x < @region.columns
     and 0 <= tile.y - @region.y < @region.rows
-    and turn.days.is_run_of(@free_days, turn_days)
+    and turn.days.begins_with_run_of(@free_days, turn_days)
+    and 0 <= added_days <= if turn.stage is :booked { 0 } else { 14 }
 }
 
 // Each unfinished turn is what a live request asked for, and is that request's only turn. This
@@ -180,28 +185,27 @@ pub fn Schedule.withdraw(edit self, ids: [Text]) -> List<Ended> {
 // neighboring tiles or its artist's others.
 pub fn Schedule.extend(edit self, tile: Tile, last_day: Day) {
   require @board.turns.get(tile)?.stage == :open
+  claim succeeds
+    == ((old @board).turns.get(tile) is some(turn)
+      and turn.days.last <= last_day < turn.days.first + @board.layout.turn_days + 14)
+  claim if succeeds { @board.has_extended(old @board, tile, last_day) }
+  claim if fails or (old @board).turns.get(tile)?.days.last == last_day {
+    identical(self, old self)
+  }
+
+  claim @requests == old @requests
+  claim every other, turn in old @board.turns {
+    if turn.stage is :open | :handed_in and other != tile { @board.turns.get(other) == turn }
+  }
 
   Turn { artist, days, .. } = copy @board.turns[tile]
   latest = @board.layout.booked_until(days) + max_added_days
   if not days.last <= last_day <= latest { fail Refusal.bad_last_day }
   if last_day == days.last { return }
 
-  longer = Days { ..days, last: last_day }
-  var displaced = Map<Text, Tile>()
-  for id, (other, turn) in @bookings() {
-    is_in_the_way = if other.distance_to(tile) == 1 {
-      turn.is_in_the_way(longer, @board.layout.review_days)
-    } else {
-      turn.artist == artist and turn.days.overlaps(longer)
-    }
-
-    if turn.stage is :booked and is_in_the_way {
-      @board.release(other)
-      displaced[id] = other
-    }
-  }
-
+  displaced = @make_way(tile, artist, Days { ..days, last: last_day })
   @board.extend(tile, last_day)
+  prove if (old self).is_sound() { @is_sound() }
   @replan(displaced)
 }
 
@@ -412,4 +416,47 @@ fn Schedule.release_unsupported(edit self, edit displaced: Map<Text, Tile>) {
     @board.release(tile)
     displaced[turn.request_id] = tile
   }
+}
+
+// Releases each booked turn that would keep this artist from drawing this tile on these days, and
+// returns their tiles.
+fn Schedule.make_way(edit self, tile: Tile, artist: Str, days: Days) -> Map<Text, Tile> {
+  claim @is_release_from(old self)
+  claim every other, turn in old @board.turns {
+    turn.stage is :booked or @board.turns.get(other) == turn
+  }
+
+  claim every other, turn in @board.turns {
+    if turn.stage is :booked and other.distance_to(tile) == 1 {
+      not turn.is_in_the_way(days, @board.layout.review_days)
+    }
+  }
+
+  turns = copy @board.turns
+  var displaced = Map<Text, Tile>()
+  for other, turn in turns {
+    invariant @is_release_from(old self)
+    invariant every at, earlier in old @board.turns {
+      if earlier.stage is not :booked or _rest.has(at) { @board.turns.get(at) == earlier }
+    }
+
+    invariant every at, kept in @board.turns {
+      if kept.stage is :booked and at.distance_to(tile) == 1 and not _rest.has(at) {
+        not kept.is_in_the_way(days, @board.layout.review_days)
+      }
+    }
+
+    is_in_the_way = if other.distance_to(tile) == 1 {
+      turn.is_in_the_way(days, @board.layout.review_days)
+    } else {
+      turn.artist == artist and turn.days.overlaps(days)
+    }
+
+    if turn.stage is :booked and is_in_the_way {
+      @board.release(other)
+      displaced[turn.request_id] = other
+    }
+  }
+
+  displaced
 }
