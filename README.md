@@ -72,6 +72,7 @@ as $cora $quilt/picture > picture.ppm
 | `GET …/history` | both | Lists those that are `finished`, `missed`, `withdrawn`, `rejected` or `unfilled`, newest first |
 | `GET …/requests/:id` | both | Shows a request's `status`, any `note`, and its `turn`: the tile, days, deadline and any `review_until` |
 | `PUT …/requests/:id/free-days` | artist | Replaces its `free_days`, until its turn opens |
+| `PUT …/requests/:id/last-day` | curator | Gives an `open` turn a later `last_day`, by at most 14 days in all |
 | `DELETE …/requests/:id` | both | Withdraws it, and releases its tile. If its turn had opened, it stays in the history |
 | `POST …/requests/:id/approve` | curator | Finishes a tile that's `handed_in`, for good |
 | `POST …/requests/:id/send-back` | curator | Discards a tile that's `handed_in`, with a `note` of 1 to 500 characters |
@@ -92,19 +93,25 @@ curator sees it, alone and in the picture. If it's sent back before the deadline
 again. After the deadline it's `rejected`, and its tile is released. **If the curator hasn't decided
 by the end of `review_until`, it's approved,** even if the server was down.
 
+The curator may give an `open` turn more days, which needn't be free days. Its deadline and any
+review days then follow its new `last_day`, which can't be moved back. **Booked turns that are in
+the way shift,** on neighboring tiles or the same artist's others, and so do those that depended on
+them. One that has no other days goes back to `waiting`, and may end `unfilled`.
+
 An artist sees and changes only their own requests. Pictures are binary PPM files (P6, 8 bits a
 sample). If a list has a `next`, pass it as `?from=` to get more. An error has an `error` code and a
 `message`.
 
 The forecast counts the tiles that are `finished`, `handed_in`, `open`, `booked` and `unclaimed`. It
-takes a turn's review days as part of the turn. Its `basis` says where its `complete_on` comes from:
+takes a turn's review days as part of the turn, and a turn that was given more days as due by its
+new dates. Its `basis` says where its `complete_on` comes from:
 
 - `complete`: the day that the last tile was finished.
 - `bookings`: every tile is claimed, and this is the last turn's last day.
-- `pace`: the tiles that are finished or due within 28 days of today, or one turn if that's more,
-  set a pace, whose days are counted back in whole turns. The tiles that are unclaimed or due later
-  are expected at that pace. The date is no sooner than the last booking, or than whole turns could
-  reach every tile.
+- `pace`: the tiles that are finished or due within 28 days of today, or one usual turn if that's
+  more, set a pace, whose days are counted back in whole turns. The tiles that are unclaimed or due
+  later are expected at that pace. The date is no sooner than the last booking, or than whole turns
+  could reach every tile.
 - `stalled`: nothing is finished or due within those days, so there's no date.
 
 It also lists any `holes`, and under `needs_new_artist` the tiles that nobody may take, because
@@ -131,21 +138,26 @@ Of every schedule that the server can hold (src/board.stet):
   if that's more (10).
 - After moving to a new day, no turn is booked or open past its deadline (7), or `handed_in` past
   its `review_until`.
-- No new day, booking or shift takes an open turn from its artist before its last day is over, and
-  nor does withdrawing, handing in, finishing or sending back another (src/schedule.stet).
+- No new day, booking or shift alters an open turn or takes it from its artist before its last day
+  is over, counting any days that it was given (13). Nor does withdrawing, handing in, finishing,
+  sending back or giving more days to another (src/schedule.stet).
 - None of those takes away a turn that's `handed_in`, either. If a new day ends its review, it's
   finished as of its `review_until`.
 - Sending a tile back opens its turn again just if the deadline hasn't passed, and then no other
   turn changes. Nor does one when a tile is handed in for review.
+- An open turn's new last day is accepted just if it's no earlier than its present one (14), and at
+  most 14 days after the one that it was booked with. Nothing else about that turn changes, and nor
+  do any request's free days. A refusal changes nothing, and nor does the day that it already has.
 
 Of the stored data, for every route and job, including any that's added later (src/state.stet):
 
 - A schedule has the layout that its quilt was created with, is never removed, never goes back a
   day, and never loses or alters a finished turn (7, 12). This is also checked on every change.
 - Each unfinished turn belongs to a live request of the same artist, and is its only turn. It lies
-  in that request's region, and takes exactly `turn_days` of its free days (6). Each live request's
-  artist is in the quilt. The proof is that a new server starts out this way and that every change
-  keeps it so, and it doesn't inspect rows that an earlier build saved.
+  in that request's region, and begins with `turn_days` of its free days (6). It has no other days
+  until it opens, and then at most 14. Each live request's artist is in the quilt. The proof is that
+  a new server starts out this way and that every change keeps it so, and it doesn't inspect rows
+  that an earlier build saved.
 
 Of who sees pixels (4 and 11, in src/access.stet and src/main.stet):
 
@@ -165,7 +177,8 @@ These are in src/state.stet, and a change that breaks one is refused.
 - In a quilt with reviews, a tile is finished only after it's handed in, and only by the curator or
   by the end of its review.
 - A turn that's been saved as open stays open or `handed_in`, or goes into the history with its tile
-  and days (8).
+  and days (8). Its days don't change, except that an open turn's last day may move later.
+- Only the curator gives a turn more days than it was booked for (14).
 - With `CURATORS` set, nobody else creates a quilt (9). Reading that setting and matching its names
   are only tested.
 - A quilt's settings and history never change, only the curator adds artists, and a curator doesn't
@@ -183,7 +196,7 @@ Each new request is also checked to have an id of its own, which the proof of ru
   the proofs. Who gets which tile and days, who gets a released tile, which turns shift, who is then
   first in line and which requests end are compared with a slow, plain model (src/model.tests) on
   random histories.
-- That an artist has one turn at a time.
+- That an artist has one turn at a time, even when one is given more days.
 - That a turn is in the history if it opens and ends in one change, as it can when midnight's job is
   late, and that it's saved as open before its canvas is shown.
 - That the approvals that a canvas relies on are saved before it's shown, so that no rejection from
@@ -191,8 +204,9 @@ Each new request is also checked to have an id of its own, which the proof of ru
 - That only the curator sends a tile back, and that its request keeps the latest note.
 - That a request is stored with the region and days that were sent, and is withdrawn only by its
   artist or the curator.
-- That a route catches up with the clock before it changes a schedule, so a late tile or decision is
-  refused.
+- That a route catches up with the clock before it changes a schedule, so a late tile, decision or
+  last day is refused.
+- That the `last_day` that's sent is the one that's given to the turn, and shows wherever it does.
 - Which day it is. Deadlines are tried in every time zone at each change of its clocks until 2040,
   and on the server in seven zones, with a late job, and with a clock that's set back.
 - That a canvas has every strip that it should, each in its place, and that a tile is stored as it
@@ -202,5 +216,5 @@ Each new request is also checked to have an id of its own, which the proof of ru
 - Signing in, keeping quilts and artists' requests apart, simultaneous requests, crashes and disk
   faults.
 - That data from before there were reviews still opens, as a quilt that has none.
-- The largest quilt and queue, on the built server (test/largest.py, test/longest_queue.py and
-  test/most_reviews.py), and the largest picture (slow/largest_picture.sh).
+- The largest quilt and queue, on the built server (test/largest.py, test/longest_queue.py,
+  test/most_reviews.py and test/most_days.py), and the largest picture (slow/largest_picture.sh).
