@@ -1,6 +1,5 @@
 // These tests run the real server on a simulated network, disk and clock. Each begins on
 // 2027-03-01 at 09:00 UTC.
-import arrays
 import json
 import tasks
 import time { Date }
@@ -1190,8 +1189,8 @@ fn give_until(curator: TestClient, request: Str, last_day: Int) -> Reply {
 }
 
 // The first and last day of the turn at this path in a reply.
-fn days_in(reply: Reply, turn: Str = "turn") -> [Int; 2] {
-  arrays.map(["first_day", "last_day"], field => {
+fn days_in(reply: Reply, turn: Str = "turn") -> List<Int> {
+  ["first_day", "last_day"].map(field => {
     date = Date.parse(reply.text_at("{turn}.{field}")) else panic("it's a date")
     Int(date.day_number() - on_day(0).day_number())
   })
