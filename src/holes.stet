@@ -53,6 +53,7 @@ pub fn Survey.new(grid: Grid, claimed: [Tile]) -> Survey {
   }
 
   for done, tile in claimed {
+    // Just the claimed tiles so far are marked, and the search hasn't begun.
     invariant survey.grid == grid and survey.is_fresh(claimed[..done])
 
     survey.mark(tile, :claimed)
@@ -61,6 +62,7 @@ pub fn Survey.new(grid: Grid, claimed: [Tile]) -> Survey {
   spec fresh = survey
   tiles = grid.tiles()
   for done, tile in tiles {
+    // The search only adds to the survey, and each visit is complete before the next begins.
     invariant survey.extends(fresh) and survey.has_explored_since(fresh)
     invariant survey.keeps_guards_of(fresh)
     invariant every earlier in tiles[..done] {
@@ -118,8 +120,10 @@ fn Survey.visit(edit self, tile: Tile, depth: Int) -> Int {
       if tile.neighbor(earlier) is some(next) { @at(next) is not :unreached }
     }
 
-    // The two halves of the argument: one for a visit inside a pocket, and one for a visit outside.
+    // One half of the argument is for a visit inside a pocket.
     invariant @stays_fenced(old self, tile, depth, least)
+
+    // The other is for a visit outside.
     invariant @stays_guarded(old self, tile)
 
     neighbor = @grid.neighbor(tile, side) else continue
