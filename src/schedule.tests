@@ -395,6 +395,23 @@ test "whatever sets off new bookings, they don't close a ring around an unclaime
   expect schedule.board.turns.size == 3
 }
 
+test "a surrounded tile whose turn more days leave no room for is a hole, until it's booked again" {
+  (north, middle) = (Tile { x: 1, y: 0 }, Tile { x: 1, y: 1 })
+  others: List<Tile> = [Tile { x: 0, y: 1 }, Tile { x: 2, y: 1 }, Tile { x: 1, y: 2 }]
+  grid = Grid { columns: 3, rows: 3 }
+  var schedule = Schedule(Layout { grid, starts: [north] + others, turn_days: 2 }, 0)
+  schedule.ask("ana", Region { x: 1, y: 0 })
+  schedule.ask("bia", Region { x: 1, y: 1 }, last: 3)
+  for artist, tile in others { schedule.ask("{artist}", Region { x: tile.x, y: tile.y }) }
+
+  before = copy schedule.board
+  schedule.extend(north, 2)
+  expect model.holes(grid, schedule.board.turns.keys()) == [middle]
+  expect_no_hole_from_booking(before, schedule.board)
+  schedule.change_free_days("bia", [8, 9])
+  expect schedule.board.turns[middle].artist == "bia"
+}
+
 fn expect_sound(schedule: Schedule) {
   Board { layout, today, turns } = schedule.board
   expect schedule.bookings().size == turns.count((_, turn) => turn.stage is not :finished(_))
@@ -419,7 +436,8 @@ fn expect_no_hole_from_booking(before: Board, after: Board) {
   grid = before.layout.grid
   stayed = before.turns.keys().filter(tile => {
     (was, now) = (before.turns[tile], after.turns.get(tile) else return false)
-    (was.request_id, was.days) == (now.request_id, now.days)
+    has_gained_days = was.stage is :open and was.days.first == now.days.first
+    was.request_id == now.request_id and (was.days == now.days or has_gained_days)
   })
 
   left_by_releases = model.holes(grid, stayed)
