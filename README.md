@@ -124,49 +124,53 @@ their word, and cover calls that don't panic. A change that panics saves nothing
 
 ### Proved
 
-Of every schedule that the server can hold (src/board.stet):
+Of every schedule that the server can hold (src/board.stet and src/schedule.stet). "Today" is the
+day that the schedule has reached, and keeping that up with the clock is only tested.
 
 - Two tiles that share an edge never have open turns at once (1), and never have the same
   artist (3).
-- No turn is open beside a tile that's `handed_in` (11), and two unfinished neighbors share no day,
+- No turn is open beside a tile that's `handed_in` (11). Two unfinished neighbors share no day,
   counting their review days.
-- An open turn is on a starting tile or beside a finished one (2), and the schedule's day is one of
-  its days.
-- No booking turns an unclaimed tile into a hole, whatever led to it (5, and src/holes.stet).
-  Releasing a tile still can.
-- No turn is booked or shifted to begin more than 28 days after the schedule's day, or `turn_days`
-  if that's more (10).
-- After moving to a new day, no turn is booked or open past its deadline (7), or `handed_in` past
-  its `review_until`.
-- No new day, booking or shift alters an open turn or takes it from its artist before its last day
-  is over, counting any days that it was given (13). Nor does withdrawing, handing in, finishing,
-  sending back or giving more days to another (src/schedule.stet).
-- None of those takes away a turn that's `handed_in`, either. If a new day ends its review, it's
-  finished as of its `review_until`.
-- Sending a tile back opens its turn again just if the deadline hasn't passed, and then no other
-  turn changes. Nor does one when a tile is handed in for review.
-- An open turn's new last day is accepted just if it's no earlier than its present one (14), and at
-  most 14 days after the one that it was booked with. Nothing else about that turn changes, and nor
-  do any request's free days. A refusal changes nothing, and nor does the day that it already has.
+- An open turn is on a starting tile or beside a finished one (2).
+- A turn is never open before its first day or after its deadline (7), and never `handed_in` after
+  its `review_until`. That no turn is booked for days that are past is only tested.
+- No booking turns an unclaimed tile into a hole (5, and src/holes.stet). A surrounded tile can
+  still become one when its turn is released or shifted.
+- No turn is booked or shifted to begin more than 28 days after today, or `turn_days` if that's
+  more (10).
+- An open turn stays open until its deadline, counting any days that it was given, unless it's
+  handed in or withdrawn (13). No new day, booking or change to another turn alters it before then.
+- A `handed_in` turn stays so until it's approved, sent back or withdrawn. If its review runs out
+  first, it's finished as of its `review_until`.
+- Sending a tile back opens its turn again if the deadline hasn't passed, and never otherwise.
+  Opening it again changes no other turn, and nor does handing a tile in for review.
+- An open turn's new last day is accepted if it's no earlier than its present one (14) and at most
+  14 days after the one that it was booked with, and is refused otherwise. Nothing else about that
+  turn changes, and nor do anyone's free days. A refusal changes nothing, and nor does giving the
+  last day that it already has.
 
 Of the stored data, for every route and job, including any that's added later (src/state.stet):
 
-- A schedule has the layout that its quilt was created with, is never removed, never goes back a
-  day, and never loses or alters a finished turn (7, 12). This is also checked on every change.
-- Each unfinished turn belongs to a live request of the same artist, and is its only turn. It lies
-  in that request's region, and begins with `turn_days` of its free days (6). It has no other days
-  until it opens, and then at most 14. Each live request's artist is in the quilt. The proof is that
-  a new server starts out this way and that every change keeps it so, and it doesn't inspect rows
-  that an earlier build saved.
+- A quilt's schedule is never removed and never goes back a day. It keeps the quilt's size, starting
+  tiles, `turn_days` and `review_days`.
+- A finished turn is never lost or altered (7, 12). That its pixels are kept isn't proved, but is
+  checked on every change.
+- Each unfinished turn belongs to a request that's under way, by the same artist, and is that
+  request's only turn. The artist is still in the quilt (6).
+- That turn lies in its request's region, and is booked for exactly `turn_days` of its free
+  days (6). It gains days only once it has opened, and at most 14.
+
+The last two are proved of a new server and of every change, so they don't vouch for data that an
+earlier build saved.
 
 Of who sees pixels (4 and 11, in src/access.stet and src/main.stet):
 
-- Stored pixels are read by just two functions, and neither reads any if it refuses.
-- The one for whole tiles answers the quilt's curator and nobody else.
-- The one for strips answers just the artist whose turn on that tile is open, in that quilt's
-  schedule as it stands at the time that the canvas route reads from the clock. Each strip is, byte
-  for byte, the `strip_width` rows or columns along the near edge of a neighbor in the same quilt
-  that's finished in that schedule, and so not `handed_in`.
+- Stored pixels are read in just two ways: as whole tiles, and as the strips for a canvas. A refused
+  call reads none.
+- Only a quilt's curator gets its whole tiles.
+- Only the artist whose turn on a tile is open when they ask gets the strips around it.
+- Each strip is exactly the `strip_width` rows or columns along the near edge of a finished neighbor
+  in the same quilt. A tile that's only `handed_in` shows none.
 
 ### Checked on every change
 
@@ -196,6 +200,8 @@ Each new request is also checked to have an id of its own, which the proof of ru
   the proofs. Who gets which tile and days, who gets a released tile, which turns shift, who is then
   first in line and which requests end are compared with a slow, plain model (src/model.tests) on
   random histories.
+- That a `booked` turn keeps its days unless it has to shift. That doesn't hold yet when another
+  artist moves their turn earlier, and the model agrees with the mistake (REVIEWS.md).
 - That an artist has one turn at a time, even when one is given more days.
 - That a turn is in the history if it opens and ends in one change, as it can when midnight's job is
   late, and that it's saved as open before its canvas is shown.
