@@ -114,13 +114,23 @@ test "however fast the curator is, a row is expected to grow one turn and review
   expect outlook(board) == (:pace, 44)
 }
 
-test "more days don't widen the window that the pace is measured in" {
-  var board = booked(3, 1, [0], turn_days: 20)
+test "a turn that's given more days still sets the pace, however far off it's due" {
+  var board = booked(3, 1, [0], turn_days: 16)
   expect board.open(Tile { x: 0, y: 0 })
   board.extend(Tile { x: 0, y: 0 }, 29)
-  expect outlook(board) == (:stalled, none)
-  board.begin_day(1)
-  expect outlook(board) == (:pace, 89)
+  pace = Pace { tiles: 1, days: Days { first: 0, last: 29 } }
+  expect Forecast.of(board) == Forecast { basis: :pace, complete_on: 89, pace }
+}
+
+test "more days for one artist don't make the picture a year earlier" {
+  var board = booked(8, 8, [0], turn_days: 20)
+  draw(edit board, 0)
+  next = Tile { x: 1, y: 0 }
+  board.book(next, Turn { request_id: "bia", artist: "bia", days: Days { first: 0, last: 19 } })
+  expect board.open(next) and outlook(board) == (:pace, 639)
+  board.extend(next, 29)
+  pace = Pace { tiles: 2, days: Days { first: 0, last: 29 } }
+  expect Forecast.of(board) == Forecast { basis: :pace, complete_on: 959, pace }
 }
 
 test "turns that are booked far ahead still take their time" {
