@@ -1,3 +1,4 @@
+import random
 import ./board { ReviewDays, TurnDays }
 import ./grid { Grid, Length }
 
@@ -131,6 +132,47 @@ test "more days for one artist don't make the picture a year earlier" {
   board.extend(next, 29)
   pace = Pace { tiles: 2, days: Days { first: 0, last: 29 } }
   expect Forecast.of(board) == Forecast { basis: :pace, complete_on: 959, pace }
+}
+
+test "the pace counts each turn that's under way, and all that's due by then" (
+  turn_days: TurnDays,
+  review_days: ReviewDays,
+  seed: u64,
+) {
+  var rng = random.new(seed)
+  starts = List.filled_by(8, n => Tile { x: 2 * n, y: 0 })
+  grid = Grid { columns: 16, rows: 1 }
+  var board = Board(Layout { grid, starts, turn_days, review_days }, 0)
+  for tile in starts {
+    first = board.today + rng.below(2) * rng.below(29)
+    days = Days { first, last: first + turn_days - 1 }
+    board.book(tile, Turn { request_id: "{tile.x}", artist: "{tile.x}", days })
+    if board.open(tile) {
+      if rng.below(2) == 0 { board.extend(tile, days.last + 1 + rng.below(14)) }
+      if review_days > 0 and rng.below(2) == 0 { board.hand_in(tile) }
+      if rng.below(3) == 0 { _ = board.finish(tile) }
+    }
+
+    if rng.below(2) == 0 { board.begin_day(board.today + 1 + rng.below(20)) }
+    expect_pace_of_work_under_way(board)
+  }
+}
+
+fn expect_pace_of_work_under_way(board: Board) {
+  (turns, layout) = (board.turns.values(), board.layout)
+  under_way = turns.filter(turn => turn.stage is :open | :handed_in)
+  if under_way.is_empty() { return }
+  Pace { tiles, days } = Forecast.of(board).pace else panic("work is under way, with no pace")
+  expect under_way.all(turn => days.has(turn.days.last + layout.review_days))
+  expect tiles == turns.count(turn => {
+    days.has(if turn.stage is :finished(day) { day } else { turn.days.last + layout.review_days })
+  })
+
+  // It looks back 28 days or one turn, rounded up to whole turns, but not past the first turn.
+  length = layout.turn_days + layout.review_days
+  back_to = board.today - max(28, length)
+  expect back_to - length < days.first
+  expect days.first <= back_to or turns.all(turn => days.first <= turn.days.first)
 }
 
 test "turns that are booked far ahead still take their time" {
