@@ -84,8 +84,6 @@ More days
   or if it's the same artist's and would share a drawing day. It shifts at once, along with the
   turns that depended on it. Their tiles aren't offered as released ones are, but like those, one
   that's surrounded and isn't booked again becomes a hole.
-- The forecast looks no further ahead for a turn that has more days. So if that's the only recent
-  work, and is now due beyond the pace's window, the forecast is `stalled` until it comes within it.
 
 Shifting
 - A booked turn loses its days only if no neighbor would be finished in time, its artist is no

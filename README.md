@@ -109,10 +109,14 @@ new dates. Its `basis` says where its `complete_on` comes from:
 - `complete`: the day that the last tile was finished.
 - `bookings`: every tile is claimed, and this is the last turn's last day.
 - `pace`: the tiles that are finished or due within 28 days of today, or one usual turn if that's
-  more, set a pace, whose days are counted back in whole turns. The tiles that are unclaimed or due
-  later are expected at that pace. The date is no sooner than the last booking, or than whole turns
-  could reach every tile.
+  more, set a pace, whose days are counted back in whole turns. Those days reach on to when each
+  `open` or `handed_in` turn is due, and all that's due by then counts. The tiles that are unclaimed
+  or due later are expected at that pace. The date is no sooner than the last booking, or than whole
+  turns could reach every tile.
 - `stalled`: nothing is finished or due within those days, so there's no date.
+
+**A date that rests on few tiles can swing widely with one booking,** even by years. The reply's
+`pace` says how many `tiles` it rests on.
 
 It also lists any `holes`, and under `needs_new_artist` the tiles that nobody may take, because
 every artist already has one beside them.
@@ -218,7 +222,7 @@ Each new request is also checked to have an id of its own, which the proof of ru
 - That a canvas has every strip that it should, each in its place, and that a tile is stored as it
   was handed in.
 - The forecast. For tiles drawn one straight after another it's exact, with any length of turn, and
-  with reviews that take all their days.
+  with reviews that take all their days. On random quilts, it counts every turn that's under way.
 - Signing in, keeping quilts and artists' requests apart, simultaneous requests, crashes and disk
   faults.
 - That data from before there were reviews still opens, as a quilt that has none.

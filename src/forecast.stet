@@ -47,7 +47,10 @@ pub fn Forecast.of(board: Board) -> Forecast {
 fn pace_of(turns: [Turn], today: Day, layout: Layout) -> Pace? {
   (ends, reach) = (turns.map(turn => end_day(turn, layout)), max(pace_window, turn_length(layout)))
   window = Days { first: today - reach, last: today + reach }
-  last = max(today, try ends.filter(day => window.has(day)).max())
+
+  // A turn that was given more days may be due beyond the window.
+  under_way = turns.filter(turn => turn.is_open_or_handed_in()).map(turn => end_day(turn, layout))
+  last = max(today, try (ends.filter(day => window.has(day)) + under_way).max())
 
   // It looks back by whole turns, or a tile would count with only some of the days that it took.
   length = (last - window.first + 1).round_up(turn_length(layout))
