@@ -1393,6 +1393,51 @@ test "whatever fails, more days and the shift that they cause are saved together
   })
 }
 
+// Asks for the first tile, and withdraws the turn that opens, this many times.
+fn ask_and_withdraw(artist: TestClient, quilt: Str, times: Int) {
+  for _ in 0..times {
+    expect artist.delete(ask(artist, quilt, 0, 0, days(0, 1))).status() == 204
+  }
+}
+
+fn history_size(viewer: TestClient, quilt: Str) -> Int {
+  var size = 0, cursor = ""
+  loop {
+    page = viewer.get("{quilt}/history?from={cursor.percent_encode()}")
+    size += page.int_at("requests.size")
+    if not page.body.contains(`"next":`) { return size }
+    cursor = page.text_at("next")
+  }
+}
+
+test "an artist with 1,000 unfinished requests in a quilt's history can't ask there again" {
+  set_time_limit(120s)
+  with_server(() => {
+    Studio { quilt, cora, ana, bia, .. } = open_studio(with_second_start(unreviewed_quilt, 2))
+    booked = ask(ana, quilt, 2, 0, days(2, 3))
+    ask_and_withdraw(ana, quilt, 1_000)
+    before = cora.get("{quilt}/requests").body
+    refused = send_request(ana, quilt, 0, 0, days(0, 1))
+    expect refused.status() == 409 and refused.text_at("error") == "history_full"
+    expect cora.get("{quilt}/requests").body == before
+
+    other = create_quilt(cora)
+    expect cora.put("{other}/artists/ana", "").status() == 204
+    expect send_request(bia, quilt, 0, 0, days(9, 10)).status() == 201
+    expect send_request(ana, other, 0, 0).status() == 201
+
+    wait(day * 2)
+    expect hand_in(ana, "{quilt}/tiles/2/0").status() == 204
+    expect standing(ana, booked) == "finished on (2, 0) for day 2"
+    expect cora.delete("{quilt}/artists/ana").status() == 204
+    expect cora.put("{quilt}/artists/ana", "").status() == 204
+    kill()
+    start([])
+    expect refusal(send_request(ana, quilt, 0, 0)) == (409, "history_full")
+    expect history_size(ana, quilt) == 1_001
+  })
+}
+
 // Leaves a second quilt with one tile that's approved, and one that's handed in.
 fn set_up_reviews(name: Str, curator: TestClient, artist: TestClient, painter: TestClient) {
   quilt = create_quilt(curator, with_second_start(reviewed_quilt, 2).replace("Rio", name))
