@@ -54,6 +54,15 @@ pub ScheduleIndexes is store.Indexes<Text, StoredSchedule> {
   fn add_keys(edit self, _id: Text, stored: StoredSchedule) { @midnight.add(stored.midnight) }
 }
 
+// `unfinished` is by quilt and artist.
+pub data HistoryIndexes { unfinished: store.Index<(Text, Text)> }
+
+pub HistoryIndexes is store.Indexes<(Text, Text), Ended> {
+  fn add_keys(edit self, key: (Text, Text), ended: Ended) {
+    if ended.outcome is not :finished(_, _) { @unfinished.add((key.0, ended.request.artist)) }
+  }
+}
+
 // Every key begins with a quilt's id.
 pub type State {
   pub quilts: store.Table<Text, Quilt, store.InMemory, QuiltIndexes> = store.Table(),
@@ -65,7 +74,7 @@ pub type State {
   pub schedules: store.Table<Text, StoredSchedule, store.InMemory, ScheduleIndexes> = store.Table(),
 
   // By quilt and request.
-  pub history: store.Table<(Text, Text), Ended> = store.Table(),
+  pub history: store.Table<(Text, Text), Ended, store.InMemory, HistoryIndexes> = store.Table(),
 
   // The tiles that are handed in or finished, by quilt, y and x. Only access.stet can look inside
   // them.
@@ -88,6 +97,11 @@ pub fn State.add_to_history(edit self, quilt_id: Str, ended: [Ended]) {
   claim identical(self, State { ..old self, history: @history })
 
   for entry in ended { @history.insert((quilt_id, entry.request.id), entry) }
+}
+
+// Finished requests don't count, since a quilt has only so many tiles.
+pub fn State.is_history_full(self, quilt_id: Str, artist: Str) -> Bool {
+  @history.count_by(it => it.unfinished, (quilt_id, artist)) >= 1_000
 }
 
 pub fn State.discard_pixels(edit self, quilt_id: Str, tile: Tile) {
@@ -151,6 +165,13 @@ fn adds_no_days(board: Board, earlier: StoredSchedule?) -> Bool {
   board.turns.all((tile, turn) => {
     turn.days.last <= board.layout.booked_until(turn.days)
       or (earlier?.schedule.board.turns.get(tile) is some(was) and turn.continues(was))
+  })
+}
+
+// Whether each request of this artist's was already under way in `earlier`.
+fn adds_no_request(schedule: Schedule, earlier: StoredSchedule?, artist: Str) -> Bool {
+  schedule.requests.all(request => {
+    request.artist != artist or (earlier is some(was) and was.schedule.request(request.id) is not none)
   })
 }
 
@@ -290,13 +311,17 @@ pub State is saved_state.Stored {
 
     // These share one pass, since each pass copies the schedules that have changed.
     var has_pixels = true, leaves_no_pixels = true, is_approved = true, keeps_days = true
+    var may_ask = true
     _ = schedules.all_changes(before.schedules, (quilt_id, earlier, stored) => {
-      board = stored?.schedule.board else return true
+      schedule = stored?.schedule else return true
+      board = schedule.board
       if not after.has_pixels_for(quilt_id, board, earlier) { has_pixels = false }
       if not after.has_discarded_pixels(quilt_id, board, earlier) { leaves_no_pixels = false }
       is_by_curator = after.is_curator(quilt_id, tx.user_id)
       if not has_approvals(board, earlier, is_by_curator) { is_approved = false }
       if not is_by_curator and not adds_no_days(board, earlier) { keeps_days = false }
+      is_full = after.is_history_full(quilt_id, tx.user_id)
+      if is_full and not adds_no_request(schedule, earlier, tx.user_id) { may_ask = false }
       true
     })
 
@@ -304,6 +329,7 @@ pub State is saved_state.Stored {
     tx.guard_rule("a tile that's sent back or withdrawn loses its pixels", leaves_no_pixels)
     tx.guard_rule("only the curator or the end of its review approves a tile", is_approved)
     tx.guard_rule("only the curator gives a turn more days", keeps_days)
+    tx.guard_rule("an artist whose history is full makes no new request", may_ask)
 
     tx.guard_rule(
       "a quilt has at most 5,000 artists",

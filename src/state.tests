@@ -151,6 +151,34 @@ test "a quilt has at most 1,000 live requests, and an artist 20 of them" {
   expect is_saved == (count == 1_000)
 }
 
+test "an artist whose history is full makes no new request" {
+  days = Days { first: 0, last: 0 }
+  last: Outcome = each(
+    :finished(corner, days),
+    :missed(corner, days),
+    :withdrawn(corner, days),
+    :rejected(corner, days),
+    :unfilled,
+  )
+  (artist, quilt_id) = each(("ana", "busy"), ("bia", "busy"), ("ana", "blank"))
+
+  // Ana already has one request under way, so only a second is new.
+  under_way = each(1, 2)
+  rule = broken_rule("ana", state => {
+    state.add_to_history("busy", List.filled_by(999, n => {
+      Ended { request: request_of("ana", 3 + n), outcome: :withdrawn(corner, days) }
+    }))
+    state.add_to_history(quilt_id, [Ended { request: request_of(artist, 2), outcome: last }])
+    queue_up(edit state, "busy", List.filled(under_way, "ana"))
+  })
+
+  if (artist, quilt_id) == ("ana", "busy") and last is not :finished(_, _) and under_way == 2 {
+    expect rule == "an artist whose history is full makes no new request"
+  } else {
+    expect rule is none
+  }
+}
+
 test "a schedule never loses finished work, changes its layout or goes back a day" {
   expect is_allowed("", state => {
     var schedule = state.schedule("q")
