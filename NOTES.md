@@ -119,6 +119,7 @@ Limits
   to 256 pixels square, a strip is under half of that, and a turn is booked for at most 60 days,
   with at most 14 review days.
 - A quilt has at most 1,000 requests under way, and an artist 20 of them.
+- `history_full` comes after a 400 for a bad region or free day, and before any other refusal.
 - Free days are at most 366 days ahead, and those that are past are ignored.
 - A curator has at most 100 quilts. A quilt's settings can't be changed, and neither quilts nor
   accounts can be deleted.

@@ -98,6 +98,10 @@ review days then follow its new `last_day`, which can't be moved back. **Booked 
 the way shift,** on neighboring tiles or the same artist's others, and so do those that depended on
 them. One that has no other days goes back to `waiting`, and may end `unfilled`.
 
+**An artist who has 1,000 or more requests in a quilt's history that aren't `finished` can't ask
+there again,** and gets 409 `history_full`, even after leaving and being added again. Their requests
+that are under way go on as usual, and nothing ever leaves the history.
+
 An artist sees and changes only their own requests. Pictures are binary PPM files (P6, 8 bits a
 sample). If a list has a `next`, pass it as `?from=` to get more. An error has an `error` code and a
 `message`.
@@ -195,6 +199,7 @@ These are in src/state.stet, and a change that breaks one is refused.
   midnight.
 - The limits on how many quilts, artists and requests there are. An artist's 20 requests are counted
   only on their own changes.
+- An artist whose history is full makes no new request.
 
 Each new request is also checked to have an id of its own, which the proof of rule 6 relies on.
 

@@ -1438,6 +1438,18 @@ test "an artist with 1,000 unfinished requests in a quilt's history can't ask th
   })
 }
 
+test "a miss that the late job hasn't saved yet counts toward a full history" {
+  set_time_limit(120s)
+  with_server(() => {
+    Studio { quilt, ana, .. } = open_studio(unreviewed_quilt)
+    ask_and_withdraw(ana, quilt, 999)
+    last = ask(ana, quilt, 0, 0)
+    move_clock(day * 2)
+    expect refusal(send_request(ana, quilt, 0, 0)) == (409, "history_full")
+    expect standing(ana, last) == "open on (0, 0) for day 0"  // So the job hasn't run.
+  })
+}
+
 // Leaves a second quilt with one tile that's approved, and one that's handed in.
 fn set_up_reviews(name: Str, curator: TestClient, artist: TestClient, painter: TestClient) {
   quilt = create_quilt(curator, with_second_start(reviewed_quilt, 2).replace("Rio", name))

@@ -201,6 +201,13 @@ fn create(caller: SignedIn<Text>, request: Request, quilt_id: Str, new: NewReque
 
     var schedule = timekeeper.catch_up(edit state, quilt_id, tx.now)
     (id, free_days) = (tx.new_id(), coming_days(new.free_days, schedule.board.today))
+    if state.is_history_full(quilt_id, artist) {
+      fail error.conflict(
+        "you have too many unfinished requests in this quilt's history",
+        code: "history_full",
+      )
+    }
+
     schedule.add(TileRequest { id, artist, region, free_days }) catch refusal {
       fail explain(refusal)
     }
