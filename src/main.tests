@@ -843,7 +843,7 @@ test "a turn isn't booked if its review would last into a neighbor's turn" {
     expect standing(bia, ask(bia, quilt, 1, 0, days(5, 6))) == "booked on (1, 0) for day 5"
     request = ask(ana, quilt, 0, 0, days(2, 3))
     expect standing(ana, request) == "waiting"
-    moved = ana.put("{request}/free-days", json.object().put("free_days", days(1, 2)).finish())
+    moved = send_free_days(ana, request, days(1, 2))
     expect standing(ana, request) == "booked on (0, 0) for day 1"
     expect moved.text_at("turn.deadline") == "{on_day(3)}T03:00:00.000Z"
     expect moved.text_at("turn.review_until") == "{on_day(4)}"
@@ -1390,6 +1390,30 @@ test "whatever fails, more days and the shift that they cause are saved together
 
     expect give_until(cora, first, 3).status() == 200
     expect [first, second].map(it => days_in(cora.get(it))) == [[0, 3], [4, 5]]
+  })
+}
+
+fn send_free_days(artist: TestClient, request: Str, free_days: [Date]) -> Reply {
+  artist.put("{request}/free-days", json.object().put("free_days", free_days).finish())
+}
+
+test "a turn begins no sooner after waiting and a restart, unless its artist sends free days again" {
+  (sent, status, booked) =
+    each((none, 0, [20, 21]), (some(21), 200, [3, 4]), (some(0), 400, [20, 21]))
+  with_server(() => {
+    Studio { quilt, ana, bia, caio, .. } = open_studio(unreviewed_quilt)
+    (first, second) = (ask(ana, quilt, 0, 0, days(18, 19)), ask(bia, quilt, 1, 0, days(0, 21)))
+    expect ana.delete(first).status() == 204
+    expect standing(bia, second) == "waiting"
+    if sent is some(last) {
+      expect send_free_days(bia, second, days(0, last)).status() == status
+    }
+
+    kill()
+    start([])
+    expect days_in(send_request(caio, quilt, 0, 0, days(1, 2))) == [1, 2]
+    expect days_in(bia.get(second)) == booked
+    expect bia.get(second).json_at("free_days") == json.encode(days(0, 21))
   })
 }
 

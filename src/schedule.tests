@@ -366,6 +366,30 @@ test "more days push no turn over 28 days ahead" {
   expect schedule.begin_day(1) == [] and schedule.shown() == "ana0* bia29 - -"
 }
 
+test "a withdrawal doesn't bring another turn forward, on any tile" {
+  (region, caio_waits, shown) = each(
+    (only(1), true, "caio1 bia20 - -"),
+    (whole_row, true, "caio1 bia20 - -"),
+    (whole_row, false, "bia20 - - -"),
+  )
+  var schedule = row()
+  schedule.ask("ana", only(0), first: 18, last: 19)
+  schedule.ask("bia", region, last: 21)
+  if caio_waits { schedule.ask("caio", only(0), first: 1, last: 2) }
+  expect schedule.shown() == "ana18 bia20 - -"
+  _ = schedule.withdraw(["ana"])
+  expect schedule.shown() == shown
+}
+
+test "a shifted request ends once it has no days left as late as its turn's" {
+  var schedule = row()
+  schedule.ask("ana", only(0), first: 18, last: 19)
+  schedule.ask("bia", only(1), last: 21)
+  schedule.change_free_days("ana", [25, 26])
+  expect schedule.begin_day(19) == []
+  expect schedule.begin_day(20).map(it => (it.request.id, it.outcome)) == [("bia", :unfilled)]
+}
+
 type Trigger = hand_in | missed_deadline | withdrawal | new_free_days | more_days
 
 test "whatever sets off new bookings, they don't close a ring around an unclaimed tile" {
