@@ -515,26 +515,64 @@ type Move =
   | send_back(Tile)
   | skip_to(Day)
 
-fn random_move(edit rng: random.Rng, plan: model.Plan, new_id: Str) -> Move {
-  (grid, requests) = (plan.layout.grid, plan.requests)
+fn random_move(edit rng: random.Rng, schedule: Schedule, new_id: Str) -> Move {
+  (Board { layout, today, turns }, requests) = (schedule.board, schedule.requests)
+  grid = layout.grid
   delay = if rng.below(5) == 0 { 20 + rng.below(16) } else { rng.below(3) }
-  (first, artist) = (plan.today + delay, "{rng.below(9)}")
+  (first, artist) = (today + delay, "{rng.below(9)}")
   free_days = List.filled_by(2 + rng.below(20), n => first + n).filter(_ => rng.below(8) > 0)
-  open = plan.turns.keys().filter(tile => plan.turns[tile].stage is :open)
-  handed_in = plan.turns.keys().filter(tile => plan.turns[tile].stage is :handed_in)
+  open = turns.keys().filter(tile => turns[tile].stage is :open)
+  handed_in = turns.keys().filter(tile => turns[tile].stage is :handed_in)
   match rng.below(18) {
     0 | 1 | 2 if rng.choice(open) is some(tile) => :hand_in(tile)
-    3 | 4 => :skip_to(plan.today + 1 + rng.below(2) * rng.below(4))
+    3 | 4 => :skip_to(today + 1 + rng.below(2) * rng.below(4))
     5 | 6 if not requests.is_empty() => :change_free_days(rng.below(requests.size), free_days)
     7 => :withdraw(requests.filter(request => request.artist == artist).map(request => request.id))
     8 if rng.choice(handed_in) is some(tile) => :approve(tile)
     9 if rng.choice(handed_in) is some(tile) => :send_back(tile)
     10 | 11 if rng.choice(open) is some(tile) =>
-      :extend(tile, plan.turns[tile].days.last - 1 + rng.below([5, 18][rng.below(2)]))
+      :extend(tile, turns[tile].days.last - 1 + rng.below([5, 18][rng.below(2)]))
     else => {
       (x, y) = (rng.below(grid.columns), rng.below(grid.rows))
       (columns, rows) = (1 + rng.below(grid.columns - x), 1 + rng.below(grid.rows - y))
       :ask(TileRequest { id: new_id, artist, region: Region { x, y, columns, rows }, free_days })
+    }
+  }
+}
+
+fn random_layout(edit rng: random.Rng) -> Layout {
+  review_days = each(0, 1 + rng.below(4))
+  grid = Grid { columns: 3 + rng.below(3), rows: 3 + rng.below(2) }
+  starts = List.filled_by(1 + rng.below(3), _ => grid.tiles()[rng.below(grid.size())])
+  Layout { grid, starts, turn_days: 1 + rng.below(3), review_days }
+}
+
+fn Schedule.play(edit self, move: Move) {
+  match move {
+    :ask(request) => @add(request)
+    :change_free_days(place, days) => @change_free_days(@requests[place].id, days)
+    :withdraw(ids) => _ = @withdraw(ids)
+    :extend(tile, day) => @extend(tile, day)
+    :hand_in(tile) if @board.layout.review_days > 0 => @hand_in(tile)
+    :hand_in(tile) | :approve(tile) => _ = @finish(tile)
+    :send_back(tile) => _ = @send_back(tile, "Too dark")
+    :skip_to(day) => _ = @begin_day(day)
+  }
+}
+
+test "once a request has had a turn, only its own new free days make it begin sooner" (seed: u64) {
+  var rng = random.new(seed), last_given = Map<Text, Day>()
+  var schedule = Schedule(random_layout(edit rng), 0)
+  for step in 0..150 {
+    move = random_move(edit rng, schedule, "{step}")
+    schedule.play(move) catch _ { continue }
+    if move is :change_free_days(place, _) {
+      _ = last_given.swap_remove(schedule.requests[place].id)
+    }
+
+    for id, (_, turn) in schedule.bookings() {
+      if last_given.get(id) is some(day) { expect turn.days.first >= day }
+      last_given[id] = turn.days.first
     }
   }
 }
@@ -550,14 +588,11 @@ test "a schedule agrees with a plain model about who moves, who stays and who go
   seed: u64,
 ) {
   var rng = random.new(seed)
-  review_days = each(0, 1 + rng.below(4))
-  grid = Grid { columns: 3 + rng.below(3), rows: 3 + rng.below(2) }
-  starts = List.filled_by(1 + rng.below(3), _ => grid.tiles()[rng.below(grid.size())])
-  layout = Layout { grid, starts, turn_days: 1 + rng.below(3), review_days }
+  layout = random_layout(edit rng)
   var schedule = Schedule(layout, 0), plan = model.Plan { layout }
   for step in 0..90 {
     before = copy schedule.board
-    match random_move(edit rng, plan, "{step}") {
+    match random_move(edit rng, schedule, "{step}") {
       :ask(request) => expect refusal_of(() => schedule.add(request)) == plan.add(request)
       :change_free_days(place, days) => {
         id = copy plan.requests[place].id
@@ -567,7 +602,8 @@ test "a schedule agrees with a plain model about who moves, who stays and who go
       :withdraw(ids) => expect by_id(schedule.withdraw(ids)) == by_id(plan.withdraw(ids))
       :extend(tile, day) =>
         expect refusal_of(() => schedule.extend(tile, day)) == plan.extend(tile, day)
-      :hand_in(tile) if review_days == 0 => expect schedule.finish(tile) == plan.hand_in(tile)
+      :hand_in(tile) if layout.review_days == 0 =>
+        expect schedule.finish(tile) == plan.hand_in(tile)
       :hand_in(tile) => {
         schedule.hand_in(tile)
         expect plan.hand_in(tile) is none
