@@ -23,6 +23,7 @@
 12. An approved tile is never lost or changed, and its pixels are the ones last handed in.
 13. Once a turn has been given more days, it isn't missed before its new deadline.
 14. An open turn's deadline never moves earlier, and only the curator moves it later.
+15. Once a request has had a turn, only its artist's new free days can make it begin sooner.
 
 ## Other rules
 Access
@@ -98,6 +99,10 @@ Shifting
 - A turn that lost its days and got no released tile is then first in line for the tile that it had,
   while those who were waiting are booked. If that fails, its request goes back to its old place in
   the queue, for any tile in its region.
+- Free days that leave a booked turn where it is don't let a later shift bring it forward, since its
+  artist still has that turn. Nor do free days that are refused.
+- A request that an earlier build left `waiting` has no record of any turn that it had, so it may be
+  booked for any of its free days.
 - Withdrawing a request shifts turns as a missed deadline does. If it's `open` or `handed_in`, it
   ends as `withdrawn` and stays in the history with that turn, whoever withdrew it, and any pixels
   are discarded. A `waiting` or `booked` one leaves nothing.

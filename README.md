@@ -87,6 +87,10 @@ Free days may be up to 366 days ahead, but a turn is booked only once its first 
 days, or `turn_days` if that's more. Until then its request is `waiting`. A tile that's missed,
 rejected or withdrawn goes to whoever can begin on it soonest.
 
+**A shift never brings a turn forward.** Once a request has had a turn, it isn't booked to begin
+sooner on any tile, even after `waiting`, and it ends `unfilled` if it has no later days. Its artist
+can lift that by sending free days again, even the same ones.
+
 A quilt may have up to 14 `review_days`, which follow each turn and end on its `review_until`. No
 neighbor is drawn on them. A tile is then `handed_in` until the curator decides, and only the
 curator sees it, alone and in the picture. If it's sent back before the deadline, its turn is `open`
@@ -211,6 +215,7 @@ Each new request is also checked to have an id of its own, which the proof of ru
   random histories.
 - That a `booked` turn keeps its days unless it has to shift. That doesn't hold yet when another
   artist moves their turn earlier, and the model agrees with the mistake (REVIEWS.md).
+- That only its artist's free days make a request's turn begin sooner (15), on random histories.
 - That an artist has one turn at a time, even when one is given more days.
 - That a turn is in the history if it opens and ends in one change, as it can when midnight's job is
   late, and that it's saved as open before its canvas is shown.

@@ -944,7 +944,7 @@ test "a tile that's withdrawn during its review is discarded and released" {
     expect history(cora, quilt) == [first]
     expect standing(cora, first) == "withdrawn on (0, 0) for day 0"
     expect cora.get("{quilt}/tiles/0/0").status() == 404
-    expect standing(bia, second) == "booked on (0, 0) for day 1"
+    expect standing(bia, second) == "booked on (0, 0) for day 4"
   })
 }
 
@@ -1068,7 +1068,7 @@ test "a tile that's sent back before the deadline can be handed in again, or mis
     } else {
       wait(day)
       expect standing(ana, first) == "missed on (0, 0) for day 0"
-      expect standing(bia, second) == "booked on (0, 0) for day 3"
+      expect standing(bia, second) == "booked on (0, 0) for day 4"
     }
 
     expect ana.get("{quilt}/history").text_at("requests.0.note") == "Wrong file"
@@ -1106,12 +1106,12 @@ test "a tile that's sent back after the deadline is rejected, and offered as a m
     }
 
     expect bia.get(first).status() == 404 and cora.get("{quilt}/tiles/0/0").status() == 404
-    expect standing(bia, second) == "booked on (0, 0) for day 3"
+    expect standing(bia, second) == "booked on (0, 0) for day 4"
     expect standing(caio, "{quilt}/requests/{third.text_at("id")}") == "waiting"
     expect refusal(approve(cora, first)) == (409, "not_handed_in")
     expect send_request(ana, quilt, 0, 0).status() == 201
 
-    wait(day)
+    wait(day * 2)
     expect paint(bia, quilt, blue).status() == 204
     expect cora.get("{quilt}/tiles/0/0").bytes() == plain_tile(blue)
   })

@@ -131,6 +131,7 @@ fn Plan.runs_of(self, request: TileRequest, is_asking: Bool) -> List<Days> {
   length = @layout.turn_days
   request.free_days.sorted()
     .filter(first => first > @today or (first == @today and is_asking))
+    .filter(first => first >= (request.not_before else first))
     .filter(first => List.filled_by(length, n => first + n).all(day => request.free_days.has(day)))
     .map(first => Days { first, last: first + length - 1 })
 }
@@ -146,8 +147,14 @@ fn Plan.refusal(self, request: TileRequest, is_asking: Bool) -> Refusal? {
   if is_hopeless { :no_tile_left } else { none }
 }
 
+// Days that are past needn't be remembered, since no turn can begin before them.
 fn Plan.shift(edit self, tile: Tile) {
-  @shifted[@turns[tile].request_id] = tile
+  Turn { request_id, days, .. } = copy @turns[tile]
+  for edit request in @requests {
+    if request.id == request_id and days.last >= @today { request.not_before = days.first }
+  }
+
+  @shifted[request_id] = tile
   _ = @turns.swap_remove(tile)
 }
 
@@ -223,7 +230,7 @@ pub fn Plan.add(edit self, request: TileRequest) -> Refusal? {
 }
 
 pub fn Plan.change_free_days(edit self, place: Size, free_days: [Day]) -> Refusal? {
-  changed = TileRequest { ..@requests[place], free_days }
+  changed = TileRequest { ..@requests[place], free_days, not_before: none }
   (held, runs) = (@tile_of(changed.id), @runs_of(changed, true))
   if held is some(tile) and @turns[tile].stage is not :booked { return :turn_is_open }
   if runs.is_empty() { return :too_few_days }

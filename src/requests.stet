@@ -119,7 +119,7 @@ data RequestReply is Json {
 }
 
 fn describe(progress: Progress, layout: Layout, local: Zone, people: Members) -> RequestReply {
-  TileRequest { id, artist, region, free_days, note } = progress.request
+  TileRequest { id, artist, region, free_days, note, not_before: _ } = progress.request
   turn = progress.turn.map(((tile, days)) => TurnReply {
     tile,
     first_day: calendar.date_of(days.first),

@@ -18,6 +18,9 @@ pub data TileRequest {
   region: Region,
   free_days: List<Day>,
   note: Note? = none,
+
+  // The first day of the last turn that it lost, until its artist sends free days again.
+  not_before: Day? = none,
 }
 
 pub type Outcome =
@@ -125,12 +128,12 @@ pub fn Schedule.add(edit self, request: TileRequest) {
   @replan(asking: request.id)
 }
 
-// A booked turn stays where it is if its artist is still free then.
+// A booked turn stays where it is if its artist is still free then. Otherwise it may begin sooner.
 pub fn Schedule.change_free_days(edit self, id: Str, free_days: [Day]) {
   place = @place_of(id)
   booking = @bookings().swap_remove(id)
   if booking is some((_, turn)) and turn.is_open_or_handed_in() { fail Refusal.turn_is_open }
-  changed = TileRequest { ..@requests[place], free_days }
+  changed = TileRequest { ..@requests[place], free_days, not_before: none }
   runs = @applicant(changed, asking: id).runs
   if runs.is_empty() { fail Refusal.too_few_days }
 
@@ -272,7 +275,7 @@ pub fn Schedule.begin_day(edit self, today: Day) -> List<Ended> {
     } else if turn.stage is :handed_in {
       ended.push(@end(turn.request_id, :finished(tile, turn.days)))
     } else {
-      // It never opened, because the server was down for all of its days.
+      // It never opened, because the server was down for all of its days. Any new ones are later.
       displaced[turn.request_id] = tile
     }
   }
@@ -336,7 +339,8 @@ fn Schedule.applicant(self, request: TileRequest, asking: Str?) -> Applicant {
     and result.region == request.region
   claim every run in result.runs { run.is_run_of(request.free_days, @board.layout.turn_days) }
 
-  earliest = if asking == request.id { @board.today } else { @board.today + 1 }
+  var earliest = if asking == request.id { @board.today } else { @board.today + 1 }
+  if request.not_before is some(day) { earliest = max(earliest, day) }
   runs = calendar.runs(request.free_days.filter(day => day >= earliest), @board.layout.turn_days)
   Applicant { request_id: request.id, artist: request.artist, region: request.region, runs }
 }
@@ -413,9 +417,16 @@ fn Schedule.release_unsupported(edit self, edit displaced: Map<Text, Tile>) {
   for (tile, turn) in booked.sorted_by(((_, turn)) => turn.days.first) {
     opening_day = max(turn.days.first, @board.today)
     if planner.ready_day(@board, tile) is some(ready) and ready <= opening_day { continue }
-    @board.release(tile)
+    @shift(tile)
     displaced[turn.request_id] = tile
   }
+}
+
+// Takes a booked turn's days away. Its artist isn't told, so their next turn mustn't begin sooner.
+fn Schedule.shift(edit self, tile: Tile) {
+  Turn { request_id, days, .. } = copy @board.turns[tile]
+  @requests[@place_of(request_id)].not_before = days.first
+  @board.release(tile)
 }
 
 // Releases each booked turn that would keep this artist from drawing this tile on these days, and
@@ -453,7 +464,7 @@ fn Schedule.make_way(edit self, tile: Tile, artist: Str, days: Days) -> Map<Text
     }
 
     if turn.stage is :booked and is_in_the_way {
-      @board.release(other)
+      @shift(other)
       displaced[turn.request_id] = other
     }
   }

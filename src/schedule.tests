@@ -82,9 +82,13 @@ test "a released starting tile isn't idle on a day when someone who wants it cou
   }
 
   wanting = schedule.requests[1..].filter(request => request.region.x == 0)
+  given = schedule.bookings()
   if rng.below(2) == 0 { _ = schedule.begin_day(2) } else { _ = schedule.withdraw(["ana"]) }
   possible = List.filled_by(28, n => schedule.board.today + 1 + n).filter(day => {
-    wanting.any(request => request.free_days.has(day) and request.free_days.has(day + 1))
+    wanting.any(request => {
+      is_sooner = given.get(request.id) is some((_, turn)) and day < turn.days.first
+      request.free_days.has(day) and request.free_days.has(day + 1) and not is_sooner
+    })
   })
 
   expect schedule.board.turns.get(at(0))?.days.first == possible.first()
@@ -218,7 +222,7 @@ test "withdrawing releases the tile" {
   var schedule = row()
   for name in ["ana", "bia", "caio"] { schedule.ask(name, whole_row) }
   _ = schedule.withdraw(["bia"])
-  expect schedule.shown() == "ana0* caio2 - -"
+  expect schedule.shown() == "ana0* caio4 - -"
 }
 
 test "a turn is booked at most 28 days ahead, or one turn if that's more" {
@@ -243,7 +247,7 @@ test "a turn that would shift too far ahead waits, and holds no tile" {
   schedule.change_free_days("ana", [27, 28])
   expect schedule.shown() == "ana27 - - -"
   schedule.change_free_days("ana", [300, 301])
-  expect schedule.shown() == "bia1 - - -" and schedule.requests.size == 2
+  expect schedule.shown() == "bia3 - - -" and schedule.requests.size == 2
 }
 
 test "a turn that an earlier build booked far ahead stays booked" {
@@ -352,7 +356,7 @@ test "a turn that more days leave no room for waits, and can use the days of an 
   schedule.extend(at(0), 2)
   expect schedule.shown() == "ana0* - - -"
   if each(true, false) {
-    expect schedule.finish(at(0)) is not none and schedule.shown() == "ana0! bia1 - -"
+    expect schedule.finish(at(0)) is not none and schedule.shown() == "ana0! bia2 - -"
   } else {
     expect schedule.begin_day(2).map(it => (it.request.id, it.outcome)) == [("bia", :unfilled)]
   }
