@@ -440,6 +440,76 @@ test "a surrounded tile whose turn more days leave no room for is a hole, until 
   expect schedule.board.turns[middle].artist == "bia"
 }
 
+const top = Region { x: 1, y: 0 }
+const center = Region { x: 1, y: 1 }
+
+// Ana has the top of a ring for days 4 and 5, Bia has its center, and Caio has the other three
+// sides from day 20.
+fn ring(first: Day, last: Day, bia_wants: Region = center) -> Schedule {
+  sides: List<Tile> = [Tile { x: 0, y: 1 }, Tile { x: 2, y: 1 }, Tile { x: 1, y: 2 }]
+  grid = Grid { columns: 3, rows: 3 }
+  var schedule = Schedule(Layout { grid, starts: [at(1)] + sides, turn_days: 2 }, 0)
+  schedule.ask("ana", top, 4, 5)
+  schedule.ask("bia", bia_wants, first, last)
+  for Tile { x, y } in sides {
+    free_days = List.filled_by(6, n => 20 + n)
+    schedule.add(TileRequest { id: "{x}{y}", artist: "caio", region: Region { x, y }, free_days })
+  }
+
+  expect schedule.ring_shown() == "ana4 bia{first}"
+  schedule
+}
+
+// The top and the center of a ring, whose other turns never move.
+fn Schedule.ring_shown(self) -> Text {
+  ["-", first, "-", "caio20", second, "caio22", "-", "caio24", "-"] =
+    @shown().words().list()[..] else panic("Caio has moved: {@shown()}")
+  "{first} {second}"
+}
+
+test "a released tile may enclose a shifted turn's, if that's booked again" {
+  (bia_wants, dan_first, shown) = each(
+    (center, 6, "dan7 bia9"),
+    // Bia could begin on the top soonest, but then nobody would have the center.
+    (Region { ..top, rows: 2 }, 8, "dan8 bia10"),
+  )
+  var schedule = ring(6, 15, bia_wants)
+  schedule.ask("dan", top, dan_first, 15)
+  _ = schedule.begin_day(4)
+  expect schedule.begin_day(6) is [Ended { outcome: :missed(_, _), .. }]
+  expect schedule.ring_shown() == shown
+}
+
+test "a released tile stays unclaimed if the shifted turn that it would enclose has no days left" {
+  var schedule = ring(6, 7)
+  schedule.ask("dan", top, 6, 15)
+  _ = schedule.begin_day(4)
+  expect schedule.begin_day(6).map(it => (it.request.id, it.outcome))
+    is [("ana", :missed(_, _)), ("bia", :unfilled)]
+  expect schedule.ring_shown() == "- -" and schedule.request("dan") is not none
+}
+
+test "someone else may book a shifted turn's tile, so that it can be enclosed" {
+  var schedule = ring(6, 7)
+  for (name, region) in [("dan", top), ("eva", center)] { schedule.ask(name, region, 6, 15) }
+  _ = schedule.withdraw(["ana"])
+  expect schedule.ring_shown() == "dan6 eva8"
+}
+
+test "new free days and an outage may enclose a shifted turn's tile too" {
+  var schedule = ring(6, 30)
+  schedule.change_free_days("ana", [6, 7, 9, 10])
+  expect schedule.ring_shown() == "ana6 bia8"
+  expect schedule.begin_day(8) == [] and schedule.ring_shown() == "ana9 bia11"
+}
+
+test "a shift doesn't enclose a tile that nobody had, even one that was a hole before" {
+  var schedule = ring(6, 7)
+  _ = schedule.withdraw(["bia"])
+  schedule.change_free_days("ana", [5, 6])
+  expect schedule.ring_shown() == "- -"
+}
+
 fn expect_sound(schedule: Schedule) {
   Board { layout, today, turns } = schedule.board
   expect schedule.bookings().size == turns.count((_, turn) => turn.stage is not :finished(_))
