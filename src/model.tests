@@ -69,46 +69,74 @@ pub fn has_conflict(
   })
 }
 
-fn best_turn(layout: Layout, turns: Map<Tile, Turn>, applicant: Applicant) -> (Tile, Turn)? {
-  Applicant { request_id, artist, region, runs } = applicant
-  (grid, starts, claimed) = (layout.grid, layout.starts, turns.keys())
-  wanted = unclaimed(grid, claimed).filter(tile => is_inside(tile, region))
-  for days in runs {
-    allowed = wanted.filter(tile => {
-      (starts.has(tile) or has_support(layout, turns, tile, days))
-        and not has_conflict(layout, turns, tile, artist, days)
-        and not encloses(grid, claimed, tile)
+// Bookings as they're being made. `shifted` has the tile that each request has just lost.
+data Round {
+  layout: Layout,
+  turns: Map<Tile, Turn>,
+  queue: List<Applicant>,
+  shifted: Map<Text, Tile>,
+}
+
+// The earliest turn on each tile that this applicant could have but for holes, best first.
+fn Round.options(self, place: Size) -> List<(Tile, Turn)> {
+  Applicant { request_id, artist, region, runs } = @queue[place]
+  (grid, starts, claimed) = (@layout.grid, @layout.starts, @turns.keys())
+  options = unclaimed(grid, claimed).filter(tile => is_inside(tile, region)).filter_map(tile => {
+    days = try runs.first_where(run => {
+      (starts.has(tile) or has_support(@layout, @turns, tile, run))
+        and not has_conflict(@layout, @turns, tile, artist, run)
     })
 
-    best = allowed.min_by(tile => {
-      distances = starts.map(start => steps_between(start, tile)).sorted()
-      (not holes(grid, claimed).has(tile), distances[0])
-    })
+    (tile, Turn { request_id, artist, days })
+  })
 
-    if best is some(tile) { return (tile, Turn { request_id, artist, days }) }
+  options.sorted_by(((tile, turn)) => {
+    distances = starts.map(start => steps_between(start, tile)).sorted()
+    (turn.days.first, not holes(grid, claimed).has(tile), distances[0])
+  })
+}
+
+// Makes this booking, unless it encloses a tile that isn't a shifted turn's or isn't booked again.
+fn Round.book(edit self, place: Size, tile: Tile, turn: Turn) -> Bool {
+  var after = copy self
+  after.turns[tile] = turn
+  _ = after.queue.remove(place)
+  before = holes(@layout.grid, @turns.keys())
+  enclosed = holes(@layout.grid, after.turns.keys()).filter(hole => not before.has(hole))
+  if not enclosed.all(hole => @shifted.values().has(hole)) { return false }
+
+  // A shifted turn is first in line for its own tile, and then anyone may have one.
+  for _ in enclosed {
+    is_booked = after.book_first((id, at) => enclosed.has(at) and @shifted.get(id) == at)
+      or after.book_first((_, at) => enclosed.has(at))
+    if not is_booked { return false }
   }
 
-  none
+  self = after
+  true
+}
+
+// Books the first applicant who can be booked on a tile that they're `allowed`.
+fn Round.book_first(edit self, allowed: fn(Str, Tile) -> Bool) -> Bool {
+  for place in 0..@queue.size {
+    for (tile, turn) in @options(place) {
+      if allowed(turn.request_id, tile) and @book(place, tile, turn) { return true }
+    }
+  }
+
+  false
 }
 
 // The turns that a board should have once these applicants are booked.
 pub fn book_all(
   layout: Layout,
-  take earlier: Map<Tile, Turn>,
-  applicants: [Applicant],
+  turns: Map<Tile, Turn>,
+  queue: [Applicant],
+  shifted: Map<Text, Tile> = Map(),
 ) -> Map<Tile, Turn> {
-  var turns = earlier, queue = copy applicants, place = 0
-  while place < queue.size {
-    if best_turn(layout, turns, queue[place]) is some((tile, turn)) {
-      turns[tile] = turn
-      _ = queue.remove(place)
-      place = 0
-    } else {
-      place += 1
-    }
-  }
-
-  turns
+  var round = Round { layout, turns, queue, shifted }
+  while round.book_first((_, _) => true) {}
+  round.turns
 }
 
 // All that a Schedule holds. During a change, `shifted` has the tile that each request has lost,
@@ -180,15 +208,20 @@ fn Plan.queue(self, asking: Str) -> List<Applicant> {
 // Gives the tile to whoever can begin on it soonest. On a tie, one who was waiting wins, and then
 // the oldest.
 fn Plan.offer(edit self, tile: Tile) {
-  var bids = List<(Turn, Int)>()
-  for place, applicant in @queue("") {
-    if not is_inside(tile, applicant.region) { continue }
-    for_tile = Applicant { ..applicant, region: Region { x: tile.x, y: tile.y } }
-    if best_turn(@layout, @turns, for_tile) is some((_, turn)) { bids.push((turn, place)) }
+  queue = @queue("").sorted_by(applicant => @shifted.has(applicant.request_id))
+  var round = Round { layout: @layout, turns: @turns, queue, shifted: @shifted }
+  var bids = List<(Size, Turn)>()
+  for place in 0..queue.size {
+    for (at, turn) in round.options(place) {
+      if at == tile { bids.push((place, turn)) }
+    }
   }
 
-  best = bids.min_by(((turn, place)) => (turn.days.first, @shifted.has(turn.request_id), place))
-  if best is some((turn, _)) { @turns[tile] = turn }
+  for (place, turn) in bids.sorted_by(((_, turn)) => turn.days.first) {
+    if round.book(place, tile, turn) { break }
+  }
+
+  @turns = round.turns
 }
 
 fn Plan.settle(edit self, asking: Str = "") {
@@ -207,10 +240,10 @@ fn Plan.settle(edit self, asking: Str = "") {
   })
 
   others = @queue(asking).filter(applicant => not @shifted.has(applicant.request_id))
-  @turns = book_all(@layout, @turns, first_in_line + others)
+  @turns = book_all(@layout, @turns, first_in_line + others, @shifted)
 
   // Whoever is still waiting is then back in their old place, for their whole region.
-  @turns = book_all(@layout, @turns, @queue(asking))
+  @turns = book_all(@layout, @turns, @queue(asking), @shifted)
   @shifted.clear()
 
   for _, edit turn in @turns {

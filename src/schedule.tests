@@ -614,11 +614,29 @@ fn random_move(edit rng: random.Rng, schedule: Schedule, new_id: Str) -> Move {
   }
 }
 
-fn random_layout(edit rng: random.Rng) -> Layout {
-  review_days = each(0, 1 + rng.below(4))
+// A crowded quilt begins with most of its tiles booked, so that turns have many neighbors.
+fn random_schedule(edit rng: random.Rng) -> Schedule {
+  (review_days, is_crowded) = (each(0, 1 + rng.below(4)), each(false, true))
   grid = Grid { columns: 3 + rng.below(3), rows: 3 + rng.below(2) }
-  starts = List.filled_by(1 + rng.below(3), _ => grid.tiles()[rng.below(grid.size())])
-  Layout { grid, starts, turn_days: 1 + rng.below(3), review_days }
+  start_count = 1 + rng.below(if is_crowded { 6 } else { 3 })
+  starts = List.filled_by(start_count, _ => grid.tiles()[rng.below(grid.size())])
+  var schedule = Schedule(Layout { grid, starts, turn_days: 1 + rng.below(3), review_days }, 0)
+  if not is_crowded { return schedule }
+
+  var tiles = grid.tiles()
+  rng.shuffle(edit tiles)
+  for Tile { x, y } in tiles {
+    (first, artist) = (rng.below(12), "{rng.below(9)}")
+    free_days = List.filled_by(30, n => first + n).filter(_ => rng.below(8) > 0)
+    schedule.add(TileRequest {
+      id: "{x},{y}",
+      artist,
+      region: Region { x, y },
+      free_days,
+    }) catch _ {}
+  }
+
+  schedule
 }
 
 fn Schedule.play(edit self, move: Move) {
@@ -636,7 +654,7 @@ fn Schedule.play(edit self, move: Move) {
 
 test "once a request has had a turn, only its own new free days make it begin sooner" (seed: u64) {
   var rng = random.new(seed), last_given = Map<Text, Day>()
-  var schedule = Schedule(random_layout(edit rng), 0)
+  var schedule = random_schedule(edit rng)
   for step in 0..150 {
     move = random_move(edit rng, schedule, "{step}")
     schedule.play(move) catch _ { continue }
@@ -662,8 +680,9 @@ test "a schedule agrees with a plain model about who moves, who stays and who go
   seed: u64,
 ) {
   var rng = random.new(seed)
-  layout = random_layout(edit rng)
-  var schedule = Schedule(layout, 0), plan = model.Plan { layout }
+  var schedule = random_schedule(edit rng)
+  layout = copy schedule.board.layout
+  var plan = model.Plan { layout, turns: schedule.board.turns, requests: schedule.requests }
   for step in 0..90 {
     before = copy schedule.board
     match random_move(edit rng, schedule, "{step}") {
