@@ -10,7 +10,7 @@
 2. Apart from starting tiles, a turn opens only beside a finished tile.
 3. No artist gets two adjoining tiles.
 4. No artist sees beyond the border strips of finished neighbors.
-5. No booking encloses an unclaimed hole.
+5. No booking leaves an unclaimed tile enclosed that wasn't before.
 6. Nobody is booked outside the region and the free days that they gave, or once they've left. Only
    the days that the curator adds to an open turn needn't be free.
 7. A missed deadline releases its tile and shifts the turns that depended on it, and finished work
@@ -103,6 +103,9 @@ Shifting
   artist still has that turn. Nor do free days that are refused.
 - A request that an earlier build left `waiting` has no record of any turn that it had, so it may be
   booked for any of its free days.
+- A booking may enclose tiles that shifted turns have lost in the same change, and no others. They're
+  booked at once, each by the turn that had it if it can, and otherwise by the first request that
+  can. If any is left unclaimed, none of those bookings is made, and the next candidate is tried.
 - Withdrawing a request shifts turns as a missed deadline does. If it's `open` or `handed_in`, it
   ends as `withdrawn` and stays in the history with that turn, whoever withdrew it, and any pixels
   are discarded. A `waiting` or `booked` one leaves nothing.

@@ -87,6 +87,9 @@ Free days may be up to 366 days ahead, but a turn is booked only once its first 
 days, or `turn_days` if that's more. Until then its request is `waiting`. A tile that's missed,
 rejected or withdrawn goes to whoever can begin on it soonest.
 
+A booking may enclose the tiles of turns that are shifting, if all of them are booked again in the
+same change. Otherwise no booking that would enclose an unclaimed tile is made.
+
 **A shift never brings a turn forward.** Once a request has had a turn, it isn't booked to begin
 sooner on any tile, even after `waiting`, and it ends `unfilled` if it has no later days. Its artist
 can lift that by sending free days again, even the same ones.

@@ -165,6 +165,10 @@ pub spec fn Board.keeps_reviews_of(self, earlier: Board) -> Bool {
   }
 }
 
+pub spec fn Board.adds_no_hole_to(self, earlier: Board) -> Bool {
+  holes.adds_no_hole(@layout.grid, earlier.turns.keys(), @turns.keys())
+}
+
 // The turn on this tile is at this stage now, and no turn has changed in any other way.
 pub spec fn Board.has_only_moved(self, earlier: Board, tile: Tile, stage: Stage) -> Bool {
   earlier.turns.get(tile) is some(turn)
@@ -182,7 +186,6 @@ pub spec fn Board.has_extended(self, earlier: Board, tile: Tile, last_day: Day) 
 
 pub fn Board.book(edit self, tile: Tile, take turn: Turn) {
   proved require turn.stage is :booked and @has_room_for(tile, turn.artist, turn.days)
-  proved require holes.encloses_nothing(@layout.grid, @turns.keys(), tile)
   proved require turn.days.first - @today <= max(28, @layout.turn_days)
   claim @turns.get(tile) == turn
   claim every other: Tile {

@@ -34,10 +34,27 @@ pub spec fn encloses_nothing(grid: Grid, claimed: [Tile], tile: Tile) -> Bool {
   }
 }
 
+// Each tile that's a hole among `claimed` was a hole among `earlier`.
+pub spec fn adds_no_hole(grid: Grid, earlier: [Tile], claimed: [Tile]) -> Bool {
+  opaque
+  every tile: Tile {
+    if is_enclosed(grid, claimed, tile) { is_enclosed(grid, earlier, tile) }
+  }
+}
+
 // The search starts outside, which is at depth 0. Any tile that it doesn't reach is a hole.
 type Cell = claimed | unreached | reached(depth: Int)
 
-pub type Survey { grid: Grid, cells: List<Cell>, is_cut: List<Bool> }
+// Tiles whose only way out is through `gate`. They're those in `from..to` of a survey's `reached`.
+data Pocket { gate: Tile, from: Size, to: Size }
+
+pub type Survey {
+  grid: Grid,
+  cells: List<Cell>,
+  is_cut: List<Bool>,
+  reached: List<Tile> = [],  // in the order of the search
+  pockets: List<Pocket> = [],
+}
   claim @cells.size == @grid.size() and @is_cut.size == @grid.size()
 
 pub fn Survey.new(grid: Grid, claimed: [Tile]) -> Survey {
@@ -89,13 +106,16 @@ fn Survey.mark(edit self, tile: Tile, cell: Cell) {
   @cells[@grid.index_of(tile)] = cell
 }
 
-fn Survey.mark_cut(edit self, tile: Tile) {
-  require @grid.has(tile)
+fn Survey.mark_cut(edit self, pocket: Pocket) {
+  require @grid.has(pocket.gate)
   claim @grid == old @grid
   claim every other: Tile { @at(other) == (old self).at(other) }
-  claim every other: Tile { @cuts(other) == (other == tile or (old self).cuts(other)) }
+  claim every other: Tile {
+    @cuts(other) == (other == pocket.gate or (old self).cuts(other))
+  }
 
-  @is_cut[@grid.index_of(tile)] = true
+  @is_cut[@grid.index_of(pocket.gate)] = true
+  @pockets.push(pocket)
 }
 
 // Returns the least depth that this tile touches, or any tile that's first reached through it.
@@ -107,6 +127,7 @@ fn Survey.visit(edit self, tile: Tile, depth: Int) -> Int {
   claim @stays_guarded(old self, tile)
 
   @mark(tile, :reached(depth))
+  @reached.push(tile)
   var least = if @grid.is_on_rim(tile) { 0 } else { depth }
   for done, side in Side.all {
     invariant @extends(old self) and @at(tile) == :reached(depth)
@@ -131,12 +152,13 @@ fn Survey.visit(edit self, tile: Tile, depth: Int) -> Int {
       :claimed => {}
       :reached(earlier) => least = min(least, earlier)
       :unreached => {
+        from = @reached.size
         spec before = self
 
         // allow(may-not-terminate): each call marks one more of at most 4,096 tiles as reached
         beyond = @visit(neighbor, depth + 1)
         spec after = self
-        if beyond >= depth { @mark_cut(tile) }
+        if beyond >= depth { @mark_cut(Pocket { gate: tile, from, to: @reached.size }) }
         proof descent_keeps_guards(before, after, self, tile, neighbor, depth, beyond)
         least = min(least, beyond)
       }
@@ -153,4 +175,23 @@ fn Survey.would_enclose(self, tile: Tile) -> Bool { @is_cut[@grid.index_of(tile)
 
 pub fn Survey.may_claim(self, tile: Tile) -> Bool {
   @grid.has(tile) and @cells[@grid.index_of(tile)] is not :claimed and not @would_enclose(tile)
+}
+
+// Each tile that would enclose some of these and no others, with the ones that it would enclose.
+pub fn Survey.gates_to(self, tiles: Set<Tile>) -> Map<Tile, Set<Tile>> {
+  var gates = Map<Tile, Set<Tile>>(), ruled_out = Set<Tile>()
+  for Pocket { gate, from, to } in @pockets {
+    if @reached[from..to].all(tile => tiles.has(tile)) {
+      gates.get_or_insert(gate, Set()).extend(@reached[from..to])
+    } else {
+      ruled_out.add(gate)
+    }
+  }
+
+  gates.retain((gate, _) => not ruled_out.has(gate))
+  gates
+}
+
+pub fn Survey.has_new_hole(self, earlier: Survey) -> Bool {
+  @grid.tiles().any(tile => @is_hole(tile) and not earlier.is_hole(tile))
 }

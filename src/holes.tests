@@ -17,7 +17,13 @@ test "a survey agrees with flooding the quilt" (columns: Short, rows: Short, see
   claimed = grid.tiles().filter(_ => rng.below(2) == 0)
   survey = Survey(grid, claimed)
   expect grid.tiles().filter(tile => survey.is_hole(tile)) == model.holes(grid, claimed)
+  some_tiles = Set.of(grid.tiles().filter(_ => rng.below(4) > 0))
+  gates = survey.gates_to(some_tiles)
   for tile in model.unclaimed(grid, claimed) {
-    expect survey.would_enclose(tile) == model.encloses(grid, claimed, tile)
+    enclosed = Set.of(model.enclosed_by(grid, claimed, tile))
+    expect survey.would_enclose(tile) == not enclosed.is_empty()
+    expect Survey(grid, claimed + [tile]).has_new_hole(survey) == not enclosed.is_empty()
+    is_gate = not enclosed.is_empty() and some_tiles.has_all(enclosed)
+    expect gates.get(tile) == if is_gate { some(enclosed) } else { none }
   }
 }

@@ -14,7 +14,9 @@ import ./access
 import ./accounts
 import ./artists
 import ./artwork
+import ./board
 import ./overview
+import ./planner
 import ./quilts
 import ./requests
 import ./state { database }
@@ -23,6 +25,9 @@ import ./timekeeper
 // No route can get at stored pixels in any other way.
 claim never uses private_rows.read_as except [access.strips_around, access.whole_tile]
 claim never uses private_rows.Private.read_for_index
+
+// These two are proved to leave no new hole, and nothing else books a turn.
+claim never uses board.Board.book except [planner.book_all, planner.pass_on]
 
 fn add_routes(edit router: http.Router<Text>) {
   accounts.add_routes(edit router)

@@ -31,9 +31,9 @@ pub fn holes(grid: Grid, claimed: [Tile]) -> List<Tile> {
   dry
 }
 
-pub fn encloses(grid: Grid, claimed: [Tile], tile: Tile) -> Bool {
+pub fn enclosed_by(grid: Grid, claimed: [Tile], tile: Tile) -> List<Tile> {
   before = holes(grid, claimed)
-  holes(grid, claimed + [tile]).any(hole => not before.has(hole))
+  holes(grid, claimed + [tile]).filter(hole => not before.has(hole))
 }
 
 pub fn is_inside(tile: Tile, region: Region) -> Bool {
@@ -101,8 +101,7 @@ fn Round.book(edit self, place: Size, tile: Tile, turn: Turn) -> Bool {
   var after = copy self
   after.turns[tile] = turn
   _ = after.queue.remove(place)
-  before = holes(@layout.grid, @turns.keys())
-  enclosed = holes(@layout.grid, after.turns.keys()).filter(hole => not before.has(hole))
+  enclosed = enclosed_by(@layout.grid, @turns.keys(), tile)
   if not enclosed.all(hole => @shifted.values().has(hole)) { return false }
 
   // A shifted turn is first in line for its own tile, and then anyone may have one.

@@ -148,46 +148,78 @@ fn line_up(board: Board, applicants: [Applicant]) -> List<Waiting> {
   queue
 }
 
+// A gate is a tile that would enclose others, all of them tiles that shifted turns have just lost.
+// `shifted` has those by request, and `pockets` has the tiles behind each gate.
+data Gates { shifted: Map<Text, Tile>, lost: Set<Tile>, pockets: Map<Tile, Set<Tile>> = Map() }
+
+fn Gates.new(shifted: Map<Text, Tile>) -> Gates {
+  Gates { shifted, lost: Set.of(shifted.values()) }
+}
+
+// Returns the gates that are new, or now have other tiles behind them.
+fn Gates.update(edit self, survey: Survey) -> List<Tile> {
+  earlier = replace(edit @pockets, survey.gates_to(@lost))
+  @pockets.keys().filter(gate => earlier.get(gate) != @pockets.get(gate))
+}
+
+// The applicant's earliest turn on each gate that's among these offers, best first.
+fn Gates.choices(self, board: Board, applicant: Applicant, offers: [Offer]) -> List<Choice> {
+  claim every choice in result { applicant.fits(board, choice.offer.tile, choice.days) }
+
+  choices = @pockets.filter_map((gate, _) => {
+    if not applicant.region.has(gate) or not offers.any(it => it.tile == gate) { return none }
+    offer = try offer_of(board, gate)
+    Choice { offer, days: try earliest_run(board, applicant, offer), fills_hole: false }
+  })
+
+  choices.sorted_by(choice => choice.rank())
+}
+
 // Books the first applicant who can be booked, again and again, until nobody can.
 //
-// A booking can only make things easier on the four tiles beside it. So those are offered again,
-// and an applicant who was passed over looks at just the offers that are new.
-pub fn book_all(edit board: Board, applicants: [Applicant]) {
+// A booking can only make things easier on the four tiles beside it, and on a gate that it changes.
+// So those are offered again, and an applicant who was passed over looks at just the offers that
+// are new.
+pub fn book_all(edit board: Board, applicants: [Applicant], shifted: Map<Text, Tile> = Map()) {
   claim board.follows(old board) and board.today == old board.today
   claim board.keeps_open_turns_of(old board) and board.keeps_reviews_of(old board)
   claim if are_distinct(applicants) { is_booked_for(board, old board, applicants) }
+  claim board.adds_no_hole_to(old board)
 
   grid = board.layout.grid
-  var queue = line_up(board, applicants)
+  var queue = line_up(board, applicants), gates = Gates(shifted)
   var offers = grid.tiles().filter_map(tile => offer_of(board, tile))
-  while book_first(edit board, edit queue, offers) is some(tile) {
-    invariant board.follows(old board) and board.today == old board.today
-    invariant if are_distinct(applicants) {
-      is_booked_for(board, old board, applicants)
-        and is_left_over(queue, board, old board, applicants)
-    }
-
+  loop {
+    survey = Survey(grid, board.turns.keys())
+    offers.append(gates.update(survey).filter_map(gate => offer_of(board, gate)))
+    tile = book_first(edit board, edit queue, survey, gates, offers) else break
     offers.append(Side.all.filter_map(side => offer_of(board, try grid.neighbor(tile, side))))
   }
 }
 
 // Returns the tile that it booked.
-fn book_first(edit board: Board, edit queue: List<Waiting>, offers: [Offer]) -> Tile? {
+fn book_first(
+  edit board: Board,
+  edit queue: List<Waiting>,
+  survey: Survey,
+  gates: Gates,
+  offers: [Offer],
+) -> Tile? {
   proved require is_within_reach(queue, board)
   claim is_within_reach(queue, board)
   claim board.follows(old board) and board.today == old board.today
-  claim if result is some(tile) {
-    any place in 0..(old queue).size {
-      is_one_booking(old board, old queue, board, queue, place, tile)
-    }
-  } else {
-    identical(board, old board)
-  }
 
-  survey = Survey(board.layout.grid, board.turns.keys())
   for place in 0..queue.size {
     Waiting { applicant, offers_seen } = queue[place]
-    if best_choice(board, survey, applicant, offers[offers_seen..]) is some(choice) {
+    best = best_choice(board, survey, applicant, offers[offers_seen..])
+    for choice in gates.choices(board, applicant, offers[offers_seen..]) {
+      if not choice.beats(best) { break }
+      if book_gate(edit board, edit queue, place, choice.offer.tile, choice.days, gates) {
+        return choice.offer.tile
+      }
+    }
+
+    if best is some(choice) {
       book_from_queue(edit board, edit queue, place, choice.offer.tile, choice.days)
       return choice.offer.tile
     }
@@ -200,42 +232,97 @@ fn book_first(edit board: Board, edit queue: List<Waiting>, offers: [Offer]) -> 
 
 // Offers each of these tiles once, row by row, to the applicant who can begin on it soonest. The
 // first of them wins a tie.
-pub fn pass_on(edit board: Board, tiles: [Tile], applicants: [Applicant]) {
+pub fn pass_on(
+  edit board: Board,
+  tiles: [Tile],
+  applicants: [Applicant],
+  shifted: Map<Text, Tile>,
+) {
   claim board.follows(old board) and board.today == old board.today
   claim board.keeps_open_turns_of(old board) and board.keeps_reviews_of(old board)
   claim if are_distinct(applicants) { is_booked_for(board, old board, applicants) }
+  claim board.adds_no_hole_to(old board)
 
-  var queue = line_up(board, applicants)
+  var queue = line_up(board, applicants), gates = Gates(shifted)
   for tile in tiles.sorted_by(tile => (tile.y, tile.x)) {
-    invariant if are_distinct(applicants) {
-      is_booked_for(board, old board, applicants)
-        and is_left_over(queue, board, old board, applicants)
+    takers = takers_of(board, queue, tile)
+    (first, soonest) = takers.first() else continue
+    survey = Survey(board.layout.grid, board.turns.keys())
+    if survey.may_claim(tile) {
+      book_from_queue(edit board, edit queue, first, tile, soonest)
+      continue
     }
 
-    (place, days) = soonest_taker(board, queue, tile) else continue
-    book_from_queue(edit board, edit queue, place, tile, days)
+    _ = gates.update(survey)
+    for (place, days) in takers {
+      if book_gate(edit board, edit queue, place, tile, days, gates) { break }
+    }
   }
 }
 
-// The place in the queue of whoever can begin on this tile soonest, and their days.
-fn soonest_taker(board: Board, queue: [Waiting], tile: Tile) -> (Size, Days)? {
-  claim if result is some((place, days)) {
-    place < queue.size
-      and queue[place].applicant.fits(board, tile, days)
-      and holes.encloses_nothing(board.layout.grid, board.turns.keys(), tile)
+// The place in the queue of each applicant who could have this tile, and their days, soonest first.
+fn takers_of(board: Board, queue: [Waiting], tile: Tile) -> List<(Size, Days)> {
+  claim every (place, days) in result {
+    place < queue.size and queue[place].applicant.fits(board, tile, days)
   }
 
-  offer = try offer_of(board, tile)
-  var best: (Size, Days)? = none
+  offer = offer_of(board, tile) else return []
+  var takers = List<(Size, Days)>()
   for place, Waiting { applicant, .. } in queue {
     if not applicant.region.has(tile) { continue }
-    days = earliest_run(board, applicant, offer) else continue
-    if best is some((_, soonest)) and soonest.first <= days.first { continue }
-    best = (place, days)
+    takers.push((place, earliest_run(board, applicant, offer) else continue))
   }
 
-  taker = try best
-  if Survey(board.layout.grid, board.turns.keys()).may_claim(tile) { taker } else { none }
+  takers.sorted_by(((_, days)) => days.first)
+}
+
+// Books a gate and all the tiles behind it, or else returns false and books nothing.
+fn book_gate(
+  edit board: Board,
+  edit queue: List<Waiting>,
+  place: Size,
+  gate: Tile,
+  days: Days,
+  gates: Gates,
+) -> Bool {
+  pocket = gates.pockets.get(gate) else return false
+  var trial = copy board, rest = copy queue
+  book_from_queue(edit trial, edit rest, place, gate, days)
+  survey = Survey(board.layout.grid, trial.turns.keys())
+  while next_inside(trial, survey, rest, pocket, gates.shifted) is some((next, choice)) {
+    book_from_queue(edit trial, edit rest, next, choice.offer.tile, choice.days)
+  }
+
+  before = Survey(board.layout.grid, board.turns.keys())
+  if Survey(board.layout.grid, trial.turns.keys()).has_new_hole(before) { return false }
+  board = trial
+  queue = rest
+  true
+}
+
+// Who is booked next behind a gate. A shifted turn is first in line for the tile that it had.
+fn next_inside(
+  board: Board,
+  survey: Survey,
+  queue: [Waiting],
+  pocket: Set<Tile>,
+  shifted: Map<Text, Tile>,
+) -> (Size, Choice)? {
+  claim if result is some((place, choice)) {
+    place < queue.size and queue[place].applicant.fits(board, choice.offer.tile, choice.days)
+  }
+
+  offers = pocket.filter_map(tile => offer_of(board, tile))
+  for place, Waiting { applicant, .. } in queue {
+    own = offers.filter(offer => shifted.get(applicant.request_id) == offer.tile)
+    if best_choice(board, survey, applicant, own) is some(choice) { return (place, choice) }
+  }
+
+  for place, Waiting { applicant, .. } in queue {
+    if best_choice(board, survey, applicant, offers) is some(choice) { return (place, choice) }
+  }
+
+  none
 }
 
 fn book_from_queue(
@@ -247,7 +334,6 @@ fn book_from_queue(
 ) {
   proved require is_within_reach(queue, board)
   proved require place < queue.size and queue[place].applicant.fits(board, tile, days)
-  proved require holes.encloses_nothing(board.layout.grid, board.turns.keys(), tile)
   claim is_within_reach(queue, board)
   claim is_one_booking(old board, old queue, board, queue, place, tile)
 

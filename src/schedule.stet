@@ -378,9 +378,9 @@ fn Schedule.replan(
     }
   }
 
-  @book(shifted + others)
+  @book(shifted + others, displaced)
   if not shifted.is_empty() {
-    @book(@waiting().map(request => @applicant(request, asking)))
+    @book(@waiting().map(request => @applicant(request, asking)), displaced)
   }
 
   for tile in @board.turns.keys() {
@@ -397,13 +397,13 @@ fn Schedule.pass_on(edit self, released: [Tile], displaced: Map<Text, Tile>) {
   in_line = @waiting().sorted_by(request => displaced.has(request.id))
   applicants = in_line.map(request => @applicant(request, asking: none))
   prove if @is_sound() { @may_book(applicants) }
-  planner.pass_on(edit @board, released, applicants)
+  planner.pass_on(edit @board, released, applicants, displaced)
 }
 
-fn Schedule.book(edit self, applicants: [Applicant]) {
+fn Schedule.book(edit self, applicants: [Applicant], displaced: Map<Text, Tile>) {
   claim if (old self).is_sound() and (old self).may_book(applicants) { @is_sound() }
 
-  planner.book_all(edit @board, applicants)
+  planner.book_all(edit @board, applicants, displaced)
 }
 
 // Releases each booked turn that would have no finished neighbor on its first day. A turn depends

@@ -171,7 +171,8 @@ fn adds_no_days(board: Board, earlier: StoredSchedule?) -> Bool {
 // Whether each request of this artist's was already under way in `earlier`.
 fn adds_no_request(schedule: Schedule, earlier: StoredSchedule?, artist: Str) -> Bool {
   schedule.requests.all(request => {
-    request.artist != artist or (earlier is some(was) and was.schedule.request(request.id) is not none)
+    request.artist != artist
+      or (earlier is some(was) and was.schedule.request(request.id) is not none)
   })
 }
 

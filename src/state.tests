@@ -168,6 +168,7 @@ test "an artist whose history is full makes no new request" {
     state.add_to_history("busy", List.filled_by(999, n => {
       Ended { request: request_of("ana", 3 + n), outcome: :withdrawn(corner, days) }
     }))
+
     state.add_to_history(quilt_id, [Ended { request: request_of(artist, 2), outcome: last }])
     queue_up(edit state, "busy", List.filled(under_way, "ana"))
   })
