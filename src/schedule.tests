@@ -1,6 +1,6 @@
 import random
 import ./board { ReviewDays, TurnDays }
-import ./grid { Coordinate, Grid }
+import ./grid { Coordinate, Grid, Length }
 import ./model
 
 const whole_row = Region { x: 0, y: 0, columns: 4 }
@@ -508,6 +508,134 @@ test "a shift doesn't enclose a tile that nobody had, even one that was a hole b
   _ = schedule.withdraw(["bia"])
   schedule.change_free_days("ana", [5, 6])
   expect schedule.ring_shown() == "- -"
+}
+
+test "a surrounded turn stays when its neighbor is put off, but is still due in time" {
+  var schedule = ring(8, 9)
+  schedule.change_free_days("ana", [5, 6])
+  expect schedule.ring_shown() == "ana5 bia8"
+}
+
+fn quilt_of(columns: Length, rows: Length, starts: [Tile] = [at(0)]) -> Schedule {
+  Schedule(Layout { grid: Grid { columns, rows }, starts, turn_days: 2 }, 0)
+}
+
+// The request's id is the tile's place, as in "1,0".
+fn Schedule.ask_for(edit self, artist: Str, x: Coordinate, y: Coordinate, free_days: [Day]) {
+  @add(TileRequest { id: "{x},{y}", artist, region: Region { x, y }, free_days })
+}
+
+test "nobody else moves when a turn is moved earlier" {
+  var schedule = quilt_of(2, 2)
+  schedule.ask("ana", only(0), 4, 5)
+  schedule.ask("dan", Region { x: 0, y: 1 }, 0, 19)
+  schedule.ask("caio", Region { x: 1, y: 1 }, 6, 9)
+  schedule.ask("bia", only(1), 6, 7)
+  expect schedule.shown() == "ana4 bia6 dan6 caio8"
+  schedule.change_free_days("ana", [2, 3])
+  expect schedule.shown() == "ana2 bia6 dan6 caio8"
+}
+
+test "a turn stays through a neighbor's new days or an outage, if that one is still due in time" {
+  var schedule = quilt_of(3, 1)
+  schedule.ask("ana", only(0), 2, 9)
+  schedule.ask("bia", only(1), 20, 21)
+  schedule.change_free_days("bia", List.filled_by(22, day => day))
+  (move, shown) = each(
+    (Move.change_free_days(0, [3, 4]), "ana3 bia20 -"),
+    (Move.skip_to(4), "ana5 bia20 -"),
+    (Move.change_free_days(0, [19, 20]), "ana19 - -"),
+  )
+  schedule.play(move)
+  expect schedule.shown() == shown
+}
+
+test "more days shift only as much of a chain as they have to" {
+  var schedule = quilt_of(3, 1)
+  schedule.ask("ana", only(0), 0, 1)
+  schedule.ask("bia", only(1), 2, 9)
+  schedule.ask("caio", only(2), 10, 11)
+  schedule.change_free_days("caio", List.filled_by(20, day => day))
+  schedule.extend(at(0), 2)
+  expect schedule.shown() == "ana0* bia3 caio10"
+}
+
+test "a moved turn is first in line for its tile, though someone else would be in time" {
+  var schedule = row()
+  schedule.ask("ana", only(0), 2, 3)
+  schedule.ask("bia", only(1), 20, 23)
+  schedule.ask("caio", only(0), 1, 2)
+  (first, shown) = each((19, "ana19 bia21 - -"), (300, "caio1 bia20 - -"))
+  schedule.change_free_days("ana", [first, first + 1])
+  expect schedule.shown() == shown
+}
+
+test "a turn that has to shift doesn't push aside a neighbor that needn't" {
+  var schedule = quilt_of(2, 2)
+  schedule.ask("ana", only(0))
+  schedule.ask_for("bia", 1, 0, [2, 3, 8, 9, 10, 11])
+  schedule.ask_for("caio", 0, 1, [2, 3, 4])
+  schedule.ask_for("dan", 1, 1, [8, 9])
+  schedule.extend(at(0), 2)
+  expect schedule.shown() == "ana0* bia10 caio3 dan8"
+}
+
+test "a turn that has to shift doesn't push aside its artist's other one" {
+  var schedule = quilt_of(3, 2)
+  schedule.ask("ana", only(0))
+  schedule.ask_for("bia", 0, 1, [2, 3, 8, 9, 10, 11])
+  schedule.ask_for("caio", 1, 0, [2, 3, 4])
+  schedule.ask_for("bia", 2, 0, [8, 9])
+  schedule.extend(at(0), 2)
+  expect schedule.shown() == "ana0* caio3 bia8 bia10 - -"
+}
+
+test "a turn that needn't shift doesn't take a released tile" {
+  var schedule = row([at(0), at(3)])
+  schedule.ask_for("ana", 0, 0, [2, 3])
+  schedule.ask_for("ana", 3, 0, [4, 5])
+  schedule.ask("bia", whole_row, 10, 11)
+  schedule.ask("caio", only(0), 1, 2)
+  _ = schedule.withdraw(["0,0", "3,0"])
+  expect schedule.shown() == "caio1 bia10 - -"
+}
+
+test "a released tile beside a turn that stays goes to whoever can begin soonest" {
+  var schedule = row()
+  schedule.ask_for("ana", 0, 0, [2, 3])
+  schedule.ask("bia", only(1), 10, 11)
+  schedule.ask_for("ana", 2, 0, [12, 13])
+  for (name, x, first) in [("caio", 0, 1), ("dan", 2, 20), ("eva", 2, 14)] {
+    schedule.ask(name, only(x), first)
+  }
+
+  _ = schedule.withdraw(["0,0", "2,0"])
+  expect schedule.shown() == "caio1 bia10 eva14 -"
+}
+
+test "a turn that walls in a hole stays, if its neighbor is still due in time" {
+  walls: List<(Coordinate, Coordinate)> = [(0, 1), (2, 1), (0, 2), (2, 2), (1, 3)]
+  var schedule = quilt_of(3, 4, [at(1)] + walls.map(((x, y)) => Tile { x, y }))
+  schedule.ask("ana", top, 4, 5)
+  schedule.ask("bia", center, 8, 9)
+  schedule.ask("dan", Region { x: 1, y: 2 }, 10, 11)
+  for (x, y) in walls { schedule.ask("{x}{y}", Region { x, y }, 20) }
+  _ = schedule.withdraw(["dan"])
+  before = schedule.shown()
+  expect before.starts_with("- ana4 - 0120 bia8 2120 0222 - 2222")
+  schedule.change_free_days("ana", [5, 6])
+  expect schedule.shown() == before.replace("ana4", "ana5")
+}
+
+test "a turn that an earlier build booked far ahead stays when its neighbor moves" {
+  var schedule = row()
+  schedule.ask("ana", only(0), 2, 3)
+  var board = copy schedule.board
+  board.book(at(1), Turn { request_id: "bia", artist: "bia", days: Days { first: 300, last: 301 } })
+  request = TileRequest { id: "bia", artist: "bia", region: only(1), free_days: [300, 301] }
+  schedule = Schedule { board, requests: schedule.requests + [request] }
+  schedule.change_free_days("ana", [5, 6])
+  expect schedule.shown() == "ana5 bia300 - -"
 }
 
 fn expect_sound(schedule: Schedule) {
