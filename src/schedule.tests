@@ -797,6 +797,43 @@ test "once a request has had a turn, only its own new free days make it begin so
   }
 }
 
+// Whether the move itself takes this booked turn's days, whatever becomes of its neighbors.
+fn Move.unbooks(self, before: Schedule, tile: Tile, turn: Turn) -> Bool {
+  match self {
+    :change_free_days(place, _) => before.requests[place].id == turn.request_id
+    :withdraw(ids) => ids.has(turn.request_id)
+    :skip_to(day) => turn.days.last < day
+    :extend(other, last) => {
+      var longer = copy before.board.turns[other]
+      longer.days.last = last
+      just_that = Map.of_pairs([(other, longer)])
+      model.has_conflict(before.board.layout, just_that, tile, turn.artist, turn.days)
+    }
+    :ask(_) | :hand_in(_) | :approve(_) | :send_back(_) => false
+  }
+}
+
+test "a booked turn keeps its tile and days whenever a neighbor ends up due in time" (seed: u64) {
+  var rng = random.new(seed)
+  var schedule = random_schedule(edit rng)
+  for step in 0..90 {
+    (before, move) = (copy schedule, random_move(edit rng, schedule, "{step}"))
+    schedule.play(move) catch _ { continue }
+    Board { layout, turns, .. } = schedule.board
+    for tile, turn in before.board.turns {
+      if turn.stage is not :booked or move.unbooks(before, tile, turn) { continue }
+
+      // No turn can stay beside another of its artist's, or where it would enclose a new hole.
+      is_barred = schedule.board.adjoins_tile_of(tile, turn.artist)
+        or not model.enclosed_by(layout.grid, turns.keys(), tile).is_empty()
+      if is_barred { continue }
+      if layout.starts.has(tile) or model.has_support(layout, turns, tile, turn.days) {
+        expect turns.get(tile) is some(later) and later.continues(turn)
+      }
+    }
+  }
+}
+
 fn refusal_of(change: fn() fails Refusal) -> Refusal? {
   change() catch refusal { return refusal }
   none
