@@ -1,9 +1,9 @@
 # Notes
 
 ## Open questions
-- Should more days for an open turn cost other artists theirs? The ticket doesn't mention the turns
-  that are booked in the way, and lists no refusal for them. So they shift, which keeps rules 1 and
-  11. One whose artist has no later free days can end `unfilled`, and the curator isn't warned.
+- May a turn that shifts close in a hole that was there before? Once the turn has left its tile, the
+  hole has a way out, and the ticket allows only shifting turns' tiles to be enclosed. So that
+  booking isn't made, as before, and an artist who puts off such a turn can end `unfilled`.
 
 ## Rules that must always hold
 1. Tiles that share an edge are never being drawn at the same time.
@@ -24,6 +24,7 @@
 13. Once a turn has been given more days, it isn't missed before its new deadline.
 14. An open turn's deadline never moves earlier, and only the curator moves it later.
 15. Once a request has had a turn, only its artist's new free days can make it begin sooner.
+16. A booked turn moves only when it has to.
 
 ## Other rules
 Access
@@ -82,14 +83,20 @@ More days
 - It refuses in this order: 403 `curator_only`, 404 for an unknown request, 409 `not_open`, and then
   400 for a bad `last_day`.
 - A booked turn is in the way if it's on a neighboring tile and would share a drawing or review day,
-  or if it's the same artist's and would share a drawing day. It shifts at once, along with the
-  turns that depended on it. Their tiles aren't offered as released ones are, but like those, one
-  that's surrounded and isn't booked again becomes a hole.
+  or if it's the same artist's and would share a drawing day. It shifts at once, with no refusal or
+  warning. Its tile isn't offered as a released one is, but like those, if it's surrounded and isn't
+  booked again it becomes a hole.
 
 Shifting
 - A booked turn loses its days only if no neighbor would be finished in time, its artist is no
   longer free, it's in the way of a turn that's given more days, or the server was down for all of
   them.
+- Whether a neighbor is in time is judged after the change's own bookings, whoever has that tile by
+  then. Those bookings go round the turns that stay. But a turn that would stay only if its neighbor
+  gave up its tile, or its place in line, shifts.
+- Rules 3 and 5 come before rule 16. So a turn also shifts if, with it in place, one of them would
+  bar the bookings that give it a neighbor in time. Turns that would stay by the same bookings are
+  tried together, so a hole that only one of them would leave can shift them all.
 - A tile that's released by a missed deadline, a rejection, a withdrawal or an artist's removal is
   offered before anything else is booked. It goes to the request that can begin on it soonest under
   all the booking rules, among those that were waiting and those whose turns have just lost their

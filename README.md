@@ -87,6 +87,9 @@ Free days may be up to 366 days ahead, but a turn is booked only once its first 
 days, or `turn_days` if that's more. Until then its request is `waiting`. A tile that's missed,
 rejected or withdrawn goes to whoever can begin on it soonest.
 
+When a turn moves, or its tile is passed on, the turns that depended on it keep their tiles and days
+if a neighbor is still due in time. A turn that has to shift doesn't push aside one that needn't.
+
 A booking may enclose the tiles of turns that are shifting, if all of them are booked again in the
 same change. Otherwise no booking that would enclose an unclaimed tile is made.
 
@@ -102,8 +105,8 @@ by the end of `review_until`, it's approved,** even if the server was down.
 
 The curator may give an `open` turn more days, which needn't be free days. Its deadline and any
 review days then follow its new `last_day`, which can't be moved back. **Booked turns that are in
-the way shift,** on neighboring tiles or the same artist's others, and so do those that depended on
-them. One that has no other days goes back to `waiting`, and may end `unfilled`.
+the way shift,** on neighboring tiles or the same artist's others, and so do those that are then
+left with no neighbor in time. One that has no other days goes back to `waiting`, and may end `unfilled`.
 
 **An artist who has 1,000 or more requests in a quilt's history that aren't `finished` can't ask
 there again,** and gets 409 `history_full`, even after leaving and being added again. Their requests
@@ -216,8 +219,9 @@ Each new request is also checked to have an id of its own, which the proof of ru
   the proofs. Who gets which tile and days, who gets a released tile, which turns shift, who is then
   first in line and which requests end are compared with a slow, plain model (src/model.tests) on
   random histories.
-- That a `booked` turn keeps its days unless it has to shift. That doesn't hold yet when another
-  artist moves their turn earlier, and the model agrees with the mistake (REVIEWS.md).
+- That a `booked` turn moves only when it has to (16). On random histories in quilts of two rows,
+  each turn stays if a neighbor ends up due in time and its artist has no tile beside it. In larger
+  quilts, where the rule about holes can come first, there are just examples and the model.
 - That only its artist's free days make a request's turn begin sooner (15), on random histories.
 - That an artist has one turn at a time, even when one is given more days.
 - That a turn is in the history if it opens and ends in one change, as it can when midnight's job is

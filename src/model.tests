@@ -79,7 +79,7 @@ data Round {
 
 // The earliest turn on each tile that this applicant could have but for holes, best first.
 fn Round.options(self, place: Size) -> List<(Tile, Turn)> {
-  Applicant { request_id, artist, region, runs } = @queue[place]
+  Applicant { request_id, artist, region, runs, .. } = @queue[place]
   (grid, starts, claimed) = (@layout.grid, @layout.starts, @turns.keys())
   options = unclaimed(grid, claimed).filter(tile => is_inside(tile, region)).filter_map(tile => {
     days = try runs.first_where(run => {
@@ -185,13 +185,18 @@ fn Plan.shift(edit self, tile: Tile) {
   _ = @turns.swap_remove(tile)
 }
 
-// A booked turn that no neighbor would be finished in time for.
-fn Plan.stranded_tile(self) -> Tile? {
-  @turns.keys().first_where(tile => {
-    @turns[tile].stage is :booked
+// The booked turns that no neighbor would be finished in time for, once all such turns had gone.
+fn Plan.stranded(self) -> List<Tile> {
+  var left = copy @turns
+  while left.keys().first_where(tile => {
+    left[tile].stage is :booked
       and not @layout.starts.has(tile)
-      and not has_support(@layout, @turns, tile, @turns[tile].days)
-  })
+      and not has_support(@layout, left, tile, left[tile].days)
+  }) is some(tile) {
+    _ = left.swap_remove(tile)
+  }
+
+  @turns.keys().filter(tile => not left.has(tile))
 }
 
 // The requests that have no turn, oldest first, with the days that are near enough to book.
@@ -223,9 +228,91 @@ fn Plan.offer(edit self, tile: Tile) {
   @turns = round.turns
 }
 
-fn Plan.settle(edit self, asking: Str = "") {
-  while @stranded_tile() is some(tile) { @shift(tile) }
+// The stranded turns that are to stay, for sure or on the off chance, and the new turns to make
+// first.
+data Attempt { sure: Set<Tile> = Set(), unsure: Set<Tile> = Set(), first: Map<Tile, Turn> = Map() }
 
+// What to try after an attempt that ended with these turns.
+fn Plan.next_attempt(self, outcome: Map<Tile, Turn>) -> Attempt {
+  var next = Attempt {}, staying = Map<Tile, Turn>()
+  open_holes = holes(@layout.grid, @turns.keys()).filter(hole => not outcome.has(hole))
+  for tile in @stranded().sorted_by(tile => @turns[tile].days.first) {
+    Turn { artist, days, .. } = @turns[tile]
+    is_in_time = [outcome, staying].any(turns => has_support(@layout, turns, tile, days))
+    adjoins_own = outcome.any((at, turn) => steps_between(at, tile) == 1 and turn.artist == artist)
+    if is_in_time and not adjoins_own {
+      next.sure.add(tile)
+      staying[tile] = @turns[tile]
+    } else if is_in_time or open_holes.any(hole => steps_between(hole, tile) == 1) {
+      next.unsure.add(tile)
+    }
+  }
+
+  // Going back in time, each new turn comes first if it's in time for a neighbor that's wanted.
+  var wanted = next.sure.union(next.unsure).map(tile => (tile, @turns[tile].days))
+  for at in outcome.keys().sorted_by(at => -outcome[at].days.first) {
+    turn = outcome[at]
+    if @turns.get(at) is some(was) and was.request_id == turn.request_id and was.days == turn.days {
+      continue
+    }
+
+    if wanted.any(((tile, days)) => has_support(@layout, Map.of_pairs([(at, turn)]), tile, days)) {
+      next.first[at] = turn
+      wanted.push((at, turn.days))
+    }
+  }
+
+  next
+}
+
+// Plans again and again, until no more of the stranded turns can stay.
+fn Plan.settle(edit self, asking: Str = "") {
+  var attempt = Attempt {}, tried = List<Attempt>()
+  loop {
+    var trial = copy self
+    kept = attempt.sure.union(attempt.unsure)
+    for tile in @stranded() {
+      if not kept.has(tile) { trial.shift(tile) }
+    }
+
+    trial.book_first(attempt.first, asking)
+    trial.book_everyone(asking)
+    failed = Set.of(trial.stranded())
+    if failed.has_any(attempt.unsure) {
+      attempt.unsure = attempt.unsure.difference(failed)
+    } else if not failed.is_empty() {
+      attempt.sure = attempt.sure.difference(failed)
+    } else {
+      attempt = @next_attempt(trial.turns)
+      if kept.has_all(attempt.sure.union(attempt.unsure)) or tried.has(attempt) {
+        self = trial
+        break
+      }
+
+      tried.push(attempt)
+    }
+  }
+
+  for _, edit turn in @turns {
+    if turn.stage is :booked and turn.days.first <= @today { turn.stage = :open }
+  }
+}
+
+// Books these turns if it can, and anyone else just on the tiles that they enclose.
+fn Plan.book_first(edit self, first: Map<Tile, Turn>, asking: Str) {
+  queue = @queue(asking).map(applicant => {
+    tile = first.keys().first_where(at => first[at].request_id == applicant.request_id)
+      else return applicant
+    runs = applicant.runs.filter(run => run == first[tile].days)
+    Applicant { ..applicant, region: Region { x: tile.x, y: tile.y }, runs }
+  })
+
+  var round = Round { layout: @layout, turns: @turns, queue, shifted: @shifted }
+  while round.book_first((id, at) => first.get(at)?.request_id == id) {}
+  @turns = round.turns
+}
+
+fn Plan.book_everyone(edit self, asking: Str) {
   for tile in unclaimed(@layout.grid, []) {
     if @released.has(tile) { @offer(tile) }
   }
@@ -244,10 +331,6 @@ fn Plan.settle(edit self, asking: Str = "") {
   // Whoever is still waiting is then back in their old place, for their whole region.
   @turns = book_all(@layout, @turns, @queue(asking), @shifted)
   @shifted.clear()
-
-  for _, edit turn in @turns {
-    if turn.stage is :booked and turn.days.first <= @today { turn.stage = :open }
-  }
 }
 
 fn Plan.take_request(edit self, id: Str) -> TileRequest {

@@ -9,8 +9,20 @@ import ./holes { Survey }
 // A turn is booked at most this many days before it begins, or `turn_days` if that's more.
 const booking_window = 28
 
-// A waiting request. `runs` are the days that its turn could take, earliest first.
-pub data Applicant { request_id: Text, artist: Text, region: Region, runs: List<Days> }
+// A waiting request. `runs` are the days that its turn could take, earliest first. A reserve is
+// booked only on a tile that another's booking encloses.
+pub data Applicant {
+  request_id: Text,
+  artist: Text,
+  region: Region,
+  runs: List<Days>,
+  is_reserve: Bool = false,
+}
+
+pub fn Applicant.only_on(self, tile: Tile) -> Applicant {
+  if not @region.has(tile) { panic("a turn lies in its request's region") }
+  Applicant { ..self, region: Region { x: tile.x, y: tile.y } }
+}
 
 pub spec fn Applicant.accepts(self, tile: Tile, turn: Turn) -> Bool {
   turn.request_id == @request_id
@@ -211,6 +223,7 @@ fn book_first(
 
   for place in 0..queue.size {
     Waiting { applicant, offers_seen } = queue[place]
+    if applicant.is_reserve { continue }
     best = best_choice(board, survey, applicant, offers[offers_seen..])
     for choice in gates.choices(board, applicant, offers[offers_seen..]) {
       if not choice.beats(best) { break }

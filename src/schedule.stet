@@ -8,6 +8,7 @@ import ./board { Board, Layout, max_added_days, Turn }
 import ./calendar { Day, Days }
 import ./grid { Region, Tile }
 import ./planner { Applicant }
+import ./support { Rescue }
 
 pub type Note = Text where 1 <= it.char_count() <= 500
 
@@ -345,18 +346,82 @@ fn Schedule.applicant(self, request: TileRequest, asking: Str?) -> Applicant {
   Applicant { request_id: request.id, artist: request.artist, region: request.region, runs }
 }
 
-// The tiles that were `released` by a missed deadline, a rejection or a withdrawal are passed on
-// first. `displaced` has the tiles of the requests that have just lost their days. Those then come
-// first in line for the same tiles, and only look elsewhere if that comes to nothing.
+// `displaced` has the tiles of the requests that have just lost their days, and `released` has
+// those that were missed, rejected or withdrawn.
+//
+// Whether the turns that depended on those can stay isn't known until the new bookings are. So a
+// first plan shifts them all, and each later one keeps those that the last had a neighbor for.
 fn Schedule.replan(
   edit self,
-  take displaced: Map<Text, Tile> = Map(),
+  displaced: Map<Text, Tile> = Map(),
   released: [Tile] = [],
   asking: Str? = none,
 ) {
+  if support.stranded(@board).is_empty() { return @fill(displaced, released, asking) }
+
+  var rescue = Rescue {}, tried = List<Rescue>()
+  loop {
+    var plan = copy self
+    plan.carry_out(rescue, displaced, released, asking)
+    failed = support.stranded(plan.board).keys()
+    if not failed.is_empty() {
+      rescue.give_up(failed)
+      continue
+    }
+
+    next = Rescue(@board, plan.board)
+    if rescue.kept.has_all(next.kept) or tried.has(next) {
+      self = plan
+      return
+    }
+
+    tried.push(next)
+    rescue = next
+  }
+}
+
+// Shifts the stranded turns that aren't kept. The bookings that the kept ones rest on are made
+// first, or they could be put off until they rested on the kept turns instead.
+fn Schedule.carry_out(
+  edit self,
+  rescue: Rescue,
+  displaced: Map<Text, Tile>,
+  released: [Tile],
+  asking: Str?,
+) {
+  var lost = copy displaced
+  for tile, turn in support.stranded(@board) {
+    if rescue.kept.has(tile) { continue }
+    @shift(tile)
+    lost[turn.request_id] = tile
+  }
+
+  if not rescue.bookings.is_empty() { @book_exactly(rescue.bookings, lost, asking) }
+  @fill(lost, released, asking)
+}
+
+// Makes those of these bookings that are allowed.
+fn Schedule.book_exactly(
+  edit self,
+  bookings: Map<Text, (Tile, Days)>,
+  displaced: Map<Text, Tile>,
+  asking: Str?,
+) {
+  applicants = @waiting().map(request => {
+    applicant = @applicant(request, asking)
+    (tile, days) = bookings.get(request.id) else return Applicant { ..applicant, is_reserve: true }
+    Applicant { ..applicant.only_on(tile), runs: applicant.runs.filter(run => run == days) }
+  })
+
+  @book(applicants, displaced)
+}
+
+// Books whoever can be booked, and opens the turns that are due to. The `released` tiles are passed
+// on first. The `displaced` requests then come first in line for the same tiles, and only look
+// elsewhere if that comes to nothing.
+fn Schedule.fill(edit self, displaced: Map<Text, Tile>, released: [Tile], asking: Str?) {
   claim @requests == old @requests
 
-  @release_unsupported(edit displaced)
   if not released.is_empty() { @pass_on(released, displaced) }
 
   var shifted = List<Applicant>(), others = List<Applicant>()
@@ -371,8 +436,7 @@ fn Schedule.replan(
 
     applicant = @applicant(request, asking)
     if displaced.get(request.id) is some(tile) {
-      if not request.region.has(tile) { panic("a turn lies in its request's region") }
-      shifted.push(Applicant { ..applicant, region: Region { x: tile.x, y: tile.y } })
+      shifted.push(applicant.only_on(tile))
     } else {
       others.push(applicant)
     }
@@ -404,22 +468,6 @@ fn Schedule.book(edit self, applicants: [Applicant], displaced: Map<Text, Tile>)
   claim if (old self).is_sound() and (old self).may_book(applicants) { @is_sound() }
 
   planner.book_all(edit @board, applicants, displaced)
-}
-
-// Releases each booked turn that would have no finished neighbor on its first day. A turn depends
-// only on earlier ones, so one pass in order of time follows every chain to its end.
-fn Schedule.release_unsupported(edit self, edit displaced: Map<Text, Tile>) {
-  claim every tile, turn in old @board.turns {
-    turn.stage is :booked or @board.turns.get(tile) == turn
-  }
-
-  booked = @bookings().values().filter(((_, turn)) => turn.stage is :booked)
-  for (tile, turn) in booked.sorted_by(((_, turn)) => turn.days.first) {
-    opening_day = max(turn.days.first, @board.today)
-    if planner.ready_day(@board, tile) is some(ready) and ready <= opening_day { continue }
-    @shift(tile)
-    displaced[turn.request_id] = tile
-  }
 }
 
 // Takes a booked turn's days away. Its artist isn't told, so their next turn mustn't begin sooner.

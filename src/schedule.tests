@@ -627,6 +627,16 @@ test "a turn that walls in a hole stays, if its neighbor is still due in time" {
   expect schedule.shown() == before.replace("ana4", "ana5")
 }
 
+test "a turn stays beside a released tile that its own artist could have begun on sooner" {
+  var schedule = row()
+  schedule.ask("ana", only(0), 18, 19)
+  schedule.ask_for("bia", 0, 0, [1, 2])
+  schedule.ask_for("bia", 1, 0, [20, 21])
+  schedule.ask("caio", only(0), 3, 4)
+  _ = schedule.withdraw(["ana"])
+  expect schedule.shown() == "caio3 bia20 - -"
+}
+
 test "a turn that an earlier build booked far ahead stays when its neighbor moves" {
   var schedule = row()
   schedule.ask("ana", only(0), 2, 3)
@@ -742,10 +752,13 @@ fn random_move(edit rng: random.Rng, schedule: Schedule, new_id: Str) -> Move {
   }
 }
 
+fn random_grid(edit rng: random.Rng) -> Grid {
+  Grid { columns: 3 + rng.below(3), rows: 3 + rng.below(2) }
+}
+
 // A crowded quilt begins with most of its tiles booked, so that turns have many neighbors.
-fn random_schedule(edit rng: random.Rng) -> Schedule {
+fn random_schedule(edit rng: random.Rng, grid: Grid) -> Schedule {
   (review_days, is_crowded) = (each(0, 1 + rng.below(4)), each(false, true))
-  grid = Grid { columns: 3 + rng.below(3), rows: 3 + rng.below(2) }
   start_count = 1 + rng.below(if is_crowded { 6 } else { 3 })
   starts = List.filled_by(start_count, _ => grid.tiles()[rng.below(grid.size())])
   var schedule = Schedule(Layout { grid, starts, turn_days: 1 + rng.below(3), review_days }, 0)
@@ -782,7 +795,7 @@ fn Schedule.play(edit self, move: Move) {
 
 test "once a request has had a turn, only its own new free days make it begin sooner" (seed: u64) {
   var rng = random.new(seed), last_given = Map<Text, Day>()
-  var schedule = random_schedule(edit rng)
+  var schedule = random_schedule(edit rng, random_grid(edit rng))
   for step in 0..150 {
     move = random_move(edit rng, schedule, "{step}")
     schedule.play(move) catch _ { continue }
@@ -813,20 +826,17 @@ fn Move.unbooks(self, before: Schedule, tile: Tile, turn: Turn) -> Bool {
   }
 }
 
+// The rules about holes and adjoining tiles come first. A quilt with two rows can have no hole.
 test "a booked turn keeps its tile and days whenever a neighbor ends up due in time" (seed: u64) {
   var rng = random.new(seed)
-  var schedule = random_schedule(edit rng)
+  var schedule = random_schedule(edit rng, Grid { columns: 4 + rng.below(5), rows: 2 })
   for step in 0..90 {
     (before, move) = (copy schedule, random_move(edit rng, schedule, "{step}"))
     schedule.play(move) catch _ { continue }
     Board { layout, turns, .. } = schedule.board
     for tile, turn in before.board.turns {
       if turn.stage is not :booked or move.unbooks(before, tile, turn) { continue }
-
-      // No turn can stay beside another of its artist's, or where it would enclose a new hole.
-      is_barred = schedule.board.adjoins_tile_of(tile, turn.artist)
-        or not model.enclosed_by(layout.grid, turns.keys(), tile).is_empty()
-      if is_barred { continue }
+      if schedule.board.adjoins_tile_of(tile, turn.artist) { continue }
       if layout.starts.has(tile) or model.has_support(layout, turns, tile, turn.days) {
         expect turns.get(tile) is some(later) and later.continues(turn)
       }
@@ -845,7 +855,7 @@ test "a schedule agrees with a plain model about who moves, who stays and who go
   seed: u64,
 ) {
   var rng = random.new(seed)
-  var schedule = random_schedule(edit rng)
+  var schedule = random_schedule(edit rng, random_grid(edit rng))
   layout = copy schedule.board.layout
   var plan = model.Plan { layout, turns: schedule.board.turns, requests: schedule.requests }
   for step in 0..90 {
