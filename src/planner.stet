@@ -162,7 +162,14 @@ fn line_up(board: Board, applicants: [Applicant]) -> List<Waiting> {
 
 // A gate is a tile that would enclose others, all of them tiles that shifted turns have just lost.
 // `shifted` has those by request, and `pockets` has the tiles behind each gate.
-data Gates { shifted: Map<Text, Tile>, lost: Set<Tile>, pockets: Map<Tile, Set<Tile>> = Map() }
+data Gates {
+  shifted: Map<Text, Tile>,
+  lost: Set<Tile>,
+  pockets: Map<Tile, Set<Tile>> = Map(),
+
+  // A gate that's begun on this day or later is known to leave a tile behind it unclaimed.
+  too_late: Map<Tile, Day> = Map(),
+}
 
 fn Gates.new(shifted: Map<Text, Tile>) -> Gates {
   Gates { shifted, lost: Set.of(shifted.values()) }
@@ -171,7 +178,9 @@ fn Gates.new(shifted: Map<Text, Tile>) -> Gates {
 // Returns the gates that are new, or now have other tiles behind them.
 fn Gates.update(edit self, survey: Survey) -> List<Tile> {
   earlier = replace(edit @pockets, survey.gates_to(@lost))
-  @pockets.keys().filter(gate => earlier.get(gate) != @pockets.get(gate))
+  changed = @pockets.keys().filter(gate => earlier.get(gate) != @pockets.get(gate))
+  @too_late.retain((gate, _) => not changed.has(gate))
+  changed
 }
 
 // The applicant's earliest turn on each gate that's among these offers, best first.
@@ -204,7 +213,7 @@ pub fn book_all(edit board: Board, applicants: [Applicant], shifted: Map<Text, T
   loop {
     survey = Survey(grid, board.turns.keys())
     offers.append(gates.update(survey).filter_map(gate => offer_of(board, gate)))
-    tile = book_first(edit board, edit queue, survey, gates, offers) else break
+    tile = book_first(edit board, edit queue, survey, edit gates, offers) else break
     offers.append(Side.all.filter_map(side => offer_of(board, try grid.neighbor(tile, side))))
   }
 }
@@ -214,7 +223,7 @@ fn book_first(
   edit board: Board,
   edit queue: List<Waiting>,
   survey: Survey,
-  gates: Gates,
+  edit gates: Gates,
   offers: [Offer],
 ) -> Tile? {
   proved require is_within_reach(queue, board)
@@ -227,7 +236,7 @@ fn book_first(
     best = best_choice(board, survey, applicant, offers[offers_seen..])
     for choice in gates.choices(board, applicant, offers[offers_seen..]) {
       if not choice.beats(best) { break }
-      if book_gate(edit board, edit queue, place, choice.offer.tile, choice.days, gates) {
+      if book_gate(edit board, edit queue, place, choice.offer.tile, choice.days, edit gates) {
         return choice.offer.tile
       }
     }
@@ -258,7 +267,7 @@ pub fn pass_on(
 
   var queue = line_up(board, applicants), gates = Gates(shifted)
   for tile in tiles.sorted_by(tile => (tile.y, tile.x)) {
-    takers = takers_of(board, queue, tile)
+    takers = takers_of(board, queue, offer_of(board, tile) else continue)
     (first, soonest) = takers.first() else continue
     survey = Survey(board.layout.grid, board.turns.keys())
     if survey.may_claim(tile) {
@@ -268,21 +277,20 @@ pub fn pass_on(
 
     _ = gates.update(survey)
     for (place, days) in takers {
-      if book_gate(edit board, edit queue, place, tile, days, gates) { break }
+      if book_gate(edit board, edit queue, place, tile, days, edit gates) { break }
     }
   }
 }
 
 // The place in the queue of each applicant who could have this tile, and their days, soonest first.
-fn takers_of(board: Board, queue: [Waiting], tile: Tile) -> List<(Size, Days)> {
+fn takers_of(board: Board, queue: [Waiting], offer: Offer) -> List<(Size, Days)> {
   claim every (place, days) in result {
-    place < queue.size and queue[place].applicant.fits(board, tile, days)
+    place < queue.size and queue[place].applicant.fits(board, offer.tile, days)
   }
 
-  offer = offer_of(board, tile) else return []
   var takers = List<(Size, Days)>()
   for place, Waiting { applicant, .. } in queue {
-    if not applicant.region.has(tile) { continue }
+    if not applicant.region.has(offer.tile) { continue }
     takers.push((place, earliest_run(board, applicant, offer) else continue))
   }
 
@@ -296,9 +304,11 @@ fn book_gate(
   place: Size,
   gate: Tile,
   days: Days,
-  gates: Gates,
+  edit gates: Gates,
 ) -> Bool {
   pocket = gates.pockets.get(gate) else return false
+  if gates.too_late.get(gate) is some(day) and day <= days.first { return false }
+
   var trial = copy board, rest = copy queue
   book_from_queue(edit trial, edit rest, place, gate, days)
   survey = Survey(board.layout.grid, trial.turns.keys())
@@ -306,11 +316,35 @@ fn book_gate(
     book_from_queue(edit trial, edit rest, next, choice.offer.tile, choice.days)
   }
 
+  if pocket.any(tile => not trial.turns.has(tile)) {
+    // Hundreds may want this gate, so don't try each of them if none could succeed.
+    if not could_fill(board, queue, pocket, gate, days) { gates.too_late[gate] = days.first }
+    return false
+  }
+
   before = Survey(board.layout.grid, board.turns.keys())
   if Survey(board.layout.grid, trial.turns.keys()).has_new_hole(before) { return false }
   board = trial
   queue = rest
   true
+}
+
+// Whether each tile behind a gate that has these days could be booked, if the applicants were never
+// in each other's way.
+fn could_fill(board: Board, queue: [Waiting], pocket: Set<Tile>, gate: Tile, days: Days) -> Bool {
+  var due = Map.of_pairs([(gate, board.layout.review_until(days))]), pending = pocket.keys()
+  while pending.pop() is some(tile) {
+    neighbors = Side.all.filter_map(side => tile.neighbor(side))
+    var ready = neighbors.filter_map(neighbor => due.get(neighbor).map(day => day + 1))
+    if ready_day(board, tile) is some(day) { ready.push(day) }
+    offer = Offer { tile, ready: ready.min() else continue, distance_from_start: 0 }
+    (_, soonest) = takers_of(board, queue, offer).first() else continue
+    if due.get(tile) is some(known) and known <= board.layout.review_until(soonest) { continue }
+    due[tile] = board.layout.review_until(soonest)
+    pending.extend(neighbors.filter(neighbor => pocket.has(neighbor)))
+  }
+
+  pocket.all(tile => due.has(tile))
 }
 
 // Who is booked next behind a gate. A shifted turn is first in line for the tile that it had.
