@@ -167,8 +167,8 @@ data Gates {
   lost: Set<Tile>,
   pockets: Map<Tile, Set<Tile>> = Map(),
 
-  // A gate that's begun on this day or later is known to leave a tile behind it unclaimed.
-  too_late: Map<Tile, Day> = Map(),
+  // The gates and first days that are known to leave a tile unclaimed, whoever has them.
+  hopeless: Set<(Tile, Day)> = Set(),
 }
 
 fn Gates.new(shifted: Map<Text, Tile>) -> Gates {
@@ -179,7 +179,7 @@ fn Gates.new(shifted: Map<Text, Tile>) -> Gates {
 fn Gates.update(edit self, survey: Survey) -> List<Tile> {
   earlier = replace(edit @pockets, survey.gates_to(@lost))
   changed = @pockets.keys().filter(gate => earlier.get(gate) != @pockets.get(gate))
-  @too_late.retain((gate, _) => not changed.has(gate))
+  @hopeless.retain(((gate, _)) => not changed.has(gate))
   changed
 }
 
@@ -267,7 +267,7 @@ pub fn pass_on(
 
   var queue = line_up(board, applicants), gates = Gates(shifted)
   for tile in tiles.sorted_by(tile => (tile.y, tile.x)) {
-    takers = takers_of(board, queue, offer_of(board, tile) else continue)
+    takers = takers_of(board, queue, tile)
     (first, soonest) = takers.first() else continue
     survey = Survey(board.layout.grid, board.turns.keys())
     if survey.may_claim(tile) {
@@ -283,14 +283,15 @@ pub fn pass_on(
 }
 
 // The place in the queue of each applicant who could have this tile, and their days, soonest first.
-fn takers_of(board: Board, queue: [Waiting], offer: Offer) -> List<(Size, Days)> {
+fn takers_of(board: Board, queue: [Waiting], tile: Tile) -> List<(Size, Days)> {
   claim every (place, days) in result {
-    place < queue.size and queue[place].applicant.fits(board, offer.tile, days)
+    place < queue.size and queue[place].applicant.fits(board, tile, days)
   }
 
+  offer = offer_of(board, tile) else return []
   var takers = List<(Size, Days)>()
   for place, Waiting { applicant, .. } in queue {
-    if not applicant.region.has(offer.tile) { continue }
+    if not applicant.region.has(tile) { continue }
     takers.push((place, earliest_run(board, applicant, offer) else continue))
   }
 
@@ -306,45 +307,46 @@ fn book_gate(
   days: Days,
   edit gates: Gates,
 ) -> Bool {
-  pocket = gates.pockets.get(gate) else return false
-  if gates.too_late.get(gate) is some(day) and day <= days.first { return false }
+  if gates.hopeless.has((gate, days.first)) { return false }
+  if with_gate(board, queue, place, gate, days, gates) is some((booked, rest)) {
+    before = Survey(board.layout.grid, board.turns.keys())
+    if Survey(board.layout.grid, booked.turns.keys()).has_new_hole(before) {
+      panic("every tile behind the gate is booked")
+    }
 
-  var trial = copy board, rest = copy queue
-  book_from_queue(edit trial, edit rest, place, gate, days)
-  survey = Survey(board.layout.grid, trial.turns.keys())
-  while next_inside(trial, survey, rest, pocket, gates.shifted) is some((next, choice)) {
-    book_from_queue(edit trial, edit rest, next, choice.offer.tile, choice.days)
+    board = booked
+    queue = rest
+    return true
   }
 
-  if pocket.any(tile => not trial.turns.has(tile)) {
-    // Hundreds may want this gate, so don't try each of them if none could succeed.
-    if not could_fill(board, queue, pocket, gate, days) { gates.too_late[gate] = days.first }
-    return false
+  // Hundreds may want these days. If someone with no other request would fail too, so would they.
+  nobody = Applicant { ..queue[place].applicant, request_id: "", artist: "" }
+  with_nobody = queue + [Waiting { applicant: nobody }]
+  if with_gate(board, with_nobody, queue.size, gate, days, gates) is none {
+    gates.hopeless.add((gate, days.first))
   }
 
-  before = Survey(board.layout.grid, board.turns.keys())
-  if Survey(board.layout.grid, trial.turns.keys()).has_new_hole(before) { return false }
-  board = trial
-  queue = rest
-  true
+  false
 }
 
-// Whether each tile behind a gate that has these days could be booked, if the applicants were never
-// in each other's way.
-fn could_fill(board: Board, queue: [Waiting], pocket: Set<Tile>, gate: Tile, days: Days) -> Bool {
-  var due = Map.of_pairs([(gate, board.layout.review_until(days))]), pending = pocket.keys()
-  while pending.pop() is some(tile) {
-    neighbors = Side.all.filter_map(side => tile.neighbor(side))
-    var ready = neighbors.filter_map(neighbor => due.get(neighbor).map(day => day + 1))
-    if ready_day(board, tile) is some(day) { ready.push(day) }
-    offer = Offer { tile, ready: ready.min() else continue, distance_from_start: 0 }
-    (_, soonest) = takers_of(board, queue, offer).first() else continue
-    if due.get(tile) is some(known) and known <= board.layout.review_until(soonest) { continue }
-    due[tile] = board.layout.review_until(soonest)
-    pending.extend(neighbors.filter(neighbor => pocket.has(neighbor)))
+// The board and the queue once a gate and all the tiles behind it are booked, if they can be.
+fn with_gate(
+  take board: Board,
+  take queue: List<Waiting>,
+  place: Size,
+  gate: Tile,
+  days: Days,
+  gates: Gates,
+) -> (Board, List<Waiting>)? {
+  pocket = try gates.pockets.get(gate)
+  book_from_queue(edit board, edit queue, place, gate, days)
+  survey = Survey(board.layout.grid, board.turns.keys())
+  for _ in pocket {
+    (next, choice) = try next_inside(board, survey, queue, pocket, gates.shifted)
+    book_from_queue(edit board, edit queue, next, choice.offer.tile, choice.days)
   }
 
-  pocket.all(tile => due.has(tile))
+  (board, queue)
 }
 
 // Who is booked next behind a gate. A shifted turn is first in line for the tile that it had.
