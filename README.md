@@ -244,4 +244,6 @@ Each new request is also checked to have an id of its own, which the proof of ru
   faults.
 - That data from before there were reviews still opens, as a quilt that has none.
 - The largest quilt and queue, on the built server (test/largest.py, test/longest_queue.py,
-  test/most_reviews.py and test/most_days.py), and the largest picture (slow/largest_picture.sh).
+  test/most_reviews.py, test/most_days.py and test/most_shifts.py), and the largest picture
+  (slow/largest_picture.sh). A change that shifts most of 1,000 turns can take about a second, and
+  other changes wait for it.

@@ -32,10 +32,15 @@ claim never uses board.Board.book except [planner.book_all, planner.pass_on]
 fn add_routes(edit router: http.Router<Text>) {
   accounts.add_routes(edit router)
   quilts.add_routes(edit router)
-  artists.add_routes(edit router)
-  requests.add_routes(edit router)
-  artwork.add_routes(edit router)
-  overview.add_routes(edit router)
+
+  // These may shift turns, and a change that shifts most of 1,000 can take over a second.
+  router.with(http.Options { cpu: 10s }, group => {
+    artists.add_routes(edit group)
+    requests.add_routes(edit group)
+    artwork.add_routes(edit group)
+    overview.add_routes(edit group)
+  })
+
   timekeeper.add_job(edit router)
   router.health("/healthz", () => true)
 }
