@@ -152,8 +152,10 @@ day that the schedule has reached, and keeping that up with the clock is only te
 - An open turn is on a starting tile or beside a finished one (2).
 - A turn is never open before its first day or after its deadline (7), and never `handed_in` after
   its `review_until`. That no turn is booked for days that are past is only tested.
-- No booking turns an unclaimed tile into a hole (5, and src/holes.stet). A surrounded tile can
-  still become one when its turn is released or shifted.
+- No booking leaves an unclaimed tile as a new hole (5, in src/planner.stet and src/holes.stet). For
+  a booking that encloses shifted turns' tiles, that's checked each time, once they're booked again,
+  by a search that's proved to find every hole. A surrounded tile can still become a hole when its
+  turn is released or shifted.
 - No turn is booked or shifted to begin more than 28 days after today, or `turn_days` if that's
   more (10).
 - An open turn stays open until its deadline, counting any days that it was given, unless it's
@@ -217,8 +219,8 @@ Each new request is also checked to have an id of its own, which the proof of ru
 
 - That anyone does get booked, and that turns open on time. A planner that booked nobody would pass
   the proofs. Who gets which tile and days, who gets a released tile, which turns shift, who is then
-  first in line and which requests end are compared with a slow, plain model (src/model.tests) on
-  random histories.
+  first in line, which tiles may be enclosed and which requests end are compared with a slow, plain
+  model (src/model.tests) on random histories.
 - That a `booked` turn moves only when it has to (16). On random histories in quilts of two rows,
   each turn stays if a neighbor ends up due in time and its artist has no tile beside it. In larger
   quilts, where the rule about holes can come first, there are just examples and the model.

@@ -23,6 +23,7 @@ spec fn is_pocket(grid: Grid, claimed: [Tile], pocket: [Tile]) -> Bool {
 }
 
 spec fn is_enclosed(grid: Grid, claimed: [Tile], tile: Tile) -> Bool {
+  opaque
   any pocket: List<Tile> { is_pocket(grid, claimed, pocket) and pocket.has(tile) }
 }
 
@@ -36,7 +37,6 @@ pub spec fn encloses_nothing(grid: Grid, claimed: [Tile], tile: Tile) -> Bool {
 
 // Each tile that's a hole among `claimed` was a hole among `earlier`.
 pub spec fn adds_no_hole(grid: Grid, earlier: [Tile], claimed: [Tile]) -> Bool {
-  opaque
   every tile: Tile {
     if is_enclosed(grid, claimed, tile) { is_enclosed(grid, earlier, tile) }
   }
@@ -60,6 +60,10 @@ pub type Survey {
 pub fn Survey.new(grid: Grid, claimed: [Tile]) -> Survey {
   claim every tile: Tile {
     if result.may_claim(tile) { encloses_nothing(grid, claimed, tile) }
+  }
+
+  claim every tile: Tile {
+    is_enclosed(grid, claimed, tile) == (grid.has(tile) and result.is_hole(tile))
   }
 
   size = grid.size()
@@ -90,6 +94,7 @@ pub fn Survey.new(grid: Grid, claimed: [Tile]) -> Survey {
   }
 
   proof finds_every_cut(fresh, survey, claimed)
+  proof finds_every_hole(fresh, survey, claimed)
 
   survey
 }
@@ -192,6 +197,9 @@ pub fn Survey.gates_to(self, tiles: Set<Tile>) -> Map<Tile, Set<Tile>> {
   gates
 }
 
-pub fn Survey.has_new_hole(self, earlier: Survey) -> Bool {
-  @grid.tiles().any(tile => @is_hole(tile) and not earlier.is_hole(tile))
+pub fn has_new_hole(grid: Grid, earlier: [Tile], claimed: [Tile]) -> Bool {
+  claim result or adds_no_hole(grid, earlier, claimed)
+
+  (before, after) = (Survey(grid, earlier), Survey(grid, claimed))
+  grid.tiles().any(tile => after.is_hole(tile) and not before.is_hole(tile))
 }

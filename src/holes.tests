@@ -22,7 +22,7 @@ test "a survey agrees with flooding the quilt" (columns: Short, rows: Short, see
   for tile in model.unclaimed(grid, claimed) {
     enclosed = Set.of(model.enclosed_by(grid, claimed, tile))
     expect survey.would_enclose(tile) == not enclosed.is_empty()
-    expect Survey(grid, claimed + [tile]).has_new_hole(survey) == not enclosed.is_empty()
+    expect has_new_hole(grid, claimed, claimed + [tile]) == not enclosed.is_empty()
     is_gate = not enclosed.is_empty() and some_tiles.has_all(enclosed)
     expect gates.get(tile) == if is_gate { some(enclosed) } else { none }
   }

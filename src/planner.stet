@@ -210,7 +210,12 @@ pub fn book_all(edit board: Board, applicants: [Applicant], shifted: Map<Text, T
   grid = board.layout.grid
   var queue = line_up(board, applicants), gates = Gates(shifted)
   var offers = grid.tiles().filter_map(tile => offer_of(board, tile))
+  spec lined_up = queue
+  prove if are_distinct(applicants) { is_on_track(board, queue, board, applicants) }
   loop {
+    invariant is_within_reach(queue, board) and board.adds_no_hole_to(old board)
+    invariant advances(old board, lined_up, board, queue)
+
     survey = Survey(grid, board.turns.keys())
     offers.append(gates.update(survey).filter_map(gate => offer_of(board, gate)))
     tile = book_first(edit board, edit queue, survey, edit gates, offers) else break
@@ -227,14 +232,26 @@ fn book_first(
   offers: [Offer],
 ) -> Tile? {
   proved require is_within_reach(queue, board)
-  claim is_within_reach(queue, board)
-  claim board.follows(old board) and board.today == old board.today
+  proved require every tile: Tile {
+    if survey.may_claim(tile) {
+      holes.encloses_nothing(board.layout.grid, board.turns.keys(), tile)
+    }
+  }
+
+  claim is_within_reach(queue, board) and board.adds_no_hole_to(old board)
+  claim advances(old board, old queue, board, queue)
 
   for place in 0..queue.size {
+    invariant identical(board, old board) and narrows_each(queue, old queue)
+
+    proof narrowing_advances(board, old queue, queue)
+    spec unbooked = queue
     Waiting { applicant, offers_seen } = queue[place]
     if applicant.is_reserve { continue }
     best = best_choice(board, survey, applicant, offers[offers_seen..])
     for choice in gates.choices(board, applicant, offers[offers_seen..]) {
+      invariant identical(board, old board) and queue == unbooked
+
       if not choice.beats(best) { break }
       if book_gate(edit board, edit queue, place, choice.offer.tile, choice.days, edit gates) {
         return choice.offer.tile
@@ -249,6 +266,7 @@ fn book_first(
     queue[place].offers_seen = offers.size
   }
 
+  proof narrowing_advances(board, old queue, queue)
   none
 }
 
@@ -266,7 +284,12 @@ pub fn pass_on(
   claim board.adds_no_hole_to(old board)
 
   var queue = line_up(board, applicants), gates = Gates(shifted)
+  spec lined_up = queue
+  prove if are_distinct(applicants) { is_on_track(board, queue, board, applicants) }
   for tile in tiles.sorted_by(tile => (tile.y, tile.x)) {
+    invariant is_within_reach(queue, board) and board.adds_no_hole_to(old board)
+    invariant advances(old board, lined_up, board, queue)
+
     takers = takers_of(board, queue, tile)
     (first, soonest) = takers.first() else continue
     survey = Survey(board.layout.grid, board.turns.keys())
@@ -276,7 +299,11 @@ pub fn pass_on(
     }
 
     _ = gates.update(survey)
+    spec unclaimed = board
+    spec unbooked = queue
     for (place, days) in takers {
+      invariant identical(board, unclaimed) and queue == unbooked
+
       if book_gate(edit board, edit queue, place, tile, days, edit gates) { break }
     }
   }
@@ -307,10 +334,15 @@ fn book_gate(
   days: Days,
   edit gates: Gates,
 ) -> Bool {
+  proved require is_within_reach(queue, board)
+  proved require place < queue.size and queue[place].applicant.fits(board, gate, days)
+  claim is_within_reach(queue, board) and board.adds_no_hole_to(old board)
+  claim advances(old board, old queue, board, queue)
+  claim result or (identical(board, old board) and queue == old queue)
+
   if gates.hopeless.has((gate, days.first)) { return false }
   if with_gate(board, queue, place, gate, days, gates) is some((booked, rest)) {
-    before = Survey(board.layout.grid, board.turns.keys())
-    if Survey(board.layout.grid, booked.turns.keys()).has_new_hole(before) {
+    if holes.has_new_hole(board.layout.grid, board.turns.keys(), booked.turns.keys()) {
       panic("every tile behind the gate is booked")
     }
 
@@ -321,6 +353,7 @@ fn book_gate(
 
   // Hundreds may want these days. If someone with no other request would fail too, so would they.
   nobody = Applicant { ..queue[place].applicant, request_id: "", artist: "" }
+  if board.adjoins_tile_of(gate, nobody.artist) { panic("every artist has an id") }
   with_nobody = queue + [Waiting { applicant: nobody }]
   if with_gate(board, with_nobody, queue.size, gate, days, gates) is none {
     gates.hopeless.add((gate, days.first))
@@ -338,10 +371,18 @@ fn with_gate(
   days: Days,
   gates: Gates,
 ) -> (Board, List<Waiting>)? {
+  proved require is_within_reach(queue, board)
+  proved require place < queue.size and queue[place].applicant.fits(board, gate, days)
+  claim if result is some((booked, rest)) {
+    is_within_reach(rest, booked) and advances(old board, old queue, booked, rest)
+  }
+
   pocket = try gates.pockets.get(gate)
   book_from_queue(edit board, edit queue, place, gate, days)
   survey = Survey(board.layout.grid, board.turns.keys())
   for _ in pocket {
+    invariant is_within_reach(queue, board) and advances(old board, old queue, board, queue)
+
     (next, choice) = try next_inside(board, survey, queue, pocket, gates.shifted)
     book_from_queue(edit board, edit queue, next, choice.offer.tile, choice.days)
   }
@@ -384,10 +425,19 @@ fn book_from_queue(
   proved require is_within_reach(queue, board)
   proved require place < queue.size and queue[place].applicant.fits(board, tile, days)
   claim is_within_reach(queue, board)
-  claim is_one_booking(old board, old queue, board, queue, place, tile)
+  claim advances(old board, old queue, board, queue)
+  claim if holes.encloses_nothing(board.layout.grid, (old board).turns.keys(), tile) {
+    board.adds_no_hole_to(old board)
+  }
 
   Applicant { request_id, artist, .. } = queue.remove(place).applicant
   turn = Turn { request_id, artist, days }
   keep_clear_of(edit queue, turn)
   board.book(tile, turn)
+  proof one_booking_advances(old board, old queue, board, queue, place, tile)
+  prove if holes.encloses_nothing(board.layout.grid, (old board).turns.keys(), tile) {
+    board.adds_no_hole_to(old board)
+  } by {
+    holes.one_more_claimed(board.layout.grid, (old board).turns.keys(), board.turns.keys(), tile)
+  }
 }

@@ -85,6 +85,17 @@ pub spec fn Schedule.is_sound(self) -> Bool {
     }
 }
 
+// Only the day that it mustn't begin before may differ.
+pub spec fn TileRequest.asks_the_same_as(self, other: TileRequest) -> Bool {
+  self == TileRequest { ..other, not_before: @not_before }
+}
+
+pub spec fn Schedule.asks_the_same_as(self, other: Schedule) -> Bool {
+  @requests.size == other.requests.size and every place in 0..@requests.size {
+    @requests[place].asks_the_same_as(other.requests[place])
+  }
+}
+
 pub spec fn Schedule.has_request_from(self, artist: Str) -> Bool {
   opaque
   any request in @requests { request.artist == artist }
@@ -150,7 +161,10 @@ pub fn Schedule.change_free_days(edit self, id: Str, free_days: [Day]) {
 
 // Drops these requests, and releases their tiles. Returns those whose turns had opened.
 pub fn Schedule.withdraw(edit self, ids: [Text]) -> List<Ended> {
-  claim every request in @requests { (old @requests).has(request) and not ids.has(request.id) }
+  claim every request in @requests {
+    not ids.has(request.id) and any earlier in old @requests { request.asks_the_same_as(earlier) }
+  }
+
   claim every tile, turn in old @board.turns {
     if turn.stage is :open | :handed_in and not ids.has(turn.request_id) {
       @board.turns.get(tile) == turn
@@ -197,7 +211,7 @@ pub fn Schedule.extend(edit self, tile: Tile, last_day: Day) {
     identical(self, old self)
   }
 
-  claim @requests == old @requests
+  claim @asks_the_same_as(old self)
   claim every other, turn in old @board.turns {
     if turn.stage is :open | :handed_in and other != tile { @board.turns.get(other) == turn }
   }
@@ -357,6 +371,8 @@ fn Schedule.replan(
   released: [Tile] = [],
   asking: Str? = none,
 ) {
+  claim @asks_the_same_as(old self)
+
   if support.stranded(@board).is_empty() { return @fill(displaced, released, asking) }
 
   var rescue = Rescue {}, tried = List<Rescue>()
@@ -389,8 +405,17 @@ fn Schedule.carry_out(
   released: [Tile],
   asking: Str?,
 ) {
+  claim @asks_the_same_as(old self)
+
+  stranded = support.stranded(@board)
   var lost = copy displaced
-  for tile, turn in support.stranded(@board) {
+  for tile, turn in stranded {
+    invariant @is_release_from(old self)
+    invariant if (old self).is_sound() { @is_sound() }
+    invariant every at, earlier in old @board.turns {
+      if earlier.stage is not :booked or _rest.has(at) { @board.turns.get(at) == earlier }
+    }
+
     if rescue.kept.has(tile) { continue }
     @shift(tile)
     lost[turn.request_id] = tile
@@ -407,12 +432,15 @@ fn Schedule.book_exactly(
   displaced: Map<Text, Tile>,
   asking: Str?,
 ) {
+  claim @requests == old @requests
+
   applicants = @waiting().map(request => {
     applicant = @applicant(request, asking)
     (tile, days) = bookings.get(request.id) else return Applicant { ..applicant, is_reserve: true }
     Applicant { ..applicant.only_on(tile), runs: applicant.runs.filter(run => run == days) }
   })
 
+  prove if @is_sound() { @may_book(applicants) }
   @book(applicants, displaced)
 }
 
@@ -472,6 +500,12 @@ fn Schedule.book(edit self, applicants: [Applicant], displaced: Map<Text, Tile>)
 
 // Takes a booked turn's days away. Its artist isn't told, so their next turn mustn't begin sooner.
 fn Schedule.shift(edit self, tile: Tile) {
+  proved require @board.turns.get(tile)?.stage == :booked
+  claim @is_release_from(old self) and not @board.turns.has(tile)
+  claim every other: Tile {
+    other == tile or @board.turns.get(other) == (old @board).turns.get(other)
+  }
+
   Turn { request_id, days, .. } = copy @board.turns[tile]
   @requests[@place_of(request_id)].not_before = days.first
   @board.release(tile)

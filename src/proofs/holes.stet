@@ -56,10 +56,13 @@ spec fn Survey.is_fenced(self, pocket: [Tile], floor: Int) -> Bool {
   }
 }
 
-// The only way into the pocket is the gate, which is marked as a cut if the search has gone in.
-spec fn Survey.is_guarded(self, pocket: [Tile], gate: Tile) -> Bool {
+spec fn Survey.cuts_at(self, gate: Tile?) -> Bool { gate is some(tile) and @cuts(tile) }
+
+// The only way into the pocket is its gate, if it has one. That's marked as a cut if the search has
+// gone in.
+spec fn Survey.is_guarded(self, pocket: [Tile], gate: Tile?) -> Bool {
   every tile in pocket {
-    is_inland(@grid, tile) and (@cuts(gate) or @at(tile) is :unreached) and every next: Tile {
+    is_inland(@grid, tile) and (@cuts_at(gate) or @at(tile) is :unreached) and every next: Tile {
       if adjoin(tile, next) { next == gate or pocket.has(next) or @at(next) is :claimed }
     }
   }
@@ -79,7 +82,7 @@ spec fn Survey.stays_fenced(self, earlier: Survey, start: Tile, depth: Int, leas
 // A visit that starts outside a pocket leaves it guarded.
 spec fn Survey.stays_guarded(self, earlier: Survey, start: Tile) -> Bool {
   every pocket: List<Tile> {
-    every gate: Tile {
+    every gate: Tile? {
       if earlier.is_guarded(pocket, gate) and not pocket.has(start) { @is_guarded(pocket, gate) }
     }
   }
@@ -87,7 +90,7 @@ spec fn Survey.stays_guarded(self, earlier: Survey, start: Tile) -> Bool {
 
 spec fn Survey.keeps_guards_of(self, earlier: Survey) -> Bool {
   every pocket: List<Tile> {
-    every gate: Tile {
+    every gate: Tile? {
       if earlier.is_guarded(pocket, gate) { @is_guarded(pocket, gate) }
     }
   }
@@ -116,13 +119,15 @@ proof fn descent_keeps_guards(
   claim marked.stays_guarded(before, tile)
 
   prove every pocket: List<Tile> {
-    every gate: Tile {
+    every gate: Tile? {
       if before.is_guarded(pocket, gate) and not pocket.has(tile) {
         marked.is_guarded(pocket, gate)
       }
     }
   } by {
-    if pocket.has(next) { prove before.cuts(gate) or before.is_fenced(pocket, depth) }
+    if pocket.has(next) {
+      prove before.cuts_at(gate) or before.is_fenced(pocket, depth)
+    }
   }
 }
 
@@ -151,6 +156,45 @@ proof fn finds_every_cut(fresh: Survey, done: Survey, claimed: [Tile]) {
     }
   } by {
     prove fresh.is_guarded(pocket, gate)
+  }
+}
+
+// The search never gets into a pocket that has no gate, and reaches all other unclaimed tiles.
+proof fn finds_every_hole(fresh: Survey, done: Survey, claimed: [Tile]) {
+  require fresh.is_fresh(claimed), done.extends(fresh)
+  require done.has_explored_since(fresh), done.keeps_guards_of(fresh)
+  require every tile: Tile {
+    is_inland(done.grid, tile) or done.at(tile) is not :unreached
+  }
+
+  claim every tile: Tile {
+    is_enclosed(done.grid, claimed, tile) == (done.at(tile) is :unreached)
+  }
+
+  grid = done.grid
+  unreached = grid.tiles().filter(tile => done.at(tile) is :unreached)
+  prove every tile: Tile { unreached.has(tile) == (done.at(tile) is :unreached) }
+  prove is_pocket(grid, claimed, unreached)
+  prove every pocket: List<Tile> {
+    if is_pocket(grid, claimed, pocket) {
+      every tile in pocket { unreached.has(tile) }
+    }
+  } by {
+    prove fresh.is_guarded(pocket, none)
+  }
+}
+
+pub proof fn one_more_claimed(grid: Grid, earlier: [Tile], claimed: [Tile], tile: Tile) {
+  require encloses_nothing(grid, earlier, tile)
+  require every other: Tile { claimed.has(other) == (other == tile or earlier.has(other)) }
+  claim adds_no_hole(grid, earlier, claimed)
+
+  prove every pocket: List<Tile> {
+    if is_pocket(grid, claimed, pocket) { is_pocket(grid, earlier + [tile], pocket) }
+  }
+
+  prove every other: Tile {
+    if is_enclosed(grid, claimed, other) { is_enclosed(grid, earlier + [tile], other) }
   }
 }
 

@@ -78,9 +78,6 @@ proof fn one_more_booking(
   place: Int,
   tile: Tile,
 ) {
-  about is_one_booking(board, queue, next_board, next_queue, place, tile),
-    is_left_over(queue, board, first, applicants)
-
   require is_one_booking(board, queue, next_board, next_queue, place, tile)
   require is_booked_for(board, first, applicants), is_left_over(queue, board, first, applicants)
 
@@ -89,5 +86,60 @@ proof fn one_more_booking(
 
   prove every at in 0..next_queue.size {
     next_queue[at].applicant.narrows(queue[if at < place { at } else { at + 1 }].applicant)
+  }
+}
+
+spec fn is_on_track(board: Board, queue: [Waiting], first: Board, applicants: [Applicant]) -> Bool {
+  opaque
+  is_booked_for(board, first, applicants) and is_left_over(queue, board, first, applicants)
+}
+
+// Nothing has happened but bookings from the queue, however many.
+spec fn advances(board: Board, queue: [Waiting], next_board: Board, next_queue: [Waiting]) -> Bool {
+  next_board.layout == board.layout
+    and next_board.today == board.today
+    and every tile, turn in board.turns { next_board.turns.get(tile) == turn }
+    and every first: Board {
+      every applicants: List<Applicant> {
+        if is_on_track(board, queue, first, applicants) {
+          is_on_track(next_board, next_queue, first, applicants)
+        }
+      }
+    }
+}
+
+proof fn narrowing_advances(board: Board, queue: [Waiting], next_queue: [Waiting]) {
+  require narrows_each(next_queue, queue)
+  claim advances(board, queue, board, next_queue)
+
+  prove every first: Board {
+    every applicants: List<Applicant> {
+      if is_left_over(queue, board, first, applicants) {
+        is_left_over(next_queue, board, first, applicants)
+      }
+    }
+  }
+}
+
+proof fn one_booking_advances(
+  board: Board,
+  queue: [Waiting],
+  next_board: Board,
+  next_queue: [Waiting],
+  place: Int,
+  tile: Tile,
+) {
+  require is_one_booking(board, queue, next_board, next_queue, place, tile)
+  require next_board.layout == board.layout and next_board.today == board.today
+  claim advances(board, queue, next_board, next_queue)
+
+  prove every first: Board {
+    every applicants: List<Applicant> {
+      if is_on_track(board, queue, first, applicants) {
+        is_on_track(next_board, next_queue, first, applicants)
+      }
+    }
+  } by {
+    one_more_booking(first, applicants, board, queue, next_board, next_queue, place, tile)
   }
 }

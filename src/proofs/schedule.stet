@@ -7,7 +7,7 @@ spec fn Schedule.has_no_turn_for(self, id: Str) -> Bool {
 
 // Only some turns have gone.
 spec fn Schedule.is_release_from(self, earlier: Schedule) -> Bool {
-  @requests == earlier.requests
+  @asks_the_same_as(earlier)
     and @board.layout == earlier.board.layout
     and every tile, turn in @board.turns { earlier.board.turns.get(tile) == turn }
 }
