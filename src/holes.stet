@@ -85,6 +85,8 @@ pub fn Survey.new(grid: Grid, claimed: [Tile]) -> Survey {
   for done, tile in tiles {
     // The search only adds to the survey, and each visit is complete before the next begins.
     invariant survey.extends(fresh) and survey.has_explored_since(fresh)
+
+    // No pocket is entered without its gate being marked.
     invariant survey.keeps_guards_of(fresh)
     invariant every earlier in tiles[..done] {
       is_inland(grid, earlier) or survey.at(earlier) is not :unreached
@@ -135,6 +137,7 @@ fn Survey.visit(edit self, tile: Tile, depth: Int) -> Int {
   @reached.push(tile)
   var least = if @grid.is_on_rim(tile) { 0 } else { depth }
   for done, side in Side.all {
+    // This tile keeps its depth, and each that has been reached from it is fully explored.
     invariant @extends(old self) and @at(tile) == :reached(depth)
     invariant every other: Tile {
       if other != tile and (old self).at(other) is :unreached and @at(other) is :reached(_) {

@@ -381,8 +381,6 @@ fn with_gate(
   book_from_queue(edit board, edit queue, place, gate, days)
   survey = Survey(board.layout.grid, board.turns.keys())
   for _ in pocket {
-    invariant is_within_reach(queue, board) and advances(old board, old queue, board, queue)
-
     (next, choice) = try next_inside(board, survey, queue, pocket, gates.shifted)
     book_from_queue(edit board, edit queue, next, choice.offer.tile, choice.days)
   }

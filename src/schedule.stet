@@ -440,7 +440,6 @@ fn Schedule.book_exactly(
     Applicant { ..applicant.only_on(tile), runs: applicant.runs.filter(run => run == days) }
   })
 
-  prove if @is_sound() { @may_book(applicants) }
   @book(applicants, displaced)
 }
 

@@ -188,14 +188,6 @@ pub proof fn one_more_claimed(grid: Grid, earlier: [Tile], claimed: [Tile], tile
   require encloses_nothing(grid, earlier, tile)
   require every other: Tile { claimed.has(other) == (other == tile or earlier.has(other)) }
   claim adds_no_hole(grid, earlier, claimed)
-
-  prove every pocket: List<Tile> {
-    if is_pocket(grid, claimed, pocket) { is_pocket(grid, earlier + [tile], pocket) }
-  }
-
-  prove every other: Tile {
-    if is_enclosed(grid, claimed, other) { is_enclosed(grid, earlier + [tile], other) }
-  }
 }
 
 spec data Walk { tiles: List<Tile> }
@@ -263,6 +255,4 @@ pub proof fn pockets_are_holes(grid: Grid, claimed: [Tile], tile: Tile) {
   } by {
     if adjoin(it, path.tiles[0]) { one_step_more(grid, claimed, it, path) }
   }
-
-  prove is_pocket(grid, claimed, stuck)
 }

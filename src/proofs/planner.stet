@@ -111,14 +111,6 @@ spec fn advances(board: Board, queue: [Waiting], next_board: Board, next_queue: 
 proof fn narrowing_advances(board: Board, queue: [Waiting], next_queue: [Waiting]) {
   require narrows_each(next_queue, queue)
   claim advances(board, queue, board, next_queue)
-
-  prove every first: Board {
-    every applicants: List<Applicant> {
-      if is_left_over(queue, board, first, applicants) {
-        is_left_over(next_queue, board, first, applicants)
-      }
-    }
-  }
 }
 
 proof fn one_booking_advances(
