@@ -13,8 +13,8 @@
 5. No booking leaves an unclaimed tile enclosed that wasn't before.
 6. Nobody is booked outside the region and the free days that they gave, or once they've left. Only
    the days that the curator adds to an open turn needn't be free.
-7. A missed deadline releases its tile and shifts the turns that depended on it, and finished work
-   is never lost.
+7. A missed deadline releases its tile and shifts the turns that are left with no neighbor in time,
+   and finished work is never lost.
 8. Every turn that opens is still open, is `handed_in` or is in the history.
 9. With `CURATORS` set, nobody else creates a quilt.
 10. No new booking begins more than 28 days ahead, or `turn_days` if that's more.

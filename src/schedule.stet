@@ -385,6 +385,7 @@ fn Schedule.replan(
       continue
     }
 
+    // A turn that can't be kept comes up again and again, so no rescue is tried twice.
     next = Rescue(@board, plan.board)
     if rescue.kept.has_all(next.kept) or tried.has(next) {
       self = plan
