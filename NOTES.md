@@ -1,10 +1,5 @@
 # Notes
 
-## Open questions
-- May a turn that shifts close in a hole that was there before? Once the turn has left its tile, the
-  hole has a way out, and the ticket allows only shifting turns' tiles to be enclosed. So that
-  booking isn't made, as before, and an artist who puts off such a turn can end `unfilled`.
-
 ## Rules that must always hold
 1. Tiles that share an edge are never being drawn at the same time.
 2. Apart from starting tiles, a turn opens only beside a finished tile.
@@ -113,6 +108,8 @@ Shifting
 - A booking may enclose tiles that shifted turns have lost in the same change, and no others. They're
   booked at once, each by the turn that had it if it can, and otherwise by the first request that
   can. If any is left unclaimed, none of those bookings is made, and the next candidate is tried.
+  So a shifted turn may not close in a tile that no shifting turn had, even one that was a hole
+  before.
 - Withdrawing a request shifts turns as a missed deadline does. If it's `open` or `handed_in`, it
   ends as `withdrawn` and stays in the history with that turn, whoever withdrew it, and any pixels
   are discarded. A `waiting` or `booked` one leaves nothing.
