@@ -1533,3 +1533,120 @@ test "no sequence of requests breaks a rule or gets a 500" (seed: request_search
   set_time_limit(120s)
   request_search.run(with_server, seed, set_up_customer)
 }
+
+test "logging out ends just that token, even after a restart" {
+  with_server(() => {
+    first = sign_up("eva")
+    second = as_user("eva").with_login(log_in("eva", "eva password"))
+    expect first.post("/logout", "").status() == 204
+    kill()
+    start([])
+    expect [first, second].map(it => it.get("/quilts").status()) == [401, 200]
+    expect log_in("eva", "another password").status() == 401
+  })
+}
+
+fn log_in(name: Str, password: Str) -> Reply {
+  anonymous().post("/login", json.object().put("name", name).put("password", password).finish())
+}
+
+test "a free day is at most 366 days ahead" {
+  with_server(() => {
+    Studio { quilt, cora, ana, .. } = open_studio(unreviewed_quilt)
+    expect send_request(ana, quilt, 0, 0, days(366, 367)).status() == 400
+    expect cora.get("{quilt}/requests").int_at("requests.size") == 0 and history(cora, quilt) == []
+
+    made = send_request(ana, quilt, 0, 0, days(365, 366))
+    expect (made.status(), made.text_at("status")) == (201, "waiting")
+    request = "{quilt}/requests/{made.text_at("id")}"
+    expect send_free_days(ana, request, [0, 1, 367].map(on_day)).status() == 400
+    expect ana.get(request).body == made.body
+  })
+}
+
+test "the history goes by when a request was made, and not by when it ended" {
+  with_server(() => {
+    Studio { quilt, cora, ana, bia, .. } = open_studio(with_second_start(unreviewed_quilt, 2))
+    (first, second) = (ask(ana, quilt, 0, 0, days(0, 1)), ask(bia, quilt, 2, 0, days(0, 1)))
+    expect hand_in(bia, "{quilt}/tiles/2/0").status() == 204
+    expect history(cora, quilt) == [second]
+    wait(day * 2)
+    expect standing(cora, first) == "missed on (0, 0) for day 0"
+    expect history(cora, quilt) == [second, first]
+  })
+}
+
+test "a tile beside the only artist's needs a new artist, even if they leave and come back" {
+  with_server(() => {
+    cora = sign_up("cora")
+    quilt = create_quilt(cora, unreviewed_quilt)
+    ana = add_artist(cora, quilt, "ana")
+    _ = ask(ana, quilt, 0, 0)
+    expect hand_in(ana, "{quilt}/tiles/0/0").status() == 204
+    expect cora.get("{quilt}/forecast").json_at("needs_new_artist") == `[{"x":1,"y":0}]`
+
+    expect ana.delete("{quilt}/artists/ana").status() == 204
+    expect cora.put("{quilt}/artists/ana", "").status() == 204
+    expect refusal(send_request(ana, quilt, 1, 0, days(0, 1))) == (409, "no_tile_left")
+    _ = add_artist(cora, quilt, "bia")
+    expect cora.get("{quilt}/forecast").json_at("needs_new_artist") == "[]"
+  })
+}
+
+test "a turn that's put off doesn't close in an old hole, and waits until that's claimed" {
+  ring = `{"title":"Rio","columns":3,"rows":3,"turn_days":2,`
+    + `"starts":[{"x":1,"y":0},{"x":0,"y":1},{"x":2,"y":1},{"x":1,"y":2}]}`
+  with_server(() => {
+    Studio { quilt, cora, ana, bia, caio } = open_studio(ring)
+    (top, center) = (ask(ana, quilt, 1, 0, days(4, 5)), ask(bia, quilt, 1, 1, days(6, 7)))
+    sides = [(0, 1), (2, 1), (1, 2)].map(((x, y)) => ask(caio, quilt, x, y, days(20, 25)))
+    expect [top, center].map(it => days_in(cora.get(it))) == [[4, 5], [6, 7]]
+    expect sides.map(it => days_in(cora.get(it))) == [[20, 21], [22, 23], [24, 25]]
+    before = caio.get("{quilt}/requests").body
+
+    expect bia.delete(center).status() == 204
+    expect cora.get("{quilt}/forecast").json_at("holes") == `[{"x":1,"y":1}]`
+    expect send_free_days(ana, top, days(5, 6)).text_at("status") == "waiting"
+    expect cora.get("{quilt}/forecast").json_at("holes") == "[]"
+
+    dan = add_artist(cora, quilt, "dan")
+    expect days_in(send_request(dan, quilt, 1, 1, days(0, 29))) == [26, 27]
+    expect days_in(ana.get(top)) == [5, 6]
+    expect caio.get("{quilt}/requests").body == before
+  })
+}
+
+test "a full history is refused after a bad region or free day, and before anything else" {
+  set_time_limit(120s)
+  with_server(() => {
+    Studio { quilt, ana, bia, .. } = open_studio(unreviewed_quilt)
+    ask_and_withdraw(ana, quilt, 1_000)
+    _ = ask(bia, quilt, 0, 0)
+    expect hand_in(bia, "{quilt}/tiles/0/0").status() == 204
+    expect send_request(ana, quilt, 3, 0).status() == 400
+    expect send_request(ana, quilt, 1, 0, [on_day(367)]).status() == 400
+    expect refusal(send_request(ana, quilt, 1, 0, [on_day(0)])) == (409, "history_full")
+    expect refusal(send_request(ana, quilt, 0, 0, days(0, 1))) == (409, "history_full")
+  })
+}
+
+test "an artist's quilts are listed 100 at a time" {
+  with_server(() => {
+    (fabi, curators) = (sign_up("fabi"), [sign_up("cora"), sign_up("dora")])
+    quilts = List.filled_by(101, n => {
+      quilt = create_quilt(curators[n % 2], unreviewed_quilt)
+      expect curators[n % 2].put("{quilt}/artists/fabi", "").status() == 204
+      quilt
+    })
+
+    first = fabi.get("/quilts")
+    second = fabi.get("/quilts?from={first.text_at("next").percent_encode()}")
+    expect [first, second].map(page => page.int_at("drawing.size")) == [100, 1]
+    expect not second.body.contains(`"next":`)
+    listed = [first, second].flat_map(page => {
+      List.filled_by(page.int_at("drawing.size"), n => "/quilts/{page.text_at("drawing.{n}.id")}")
+    })
+
+    expect listed.sorted() == quilts.sorted()
+  })
+}
