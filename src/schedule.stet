@@ -1,14 +1,14 @@
 // A quilt's requests, from when they're made until they end. Every change that could affect a
 // booking is followed by a new plan, in which the turns that can still go ahead keep their tiles
 // and days.
-part proofs/schedule
+part shifting, proofs/schedule
 
 import server/store
 import ./board { Board, Layout, max_added_days, Turn }
 import ./calendar { Day, Days }
-import ./grid { Region, Tile }
+import ./grid { Region, Side, Tile }
+import ./holes { Survey }
 import ./planner { Applicant }
-import ./support { Rescue }
 
 pub type Note = Text where 1 <= it.char_count() <= 500
 
@@ -358,198 +358,4 @@ fn Schedule.applicant(self, request: TileRequest, asking: Str?) -> Applicant {
   if request.not_before is some(day) { earliest = max(earliest, day) }
   runs = calendar.runs(request.free_days.filter(day => day >= earliest), @board.layout.turn_days)
   Applicant { request_id: request.id, artist: request.artist, region: request.region, runs }
-}
-
-// `displaced` has the tiles of the requests that have just lost their days, and `released` has
-// those that were missed, rejected or withdrawn.
-//
-// Whether the turns that depended on those can stay isn't known until the new bookings are. So a
-// first plan shifts them all, and each later one keeps those that the last had a neighbor for.
-fn Schedule.replan(
-  edit self,
-  displaced: Map<Text, Tile> = Map(),
-  released: [Tile] = [],
-  asking: Str? = none,
-) {
-  claim @asks_the_same_as(old self)
-
-  if support.stranded(@board).is_empty() { return @fill(displaced, released, asking) }
-
-  var rescue = Rescue {}, tried = List<Rescue>()
-  loop {
-    var plan = copy self
-    plan.carry_out(rescue, displaced, released, asking)
-    failed = support.stranded(plan.board).keys()
-    if not failed.is_empty() {
-      rescue.give_up(failed)
-      continue
-    }
-
-    // A turn that can't be kept comes up again and again, so no rescue is tried twice.
-    next = Rescue(@board, plan.board)
-    if rescue.kept.has_all(next.kept) or tried.has(next) {
-      self = plan
-      return
-    }
-
-    tried.push(next)
-    rescue = next
-  }
-}
-
-// Shifts the stranded turns that aren't kept. The bookings that the kept ones rest on are made
-// first, or they could be put off until they rested on the kept turns instead.
-fn Schedule.carry_out(
-  edit self,
-  rescue: Rescue,
-  displaced: Map<Text, Tile>,
-  released: [Tile],
-  asking: Str?,
-) {
-  claim @asks_the_same_as(old self)
-
-  stranded = support.stranded(@board)
-  var lost = copy displaced
-  for tile, turn in stranded {
-    invariant @is_release_from(old self)
-    invariant if (old self).is_sound() { @is_sound() }
-    invariant every at, earlier in old @board.turns {
-      if earlier.stage is not :booked or _rest.has(at) { @board.turns.get(at) == earlier }
-    }
-
-    if rescue.kept.has(tile) { continue }
-    @shift(tile)
-    lost[turn.request_id] = tile
-  }
-
-  if not rescue.bookings.is_empty() { @book_exactly(rescue.bookings, lost, asking) }
-  @fill(lost, released, asking)
-}
-
-// Makes those of these bookings that are allowed.
-fn Schedule.book_exactly(
-  edit self,
-  bookings: Map<Text, (Tile, Days)>,
-  displaced: Map<Text, Tile>,
-  asking: Str?,
-) {
-  claim @requests == old @requests
-
-  applicants = @waiting().map(request => {
-    applicant = @applicant(request, asking)
-    (tile, days) = bookings.get(request.id) else return Applicant { ..applicant, is_reserve: true }
-    Applicant { ..applicant.only_on(tile), runs: applicant.runs.filter(run => run == days) }
-  })
-
-  @book(applicants, displaced)
-}
-
-// Books whoever can be booked, and opens the turns that are due to. The `released` tiles are passed
-// on first. The `displaced` requests then come first in line for the same tiles, and only look
-// elsewhere if that comes to nothing.
-fn Schedule.fill(edit self, displaced: Map<Text, Tile>, released: [Tile], asking: Str?) {
-  claim @requests == old @requests
-
-  if not released.is_empty() { @pass_on(released, displaced) }
-
-  var shifted = List<Applicant>(), others = List<Applicant>()
-  waiting = @waiting()
-  for done, request in waiting {
-    invariant if @is_sound() { @may_book(shifted + others) }
-    invariant if @is_sound() {
-      every applicant in shifted + others {
-        every later in done..waiting.size { waiting[later].id != applicant.request_id }
-      }
-    }
-
-    applicant = @applicant(request, asking)
-    if displaced.get(request.id) is some(tile) {
-      shifted.push(applicant.only_on(tile))
-    } else {
-      others.push(applicant)
-    }
-  }
-
-  @book(shifted + others, displaced)
-  if not shifted.is_empty() {
-    @book(@waiting().map(request => @applicant(request, asking)), displaced)
-  }
-
-  for tile in @board.turns.keys() {
-    invariant if (old self).is_sound() { @is_sound() }
-
-    _ = @board.open(tile)
-  }
-}
-
-// On a tie, a request that was already waiting wins, and then the oldest.
-fn Schedule.pass_on(edit self, released: [Tile], displaced: Map<Text, Tile>) {
-  claim @requests == old @requests
-
-  in_line = @waiting().sorted_by(request => displaced.has(request.id))
-  applicants = in_line.map(request => @applicant(request, asking: none))
-  prove if @is_sound() { @may_book(applicants) }
-  planner.pass_on(edit @board, released, applicants, displaced)
-}
-
-fn Schedule.book(edit self, applicants: [Applicant], displaced: Map<Text, Tile>) {
-  claim if (old self).is_sound() and (old self).may_book(applicants) { @is_sound() }
-
-  planner.book_all(edit @board, applicants, displaced)
-}
-
-// Takes a booked turn's days away. Its artist isn't told, so their next turn mustn't begin sooner.
-fn Schedule.shift(edit self, tile: Tile) {
-  proved require @board.turns.get(tile)?.stage == :booked
-  claim @is_release_from(old self) and not @board.turns.has(tile)
-  claim every other: Tile {
-    other == tile or @board.turns.get(other) == (old @board).turns.get(other)
-  }
-
-  Turn { request_id, days, .. } = copy @board.turns[tile]
-  @requests[@place_of(request_id)].not_before = days.first
-  @board.release(tile)
-}
-
-// Releases each booked turn that would keep this artist from drawing this tile on these days, and
-// returns their tiles.
-fn Schedule.make_way(edit self, tile: Tile, artist: Str, days: Days) -> Map<Text, Tile> {
-  claim @is_release_from(old self)
-  claim every other, turn in old @board.turns {
-    turn.stage is :booked or @board.turns.get(other) == turn
-  }
-
-  claim every other, turn in @board.turns {
-    if turn.stage is :booked and other.distance_to(tile) == 1 {
-      not turn.is_in_the_way(days, @board.layout.review_days)
-    }
-  }
-
-  turns = copy @board.turns
-  var displaced = Map<Text, Tile>()
-  for other, turn in turns {
-    invariant @is_release_from(old self)
-    invariant every at, earlier in old @board.turns {
-      if earlier.stage is not :booked or _rest.has(at) { @board.turns.get(at) == earlier }
-    }
-
-    invariant every at, kept in @board.turns {
-      if kept.stage is :booked and at.distance_to(tile) == 1 and not _rest.has(at) {
-        not kept.is_in_the_way(days, @board.layout.review_days)
-      }
-    }
-
-    is_in_the_way = if other.distance_to(tile) == 1 {
-      turn.is_in_the_way(days, @board.layout.review_days)
-    } else {
-      turn.artist == artist and turn.days.overlaps(days)
-    }
-
-    if turn.stage is :booked and is_in_the_way {
-      @shift(other)
-      displaced[turn.request_id] = other
-    }
-  }
-
-  displaced
 }
