@@ -1,6 +1,5 @@
 // A quilt's requests, from when they're made until they end. Every change that could affect a
-// booking is followed by a new plan, in which the turns that can still go ahead keep their tiles
-// and days.
+// booking ends with `replan`, which is in shifting.stet.
 part shifting, proofs/schedule
 
 import server/store
@@ -137,7 +136,7 @@ pub fn Schedule.add(edit self, request: TileRequest) {
   if @obstacle(request, asking: request.id) is some(refusal) { fail refusal }
   if @request(request.id) is not none { panic("each request has an id of its own") }
   @requests.push(request)
-  @replan(asking: request.id)
+  @replan(Change { asking: request.id })
 }
 
 // A booked turn stays where it is if its artist is still free then. Otherwise it may begin sooner.
@@ -150,13 +149,13 @@ pub fn Schedule.change_free_days(edit self, id: Str, free_days: [Day]) {
   if runs.is_empty() { fail Refusal.too_few_days }
 
   @requests[place] = changed
-  var displaced = Map<Text, Tile>()
+  var change = Change { asking: id }
   if booking is some((tile, turn)) and not runs.has(turn.days) {
     @board.release(tile)
-    displaced[id] = tile
+    change.shifted[id] = tile
   }
 
-  @replan(displaced, asking: id)
+  @replan(change)
 }
 
 // Drops these requests, and releases their tiles. Returns those whose turns had opened.
@@ -195,7 +194,7 @@ pub fn Schedule.withdraw(edit self, ids: [Text]) -> List<Ended> {
 
   @requests.retain(request => not ids.has(request.id))
   prove if (old self).is_sound() { @is_sound() }
-  @replan(released: released)
+  @replan(Change { released })
   ended
 }
 
@@ -221,10 +220,11 @@ pub fn Schedule.extend(edit self, tile: Tile, last_day: Day) {
   if not days.last <= last_day <= latest { fail Refusal.bad_last_day }
   if last_day == days.last { return }
 
-  displaced = @make_way(tile, artist, Days { ..days, last: last_day })
+  var change = Change {}
+  @shift(tiles_in_the_way(@board, tile, artist, Days { ..days, last: last_day }), edit change)
   @board.extend(tile, last_day)
   prove if (old self).is_sound() { @is_sound() }
-  @replan(displaced)
+  @replan(change)
 }
 
 // The turn keeps its tile and all its days, so nothing else moves.
@@ -262,7 +262,7 @@ pub fn Schedule.send_back(edit self, tile: Tile, note: Note) -> Ended? {
 
   @board.release(tile)
   ended = @end(request_id, :rejected(tile, days))
-  @replan(released: [tile])
+  @replan(Change { released: [tile] })
   ended
 }
 
@@ -274,7 +274,7 @@ pub fn Schedule.begin_day(edit self, today: Day) -> List<Ended> {
   overdue = @bookings().values().filter(((_, turn)) => turn.is_overdue(@board.layout, today))
   @board.begin_day(today)
 
-  var ended = List<Ended>(), displaced = Map<Text, Tile>(), missed = List<Tile>()
+  var ended = List<Ended>(), change = Change {}
   prove if (old self).is_sound() {
     every (_, turn) in overdue { @has_no_turn_for(turn.request_id) }
   }
@@ -286,16 +286,16 @@ pub fn Schedule.begin_day(edit self, today: Day) -> List<Ended> {
 
     if turn.stage is :open {
       ended.push(@end(turn.request_id, :missed(tile, turn.days)))
-      missed.push(tile)
+      change.released.push(tile)
     } else if turn.stage is :handed_in {
       ended.push(@end(turn.request_id, :finished(tile, turn.days)))
     } else {
       // It never opened, because the server was down for all of its days. Any new ones are later.
-      displaced[turn.request_id] = tile
+      change.shifted[turn.request_id] = tile
     }
   }
 
-  @replan(displaced, released: missed)
+  @replan(change)
   spec planned = @board
   for request in @waiting() {
     invariant identical(@board, planned)
