@@ -46,14 +46,14 @@ pub spec fn adds_no_hole(grid: Grid, earlier: [Tile], claimed: [Tile]) -> Bool {
 type Cell = claimed | unreached | reached(depth: Int)
 
 // Tiles whose only way out is through `gate`. They're those in `from..to` of a survey's `reached`.
-data Pocket { gate: Tile, from: Size, to: Size }
+data DeadEnd { gate: Tile, from: Size, to: Size }
 
 pub type Survey {
   grid: Grid,
   cells: List<Cell>,
   is_cut: List<Bool>,
   reached: List<Tile> = [],  // in the order of the search
-  pockets: List<Pocket> = [],
+  dead_ends: List<DeadEnd> = [],
 }
   claim @cells.size == @grid.size() and @is_cut.size == @grid.size()
 
@@ -113,16 +113,16 @@ fn Survey.mark(edit self, tile: Tile, cell: Cell) {
   @cells[@grid.index_of(tile)] = cell
 }
 
-fn Survey.mark_cut(edit self, pocket: Pocket) {
-  require @grid.has(pocket.gate)
+fn Survey.mark_cut(edit self, dead_end: DeadEnd) {
+  require @grid.has(dead_end.gate)
   claim @grid == old @grid
   claim every other: Tile { @at(other) == (old self).at(other) }
   claim every other: Tile {
-    @cuts(other) == (other == pocket.gate or (old self).cuts(other))
+    @cuts(other) == (other == dead_end.gate or (old self).cuts(other))
   }
 
-  @is_cut[@grid.index_of(pocket.gate)] = true
-  @pockets.push(pocket)
+  @is_cut[@grid.index_of(dead_end.gate)] = true
+  @dead_ends.push(dead_end)
 }
 
 // Returns the least depth that this tile touches, or any tile that's first reached through it.
@@ -166,7 +166,7 @@ fn Survey.visit(edit self, tile: Tile, depth: Int) -> Int {
         // allow(may-not-terminate): each call marks one more of at most 4,096 tiles as reached
         beyond = @visit(neighbor, depth + 1)
         spec after = self
-        if beyond >= depth { @mark_cut(Pocket { gate: tile, from, to: @reached.size }) }
+        if beyond >= depth { @mark_cut(DeadEnd { gate: tile, from, to: @reached.size }) }
         proof descent_keeps_guards(before, after, self, tile, neighbor, depth, beyond)
         least = min(least, beyond)
       }
@@ -188,7 +188,7 @@ pub fn Survey.may_claim(self, tile: Tile) -> Bool {
 // Each tile that would enclose some of these and no others, with the ones that it would enclose.
 pub fn Survey.gates_to(self, tiles: Set<Tile>) -> Map<Tile, Set<Tile>> {
   var gates = Map<Tile, Set<Tile>>(), ruled_out = Set<Tile>()
-  for Pocket { gate, from, to } in @pockets {
+  for DeadEnd { gate, from, to } in @dead_ends {
     if @reached[from..to].all(tile => tiles.has(tile)) {
       gates.get_or_insert(gate, Set()).extend(@reached[from..to])
     } else {

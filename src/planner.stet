@@ -1,5 +1,5 @@
 // Chooses a tile and days for each request that's waiting.
-part proofs/planner
+part gates, proofs/planner
 
 import ./board { Board, Turn }
 import ./calendar { Day, Days }
@@ -160,40 +160,35 @@ fn line_up(board: Board, applicants: [Applicant]) -> List<Waiting> {
   queue
 }
 
-// A gate is a tile that would enclose others, all of them tiles that shifted turns have just lost.
-// `shifted` has those by request, and `pockets` has the tiles behind each gate.
-data Gates {
-  shifted: Map<Text, Tile>,
-  lost: Set<Tile>,
-  pockets: Map<Tile, Set<Tile>> = Map(),
+// A round of bookings. It has those who are still waiting, and a survey of the board as it stands.
+data Round { queue: List<Waiting>, survey: Survey, gates: Gates }
 
-  // The gates and first days that are known to leave a tile unclaimed, whoever has them.
-  hopeless: Set<(Tile, Day)> = Set(),
+fn Round.new(board: Board, applicants: [Applicant], shifted: Map<Text, Tile>) -> Round {
+  claim result.suits(board)
+  claim if are_distinct(applicants) { is_on_track(board, result.queue, board, applicants) }
+
+  survey = Survey(board.layout.grid, board.turns.keys())
+  Round { queue: line_up(board, applicants), gates: Gates(shifted, survey), survey }
 }
 
-fn Gates.new(shifted: Map<Text, Tile>) -> Gates {
-  Gates { shifted, lost: Set.of(shifted.values()) }
-}
+// Books the applicant at this place in the queue. If that would enclose other tiles, it's done only
+// if this one is a gate and they can all be booked too. Otherwise it returns false.
+fn Round.book(edit self, edit board: Board, place: Size, tile: Tile, days: Days) -> Bool {
+  proved require @suits(board)
+  proved require place < @queue.size and @queue[place].applicant.fits(board, tile, days)
+  claim @suits(board) and board.adds_no_hole_to(old board)
+  claim advances(old board, old @queue, board, @queue)
+  claim result or (identical(board, old board) and @queue == old @queue)
 
-// Returns the gates that are new, or now have other tiles behind them.
-fn Gates.update(edit self, survey: Survey) -> List<Tile> {
-  earlier = replace(edit @pockets, survey.gates_to(@lost))
-  changed = @pockets.keys().filter(gate => earlier.get(gate) != @pockets.get(gate))
-  @hopeless.retain(((gate, _)) => not changed.has(gate))
-  changed
-}
+  if @survey.may_claim(tile) {
+    book_from_queue(edit board, edit @queue, place, tile, days)
+  } else if not @gates.book(edit board, edit @queue, place, tile, days) {
+    return false
+  }
 
-// The applicant's earliest turn on each gate that's among these offers, best first.
-fn Gates.choices(self, board: Board, applicant: Applicant, offers: [Offer]) -> List<Choice> {
-  claim every choice in result { applicant.fits(board, choice.offer.tile, choice.days) }
-
-  choices = @pockets.filter_map((gate, _) => {
-    if not applicant.region.has(gate) or not offers.any(it => it.tile == gate) { return none }
-    offer = try offer_of(board, gate)
-    Choice { offer, days: try earliest_run(board, applicant, offer), fills_hole: false }
-  })
-
-  choices.sorted_by(choice => choice.rank())
+  @survey = Survey(board.layout.grid, board.turns.keys())
+  @gates.update(@survey)
+  true
 }
 
 // Books the first applicant who can be booked, again and again, until nobody can.
@@ -208,66 +203,54 @@ pub fn book_all(edit board: Board, applicants: [Applicant], shifted: Map<Text, T
   claim board.adds_no_hole_to(old board)
 
   grid = board.layout.grid
-  var queue = line_up(board, applicants), gates = Gates(shifted)
+  var round = Round(board, applicants, shifted)
   var offers = grid.tiles().filter_map(tile => offer_of(board, tile))
-  spec lined_up = queue
-  prove if are_distinct(applicants) { is_on_track(board, queue, board, applicants) }
+  spec lined_up = round.queue
   loop {
-    invariant is_within_reach(queue, board) and board.adds_no_hole_to(old board)
-    invariant advances(old board, lined_up, board, queue)
+    invariant round.suits(board) and board.adds_no_hole_to(old board)
+    invariant advances(old board, lined_up, board, round.queue)
 
-    survey = Survey(grid, board.turns.keys())
-    offers.append(gates.update(survey).filter_map(gate => offer_of(board, gate)))
-    tile = book_first(edit board, edit queue, survey, edit gates, offers) else break
-    offers.append(Side.all.filter_map(side => offer_of(board, try grid.neighbor(tile, side))))
+    booked = round.book_first(edit board, offers) else break
+    offers.append(Side.all.filter_map(side => offer_of(board, try grid.neighbor(booked, side))))
+    offers.append(round.gates.changed.filter_map(gate => offer_of(board, gate)))
   }
 }
 
 // Returns the tile that it booked.
-fn book_first(
-  edit board: Board,
-  edit queue: List<Waiting>,
-  survey: Survey,
-  edit gates: Gates,
-  offers: [Offer],
-) -> Tile? {
-  proved require is_within_reach(queue, board)
-  proved require every tile: Tile {
-    if survey.may_claim(tile) {
-      holes.encloses_nothing(board.layout.grid, board.turns.keys(), tile)
-    }
-  }
+fn Round.book_first(edit self, edit board: Board, offers: [Offer]) -> Tile? {
+  proved require @suits(board)
+  claim @suits(board) and board.adds_no_hole_to(old board)
+  claim advances(old board, old @queue, board, @queue)
 
-  claim is_within_reach(queue, board) and board.adds_no_hole_to(old board)
-  claim advances(old board, old queue, board, queue)
+  for place in 0..@queue.size {
+    invariant identical(board, old board) and @suits(board) and narrows_each(@queue, old @queue)
 
-  for place in 0..queue.size {
-    invariant identical(board, old board) and narrows_each(queue, old queue)
-
-    proof narrowing_advances(board, old queue, queue)
-    spec unbooked = queue
-    Waiting { applicant, offers_seen } = queue[place]
+    proof narrowing_advances(board, old @queue, @queue)
+    spec unbooked = @queue
+    Waiting { applicant, offers_seen } = @queue[place]
     if applicant.is_reserve { continue }
-    best = best_choice(board, survey, applicant, offers[offers_seen..])
-    for choice in gates.choices(board, applicant, offers[offers_seen..]) {
-      invariant identical(board, old board) and queue == unbooked
+    for Choice { offer, days, .. } in @choices(board, applicant, offers[offers_seen..]) {
+      invariant identical(board, old board) and @suits(board) and @queue == unbooked
 
-      if not choice.beats(best) { break }
-      if book_gate(edit board, edit queue, place, choice.offer.tile, choice.days, edit gates) {
-        return choice.offer.tile
-      }
+      if @book(edit board, place, offer.tile, days) { return offer.tile }
     }
 
-    if best is some(choice) {
-      book_from_queue(edit board, edit queue, place, choice.offer.tile, choice.days)
-      return choice.offer.tile
-    }
-
-    queue[place].offers_seen = offers.size
+    @queue[place].offers_seen = offers.size
   }
 
-  proof narrowing_advances(board, old queue, queue)
+  proof narrowing_advances(board, old @queue, @queue)
   none
+}
+
+// The turns to try for an applicant, best first. Only a gate can fail, so the list ends with the
+// best tile that encloses nothing.
+fn Round.choices(self, board: Board, applicant: Applicant, offers: [Offer]) -> List<Choice> {
+  claim every choice in result { applicant.fits(board, choice.offer.tile, choice.days) }
+
+  best = best_choice(board, @survey, applicant, offers)
+  var choices = @gates.choices(board, applicant, offers).filter(choice => choice.beats(best))
+  if best is some(choice) { choices.push(choice) }
+  choices
 }
 
 // Offers each of these tiles once, row by row, to the applicant who can begin on it soonest. The
@@ -283,28 +266,18 @@ pub fn pass_on(
   claim if are_distinct(applicants) { is_booked_for(board, old board, applicants) }
   claim board.adds_no_hole_to(old board)
 
-  var queue = line_up(board, applicants), gates = Gates(shifted)
-  spec lined_up = queue
-  prove if are_distinct(applicants) { is_on_track(board, queue, board, applicants) }
+  var round = Round(board, applicants, shifted)
+  spec lined_up = round.queue
   for tile in tiles.sorted_by(tile => (tile.y, tile.x)) {
-    invariant is_within_reach(queue, board) and board.adds_no_hole_to(old board)
-    invariant advances(old board, lined_up, board, queue)
+    invariant round.suits(board) and board.adds_no_hole_to(old board)
+    invariant advances(old board, lined_up, board, round.queue)
 
-    takers = takers_of(board, queue, tile)
-    (first, soonest) = takers.first() else continue
-    survey = Survey(board.layout.grid, board.turns.keys())
-    if survey.may_claim(tile) {
-      book_from_queue(edit board, edit queue, first, tile, soonest)
-      continue
-    }
-
-    _ = gates.update(survey)
     spec unclaimed = board
-    spec unbooked = queue
-    for (place, days) in takers {
-      invariant identical(board, unclaimed) and queue == unbooked
+    spec unbooked = round.queue
+    for (place, days) in takers_of(board, round.queue, tile) {
+      invariant identical(board, unclaimed) and round.suits(board) and round.queue == unbooked
 
-      if book_gate(edit board, edit queue, place, tile, days, edit gates) { break }
+      if round.book(edit board, place, tile, days) { break }
     }
   }
 }
@@ -323,94 +296,6 @@ fn takers_of(board: Board, queue: [Waiting], tile: Tile) -> List<(Size, Days)> {
   }
 
   takers.sorted_by(((_, days)) => days.first)
-}
-
-// Books a gate and all the tiles behind it, or else returns false and books nothing.
-fn book_gate(
-  edit board: Board,
-  edit queue: List<Waiting>,
-  place: Size,
-  gate: Tile,
-  days: Days,
-  edit gates: Gates,
-) -> Bool {
-  proved require is_within_reach(queue, board)
-  proved require place < queue.size and queue[place].applicant.fits(board, gate, days)
-  claim is_within_reach(queue, board) and board.adds_no_hole_to(old board)
-  claim advances(old board, old queue, board, queue)
-  claim result or (identical(board, old board) and queue == old queue)
-
-  if gates.hopeless.has((gate, days.first)) { return false }
-  if with_gate(board, queue, place, gate, days, gates) is some((booked, rest)) {
-    if holes.has_new_hole(board.layout.grid, board.turns.keys(), booked.turns.keys()) {
-      panic("every tile behind the gate is booked")
-    }
-
-    board = booked
-    queue = rest
-    return true
-  }
-
-  // Hundreds may want these days. If someone with no other request would fail too, so would they.
-  nobody = Applicant { ..queue[place].applicant, request_id: "", artist: "" }
-  if board.adjoins_tile_of(gate, nobody.artist) { panic("every artist has an id") }
-  with_nobody = queue + [Waiting { applicant: nobody }]
-  if with_gate(board, with_nobody, queue.size, gate, days, gates) is none {
-    gates.hopeless.add((gate, days.first))
-  }
-
-  false
-}
-
-// The board and the queue once a gate and all the tiles behind it are booked, if they can be.
-fn with_gate(
-  take board: Board,
-  take queue: List<Waiting>,
-  place: Size,
-  gate: Tile,
-  days: Days,
-  gates: Gates,
-) -> (Board, List<Waiting>)? {
-  proved require is_within_reach(queue, board)
-  proved require place < queue.size and queue[place].applicant.fits(board, gate, days)
-  claim if result is some((booked, rest)) {
-    is_within_reach(rest, booked) and advances(old board, old queue, booked, rest)
-  }
-
-  pocket = try gates.pockets.get(gate)
-  book_from_queue(edit board, edit queue, place, gate, days)
-  survey = Survey(board.layout.grid, board.turns.keys())
-  for _ in pocket {
-    (next, choice) = try next_inside(board, survey, queue, pocket, gates.shifted)
-    book_from_queue(edit board, edit queue, next, choice.offer.tile, choice.days)
-  }
-
-  (board, queue)
-}
-
-// Who is booked next behind a gate. A shifted turn is first in line for the tile that it had.
-fn next_inside(
-  board: Board,
-  survey: Survey,
-  queue: [Waiting],
-  pocket: Set<Tile>,
-  shifted: Map<Text, Tile>,
-) -> (Size, Choice)? {
-  claim if result is some((place, choice)) {
-    place < queue.size and queue[place].applicant.fits(board, choice.offer.tile, choice.days)
-  }
-
-  offers = pocket.filter_map(tile => offer_of(board, tile))
-  for place, Waiting { applicant, .. } in queue {
-    own = offers.filter(offer => shifted.get(applicant.request_id) == offer.tile)
-    if best_choice(board, survey, applicant, own) is some(choice) { return (place, choice) }
-  }
-
-  for place, Waiting { applicant, .. } in queue {
-    if best_choice(board, survey, applicant, offers) is some(choice) { return (place, choice) }
-  }
-
-  none
 }
 
 fn book_from_queue(

@@ -22,6 +22,15 @@ spec fn is_within_reach(queue: [Waiting], board: Board) -> Bool {
   }
 }
 
+// No run is too distant to book, and the survey is of this board.
+spec fn Round.suits(self, board: Board) -> Bool {
+  is_within_reach(@queue, board) and every tile: Tile {
+    if @survey.may_claim(tile) {
+      holes.encloses_nothing(board.layout.grid, board.turns.keys(), tile)
+    }
+  }
+}
+
 spec fn Applicant.fits(self, board: Board, tile: Tile, days: Days) -> Bool {
   @region.has(tile) and @runs.has(days) and board.has_room_for(tile, @artist, days)
 }
