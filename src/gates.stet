@@ -58,75 +58,100 @@ fn Gates.book(
   claim advances(old board, old queue, board, queue)
   claim result or (identical(board, old board) and queue == old queue)
 
-  if @hopeless.has((gate, days.first)) { return false }
-  if with_gate(board, queue, place, gate, days, self) is some((booked, rest)) {
-    if holes.has_new_hole(board.layout.grid, board.turns.keys(), booked.turns.keys()) {
-      panic("every tile behind the gate is booked")
-    }
+  if not @behind.has(gate) or @hopeless.has((gate, days.first)) { return false }
 
-    board = booked
-    queue = rest
-    return true
+  gate_turn = GateTurn { gate, days }
+  var booked = copy board, rest = copy queue
+  book_from_queue(edit booked, edit rest, place, gate, days)
+  if not @book_behind(edit booked, edit rest, gate_turn) {
+    // Hundreds may want these days, and each try copies the board and the queue.
+    if @is_hopeless(board, queue, gate_turn) { @hopeless.add((gate, days.first)) }
+    return false
   }
 
-  // Hundreds may want these days. If someone with no other request would fail too, so would they.
-  nobody = Applicant { ..queue[place].applicant, request_id: "", artist: "" }
-  if board.adjoins_tile_of(gate, nobody.artist) { panic("every artist has an id") }
-  with_nobody = queue + [Waiting { applicant: nobody }]
-  if with_gate(board, with_nobody, queue.size, gate, days, self) is none {
-    @hopeless.add((gate, days.first))
+  if holes.has_new_hole(board.layout.grid, board.turns.keys(), booked.turns.keys()) {
+    panic("every tile behind the gate is booked")
   }
 
-  false
+  board = booked
+  queue = rest
+  true
 }
 
-// The board and the queue once a gate and all the tiles behind it are booked, if they can be.
-fn with_gate(
+// Whether these days alone leave a tile unclaimed. Nobody is booked on the gate for this trial, so
+// no artist is kept from a tile behind it.
+fn Gates.is_hopeless(
+  self,
   take board: Board,
   take queue: List<Waiting>,
-  place: Size,
-  gate: Tile,
-  days: Days,
-  gates: Gates,
-) -> (Board, List<Waiting>)? {
+  gate_turn: GateTurn,
+) -> Bool {
   proved require is_within_reach(queue, board)
-  proved require place < queue.size and queue[place].applicant.fits(board, gate, days)
-  claim if result is some((booked, rest)) {
-    is_within_reach(rest, booked) and advances(old board, old queue, booked, rest)
+
+  not @book_behind(edit board, edit queue, gate_turn)
+}
+
+// Books the tiles behind a gate one by one, and returns false if it can't book them all.
+fn Gates.book_behind(
+  self,
+  edit board: Board,
+  edit queue: List<Waiting>,
+  gate_turn: GateTurn,
+) -> Bool {
+  proved require is_within_reach(queue, board)
+  claim is_within_reach(queue, board) and advances(old board, old queue, board, queue)
+
+  for _ in @behind[gate_turn.gate] {
+    invariant is_within_reach(queue, board) and advances(old board, old queue, board, queue)
+
+    (place, choice) = @next_behind(board, queue, gate_turn) else return false
+    book_from_queue(edit board, edit queue, place, choice.offer.tile, choice.days)
   }
 
-  behind = try gates.behind.get(gate)
-  book_from_queue(edit board, edit queue, place, gate, days)
-  survey = Survey(board.layout.grid, board.turns.keys())
-  for _ in behind {
-    (next, choice) = try next_inside(board, survey, queue, behind, gates.shifted)
-    book_from_queue(edit board, edit queue, next, choice.offer.tile, choice.days)
-  }
-
-  (board, queue)
+  true
 }
 
 // Who is booked next behind a gate. A shifted turn is first in line for the tile that it had.
-fn next_inside(
-  board: Board,
-  survey: Survey,
-  queue: [Waiting],
-  behind: Set<Tile>,
-  shifted: Map<Text, Tile>,
-) -> (Size, Choice)? {
+fn Gates.next_behind(self, board: Board, queue: [Waiting], gate_turn: GateTurn) -> (Size, Choice)? {
   claim if result is some((place, choice)) {
     place < queue.size and queue[place].applicant.fits(board, choice.offer.tile, choice.days)
   }
 
-  offers = behind.filter_map(tile => offer_of(board, tile))
+  offers = @behind[gate_turn.gate].filter_map(tile => gate_turn.offer_behind(board, tile))
   for place, Waiting { applicant, .. } in queue {
-    own = offers.filter(offer => shifted.get(applicant.request_id) == offer.tile)
-    if best_choice(board, survey, applicant, own) is some(choice) { return (place, choice) }
+    had = @shifted.get(applicant.request_id) else continue
+    own = offers.first_where(offer => offer.tile == had) else continue
+    if gate_turn.choice_behind(board, applicant, own) is some(choice) { return (place, choice) }
   }
 
   for place, Waiting { applicant, .. } in queue {
-    if best_choice(board, survey, applicant, offers) is some(choice) { return (place, choice) }
+    choices = offers.filter_map(offer => gate_turn.choice_behind(board, applicant, offer))
+    if choices.min_by(choice => choice.rank()) is some(best) { return (place, best) }
   }
 
   none
+}
+
+// The days on which a gate would be drawn. The tiles beside it may grow from those days and have to
+// keep clear of them, whether or not anyone is booked for them yet.
+data GateTurn { gate: Tile, days: Days }
+
+fn GateTurn.offer_behind(self, board: Board, tile: Tile) -> Offer? {
+  if board.turns.has(tile) or tile.distance_to(@gate) > 1 { return offer_of(board, tile) }
+  after_gate = board.layout.review_until(@days) + 1
+  Offer(board.layout, tile, ready: min(ready_day(board, tile) else after_gate, after_gate))
+}
+
+fn GateTurn.choice_behind(self, board: Board, applicant: Applicant, offer: Offer) -> Choice? {
+  claim if result is some(choice) { applicant.fits(board, choice.offer.tile, choice.days) }
+
+  if not applicant.region.has(offer.tile) { return none }
+  layout = board.layout
+  var days = try earliest_run(board, applicant, offer)
+  if offer.tile.distance_to(@gate) == 1 and days.overlaps_if_extended(@days, layout.review_days) {
+    days =
+      try earliest_run(board, applicant, Offer { ..offer, ready: layout.review_until(@days) + 1 })
+  }
+
+  Choice { offer, days, fills_hole: true }
 }

@@ -1,7 +1,7 @@
 // Chooses a tile and days for each request that's waiting.
 part gates, proofs/planner
 
-import ./board { Board, Turn }
+import ./board { Board, Layout, Turn }
 import ./calendar { Day, Days }
 import ./grid { Region, Side, Tile }
 import ./holes { Survey }
@@ -60,6 +60,12 @@ fn Applicant.first_run_from(self, day: Day) -> Days? {
 // An unclaimed tile that the picture can grow into from the day `ready`.
 data Offer { tile: Tile, ready: Day, distance_from_start: Int }
 
+fn Offer.new(layout: Layout, tile: Tile, ready: Day) -> Offer {
+  distance_from_start = layout.starts.map(start => start.distance_to(tile)).min()
+    else panic("a quilt has a starting tile")
+  Offer { tile, ready, distance_from_start }
+}
+
 // The first day on which a turn could open here, if the turns that are booked keep their deadlines
 // and are approved.
 pub fn ready_day(board: Board, tile: Tile) -> Day? {
@@ -74,10 +80,7 @@ pub fn ready_day(board: Board, tile: Tile) -> Day? {
 
 fn offer_of(board: Board, tile: Tile) -> Offer? {
   if board.turns.has(tile) { return none }
-  ready = try ready_day(board, tile)
-  distance_from_start = board.layout.starts.map(start => start.distance_to(tile)).min()
-    else panic("a quilt has a starting tile")
-  Offer { tile, ready, distance_from_start }
+  Offer(board.layout, tile, ready: try ready_day(board, tile))
 }
 
 fn earliest_run(board: Board, applicant: Applicant, offer: Offer) -> Days? {
