@@ -26,8 +26,8 @@ import ./timekeeper
 claim never uses private_rows.read_as except [access.strips_around, access.whole_tile]
 claim never uses private_rows.Private.read_for_index
 
-// These two are proved to leave no new hole, and nothing else books a turn.
-claim never uses board.Board.book except [planner.book_all, planner.pass_on]
+// These three are proved to leave no new hole, and nothing else books a turn.
+claim never uses board.Board.book except [planner.book_all, planner.book_exactly, planner.pass_on]
 
 fn add_routes(edit router: http.Router<Text>) {
   accounts.add_routes(edit router)

@@ -9,15 +9,8 @@ import ./holes { Survey }
 // A turn is booked at most this many days before it begins, or `turn_days` if that's more.
 const booking_window = 28
 
-// A waiting request. `runs` are the days that its turn could take, earliest first. A reserve is
-// booked only on a tile that another's booking encloses.
-pub data Applicant {
-  request_id: Text,
-  artist: Text,
-  region: Region,
-  runs: List<Days>,
-  is_reserve: Bool = false,
-}
+// A waiting request. `runs` are the days that its turn could take, earliest first.
+pub data Applicant { request_id: Text, artist: Text, region: Region, runs: List<Days> }
 
 pub fn Applicant.only_on(self, tile: Tile) -> Applicant {
   if not @region.has(tile) { panic("a turn lies in its request's region") }
@@ -49,6 +42,69 @@ pub spec fn is_booked_for(board: Board, earlier: Board, applicants: [Applicant])
         a == b or earlier.turns.has(a) or earlier.turns.has(b) or one.request_id != other.request_id
       }
     }
+}
+
+// Books everyone who can be booked, in this order. Here and below, `shifted` has the tile that each
+// shifted request's turn had.
+pub fn book_all(edit board: Board, applicants: [Applicant], shifted: Map<Text, Tile> = Map()) {
+  claim board.follows(old board) and board.today == old board.today
+  claim board.keeps_open_turns_of(old board) and board.keeps_reviews_of(old board)
+  claim if are_distinct(applicants) { is_booked_for(board, old board, applicants) }
+  claim board.adds_no_hole_to(old board)
+
+  var round = Round(board, applicants, shifted)
+  round.book_in_order(edit board, _ => true)
+}
+
+// Makes those of these bookings that are allowed, which are by request. Any other applicant is
+// booked only on a tile that one of them encloses.
+pub fn book_exactly(
+  edit board: Board,
+  bookings: Map<Text, (Tile, Days)>,
+  applicants: [Applicant],
+  shifted: Map<Text, Tile>,
+) {
+  claim board.follows(old board) and board.today == old board.today
+  claim board.keeps_open_turns_of(old board) and board.keeps_reviews_of(old board)
+  claim if are_distinct(applicants) { is_booked_for(board, old board, applicants) }
+  claim board.adds_no_hole_to(old board)
+
+  narrowed = applicants.map(applicant => {
+    (tile, days) = bookings.get(applicant.request_id) else return applicant
+    Applicant { ..applicant.only_on(tile), runs: applicant.runs.filter(run => run == days) }
+  })
+
+  var round = Round(board, narrowed, shifted)
+  round.book_in_order(edit board, applicant => bookings.has(applicant.request_id))
+}
+
+// Offers each of these tiles once, row by row, to the applicant who can begin on it soonest. The
+// first of them wins a tie.
+pub fn pass_on(
+  edit board: Board,
+  tiles: [Tile],
+  applicants: [Applicant],
+  shifted: Map<Text, Tile>,
+) {
+  claim board.follows(old board) and board.today == old board.today
+  claim board.keeps_open_turns_of(old board) and board.keeps_reviews_of(old board)
+  claim if are_distinct(applicants) { is_booked_for(board, old board, applicants) }
+  claim board.adds_no_hole_to(old board)
+
+  var round = Round(board, applicants, shifted)
+  spec lined_up = round.queue
+  for tile in tiles.sorted_by(tile => (tile.y, tile.x)) {
+    invariant round.suits(board) and board.adds_no_hole_to(old board)
+    invariant advances(old board, lined_up, board, round.queue)
+
+    spec unclaimed = board
+    spec unbooked = round.queue
+    for (place, days) in takers_of(board, round.queue, tile) {
+      invariant identical(board, unclaimed) and round.suits(board) and round.queue == unbooked
+
+      if round.book(edit board, place, tile, days) { break }
+    }
+  }
 }
 
 fn Applicant.first_run_from(self, day: Day) -> Days? {
@@ -194,33 +250,35 @@ fn Round.book(edit self, edit board: Board, place: Size, tile: Tile, days: Days)
   true
 }
 
-// Books the first applicant who can be booked, again and again, until nobody can.
+// Books the first applicant who can be booked, again and again, until nobody can. Those who aren't
+// in line are booked only behind a gate.
 //
 // A booking can only make things easier on the four tiles beside it, and on a gate that it changes.
 // So those are offered again, and an applicant who was passed over looks at just the offers that
 // are new.
-pub fn book_all(edit board: Board, applicants: [Applicant], shifted: Map<Text, Tile> = Map()) {
-  claim board.follows(old board) and board.today == old board.today
-  claim board.keeps_open_turns_of(old board) and board.keeps_reviews_of(old board)
-  claim if are_distinct(applicants) { is_booked_for(board, old board, applicants) }
-  claim board.adds_no_hole_to(old board)
+fn Round.book_in_order(edit self, edit board: Board, is_in_line: fn(Applicant) -> Bool) {
+  proved require @suits(board)
+  claim board.adds_no_hole_to(old board) and advances(old board, old @queue, board, @queue)
 
   grid = board.layout.grid
-  var round = Round(board, applicants, shifted)
   var offers = grid.tiles().filter_map(tile => offer_of(board, tile))
-  spec lined_up = round.queue
   loop {
-    invariant round.suits(board) and board.adds_no_hole_to(old board)
-    invariant advances(old board, lined_up, board, round.queue)
+    invariant @suits(board) and board.adds_no_hole_to(old board)
+    invariant advances(old board, old @queue, board, @queue)
 
-    booked = round.book_first(edit board, offers) else break
+    booked = @book_first(edit board, offers, is_in_line) else break
     offers.append(Side.all.filter_map(side => offer_of(board, try grid.neighbor(booked, side))))
-    offers.append(round.gates.changed.filter_map(gate => offer_of(board, gate)))
+    offers.append(@gates.changed.filter_map(gate => offer_of(board, gate)))
   }
 }
 
 // Returns the tile that it booked.
-fn Round.book_first(edit self, edit board: Board, offers: [Offer]) -> Tile? {
+fn Round.book_first(
+  edit self,
+  edit board: Board,
+  offers: [Offer],
+  is_in_line: fn(Applicant) -> Bool,
+) -> Tile? {
   proved require @suits(board)
   claim @suits(board) and board.adds_no_hole_to(old board)
   claim advances(old board, old @queue, board, @queue)
@@ -231,7 +289,7 @@ fn Round.book_first(edit self, edit board: Board, offers: [Offer]) -> Tile? {
     proof narrowing_advances(board, old @queue, @queue)
     spec unbooked = @queue
     Waiting { applicant, offers_seen } = @queue[place]
-    if applicant.is_reserve { continue }
+    if not is_in_line(applicant) { continue }
     for Choice { offer, days, .. } in @choices(board, applicant, offers[offers_seen..]) {
       invariant identical(board, old board) and @suits(board) and @queue == unbooked
 
@@ -254,35 +312,6 @@ fn Round.choices(self, board: Board, applicant: Applicant, offers: [Offer]) -> L
   var choices = @gates.choices(board, applicant, offers).filter(choice => choice.beats(best))
   if best is some(choice) { choices.push(choice) }
   choices
-}
-
-// Offers each of these tiles once, row by row, to the applicant who can begin on it soonest. The
-// first of them wins a tie.
-pub fn pass_on(
-  edit board: Board,
-  tiles: [Tile],
-  applicants: [Applicant],
-  shifted: Map<Text, Tile>,
-) {
-  claim board.follows(old board) and board.today == old board.today
-  claim board.keeps_open_turns_of(old board) and board.keeps_reviews_of(old board)
-  claim if are_distinct(applicants) { is_booked_for(board, old board, applicants) }
-  claim board.adds_no_hole_to(old board)
-
-  var round = Round(board, applicants, shifted)
-  spec lined_up = round.queue
-  for tile in tiles.sorted_by(tile => (tile.y, tile.x)) {
-    invariant round.suits(board) and board.adds_no_hole_to(old board)
-    invariant advances(old board, lined_up, board, round.queue)
-
-    spec unclaimed = board
-    spec unbooked = round.queue
-    for (place, days) in takers_of(board, round.queue, tile) {
-      invariant identical(board, unclaimed) and round.suits(board) and round.queue == unbooked
-
-      if round.book(edit board, place, tile, days) { break }
-    }
-  }
 }
 
 // The place in the queue of each applicant who could have this tile, and their days, soonest first.

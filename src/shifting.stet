@@ -179,14 +179,9 @@ fn Schedule.book_support(edit self, rescue: Rescue, change: Change) {
   claim @requests == old @requests
 
   if rescue.support.is_empty() { return }
-  applicants = @waiting().map(request => {
-    applicant = @applicant(request, change.asking)
-    (tile, days) = rescue.support.get(request.id)
-      else return Applicant { ..applicant, is_reserve: true }
-    Applicant { ..applicant.only_on(tile), runs: applicant.runs.filter(run => run == days) }
-  })
-
-  @book(applicants, change)
+  applicants = @waiting().map(request => @applicant(request, change.asking))
+  prove if @is_sound() { @may_book(applicants) }
+  planner.book_exactly(edit @board, rescue.support, applicants, change.shifted)
 }
 
 // Books whoever can be booked, and opens the turns that are due to. The released tiles are passed
