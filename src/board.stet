@@ -31,17 +31,15 @@ pub fn Turn.is_open_or_handed_in(self) -> Bool { @stage is :open | :handed_in }
 
 pub fn Turn.has_pixels(self) -> Bool { @stage is :handed_in | :finished(_) }
 
-// Whether this is the same turn, at any stage.
-pub fn Turn.continues(self, earlier: Turn) -> Bool {
+// Whether this is the same turn on the same days, at any stage.
+pub fn Turn.is_same_as(self, earlier: Turn) -> Bool {
   @request_id == earlier.request_id and @artist == earlier.artist and @days == earlier.days
 }
 
-// Whether this is the same turn, at any stage, with the same last day or a later one.
-pub fn Turn.extends(self, earlier: Turn) -> Bool {
-  @request_id == earlier.request_id
-    and @artist == earlier.artist
-    and @days.first == earlier.days.first
-    and @days.last >= earlier.days.last
+// Whether this is what that turn becomes when it's given more days.
+pub fn Turn.is_extension_of(self, earlier: Turn) -> Bool {
+  @days.last > earlier.days.last
+    and @is_same_as(Turn { ..earlier, days: Days { ..earlier.days, last: @days.last } })
 }
 
 // Whether this keeps a neighbor from being drawn on these days. Both turns' review days count, but
@@ -155,7 +153,7 @@ pub spec fn Board.keeps_reviews_of(self, earlier: Board) -> Bool {
   every tile, turn in earlier.turns {
     if turn.stage is :handed_in {
       @turns.get(tile) is some(later)
-        and later.continues(turn)
+        and later.is_same_as(turn)
         and if @today <= turn.days.last + @layout.review_days {
           later.stage is :handed_in
         } else {

@@ -838,7 +838,7 @@ test "a booked turn keeps its tile and days whenever a neighbor ends up due in t
       if turn.stage is not :booked or move.unbooks(before, tile, turn) { continue }
       if schedule.board.adjoins_tile_of(tile, turn.artist) { continue }
       if layout.starts.has(tile) or model.has_support(layout, turns, tile, turn.days) {
-        expect turns.get(tile) is some(later) and later.continues(turn)
+        expect turns.get(tile) is some(later) and later.is_same_as(turn)
       }
     }
   }

@@ -156,7 +156,7 @@ fn Rescue.new(board: Board, stranded: Set<Tile>, plan: Board) -> Rescue {
 fn Rescue.add_support(edit self, board: Board, plan: Board, tile: Tile, days: Days) {
   for neighbor in supporters(plan, tile, days) {
     turn = plan.turns[neighbor]
-    is_old = board.turns.get(neighbor) is some(was) and turn.continues(was)
+    is_old = board.turns.get(neighbor) is some(was) and turn.is_same_as(was)
     if is_old or @support.has(turn.request_id) { continue }
     @support[turn.request_id] = (neighbor, turn.days)
 
