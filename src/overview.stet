@@ -9,6 +9,7 @@ import ./calendar
 import ./forecast { Basis, Forecast }
 import ./grid { Tile }
 import ./holes { Survey }
+import ./progress { Status }
 import ./state { database }
 import ./timekeeper
 
@@ -19,7 +20,7 @@ pub fn add_routes(edit router: http.Router<Text>) {
 
 data ClaimedTile is Json {
   tile: Tile,
-  status: Text,
+  status: Status,
   first_day: Date,
   last_day: Date,
   artist: Text?,
@@ -37,12 +38,7 @@ fn list_tiles(caller: SignedIn<Text>, request: Request, quilt_id: Str) -> TileLi
   people = database.members()
   tiles = turns.map(((tile, turn, shows_artist)) => ClaimedTile {
     tile,
-    status: match turn.stage {
-      :booked => "booked"
-      :open => "open"
-      :handed_in => "handed_in"
-      :finished(_) => "finished"
-    },
+    status: progress.status_of(turn.stage),
     first_day: calendar.date_of(turn.days.first),
     last_day: calendar.date_of(turn.days.last),
     artist: if shows_artist { accounts.name_of(people, turn.artist) } else { none },

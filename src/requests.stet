@@ -11,6 +11,7 @@ import ./accounts
 import ./board { Layout, max_added_days, Turn }
 import ./calendar { Day, Days }
 import ./grid { Region, Tile }
+import ./progress { Progress, Status }
 import ./quilts { Cursor }
 import ./schedule { Ended, Note, Refusal, Schedule, TileRequest }
 import ./state { database, Quilt, State }
@@ -28,76 +29,6 @@ pub fn add_routes(edit router: http.Router<Text>) {
   router.write("POST /quilts/:quilt_id/requests/:id/approve", approve)
   router.write("POST /quilts/:quilt_id/requests/:id/send-back", send_back)
   router.read("GET /quilts/:quilt_id/history", list_ended)
-}
-
-type Status =
-  | waiting
-  | booked
-  | open
-  | handed_in
-  | finished
-  | missed
-  | withdrawn
-  | rejected
-  | unfilled
-
-// How far a request has got.
-data Progress { request: TileRequest, status: Status, turn: (Tile, Days)? = none }
-
-fn progress_of_live(request: TileRequest, bookings: Map<Text, (Tile, Turn)>) -> Progress {
-  (tile, turn) = bookings.get(request.id) else return Progress { request, status: :waiting }
-  status: Status = match turn.stage {
-    :booked => :booked
-    :open => :open
-    :handed_in => :handed_in
-    :finished(_) => panic("a finished turn's request has ended")
-  }
-
-  Progress { request, status, turn: (tile, turn.days) }
-}
-
-fn progress_of_ended(ended: Ended) -> Progress {
-  Ended { request, outcome } = ended
-  match outcome {
-    :finished(tile, days) => Progress { request, status: :finished, turn: (tile, days) }
-    :missed(tile, days) => Progress { request, status: :missed, turn: (tile, days) }
-    :withdrawn(tile, days) => Progress { request, status: :withdrawn, turn: (tile, days) }
-    :rejected(tile, days) => Progress { request, status: :rejected, turn: (tile, days) }
-    :unfilled => Progress { request, status: :unfilled }
-  }
-}
-
-// Another artist's request gets 404, as if it didn't exist.
-fn find(state: State, viewer: Viewer, schedule: Schedule, id: Str) -> Progress {
-  progress = if schedule.request(id) is some(live) {
-    progress_of_live(live, schedule.bookings())
-  } else {
-    progress_of_ended(error.found(state.history.get((viewer.quilt_id, id))))
-  }
-
-  if not viewer.may_manage(progress.request.artist) { fail error.not_found() }
-  progress
-}
-
-fn find_live(state: State, viewer: Viewer, schedule: Schedule, id: Str) -> Progress {
-  progress = find(state, viewer, schedule, id)
-  if schedule.request(id) is none {
-    fail error.conflict("the request has ended as {progress.status}", code: "ended")
-  }
-
-  progress
-}
-
-fn find_open(state: State, viewer: Viewer, schedule: Schedule, id: Str) -> Tile {
-  Progress { status, turn, .. } = find(state, viewer, schedule, id)
-  if status is :open and turn is some((tile, _)) { return tile }
-  fail error.conflict("the request is {status}, and not open", code: "not_open")
-}
-
-fn find_handed_in(state: State, viewer: Viewer, schedule: Schedule, id: Str) -> Tile {
-  Progress { status, turn, .. } = find(state, viewer, schedule, id)
-  if status is :handed_in and turn is some((tile, _)) { return tile }
-  fail error.conflict("the request is {status}, and not handed in", code: "not_handed_in")
 }
 
 data TurnReply is Json {
@@ -212,7 +143,7 @@ fn create(caller: SignedIn<Text>, request: Request, quilt_id: Str, new: NewReque
       fail explain(refusal)
     }
 
-    reply = describe_one(find(state, viewer, schedule, id), viewer.quilt, tx.members)
+    reply = describe_one(Progress.find(state, viewer, schedule, id), viewer.quilt, tx.members)
     timekeeper.save(edit state, quilt_id, schedule)
     Created(reply).respond()
   })
@@ -221,7 +152,7 @@ fn create(caller: SignedIn<Text>, request: Request, quilt_id: Str, new: NewReque
 fn show(caller: SignedIn<Text>, request: Request, quilt_id: Str, id: Str) -> RequestReply {
   (progress, quilt) = database.read(request, state => {
     viewer = access.viewer_for(state, caller, quilt_id)
-    (find(state, viewer, state.schedule(quilt_id), id), viewer.quilt)
+    (Progress.find(state, viewer, state.schedule(quilt_id), id), viewer.quilt)
   })
 
   describe_one(progress, quilt, database.members())
@@ -236,7 +167,7 @@ fn list_live(caller: SignedIn<Text>, request: Request, quilt_id: Str) -> Request
     schedule = state.schedule(quilt_id)
     bookings = schedule.bookings()
     visible = schedule.requests.filter(live => viewer.may_manage(live.artist))
-    (visible.map(live => progress_of_live(live, bookings)), viewer.quilt)
+    (visible.map(live => Progress.of_live(live, bookings)), viewer.quilt)
   })
 
   RequestList { requests: describe_all(found, quilt, database.members()) }
@@ -251,7 +182,7 @@ fn list_ended(
   (page, quilt) = database.read(request, state => {
     viewer = access.viewer_for(state, caller, quilt_id)
     visible = state.history.all().under(quilt_id).reversed().page(cursor.from, 100, (_, ended) => {
-      if viewer.may_manage(ended.request.artist) { some(progress_of_ended(ended)) } else { none }
+      if viewer.may_manage(ended.request.artist) { some(Progress.of_ended(ended)) } else { none }
     })
 
     (visible, viewer.quilt)
@@ -273,11 +204,11 @@ fn change_free_days(
     viewer = access.viewer_for(state, caller, quilt_id)
     _ = viewer.as_artist()
     var schedule = timekeeper.catch_up(edit state, quilt_id, tx.now)
-    _ = find_live(state, viewer, schedule, id)
+    Progress.find(state, viewer, schedule, id).must_be_live()
 
     free_days = coming_days(new.free_days, schedule.board.today)
     schedule.change_free_days(id, free_days) catch refusal { fail explain(refusal) }
-    reply = describe_one(find(state, viewer, schedule, id), viewer.quilt, tx.members)
+    reply = describe_one(Progress.find(state, viewer, schedule, id), viewer.quilt, tx.members)
     timekeeper.save(edit state, quilt_id, schedule)
     http.json_of(200, reply)
   })
@@ -296,11 +227,11 @@ fn change_last_day(
     viewer = access.viewer_for(state, caller, quilt_id)
     viewer.must_curate()
     var schedule = timekeeper.catch_up(edit state, quilt_id, tx.now)
-    tile = find_open(state, viewer, schedule, id)
+    tile = Progress.find(state, viewer, schedule, id).tile_if(:open)
 
     last_day = body.read().last_day.day_number()
     schedule.extend(tile, last_day) catch refusal { fail explain(refusal) }
-    reply = describe_one(find(state, viewer, schedule, id), viewer.quilt, tx.members)
+    reply = describe_one(Progress.find(state, viewer, schedule, id), viewer.quilt, tx.members)
     timekeeper.save(edit state, quilt_id, schedule)
     http.json_of(200, reply)
   })
@@ -310,7 +241,8 @@ fn withdraw(caller: SignedIn<Text>, request: Request, quilt_id: Str, id: Str) ->
   database.write(request, caller, (state, tx) => {
     viewer = access.viewer_for(state, caller, quilt_id)
     var schedule = timekeeper.catch_up(edit state, quilt_id, tx.now)
-    withdrawn = schedule.withdraw([find_live(state, viewer, schedule, id).request.id])
+    Progress.find(state, viewer, schedule, id).must_be_live()
+    withdrawn = schedule.withdraw([id])
     state.record_withdrawals(quilt_id, withdrawn)
     timekeeper.save(edit state, quilt_id, schedule)
     http.empty(204)
@@ -322,10 +254,10 @@ fn approve(caller: SignedIn<Text>, request: Request, quilt_id: Str, id: Str) -> 
     viewer = access.viewer_for(state, caller, quilt_id)
     viewer.must_curate()
     var schedule = timekeeper.catch_up(edit state, quilt_id, tx.now)
-    tile = find_handed_in(state, viewer, schedule, id)
+    tile = Progress.find(state, viewer, schedule, id).tile_if(:handed_in)
 
     state.add_to_history(quilt_id, [schedule.finish(tile) else panic("the tile is handed in")])
-    reply = describe_one(find(state, viewer, schedule, id), viewer.quilt, tx.members)
+    reply = describe_one(Progress.find(state, viewer, schedule, id), viewer.quilt, tx.members)
     timekeeper.save(edit state, quilt_id, schedule)
     http.json_of(200, reply)
   })
@@ -344,14 +276,14 @@ fn send_back(
     viewer = access.viewer_for(state, caller, quilt_id)
     viewer.must_curate()
     var schedule = timekeeper.catch_up(edit state, quilt_id, tx.now)
-    tile = find_handed_in(state, viewer, schedule, id)
+    tile = Progress.find(state, viewer, schedule, id).tile_if(:handed_in)
 
     if schedule.send_back(tile, body.read().note) is some(rejected) {
       state.add_to_history(quilt_id, [rejected])
     }
 
     state.discard_pixels(quilt_id, tile)
-    reply = describe_one(find(state, viewer, schedule, id), viewer.quilt, tx.members)
+    reply = describe_one(Progress.find(state, viewer, schedule, id), viewer.quilt, tx.members)
     timekeeper.save(edit state, quilt_id, schedule)
     http.json_of(200, reply)
   })
