@@ -87,7 +87,7 @@ pub fn Viewer.must_be_drawing(self, board: Board, tile: Tile) {
 fn pixels_of(state: State, quilt_id: Str, tile: Tile) -> Bitmap? {
   claim result == stored_pixels(state, quilt_id, tile.x, tile.y)
 
-  stored = try state.artwork.get((quilt_id, tile.y, tile.x))
+  stored = try state.pixels(quilt_id, tile)
   stored.read(private_rows.read_as(quilt_id)) else panic("a tile belongs to its quilt")
 }
 

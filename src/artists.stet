@@ -43,11 +43,11 @@ fn remove(caller: SignedIn<Text>, request: Request, quilt_id: Str, name: Str) ->
     }
 
     state.artists.remove((quilt_id, member.id))
-    var schedule = timekeeper.catch_up(edit state, quilt_id, tx.now)
-    theirs = schedule.requests.filter(live => live.artist == member.id)
-    withdrawn = schedule.withdraw(theirs.map(live => live.id))
-    state.record_withdrawals(quilt_id, withdrawn)
-    timekeeper.save(edit state, quilt_id, schedule)
+    timekeeper.change(edit state, quilt_id, tx.now, (_, schedule) => {
+      theirs = schedule.requests.filter(live => live.artist == member.id)
+      schedule.withdraw(theirs.map(live => live.id))
+    })
+
     http.empty(204)
   })
 }

@@ -1,7 +1,6 @@
 // The routes that carry pixels: an artist's canvas, their tile, and the curator's picture.
 import error
 import server/http { Request, Response, SignedIn }
-import server/private_rows { Private }
 import server/verbs { Verbs }
 import ./access { Viewer }
 import ./bitmap { Bitmap }
@@ -47,9 +46,11 @@ fn show_canvas(
   } else {
     database.change(caller, (state, tx) => {
       viewer = access.viewer_for(state, caller, quilt_id)
-      schedule = timekeeper.catch_up(edit state, quilt_id, tx.now)
-      viewer.must_be_drawing(schedule.board, tile)
-      timekeeper.save(edit state, quilt_id, schedule)
+      timekeeper.change(edit state, quilt_id, tx.now, (_, schedule) => {
+        viewer.must_be_drawing(schedule.board, tile)
+        []
+      })
+
       access.strips_around(state, viewer, tile, now)
     })
   }
@@ -87,18 +88,17 @@ fn hand_in(
   tile = Tile { x, y }
   database.write(request, caller, (state, tx) => {
     viewer = access.viewer_for(state, caller, quilt_id)
-    var schedule = timekeeper.catch_up(edit state, quilt_id, tx.now)
-    viewer.must_be_drawing(schedule.board, tile)
+    timekeeper.change(edit state, quilt_id, tx.now, (current, schedule) => {
+      viewer.must_be_drawing(schedule.board, tile)
+      current.add_pixels(quilt_id, tile, tile_in(body.bytes, viewer.quilt))
+      if schedule.board.layout.review_days == 0 {
+        return [schedule.finish(tile) else panic("the turn is open")]
+      }
 
-    pixels = tile_in(body.bytes, viewer.quilt)
-    state.artwork.insert((quilt_id, y, x), Private(quilt_id, pixels))
-    if schedule.board.layout.review_days > 0 {
       schedule.hand_in(tile)
-    } else {
-      state.add_to_history(quilt_id, [schedule.finish(tile) else panic("the turn is open")])
-    }
+      []
+    })
 
-    timekeeper.save(edit state, quilt_id, schedule)
     http.empty(204)
   })
 }

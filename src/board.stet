@@ -108,6 +108,10 @@ pub fn Board.new(take layout: Layout, today: Day) -> Board { Board { layout, tod
 
 pub fn Board.beside(self, tile: Tile, side: Side) -> read Turn? { turn_beside(@turns, tile, side) }
 
+pub fn Board.tiles_in_review(self) -> List<Tile> {
+  @turns.filter_map((tile, turn) => if turn.stage is :handed_in { some(tile) } else { none })
+}
+
 pub fn Board.adjoins_tile_of(self, tile: Tile, artist: Str) -> Bool {
   any_neighbor(@turns, tile, other => other.artist == artist)
 }

@@ -5,6 +5,7 @@ import time { Date }
 import zone { Zone }
 import server/http { Created, Reply, Request, Response, SignedIn }
 import server/members { Members }
+import server/saved_state { Tx }
 import server/verbs { Verbs }
 import ./access { Viewer }
 import ./accounts
@@ -83,6 +84,19 @@ fn describe_all(found: [Progress], quilt: Quilt, people: Members) -> List<Reques
   found.map(progress => describe(progress, quilt.layout, local, people))
 }
 
+// Makes a change to the schedule, and describes one request as it then stands.
+inline fn change_and_describe(
+  edit state: State,
+  tx: Tx,
+  viewer: Viewer,
+  id: Str,
+  make: fn(edit State, edit Schedule) -> List<Ended> fails error.Error,
+) -> RequestReply {
+  timekeeper.change(edit state, viewer.quilt_id, tx.now, make)
+  progress = Progress.find(state, viewer, state.schedule(viewer.quilt_id), id)
+  describe_one(progress, viewer.quilt, tx.members)
+}
+
 fn explain(refusal: Refusal) -> error.Error {
   match refusal {
     :too_few_days => error.bad_request(
@@ -130,21 +144,23 @@ fn create(caller: SignedIn<Text>, request: Request, quilt_id: Str, new: NewReque
     region = new.wanted_region()
     error.check(region.fits(viewer.quilt.layout.grid), "that reaches outside the quilt")
 
-    var schedule = timekeeper.catch_up(edit state, quilt_id, tx.now)
-    (id, free_days) = (tx.new_id(), coming_days(new.free_days, schedule.board.today))
-    if state.is_history_full(quilt_id, artist) {
-      fail error.conflict(
-        "you have too many unfinished requests in this quilt's history",
-        code: "history_full",
-      )
-    }
+    id = tx.new_id()
+    reply = change_and_describe(edit state, tx, viewer, id, (current, schedule) => {
+      free_days = coming_days(new.free_days, schedule.board.today)
+      if current.is_history_full(quilt_id, artist) {
+        fail error.conflict(
+          "you have too many unfinished requests in this quilt's history",
+          code: "history_full",
+        )
+      }
 
-    schedule.add(TileRequest { id, artist, region, free_days }) catch refusal {
-      fail explain(refusal)
-    }
+      schedule.add(TileRequest { id, artist, region, free_days }) catch refusal {
+        fail explain(refusal)
+      }
 
-    reply = describe_one(Progress.find(state, viewer, schedule, id), viewer.quilt, tx.members)
-    timekeeper.save(edit state, quilt_id, schedule)
+      []
+    })
+
     Created(reply).respond()
   })
 }
@@ -203,13 +219,13 @@ fn change_free_days(
   database.write(request, caller, (state, tx) => {
     viewer = access.viewer_for(state, caller, quilt_id)
     _ = viewer.as_artist()
-    var schedule = timekeeper.catch_up(edit state, quilt_id, tx.now)
-    Progress.find(state, viewer, schedule, id).must_be_live()
+    reply = change_and_describe(edit state, tx, viewer, id, (current, schedule) => {
+      Progress.find(current, viewer, schedule, id).must_be_live()
+      free_days = coming_days(new.free_days, schedule.board.today)
+      schedule.change_free_days(id, free_days) catch refusal { fail explain(refusal) }
+      []
+    })
 
-    free_days = coming_days(new.free_days, schedule.board.today)
-    schedule.change_free_days(id, free_days) catch refusal { fail explain(refusal) }
-    reply = describe_one(Progress.find(state, viewer, schedule, id), viewer.quilt, tx.members)
-    timekeeper.save(edit state, quilt_id, schedule)
     http.json_of(200, reply)
   })
 }
@@ -226,13 +242,13 @@ fn change_last_day(
   database.write(request, caller, (state, tx) => {
     viewer = access.viewer_for(state, caller, quilt_id)
     viewer.must_curate()
-    var schedule = timekeeper.catch_up(edit state, quilt_id, tx.now)
-    tile = Progress.find(state, viewer, schedule, id).tile_if(:open)
+    reply = change_and_describe(edit state, tx, viewer, id, (current, schedule) => {
+      tile = Progress.find(current, viewer, schedule, id).tile_if(:open)
+      last_day = body.read().last_day.day_number()
+      schedule.extend(tile, last_day) catch refusal { fail explain(refusal) }
+      []
+    })
 
-    last_day = body.read().last_day.day_number()
-    schedule.extend(tile, last_day) catch refusal { fail explain(refusal) }
-    reply = describe_one(Progress.find(state, viewer, schedule, id), viewer.quilt, tx.members)
-    timekeeper.save(edit state, quilt_id, schedule)
     http.json_of(200, reply)
   })
 }
@@ -240,11 +256,11 @@ fn change_last_day(
 fn withdraw(caller: SignedIn<Text>, request: Request, quilt_id: Str, id: Str) -> Response {
   database.write(request, caller, (state, tx) => {
     viewer = access.viewer_for(state, caller, quilt_id)
-    var schedule = timekeeper.catch_up(edit state, quilt_id, tx.now)
-    Progress.find(state, viewer, schedule, id).must_be_live()
-    withdrawn = schedule.withdraw([id])
-    state.record_withdrawals(quilt_id, withdrawn)
-    timekeeper.save(edit state, quilt_id, schedule)
+    timekeeper.change(edit state, quilt_id, tx.now, (current, schedule) => {
+      Progress.find(current, viewer, schedule, id).must_be_live()
+      schedule.withdraw([id])
+    })
+
     http.empty(204)
   })
 }
@@ -253,12 +269,11 @@ fn approve(caller: SignedIn<Text>, request: Request, quilt_id: Str, id: Str) -> 
   database.write(request, caller, (state, tx) => {
     viewer = access.viewer_for(state, caller, quilt_id)
     viewer.must_curate()
-    var schedule = timekeeper.catch_up(edit state, quilt_id, tx.now)
-    tile = Progress.find(state, viewer, schedule, id).tile_if(:handed_in)
+    reply = change_and_describe(edit state, tx, viewer, id, (current, schedule) => {
+      tile = Progress.find(current, viewer, schedule, id).tile_if(:handed_in)
+      [schedule.finish(tile) else panic("the tile is handed in")]
+    })
 
-    state.add_to_history(quilt_id, [schedule.finish(tile) else panic("the tile is handed in")])
-    reply = describe_one(Progress.find(state, viewer, schedule, id), viewer.quilt, tx.members)
-    timekeeper.save(edit state, quilt_id, schedule)
     http.json_of(200, reply)
   })
 }
@@ -275,16 +290,11 @@ fn send_back(
   database.write(request, caller, (state, tx) => {
     viewer = access.viewer_for(state, caller, quilt_id)
     viewer.must_curate()
-    var schedule = timekeeper.catch_up(edit state, quilt_id, tx.now)
-    tile = Progress.find(state, viewer, schedule, id).tile_if(:handed_in)
+    reply = change_and_describe(edit state, tx, viewer, id, (current, schedule) => {
+      tile = Progress.find(current, viewer, schedule, id).tile_if(:handed_in)
+      if schedule.send_back(tile, body.read().note) is some(rejected) { [rejected] } else { [] }
+    })
 
-    if schedule.send_back(tile, body.read().note) is some(rejected) {
-      state.add_to_history(quilt_id, [rejected])
-    }
-
-    state.discard_pixels(quilt_id, tile)
-    reply = describe_one(Progress.find(state, viewer, schedule, id), viewer.quilt, tx.members)
-    timekeeper.save(edit state, quilt_id, schedule)
     http.json_of(200, reply)
   })
 }

@@ -185,7 +185,7 @@ fn ScheduleChange.has_pixels(self, after: State) -> Bool {
   @schedule.board.turns.all((tile, turn) => {
     not turn.has_pixels()
       or @earlier.board.turns.get(tile)?.stage == turn.stage
-      or after.artwork.has((@quilt_id, tile.y, tile.x))
+      or after.artwork.has(artwork_key(@quilt_id, tile))
   })
 }
 
@@ -196,7 +196,7 @@ fn ScheduleChange.discards_pixels(self, after: State) -> Bool {
       or (@schedule.board.turns.get(tile) is some(turn)
         and turn.has_pixels()
         and turn.is_same_as(was))
-      or not after.artwork.has((@quilt_id, tile.y, tile.x))
+      or not after.artwork.has(artwork_key(@quilt_id, tile))
   })
 }
 

@@ -109,16 +109,20 @@ pub fn State.is_history_full(self, quilt_id: Str, artist: Str) -> Bool {
   @history.count_by(it => it.unfinished, (quilt_id, artist)) >= max_unfinished_in_history
 }
 
-pub fn State.discard_pixels(edit self, quilt_id: Str, tile: Tile) {
-  @artwork.remove((quilt_id, tile.y, tile.x))
+fn artwork_key(quilt_id: Str, tile: Tile) -> (Text, Int, Int) { (quilt_id, tile.y, tile.x) }
+
+pub fn State.pixels(self, quilt_id: Str, tile: Tile) -> Private<Bitmap>? {
+  claim identical(result, @artwork.row((quilt_id, tile.y, tile.x)))
+
+  @artwork.get(artwork_key(quilt_id, tile))
 }
 
-// Puts these requests in the history, and discards any tiles that they had handed in.
-pub fn State.record_withdrawals(edit self, quilt_id: Str, ended: [Ended]) {
-  claim identical(self, State { ..old self, history: @history, artwork: @artwork })
+pub fn State.add_pixels(edit self, quilt_id: Str, tile: Tile, take pixels: Bitmap) {
+  @artwork.insert(artwork_key(quilt_id, tile), Private(quilt_id, pixels))
+}
 
-  @add_to_history(quilt_id, ended)
-  for entry in ended {
-    if entry.outcome is :withdrawn(tile, _) { @discard_pixels(quilt_id, tile) }
-  }
+pub fn State.discard_pixels(edit self, quilt_id: Str, tiles: [Tile]) {
+  claim identical(self, State { ..old self, artwork: @artwork })
+
+  for tile in tiles { @artwork.remove(artwork_key(quilt_id, tile)) }
 }

@@ -247,7 +247,7 @@ test "a turn that has opened is open, handed in or in the history" {
   (quilt_id, layout) = each(("open", small), ("handed_in", reviewed))
   rule = broken_rule("ana", state => {
     save(edit state, quilt_id, Schedule(layout, 0))
-    state.discard_pixels(quilt_id, corner)
+    state.discard_pixels(quilt_id, [corner])
     if recorded is some(outcome) {
       state.add_to_history(quilt_id, [Ended { request: request_of("ana", 0), outcome }])
     }
