@@ -1,6 +1,6 @@
 // These tests run the real server on a simulated network, disk and clock. Each begins on
 // 2027-03-01 at 09:00 UTC.
-import json
+import json { Json }
 import tasks
 import time { Date }
 import server/access_test { Customer }
@@ -10,7 +10,7 @@ import server/scenarios {
   wait,
 }
 import server/two_worlds
-import ./grid { Coordinate, Region, Tile }
+import ./grid { Region }
 
 with scenarios
 
@@ -20,12 +20,31 @@ fn sign_up(name: Str) -> TestClient {
   as_user(name).with_login(anonymous().post("/join", "name={name}&password={name}+password", :form))
 }
 
-const small_quilt = `{"title":"Rio","columns":3,"rows":2,"starts":[{"x":0,"y":0}],`
-  + `"turn_days":2,"tile_size":3,"strip_width":1}`
+// A tile's place, which needn't be one that the server allows.
+data Place is Json { x: Int, y: Int }
+
+fn at(x: Int, y: Int) -> Place { Place { x, y } }
+
+// What's sent to create a quilt. A setting that's none is left out.
+data Settings is Json {
+  title: Text = "Rio",
+  columns: Int = 3,
+  rows: Int = 2,
+  starts: List<Place> = [at(0, 0)],
+  turn_days: Int = 2,
+  review_days: Int? = none,
+  time_zone: Text? = none,
+  tile_size: Int = 3,
+  strip_width: Int = 1,
+}
+
+fn send_quilt(curator: TestClient, settings: Settings = Settings {}) -> Reply {
+  curator.post("/quilts", json.encode(settings))
+}
 
 // Returns the new quilt's path.
-fn create_quilt(curator: TestClient, settings: Str = small_quilt) -> Text {
-  "/quilts/{curator.post("/quilts", settings).text_at("id")}"
+fn create_quilt(curator: TestClient, settings: Settings = Settings {}) -> Text {
+  "/quilts/{send_quilt(curator, settings).text_at("id")}"
 }
 
 test "a quilt survives a crash, and outsiders can't find it" {
@@ -40,21 +59,31 @@ test "a quilt survives a crash, and outsiders can't find it" {
   })
 }
 
+test "the settings that are left out get their defaults" {
+  with_server(() => {
+    made = sign_up("cora")
+      .post("/quilts", `{"title":"Rio","columns":3,"rows":2,"starts":[{"x":0,"y":0}]}`)
+    expect ["turn_days", "review_days", "tile_size", "strip_width"].map(it => made.int_at(it))
+      == [3, 0, 64, 4]
+    expect made.text_at("time_zone") == "America/Sao_Paulo"
+  })
+}
+
 test "a quilt with impossible settings is refused" {
   with_server(() => {
     cora = sign_up("cora")
-    for (good, bad) in [
-      (`"x":0`, `"x":3`),
-      (`"turn_days":2`, `"turn_days":0`),
-      (`"turn_days":2`, `"review_days":-1`),
-      (`"turn_days":2`, `"review_days":15`),
-      (`"turn_days":2`, `"time_zone":"America/Atlantis"`),
-      (`"y":0`, `"y":-1`),
-      (`{"x":0,"y":0}`, ""),
-      (`"columns":3,"rows":2`, `"columns":65,"rows":64`),
-      (`"tile_size":3,"strip_width":1`, `"tile_size":4,"strip_width":2`),
+    for settings in [
+      Settings { starts: [at(3, 0)] },
+      Settings { turn_days: 0 },
+      Settings { review_days: -1 },
+      Settings { review_days: 15 },
+      Settings { time_zone: "America/Atlantis" },
+      Settings { starts: [at(0, -1)] },
+      Settings { starts: [] },
+      Settings { columns: 65, rows: 64 },
+      Settings { tile_size: 4, strip_width: 2 },
     ] {
-      expect cora.post("/quilts", small_quilt.replace(good, bad)).status() == 400
+      expect send_quilt(cora, settings).status() == 400
     }
   })
 }
@@ -87,15 +116,14 @@ test "with CURATORS set, just those accounts create quilts, and others keep thei
     (cora, dora, eva) = (sign_up("cora"), sign_up("Dora"), sign_up("eva"))
     quilt = create_quilt(eva)
     start(["CURATORS={each("Cora,dora", " nobody, CORA ,, dora,")}"])
-    for curator in [cora, dora] { expect curator.post("/quilts", small_quilt).status() == 201 }
+    for curator in [cora, dora] { expect send_quilt(curator).status() == 201 }
     for other in [eva, sign_up("cor"), sign_up("Cora,dora")] {
-      for body in [small_quilt, `{"title":""}`] {
-        reply = other.post("/quilts", body)
-        expect (reply.status(), reply.text_at("error")) == (403, "not_a_curator")
+      for reply in [send_quilt(other), other.post("/quilts", `{"title":""}`)] {
+        expect refusal(reply) == (403, "not_a_curator")
       }
     }
 
-    expect anonymous().post("/quilts", small_quilt).status() == 401
+    expect send_quilt(anonymous()).status() == 401
     expect eva.get("/quilts").int_at("curating.size") == 1
     _ = add_artist(eva, quilt, "ana")
   })
@@ -105,9 +133,7 @@ test "a name in CURATORS matches just the account that it would log in to" {
   listed = each("joão", "JOÃO", "joao", "joa\u{303}o", "ｊoão")
   scenarios.run(main, settings: ["CURATORS={listed}"], () => {
     joao = sign_up("joão")
-    login = json.object().put("name", listed).put("password", "joão password").finish()
-    statuses =
-      [anonymous().post("/login", login), joao.post("/quilts", small_quilt)].map(it => it.status())
+    statuses = [log_in(listed, "joão password"), send_quilt(joao)].map(it => it.status())
     expect statuses is [200, 201] | [401, 403]
   })
 }
@@ -146,35 +172,27 @@ test "whoever can join can be picked as an artist, and removed, by the name that
   })
 }
 
-const early_march: List<Date> = List.filled_by(12, n => Date { year: 2027, month: 3, day: n + 1 })
-
 // Asks for one tile.
 fn send_request(
   artist: TestClient,
   quilt: Str,
-  x: Coordinate,
-  y: Coordinate,
-  free_days: [Date] = early_march,
+  x: Int,
+  y: Int,
+  free_days: [Date] = days(0, 11),
 ) -> Reply {
-  body = json.object().put("tile", Tile { x, y }).put("free_days", free_days).finish()
+  body = json.object().put("tile", at(x, y)).put("free_days", free_days).finish()
   artist.post("{quilt}/requests", body)
 }
 
 // Returns the new request's path.
-fn ask(
-  artist: TestClient,
-  quilt: Str,
-  x: Coordinate,
-  y: Coordinate,
-  free_days: [Date] = early_march,
-) -> Text {
+fn ask(artist: TestClient, quilt: Str, x: Int, y: Int, free_days: [Date] = days(0, 11)) -> Text {
   "{quilt}/requests/{send_request(artist, quilt, x, y, free_days).text_at("id")}"
 }
 
 // Cora's small quilt, and its three artists.
 data Studio { quilt: Text, cora: TestClient, ana: TestClient, bia: TestClient, caio: TestClient }
 
-fn open_studio(settings: Str = small_quilt) -> Studio {
+fn open_studio(settings: Settings = Settings {}) -> Studio {
   cora = sign_up("cora")
   quilt = create_quilt(cora, settings)
   (ana, bia) = (add_artist(cora, quilt, "ana"), add_artist(cora, quilt, "bia"))
@@ -214,8 +232,8 @@ test "one turn ends as the next opens, at the quilt's own midnight, whatever its
   free_days = [-1, 0, 1, 2].filter_map(n => due.plus_days(n))
   with_server(() => {
     move_clock(midnight - 36h - Clock.now())
-    settings = small_quilt.replace(`"starts":[`, `"time_zone":"ZONE","starts":[{"x":1,"y":0},`)
-    Studio { quilt, ana, bia, .. } = open_studio(settings.replace("ZONE", time_zone))
+    Studio { quilt, ana, bia, .. } =
+      open_studio(Settings { time_zone, starts: [at(1, 0), at(0, 0)] })
     (first, second) = (ask(ana, quilt, 0, 0, free_days), ask(bia, quilt, 1, 0, free_days))
     expect ana.get(first).text_at("turn.deadline") == deadline
 
@@ -327,20 +345,19 @@ test "artists list their own requests, and the curator everyone's" {
   })
 }
 
-const april_days = `{"free_days":["2027-04-02","2027-04-01"]}`
-
 test "only its artist changes a request's free days, and only until its turn opens" {
   with_server(() => {
     Studio { quilt, cora, ana, bia, .. } = open_studio()
     (first, second) = (ask(ana, quilt, 0, 0), ask(bia, quilt, 1, 0))
-    expect ana.put("{second}/free-days", april_days).status() == 404
-    expect cora.put("{second}/free-days", april_days).status() == 403
-    late_march = `{"free_days":["2027-03-30","2027-03-29"]}`
-    expect bia.put("{second}/free-days", late_march).text_at("turn.first_day") == "2027-03-29"
-    expect bia.put("{second}/free-days", april_days).text_at("status") == "waiting"
-    expect ana.put("{first}/free-days", april_days).text_at("error") == "turn_is_open"
+    distant = [32, 31].map(on_day)
+    expect send_free_days(ana, second, distant).status() == 404
+    expect send_free_days(cora, second, distant).status() == 403
+    expect send_free_days(bia, second, [29, 28].map(on_day)).text_at("turn.first_day")
+      == "2027-03-29"
+    expect send_free_days(bia, second, distant).text_at("status") == "waiting"
+    expect send_free_days(ana, first, distant).text_at("error") == "turn_is_open"
     wait(day * 2)
-    expect ana.put("{first}/free-days", april_days).text_at("error") == "ended"
+    expect send_free_days(ana, first, distant).text_at("error") == "ended"
   })
 }
 
@@ -408,15 +425,9 @@ fn painted(size: Size, color: fn(Int, Int) -> Color) -> List<u8> {
 
 test "a canvas has just the strips of all four neighbors, at any size, and from its own quilt" {
   (size, width) = each((4, 1), (5, 2), (12, 3), (64, 4))
-  around: List<(Coordinate, Coordinate)> = [(1, 0), (0, 1), (2, 1), (1, 2)]
-  settings = json.object()
-    .put("title", "Rio")
-    .put("columns", 3)
-    .put("rows", 3)
-    .put("starts", around.map(((x, y)) => Tile { x, y }))
-    .put("tile_size", size)
-    .put("strip_width", width)
-    .finish()
+  around = [(1, 0), (0, 1), (2, 1), (1, 2)]
+  starts = around.map(((x, y)) => at(x, y))
+  settings = Settings { rows: 3, starts, turn_days: 3, tile_size: size, strip_width: width }
   with_server(() => {
     Studio { quilt, cora, ana, bia, .. } = open_studio(settings)
     twin = create_quilt(cora, settings)
@@ -426,7 +437,7 @@ test "a canvas has just the strips of all four neighbors, at any size, and from 
     for number, path in [quilt, twin] {
       for done, (column, row) in around {
         // The last side would enclose the middle, so Bia claims that first, for later.
-        if done == 3 { _ = ask(bia, path, 1, 1, early_march[3..]) }
+        if done == 3 { _ = ask(bia, path, 1, 1, days(3, 11)) }
         _ = ask(ana, path, column, row)
         file = painted(size, (x, y) => [u8(column * size + x), u8(row * size + y), u8(number)])
         expect ana.call_with_bytes("PUT", "{path}/tiles/{column}/{row}", file).status() == 204
@@ -540,19 +551,18 @@ test "no route tells an artist what lies beyond the strip" {
     cora = sign_up("cora")
     quilt = create_quilt(cora)
     (ana, bia) = (add_artist(cora, quilt, "ana"), add_artist(cora, quilt, "bia"))
-    corner = `{"tile":{"x":0,"y":0},"free_days":["2027-03-01","2027-03-02"]}`
-    _ = ana.post("{quilt}/requests", corner)
+    _ = ask(ana, quilt, 0, 0, days(0, 1))
     _ = worlds.secretly_either(
       owner: cora,
       outsiders: [bia],
       () => hand_in(ana, "{quilt}/tiles/0/0", ["abc", "def", "ghi"]),
       () => hand_in(ana, "{quilt}/tiles/0/0", ["12c", "34f", "56i"]),
     )
-    id = bia.post("{quilt}/requests", corner.replace(`"x":0`, `"x":1`)).text_at("id")
-    _ = bia.put("{quilt}/requests/{id}/free-days", `{"free_days":[]}`)
-    _ = give_until(bia, "{quilt}/requests/{id}", 1)
-    _ = approve(bia, "{quilt}/requests/{id}")
-    _ = send_back(bia, "{quilt}/requests/{id}", "Rio")
+    request = ask(bia, quilt, 1, 0, days(0, 1))
+    _ = send_free_days(bia, request, [])
+    _ = give_until(bia, request, 1)
+    _ = approve(bia, request)
+    _ = send_back(bia, request, "Rio")
     expect bia.get("{quilt}/tiles/1/0/canvas").status() == 200
     worlds.also_get(["{quilt}/tiles/0/0", "{quilt}/tiles/1/0/canvas", "{quilt}/tiles/0/1/canvas"])
   })
@@ -585,19 +595,21 @@ test "artists see which tiles are claimed, but not by whom" {
   })
 }
 
-// Three tiles in a row, with one day for each turn.
-const row_quilt = small_quilt.replace(`"rows":2`, `"rows":1`).replace(`_days":2`, `_days":1`)
+const one_day_turns = Settings { rows: 1, turn_days: 1 }
 
 // A test begins on day 0.
-fn on_day(number: Int) -> Date { early_march[0].plus_days(number) else panic("it's a date") }
+fn on_day(number: Int) -> Date {
+  Date { year: 2027, month: 3, day: 1 }.plus_days(number) else panic("it's a date")
+}
 
 fn days(first: Int, last: Int) -> List<Date> {
   List.filled_by(last - first + 1, n => on_day(first + n))
 }
 
-// Asks for any tile of `row_quilt`, and returns the new request's path.
-fn ask_anywhere(artist: TestClient, quilt: Str, free_days: [Date]) -> Text {
-  region = Region { x: 0, y: 0, columns: 3 }
+const top_row = Region { x: 0, y: 0, columns: 3 }
+
+// Asks for any tile of a region, and returns the new request's path.
+fn ask_in(artist: TestClient, quilt: Str, region: Region, free_days: [Date]) -> Text {
   body = json.object().put("region", region).put("free_days", free_days).finish()
   "{quilt}/requests/{artist.post("{quilt}/requests", body).text_at("id")}"
 }
@@ -614,10 +626,10 @@ fn standing(viewer: TestClient, request: Str) -> Text {
 
 test "a distant request doesn't hold up the only starting tile" {
   with_server(() => {
-    Studio { quilt, ana, bia, .. } = open_studio(row_quilt)
+    Studio { quilt, ana, bia, .. } = open_studio(one_day_turns)
     distant = send_request(ana, quilt, 0, 0, [on_day(300)])
     expect (distant.status(), distant.text_at("status")) == (201, "waiting")
-    expect standing(bia, ask_anywhere(bia, quilt, days(0, 5))) == "open on (0, 0) for day 0"
+    expect standing(bia, ask_in(bia, quilt, top_row, days(0, 5))) == "open on (0, 0) for day 0"
     expect hand_in(bia, "{quilt}/tiles/0/0").status() == 204
     wait(day)
     expect standing(ana, "{quilt}/requests/{distant.text_at("id")}") == "unfilled"
@@ -627,7 +639,7 @@ test "a distant request doesn't hold up the only starting tile" {
 test "a request is booked at the midnight that brings it within 28 days" {
   free_day = each(28, 29)
   with_server(() => {
-    Studio { quilt, ana, .. } = open_studio(row_quilt)
+    Studio { quilt, ana, .. } = open_studio(one_day_turns)
     (request, booked) =
       (ask(ana, quilt, 0, 0, [on_day(free_day)]), "booked on (0, 0) for day {free_day}")
     expect standing(ana, request) == if free_day == 28 { booked } else { "waiting" }
@@ -638,8 +650,8 @@ test "a request is booked at the midnight that brings it within 28 days" {
 
 test "turns of over 28 days are booked one turn ahead" {
   with_server(() => {
-    Studio { quilt, cora, ana, bia, caio } = open_studio(row_quilt.replace(`_days":1`, `_days":40`))
-    asked = [ana, bia, caio].map(artist => ask_anywhere(artist, quilt, days(0, 199)))
+    Studio { quilt, cora, ana, bia, caio } = open_studio(Settings { rows: 1, turn_days: 40 })
+    asked = [ana, bia, caio].map(artist => ask_in(artist, quilt, top_row, days(0, 199)))
     expect asked.map(request => standing(cora, request))
       == ["open on (0, 0) for day 0", "booked on (1, 0) for day 40", "waiting"]
     expect bia.get(asked[1]).text_at("turn.last_day") == "{on_day(79)}"
@@ -652,8 +664,8 @@ test "a missed tile goes to whoever can begin soonest, and on a tie to one who w
     (2, "booked on (1, 0) for day 3", "booked on (0, 0) for day 2"),
   )
   with_server(() => {
-    Studio { quilt, cora, ana, bia, caio } = open_studio(row_quilt)
-    (first, second) = (ask(ana, quilt, 0, 0, [on_day(0)]), ask_anywhere(bia, quilt, days(1, 5)))
+    Studio { quilt, cora, ana, bia, caio } = open_studio(one_day_turns)
+    (first, second) = (ask(ana, quilt, 0, 0, [on_day(0)]), ask_in(bia, quilt, top_row, days(1, 5)))
     third = ask(caio, quilt, 0, 0, [on_day(caio_free)])
     expect [second, third].map(it => standing(cora, it))
       == ["booked on (1, 0) for day 1", "waiting"]
@@ -665,7 +677,7 @@ test "a missed tile goes to whoever can begin soonest, and on a tie to one who w
 
 test "a withdrawn tile goes to whoever can begin soonest, and then to the oldest request" {
   with_server(() => {
-    Studio { quilt, cora, ana, bia, caio } = open_studio(row_quilt)
+    Studio { quilt, cora, ana, bia, caio } = open_studio(one_day_turns)
     dani = add_artist(cora, quilt, "dani")
     first = ask(ana, quilt, 0, 0, [on_day(0)])
     others = [(bia, 9), (caio, 3), (dani, 3)].map(((artist, free)) => ask(artist, quilt, 0, 0, [
@@ -688,7 +700,7 @@ fn history(viewer: TestClient, quilt: Str) -> List<Text> {
 
 test "an open turn that's withdrawn stays in the history, whoever withdraws it" {
   with_server(() => {
-    Studio { quilt, cora, ana, bia, .. } = open_studio(row_quilt)
+    Studio { quilt, cora, ana, bia, .. } = open_studio(one_day_turns)
     first = ask(ana, quilt, 0, 0)
     expect [ana, cora][each(0, 1)].delete(first).status() == 204
     if each(false, true) {
@@ -709,7 +721,7 @@ test "an open turn that's withdrawn stays in the history, whoever withdraws it" 
 
 test "a waiting or booked request that's withdrawn leaves nothing" {
   with_server(() => {
-    Studio { quilt, cora, ana, .. } = open_studio(row_quilt)
+    Studio { quilt, cora, ana, .. } = open_studio(one_day_turns)
     request = ask(ana, quilt, 0, 0, [on_day(each(1, 300))])
     expect ana.delete(request).status() == 204
     expect cora.get(request).status() == 404 and history(cora, quilt) == []
@@ -718,7 +730,7 @@ test "a waiting or booked request that's withdrawn leaves nothing" {
 
 test "when artists leave or are removed, just their open turns go into the history" {
   with_server(() => {
-    Studio { quilt, cora, ana, bia, .. } = open_studio(row_quilt)
+    Studio { quilt, cora, ana, bia, .. } = open_studio(one_day_turns)
     (first, second) = (ask(ana, quilt, 0, 0), ask(bia, quilt, 1, 0))
     expect standing(bia, second) == "booked on (1, 0) for day 1"
     they_leave = each(false, true)
@@ -734,7 +746,7 @@ test "when artists leave or are removed, just their open turns go into the histo
 
 test "a turn that opened before the late job could save it is withdrawn into the history" {
   with_server(() => {
-    Studio { quilt, cora, ana, .. } = open_studio(row_quilt)
+    Studio { quilt, cora, ana, .. } = open_studio(one_day_turns)
     first = ask(ana, quilt, 0, 0, [on_day(1)])
     move_clock(day)
     expect standing(ana, first) == "booked on (0, 0) for day 1"  // So the job hasn't run.
@@ -745,7 +757,7 @@ test "a turn that opened before the late job could save it is withdrawn into the
 
 test "whoever has seen a turn's canvas is in the history, even if the disk was full for that turn" {
   with_server(() => {
-    Studio { quilt, cora, ana, .. } = open_studio(row_quilt)
+    Studio { quilt, cora, ana, .. } = open_studio(one_day_turns)
     first = ask(ana, quilt, 0, 0, days(1, 9))
     set_disk_fault(:full)
     wait(day)
@@ -779,7 +791,7 @@ test "a canvas is shown only for a turn that's saved as open, so no outage can e
 
 test "a turn that's withdrawn as its artist is removed goes into the history once" {
   with_server(() => {
-    Studio { quilt, cora, ana, .. } = open_studio(row_quilt)
+    Studio { quilt, cora, ana, .. } = open_studio(one_day_turns)
     first = ask(ana, quilt, 0, 0)
     replies = simulate(only: [], () => tasks.map_index(2, i => {
       if i == 0 { ana.delete(first) } else { cora.delete("{quilt}/artists/ana") }
@@ -790,12 +802,7 @@ test "a turn that's withdrawn as its artist is removed goes into the history onc
   })
 }
 
-// Three tiles in a row, with two days for each turn and two for its review.
-const reviewed_quilt = small_quilt.replace(`"rows":2`, `"rows":1,"review_days":2`)
-
-fn with_second_start(settings: Str, x: Coordinate) -> Text {
-  settings.replace(`"starts":[`, `"starts":[` + json.encode(Tile { x, y: 0 }) + ",")
-}
+const reviewed = Settings { rows: 1, review_days: 2 }
 
 test "a quilt has no reviews unless it asks for them" {
   with_server(() => {
@@ -806,7 +813,7 @@ test "a quilt has no reviews unless it asks for them" {
     expect hand_in(ana, "{quilt}/tiles/0/0").status() == 204
     expect ana.get(first).text_at("status") == "finished"
 
-    longest = create_quilt(cora, small_quilt.replace(`"turn_days":2`, `"review_days":14`))
+    longest = create_quilt(cora, Settings { turn_days: 3, review_days: 14 })
     expect cora.get(longest).int_at("review_days") == 14
   })
 }
@@ -839,7 +846,8 @@ test "a quilt that was saved before there were reviews has none" {
 
 test "a turn isn't booked if its review would last into a neighbor's turn" {
   with_server(() => {
-    Studio { quilt, ana, bia, .. } = open_studio(with_second_start(reviewed_quilt, 1))
+    Studio { quilt, ana, bia, .. } =
+      open_studio(Settings { ..reviewed, starts: [at(1, 0), at(0, 0)] })
     expect standing(bia, ask(bia, quilt, 1, 0, days(5, 6))) == "booked on (1, 0) for day 5"
     request = ask(ana, quilt, 0, 0, days(2, 3))
     expect standing(ana, request) == "waiting"
@@ -860,7 +868,7 @@ fn canvas_with_left_strip(color: Color) -> List<u8> {
   painted(5, (x, y) => if x == 0 and 1 <= y <= 3 { color } else { gray })
 }
 
-// The picture of `reviewed_quilt`, with just its first tile drawn.
+// The picture of `reviewed`, with just its first tile drawn.
 fn picture_starting_with(color: Color) -> List<u8> {
   line = List.filled_by(9, x => if x < 3 { color } else { gray }).flat_map(pixel => copy pixel[..])
   concat(["P6\n9 3\n255\n", line, line, line])
@@ -875,7 +883,7 @@ fn refusal(reply: Reply) -> (Int, Text) { (reply.status(), reply.text_at("error"
 // Ana hands in a red starting tile on day 0, and Bia is booked beside it. Returns their requests.
 fn begin_review(studio: Studio) -> (Text, Text) {
   Studio { quilt, ana, bia, .. } = studio
-  (first, second) = (ask(ana, quilt, 0, 0, days(0, 1)), ask_anywhere(bia, quilt, days(0, 20)))
+  (first, second) = (ask(ana, quilt, 0, 0, days(0, 1)), ask_in(bia, quilt, top_row, days(0, 20)))
   expect standing(ana, first) == "open on (0, 0) for day 0"
   expect ana.get(first).text_at("turn.review_until") == "{on_day(3)}"
   expect standing(bia, second) == "booked on (1, 0) for day 4"
@@ -885,7 +893,7 @@ fn begin_review(studio: Studio) -> (Text, Text) {
 
 test "a tile that's handed in is still under way, and just the curator sees it" {
   with_server(() => {
-    studio = open_studio(reviewed_quilt)
+    studio = open_studio(reviewed)
     Studio { quilt, cora, ana, bia, .. } = studio
     (first, _) = begin_review(studio)
     expect ana.get("{quilt}/requests").text_at("requests.0.status") == "handed_in"
@@ -894,7 +902,7 @@ test "a tile that's handed in is still under way, and just the curator sees it" 
 
     expect refusal(ana.get("{quilt}/tiles/0/0/canvas")) == (403, "not_your_turn")
     expect refusal(paint(ana, quilt, gray)) == (403, "not_your_turn")
-    expect refusal(ana.put("{first}/free-days", april_days)) == (409, "turn_is_open")
+    expect refusal(send_free_days(ana, first, days(31, 32))) == (409, "turn_is_open")
     expect cora.get("{quilt}/tiles/0/0").bytes() == plain_tile(red)
     expect cora.get("{quilt}/picture").bytes() == picture_starting_with(red)
     for path in ["tiles/0/0", "picture", "tiles/1/0/canvas"] {
@@ -905,7 +913,7 @@ test "a tile that's handed in is still under way, and just the curator sees it" 
 
 test "the forecast counts a tile that's handed in apart, and allows for reviews" {
   with_server(() => {
-    studio = open_studio(reviewed_quilt)
+    studio = open_studio(reviewed)
     _ = begin_review(studio)
     expect studio.cora.get("{studio.quilt}/forecast").body
       == `{"basis":"pace","complete_on":"2027-03-12","pace":{"tiles":2,"days":8},`
@@ -916,7 +924,7 @@ test "the forecast counts a tile that's handed in apart, and allows for reviews"
 
 test "a tile that nobody decides on is approved when its review ends" {
   with_server(() => {
-    studio = open_studio(reviewed_quilt)
+    studio = open_studio(reviewed)
     Studio { quilt, cora, ana, bia, .. } = studio
     (first, second) = begin_review(studio)
     kill()
@@ -936,7 +944,7 @@ test "a tile that nobody decides on is approved when its review ends" {
 
 test "a tile that's withdrawn during its review is discarded and released" {
   with_server(() => {
-    studio = open_studio(reviewed_quilt)
+    studio = open_studio(reviewed)
     Studio { quilt, cora, ana, bia, .. } = studio
     (first, second) = begin_review(studio)
     expect [ana, cora][each(0, 1)].delete([first, "{quilt}/artists/ana"][each(0, 1)]).status()
@@ -950,7 +958,7 @@ test "a tile that's withdrawn during its review is discarded and released" {
 
 test "a tile whose review has ended stays when its artist leaves, even if the job is late" {
   with_server(() => {
-    studio = open_studio(reviewed_quilt)
+    studio = open_studio(reviewed)
     Studio { quilt, cora, ana, .. } = studio
     (first, _) = begin_review(studio)
     move_clock(day * 4)
@@ -964,7 +972,7 @@ test "a tile whose review has ended stays when its artist leaves, even if the jo
 
 test "an artist may draw elsewhere on their review days, but not on their turn's own" {
   with_server(() => {
-    Studio { quilt, ana, .. } = open_studio(with_second_start(reviewed_quilt, 2))
+    Studio { quilt, ana, .. } = open_studio(Settings { ..reviewed, starts: [at(2, 0), at(0, 0)] })
     first = ask(ana, quilt, 0, 0, days(0, 3))
     expect paint(ana, quilt, red).status() == 204
     second = ask(ana, quilt, 2, 0, days(0, 3))
@@ -978,7 +986,7 @@ fn approve(curator: TestClient, request: Str) -> Reply { curator.post("{request}
 
 test "the curator approves a tile that's handed in, once, and no booked turn moves" {
   with_server(() => {
-    studio = open_studio(reviewed_quilt)
+    studio = open_studio(reviewed)
     Studio { quilt, cora, ana, bia, caio } = studio
     (first, second) = begin_review(studio)
     for artist in [ana, bia] {
@@ -1000,7 +1008,7 @@ test "the curator approves a tile that's handed in, once, and no booked turn mov
 
 test "a tile that's approved as its artist withdraws it is either kept or discarded" {
   with_server(() => {
-    studio = open_studio(reviewed_quilt)
+    studio = open_studio(reviewed)
     Studio { quilt, cora, ana, .. } = studio
     (first, _) = begin_review(studio)
     replies = simulate(only: [], () => tasks.map_index(2, i => {
@@ -1018,7 +1026,7 @@ fn send_back(curator: TestClient, request: Str, note: Str) -> Reply {
 
 test "a refusal to send a tile back changes nothing, and an approval is final" {
   with_server(() => {
-    studio = open_studio(reviewed_quilt)
+    studio = open_studio(reviewed)
     Studio { quilt, cora, ana, .. } = studio
     (first, second) = begin_review(studio)
     wait(day)
@@ -1047,7 +1055,7 @@ test "a refusal to send a tile back changes nothing, and an approval is final" {
 
 test "a tile that's sent back before the deadline can be handed in again, or missed" {
   with_server(() => {
-    studio = open_studio(reviewed_quilt)
+    studio = open_studio(reviewed)
     Studio { quilt, cora, ana, bia, .. } = studio
     (first, second) = begin_review(studio)
     turn = ana.get(first).json_at("turn")
@@ -1077,7 +1085,7 @@ test "a tile that's sent back before the deadline can be handed in again, or mis
 
 test "a request shows its latest note, which may have 500 characters of any size" {
   with_server(() => {
-    studio = open_studio(reviewed_quilt)
+    studio = open_studio(reviewed)
     Studio { quilt, cora, ana, .. } = studio
     (first, _) = begin_review(studio)
     for note in ["光".repeat(500), "?"] {
@@ -1090,7 +1098,7 @@ test "a request shows its latest note, which may have 500 characters of any size
 
 test "a tile that's sent back after the deadline is rejected, and offered as a missed one is" {
   with_server(() => {
-    studio = open_studio(reviewed_quilt)
+    studio = open_studio(reviewed)
     Studio { quilt, cora, ana, bia, caio } = studio
     (first, second) = begin_review(studio)
     third = send_request(caio, quilt, 0, 0, days(9, 10))
@@ -1119,7 +1127,7 @@ test "a tile that's sent back after the deadline is rejected, and offered as a m
 
 test "when a tile is approved, sent back and drawn again at once, its pixels are the last handed in" {
   with_server(() => {
-    studio = open_studio(reviewed_quilt)
+    studio = open_studio(reviewed)
     Studio { quilt, cora, ana, .. } = studio
     (first, _) = begin_review(studio)
     replies = simulate(only: [], () => tasks.map_index(3, i => match i {
@@ -1140,7 +1148,7 @@ test "when a tile is approved, sent back and drawn again at once, its pixels are
 
 test "whatever fails, a tile is sent back whole or not at all, and a retry spares the next one" {
   with_server(() => {
-    studio = open_studio(reviewed_quilt)
+    studio = open_studio(reviewed)
     Studio { quilt, cora, ana, .. } = studio
     (first, _) = begin_review(studio)
     sender = cora.with_header("idempotency-key", "red")
@@ -1158,7 +1166,7 @@ test "whatever fails, a tile is sent back whole or not at all, and a retry spare
 test "a tile that's rejected in the last moment of its review shows no strip after midnight" {
   with_server(() => {
     // Bia has a starting tile, so her turn opens whatever becomes of Ana's.
-    studio = open_studio(with_second_start(reviewed_quilt, 1))
+    studio = open_studio(Settings { ..reviewed, starts: [at(1, 0), at(0, 0)] })
     Studio { quilt, cora, bia, .. } = studio
     (first, _) = begin_review(studio)
     midnight = time.parse("{on_day(4)}T03:00:00Z") else panic("it's a time")
@@ -1177,8 +1185,7 @@ test "a tile that's rejected in the last moment of its review shows no strip aft
   })
 }
 
-// Three tiles in a row, with two days for each turn and no reviews.
-const unreviewed_quilt = small_quilt.replace(`"rows":2`, `"rows":1`)
+const one_row = Settings { rows: 1 }
 
 fn set_last_day(curator: TestClient, request: Str, last_day: Str) -> Reply {
   curator.put("{request}/last-day", json.object().put("last_day", last_day).finish())
@@ -1198,7 +1205,7 @@ fn days_in(reply: Reply, turn: Str = "turn") -> List<Int> {
 
 test "a turn that's given more days shows them everywhere, and is handed in on its new last day" {
   with_server(() => {
-    Studio { quilt, cora, ana, .. } = open_studio(unreviewed_quilt)
+    Studio { quilt, cora, ana, .. } = open_studio(one_row)
     first = ask(ana, quilt, 0, 0, days(0, 1))
     given = give_until(cora, first, 3)
     expect (given.status(), given.text_at("status"), days_in(given)) == (200, "open", [0, 3])
@@ -1220,7 +1227,7 @@ test "a turn that's given more days shows them everywhere, and is handed in on i
 
 test "a turn is missed at its new deadline, and the next artist gets the usual days" {
   with_server(() => {
-    Studio { quilt, cora, ana, bia, .. } = open_studio(unreviewed_quilt)
+    Studio { quilt, cora, ana, bia, .. } = open_studio(one_row)
     (first, second) = (ask(ana, quilt, 0, 0, days(0, 1)), ask(bia, quilt, 0, 0, days(9, 12)))
     expect standing(bia, second) == "waiting"
     expect give_until(cora, first, 3).status() == 200
@@ -1237,7 +1244,7 @@ test "a turn is missed at its new deadline, and the next artist gets the usual d
 
 test "a last day is a date, never moves earlier, and moves at most 14 days in all" {
   with_server(() => {
-    Studio { quilt, cora, ana, .. } = open_studio(unreviewed_quilt)
+    Studio { quilt, cora, ana, .. } = open_studio(one_row)
     first = ask(ana, quilt, 0, 0, days(0, 1))
     before = ana.get(first).body
     unchanged = give_until(cora, first, 1)
@@ -1259,7 +1266,7 @@ test "a last day is a date, never moves earlier, and moves at most 14 days in al
 
 test "only the curator gives more days, and only to a turn that's open" {
   with_server(() => {
-    Studio { quilt, cora, ana, bia, caio } = open_studio(unreviewed_quilt)
+    Studio { quilt, cora, ana, bia, caio } = open_studio(one_row)
     (first, second) = (ask(ana, quilt, 0, 0, days(0, 1)), ask(bia, quilt, 0, 0, days(9, 10)))
     (third, unknown) = (ask(caio, quilt, 1, 0), "{quilt}/requests/unknown")
     expect [second, third].map(it => cora.get(it).text_at("status")) == ["waiting", "booked"]
@@ -1284,7 +1291,7 @@ test "only the curator gives more days, and only to a turn that's open" {
 
 test "a tile that's sent back can be given more days, and its review follows them" {
   with_server(() => {
-    Studio { quilt, cora, ana, .. } = open_studio(reviewed_quilt)
+    Studio { quilt, cora, ana, .. } = open_studio(reviewed)
     first = ask(ana, quilt, 0, 0, days(0, 1))
     wait(day)
     expect paint(ana, quilt, red).status() == 204
@@ -1312,8 +1319,7 @@ test "the forecast takes a turn as due by its new dates" {
     (1, ("bookings", 1, `{"tiles":1,"days":2}`), ("bookings", 3, `{"tiles":1,"days":4}`)),
   )
   with_server(() => {
-    settings = unreviewed_quilt.replace(`"columns":3`, "\"columns\":{columns}")
-    Studio { quilt, cora, ana, .. } = open_studio(settings)
+    Studio { quilt, cora, ana, .. } = open_studio(Settings { columns, rows: 1 })
     first = ask(ana, quilt, 0, 0, days(0, 1))
     for (last_day, (basis, complete_on, pace)) in [(1, before), (3, after)] {
       if last_day > 1 { expect give_until(cora, first, last_day).status() == 200 }
@@ -1326,7 +1332,8 @@ test "the forecast takes a turn as due by its new dates" {
 
 test "whether a turn can be given more days goes by the clock, even if the job is late" {
   with_server(() => {
-    Studio { quilt, cora, ana, bia, .. } = open_studio(with_second_start(unreviewed_quilt, 1))
+    Studio { quilt, cora, ana, bia, .. } =
+      open_studio(Settings { rows: 1, starts: [at(1, 0), at(0, 0)] })
     (first, second) = (ask(ana, quilt, 0, 0), ask(bia, quilt, 1, 0))
     move_clock(day * 2)
     expect refusal(give_until(cora, first, 3)) == (409, "not_open")
@@ -1339,7 +1346,8 @@ test "whether a turn can be given more days goes by the clock, even if the job i
 test "days that are given in the last moment save the turn, and its neighbor doesn't open" {
   with_server(() => {
     // Bia has a starting tile, so her turn would open whatever became of Ana's.
-    Studio { quilt, cora, ana, bia, .. } = open_studio(with_second_start(unreviewed_quilt, 1))
+    Studio { quilt, cora, ana, bia, .. } =
+      open_studio(Settings { rows: 1, starts: [at(1, 0), at(0, 0)] })
     (first, second) = (ask(ana, quilt, 0, 0), ask(bia, quilt, 1, 0))
     midnight = time.parse(ana.get(first).text_at("turn.deadline")) else panic("it's a time")
     wait(midnight - 500ms - Clock.now())
@@ -1361,7 +1369,7 @@ test "days that are given in the last moment save the turn, and its neighbor doe
 
 test "when two last days are given as the tile is handed in, the latest that was accepted stands" {
   with_server(() => {
-    Studio { quilt, cora, ana, .. } = open_studio(unreviewed_quilt)
+    Studio { quilt, cora, ana, .. } = open_studio(one_row)
     first = ask(ana, quilt, 0, 0)
     replies = simulate(only: [], () => tasks.map_index(3, i => match i {
       0 => give_until(cora, first, 3)
@@ -1381,7 +1389,7 @@ test "when two last days are given as the tile is handed in, the latest that was
 
 test "whatever fails, more days and the shift that they cause are saved together or not at all" {
   with_server(() => {
-    Studio { quilt, cora, ana, bia, .. } = open_studio(unreviewed_quilt)
+    Studio { quilt, cora, ana, bia, .. } = open_studio(one_row)
     (first, second) = (ask(ana, quilt, 0, 0), ask(bia, quilt, 1, 0))
     reply = simulate(() => give_until(cora, first, 3))
     found = [first, second].map(it => days_in(cora.get(it)))
@@ -1401,7 +1409,7 @@ test "a turn begins no sooner after waiting and a restart, unless its artist sen
   (sent, status, booked) =
     each((none, 0, [20, 21]), (some(21), 200, [3, 4]), (some(0), 400, [20, 21]))
   with_server(() => {
-    Studio { quilt, ana, bia, caio, .. } = open_studio(unreviewed_quilt)
+    Studio { quilt, ana, bia, caio, .. } = open_studio(one_row)
     (first, second) = (ask(ana, quilt, 0, 0, days(18, 19)), ask(bia, quilt, 1, 0, days(0, 21)))
     expect ana.delete(first).status() == 204
     expect standing(bia, second) == "waiting"
@@ -1437,7 +1445,8 @@ fn history_size(viewer: TestClient, quilt: Str) -> Int {
 test "an artist with 1,000 unfinished requests in a quilt's history can't ask there again" {
   set_time_limit(120s)
   with_server(() => {
-    Studio { quilt, cora, ana, bia, .. } = open_studio(with_second_start(unreviewed_quilt, 2))
+    Studio { quilt, cora, ana, bia, .. } =
+      open_studio(Settings { rows: 1, starts: [at(2, 0), at(0, 0)] })
     booked = ask(ana, quilt, 2, 0, days(2, 3))
     ask_and_withdraw(ana, quilt, 1_000)
     before = cora.get("{quilt}/requests").body
@@ -1465,7 +1474,7 @@ test "an artist with 1,000 unfinished requests in a quilt's history can't ask th
 test "a miss that the late job hasn't saved yet counts toward a full history" {
   set_time_limit(120s)
   with_server(() => {
-    Studio { quilt, ana, .. } = open_studio(unreviewed_quilt)
+    Studio { quilt, ana, .. } = open_studio(one_row)
     ask_and_withdraw(ana, quilt, 999)
     last = ask(ana, quilt, 0, 0)
     move_clock(day * 2)
@@ -1476,7 +1485,7 @@ test "a miss that the late job hasn't saved yet counts toward a full history" {
 
 // Leaves a second quilt with one tile that's approved, and one that's handed in.
 fn set_up_reviews(name: Str, curator: TestClient, artist: TestClient, painter: TestClient) {
-  quilt = create_quilt(curator, with_second_start(reviewed_quilt, 2).replace("Rio", name))
+  quilt = create_quilt(curator, Settings { ..reviewed, title: name, starts: [at(2, 0), at(0, 0)] })
   for role in ["artist", "painter"] { _ = curator.put("{quilt}/artists/{name}_{role}", "") }
   first = ask(artist, quilt, 0, 0)
   _ = hand_in(artist, "{quilt}/tiles/0/0")
@@ -1490,7 +1499,7 @@ fn set_up_reviews(name: Str, curator: TestClient, artist: TestClient, painter: T
 // A customer is a collective with quilts of its own.
 fn set_up_customer(name: Str) -> Customer {
   curator = sign_up(name)
-  quilt = create_quilt(curator, small_quilt.replace("Rio", name))
+  quilt = create_quilt(curator, Settings { title: name })
   artist = add_artist(curator, quilt, "{name}_artist")
   leaver = add_artist(curator, quilt, "{name}_leaver")
   _ = ask(artist, quilt, 0, 0)
@@ -1500,10 +1509,8 @@ fn set_up_customer(name: Str) -> Customer {
   painter = add_artist(curator, quilt, "{name}_painter")
   _ = give_until(curator, ask(painter, quilt, 0, 1), 2)
   _ = painter.get("{quilt}/tiles/0/1/canvas")
-  for_region =
-    `{"region":{"x":2,"y":0,"columns":1,"rows":2},"free_days":["2027-03-05","2027-03-06"]}`
-  later = artist.post("{quilt}/requests", for_region).text_at("id")
-  _ = artist.put("{quilt}/requests/{later}/free-days", april_days)
+  later = ask_in(artist, quilt, Region { x: 2, y: 0, rows: 2 }, days(4, 5))
+  _ = send_free_days(artist, later, [32, 31].map(on_day))
   set_up_reviews(name, curator, artist, painter)
   Customer {
     people: [curator, artist, painter],
@@ -1552,7 +1559,7 @@ fn log_in(name: Str, password: Str) -> Reply {
 
 test "a free day is at most 366 days ahead" {
   with_server(() => {
-    Studio { quilt, cora, ana, .. } = open_studio(unreviewed_quilt)
+    Studio { quilt, cora, ana, .. } = open_studio(one_row)
     expect send_request(ana, quilt, 0, 0, days(366, 367)).status() == 400
     expect cora.get("{quilt}/requests").int_at("requests.size") == 0 and history(cora, quilt) == []
 
@@ -1566,7 +1573,8 @@ test "a free day is at most 366 days ahead" {
 
 test "the history goes by when a request was made, and not by when it ended" {
   with_server(() => {
-    Studio { quilt, cora, ana, bia, .. } = open_studio(with_second_start(unreviewed_quilt, 2))
+    Studio { quilt, cora, ana, bia, .. } =
+      open_studio(Settings { rows: 1, starts: [at(2, 0), at(0, 0)] })
     (first, second) = (ask(ana, quilt, 0, 0, days(0, 1)), ask(bia, quilt, 2, 0, days(0, 1)))
     expect hand_in(bia, "{quilt}/tiles/2/0").status() == 204
     expect history(cora, quilt) == [second]
@@ -1579,7 +1587,7 @@ test "the history goes by when a request was made, and not by when it ended" {
 test "a tile beside the only artist's needs a new artist, even if they leave and come back" {
   with_server(() => {
     cora = sign_up("cora")
-    quilt = create_quilt(cora, unreviewed_quilt)
+    quilt = create_quilt(cora, one_row)
     ana = add_artist(cora, quilt, "ana")
     _ = ask(ana, quilt, 0, 0)
     expect hand_in(ana, "{quilt}/tiles/0/0").status() == 204
@@ -1594,8 +1602,7 @@ test "a tile beside the only artist's needs a new artist, even if they leave and
 }
 
 test "a turn that's put off doesn't close in an old hole, and waits until that's claimed" {
-  ring = `{"title":"Rio","columns":3,"rows":3,"turn_days":2,`
-    + `"starts":[{"x":1,"y":0},{"x":0,"y":1},{"x":2,"y":1},{"x":1,"y":2}]}`
+  ring = Settings { rows: 3, starts: [at(1, 0), at(0, 1), at(2, 1), at(1, 2)] }
   with_server(() => {
     Studio { quilt, cora, ana, bia, caio } = open_studio(ring)
     (top, center) = (ask(ana, quilt, 1, 0, days(4, 5)), ask(bia, quilt, 1, 1, days(6, 7)))
@@ -1619,7 +1626,7 @@ test "a turn that's put off doesn't close in an old hole, and waits until that's
 test "a full history is refused after a bad region or free day, and before anything else" {
   set_time_limit(120s)
   with_server(() => {
-    Studio { quilt, ana, bia, .. } = open_studio(unreviewed_quilt)
+    Studio { quilt, ana, bia, .. } = open_studio(one_row)
     ask_and_withdraw(ana, quilt, 1_000)
     _ = ask(bia, quilt, 0, 0)
     expect hand_in(bia, "{quilt}/tiles/0/0").status() == 204
@@ -1634,7 +1641,7 @@ test "an artist's quilts are listed 100 at a time" {
   with_server(() => {
     (fabi, curators) = (sign_up("fabi"), [sign_up("cora"), sign_up("dora")])
     quilts = List.filled_by(101, n => {
-      quilt = create_quilt(curators[n % 2], unreviewed_quilt)
+      quilt = create_quilt(curators[n % 2], one_row)
       expect curators[n % 2].put("{quilt}/artists/fabi", "").status() == 204
       quilt
     })
