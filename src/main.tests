@@ -373,54 +373,60 @@ test "a tile is passed on when its request is withdrawn or its artist is removed
   })
 }
 
-// A PPM file whose pixels are the shades of gray that these letters stand for. A dot is blank.
-fn ppm(rows: [Str]) -> List<u8> {
-  shades = rows.join("").bytes.map(shade => if shade == '.' { u8(128) } else { shade })
-  concat(["P6\n{rows[0].size} {rows.size}\n255\n", shades.flat_map(shade => List.filled(3, shade))])
+type Color = [u8; 3]
+
+// A PPM file, with a color for each x and y.
+fn ppm(width: Size, height: Size, color: fn(Int, Int) -> Color) -> List<u8> {
+  var file = concat(["P6\n{width} {height}\n255\n"])
+  for y in 0..height {
+    for x in 0..width { file.extend(color(x, y)) }
+  }
+
+  file
 }
 
-const sketch: [Str; 3] = ["abc", "def", "ghi"]
+// A PPM file with a pixel for each letter. A dot is blank, R is red, B is blue, and each other
+// letter is a shade of gray.
+fn sketch(rows: [Str]) -> List<u8> {
+  ppm(rows[0].size, rows.size, (x, y) => match rows[y].bytes[x] {
+    '.' => [128, 128, 128]
+    'R' => [255, 0, 0]
+    'B' => [0, 0, 255]
+    shade => [shade, shade, shade]
+  })
+}
 
-fn hand_in(artist: TestClient, tile: Str, rows: [Str] = sketch) -> Reply {
-  artist.call_with_bytes("PUT", tile, ppm(rows))
+const any_tile = sketch(["abc", "def", "ghi"])
+const blank_canvas = sketch([".....", ".....", ".....", ".....", "....."])
+
+fn hand_in(artist: TestClient, tile: Str, file: [u8] = any_tile) -> Reply {
+  artist.call_with_bytes("PUT", tile, file)
 }
 
 test "an artist sees the facing strips of finished neighbors, and only during their turn" {
   with_server(() => {
     Studio { quilt, ana, bia, caio, .. } = open_studio()
     _ = (ask(ana, quilt, 0, 0), ask(bia, quilt, 1, 0), ask(ana, quilt, 1, 1))
-    expect ana.get("{quilt}/tiles/0/0/canvas").bytes() == ppm(List.filled(5, "....."[..]))
+    expect ana.get("{quilt}/tiles/0/0/canvas").bytes() == blank_canvas
     expect hand_in(ana, "{quilt}/tiles/0/0").status() == 204
     expect bia.get("{quilt}/tiles/1/0/canvas").status() == 403
 
     wait(day * 2)
     expect ana.get("{quilt}/tiles/1/0/canvas").status() == 403
     expect bia.get("{quilt}/tiles/1/0/canvas").bytes()
-      == ppm([".....", "c....", "f....", "i....", "....."])
-    expect hand_in(bia, "{quilt}/tiles/1/0", [".....", "cjkl.", "fmno.", "ipqr.", "....."]).status()
-      == 204
+      == sketch([".....", "c....", "f....", "i....", "....."])
+    on_canvas = sketch([".....", "cjkl.", "fmno.", "ipqr.", "....."])
+    expect hand_in(bia, "{quilt}/tiles/1/0", on_canvas).status() == 204
     expect ana.get("{quilt}/tiles/0/0/canvas").status() == 403
 
     wait(day * 2)
     expect ana.get("{quilt}/tiles/1/1/canvas").bytes()
-      == ppm([".pqr.", ".....", ".....", ".....", "....."])
-    expect hand_in(ana, "{quilt}/tiles/1/1", ["123", "456", "789"]).status() == 204
+      == sketch([".pqr.", ".....", ".....", ".....", "....."])
+    expect hand_in(ana, "{quilt}/tiles/1/1", sketch(["123", "456", "789"])).status() == 204
     _ = ask(caio, quilt, 0, 1)
     expect caio.get("{quilt}/tiles/0/1/canvas").bytes()
-      == ppm([".ghi.", "....1", "....4", "....7", "....."])
+      == sketch([".ghi.", "....1", "....4", "....7", "....."])
   })
-}
-
-type Color = [u8; 3]
-
-// A square PPM file, with a color for each x and y.
-fn painted(size: Size, color: fn(Int, Int) -> Color) -> List<u8> {
-  var file = concat(["P6\n{size} {size}\n255\n"])
-  for y in 0..size {
-    for x in 0..size { file.extend(color(x, y)) }
-  }
-
-  file
 }
 
 test "a canvas has just the strips of all four neighbors, at any size, and from its own quilt" {
@@ -439,27 +445,25 @@ test "a canvas has just the strips of all four neighbors, at any size, and from 
         // The last side would enclose the middle, so Bia claims that first, for later.
         if done == 3 { _ = ask(bia, path, 1, 1, days(3, 11)) }
         _ = ask(ana, path, column, row)
-        file = painted(size, (x, y) => [u8(column * size + x), u8(row * size + y), u8(number)])
-        expect ana.call_with_bytes("PUT", "{path}/tiles/{column}/{row}", file).status() == 204
+        file = ppm(size, size, (x, y) => [u8(column * size + x), u8(row * size + y), u8(number)])
+        expect hand_in(ana, "{path}/tiles/{column}/{row}", file).status() == 204
       }
     }
 
     wait(day * 3)
+    canvas_size = size + 2 * width
     for number, path in [quilt, twin] {
-      expected = painted(size + 2 * width, (x, y) => {
+      expected = ppm(canvas_size, canvas_size, (x, y) => {
         (left, top) = (size - width + x, size - width + y)
         is_drawn = around.any(((column, row)) => column == left / size and row == top / size)
         if is_drawn { [u8(left), u8(top), u8(number)] } else { [128, 128, 128] }
       })
 
       expect bia.get("{path}/tiles/1/1/canvas").bytes() == expected
-      expect bia.call_with_bytes("PUT", "{path}/tiles/1/1", painted(size + 2 * width, (x, y) => [
-        u8(x),
-        u8(y),
-        9,
-      ])).status() == 204
+      painted = ppm(canvas_size, canvas_size, (x, y) => [u8(x), u8(y), 9])
+      expect hand_in(bia, "{path}/tiles/1/1", painted).status() == 204
       expect cora.get("{path}/tiles/1/1").bytes()
-        == painted(size, (x, y) => [u8(width + x), u8(width + y), 9])
+        == ppm(size, size, (x, y) => [u8(width + x), u8(width + y), 9])
     }
   })
 }
@@ -484,7 +488,7 @@ test "a tile is taken once, from its artist, at the right size and in time" {
     Studio { quilt, cora, ana, bia, .. } = open_studio()
     (first, _) = (ask(ana, quilt, 0, 0), ask(bia, quilt, 1, 0))
     for other in [bia, cora] { expect hand_in(other, "{quilt}/tiles/0/0").status() == 403 }
-    expect hand_in(ana, "{quilt}/tiles/0/0", ["abc", "def"]).status() == 400
+    expect hand_in(ana, "{quilt}/tiles/0/0", sketch(["abc", "def"])).status() == 400
     expect ana.put("{quilt}/tiles/0/0", "not a picture", :text).status() == 400
     expect hand_in(ana, "{quilt}/tiles/0/0").status() == 204
     expect hand_in(ana, "{quilt}/tiles/0/0").status() == 403
@@ -526,18 +530,18 @@ test "only the curator sees whole tiles and the picture" {
   with_server(() => {
     Studio { quilt, cora, ana, bia, caio } = open_studio()
     for (artist, x, y, rows) in [
-      (ana, 0, 0, sketch),
+      (ana, 0, 0, ["abc", "def", "ghi"]),
       (bia, 1, 0, ["jkl", "mno", "pqr"]),
       (caio, 1, 1, ["123", "456", "789"]),
     ] {
       _ = ask(artist, quilt, x, y)
-      expect hand_in(artist, "{quilt}/tiles/{x}/{y}", rows).status() == 204
+      expect hand_in(artist, "{quilt}/tiles/{x}/{y}", sketch(rows)).status() == 204
     }
 
-    expect cora.get("{quilt}/tiles/0/0").bytes() == ppm(sketch)
+    expect cora.get("{quilt}/tiles/0/0").bytes() == sketch(["abc", "def", "ghi"])
     expect cora.get("{quilt}/tiles/0/1").status() == 404
     expect cora.get("{quilt}/picture").bytes()
-      == ppm(["abcjkl...", "defmno...", "ghipqr...", "...123...", "...456...", "...789..."])
+      == sketch(["abcjkl...", "defmno...", "ghipqr...", "...123...", "...456...", "...789..."])
     for path in ["tiles/0/0", "tiles/1/0", "picture"] {
       expect ana.get("{quilt}/{path}").status() == 403
     }
@@ -555,8 +559,8 @@ test "no route tells an artist what lies beyond the strip" {
     _ = worlds.secretly_either(
       owner: cora,
       outsiders: [bia],
-      () => hand_in(ana, "{quilt}/tiles/0/0", ["abc", "def", "ghi"]),
-      () => hand_in(ana, "{quilt}/tiles/0/0", ["12c", "34f", "56i"]),
+      () => hand_in(ana, "{quilt}/tiles/0/0", sketch(["abc", "def", "ghi"])),
+      () => hand_in(ana, "{quilt}/tiles/0/0", sketch(["12c", "34f", "56i"])),
     )
     request = ask(bia, quilt, 1, 0, days(0, 1))
     _ = send_free_days(bia, request, [])
@@ -837,7 +841,7 @@ test "a quilt that was saved before there were reviews has none" {
       quilt = "/quilts/{bia.get("/quilts").text_at("drawing.0.id")}"
       expect bia.get(quilt).int_at("review_days") == 0
       expect not bia.get("{quilt}/requests").contains("review_until")
-      expect bia.get("{quilt}/tiles/1/0/canvas").bytes() == canvas_with_left_strip(['a', 'a', 'a'])
+      expect bia.get("{quilt}/tiles/1/0/canvas").bytes() == canvas_with_left_strip("a")
       expect hand_in(bia, "{quilt}/tiles/1/0").status() == 204
       expect bia.get("{quilt}/history").text_at("requests.0.status") == "finished"
     },
@@ -858,24 +862,12 @@ test "a turn isn't booked if its review would last into a neighbor's turn" {
   })
 }
 
-const red: Color = [255, 0, 0]
-const blue: Color = [0, 0, 255]
-const gray: Color = [128, 128, 128]
+const red_tile = sketch(["RRR", "RRR", "RRR"])
+const blue_tile = sketch(["BBB", "BBB", "BBB"])
 
-fn plain_tile(color: Color) -> List<u8> { painted(3, (_, _) => color) }
-
-fn canvas_with_left_strip(color: Color) -> List<u8> {
-  painted(5, (x, y) => if x == 0 and 1 <= y <= 3 { color } else { gray })
-}
-
-// The picture of `reviewed`, with just its first tile drawn.
-fn picture_starting_with(color: Color) -> List<u8> {
-  line = List.filled_by(9, x => if x < 3 { color } else { gray }).flat_map(pixel => copy pixel[..])
-  concat(["P6\n9 3\n255\n", line, line, line])
-}
-
-fn paint(artist: TestClient, quilt: Str, color: Color) -> Reply {
-  artist.call_with_bytes("PUT", "{quilt}/tiles/0/0", plain_tile(color))
+fn canvas_with_left_strip(letter: Str) -> List<u8> {
+  beside_strip = "{letter}...."
+  sketch([".....", beside_strip, beside_strip, beside_strip, "....."])
 }
 
 fn refusal(reply: Reply) -> (Int, Text) { (reply.status(), reply.text_at("error")) }
@@ -887,7 +879,7 @@ fn begin_review(studio: Studio) -> (Text, Text) {
   expect standing(ana, first) == "open on (0, 0) for day 0"
   expect ana.get(first).text_at("turn.review_until") == "{on_day(3)}"
   expect standing(bia, second) == "booked on (1, 0) for day 4"
-  expect paint(ana, quilt, red).status() == 204
+  expect hand_in(ana, "{quilt}/tiles/0/0", red_tile).status() == 204
   (first, second)
 }
 
@@ -901,10 +893,10 @@ test "a tile that's handed in is still under way, and just the curator sees it" 
     expect history(cora, quilt) == []
 
     expect refusal(ana.get("{quilt}/tiles/0/0/canvas")) == (403, "not_your_turn")
-    expect refusal(paint(ana, quilt, gray)) == (403, "not_your_turn")
+    expect refusal(hand_in(ana, "{quilt}/tiles/0/0")) == (403, "not_your_turn")
     expect refusal(send_free_days(ana, first, days(31, 32))) == (409, "turn_is_open")
-    expect cora.get("{quilt}/tiles/0/0").bytes() == plain_tile(red)
-    expect cora.get("{quilt}/picture").bytes() == picture_starting_with(red)
+    expect cora.get("{quilt}/tiles/0/0").bytes() == red_tile
+    expect cora.get("{quilt}/picture").bytes() == sketch(["RRR......", "RRR......", "RRR......"])
     for path in ["tiles/0/0", "picture", "tiles/1/0/canvas"] {
       for artist in [ana, bia] { expect artist.get("{quilt}/{path}").status() == 403 }
     }
@@ -935,7 +927,7 @@ test "a tile that nobody decides on is approved when its review ends" {
 
     // The canvas doesn't wait for a job that's late.
     if each(false, true) { move_clock(day) } else { wait(day) }
-    expect bia.get("{quilt}/tiles/1/0/canvas").bytes() == canvas_with_left_strip(red)
+    expect bia.get("{quilt}/tiles/1/0/canvas").bytes() == canvas_with_left_strip("R")
     expect standing(ana, first) == "finished on (0, 0) for day 0"
     expect standing(bia, second) == "open on (1, 0) for day 4"
     expect history(cora, quilt) == [first]
@@ -966,7 +958,7 @@ test "a tile whose review has ended stays when its artist leaves, even if the jo
     expect standing(cora, first) == "handed_in on (0, 0) for day 0"  // So the job hasn't run.
     expect ana.delete("{quilt}/artists/ana").status() == 204
     expect standing(cora, first) == "finished on (0, 0) for day 0"
-    expect cora.get("{quilt}/tiles/0/0").bytes() == plain_tile(red)
+    expect cora.get("{quilt}/tiles/0/0").bytes() == red_tile
   })
 }
 
@@ -974,7 +966,7 @@ test "an artist may draw elsewhere on their review days, but not on their turn's
   with_server(() => {
     Studio { quilt, ana, .. } = open_studio(Settings { ..reviewed, starts: [at(2, 0), at(0, 0)] })
     first = ask(ana, quilt, 0, 0, days(0, 3))
-    expect paint(ana, quilt, red).status() == 204
+    expect hand_in(ana, "{quilt}/tiles/0/0", red_tile).status() == 204
     second = ask(ana, quilt, 2, 0, days(0, 3))
     expect standing(ana, second) == "booked on (2, 0) for day 2"
     wait(day * 2)
@@ -1049,7 +1041,7 @@ test "a refusal to send a tile back changes nothing, and an approval is final" {
     }
 
     expect refusal(send_back(cora, first, "Too dark")) == (409, "not_handed_in")
-    expect cora.get("{quilt}/tiles/0/0").bytes() == plain_tile(red)
+    expect cora.get("{quilt}/tiles/0/0").bytes() == red_tile
   })
 }
 
@@ -1065,14 +1057,14 @@ test "a tile that's sent back before the deadline can be handed in again, or mis
       == (200, "open", "Wrong file")
     expect sent.json_at("turn") == turn and standing(bia, second) == "booked on (1, 0) for day 4"
     expect cora.get("{quilt}/tiles/0/0").status() == 404
-    expect cora.get("{quilt}/picture").bytes() == picture_starting_with(gray)
-    expect ana.get("{quilt}/tiles/0/0/canvas").bytes() == canvas_with_left_strip(gray)
+    expect cora.get("{quilt}/picture").bytes() == sketch([".........", ".........", "........."])
+    expect ana.get("{quilt}/tiles/0/0/canvas").bytes() == blank_canvas
 
     if each(true, false) {
-      expect paint(ana, quilt, blue).status() == 204
+      expect hand_in(ana, "{quilt}/tiles/0/0", blue_tile).status() == 204
       expect approve(cora, first).text_at("status") == "finished"
       wait(day * 3)
-      expect bia.get("{quilt}/tiles/1/0/canvas").bytes() == canvas_with_left_strip(blue)
+      expect bia.get("{quilt}/tiles/1/0/canvas").bytes() == canvas_with_left_strip("B")
     } else {
       wait(day)
       expect standing(ana, first) == "missed on (0, 0) for day 0"
@@ -1090,7 +1082,7 @@ test "a request shows its latest note, which may have 500 characters of any size
     (first, _) = begin_review(studio)
     for note in ["光".repeat(500), "?"] {
       expect send_back(cora, first, note).status() == 200
-      expect paint(ana, quilt, blue).status() == 204
+      expect hand_in(ana, "{quilt}/tiles/0/0", blue_tile).status() == 204
       expect ana.get(first).text_at("note") == note
     }
   })
@@ -1120,8 +1112,8 @@ test "a tile that's sent back after the deadline is rejected, and offered as a m
     expect send_request(ana, quilt, 0, 0).status() == 201
 
     wait(day * 2)
-    expect paint(bia, quilt, blue).status() == 204
-    expect cora.get("{quilt}/tiles/0/0").bytes() == plain_tile(blue)
+    expect hand_in(bia, "{quilt}/tiles/0/0", blue_tile).status() == 204
+    expect cora.get("{quilt}/tiles/0/0").bytes() == blue_tile
   })
 }
 
@@ -1133,14 +1125,14 @@ test "when a tile is approved, sent back and drawn again at once, its pixels are
     replies = simulate(only: [], () => tasks.map_index(3, i => match i {
       0 => approve(cora, first)
       1 => send_back(cora, first, "Too dark")
-      else => paint(ana, quilt, blue)
+      else => hand_in(ana, "{quilt}/tiles/0/0", blue_tile)
     }))
 
     (status, tile) = (cora.get(first).text_at("status"), cora.get("{quilt}/tiles/0/0"))
     match replies.map(reply => reply.status()) {
-      [200, 409, 403] => expect status == "finished" and tile.bytes() == plain_tile(red)
-      [200, 200, 204] => expect status == "finished" and tile.bytes() == plain_tile(blue)
-      [409, 200, 204] => expect status == "handed_in" and tile.bytes() == plain_tile(blue)
+      [200, 409, 403] => expect status == "finished" and tile.bytes() == red_tile
+      [200, 200, 204] => expect status == "finished" and tile.bytes() == blue_tile
+      [409, 200, 204] => expect status == "handed_in" and tile.bytes() == blue_tile
       other => expect other == [409, 200, 403] and status == "open" and tile.status() == 404
     }
   })
@@ -1157,9 +1149,9 @@ test "whatever fails, a tile is sent back whole or not at all, and a retry spare
     expect found == ("open", 404) or (found == ("handed_in", 200) and reply.end is not :status(200))
 
     expect send_back(sender, first, "Too dark").status() == 200
-    expect paint(ana, quilt, blue).status() == 204
+    expect hand_in(ana, "{quilt}/tiles/0/0", blue_tile).status() == 204
     expect send_back(sender, first, "Too dark").status() == 200
-    expect cora.get("{quilt}/tiles/0/0").bytes() == plain_tile(blue)
+    expect cora.get("{quilt}/tiles/0/0").bytes() == blue_tile
   })
 }
 
@@ -1181,7 +1173,7 @@ test "a tile that's rejected in the last moment of its review shows no strip aft
     })
 
     expect replies[0].text_at("status") == "rejected"
-    expect replies[1].bytes() == canvas_with_left_strip(gray)
+    expect replies[1].bytes() == blank_canvas
   })
 }
 
@@ -1294,7 +1286,7 @@ test "a tile that's sent back can be given more days, and its review follows the
     Studio { quilt, cora, ana, .. } = open_studio(reviewed)
     first = ask(ana, quilt, 0, 0, days(0, 1))
     wait(day)
-    expect paint(ana, quilt, red).status() == 204
+    expect hand_in(ana, "{quilt}/tiles/0/0", red_tile).status() == 204
     expect refusal(give_until(cora, first, 4)) == (409, "not_open")
     expect send_back(cora, first, "Wrong file").status() == 200
     given = give_until(cora, first, 4)
@@ -1302,10 +1294,10 @@ test "a tile that's sent back can be given more days, and its review follows the
     expect given.text_at("turn.review_until") == "{on_day(6)}"
 
     wait(day * 2)
-    expect paint(ana, quilt, red).status() == 204
+    expect hand_in(ana, "{quilt}/tiles/0/0", red_tile).status() == 204
     wait(day)
     expect send_back(cora, first, "Too dark").text_at("status") == "open"
-    expect paint(ana, quilt, blue).status() == 204
+    expect hand_in(ana, "{quilt}/tiles/0/0", blue_tile).status() == 204
     wait(day * 2)
     expect ana.get(first).text_at("status") == "handed_in"
     wait(day)
