@@ -1,51 +1,22 @@
-// These tests run the real server on a simulated network, disk and clock. Each begins on
-// 2027-03-01 at 09:00 UTC.
-import json { Json }
+// The scenes that have no topic's file in scenes/.
+import json
 import tasks
 import time { Date }
 import server/access_test { Customer }
 import server/request_search
 import server/scenarios {
-  Reply, TestClient, anonymous, as_user, day, kill, move_clock, power_loss, set_disk_fault, start,
-  wait,
+  TestClient, anonymous, as_user, day, kill, move_clock, power_loss, set_disk_fault, start, wait,
 }
 import server/two_worlds
 import ./grid { Region }
+import ./scenes/helpers {
+  Settings, Studio, add_artist, approve, ask, ask_in, at, blank_canvas, blue_tile,
+  canvas_with_left_strip, create_quilt, days, days_in, give_until, hand_in, history, log_in, on_day,
+  one_day_turns, one_row, open_studio, ppm, red_tile, refusal, reviewed, send_back, send_free_days,
+  send_quilt, send_request, set_last_day, sign_up, sketch, standing, top_row, with_server,
+}
 
 with scenarios
-
-fn with_server(scenario: fn()) { scenarios.run(main, scenario) }
-
-fn sign_up(name: Str) -> TestClient {
-  as_user(name).with_login(anonymous().post("/join", "name={name}&password={name}+password", :form))
-}
-
-// A tile's place, which needn't be one that the server allows.
-data Place is Json { x: Int, y: Int }
-
-fn at(x: Int, y: Int) -> Place { Place { x, y } }
-
-// What's sent to create a quilt. A setting that's none is left out.
-data Settings is Json {
-  title: Text = "Rio",
-  columns: Int = 3,
-  rows: Int = 2,
-  starts: List<Place> = [at(0, 0)],
-  turn_days: Int = 2,
-  review_days: Int? = none,
-  time_zone: Text? = none,
-  tile_size: Int = 3,
-  strip_width: Int = 1,
-}
-
-fn send_quilt(curator: TestClient, settings: Settings = Settings {}) -> Reply {
-  curator.post("/quilts", json.encode(settings))
-}
-
-// Returns the new quilt's path.
-fn create_quilt(curator: TestClient, settings: Settings = Settings {}) -> Text {
-  "/quilts/{send_quilt(curator, settings).text_at("id")}"
-}
 
 test "a quilt survives a crash, and outsiders can't find it" {
   with_server(() => {
@@ -86,12 +57,6 @@ test "a quilt with impossible settings is refused" {
       expect send_quilt(cora, settings).status() == 400
     }
   })
-}
-
-fn add_artist(curator: TestClient, quilt: Str, name: Str) -> TestClient {
-  artist = sign_up(name)
-  expect curator.put("{quilt}/artists/{name}", "").status() == 204
-  artist
 }
 
 test "the curator picks the artists" {
@@ -170,33 +135,6 @@ test "whoever can join can be picked as an artist, and removed, by the name that
 
     expect ["x y0", "@x32", "xãy95"].all(name => joined.has(name))
   })
-}
-
-// Asks for one tile.
-fn send_request(
-  artist: TestClient,
-  quilt: Str,
-  x: Int,
-  y: Int,
-  free_days: [Date] = days(0, 11),
-) -> Reply {
-  body = json.object().put("tile", at(x, y)).put("free_days", free_days).finish()
-  artist.post("{quilt}/requests", body)
-}
-
-// Returns the new request's path.
-fn ask(artist: TestClient, quilt: Str, x: Int, y: Int, free_days: [Date] = days(0, 11)) -> Text {
-  "{quilt}/requests/{send_request(artist, quilt, x, y, free_days).text_at("id")}"
-}
-
-// Cora's small quilt, and its three artists.
-data Studio { quilt: Text, cora: TestClient, ana: TestClient, bia: TestClient, caio: TestClient }
-
-fn open_studio(settings: Settings = Settings {}) -> Studio {
-  cora = sign_up("cora")
-  quilt = create_quilt(cora, settings)
-  (ana, bia) = (add_artist(cora, quilt, "ana"), add_artist(cora, quilt, "bia"))
-  Studio { caio: add_artist(cora, quilt, "caio"), quilt, cora, ana, bia }
 }
 
 test "a deadline is missed at midnight in São Paulo, and the next turn shifts" {
@@ -371,36 +309,6 @@ test "a tile is passed on when its request is withdrawn or its artist is removed
     expect cora.delete("{quilt}/artists/bia").status() == 204
     expect caio.get(third).text_at("status") == "booked"
   })
-}
-
-type Color = [u8; 3]
-
-// A PPM file, with a color for each x and y.
-fn ppm(width: Size, height: Size, color: fn(Int, Int) -> Color) -> List<u8> {
-  var file = concat(["P6\n{width} {height}\n255\n"])
-  for y in 0..height {
-    for x in 0..width { file.extend(color(x, y)) }
-  }
-
-  file
-}
-
-// A PPM file with a pixel for each letter. A dot is blank, R is red, B is blue, and each other
-// letter is a shade of gray.
-fn sketch(rows: [Str]) -> List<u8> {
-  ppm(rows[0].size, rows.size, (x, y) => match rows[y].bytes[x] {
-    '.' => [128, 128, 128]
-    'R' => [255, 0, 0]
-    'B' => [0, 0, 255]
-    shade => [shade, shade, shade]
-  })
-}
-
-const any_tile = sketch(["abc", "def", "ghi"])
-const blank_canvas = sketch([".....", ".....", ".....", ".....", "....."])
-
-fn hand_in(artist: TestClient, tile: Str, file: [u8] = any_tile) -> Reply {
-  artist.call_with_bytes("PUT", tile, file)
 }
 
 test "an artist sees the facing strips of finished neighbors, and only during their turn" {
@@ -599,35 +507,6 @@ test "artists see which tiles are claimed, but not by whom" {
   })
 }
 
-const one_day_turns = Settings { rows: 1, turn_days: 1 }
-
-// A test begins on day 0.
-fn on_day(number: Int) -> Date {
-  Date { year: 2027, month: 3, day: 1 }.plus_days(number) else panic("it's a date")
-}
-
-fn days(first: Int, last: Int) -> List<Date> {
-  List.filled_by(last - first + 1, n => on_day(first + n))
-}
-
-const top_row = Region { x: 0, y: 0, columns: 3 }
-
-// Asks for any tile of a region, and returns the new request's path.
-fn ask_in(artist: TestClient, quilt: Str, region: Region, free_days: [Date]) -> Text {
-  body = json.object().put("region", region).put("free_days", free_days).finish()
-  "{quilt}/requests/{artist.post("{quilt}/requests", body).text_at("id")}"
-}
-
-// A request's status, with the tile and the first day of any turn.
-fn standing(viewer: TestClient, request: Str) -> Text {
-  reply = viewer.get(request)
-  status = reply.text_at("status")
-  if not reply.body.contains(`"turn":`) { return status }
-  first = Date.parse(reply.text_at("turn.first_day")) else panic("it's a date")
-  tile = (reply.int_at("turn.tile.x"), reply.int_at("turn.tile.y"))
-  "{status} on {tile} for day {first.day_number() - on_day(0).day_number()}"
-}
-
 test "a distant request doesn't hold up the only starting tile" {
   with_server(() => {
     Studio { quilt, ana, bia, .. } = open_studio(one_day_turns)
@@ -691,15 +570,6 @@ test "a withdrawn tile goes to whoever can begin soonest, and then to the oldest
     expect others.map(it => standing(cora, it))
       == ["waiting", "booked on (0, 0) for day 3", "waiting"]
   })
-}
-
-// The path of each request in the history, newest first.
-fn history(viewer: TestClient, quilt: Str) -> List<Text> {
-  reply = viewer.get("{quilt}/history")
-  List.filled_by(
-    reply.int_at("requests.size"),
-    n => "{quilt}/requests/{reply.text_at("requests.{n}.id")}",
-  )
 }
 
 test "an open turn that's withdrawn stays in the history, whoever withdraws it" {
@@ -806,8 +676,6 @@ test "a turn that's withdrawn as its artist is removed goes into the history onc
   })
 }
 
-const reviewed = Settings { rows: 1, review_days: 2 }
-
 test "a quilt has no reviews unless it asks for them" {
   with_server(() => {
     Studio { quilt, cora, ana, .. } = open_studio()
@@ -861,16 +729,6 @@ test "a turn isn't booked if its review would last into a neighbor's turn" {
     expect moved.text_at("turn.review_until") == "{on_day(4)}"
   })
 }
-
-const red_tile = sketch(["RRR", "RRR", "RRR"])
-const blue_tile = sketch(["BBB", "BBB", "BBB"])
-
-fn canvas_with_left_strip(letter: Str) -> List<u8> {
-  beside_strip = "{letter}...."
-  sketch([".....", beside_strip, beside_strip, beside_strip, "....."])
-}
-
-fn refusal(reply: Reply) -> (Int, Text) { (reply.status(), reply.text_at("error")) }
 
 // Ana hands in a red starting tile on day 0, and Bia is booked beside it. Returns their requests.
 fn begin_review(studio: Studio) -> (Text, Text) {
@@ -974,8 +832,6 @@ test "an artist may draw elsewhere on their review days, but not on their turn's
   })
 }
 
-fn approve(curator: TestClient, request: Str) -> Reply { curator.post("{request}/approve", "") }
-
 test "the curator approves a tile that's handed in, once, and no booked turn moves" {
   with_server(() => {
     studio = open_studio(reviewed)
@@ -1010,10 +866,6 @@ test "a tile that's approved as its artist withdraws it is either kept or discar
     statuses = (replies + [cora.get("{quilt}/tiles/0/0")]).map(reply => reply.status())
     expect statuses is [200, 409, 200] | [409, 204, 404]
   })
-}
-
-fn send_back(curator: TestClient, request: Str, note: Str) -> Reply {
-  curator.post("{request}/send-back", json.object().put("note", note).finish())
 }
 
 test "a refusal to send a tile back changes nothing, and an approval is final" {
@@ -1174,24 +1026,6 @@ test "a tile that's rejected in the last moment of its review shows no strip aft
 
     expect replies[0].text_at("status") == "rejected"
     expect replies[1].bytes() == blank_canvas
-  })
-}
-
-const one_row = Settings { rows: 1 }
-
-fn set_last_day(curator: TestClient, request: Str, last_day: Str) -> Reply {
-  curator.put("{request}/last-day", json.object().put("last_day", last_day).finish())
-}
-
-fn give_until(curator: TestClient, request: Str, last_day: Int) -> Reply {
-  set_last_day(curator, request, "{on_day(last_day)}")
-}
-
-// The first and last day of the turn at this path in a reply.
-fn days_in(reply: Reply, turn: Str = "turn") -> List<Int> {
-  ["first_day", "last_day"].map(field => {
-    date = Date.parse(reply.text_at("{turn}.{field}")) else panic("it's a date")
-    Int(date.day_number() - on_day(0).day_number())
   })
 }
 
@@ -1393,10 +1227,6 @@ test "whatever fails, more days and the shift that they cause are saved together
   })
 }
 
-fn send_free_days(artist: TestClient, request: Str, free_days: [Date]) -> Reply {
-  artist.put("{request}/free-days", json.object().put("free_days", free_days).finish())
-}
-
 test "a turn begins no sooner after waiting and a restart, unless its artist sends free days again" {
   (sent, status, booked) =
     each((none, 0, [20, 21]), (some(21), 200, [3, 4]), (some(0), 400, [20, 21]))
@@ -1543,10 +1373,6 @@ test "logging out ends just that token, even after a restart" {
     expect [first, second].map(it => it.get("/quilts").status()) == [401, 200]
     expect log_in("eva", "another password").status() == 401
   })
-}
-
-fn log_in(name: Str, password: Str) -> Reply {
-  anonymous().post("/login", json.object().put("name", name).put("password", password).finish())
 }
 
 test "a free day is at most 366 days ahead" {
