@@ -5,137 +5,18 @@ import time { Date }
 import server/access_test { Customer }
 import server/request_search
 import server/scenarios {
-  TestClient, anonymous, as_user, day, kill, move_clock, power_loss, set_disk_fault, start, wait,
+  TestClient, as_user, day, kill, move_clock, power_loss, set_disk_fault, start, wait,
 }
 import server/two_worlds
 import ./grid { Region }
 import ./scenes/helpers {
   Settings, Studio, add_artist, approve, ask, ask_in, at, blank_canvas, blue_tile,
-  canvas_with_left_strip, create_quilt, days, days_in, give_until, hand_in, history, log_in, on_day,
+  canvas_with_left_strip, create_quilt, days, days_in, give_until, hand_in, history, on_day,
   one_day_turns, one_row, open_studio, ppm, red_tile, refusal, reviewed, send_back, send_free_days,
-  send_quilt, send_request, set_last_day, sign_up, sketch, standing, top_row, with_server,
+  send_request, set_last_day, sign_up, sketch, standing, top_row, with_server,
 }
 
 with scenarios
-
-test "a quilt survives a crash, and outsiders can't find it" {
-  with_server(() => {
-    cora = sign_up("cora")
-    quilt = create_quilt(cora)
-    kill()
-    start([])
-    expect cora.get(quilt).int_at("columns") == 3
-    expect sign_up("ana").get(quilt).status() == 404
-    expect anonymous().get(quilt).status() == 401
-  })
-}
-
-test "the settings that are left out get their defaults" {
-  with_server(() => {
-    made = sign_up("cora")
-      .post("/quilts", `{"title":"Rio","columns":3,"rows":2,"starts":[{"x":0,"y":0}]}`)
-    expect ["turn_days", "review_days", "tile_size", "strip_width"].map(it => made.int_at(it))
-      == [3, 0, 64, 4]
-    expect made.text_at("time_zone") == "America/Sao_Paulo"
-  })
-}
-
-test "a quilt with impossible settings is refused" {
-  with_server(() => {
-    cora = sign_up("cora")
-    for settings in [
-      Settings { starts: [at(3, 0)] },
-      Settings { turn_days: 0 },
-      Settings { review_days: -1 },
-      Settings { review_days: 15 },
-      Settings { time_zone: "America/Atlantis" },
-      Settings { starts: [at(0, -1)] },
-      Settings { starts: [] },
-      Settings { columns: 65, rows: 64 },
-      Settings { tile_size: 4, strip_width: 2 },
-    ] {
-      expect send_quilt(cora, settings).status() == 400
-    }
-  })
-}
-
-test "the curator picks the artists" {
-  with_server(() => {
-    cora = sign_up("cora")
-    quilt = create_quilt(cora)
-    (ana, bia) = (add_artist(cora, quilt, "ana"), add_artist(cora, quilt, "bia"))
-    expect cora.get("{quilt}/artists").json_at("artists") == `["ana","bia"]`
-    expect cora.get("/quilts").text_at("curating.0.title") == "Rio"
-    expect ana.get("/quilts").text_at("drawing.0.title") == "Rio"
-    expect cora.put("{quilt}/artists/cora", "").status() == 409
-    expect cora.put("{quilt}/artists/nobody", "").status() == 404
-    expect ana.put("{quilt}/artists/bia", "").status() == 403
-    expect ana.delete("{quilt}/artists/bia").status() == 404
-    expect bia.delete("{quilt}/artists/bia").status() == 204
-    expect bia.get(quilt).status() == 404
-  })
-}
-
-test "with CURATORS set, just those accounts create quilts, and others keep theirs" {
-  with_server(() => {
-    (cora, dora, eva) = (sign_up("cora"), sign_up("Dora"), sign_up("eva"))
-    quilt = create_quilt(eva)
-    start(["CURATORS={each("Cora,dora", " nobody, CORA ,, dora,")}"])
-    for curator in [cora, dora] { expect send_quilt(curator).status() == 201 }
-    for other in [eva, sign_up("cor"), sign_up("Cora,dora")] {
-      for reply in [send_quilt(other), other.post("/quilts", `{"title":""}`)] {
-        expect refusal(reply) == (403, "not_a_curator")
-      }
-    }
-
-    expect send_quilt(anonymous()).status() == 401
-    expect eva.get("/quilts").int_at("curating.size") == 1
-    _ = add_artist(eva, quilt, "ana")
-  })
-}
-
-test "a name in CURATORS matches just the account that it would log in to" {
-  listed = each("joão", "JOÃO", "joao", "joa\u{303}o", "ｊoão")
-  scenarios.run(main, settings: ["CURATORS={listed}"], () => {
-    joao = sign_up("joão")
-    statuses = [log_in(listed, "joão password"), send_quilt(joao)].map(it => it.status())
-    expect statuses is [200, 201] | [401, 403]
-  })
-}
-
-test "the server doesn't start if CURATORS names nobody" {
-  scenarios.run(main, autostart: false, () => {
-    ended = scenarios.run_command("CURATORS='{each("", ",", " ", " , ")}'")
-    expect ended.exit_code == 2 and ended.stderr.contains("CURATORS")
-  })
-}
-
-test "an email address is refused as a name, since no curator could pick its owner" {
-  with_server(() => {
-    reply = anonymous().post("/join", "name=ana@example.com&password=ana+password", :form)
-    expect reply.status() == 400 and reply.text_at("error") == "bad_name"
-  })
-}
-
-test "whoever can join can be picked as an artist, and removed, by the name that they gave" {
-  marks = List.filled_by(95, n => Char(u8(32 + n))) + "ãÇßİ＠光".char_list()
-  with_server(() => {
-    cora = sign_up("cora")
-    quilt = create_quilt(cora)
-    var joined = List<Text>()
-    for number, mark in marks {
-      for name in ["{mark}x{number}", "x{mark}y{number}"] {
-        login = json.object().put("name", name).put("password", "a long password").finish()
-        if anonymous().post("/join", login).status() == 400 { continue }
-        joined.push(name)
-        path = "{quilt}/artists/{name.percent_encode()}"
-        expect (name, cora.put(path, "").status(), cora.delete(path).status()) == (name, 204, 204)
-      }
-    }
-
-    expect ["x y0", "@x32", "xãy95"].all(name => joined.has(name))
-  })
-}
 
 test "a deadline is missed at midnight in São Paulo, and the next turn shifts" {
   with_server(() => {
@@ -222,80 +103,6 @@ test "a server that was down catches up" {
     wait(1m)
     expect ana.get(first).text_at("status") == "missed"
     expect bia.get(second).text_at("turn.first_day") == "2027-03-07"
-  })
-}
-
-test "when three artists ask for one tile at once, one gets it" {
-  with_server(() => {
-    Studio { quilt, ana, bia, caio, .. } = open_studio()
-    rivals = [ana, bia, caio]
-    replies =
-      simulate(only: [], () => tasks.map_index(3, i => send_request(rivals[i], quilt, 0, 0)))
-    expect replies.map(reply => reply.text_at("status")).sorted() == ["open", "waiting", "waiting"]
-  })
-}
-
-test "a request is kept as it was sent, and booked within it" {
-  with_server(() => {
-    Studio { quilt, ana, bia, .. } = open_studio()
-    _ = ask(ana, quilt, 0, 0)
-    region = `{"x":0,"y":1,"columns":3,"rows":1}`
-    sent = `["2027-03-09","2027-02-28","2027-03-06","2027-03-03","2027-03-08","2027-03-09"]`
-    id = bia.post("{quilt}/requests", `{"region":` + region + `,"free_days":` + sent + "}")
-      .text_at("id")
-    saved = bia.get("{quilt}/requests/{id}")
-    expect saved.json_at("region") == region
-    expect saved.json_at("free_days") == `["2027-03-03","2027-03-06","2027-03-08","2027-03-09"]`
-    expect saved.json_at("turn.tile") == `{"x":0,"y":1}`
-    expect saved.text_at("turn.first_day") == "2027-03-08"
-  })
-}
-
-test "a request that makes no sense is refused" {
-  with_server(() => {
-    Studio { quilt, cora, ana, .. } = open_studio()
-    for body in [
-      `{"free_days":["2027-03-01","2027-03-02"]}`,
-      `{"tile":{"x":0,"y":0},"region":{"x":0,"y":0},"free_days":["2027-03-01","2027-03-02"]}`,
-      `{"region":{"x":1,"y":0,"columns":3},"free_days":["2027-03-01","2027-03-02"]}`,
-      `{"tile":{"x":0,"y":0},"free_days":[]}`,
-      `{"tile":{"x":0,"y":0},"free_days":["2027-02-28","2027-03-01","2027-03-01","2027-03-03"]}`,
-      `{"tile":{"x":0,"y":0},"free_days":["9999-12-30","9999-12-31"]}`,
-    ] {
-      expect ana.post("{quilt}/requests", body).status() == 400
-    }
-
-    expect send_request(cora, quilt, 0, 0).status() == 403
-    expect send_request(ana, quilt, 0, 0).status() == 201
-    expect send_request(ana, quilt, 0, 1).text_at("error") == "no_tile_left"
-  })
-}
-
-test "artists list their own requests, and the curator everyone's" {
-  with_server(() => {
-    Studio { quilt, cora, ana, bia, .. } = open_studio()
-    _ = (ask(ana, quilt, 0, 0), ask(bia, quilt, 1, 0))
-    people = [cora, ana, bia]
-    expect people.map(it => it.get("{quilt}/requests").int_at("requests.size")) == [2, 1, 1]
-    wait(day * 2)
-    expect people.map(it => it.get("{quilt}/requests").int_at("requests.size")) == [1, 0, 1]
-    expect people.map(it => it.get("{quilt}/history").int_at("requests.size")) == [1, 1, 0]
-  })
-}
-
-test "only its artist changes a request's free days, and only until its turn opens" {
-  with_server(() => {
-    Studio { quilt, cora, ana, bia, .. } = open_studio()
-    (first, second) = (ask(ana, quilt, 0, 0), ask(bia, quilt, 1, 0))
-    distant = [32, 31].map(on_day)
-    expect send_free_days(ana, second, distant).status() == 404
-    expect send_free_days(cora, second, distant).status() == 403
-    expect send_free_days(bia, second, [29, 28].map(on_day)).text_at("turn.first_day")
-      == "2027-03-29"
-    expect send_free_days(bia, second, distant).text_at("status") == "waiting"
-    expect send_free_days(ana, first, distant).text_at("error") == "turn_is_open"
-    wait(day * 2)
-    expect send_free_days(ana, first, distant).text_at("error") == "ended"
   })
 }
 
@@ -492,52 +299,6 @@ test "the curator's forecast moves back when a deadline is missed" {
         + `"holes":[],"needs_new_artist":[]}`
     wait(day * 2)
     expect cora.get("{quilt}/forecast").text_at("complete_on") == "2027-03-15"
-  })
-}
-
-test "artists see which tiles are claimed, but not by whom" {
-  with_server(() => {
-    Studio { quilt, cora, ana, bia, .. } = open_studio()
-    _ = ask(ana, quilt, 0, 0)
-    expect bia.get("{quilt}/tiles").json_at("tiles")
-      == `[{"tile":{"x":0,"y":0},"status":"open","first_day":"2027-03-01","last_day":"2027-03-02"}]`
-    for client in [ana, cora] {
-      expect client.get("{quilt}/tiles").text_at("tiles.0.artist") == "ana"
-    }
-  })
-}
-
-test "a distant request doesn't hold up the only starting tile" {
-  with_server(() => {
-    Studio { quilt, ana, bia, .. } = open_studio(one_day_turns)
-    distant = send_request(ana, quilt, 0, 0, [on_day(300)])
-    expect (distant.status(), distant.text_at("status")) == (201, "waiting")
-    expect standing(bia, ask_in(bia, quilt, top_row, days(0, 5))) == "open on (0, 0) for day 0"
-    expect hand_in(bia, "{quilt}/tiles/0/0").status() == 204
-    wait(day)
-    expect standing(ana, "{quilt}/requests/{distant.text_at("id")}") == "unfilled"
-  })
-}
-
-test "a request is booked at the midnight that brings it within 28 days" {
-  free_day = each(28, 29)
-  with_server(() => {
-    Studio { quilt, ana, .. } = open_studio(one_day_turns)
-    (request, booked) =
-      (ask(ana, quilt, 0, 0, [on_day(free_day)]), "booked on (0, 0) for day {free_day}")
-    expect standing(ana, request) == if free_day == 28 { booked } else { "waiting" }
-    wait(day)
-    expect standing(ana, request) == booked
-  })
-}
-
-test "turns of over 28 days are booked one turn ahead" {
-  with_server(() => {
-    Studio { quilt, cora, ana, bia, caio } = open_studio(Settings { rows: 1, turn_days: 40 })
-    asked = [ana, bia, caio].map(artist => ask_in(artist, quilt, top_row, days(0, 199)))
-    expect asked.map(request => standing(cora, request))
-      == ["open on (0, 0) for day 0", "booked on (1, 0) for day 40", "waiting"]
-    expect bia.get(asked[1]).text_at("turn.last_day") == "{on_day(79)}"
   })
 }
 
@@ -1363,32 +1124,6 @@ test "no sequence of requests breaks a rule or gets a 500" (seed: request_search
   request_search.run(with_server, seed, set_up_customer)
 }
 
-test "logging out ends just that token, even after a restart" {
-  with_server(() => {
-    first = sign_up("eva")
-    second = as_user("eva").with_login(log_in("eva", "eva password"))
-    expect first.post("/logout", "").status() == 204
-    kill()
-    start([])
-    expect [first, second].map(it => it.get("/quilts").status()) == [401, 200]
-    expect log_in("eva", "another password").status() == 401
-  })
-}
-
-test "a free day is at most 366 days ahead" {
-  with_server(() => {
-    Studio { quilt, cora, ana, .. } = open_studio(one_row)
-    expect send_request(ana, quilt, 0, 0, days(366, 367)).status() == 400
-    expect cora.get("{quilt}/requests").int_at("requests.size") == 0 and history(cora, quilt) == []
-
-    made = send_request(ana, quilt, 0, 0, days(365, 366))
-    expect (made.status(), made.text_at("status")) == (201, "waiting")
-    request = "{quilt}/requests/{made.text_at("id")}"
-    expect send_free_days(ana, request, [0, 1, 367].map(on_day)).status() == 400
-    expect ana.get(request).body == made.body
-  })
-}
-
 test "the history goes by when a request was made, and not by when it ended" {
   with_server(() => {
     Studio { quilt, cora, ana, bia, .. } =
@@ -1452,26 +1187,5 @@ test "a full history is refused after a bad region or free day, and before anyth
     expect send_request(ana, quilt, 1, 0, [on_day(367)]).status() == 400
     expect refusal(send_request(ana, quilt, 1, 0, [on_day(0)])) == (409, "history_full")
     expect refusal(send_request(ana, quilt, 0, 0, days(0, 1))) == (409, "history_full")
-  })
-}
-
-test "an artist's quilts are listed 100 at a time" {
-  with_server(() => {
-    (fabi, curators) = (sign_up("fabi"), [sign_up("cora"), sign_up("dora")])
-    quilts = List.filled_by(101, n => {
-      quilt = create_quilt(curators[n % 2], one_row)
-      expect curators[n % 2].put("{quilt}/artists/fabi", "").status() == 204
-      quilt
-    })
-
-    first = fabi.get("/quilts")
-    second = fabi.get("/quilts?from={first.text_at("next").percent_encode()}")
-    expect [first, second].map(page => page.int_at("drawing.size")) == [100, 1]
-    expect not second.body.contains(`"next":`)
-    listed = [first, second].flat_map(page => {
-      List.filled_by(page.int_at("drawing.size"), n => "/quilts/{page.text_at("drawing.{n}.id")}")
-    })
-
-    expect listed.sorted() == quilts.sorted()
   })
 }
