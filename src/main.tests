@@ -1,122 +1,20 @@
 // The scenes that have no topic's file in scenes/.
 import json
 import tasks
-import time { Date }
+import time
 import server/access_test { Customer }
 import server/request_search
-import server/scenarios {
-  TestClient, as_user, day, kill, move_clock, power_loss, set_disk_fault, start, wait,
-}
+import server/scenarios { TestClient, as_user, day, kill, move_clock, set_disk_fault, start, wait }
 import server/two_worlds
 import ./grid { Region }
 import ./scenes/helpers {
   Settings, Studio, add_artist, approve, ask, ask_in, at, blank_canvas, blue_tile,
   canvas_with_left_strip, create_quilt, days, days_in, give_until, hand_in, history, on_day,
-  one_day_turns, one_row, open_studio, ppm, red_tile, refusal, reviewed, send_back, send_free_days,
-  send_request, set_last_day, sign_up, sketch, standing, top_row, with_server,
+  one_row, open_studio, ppm, red_tile, refusal, reviewed, send_back, send_free_days, send_request,
+  set_last_day, sign_up, sketch, standing, top_row, with_server,
 }
 
 with scenarios
-
-test "a deadline is missed at midnight in São Paulo, and the next turn shifts" {
-  with_server(() => {
-    Studio { quilt, cora, ana, bia, caio } = open_studio()
-    (first, second, spare) = (ask(ana, quilt, 0, 0), ask(bia, quilt, 1, 0), ask(caio, quilt, 0, 0))
-    expect ana.get(first).text_at("turn.deadline") == "2027-03-03T03:00:00.000Z"
-    expect bia.get(second).text_at("turn.first_day") == "2027-03-03"
-    expect caio.get(spare).text_at("status") == "waiting"
-    expect bia.get(first).status() == 404 and cora.get(first).text_at("artist") == "ana"
-
-    wait(41h + 58m)
-    expect ana.get(first).text_at("status") == "open"
-    wait(3m)
-    expect ana.get(first).text_at("status") == "missed"
-    expect caio.get(spare).text_at("turn.first_day") == "2027-03-04"
-    expect bia.get(second).text_at("turn.first_day") == "2027-03-06"
-  })
-}
-
-test "one turn ends as the next opens, at the quilt's own midnight, whatever its clocks do" {
-  (time_zone, last_day, deadline) = each(
-    ("Pacific/Kiritimati", "2027-03-05", "2027-03-05T10:00:00.000Z"),
-    ("Pacific/Pago_Pago", "2027-03-05", "2027-03-06T11:00:00.000Z"),
-    ("Asia/Kathmandu", "2027-03-05", "2027-03-05T18:15:00.000Z"),
-    ("Europe/Lisbon", "2027-03-28", "2027-03-28T23:00:00.000Z"),     // The day has 23 hours.
-    ("America/Santiago", "2027-04-03", "2027-04-04T04:00:00.000Z"),  // Its last hour comes twice.
-    ("Asia/Beirut", "2027-03-27", "2027-03-27T22:00:00.000Z"),       // Midnight is skipped.
-    ("Atlantic/Azores", "2027-10-30", "2027-10-31T00:00:00.000Z"),   // Midnight comes twice.
-  )
-  due = Date.parse(last_day) else panic("it's a date")
-  midnight = time.parse(deadline) else panic("it's a time")
-  free_days = [-1, 0, 1, 2].filter_map(n => due.plus_days(n))
-  with_server(() => {
-    move_clock(midnight - 36h - Clock.now())
-    Studio { quilt, ana, bia, .. } =
-      open_studio(Settings { time_zone, starts: [at(1, 0), at(0, 0)] })
-    (first, second) = (ask(ana, quilt, 0, 0, free_days), ask(bia, quilt, 1, 0, free_days))
-    expect ana.get(first).text_at("turn.deadline") == deadline
-
-    wait(midnight - 1m - Clock.now())
-    expect [ana.get(first), bia.get(second)].map(it => it.text_at("status")) == ["open", "booked"]
-    expect ana.get("{quilt}/tiles/0/0/canvas").status() == 200
-
-    // The second look comes after any hour that's repeated.
-    for pause in [2m, 1h] {
-      wait(pause)
-      expect [ana.get(first), bia.get(second)].map(it => it.text_at("status")) == ["missed", "open"]
-      expect ana.get("{quilt}/tiles/0/0/canvas").status() == 403
-    }
-  })
-}
-
-test "a deadline holds even if the job that passes midnight is late" {
-  with_server(() => {
-    Studio { quilt, ana, .. } = open_studio()
-    first = ask(ana, quilt, 0, 0)
-    move_clock(42h)  // It's now just past midnight on 3 March.
-    expect ana.get("{quilt}/tiles/0/0/canvas").status() == 403
-    expect hand_in(ana, "{quilt}/tiles/0/0").status() == 403
-    expect ana.get(first).text_at("status") == "open"  // So the job hadn't run.
-  })
-}
-
-test "a missed turn doesn't come back when the server's clock is set back" {
-  with_server(() => {
-    Studio { quilt, ana, bia, .. } = open_studio()
-    first = ask(ana, quilt, 0, 0)
-    wait(day * 2)
-    move_clock(day * -2)
-    wait(1m)
-    expect ana.get(first).text_at("status") == "missed"
-    expect hand_in(ana, "{quilt}/tiles/0/0").status() == 403
-    expect send_request(bia, quilt, 0, 0).text_at("turn.first_day") == "2027-03-03"
-  })
-}
-
-test "a server that was down catches up" {
-  with_server(() => {
-    Studio { quilt, ana, bia, .. } = open_studio()
-    (first, second) = (ask(ana, quilt, 0, 0), ask(bia, quilt, 0, 0))
-    kill()
-    wait(day * 5)
-    start([])
-    wait(1m)
-    expect ana.get(first).text_at("status") == "missed"
-    expect bia.get(second).text_at("turn.first_day") == "2027-03-07"
-  })
-}
-
-test "a tile is passed on when its request is withdrawn or its artist is removed" {
-  with_server(() => {
-    Studio { quilt, cora, ana, bia, caio } = open_studio()
-    (first, second, third) = (ask(ana, quilt, 0, 0), ask(bia, quilt, 0, 0), ask(caio, quilt, 0, 0))
-    expect bia.delete(first).status() == 404
-    expect [ana, cora][each(0, 1)].delete(first).status() == 204
-    expect bia.get(second).text_at("status") == "booked"
-    expect cora.delete("{quilt}/artists/bia").status() == 204
-    expect caio.get(third).text_at("status") == "booked"
-  })
-}
 
 test "an artist sees the facing strips of finished neighbors, and only during their turn" {
   with_server(() => {
@@ -299,141 +197,6 @@ test "the curator's forecast moves back when a deadline is missed" {
         + `"holes":[],"needs_new_artist":[]}`
     wait(day * 2)
     expect cora.get("{quilt}/forecast").text_at("complete_on") == "2027-03-15"
-  })
-}
-
-test "a missed tile goes to whoever can begin soonest, and on a tie to one who was waiting" {
-  (caio_free, for_bia, for_caio) = each(
-    (20, "booked on (0, 0) for day 2", "waiting"),
-    (2, "booked on (1, 0) for day 3", "booked on (0, 0) for day 2"),
-  )
-  with_server(() => {
-    Studio { quilt, cora, ana, bia, caio } = open_studio(one_day_turns)
-    (first, second) = (ask(ana, quilt, 0, 0, [on_day(0)]), ask_in(bia, quilt, top_row, days(1, 5)))
-    third = ask(caio, quilt, 0, 0, [on_day(caio_free)])
-    expect [second, third].map(it => standing(cora, it))
-      == ["booked on (1, 0) for day 1", "waiting"]
-    wait(day)
-    expect [first, second, third].map(it => standing(cora, it))
-      == ["missed on (0, 0) for day 0", for_bia, for_caio]
-  })
-}
-
-test "a withdrawn tile goes to whoever can begin soonest, and then to the oldest request" {
-  with_server(() => {
-    Studio { quilt, cora, ana, bia, caio } = open_studio(one_day_turns)
-    dani = add_artist(cora, quilt, "dani")
-    first = ask(ana, quilt, 0, 0, [on_day(0)])
-    others = [(bia, 9), (caio, 3), (dani, 3)].map(((artist, free)) => ask(artist, quilt, 0, 0, [
-      on_day(free),
-    ]))
-    expect ana.delete([first, "{quilt}/artists/ana"][each(0, 1)]).status() == 204
-    expect others.map(it => standing(cora, it))
-      == ["waiting", "booked on (0, 0) for day 3", "waiting"]
-  })
-}
-
-test "an open turn that's withdrawn stays in the history, whoever withdraws it" {
-  with_server(() => {
-    Studio { quilt, cora, ana, bia, .. } = open_studio(one_day_turns)
-    first = ask(ana, quilt, 0, 0)
-    expect [ana, cora][each(0, 1)].delete(first).status() == 204
-    if each(false, true) {
-      kill()
-      start([])
-    }
-
-    for viewer in [ana, cora] {
-      expect standing(viewer, first) == "withdrawn on (0, 0) for day 0"
-      expect viewer.get("{quilt}/history").json_at("requests") == "[{viewer.get(first).body}]"
-    }
-
-    expect bia.get(first).status() == 404 and history(bia, quilt) == []
-    again = ana.delete(first)
-    expect (again.status(), again.text_at("error")) == (409, "ended")
-  })
-}
-
-test "a waiting or booked request that's withdrawn leaves nothing" {
-  with_server(() => {
-    Studio { quilt, cora, ana, .. } = open_studio(one_day_turns)
-    request = ask(ana, quilt, 0, 0, [on_day(each(1, 300))])
-    expect ana.delete(request).status() == 204
-    expect cora.get(request).status() == 404 and history(cora, quilt) == []
-  })
-}
-
-test "when artists leave or are removed, just their open turns go into the history" {
-  with_server(() => {
-    Studio { quilt, cora, ana, bia, .. } = open_studio(one_day_turns)
-    (first, second) = (ask(ana, quilt, 0, 0), ask(bia, quilt, 1, 0))
-    expect standing(bia, second) == "booked on (1, 0) for day 1"
-    they_leave = each(false, true)
-    for (artist, name) in [(bia, "bia"), (ana, "ana")] {
-      remover = if they_leave { artist } else { cora }
-      expect remover.delete("{quilt}/artists/{name}").status() == 204
-    }
-
-    expect history(cora, quilt) == [first]
-    expect standing(cora, first) == "withdrawn on (0, 0) for day 0"
-  })
-}
-
-test "a turn that opened before the late job could save it is withdrawn into the history" {
-  with_server(() => {
-    Studio { quilt, cora, ana, .. } = open_studio(one_day_turns)
-    first = ask(ana, quilt, 0, 0, [on_day(1)])
-    move_clock(day)
-    expect standing(ana, first) == "booked on (0, 0) for day 1"  // So the job hasn't run.
-    expect ana.delete([first, "{quilt}/artists/ana"][each(0, 1)]).status() == 204
-    expect standing(cora, first) == "withdrawn on (0, 0) for day 1"
-  })
-}
-
-test "whoever has seen a turn's canvas is in the history, even if the disk was full for that turn" {
-  with_server(() => {
-    Studio { quilt, cora, ana, .. } = open_studio(one_day_turns)
-    first = ask(ana, quilt, 0, 0, days(1, 9))
-    set_disk_fault(:full)
-    wait(day)
-    has_seen = ana.get("{quilt}/tiles/0/0/canvas").status() == 200
-    wait(day)
-    set_disk_fault(:ok)
-    wait(10m)
-    expect ana.delete(first).status() == 204
-    expect has_seen == history(cora, quilt).has(first)
-  })
-}
-
-test "a canvas is shown only for a turn that's saved as open, so no outage can erase it" {
-  (first_day, job_is_late, disk_is_full) = (each(0, 1), each(false, true), each(false, true))
-  with_server(() => {
-    Studio { quilt, cora, ana, .. } = open_studio()
-    first = ask(ana, quilt, 0, 0, days(first_day, 20))
-    if disk_is_full { set_disk_fault(:full, optional: true) }
-    if job_is_late { move_clock(day) } else { wait(day) }
-    can_be_open = first_day == 0 or not disk_is_full
-    expect ana.get("{quilt}/tiles/0/0/canvas").status() == if can_be_open { 200 } else { 507 }
-
-    power_loss()
-    set_disk_fault(:ok)
-    wait(day * 3)
-    start([])
-    wait(1m)
-    expect cora.get(first).text_at("status") == if can_be_open { "missed" } else { "booked" }
-  })
-}
-
-test "a turn that's withdrawn as its artist is removed goes into the history once" {
-  with_server(() => {
-    Studio { quilt, cora, ana, .. } = open_studio(one_day_turns)
-    first = ask(ana, quilt, 0, 0)
-    replies = simulate(only: [], () => tasks.map_index(2, i => {
-      if i == 0 { ana.delete(first) } else { cora.delete("{quilt}/artists/ana") }
-    }))
-
-    expect replies.map(reply => reply.status()) is [204, 204] | [404, 204]
-    expect history(cora, quilt) == [first]
   })
 }
 
@@ -988,84 +751,6 @@ test "whatever fails, more days and the shift that they cause are saved together
   })
 }
 
-test "a turn begins no sooner after waiting and a restart, unless its artist sends free days again" {
-  (sent, status, booked) =
-    each((none, 0, [20, 21]), (some(21), 200, [3, 4]), (some(0), 400, [20, 21]))
-  with_server(() => {
-    Studio { quilt, ana, bia, caio, .. } = open_studio(one_row)
-    (first, second) = (ask(ana, quilt, 0, 0, days(18, 19)), ask(bia, quilt, 1, 0, days(0, 21)))
-    expect ana.delete(first).status() == 204
-    expect standing(bia, second) == "waiting"
-    if sent is some(last) {
-      expect send_free_days(bia, second, days(0, last)).status() == status
-    }
-
-    kill()
-    start([])
-    expect days_in(send_request(caio, quilt, 0, 0, days(1, 2))) == [1, 2]
-    expect days_in(bia.get(second)) == booked
-    expect bia.get(second).json_at("free_days") == json.encode(days(0, 21))
-  })
-}
-
-// Asks for the first tile, and withdraws the turn that opens, this many times.
-fn ask_and_withdraw(artist: TestClient, quilt: Str, times: Int) {
-  for _ in 0..times {
-    expect artist.delete(ask(artist, quilt, 0, 0, days(0, 1))).status() == 204
-  }
-}
-
-fn history_size(viewer: TestClient, quilt: Str) -> Int {
-  var size = 0, cursor = ""
-  loop {
-    page = viewer.get("{quilt}/history?from={cursor.percent_encode()}")
-    size += page.int_at("requests.size")
-    if not page.body.contains(`"next":`) { return size }
-    cursor = page.text_at("next")
-  }
-}
-
-test "an artist with 1,000 unfinished requests in a quilt's history can't ask there again" {
-  set_time_limit(120s)
-  with_server(() => {
-    Studio { quilt, cora, ana, bia, .. } =
-      open_studio(Settings { rows: 1, starts: [at(2, 0), at(0, 0)] })
-    booked = ask(ana, quilt, 2, 0, days(2, 3))
-    ask_and_withdraw(ana, quilt, 1_000)
-    before = cora.get("{quilt}/requests").body
-    refused = send_request(ana, quilt, 0, 0, days(0, 1))
-    expect refused.status() == 409 and refused.text_at("error") == "history_full"
-    expect cora.get("{quilt}/requests").body == before
-
-    other = create_quilt(cora)
-    expect cora.put("{other}/artists/ana", "").status() == 204
-    expect send_request(bia, quilt, 0, 0, days(9, 10)).status() == 201
-    expect send_request(ana, other, 0, 0).status() == 201
-
-    wait(day * 2)
-    expect hand_in(ana, "{quilt}/tiles/2/0").status() == 204
-    expect standing(ana, booked) == "finished on (2, 0) for day 2"
-    expect cora.delete("{quilt}/artists/ana").status() == 204
-    expect cora.put("{quilt}/artists/ana", "").status() == 204
-    kill()
-    start([])
-    expect refusal(send_request(ana, quilt, 0, 0)) == (409, "history_full")
-    expect history_size(ana, quilt) == 1_001
-  })
-}
-
-test "a miss that the late job hasn't saved yet counts toward a full history" {
-  set_time_limit(120s)
-  with_server(() => {
-    Studio { quilt, ana, .. } = open_studio(one_row)
-    ask_and_withdraw(ana, quilt, 999)
-    last = ask(ana, quilt, 0, 0)
-    move_clock(day * 2)
-    expect refusal(send_request(ana, quilt, 0, 0)) == (409, "history_full")
-    expect standing(ana, last) == "open on (0, 0) for day 0"  // So the job hasn't run.
-  })
-}
-
 // Leaves a second quilt with one tile that's approved, and one that's handed in.
 fn set_up_reviews(name: Str, curator: TestClient, artist: TestClient, painter: TestClient) {
   quilt = create_quilt(curator, Settings { ..reviewed, title: name, starts: [at(2, 0), at(0, 0)] })
@@ -1124,19 +809,6 @@ test "no sequence of requests breaks a rule or gets a 500" (seed: request_search
   request_search.run(with_server, seed, set_up_customer)
 }
 
-test "the history goes by when a request was made, and not by when it ended" {
-  with_server(() => {
-    Studio { quilt, cora, ana, bia, .. } =
-      open_studio(Settings { rows: 1, starts: [at(2, 0), at(0, 0)] })
-    (first, second) = (ask(ana, quilt, 0, 0, days(0, 1)), ask(bia, quilt, 2, 0, days(0, 1)))
-    expect hand_in(bia, "{quilt}/tiles/2/0").status() == 204
-    expect history(cora, quilt) == [second]
-    wait(day * 2)
-    expect standing(cora, first) == "missed on (0, 0) for day 0"
-    expect history(cora, quilt) == [second, first]
-  })
-}
-
 test "a tile beside the only artist's needs a new artist, even if they leave and come back" {
   with_server(() => {
     cora = sign_up("cora")
@@ -1151,41 +823,5 @@ test "a tile beside the only artist's needs a new artist, even if they leave and
     expect refusal(send_request(ana, quilt, 1, 0, days(0, 1))) == (409, "no_tile_left")
     _ = add_artist(cora, quilt, "bia")
     expect cora.get("{quilt}/forecast").json_at("needs_new_artist") == "[]"
-  })
-}
-
-test "a turn that's put off doesn't close in an old hole, and waits until that's claimed" {
-  ring = Settings { rows: 3, starts: [at(1, 0), at(0, 1), at(2, 1), at(1, 2)] }
-  with_server(() => {
-    Studio { quilt, cora, ana, bia, caio } = open_studio(ring)
-    (top, center) = (ask(ana, quilt, 1, 0, days(4, 5)), ask(bia, quilt, 1, 1, days(6, 7)))
-    sides = [(0, 1), (2, 1), (1, 2)].map(((x, y)) => ask(caio, quilt, x, y, days(20, 25)))
-    expect [top, center].map(it => days_in(cora.get(it))) == [[4, 5], [6, 7]]
-    expect sides.map(it => days_in(cora.get(it))) == [[20, 21], [22, 23], [24, 25]]
-    before = caio.get("{quilt}/requests").body
-
-    expect bia.delete(center).status() == 204
-    expect cora.get("{quilt}/forecast").json_at("holes") == `[{"x":1,"y":1}]`
-    expect send_free_days(ana, top, days(5, 6)).text_at("status") == "waiting"
-    expect cora.get("{quilt}/forecast").json_at("holes") == "[]"
-
-    dan = add_artist(cora, quilt, "dan")
-    expect days_in(send_request(dan, quilt, 1, 1, days(0, 29))) == [26, 27]
-    expect days_in(ana.get(top)) == [5, 6]
-    expect caio.get("{quilt}/requests").body == before
-  })
-}
-
-test "a full history is refused after a bad region or free day, and before anything else" {
-  set_time_limit(120s)
-  with_server(() => {
-    Studio { quilt, ana, bia, .. } = open_studio(one_row)
-    ask_and_withdraw(ana, quilt, 1_000)
-    _ = ask(bia, quilt, 0, 0)
-    expect hand_in(bia, "{quilt}/tiles/0/0").status() == 204
-    expect send_request(ana, quilt, 3, 0).status() == 400
-    expect send_request(ana, quilt, 1, 0, [on_day(367)]).status() == 400
-    expect refusal(send_request(ana, quilt, 1, 0, [on_day(0)])) == (409, "history_full")
-    expect refusal(send_request(ana, quilt, 0, 0, days(0, 1))) == (409, "history_full")
   })
 }
