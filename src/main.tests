@@ -1,5 +1,4 @@
 // The scenes that have no topic's file in scenes/.
-import json
 import tasks
 import time
 import server/access_test { Customer }
@@ -9,157 +8,12 @@ import server/two_worlds
 import ./grid { Region }
 import ./scenes/helpers {
   Settings, Studio, add_artist, approve, ask, ask_in, at, blank_canvas, blue_tile,
-  canvas_with_left_strip, create_quilt, days, days_in, give_until, hand_in, history, on_day,
-  one_row, open_studio, ppm, red_tile, refusal, reviewed, send_back, send_free_days, send_request,
-  set_last_day, sign_up, sketch, standing, top_row, with_server,
+  canvas_with_left_strip, create_quilt, days, give_until, hand_in, history, on_day, one_row,
+  open_studio, red_tile, refusal, reviewed, send_back, send_free_days, send_request, sign_up,
+  sketch, standing, top_row, with_server,
 }
 
 with scenarios
-
-test "an artist sees the facing strips of finished neighbors, and only during their turn" {
-  with_server(() => {
-    Studio { quilt, ana, bia, caio, .. } = open_studio()
-    _ = (ask(ana, quilt, 0, 0), ask(bia, quilt, 1, 0), ask(ana, quilt, 1, 1))
-    expect ana.get("{quilt}/tiles/0/0/canvas").bytes() == blank_canvas
-    expect hand_in(ana, "{quilt}/tiles/0/0").status() == 204
-    expect bia.get("{quilt}/tiles/1/0/canvas").status() == 403
-
-    wait(day * 2)
-    expect ana.get("{quilt}/tiles/1/0/canvas").status() == 403
-    expect bia.get("{quilt}/tiles/1/0/canvas").bytes()
-      == sketch([".....", "c....", "f....", "i....", "....."])
-    on_canvas = sketch([".....", "cjkl.", "fmno.", "ipqr.", "....."])
-    expect hand_in(bia, "{quilt}/tiles/1/0", on_canvas).status() == 204
-    expect ana.get("{quilt}/tiles/0/0/canvas").status() == 403
-
-    wait(day * 2)
-    expect ana.get("{quilt}/tiles/1/1/canvas").bytes()
-      == sketch([".pqr.", ".....", ".....", ".....", "....."])
-    expect hand_in(ana, "{quilt}/tiles/1/1", sketch(["123", "456", "789"])).status() == 204
-    _ = ask(caio, quilt, 0, 1)
-    expect caio.get("{quilt}/tiles/0/1/canvas").bytes()
-      == sketch([".ghi.", "....1", "....4", "....7", "....."])
-  })
-}
-
-test "a canvas has just the strips of all four neighbors, at any size, and from its own quilt" {
-  (size, width) = each((4, 1), (5, 2), (12, 3), (64, 4))
-  around = [(1, 0), (0, 1), (2, 1), (1, 2)]
-  starts = around.map(((x, y)) => at(x, y))
-  settings = Settings { rows: 3, starts, turn_days: 3, tile_size: size, strip_width: width }
-  with_server(() => {
-    Studio { quilt, cora, ana, bia, .. } = open_studio(settings)
-    twin = create_quilt(cora, settings)
-    for name in ["ana", "bia"] { expect cora.put("{twin}/artists/{name}", "").status() == 204 }
-
-    // A pixel's color is its place in the picture, and the number of its quilt.
-    for number, path in [quilt, twin] {
-      for done, (column, row) in around {
-        // The last side would enclose the middle, so Bia claims that first, for later.
-        if done == 3 { _ = ask(bia, path, 1, 1, days(3, 11)) }
-        _ = ask(ana, path, column, row)
-        file = ppm(size, size, (x, y) => [u8(column * size + x), u8(row * size + y), u8(number)])
-        expect hand_in(ana, "{path}/tiles/{column}/{row}", file).status() == 204
-      }
-    }
-
-    wait(day * 3)
-    canvas_size = size + 2 * width
-    for number, path in [quilt, twin] {
-      expected = ppm(canvas_size, canvas_size, (x, y) => {
-        (left, top) = (size - width + x, size - width + y)
-        is_drawn = around.any(((column, row)) => column == left / size and row == top / size)
-        if is_drawn { [u8(left), u8(top), u8(number)] } else { [128, 128, 128] }
-      })
-
-      expect bia.get("{path}/tiles/1/1/canvas").bytes() == expected
-      painted = ppm(canvas_size, canvas_size, (x, y) => [u8(x), u8(y), 9])
-      expect hand_in(bia, "{path}/tiles/1/1", painted).status() == 204
-      expect cora.get("{path}/tiles/1/1").bytes()
-        == ppm(size, size, (x, y) => [u8(width + x), u8(width + y), 9])
-    }
-  })
-}
-
-test "an open turn shows nothing in another quilt" {
-  with_server(() => {
-    Studio { quilt, cora, ana, bia, .. } = open_studio()
-    twin = create_quilt(cora)
-    for name in ["ana", "bia"] { expect cora.put("{twin}/artists/{name}", "").status() == 204 }
-    for path in [quilt, twin] {
-      _ = ask(ana, path, 0, 0)
-      expect hand_in(ana, "{path}/tiles/0/0").status() == 204
-    }
-
-    _ = ask(bia, quilt, 1, 0)
-    expect [quilt, twin].map(path => bia.get("{path}/tiles/1/0/canvas").status()) == [200, 403]
-  })
-}
-
-test "a tile is taken once, from its artist, at the right size and in time" {
-  with_server(() => {
-    Studio { quilt, cora, ana, bia, .. } = open_studio()
-    (first, _) = (ask(ana, quilt, 0, 0), ask(bia, quilt, 1, 0))
-    for other in [bia, cora] { expect hand_in(other, "{quilt}/tiles/0/0").status() == 403 }
-    expect hand_in(ana, "{quilt}/tiles/0/0", sketch(["abc", "def"])).status() == 400
-    expect ana.put("{quilt}/tiles/0/0", "not a picture", :text).status() == 400
-    expect hand_in(ana, "{quilt}/tiles/0/0").status() == 204
-    expect hand_in(ana, "{quilt}/tiles/0/0").status() == 403
-    expect ana.get(first).text_at("status") == "finished" and ana.delete(first).status() == 409
-
-    expect hand_in(bia, "{quilt}/tiles/1/0").status() == 403
-    wait(day * 4)
-    expect hand_in(bia, "{quilt}/tiles/1/0").status() == 403
-  })
-}
-
-test "a tile that's handed in as the curator withdraws it is either finished or released" {
-  with_server(() => {
-    Studio { quilt, cora, ana, .. } = open_studio()
-    first = ask(ana, quilt, 0, 0)
-    replies = simulate(only: [], () => tasks.map_index(2, i => {
-      if i == 0 { hand_in(ana, "{quilt}/tiles/0/0") } else { cora.delete(first) }
-    }))
-
-    expect replies.map(reply => reply.status()) is [204, 409] | [403, 204]
-  })
-}
-
-test "whatever fails, an acknowledged tile is kept, and a retry saves one that wasn't" {
-  with_server(() => {
-    Studio { quilt, ana, bia, .. } = open_studio()
-    first = ask(ana, quilt, 0, 0)
-    sender = ana.with_header("idempotency-key", "corner")
-    reply = simulate(() => hand_in(sender, "{quilt}/tiles/0/0"))
-    if reply.end is :status(204) { expect ana.get(first).text_at("status") == "finished" }
-
-    expect hand_in(sender, "{quilt}/tiles/0/0").status() == 204
-    _ = ask(bia, quilt, 0, 1)
-    expect bia.get("{quilt}/tiles/0/1/canvas").bytes().contains("ggghhhiii")
-  })
-}
-
-test "only the curator sees whole tiles and the picture" {
-  with_server(() => {
-    Studio { quilt, cora, ana, bia, caio } = open_studio()
-    for (artist, x, y, rows) in [
-      (ana, 0, 0, ["abc", "def", "ghi"]),
-      (bia, 1, 0, ["jkl", "mno", "pqr"]),
-      (caio, 1, 1, ["123", "456", "789"]),
-    ] {
-      _ = ask(artist, quilt, x, y)
-      expect hand_in(artist, "{quilt}/tiles/{x}/{y}", sketch(rows)).status() == 204
-    }
-
-    expect cora.get("{quilt}/tiles/0/0").bytes() == sketch(["abc", "def", "ghi"])
-    expect cora.get("{quilt}/tiles/0/1").status() == 404
-    expect cora.get("{quilt}/picture").bytes()
-      == sketch(["abcjkl...", "defmno...", "ghipqr...", "...123...", "...456...", "...789..."])
-    for path in ["tiles/0/0", "tiles/1/0", "picture"] {
-      expect ana.get("{quilt}/{path}").status() == 403
-    }
-  })
-}
 
 // This tries every word of the scene in every input of every route, so keep the scene's words few.
 test "no route tells an artist what lies beyond the strip" {
@@ -553,116 +407,6 @@ test "a tile that's rejected in the last moment of its review shows no strip aft
   })
 }
 
-test "a turn that's given more days shows them everywhere, and is handed in on its new last day" {
-  with_server(() => {
-    Studio { quilt, cora, ana, .. } = open_studio(one_row)
-    first = ask(ana, quilt, 0, 0, days(0, 1))
-    given = give_until(cora, first, 3)
-    expect (given.status(), given.text_at("status"), days_in(given)) == (200, "open", [0, 3])
-    expect given.text_at("turn.deadline") == "{on_day(4)}T03:00:00.000Z"
-    expect given.json_at("free_days") == json.encode(days(0, 1))
-    expect ana.get("{quilt}/requests").json_at("requests") == "[{given.body}]"
-    expect days_in(ana.get("{quilt}/tiles"), "tiles.0") == [0, 3]
-
-    kill()
-    start([])
-    wait(day * 3)
-    expect ana.get("{quilt}/tiles/0/0/canvas").status() == 200
-    expect hand_in(ana, "{quilt}/tiles/0/0").status() == 204
-    ended = ana.get("{quilt}/history")
-    expect ended.text_at("requests.0.status") == "finished"
-    expect days_in(ended, "requests.0.turn") == [0, 3]
-  })
-}
-
-test "a turn is missed at its new deadline, and the next artist gets the usual days" {
-  with_server(() => {
-    Studio { quilt, cora, ana, bia, .. } = open_studio(one_row)
-    (first, second) = (ask(ana, quilt, 0, 0, days(0, 1)), ask(bia, quilt, 0, 0, days(9, 12)))
-    expect standing(bia, second) == "waiting"
-    expect give_until(cora, first, 3).status() == 200
-    wait(day * 3 + 17h + 58m)  // It's now just before the midnight that ends day 3.
-    expect standing(ana, first) == "open on (0, 0) for day 0"
-    wait(3m)
-    expect standing(ana, first) == "missed on (0, 0) for day 0"
-    expect days_in(ana.get(first)) == [0, 3]
-    expect standing(bia, second) == "booked on (0, 0) for day 9"
-    expect days_in(bia.get(second)) == [9, 10]
-    expect refusal(give_until(cora, first, 5)) == (409, "not_open")
-  })
-}
-
-test "a last day is a date, never moves earlier, and moves at most 14 days in all" {
-  with_server(() => {
-    Studio { quilt, cora, ana, .. } = open_studio(one_row)
-    first = ask(ana, quilt, 0, 0, days(0, 1))
-    before = ana.get(first).body
-    unchanged = give_until(cora, first, 1)
-    expect unchanged.status() == 200 and unchanged.body == before
-    for last_day in [0, 16] { expect give_until(cora, first, last_day).status() == 400 }
-    for text in ["soon", "", "2027-02-30", "2027-03-04T00:00:00Z", "0001-01-01", "9999-12-31"] {
-      expect set_last_day(cora, first, text).status() == 400
-    }
-
-    for body in ["", `{}`, `{"last_day":null}`, `{"last_day":3}`] {
-      expect cora.put("{first}/last-day", body).status() == 400
-    }
-
-    expect ana.get(first).body == before
-    expect [8, 15, 14, 16].map(it => give_until(cora, first, it).status()) == [200, 200, 400, 400]
-    expect days_in(ana.get(first)) == [0, 15]
-  })
-}
-
-test "only the curator gives more days, and only to a turn that's open" {
-  with_server(() => {
-    Studio { quilt, cora, ana, bia, caio } = open_studio(one_row)
-    (first, second) = (ask(ana, quilt, 0, 0, days(0, 1)), ask(bia, quilt, 0, 0, days(9, 10)))
-    (third, unknown) = (ask(caio, quilt, 1, 0), "{quilt}/requests/unknown")
-    expect [second, third].map(it => cora.get(it).text_at("status")) == ["waiting", "booked"]
-    before = cora.get("{quilt}/requests").body
-    for text in ["{on_day(3)}", "soon"] {
-      for request in [first, second, unknown] {
-        expect refusal(set_last_day(ana, request, text)) == (403, "curator_only")
-      }
-
-      expect set_last_day(cora, unknown, text).status() == 404
-      for request in [second, third] {
-        expect refusal(set_last_day(cora, request, text)) == (409, "not_open")
-      }
-    }
-
-    expect give_until(cora, first, 16).status() == 400
-    expect cora.get("{quilt}/requests").body == before
-    expect hand_in(ana, "{quilt}/tiles/0/0").status() == 204
-    expect refusal(give_until(cora, first, 3)) == (409, "not_open")
-  })
-}
-
-test "a tile that's sent back can be given more days, and its review follows them" {
-  with_server(() => {
-    Studio { quilt, cora, ana, .. } = open_studio(reviewed)
-    first = ask(ana, quilt, 0, 0, days(0, 1))
-    wait(day)
-    expect hand_in(ana, "{quilt}/tiles/0/0", red_tile).status() == 204
-    expect refusal(give_until(cora, first, 4)) == (409, "not_open")
-    expect send_back(cora, first, "Wrong file").status() == 200
-    given = give_until(cora, first, 4)
-    expect (given.status(), given.text_at("note")) == (200, "Wrong file")
-    expect given.text_at("turn.review_until") == "{on_day(6)}"
-
-    wait(day * 2)
-    expect hand_in(ana, "{quilt}/tiles/0/0", red_tile).status() == 204
-    wait(day)
-    expect send_back(cora, first, "Too dark").text_at("status") == "open"
-    expect hand_in(ana, "{quilt}/tiles/0/0", blue_tile).status() == 204
-    wait(day * 2)
-    expect ana.get(first).text_at("status") == "handed_in"
-    wait(day)
-    expect ana.get(first).text_at("status") == "finished"
-  })
-}
-
 test "the forecast takes a turn as due by its new dates" {
   (columns, before, after) = each(
     (3, ("pace", 5, `{"tiles":1,"days":2}`), ("pace", 11, `{"tiles":1,"days":4}`)),
@@ -677,77 +421,6 @@ test "the forecast takes a turn as due by its new dates" {
       expect (forecast.text_at("basis"), forecast.json_at("pace")) == (basis, pace)
       expect forecast.text_at("complete_on") == "{on_day(complete_on)}"
     }
-  })
-}
-
-test "whether a turn can be given more days goes by the clock, even if the job is late" {
-  with_server(() => {
-    Studio { quilt, cora, ana, bia, .. } =
-      open_studio(Settings { rows: 1, starts: [at(1, 0), at(0, 0)] })
-    (first, second) = (ask(ana, quilt, 0, 0), ask(bia, quilt, 1, 0))
-    move_clock(day * 2)
-    expect refusal(give_until(cora, first, 3)) == (409, "not_open")
-    expect standing(bia, second) == "booked on (1, 0) for day 2"  // So the job hasn't run.
-    expect days_in(give_until(cora, second, 4)) == [2, 4]
-    expect standing(ana, first) == "missed on (0, 0) for day 0"
-  })
-}
-
-test "days that are given in the last moment save the turn, and its neighbor doesn't open" {
-  with_server(() => {
-    // Bia has a starting tile, so her turn would open whatever became of Ana's.
-    Studio { quilt, cora, ana, bia, .. } =
-      open_studio(Settings { rows: 1, starts: [at(1, 0), at(0, 0)] })
-    (first, second) = (ask(ana, quilt, 0, 0), ask(bia, quilt, 1, 0))
-    midnight = time.parse(ana.get(first).text_at("turn.deadline")) else panic("it's a time")
-    wait(midnight - 500ms - Clock.now())
-
-    // Bia asks for her canvas after midnight, while the new last day is still being saved.
-    set_disk_fault(:slow(2s))
-    replies = tasks.map_index(2, i => {
-      if i == 0 { return give_until(cora, first, 2) }
-      wait(1s)
-      bia.get("{quilt}/tiles/1/0/canvas")
-    })
-
-    expect replies.map(reply => reply.status()) == [200, 403]
-    wait(1m)
-    expect [first, second].map(it => standing(cora, it))
-      == ["open on (0, 0) for day 0", "booked on (1, 0) for day 3"]
-  })
-}
-
-test "when two last days are given as the tile is handed in, the latest that was accepted stands" {
-  with_server(() => {
-    Studio { quilt, cora, ana, .. } = open_studio(one_row)
-    first = ask(ana, quilt, 0, 0)
-    replies = simulate(only: [], () => tasks.map_index(3, i => match i {
-      0 => give_until(cora, first, 3)
-      1 => give_until(cora, first, 5)
-      else => hand_in(ana, "{quilt}/tiles/0/0")
-    }))
-
-    ended = ana.get(first)
-    expect ended.text_at("status") == "finished"
-    match replies.map(reply => reply.status()) {
-      [200 | 400 | 409, 200, 204] => expect days_in(ended) == [0, 5]
-      [200, 409, 204] => expect days_in(ended) == [0, 3]
-      other => expect other == [409, 409, 204] and days_in(ended) == [0, 1]
-    }
-  })
-}
-
-test "whatever fails, more days and the shift that they cause are saved together or not at all" {
-  with_server(() => {
-    Studio { quilt, cora, ana, bia, .. } = open_studio(one_row)
-    (first, second) = (ask(ana, quilt, 0, 0), ask(bia, quilt, 1, 0))
-    reply = simulate(() => give_until(cora, first, 3))
-    found = [first, second].map(it => days_in(cora.get(it)))
-    expect found == [[0, 3], [4, 5]]
-      or (found == [[0, 1], [2, 3]] and reply.end is not :status(200))
-
-    expect give_until(cora, first, 3).status() == 200
-    expect [first, second].map(it => days_in(cora.get(it))) == [[0, 3], [4, 5]]
   })
 }
 
