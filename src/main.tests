@@ -1,441 +1,15 @@
-// The scenes that have no topic's file in scenes/.
-import tasks
-import time
+// Searches that try every route. The scenes about each topic are in scenes/.
 import server/access_test { Customer }
 import server/request_search
-import server/scenarios { TestClient, as_user, day, kill, move_clock, set_disk_fault, start, wait }
+import server/scenarios { TestClient }
 import server/two_worlds
 import ./grid { Region }
 import ./scenes/helpers {
-  Settings, Studio, add_artist, approve, ask, ask_in, at, blank_canvas, blue_tile,
-  canvas_with_left_strip, create_quilt, days, give_until, hand_in, history, on_day, one_row,
-  open_studio, red_tile, refusal, reviewed, send_back, send_free_days, send_request, sign_up,
-  sketch, standing, top_row, with_server,
+  Settings, add_artist, approve, ask, ask_in, at, create_quilt, days, give_until, hand_in, on_day,
+  reviewed, send_back, send_free_days, sign_up, sketch, with_server,
 }
 
 with scenarios
-
-// This tries every word of the scene in every input of every route, so keep the scene's words few.
-test "no route tells an artist what lies beyond the strip" {
-  set_time_limit(5m)
-  two_worlds.run(with_server, worlds => {
-    cora = sign_up("cora")
-    quilt = create_quilt(cora)
-    (ana, bia) = (add_artist(cora, quilt, "ana"), add_artist(cora, quilt, "bia"))
-    _ = ask(ana, quilt, 0, 0, days(0, 1))
-    _ = worlds.secretly_either(
-      owner: cora,
-      outsiders: [bia],
-      () => hand_in(ana, "{quilt}/tiles/0/0", sketch(["abc", "def", "ghi"])),
-      () => hand_in(ana, "{quilt}/tiles/0/0", sketch(["12c", "34f", "56i"])),
-    )
-    request = ask(bia, quilt, 1, 0, days(0, 1))
-    _ = send_free_days(bia, request, [])
-    _ = give_until(bia, request, 1)
-    _ = approve(bia, request)
-    _ = send_back(bia, request, "Rio")
-    expect bia.get("{quilt}/tiles/1/0/canvas").status() == 200
-    worlds.also_get(["{quilt}/tiles/0/0", "{quilt}/tiles/1/0/canvas", "{quilt}/tiles/0/1/canvas"])
-  })
-}
-
-test "the curator's forecast moves back when a deadline is missed" {
-  with_server(() => {
-    Studio { quilt, cora, ana, bia, caio } = open_studio()
-    expect ana.get("{quilt}/forecast").status() == 403
-    expect cora.get("{quilt}/forecast").json_at("complete_on") == "null"
-    _ = (ask(ana, quilt, 0, 0), ask(bia, quilt, 1, 0), ask(caio, quilt, 0, 0))
-    expect cora.get("{quilt}/forecast").body
-      == `{"basis":"pace","complete_on":"2027-03-12","pace":{"tiles":2,"days":4},`
-        + `"finished":0,"handed_in":0,"open":1,"booked":1,"unclaimed":4,`
-        + `"holes":[],"needs_new_artist":[]}`
-    wait(day * 2)
-    expect cora.get("{quilt}/forecast").text_at("complete_on") == "2027-03-15"
-  })
-}
-
-test "a quilt has no reviews unless it asks for them" {
-  with_server(() => {
-    Studio { quilt, cora, ana, .. } = open_studio()
-    first = ask(ana, quilt, 0, 0)
-    expect ana.get(quilt).int_at("review_days") == 0
-    expect not ana.get(first).contains("review_until")
-    expect hand_in(ana, "{quilt}/tiles/0/0").status() == 204
-    expect ana.get(first).text_at("status") == "finished"
-
-    longest = create_quilt(cora, Settings { turn_days: 3, review_days: 14 })
-    expect cora.get(longest).int_at("review_days") == 14
-  })
-}
-
-// The last build without reviews saved these. Ana has finished (0, 0), and Bia is drawing (1, 0).
-const old_start: [u8] = embed "before_reviews/state.0"
-const old_journal: [u8] = embed "before_reviews/state.1"
-
-test "a quilt that was saved before there were reviews has none" {
-  scenarios.run(
-    main,
-    autostart: false,
-    files: [("data/state.0", old_start), ("data/state.1", old_journal)],
-    () => {
-      move_clock(day * -51)  // It's the day after they were saved.
-      start([])
-
-      // A scene can't check a real password's hash, so Bia uses her session from that data.
-      token = "s_b3efafef6b85681de6e5a4fea2c96103"
-      bia = as_user("bia").with_header("authorization", "Bearer {token}")
-      quilt = "/quilts/{bia.get("/quilts").text_at("drawing.0.id")}"
-      expect bia.get(quilt).int_at("review_days") == 0
-      expect not bia.get("{quilt}/requests").contains("review_until")
-      expect bia.get("{quilt}/tiles/1/0/canvas").bytes() == canvas_with_left_strip("a")
-      expect hand_in(bia, "{quilt}/tiles/1/0").status() == 204
-      expect bia.get("{quilt}/history").text_at("requests.0.status") == "finished"
-    },
-  )
-}
-
-test "a turn isn't booked if its review would last into a neighbor's turn" {
-  with_server(() => {
-    Studio { quilt, ana, bia, .. } =
-      open_studio(Settings { ..reviewed, starts: [at(1, 0), at(0, 0)] })
-    expect standing(bia, ask(bia, quilt, 1, 0, days(5, 6))) == "booked on (1, 0) for day 5"
-    request = ask(ana, quilt, 0, 0, days(2, 3))
-    expect standing(ana, request) == "waiting"
-    moved = send_free_days(ana, request, days(1, 2))
-    expect standing(ana, request) == "booked on (0, 0) for day 1"
-    expect moved.text_at("turn.deadline") == "{on_day(3)}T03:00:00.000Z"
-    expect moved.text_at("turn.review_until") == "{on_day(4)}"
-  })
-}
-
-// Ana hands in a red starting tile on day 0, and Bia is booked beside it. Returns their requests.
-fn begin_review(studio: Studio) -> (Text, Text) {
-  Studio { quilt, ana, bia, .. } = studio
-  (first, second) = (ask(ana, quilt, 0, 0, days(0, 1)), ask_in(bia, quilt, top_row, days(0, 20)))
-  expect standing(ana, first) == "open on (0, 0) for day 0"
-  expect ana.get(first).text_at("turn.review_until") == "{on_day(3)}"
-  expect standing(bia, second) == "booked on (1, 0) for day 4"
-  expect hand_in(ana, "{quilt}/tiles/0/0", red_tile).status() == 204
-  (first, second)
-}
-
-test "a tile that's handed in is still under way, and just the curator sees it" {
-  with_server(() => {
-    studio = open_studio(reviewed)
-    Studio { quilt, cora, ana, bia, .. } = studio
-    (first, _) = begin_review(studio)
-    expect ana.get("{quilt}/requests").text_at("requests.0.status") == "handed_in"
-    expect ana.get("{quilt}/tiles").text_at("tiles.0.status") == "handed_in"
-    expect history(cora, quilt) == []
-
-    expect refusal(ana.get("{quilt}/tiles/0/0/canvas")) == (403, "not_your_turn")
-    expect refusal(hand_in(ana, "{quilt}/tiles/0/0")) == (403, "not_your_turn")
-    expect refusal(send_free_days(ana, first, days(31, 32))) == (409, "turn_is_open")
-    expect cora.get("{quilt}/tiles/0/0").bytes() == red_tile
-    expect cora.get("{quilt}/picture").bytes() == sketch(["RRR......", "RRR......", "RRR......"])
-    for path in ["tiles/0/0", "picture", "tiles/1/0/canvas"] {
-      for artist in [ana, bia] { expect artist.get("{quilt}/{path}").status() == 403 }
-    }
-  })
-}
-
-test "the forecast counts a tile that's handed in apart, and allows for reviews" {
-  with_server(() => {
-    studio = open_studio(reviewed)
-    _ = begin_review(studio)
-    expect studio.cora.get("{studio.quilt}/forecast").body
-      == `{"basis":"pace","complete_on":"2027-03-12","pace":{"tiles":2,"days":8},`
-        + `"finished":0,"handed_in":1,"open":0,"booked":1,"unclaimed":1,`
-        + `"holes":[],"needs_new_artist":[]}`
-  })
-}
-
-test "a tile that nobody decides on is approved when its review ends" {
-  with_server(() => {
-    studio = open_studio(reviewed)
-    Studio { quilt, cora, ana, bia, .. } = studio
-    (first, second) = begin_review(studio)
-    kill()
-    start([])
-    wait(day * 3)
-    expect standing(ana, first) == "handed_in on (0, 0) for day 0"
-    expect bia.get("{quilt}/tiles/1/0/canvas").status() == 403
-
-    // The canvas doesn't wait for a job that's late.
-    if each(false, true) { move_clock(day) } else { wait(day) }
-    expect bia.get("{quilt}/tiles/1/0/canvas").bytes() == canvas_with_left_strip("R")
-    expect standing(ana, first) == "finished on (0, 0) for day 0"
-    expect standing(bia, second) == "open on (1, 0) for day 4"
-    expect history(cora, quilt) == [first]
-  })
-}
-
-test "a tile that's withdrawn during its review is discarded and released" {
-  with_server(() => {
-    studio = open_studio(reviewed)
-    Studio { quilt, cora, ana, bia, .. } = studio
-    (first, second) = begin_review(studio)
-    expect [ana, cora][each(0, 1)].delete([first, "{quilt}/artists/ana"][each(0, 1)]).status()
-      == 204
-    expect history(cora, quilt) == [first]
-    expect standing(cora, first) == "withdrawn on (0, 0) for day 0"
-    expect cora.get("{quilt}/tiles/0/0").status() == 404
-    expect standing(bia, second) == "booked on (0, 0) for day 4"
-  })
-}
-
-test "a tile whose review has ended stays when its artist leaves, even if the job is late" {
-  with_server(() => {
-    studio = open_studio(reviewed)
-    Studio { quilt, cora, ana, .. } = studio
-    (first, _) = begin_review(studio)
-    move_clock(day * 4)
-    expect refusal(ana.delete(first)) == (409, "ended")
-    expect standing(cora, first) == "handed_in on (0, 0) for day 0"  // So the job hasn't run.
-    expect ana.delete("{quilt}/artists/ana").status() == 204
-    expect standing(cora, first) == "finished on (0, 0) for day 0"
-    expect cora.get("{quilt}/tiles/0/0").bytes() == red_tile
-  })
-}
-
-test "an artist may draw elsewhere on their review days, but not on their turn's own" {
-  with_server(() => {
-    Studio { quilt, ana, .. } = open_studio(Settings { ..reviewed, starts: [at(2, 0), at(0, 0)] })
-    first = ask(ana, quilt, 0, 0, days(0, 3))
-    expect hand_in(ana, "{quilt}/tiles/0/0", red_tile).status() == 204
-    second = ask(ana, quilt, 2, 0, days(0, 3))
-    expect standing(ana, second) == "booked on (2, 0) for day 2"
-    wait(day * 2)
-    expect [first, second].map(it => ana.get(it).text_at("status")) == ["handed_in", "open"]
-  })
-}
-
-test "the curator approves a tile that's handed in, once, and no booked turn moves" {
-  with_server(() => {
-    studio = open_studio(reviewed)
-    Studio { quilt, cora, ana, bia, caio } = studio
-    (first, second) = begin_review(studio)
-    for artist in [ana, bia] {
-      expect refusal(approve(artist, first)) == (403, "curator_only")
-    }
-
-    expect approve(cora, "{quilt}/requests/unknown").status() == 404
-    expect refusal(approve(cora, second)) == (409, "not_handed_in")
-    expect standing(ana, first) == "handed_in on (0, 0) for day 0"
-
-    approved = approve(cora, first)
-    expect (approved.status(), approved.text_at("status")) == (200, "finished")
-    expect approved.body == ana.get(first).body and history(ana, quilt) == [first]
-    expect standing(bia, second) == "booked on (1, 0) for day 4"
-    expect refusal(approve(cora, first)) == (409, "not_handed_in")
-    expect refusal(send_request(caio, quilt, 0, 0)) == (409, "no_tile_left")
-  })
-}
-
-test "a tile that's approved as its artist withdraws it is either kept or discarded" {
-  with_server(() => {
-    studio = open_studio(reviewed)
-    Studio { quilt, cora, ana, .. } = studio
-    (first, _) = begin_review(studio)
-    replies = simulate(only: [], () => tasks.map_index(2, i => {
-      if i == 0 { approve(cora, first) } else { ana.delete(first) }
-    }))
-
-    statuses = (replies + [cora.get("{quilt}/tiles/0/0")]).map(reply => reply.status())
-    expect statuses is [200, 409, 200] | [409, 204, 404]
-  })
-}
-
-test "a refusal to send a tile back changes nothing, and an approval is final" {
-  with_server(() => {
-    studio = open_studio(reviewed)
-    Studio { quilt, cora, ana, .. } = studio
-    (first, second) = begin_review(studio)
-    wait(day)
-    before = cora.get("{quilt}/requests").body
-    for note in ["Too dark", ""] {
-      expect refusal(send_back(ana, first, note)) == (403, "curator_only")
-      expect send_back(cora, "{quilt}/requests/unknown", note).status() == 404
-      expect refusal(send_back(cora, second, note)) == (409, "not_handed_in")
-    }
-
-    for note in ["", "a".repeat(501)] { expect send_back(cora, first, note).status() == 400 }
-    expect cora.post("{first}/send-back", `{}`).status() == 400
-    expect cora.get("{quilt}/requests").body == before and not before.contains("note")
-
-    // The second way is that the review ends, though the job is late.
-    if each(true, false) {
-      expect approve(cora, first).status() == 200
-    } else {
-      move_clock(day * 3)
-    }
-
-    expect refusal(send_back(cora, first, "Too dark")) == (409, "not_handed_in")
-    expect cora.get("{quilt}/tiles/0/0").bytes() == red_tile
-  })
-}
-
-test "a tile that's sent back before the deadline can be handed in again, or missed" {
-  with_server(() => {
-    studio = open_studio(reviewed)
-    Studio { quilt, cora, ana, bia, .. } = studio
-    (first, second) = begin_review(studio)
-    turn = ana.get(first).json_at("turn")
-    wait(day)
-    sent = send_back(cora, first, "Wrong file")
-    expect (sent.status(), sent.text_at("status"), sent.text_at("note"))
-      == (200, "open", "Wrong file")
-    expect sent.json_at("turn") == turn and standing(bia, second) == "booked on (1, 0) for day 4"
-    expect cora.get("{quilt}/tiles/0/0").status() == 404
-    expect cora.get("{quilt}/picture").bytes() == sketch([".........", ".........", "........."])
-    expect ana.get("{quilt}/tiles/0/0/canvas").bytes() == blank_canvas
-
-    if each(true, false) {
-      expect hand_in(ana, "{quilt}/tiles/0/0", blue_tile).status() == 204
-      expect approve(cora, first).text_at("status") == "finished"
-      wait(day * 3)
-      expect bia.get("{quilt}/tiles/1/0/canvas").bytes() == canvas_with_left_strip("B")
-    } else {
-      wait(day)
-      expect standing(ana, first) == "missed on (0, 0) for day 0"
-      expect standing(bia, second) == "booked on (0, 0) for day 4"
-    }
-
-    expect ana.get("{quilt}/history").text_at("requests.0.note") == "Wrong file"
-  })
-}
-
-test "a request shows its latest note, which may have 500 characters of any size" {
-  with_server(() => {
-    studio = open_studio(reviewed)
-    Studio { quilt, cora, ana, .. } = studio
-    (first, _) = begin_review(studio)
-    for note in ["光".repeat(500), "?"] {
-      expect send_back(cora, first, note).status() == 200
-      expect hand_in(ana, "{quilt}/tiles/0/0", blue_tile).status() == 204
-      expect ana.get(first).text_at("note") == note
-    }
-  })
-}
-
-test "a tile that's sent back after the deadline is rejected, and offered as a missed one is" {
-  with_server(() => {
-    studio = open_studio(reviewed)
-    Studio { quilt, cora, ana, bia, caio } = studio
-    (first, second) = begin_review(studio)
-    third = send_request(caio, quilt, 0, 0, days(9, 10))
-    expect (third.status(), third.text_at("status")) == (201, "waiting")
-    if each(false, true) { move_clock(day * 2) } else { wait(day * 2) }
-    sent = send_back(cora, first, "Too dark")
-    expect (sent.status(), sent.text_at("status"), sent.text_at("note"))
-      == (200, "rejected", "Too dark")
-    expect standing(ana, first) == "rejected on (0, 0) for day 0"
-    expect sent.text_at("turn.last_day") == "{on_day(1)}"
-    for viewer in [ana, cora] {
-      expect viewer.get("{quilt}/history").json_at("requests") == "[{sent.body}]"
-    }
-
-    expect bia.get(first).status() == 404 and cora.get("{quilt}/tiles/0/0").status() == 404
-    expect standing(bia, second) == "booked on (0, 0) for day 4"
-    expect standing(caio, "{quilt}/requests/{third.text_at("id")}") == "waiting"
-    expect refusal(approve(cora, first)) == (409, "not_handed_in")
-    expect send_request(ana, quilt, 0, 0).status() == 201
-
-    wait(day * 2)
-    expect hand_in(bia, "{quilt}/tiles/0/0", blue_tile).status() == 204
-    expect cora.get("{quilt}/tiles/0/0").bytes() == blue_tile
-  })
-}
-
-test "when a tile is approved, sent back and drawn again at once, its pixels are the last handed in" {
-  with_server(() => {
-    studio = open_studio(reviewed)
-    Studio { quilt, cora, ana, .. } = studio
-    (first, _) = begin_review(studio)
-    replies = simulate(only: [], () => tasks.map_index(3, i => match i {
-      0 => approve(cora, first)
-      1 => send_back(cora, first, "Too dark")
-      else => hand_in(ana, "{quilt}/tiles/0/0", blue_tile)
-    }))
-
-    (status, tile) = (cora.get(first).text_at("status"), cora.get("{quilt}/tiles/0/0"))
-    match replies.map(reply => reply.status()) {
-      [200, 409, 403] => expect status == "finished" and tile.bytes() == red_tile
-      [200, 200, 204] => expect status == "finished" and tile.bytes() == blue_tile
-      [409, 200, 204] => expect status == "handed_in" and tile.bytes() == blue_tile
-      other => expect other == [409, 200, 403] and status == "open" and tile.status() == 404
-    }
-  })
-}
-
-test "whatever fails, a tile is sent back whole or not at all, and a retry spares the next one" {
-  with_server(() => {
-    studio = open_studio(reviewed)
-    Studio { quilt, cora, ana, .. } = studio
-    (first, _) = begin_review(studio)
-    sender = cora.with_header("idempotency-key", "red")
-    reply = simulate(() => send_back(sender, first, "Too dark"))
-    found = (cora.get(first).text_at("status"), cora.get("{quilt}/tiles/0/0").status())
-    expect found == ("open", 404) or (found == ("handed_in", 200) and reply.end is not :status(200))
-
-    expect send_back(sender, first, "Too dark").status() == 200
-    expect hand_in(ana, "{quilt}/tiles/0/0", blue_tile).status() == 204
-    expect send_back(sender, first, "Too dark").status() == 200
-    expect cora.get("{quilt}/tiles/0/0").bytes() == blue_tile
-  })
-}
-
-test "a tile that's rejected in the last moment of its review shows no strip after midnight" {
-  with_server(() => {
-    // Bia has a starting tile, so her turn opens whatever becomes of Ana's.
-    studio = open_studio(Settings { ..reviewed, starts: [at(1, 0), at(0, 0)] })
-    Studio { quilt, cora, bia, .. } = studio
-    (first, _) = begin_review(studio)
-    midnight = time.parse("{on_day(4)}T03:00:00Z") else panic("it's a time")
-    wait(midnight - 500ms - Clock.now())
-
-    // Bia asks for her canvas after midnight, while the rejection is still being saved.
-    set_disk_fault(:slow(2s))
-    replies = tasks.map_index(2, i => {
-      if i == 0 { return send_back(cora, first, "Too dark") }
-      wait(1s)
-      bia.get("{quilt}/tiles/1/0/canvas")
-    })
-
-    expect replies[0].text_at("status") == "rejected"
-    expect replies[1].bytes() == blank_canvas
-  })
-}
-
-test "the forecast takes a turn as due by its new dates" {
-  (columns, before, after) = each(
-    (3, ("pace", 5, `{"tiles":1,"days":2}`), ("pace", 11, `{"tiles":1,"days":4}`)),
-    (1, ("bookings", 1, `{"tiles":1,"days":2}`), ("bookings", 3, `{"tiles":1,"days":4}`)),
-  )
-  with_server(() => {
-    Studio { quilt, cora, ana, .. } = open_studio(Settings { columns, rows: 1 })
-    first = ask(ana, quilt, 0, 0, days(0, 1))
-    for (last_day, (basis, complete_on, pace)) in [(1, before), (3, after)] {
-      if last_day > 1 { expect give_until(cora, first, last_day).status() == 200 }
-      forecast = cora.get("{quilt}/forecast")
-      expect (forecast.text_at("basis"), forecast.json_at("pace")) == (basis, pace)
-      expect forecast.text_at("complete_on") == "{on_day(complete_on)}"
-    }
-  })
-}
-
-// Leaves a second quilt with one tile that's approved, and one that's handed in.
-fn set_up_reviews(name: Str, curator: TestClient, artist: TestClient, painter: TestClient) {
-  quilt = create_quilt(curator, Settings { ..reviewed, title: name, starts: [at(2, 0), at(0, 0)] })
-  for role in ["artist", "painter"] { _ = curator.put("{quilt}/artists/{name}_{role}", "") }
-  first = ask(artist, quilt, 0, 0)
-  _ = hand_in(artist, "{quilt}/tiles/0/0")
-  second = ask(painter, quilt, 2, 0)
-  _ = hand_in(painter, "{quilt}/tiles/2/0")
-  _ = approve(curator, first)
-  _ = send_back(curator, second, "Too dark for {name}")
-  _ = hand_in(painter, "{quilt}/tiles/2/0")
-}
 
 // A customer is a collective with quilts of its own.
 fn set_up_customer(name: Str) -> Customer {
@@ -468,6 +42,19 @@ fn set_up_customer(name: Str) -> Customer {
   }
 }
 
+// Leaves a second quilt with one tile that's approved, and one that's handed in.
+fn set_up_reviews(name: Str, curator: TestClient, artist: TestClient, painter: TestClient) {
+  quilt = create_quilt(curator, Settings { ..reviewed, title: name, starts: [at(2, 0), at(0, 0)] })
+  for role in ["artist", "painter"] { _ = curator.put("{quilt}/artists/{name}_{role}", "") }
+  first = ask(artist, quilt, 0, 0)
+  _ = hand_in(artist, "{quilt}/tiles/0/0")
+  second = ask(painter, quilt, 2, 0)
+  _ = hand_in(painter, "{quilt}/tiles/2/0")
+  _ = approve(curator, first)
+  _ = send_back(curator, second, "Too dark for {name}")
+  _ = hand_in(painter, "{quilt}/tiles/2/0")
+}
+
 test "each route keeps collectives apart" {
   set_time_limit(5m)
 
@@ -482,19 +69,26 @@ test "no sequence of requests breaks a rule or gets a 500" (seed: request_search
   request_search.run(with_server, seed, set_up_customer)
 }
 
-test "a tile beside the only artist's needs a new artist, even if they leave and come back" {
-  with_server(() => {
+// This tries every word of the scene in every input of every route, so keep the scene's words few.
+test "no route tells an artist what lies beyond the strip" {
+  set_time_limit(5m)
+  two_worlds.run(with_server, worlds => {
     cora = sign_up("cora")
-    quilt = create_quilt(cora, one_row)
-    ana = add_artist(cora, quilt, "ana")
-    _ = ask(ana, quilt, 0, 0)
-    expect hand_in(ana, "{quilt}/tiles/0/0").status() == 204
-    expect cora.get("{quilt}/forecast").json_at("needs_new_artist") == `[{"x":1,"y":0}]`
-
-    expect ana.delete("{quilt}/artists/ana").status() == 204
-    expect cora.put("{quilt}/artists/ana", "").status() == 204
-    expect refusal(send_request(ana, quilt, 1, 0, days(0, 1))) == (409, "no_tile_left")
-    _ = add_artist(cora, quilt, "bia")
-    expect cora.get("{quilt}/forecast").json_at("needs_new_artist") == "[]"
+    quilt = create_quilt(cora)
+    (ana, bia) = (add_artist(cora, quilt, "ana"), add_artist(cora, quilt, "bia"))
+    _ = ask(ana, quilt, 0, 0, days(0, 1))
+    _ = worlds.secretly_either(
+      owner: cora,
+      outsiders: [bia],
+      () => hand_in(ana, "{quilt}/tiles/0/0", sketch(["abc", "def", "ghi"])),
+      () => hand_in(ana, "{quilt}/tiles/0/0", sketch(["12c", "34f", "56i"])),
+    )
+    request = ask(bia, quilt, 1, 0, days(0, 1))
+    _ = send_free_days(bia, request, [])
+    _ = give_until(bia, request, 1)
+    _ = approve(bia, request)
+    _ = send_back(bia, request, "Rio")
+    expect bia.get("{quilt}/tiles/1/0/canvas").status() == 200
+    worlds.also_get(["{quilt}/tiles/0/0", "{quilt}/tiles/1/0/canvas", "{quilt}/tiles/0/1/canvas"])
   })
 }

@@ -193,3 +193,14 @@ pub fn canvas_with_left_strip(letter: Str) -> List<u8> {
 pub fn hand_in(artist: TestClient, tile: Str, file: [u8] = any_tile) -> Reply {
   artist.call_with_bytes("PUT", tile, file)
 }
+
+// Ana hands in a red starting tile on day 0, and Bia is booked beside it. Returns their requests.
+pub fn begin_review(studio: Studio) -> (Text, Text) {
+  Studio { quilt, ana, bia, .. } = studio
+  (first, second) = (ask(ana, quilt, 0, 0, days(0, 1)), ask_in(bia, quilt, top_row, days(0, 20)))
+  expect standing(ana, first) == "open on (0, 0) for day 0"
+  expect ana.get(first).text_at("turn.review_until") == "{on_day(3)}"
+  expect standing(bia, second) == "booked on (1, 0) for day 4"
+  expect hand_in(ana, "{quilt}/tiles/0/0", red_tile).status() == 204
+  (first, second)
+}
