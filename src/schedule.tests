@@ -5,19 +5,39 @@ import ./model
 
 const whole_row = Region { x: 0, y: 0, columns: 4 }
 
-fn at(x: Coordinate) -> Tile { Tile { x, y: 0 } }
+fn at(x: Coordinate, y: Coordinate = 0) -> Tile { Tile { x, y } }
 
-fn only(x: Coordinate) -> Region { Region { x, y: 0 } }
+fn only(x: Coordinate, y: Coordinate = 0) -> Region { Region { x, y } }
 
-// One row of four tiles.
-fn row(starts: [Tile] = [at(0)], turn_days: TurnDays = 2, review_days: ReviewDays = 0) -> Schedule {
-  Schedule(Layout { grid: Grid { columns: 4, rows: 1 }, starts, turn_days, review_days }, 0)
+fn days(first: Day, last: Day) -> List<Day> { List.filled_by(last - first + 1, n => first + n) }
+
+fn quilt_of(
+  columns: Length,
+  rows: Length,
+  starts: [Tile] = [at(0)],
+  turn_days: TurnDays = 2,
+  review_days: ReviewDays = 0,
+) -> Schedule {
+  Schedule(Layout { grid: Grid { columns, rows }, starts, turn_days, review_days }, 0)
 }
 
-// The request's id is the artist's name.
-fn Schedule.ask(edit self, artist: Str, region: Region, first: Day = 0, last: Day = 30) {
-  free_days = List.filled_by(last - first + 1, n => first + n)
-  @add(TileRequest { id: artist, artist, region, free_days })
+// Unless it's given one, the request's id is the artist's name.
+fn Schedule.ask(
+  edit self,
+  artist: Str,
+  region: Region,
+  free_days: [Day] = days(0, 30),
+  id: Str? = none,
+) {
+  @add(TileRequest { id: id else artist, artist, region, free_days })
+}
+
+// Adds a turn on days 300 and 301, which only an earlier build could have booked.
+fn Schedule.with_distant_turn(self, artist: Str, x: Coordinate) -> Schedule {
+  var board = copy @board
+  board.book(at(x), Turn { request_id: artist, artist, days: Days { first: 300, last: 301 } })
+  request = TileRequest { id: artist, artist, region: only(x), free_days: [300, 301] }
+  Schedule { board, requests: @requests + [request] }
 }
 
 // Each tile's artist and first day, with * if its turn is open, ? if it's handed in and ! if it's
@@ -39,7 +59,7 @@ fn Schedule.shown(self) -> Text {
 }
 
 test "each turn opens on its day, once the one before is finished" {
-  var schedule = row()
+  var schedule = quilt_of(4, 1)
   for name in ["ana", "bia", "caio"] { schedule.ask(name, whole_row) }
   expect schedule.shown() == "ana0* bia2 caio4 -"
   expect schedule.finish(at(1)) is none
@@ -50,16 +70,16 @@ test "each turn opens on its day, once the one before is finished" {
 }
 
 test "only the artist who is asking can be booked for today" {
-  var schedule = row()
+  var schedule = quilt_of(4, 1)
   schedule.ask("ana", only(0))
-  schedule.ask("bia", only(1), last: 2)
+  schedule.ask("bia", only(1), days(0, 2))
   expect schedule.shown() == "ana0* - - -"
   _ = schedule.finish(at(0))
   expect schedule.shown() == "ana0! bia1 - -"
 }
 
 test "a missed tile goes to the next in line" {
-  var schedule = row()
+  var schedule = quilt_of(4, 1)
   for name in ["ana", "bia"] { schedule.ask(name, only(0)) }
   expect schedule.begin_day(1) == []
   expect schedule.begin_day(2) is [Ended { outcome: :missed(_, _), .. }]
@@ -69,16 +89,12 @@ test "a missed tile goes to the next in line" {
 test "a released starting tile isn't idle on a day when someone who wants it could begin" (
   seed: u64,
 ) {
-  var rng = random.new(seed), schedule = row()
+  var rng = random.new(seed), schedule = quilt_of(4, 1)
   schedule.ask("ana", only(0))
   for artist in 0..rng.below(6) {
     first = rng.below(2) * rng.below(40) + rng.below(4)
-    schedule.ask(
-      "{artist}",
-      [only(0), only(1), whole_row][rng.below(3)],
-      first,
-      first + 1 + rng.below(6),
-    )
+    region = [only(0), only(1), whole_row][rng.below(3)]
+    schedule.ask("{artist}", region, days(first, first + 1 + rng.below(6)))
   }
 
   wanting = schedule.requests[1..].filter(request => request.region.x == 0)
@@ -95,14 +111,12 @@ test "a released starting tile isn't idle on a day when someone who wants it cou
 }
 
 test "tiles that are released together are offered by row, and then from the left" {
-  starts = [Tile { x: 0, y: 2 }, at(3), at(1)]
-  var schedule = Schedule(Layout { grid: Grid { columns: 4, rows: 3 }, starts, turn_days: 2 }, 0)
-  for artist, tile in starts {
-    schedule.ask("{artist}", Region { x: tile.x, y: tile.y }, first: 27)
-  }
+  starts = [at(0, 2), at(3), at(1)]
+  var schedule = quilt_of(4, 3, starts)
+  for artist, tile in starts { schedule.ask("{artist}", only(tile.x, tile.y), days(27, 30)) }
 
   for (name, first) in [("ana", 5), ("bia", 3), ("caio", 1)] {
-    schedule.ask(name, Region { ..whole_row, rows: 3 }, first, last: 9)
+    schedule.ask(name, Region { ..whole_row, rows: 3 }, days(first, 9))
   }
 
   _ = schedule.withdraw(["0", "1", "2"])
@@ -110,14 +124,14 @@ test "tiles that are released together are offered by row, and then from the lef
 }
 
 test "a clock that's set back changes nothing" {
-  var schedule = row()
+  var schedule = quilt_of(4, 1)
   schedule.ask("ana", only(0))
   expect schedule.begin_day(-5) == []
   expect schedule.board.today == 0 and schedule.shown() == "ana0* - - -"
 }
 
 test "a missed deadline shifts a whole chain of turns, and each keeps its tile" {
-  var schedule = row()
+  var schedule = quilt_of(4, 1)
   for name in ["ana", "bia", "caio"] { schedule.ask(name, whole_row) }
   schedule.ask("davi", only(0))
   _ = schedule.begin_day(2)
@@ -125,16 +139,16 @@ test "a missed deadline shifts a whole chain of turns, and each keeps its tile" 
 }
 
 test "if nobody else wants a missed tile, the turns that depended on it move up" {
-  var schedule = row()
+  var schedule = quilt_of(4, 1)
   for name in ["ana", "bia", "caio"] { schedule.ask(name, whole_row) }
   _ = schedule.begin_day(2)
   expect schedule.shown() == "bia3 caio5 - -"
 }
 
 test "a shifted turn is first in line for its tile, even ahead of an older request" {
-  var schedule = row()
+  var schedule = quilt_of(4, 1)
   schedule.ask("ana", only(0))
-  schedule.ask("bia", only(1), first: 1, last: 2)
+  schedule.ask("bia", only(1), days(1, 2))
   schedule.ask("caio", only(1))
   schedule.change_free_days("bia", [5, 6])
   schedule.ask("davi", only(0))
@@ -144,7 +158,7 @@ test "a shifted turn is first in line for its tile, even ahead of an older reque
 }
 
 test "a turn that can't shift yet keeps its place in line" {
-  var schedule = row()
+  var schedule = quilt_of(4, 1)
   schedule.ask("ana", only(0))
   for name in ["bia", "caio"] { schedule.ask(name, only(1)) }
   _ = schedule.begin_day(2)
@@ -154,7 +168,7 @@ test "a turn that can't shift yet keeps its place in line" {
 }
 
 test "a turn with another finished neighbor doesn't shift" {
-  var schedule = row([at(0), at(2)])
+  var schedule = quilt_of(4, 1, [at(0), at(2)])
   schedule.ask("ana", only(0))
   schedule.ask("bia", only(1))
   schedule.ask("caio", only(2))
@@ -164,7 +178,7 @@ test "a turn with another finished neighbor doesn't shift" {
 }
 
 test "a turn that passed while the server was down is shifted, and not missed" {
-  var schedule = row()
+  var schedule = quilt_of(4, 1)
   for name in ["ana", "bia", "caio"] { schedule.ask(name, whole_row) }
   _ = schedule.finish(at(0))
   expect schedule.begin_day(5) == []
@@ -172,15 +186,15 @@ test "a turn that passed while the server was down is shifted, and not missed" {
 }
 
 test "a turn that began while the server was down opens late" {
-  var schedule = row()
-  schedule.ask("ana", only(0), first: 2)
+  var schedule = quilt_of(4, 1)
+  schedule.ask("ana", only(0), days(2, 30))
   _ = schedule.begin_day(3)
   expect schedule.shown() == "ana2* - - -"
 }
 
 test "a request that can't be met is refused" {
-  var schedule = row()
-  expect schedule.ask("ana", whole_row, first: -3, last: 0) fails :too_few_days
+  var schedule = quilt_of(4, 1)
+  expect schedule.ask("ana", whole_row, days(-3, 0)) fails :too_few_days
   schedule.ask("ana", only(0))
   expect schedule.ask("ana", only(each(0, 1))) fails :no_tile_left
   _ = schedule.finish(at(0))
@@ -188,16 +202,16 @@ test "a request that can't be met is refused" {
 }
 
 test "a waiting request ends once its days or its tiles run out" {
-  var schedule = row()
+  var schedule = quilt_of(4, 1)
   for name in ["ana", "bia"] { schedule.ask(name, only(0)) }
-  schedule.ask("caio", only(3), last: 3)
+  schedule.ask("caio", only(3), days(0, 3))
   _ = schedule.finish(at(0))
   expect schedule.begin_day(1).map(it => (it.request.id, it.outcome)) == [("bia", :unfilled)]
   expect schedule.begin_day(2).map(it => (it.request.id, it.outcome)) == [("caio", :unfilled)]
 }
 
 test "new free days move a turn only if they have to" {
-  var schedule = row()
+  var schedule = quilt_of(4, 1)
   for name in ["ana", "bia", "caio"] { schedule.ask(name, whole_row) }
   expect schedule.change_free_days("ana", [8, 9]) fails :turn_is_open
   expect schedule.change_free_days("bia", [8]) fails :too_few_days
@@ -208,10 +222,10 @@ test "new free days move a turn only if they have to" {
 }
 
 test "new free days that rule out a turn's tile may get another, even today" {
-  var schedule = row([at(0), at(3)])
+  var schedule = quilt_of(4, 1, [at(0), at(3)])
   schedule.ask("ana", only(0))
-  schedule.ask("bia", whole_row, first: 2)
-  schedule.ask("caio", Region { x: 1, y: 0, columns: 3 }, first: 2)
+  schedule.ask("bia", whole_row, days(2, 30))
+  schedule.ask("caio", Region { x: 1, y: 0, columns: 3 }, days(2, 30))
   _ = schedule.withdraw(["bia"])
   expect schedule.shown() == "ana0* caio2 - -"
   schedule.change_free_days("caio", [0, 1])
@@ -219,7 +233,7 @@ test "new free days that rule out a turn's tile may get another, even today" {
 }
 
 test "withdrawing releases the tile" {
-  var schedule = row()
+  var schedule = quilt_of(4, 1)
   for name in ["ana", "bia", "caio"] { schedule.ask(name, whole_row) }
   _ = schedule.withdraw(["bia"])
   expect schedule.shown() == "ana0* caio4 - -"
@@ -228,22 +242,22 @@ test "withdrawing releases the tile" {
 test "a turn is booked at most 28 days ahead, or one turn if that's more" {
   turn_days = each(1..=60)
   first = max(28, turn_days) + 2
-  var schedule = row(turn_days: turn_days)
-  schedule.ask("ana", only(0), first, last: first + turn_days - 1)
+  var schedule = quilt_of(4, 1, turn_days: turn_days)
+  schedule.ask("ana", only(0), days(first, first + turn_days - 1))
   expect schedule.begin_day(1) == [] and schedule.shown() == "- - - -"
   expect schedule.begin_day(2) == [] and schedule.shown() == "ana{first} - - -"
 }
 
 test "a distant request keeps its place in line" {
-  var schedule = row()
-  for name in ["ana", "bia"] { schedule.ask(name, only(0), first: 300, last: 301) }
+  var schedule = quilt_of(4, 1)
+  for name in ["ana", "bia"] { schedule.ask(name, only(0), days(300, 301)) }
   expect schedule.begin_day(271) == [] and schedule.shown() == "- - - -"
   expect schedule.begin_day(272) == [] and schedule.shown() == "ana300 - - -"
 }
 
 test "a turn that would shift too far ahead waits, and holds no tile" {
-  var schedule = row()
-  for name in ["ana", "bia"] { schedule.ask(name, whole_row, first: 1, last: 99) }
+  var schedule = quilt_of(4, 1)
+  for name in ["ana", "bia"] { schedule.ask(name, whole_row, days(1, 99)) }
   schedule.change_free_days("ana", [27, 28])
   expect schedule.shown() == "ana27 - - -"
   schedule.change_free_days("ana", [300, 301])
@@ -251,30 +265,27 @@ test "a turn that would shift too far ahead waits, and holds no tile" {
 }
 
 test "a turn that an earlier build booked far ahead stays booked" {
-  var board = copy row().board
-  board.book(at(0), Turn { request_id: "ana", artist: "ana", days: Days { first: 300, last: 301 } })
-  request = TileRequest { id: "ana", artist: "ana", region: only(0), free_days: [300, 301] }
-  var schedule = Schedule { board, requests: [request] }
-  schedule.ask("bia", whole_row, last: 366)
+  var schedule = quilt_of(4, 1).with_distant_turn("ana", 0)
+  schedule.ask("bia", whole_row, days(0, 366))
   schedule.change_free_days("ana", [5, 6, 300, 301])
   expect schedule.begin_day(1) == [] and schedule.shown() == "ana300 - - -"
 }
 
 test "a turn begins after the review of the neighbor that it depends on" {
-  var schedule = row(review_days: 3)
+  var schedule = quilt_of(4, 1, review_days: 3)
   for name in ["ana", "bia", "caio"] { schedule.ask(name, whole_row) }
   expect schedule.shown() == "ana0* bia5 caio10 -"
 }
 
 test "review days don't bring a distant turn within reach" {
-  var schedule = row(turn_days: 30, review_days: 14)
-  for name in ["ana", "bia"] { schedule.ask(name, whole_row, last: 99) }
+  var schedule = quilt_of(4, 1, turn_days: 30, review_days: 14)
+  for name in ["ana", "bia"] { schedule.ask(name, whole_row, days(0, 99)) }
   expect schedule.begin_day(13) == [] and schedule.shown() == "ana0* - - -"
   expect schedule.begin_day(14) == [] and schedule.shown() == "ana0* bia44 - -"
 }
 
 test "a tile that nobody decides on is approved as of its review's last day, even in an outage" {
-  var schedule = row(review_days: 2)
+  var schedule = quilt_of(4, 1, review_days: 2)
   for name in ["ana", "bia"] { schedule.ask(name, whole_row) }
   expect schedule.finish(at(0)) is none
   schedule.hand_in(at(0))
@@ -287,16 +298,16 @@ test "a tile that nobody decides on is approved as of its review's last day, eve
 }
 
 test "a turn that's handed in keeps its days, until its approval frees them" {
-  var schedule = row(review_days: 2)
+  var schedule = quilt_of(4, 1, review_days: 2)
   schedule.ask("ana", only(0))
-  schedule.ask("bia", only(1), last: 3)
+  schedule.ask("bia", only(1), days(0, 3))
   schedule.hand_in(at(0))
   expect schedule.shown() == "ana0? - - -"
   expect schedule.finish(at(0)) is not none and schedule.shown() == "ana0! bia1 - -"
 }
 
 test "review days don't extend a deadline" {
-  var schedule = row(review_days: 2)
+  var schedule = quilt_of(4, 1, review_days: 2)
   schedule.ask("ana", only(0))
   expect schedule.begin_day(2) is [Ended { outcome: :missed(_, _), .. }]
 }
@@ -304,8 +315,8 @@ test "review days don't extend a deadline" {
 test "a turn gains at most 14 days in all, even if it opened late, and never loses one" {
   turn_days = each(2, 60)
   booked_until = turn_days + 1
-  var schedule = row(turn_days: turn_days)
-  schedule.ask("ana", only(0), first: 2, last: booked_until)
+  var schedule = quilt_of(4, 1, turn_days: turn_days)
+  schedule.ask("ana", only(0), days(2, booked_until))
   _ = schedule.begin_day(3)
   for last_day in [booked_until, booked_until + 1, booked_until + 14] {
     schedule.extend(at(0), last_day)
@@ -321,7 +332,7 @@ test "a turn gains at most 14 days in all, even if it opened late, and never los
 }
 
 test "more days shift a whole chain of turns, and each keeps its tile" {
-  var schedule = row()
+  var schedule = quilt_of(4, 1)
   for name in ["ana", "bia", "caio"] { schedule.ask(name, whole_row) }
   schedule.ask("davi", only(1))
   schedule.extend(at(0), 2)
@@ -330,9 +341,9 @@ test "more days shift a whole chain of turns, and each keeps its tile" {
 
 test "more days shift a neighbor that doesn't depend on the turn, but only if it's in the way" {
   review_days = each(0, 3)
-  var schedule = row([at(0), at(1)], review_days: review_days)
+  var schedule = quilt_of(4, 1, [at(0), at(1)], review_days: review_days)
   schedule.ask("ana", only(0))
-  schedule.ask("bia", only(1), first: 8)
+  schedule.ask("bia", only(1), days(8, 30))
   schedule.extend(at(0), 7 - review_days)
   expect schedule.shown() == "ana0* bia8 - -"
   schedule.extend(at(0), 8 - review_days)
@@ -340,9 +351,9 @@ test "more days shift a neighbor that doesn't depend on the turn, but only if it
 }
 
 test "more days shift their artist's next turn, though not for review days" {
-  var schedule = row([at(0), at(3)], review_days: each(0, 3))
+  var schedule = quilt_of(4, 1, [at(0), at(3)], review_days: each(0, 3))
   schedule.ask("ana", only(0))
-  schedule.add(TileRequest { id: "next", artist: "ana", region: only(3), free_days: [4, 5, 6] })
+  schedule.ask("ana", only(3), days(4, 6), id: "next")
   schedule.extend(at(0), 3)
   expect schedule.shown() == "ana0* - - ana4"
   schedule.extend(at(0), 4)
@@ -350,9 +361,9 @@ test "more days shift their artist's next turn, though not for review days" {
 }
 
 test "a turn that more days leave no room for waits, and can use the days of an early finish" {
-  var schedule = row()
+  var schedule = quilt_of(4, 1)
   schedule.ask("ana", only(0))
-  schedule.ask("bia", only(1), last: 3)
+  schedule.ask("bia", only(1), days(0, 3))
   schedule.extend(at(0), 2)
   expect schedule.shown() == "ana0* - - -"
   if each(true, false) {
@@ -363,8 +374,8 @@ test "a turn that more days leave no room for waits, and can use the days of an 
 }
 
 test "more days push no turn over 28 days ahead" {
-  var schedule = row(turn_days: 20)
-  for name in ["ana", "bia"] { schedule.ask(name, whole_row, last: 99) }
+  var schedule = quilt_of(4, 1, turn_days: 20)
+  for name in ["ana", "bia"] { schedule.ask(name, whole_row, days(0, 99)) }
   schedule.extend(at(0), 28)
   expect schedule.shown() == "ana0* - - -"
   expect schedule.begin_day(1) == [] and schedule.shown() == "ana0* bia29 - -"
@@ -376,84 +387,75 @@ test "a withdrawal doesn't bring another turn forward, on any tile" {
     (whole_row, true, "caio1 bia20 - -"),
     (whole_row, false, "bia20 - - -"),
   )
-  var schedule = row()
-  schedule.ask("ana", only(0), first: 18, last: 19)
-  schedule.ask("bia", region, last: 21)
-  if caio_waits { schedule.ask("caio", only(0), first: 1, last: 2) }
+  var schedule = quilt_of(4, 1)
+  schedule.ask("ana", only(0), days(18, 19))
+  schedule.ask("bia", region, days(0, 21))
+  if caio_waits { schedule.ask("caio", only(0), days(1, 2)) }
   expect schedule.shown() == "ana18 bia20 - -"
   _ = schedule.withdraw(["ana"])
   expect schedule.shown() == shown
 }
 
 test "a shifted request ends once it has no days left as late as its turn's" {
-  var schedule = row()
-  schedule.ask("ana", only(0), first: 18, last: 19)
-  schedule.ask("bia", only(1), last: 21)
+  var schedule = quilt_of(4, 1)
+  schedule.ask("ana", only(0), days(18, 19))
+  schedule.ask("bia", only(1), days(0, 21))
   schedule.change_free_days("ana", [25, 26])
   expect schedule.begin_day(19) == []
   expect schedule.begin_day(20).map(it => (it.request.id, it.outcome)) == [("bia", :unfilled)]
 }
 
+const top = at(1, 0)
+const center = at(1, 1)
+const sides = [at(0, 1), at(2, 1), at(1, 2)]
+
+// The top and the three other sides are starting tiles, and together they enclose the center.
+fn empty_ring() -> Schedule { quilt_of(3, 3, [top] + sides) }
+
 type Trigger = hand_in | missed_deadline | withdrawal | new_free_days | more_days
 
 test "whatever sets off new bookings, they don't close a ring around an unclaimed tile" {
-  grid = Grid { columns: 3, rows: 3 }
-  (north, west, east) = (Tile { x: 1, y: 0 }, Tile { x: 0, y: 1 }, Tile { x: 2, y: 1 })
-  south = Tile { x: 1, y: 2 }
-  var schedule = Schedule(Layout { grid, starts: [north, west, east, south], turn_days: 2 }, 0)
-  for (artist, tile, first) in [
-    ("ana", north, 0),
-    ("bia", west, 4),
-    ("caio", east, 4),
-    ("davi", south, 0),
-    ("eva", north, 0),
-  ] {
-    schedule.ask(artist, Region { x: tile.x, y: tile.y }, first)
-  }
+  var schedule = empty_ring()
+  schedule.ask("ana", only(1, 0))
+  schedule.ask("bia", only(0, 1), days(4, 30))
+  schedule.ask("caio", only(2, 1), days(4, 30))
+  schedule.ask("davi", only(1, 2))
+  schedule.ask("eva", only(1, 0))
 
   // Davi's tile would close the ring. If Ana loses hers, Eva gets it, and so his still would.
   match each(Trigger.all) {
-    :hand_in => expect schedule.finish(north) is not none
+    :hand_in => expect schedule.finish(top) is not none
     :missed_deadline => expect schedule.begin_day(2).size == 1
     :withdrawal => expect schedule.withdraw(["ana"]).size == 1
     :new_free_days => schedule.change_free_days("bia", [8, 9])
-    :more_days => schedule.extend(north, 5)
+    :more_days => schedule.extend(top, 5)
   }
 
   expect schedule.board.turns.size == 3
 }
 
 test "a surrounded tile whose turn more days leave no room for is a hole, until it's booked again" {
-  (north, middle) = (Tile { x: 1, y: 0 }, Tile { x: 1, y: 1 })
-  others: List<Tile> = [Tile { x: 0, y: 1 }, Tile { x: 2, y: 1 }, Tile { x: 1, y: 2 }]
-  grid = Grid { columns: 3, rows: 3 }
-  var schedule = Schedule(Layout { grid, starts: [north] + others, turn_days: 2 }, 0)
-  schedule.ask("ana", Region { x: 1, y: 0 })
-  schedule.ask("bia", Region { x: 1, y: 1 }, last: 3)
-  for artist, tile in others { schedule.ask("{artist}", Region { x: tile.x, y: tile.y }) }
+  var schedule = empty_ring()
+  schedule.ask("ana", only(1, 0))
+  schedule.ask("bia", only(1, 1), days(0, 3))
+  for artist, Tile { x, y } in sides { schedule.ask("{artist}", only(x, y)) }
 
   before = copy schedule.board
-  schedule.extend(north, 2)
-  expect model.holes(grid, schedule.board.turns.keys()) == [middle]
+  schedule.extend(top, 2)
+  expect model.holes(before.layout.grid, schedule.board.turns.keys()) == [center]
   expect_no_hole_from_booking(before, schedule.board)
   schedule.change_free_days("bia", [8, 9])
-  expect schedule.board.turns[middle].artist == "bia"
+  expect schedule.board.turns[center].artist == "bia"
 }
-
-const top = Region { x: 1, y: 0 }
-const center = Region { x: 1, y: 1 }
 
 // Ana has the top of a ring for days 4 and 5, Bia has its center, and Caio has the other three
 // sides from day 20.
-fn ring(first: Day, last: Day, bia_wants: Region = center) -> Schedule {
-  sides: List<Tile> = [Tile { x: 0, y: 1 }, Tile { x: 2, y: 1 }, Tile { x: 1, y: 2 }]
-  grid = Grid { columns: 3, rows: 3 }
-  var schedule = Schedule(Layout { grid, starts: [at(1)] + sides, turn_days: 2 }, 0)
-  schedule.ask("ana", top, 4, 5)
-  schedule.ask("bia", bia_wants, first, last)
+fn booked_ring(first: Day, last: Day, bia_wants: Region = only(1, 1)) -> Schedule {
+  var schedule = empty_ring()
+  schedule.ask("ana", only(1, 0), days(4, 5))
+  schedule.ask("bia", bia_wants, days(first, last))
   for Tile { x, y } in sides {
-    free_days = List.filled_by(6, n => 20 + n)
-    schedule.add(TileRequest { id: "{x}{y}", artist: "caio", region: Region { x, y }, free_days })
+    schedule.ask("caio", only(x, y), days(20, 25), id: "{x},{y}")
   }
 
   expect schedule.ring_shown() == "ana4 bia{first}"
@@ -469,20 +471,20 @@ fn Schedule.ring_shown(self) -> Text {
 
 test "a released tile may enclose a shifted turn's, if that's booked again" {
   (bia_wants, dan_first, shown) = each(
-    (center, 6, "dan7 bia9"),
+    (only(1, 1), 6, "dan7 bia9"),
     // Bia could begin on the top soonest, but then nobody would have the center.
-    (Region { ..top, rows: 2 }, 8, "dan8 bia10"),
+    (Region { x: 1, y: 0, rows: 2 }, 8, "dan8 bia10"),
   )
-  var schedule = ring(6, 15, bia_wants)
-  schedule.ask("dan", top, dan_first, 15)
+  var schedule = booked_ring(6, 15, bia_wants)
+  schedule.ask("dan", only(1, 0), days(dan_first, 15))
   _ = schedule.begin_day(4)
   expect schedule.begin_day(6) is [Ended { outcome: :missed(_, _), .. }]
   expect schedule.ring_shown() == shown
 }
 
 test "a released tile stays unclaimed if the shifted turn that it would enclose has no days left" {
-  var schedule = ring(6, 7)
-  schedule.ask("dan", top, 6, 15)
+  var schedule = booked_ring(6, 7)
+  schedule.ask("dan", only(1, 0), days(6, 15))
   _ = schedule.begin_day(4)
   expect schedule.begin_day(6).map(it => (it.request.id, it.outcome))
     is [("ana", :missed(_, _)), ("bia", :unfilled)]
@@ -490,47 +492,41 @@ test "a released tile stays unclaimed if the shifted turn that it would enclose 
 }
 
 test "someone else may book a shifted turn's tile, so that it can be enclosed" {
-  var schedule = ring(6, 7)
-  for (name, region) in [("dan", top), ("eva", center)] { schedule.ask(name, region, 6, 15) }
+  var schedule = booked_ring(6, 7)
+  for (name, region) in [("dan", only(1, 0)), ("eva", only(1, 1))] {
+    schedule.ask(name, region, days(6, 15))
+  }
+
   _ = schedule.withdraw(["ana"])
   expect schedule.ring_shown() == "dan6 eva8"
 }
 
 test "new free days and an outage may enclose a shifted turn's tile too" {
-  var schedule = ring(6, 30)
+  var schedule = booked_ring(6, 30)
   schedule.change_free_days("ana", [6, 7, 9, 10])
   expect schedule.ring_shown() == "ana6 bia8"
   expect schedule.begin_day(8) == [] and schedule.ring_shown() == "ana9 bia11"
 }
 
 test "a shift doesn't enclose a tile that nobody had, even one that was a hole before" {
-  var schedule = ring(6, 7)
+  var schedule = booked_ring(6, 7)
   _ = schedule.withdraw(["bia"])
   schedule.change_free_days("ana", [5, 6])
   expect schedule.ring_shown() == "- -"
 }
 
 test "a surrounded turn stays when its neighbor is put off, but is still due in time" {
-  var schedule = ring(8, 9)
+  var schedule = booked_ring(8, 9)
   schedule.change_free_days("ana", [5, 6])
   expect schedule.ring_shown() == "ana5 bia8"
 }
 
-fn quilt_of(columns: Length, rows: Length, starts: [Tile] = [at(0)]) -> Schedule {
-  Schedule(Layout { grid: Grid { columns, rows }, starts, turn_days: 2 }, 0)
-}
-
-// The request's id is the tile's place, as in "1,0".
-fn Schedule.ask_for(edit self, artist: Str, x: Coordinate, y: Coordinate, free_days: [Day]) {
-  @add(TileRequest { id: "{x},{y}", artist, region: Region { x, y }, free_days })
-}
-
 test "nobody else moves when a turn is moved earlier" {
   var schedule = quilt_of(2, 2)
-  schedule.ask("ana", only(0), 4, 5)
-  schedule.ask("dan", Region { x: 0, y: 1 }, 0, 19)
-  schedule.ask("caio", Region { x: 1, y: 1 }, 6, 9)
-  schedule.ask("bia", only(1), 6, 7)
+  schedule.ask("ana", only(0), days(4, 5))
+  schedule.ask("dan", only(0, 1), days(0, 19))
+  schedule.ask("caio", only(1, 1), days(6, 9))
+  schedule.ask("bia", only(1), days(6, 7))
   expect schedule.shown() == "ana4 bia6 dan6 caio8"
   schedule.change_free_days("ana", [2, 3])
   expect schedule.shown() == "ana2 bia6 dan6 caio8"
@@ -538,9 +534,9 @@ test "nobody else moves when a turn is moved earlier" {
 
 test "a turn stays through a neighbor's new days or an outage, if that one is still due in time" {
   var schedule = quilt_of(3, 1)
-  schedule.ask("ana", only(0), 2, 9)
-  schedule.ask("bia", only(1), 20, 21)
-  schedule.change_free_days("bia", List.filled_by(22, day => day))
+  schedule.ask("ana", only(0), days(2, 9))
+  schedule.ask("bia", only(1), days(20, 21))
+  schedule.change_free_days("bia", days(0, 21))
   (move, shown) = each(
     (Move.change_free_days(0, [3, 4]), "ana3 bia20 -"),
     (Move.skip_to(4), "ana5 bia20 -"),
@@ -552,19 +548,19 @@ test "a turn stays through a neighbor's new days or an outage, if that one is st
 
 test "more days shift only as much of a chain as they have to" {
   var schedule = quilt_of(3, 1)
-  schedule.ask("ana", only(0), 0, 1)
-  schedule.ask("bia", only(1), 2, 9)
-  schedule.ask("caio", only(2), 10, 11)
-  schedule.change_free_days("caio", List.filled_by(20, day => day))
+  schedule.ask("ana", only(0), days(0, 1))
+  schedule.ask("bia", only(1), days(2, 9))
+  schedule.ask("caio", only(2), days(10, 11))
+  schedule.change_free_days("caio", days(0, 19))
   schedule.extend(at(0), 2)
   expect schedule.shown() == "ana0* bia3 caio10"
 }
 
 test "a moved turn is first in line for its tile, though someone else would be in time" {
-  var schedule = row()
-  schedule.ask("ana", only(0), 2, 3)
-  schedule.ask("bia", only(1), 20, 23)
-  schedule.ask("caio", only(0), 1, 2)
+  var schedule = quilt_of(4, 1)
+  schedule.ask("ana", only(0), days(2, 3))
+  schedule.ask("bia", only(1), days(20, 23))
+  schedule.ask("caio", only(0), days(1, 2))
   (first, shown) = each((19, "ana19 bia21 - -"), (300, "caio1 bia20 - -"))
   schedule.change_free_days("ana", [first, first + 1])
   expect schedule.shown() == shown
@@ -573,9 +569,9 @@ test "a moved turn is first in line for its tile, though someone else would be i
 test "a turn that has to shift doesn't push aside a neighbor that needn't" {
   var schedule = quilt_of(2, 2)
   schedule.ask("ana", only(0))
-  schedule.ask_for("bia", 1, 0, [2, 3, 8, 9, 10, 11])
-  schedule.ask_for("caio", 0, 1, [2, 3, 4])
-  schedule.ask_for("dan", 1, 1, [8, 9])
+  schedule.ask("bia", only(1, 0), [2, 3, 8, 9, 10, 11])
+  schedule.ask("caio", only(0, 1), [2, 3, 4])
+  schedule.ask("dan", only(1, 1), [8, 9])
   schedule.extend(at(0), 2)
   expect schedule.shown() == "ana0* bia10 caio3 dan8"
 }
@@ -583,30 +579,30 @@ test "a turn that has to shift doesn't push aside a neighbor that needn't" {
 test "a turn that has to shift doesn't push aside its artist's other one" {
   var schedule = quilt_of(3, 2)
   schedule.ask("ana", only(0))
-  schedule.ask_for("bia", 0, 1, [2, 3, 8, 9, 10, 11])
-  schedule.ask_for("caio", 1, 0, [2, 3, 4])
-  schedule.ask_for("bia", 2, 0, [8, 9])
+  schedule.ask("bia", only(0, 1), [2, 3, 8, 9, 10, 11], id: "0,1")
+  schedule.ask("caio", only(1, 0), [2, 3, 4])
+  schedule.ask("bia", only(2, 0), [8, 9], id: "2,0")
   schedule.extend(at(0), 2)
   expect schedule.shown() == "ana0* caio3 bia8 bia10 - -"
 }
 
 test "a turn that needn't shift doesn't take a released tile" {
-  var schedule = row([at(0), at(3)])
-  schedule.ask_for("ana", 0, 0, [2, 3])
-  schedule.ask_for("ana", 3, 0, [4, 5])
-  schedule.ask("bia", whole_row, 10, 11)
-  schedule.ask("caio", only(0), 1, 2)
+  var schedule = quilt_of(4, 1, [at(0), at(3)])
+  schedule.ask("ana", only(0, 0), [2, 3], id: "0,0")
+  schedule.ask("ana", only(3, 0), [4, 5], id: "3,0")
+  schedule.ask("bia", whole_row, days(10, 11))
+  schedule.ask("caio", only(0), days(1, 2))
   _ = schedule.withdraw(["0,0", "3,0"])
   expect schedule.shown() == "caio1 bia10 - -"
 }
 
 test "a released tile beside a turn that stays goes to whoever can begin soonest" {
-  var schedule = row()
-  schedule.ask_for("ana", 0, 0, [2, 3])
-  schedule.ask("bia", only(1), 10, 11)
-  schedule.ask_for("ana", 2, 0, [12, 13])
+  var schedule = quilt_of(4, 1)
+  schedule.ask("ana", only(0, 0), [2, 3], id: "0,0")
+  schedule.ask("bia", only(1), days(10, 11))
+  schedule.ask("ana", only(2, 0), [12, 13], id: "2,0")
   for (name, x, first) in [("caio", 0, 1), ("dan", 2, 20), ("eva", 2, 14)] {
-    schedule.ask(name, only(x), first)
+    schedule.ask(name, only(x), days(first, 30))
   }
 
   _ = schedule.withdraw(["0,0", "2,0"])
@@ -614,12 +610,12 @@ test "a released tile beside a turn that stays goes to whoever can begin soonest
 }
 
 test "a turn that walls in a hole stays, if its neighbor is still due in time" {
-  walls: List<(Coordinate, Coordinate)> = [(0, 1), (2, 1), (0, 2), (2, 2), (1, 3)]
-  var schedule = quilt_of(3, 4, [at(1)] + walls.map(((x, y)) => Tile { x, y }))
-  schedule.ask("ana", top, 4, 5)
-  schedule.ask("bia", center, 8, 9)
-  schedule.ask("dan", Region { x: 1, y: 2 }, 10, 11)
-  for (x, y) in walls { schedule.ask("{x}{y}", Region { x, y }, 20) }
+  walls = [at(0, 1), at(2, 1), at(0, 2), at(2, 2), at(1, 3)]
+  var schedule = quilt_of(3, 4, [at(1)] + walls)
+  schedule.ask("ana", only(1, 0), days(4, 5))
+  schedule.ask("bia", only(1, 1), days(8, 9))
+  schedule.ask("dan", only(1, 2), days(10, 11))
+  for Tile { x, y } in walls { schedule.ask("{x}{y}", only(x, y), days(20, 30)) }
   _ = schedule.withdraw(["dan"])
   before = schedule.shown()
   expect before.starts_with("- ana4 - 0120 bia8 2120 0222 - 2222")
@@ -628,22 +624,19 @@ test "a turn that walls in a hole stays, if its neighbor is still due in time" {
 }
 
 test "a turn stays beside a released tile that its own artist could have begun on sooner" {
-  var schedule = row()
-  schedule.ask("ana", only(0), 18, 19)
-  schedule.ask_for("bia", 0, 0, [1, 2])
-  schedule.ask_for("bia", 1, 0, [20, 21])
-  schedule.ask("caio", only(0), 3, 4)
+  var schedule = quilt_of(4, 1)
+  schedule.ask("ana", only(0), days(18, 19))
+  schedule.ask("bia", only(0, 0), [1, 2], id: "0,0")
+  schedule.ask("bia", only(1, 0), [20, 21], id: "1,0")
+  schedule.ask("caio", only(0), days(3, 4))
   _ = schedule.withdraw(["ana"])
   expect schedule.shown() == "caio3 bia20 - -"
 }
 
 test "a turn that an earlier build booked far ahead stays when its neighbor moves" {
-  var schedule = row()
-  schedule.ask("ana", only(0), 2, 3)
-  var board = copy schedule.board
-  board.book(at(1), Turn { request_id: "bia", artist: "bia", days: Days { first: 300, last: 301 } })
-  request = TileRequest { id: "bia", artist: "bia", region: only(1), free_days: [300, 301] }
-  schedule = Schedule { board, requests: schedule.requests + [request] }
+  var schedule = quilt_of(4, 1)
+  schedule.ask("ana", only(0), days(2, 3))
+  schedule = schedule.with_distant_turn("bia", 1)
   schedule.change_free_days("ana", [5, 6])
   expect schedule.shown() == "ana5 bia300 - -"
 }
@@ -655,12 +648,12 @@ fn expect_sound(schedule: Schedule) {
     if turn.stage is :finished(_) { continue }
     request = schedule.request(turn.request_id) else panic("a turn has no request")
     expect request.artist == turn.artist and model.is_inside(tile, request.region)
-    days = List.filled_by(layout.turn_days, n => turn.days.first + n)
+    booked_days = days(turn.days.first, turn.days.first + layout.turn_days - 1)
     due = turn.days.last + if turn.stage is :handed_in { layout.review_days } else { 0 }
     added_days = turn.days.count() - layout.turn_days
     expect (added_days == 0 or (turn.stage is not :booked and 0 < added_days <= 14))
       and today <= due
-    expect days.all(day => request.free_days.has(day))
+    expect booked_days.all(day => request.free_days.has(day))
     expect (turn.stage is :open | :handed_in) == (turn.days.first <= today)
     expect not model.has_conflict(layout, turns, tile, turn.artist, turn.days)
     expect layout.starts.has(tile) or model.has_support(layout, turns, tile, turn.days)
@@ -761,20 +754,16 @@ fn random_schedule(edit rng: random.Rng, grid: Grid) -> Schedule {
   (review_days, is_crowded) = (each(0, 1 + rng.below(4)), each(false, true))
   start_count = 1 + rng.below(if is_crowded { 6 } else { 3 })
   starts = List.filled_by(start_count, _ => grid.tiles()[rng.below(grid.size())])
-  var schedule = Schedule(Layout { grid, starts, turn_days: 1 + rng.below(3), review_days }, 0)
+  var schedule =
+    quilt_of(grid.columns, grid.rows, starts, turn_days: 1 + rng.below(3), review_days: review_days)
   if not is_crowded { return schedule }
 
   var tiles = grid.tiles()
   rng.shuffle(edit tiles)
   for Tile { x, y } in tiles {
     (first, artist) = (rng.below(12), "{rng.below(9)}")
-    free_days = List.filled_by(30, n => first + n).filter(_ => rng.below(8) > 0)
-    schedule.add(TileRequest {
-      id: "{x},{y}",
-      artist,
-      region: Region { x, y },
-      free_days,
-    }) catch _ {}
+    free_days = days(first, first + 29).filter(_ => rng.below(8) > 0)
+    schedule.ask(artist, only(x, y), free_days, id: "{x},{y}") catch _ {}
   }
 
   schedule
@@ -783,7 +772,7 @@ fn random_schedule(edit rng: random.Rng, grid: Grid) -> Schedule {
 fn Schedule.play(edit self, move: Move) {
   match move {
     :ask(request) => @add(request)
-    :change_free_days(place, days) => @change_free_days(@requests[place].id, days)
+    :change_free_days(place, free_days) => @change_free_days(@requests[place].id, free_days)
     :withdraw(ids) => _ = @withdraw(ids)
     :extend(tile, day) => @extend(tile, day)
     :hand_in(tile) if @board.layout.review_days > 0 => @hand_in(tile)
@@ -862,10 +851,10 @@ test "a schedule agrees with a plain model about who moves, who stays and who go
     before = copy schedule.board
     match random_move(edit rng, schedule, "{step}") {
       :ask(request) => expect refusal_of(() => schedule.add(request)) == plan.add(request)
-      :change_free_days(place, days) => {
+      :change_free_days(place, free_days) => {
         id = copy plan.requests[place].id
-        refusal = refusal_of(() => schedule.change_free_days(id, days))
-        expect refusal == plan.change_free_days(place, days)
+        refusal = refusal_of(() => schedule.change_free_days(id, free_days))
+        expect refusal == plan.change_free_days(place, free_days)
       }
       :withdraw(ids) => expect by_id(schedule.withdraw(ids)) == by_id(plan.withdraw(ids))
       :extend(tile, day) =>
