@@ -542,7 +542,7 @@ test "a turn stays through a neighbor's new days or an outage, if that one is st
     (Move.skip_to(4), "ana5 bia20 -"),
     (Move.change_free_days(0, [19, 20]), "ana19 - -"),
   )
-  schedule.play(move)
+  _ = move.play(edit schedule)
   expect schedule.shown() == shown
 }
 
@@ -673,43 +673,6 @@ fn expect_no_hole_from_booking(before: Board, after: Board) {
   expect model.holes(grid, after.turns.keys()).all(hole => left_by_releases.has(hole))
 }
 
-test "whatever happens, every turn suits its artist and can open on time" (seed: u64) {
-  grid = Grid { columns: 5, rows: 5 }
-  var rng = random.new(seed)
-  var schedule = Schedule(Layout { grid, starts: [at(0), Tile { x: 3, y: 3 }], turn_days: 2 }, 0)
-  for step in 0..150 {
-    before = copy schedule
-    today = before.board.today
-    free_days = List.filled_by(20, n => today + n).filter(_ => rng.below(4) > 0)
-    someone = rng.choice(before.requests)
-    match rng.below(10) {
-      0..=3 => {
-        region = Region { x: rng.below(3), y: rng.below(4), columns: 3, rows: 2 }
-        request = TileRequest { id: "{step}", artist: "{rng.below(6)}", region, free_days }
-        schedule.add(request) catch _ { expect schedule == before }
-
-        // A newcomer moves nobody, and makes no hole.
-        expect before.board.turns.all((tile, turn) => schedule.board.turns.get(tile) == turn)
-        old_holes = model.holes(grid, before.board.turns.keys())
-        expect model.holes(grid, schedule.board.turns.keys()).all(hole => old_holes.has(hole))
-      }
-      4..=6 => for tile in before.board.turns.keys() { _ = schedule.finish(tile) }
-      7 | 8 => {
-        ended = schedule.begin_day(today + 1 + rng.below(3))
-        expect schedule.requests.size + ended.size == before.requests.size
-      }
-      else => if someone is some(request) {
-        schedule.change_free_days(request.id, free_days) catch _ {
-          _ = schedule.withdraw([request.id])
-        }
-      }
-    }
-
-    expect_sound(schedule)
-    expect_no_hole_from_booking(before.board, schedule.board)
-  }
-}
-
 type Move =
   | ask(TileRequest)
   | change_free_days(Size, List<Day>)
@@ -725,10 +688,10 @@ fn random_move(edit rng: random.Rng, schedule: Schedule, new_id: Str) -> Move {
   grid = layout.grid
   delay = if rng.below(5) == 0 { 20 + rng.below(16) } else { rng.below(3) }
   (first, artist) = (today + delay, "{rng.below(9)}")
-  free_days = List.filled_by(2 + rng.below(20), n => first + n).filter(_ => rng.below(8) > 0)
+  free_days = days(first, first + 1 + rng.below(20)).filter(_ => rng.below(8) > 0)
   open = turns.keys().filter(tile => turns[tile].stage is :open)
   handed_in = turns.keys().filter(tile => turns[tile].stage is :handed_in)
-  match rng.below(18) {
+  match rng.below(19) {
     0 | 1 | 2 if rng.choice(open) is some(tile) => :hand_in(tile)
     3 | 4 => :skip_to(today + 1 + rng.below(2) * rng.below(4))
     5 | 6 if not requests.is_empty() => :change_free_days(rng.below(requests.size), free_days)
@@ -737,6 +700,7 @@ fn random_move(edit rng: random.Rng, schedule: Schedule, new_id: Str) -> Move {
     9 if rng.choice(handed_in) is some(tile) => :send_back(tile)
     10 | 11 if rng.choice(open) is some(tile) =>
       :extend(tile, turns[tile].days.last - 1 + rng.below([5, 18][rng.below(2)]))
+    12 if rng.choice(requests) is some(request) => :withdraw([request.id])
     else => {
       (x, y) = (rng.below(grid.columns), rng.below(grid.rows))
       (columns, rows) = (1 + rng.below(grid.columns - x), 1 + rng.below(grid.rows - y))
@@ -769,16 +733,49 @@ fn random_schedule(edit rng: random.Rng, grid: Grid) -> Schedule {
   schedule
 }
 
-fn Schedule.play(edit self, move: Move) {
-  match move {
-    :ask(request) => @add(request)
-    :change_free_days(place, free_days) => @change_free_days(@requests[place].id, free_days)
-    :withdraw(ids) => _ = @withdraw(ids)
-    :extend(tile, day) => @extend(tile, day)
-    :hand_in(tile) if @board.layout.review_days > 0 => @hand_in(tile)
-    :hand_in(tile) | :approve(tile) => _ = @finish(tile)
-    :send_back(tile) => _ = @send_back(tile, "Too dark")
-    :skip_to(day) => _ = @begin_day(day)
+// Returns the requests that have ended.
+fn Move.play(self, edit schedule: Schedule) -> List<Ended> {
+  var ended: Ended? = none
+  match self {
+    :ask(request) => schedule.add(request)
+    :change_free_days(place, free_days) =>
+      schedule.change_free_days(schedule.requests[place].id, free_days)
+    :withdraw(ids) => return schedule.withdraw(ids)
+    :extend(tile, day) => schedule.extend(tile, day)
+    :hand_in(tile) if schedule.board.layout.review_days > 0 => schedule.hand_in(tile)
+    :hand_in(tile) | :approve(tile) => ended = schedule.finish(tile)
+    :send_back(tile) => ended = schedule.send_back(tile, "Too dark")
+    :skip_to(day) => return schedule.begin_day(day)
+  }
+
+  if ended is some(one) { [one] } else { [] }
+}
+
+// It takes this many moves for most of the quilt to be finished.
+test "whatever happens, every turn suits its artist and can open on time" (seed: u64) {
+  grid = Grid { columns: 5, rows: 5 }
+  var rng = random.new(seed)
+  var schedule = random_schedule(edit rng, grid)
+  for step in 0..500 {
+    (before, move) = (copy schedule, random_move(edit rng, schedule, "{step}"))
+    ended = move.play(edit schedule) catch _ {
+      expect schedule == before
+      continue
+    }
+
+    // A newcomer moves nobody, and makes no hole.
+    if move is :ask(_) {
+      expect before.board.turns.all((tile, turn) => schedule.board.turns.get(tile) == turn)
+      old_holes = model.holes(grid, before.board.turns.keys())
+      expect model.holes(grid, schedule.board.turns.keys()).all(hole => old_holes.has(hole))
+    }
+
+    if move is :skip_to(_) {
+      expect schedule.requests.size + ended.size == before.requests.size
+    }
+
+    expect_sound(schedule)
+    expect_no_hole_from_booking(before.board, schedule.board)
   }
 }
 
@@ -787,7 +784,7 @@ test "once a request has had a turn, only its own new free days make it begin so
   var schedule = random_schedule(edit rng, random_grid(edit rng))
   for step in 0..150 {
     move = random_move(edit rng, schedule, "{step}")
-    schedule.play(move) catch _ { continue }
+    _ = move.play(edit schedule) catch _ { continue }
     if move is :change_free_days(place, _) {
       _ = last_given.swap_remove(schedule.requests[place].id)
     }
@@ -821,7 +818,7 @@ test "a booked turn keeps its tile and days whenever a neighbor ends up due in t
   var schedule = random_schedule(edit rng, Grid { columns: 4 + rng.below(5), rows: 2 })
   for step in 0..90 {
     (before, move) = (copy schedule, random_move(edit rng, schedule, "{step}"))
-    schedule.play(move) catch _ { continue }
+    _ = move.play(edit schedule) catch _ { continue }
     Board { layout, turns, .. } = schedule.board
     for tile, turn in before.board.turns {
       if turn.stage is not :booked or move.unbooks(before, tile, turn) { continue }
