@@ -1,10 +1,9 @@
 #!/usr/bin/env python3
 """Runs the built server with the most requests and free days that it allows."""
 import itertools
-import sys
 
-sys.dont_write_bytecode = True
-from largest import SIDE, YEAR, call, create_quilt, join, start, stop_and_report
+from harness import EVERYWHERE, MIDDLE, MOST_STARTS, SIDE, YEAR
+from harness import ask, call, create_quilt, fill_queue, join_collective, live_requests, server
 
 
 def has_opening(live, artist, first_day):
@@ -24,42 +23,55 @@ def has_opening(live, artist, first_day):
     return False
 
 
-def longest_queue(curator, artists, turn_days, starts, first_free=0):
-    """Makes 1,000 requests, and withdraws the first, on which many of the others depend."""
+def withdraw_first(curator, artists, turn_days, starts, first_free=0):
+    """Makes 1,000 requests, and withdraws the first, on which many of the others depend.
+
+    Returns the requests that were under way before that, and those that are after it.
+    """
     quilt = create_quilt(curator, artists, starts=starts, turn_days=turn_days)
-    everywhere = {"x": 0, "y": 0, "columns": SIDE, "rows": SIDE}
-    wanted = {"region": everywhere, "free_days": YEAR[first_free:]}
+    free_days = YEAR[first_free:]
     label = f"{turn_days}-day turns from {len(starts)}, free from day {first_free}"
-    made = [
-        call(f"ask, {label}", artist, "POST", f"{quilt}/requests", wanted)
-        for _ in range(20)
-        for artist in artists.values()
-    ]
-    call(f"ask, {label}", artists["artist0"], "POST", f"{quilt}/requests", wanted, status=409)
-    before = call("list requests", curator, "GET", f"{quilt}/requests")["requests"]
-    assert turn_days > 1 or all(("turn" in request) == (first_free == 0) for request in before)
+    made = fill_queue(artists.values(), quilt, EVERYWHERE, lambda _: free_days, f"ask, {label}")
+    ask(artists["artist0"], quilt, EVERYWHERE, free_days, f"ask, {label}", status=409)
+    before = live_requests(curator, quilt)
     call(f"withdraw, {label}", curator, "DELETE", f"{quilt}/requests/{made[0]['id']}")
-    live = call("list requests", curator, "GET", f"{quilt}/requests")["requests"]
-    assert len(live) == 999
-    for was, now in zip(before[1:], live) if turn_days == 1 else []:
+    after = live_requests(curator, quilt)
+    assert len(after) == 999
+    call("forecast", curator, "GET", f"{quilt}/forecast")
+    return before, after
+
+
+def shortest_turns(curator, artists):
+    """Everyone is booked. None then begins sooner, or is left waiting if there's an opening."""
+    before, after = withdraw_first(curator, artists, 1, [MIDDLE])
+    assert all("turn" in request for request in before)
+    for was, now in zip(before[1:], after):
         if "turn" in now:
             assert now["turn"]["first_day"] >= was["turn"]["first_day"]
-        elif "turn" in was:
-            assert not has_opening(live, now["artist"], was["turn"]["first_day"])
-    call("forecast", curator, "GET", f"{quilt}/forecast")
+        else:
+            assert not has_opening(after, now["artist"], was["turn"]["first_day"])
+
+
+def longest_turns(curator, artists):
+    """Only some are booked, and none of those then begins sooner."""
+    before, after = withdraw_first(curator, artists, 60, MOST_STARTS)
+    for was, now in zip(before[1:], after):
+        if "turn" in was and "turn" in now:
+            assert now["turn"]["first_day"] >= was["turn"]["first_day"]
+
+
+def distant_days(curator, artists):
+    """Nobody is free within 28 days, so nobody is booked."""
+    before, after = withdraw_first(curator, artists, 1, MOST_STARTS, first_free=29)
+    assert not any("turn" in request for request in before + after)
 
 
 def main():
-    server = start()
-    try:
-        curator = join("cora")
-        artists = {f"artist{n}": join(f"artist{n}") for n in range(50)}
-        longest_queue(curator, artists, 1, [{"x": 32, "y": 32}])
-        scattered = [{"x": x, "y": y} for x in range(4, SIDE, 8) for y in range(4, SIDE, 8)]
-        longest_queue(curator, artists, 60, scattered)
-        longest_queue(curator, artists, 1, scattered, first_free=29)
-    finally:
-        stop_and_report(server)
+    with server():
+        curator, artists = join_collective()
+        shortest_turns(curator, artists)
+        longest_turns(curator, artists)
+        distant_days(curator, artists)
 
 
 main()

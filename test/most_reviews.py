@@ -1,20 +1,13 @@
 #!/usr/bin/env python3
 """Runs the built server with the most requests that it allows, in a quilt that has reviews."""
-import sys
-
-sys.dont_write_bytecode = True
-from largest import LONGEST_NOTE, SIDE, YEAR, call, create_quilt, join, ppm, start, stop_and_report
+from harness import LONGEST_NOTE, MOST_STARTS
+from harness import call, create_quilt, fill_queue, join_collective, ppm, server
 
 
-def most_reviews(curator, artists, starts):
+def most_reviews(curator, artists):
     """With 1,000 requests under way, each artist hands in a tile twice, and then it's decided."""
-    quilt = create_quilt(curator, artists, starts=starts, turn_days=1, review_days=14)
-    wanted = {"region": {"x": 0, "y": 0, "columns": SIDE, "rows": SIDE}, "free_days": YEAR}
-    made = [
-        call("ask, with reviews", artist, "POST", f"{quilt}/requests", wanted)
-        for _ in range(20)
-        for artist in artists.values()
-    ]
+    quilt = create_quilt(curator, artists, starts=MOST_STARTS, turn_days=1, review_days=14)
+    made = fill_queue(artists.values(), quilt, label="ask, with reviews")
     drawn = [(request, f"{quilt}/requests/{request['id']}") for request in made[: len(artists)]]
     for request, path in drawn:
         artist = artists[request["artist"]]
@@ -32,14 +25,9 @@ def most_reviews(curator, artists, starts):
 
 
 def main():
-    server = start()
-    try:
-        curator = join("cora")
-        artists = {f"artist{n}": join(f"artist{n}") for n in range(50)}
-        scattered = [{"x": x, "y": y} for x in range(4, SIDE, 8) for y in range(4, SIDE, 8)]
-        most_reviews(curator, artists, scattered)
-    finally:
-        stop_and_report(server)
+    with server():
+        curator, artists = join_collective()
+        most_reviews(curator, artists)
 
 
 main()
