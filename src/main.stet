@@ -1,4 +1,4 @@
-// Books artists' turns on the tiles of a shared picture. NOTES.md lists the rules.
+// Books artists' turns on the tiles of a shared picture. README.md and NOTES.md give the rules.
 
 import cores
 import settings
@@ -33,7 +33,9 @@ fn add_routes(edit router: http.Router<Text>) {
   accounts.add_routes(edit router)
   quilts.add_routes(edit router)
 
-  // These may shift turns, and a change that shifts most of 1,000 can take over a second.
+  // Shifting most of 1,000 turns can take over two seconds. Any change to a schedule may do that,
+  // and so may a canvas or a forecast, which catch up with the clock. The rest of these routes
+  // shift nothing, and just share the limit.
   router.with(http.Options { cpu: 10s }, group => {
     artists.add_routes(edit group)
     requests.add_routes(edit group)

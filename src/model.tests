@@ -1,5 +1,9 @@
-// Slow, plain versions of the rules, written from the words in NOTES.md and README.md. They call
-// nothing of the code that they check.
+// Slow, plain versions of the rules, which call nothing of the code that they check.
+//
+// Most are written from the words in NOTES.md and README.md. But those don't say how to find the
+// turns that can stay. So `settle`, with its `next_attempt` and `Plan.book_first`, follows the same
+// steps as the search in shifting.stet, and would share a mistake in them. random_moves.tests also
+// checks which turns stay without using those steps.
 import ./board { Layout, Turn }
 import ./calendar { Day, Days }
 import ./grid { Grid, Region, Tile }
