@@ -110,9 +110,9 @@ consecutive free days. The oldest request that can be booked goes first, and get
 possible days. An artist sees and changes only their own requests.
 
 A turn has to be on a starting tile, or beside a tile that's finished or is due before it begins.
-Neighbors are never drawn at the same time or by the same artist, and no booking encloses an unclaimed
-tile. A turn is booked only once its first day is within 28 days, or `turn_days` if that's more. A
-waiting request that runs out of days or tiles ends as `unfilled`.
+Neighbors are never drawn at the same time or by the same artist, and no booking encloses an
+unclaimed tile. A turn is booked only once its first day is within 28 days, or `turn_days` if that's
+more. A waiting request that runs out of days or tiles ends as `unfilled`.
 
 **Nothing is sent to artists,** so they have to check their requests to learn of their turns.
 
@@ -137,8 +137,8 @@ down.
 ### Plans change
 
 - An open turn that isn't handed in by its deadline ends as `missed`.
-- A request can be withdrawn by its artist or the curator. All of an artist's requests are withdrawn
-  when they leave or are removed.
+- A request can be `withdrawn` by its artist or the curator. All of an artist's requests are
+  withdrawn when they leave or are removed.
 - An artist can send new free days until their turn opens. It shifts if they're no longer free then.
 - The curator can give an `open` turn more days, which needn't be free days. Its deadline and any
   review days then follow its new `last_day`, which can't be moved back. **Booked turns that are in
