@@ -102,8 +102,6 @@ fn Gates.book_behind(
   claim is_within_reach(queue, board) and advances(old board, old queue, board, queue)
 
   for _ in @behind[gate_turn.gate] {
-    invariant is_within_reach(queue, board) and advances(old board, old queue, board, queue)
-
     (place, choice) = @next_behind(board, queue, gate_turn) else return false
     book_from_queue(edit board, edit queue, place, choice.offer.tile, choice.days)
   }

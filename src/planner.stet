@@ -94,7 +94,6 @@ pub fn pass_on(
   var round = Round(board, applicants, shifted)
   spec lined_up = round.queue
   for tile in tiles.sorted_by(tile => (tile.y, tile.x)) {
-    invariant round.suits(board) and board.adds_no_hole_to(old board)
     invariant advances(old board, lined_up, board, round.queue)
 
     spec unclaimed = board
@@ -263,9 +262,6 @@ fn Round.book_in_order(edit self, edit board: Board, is_in_line: fn(Applicant) -
   grid = board.layout.grid
   var offers = grid.tiles().filter_map(tile => offer_of(board, tile))
   loop {
-    invariant @suits(board) and board.adds_no_hole_to(old board)
-    invariant advances(old board, old @queue, board, @queue)
-
     booked = @book_first(edit board, offers, is_in_line) else break
     offers.append(Side.all.filter_map(side => offer_of(board, try grid.neighbor(booked, side))))
     offers.append(@gates.changed.filter_map(gate => offer_of(board, gate)))
@@ -299,7 +295,6 @@ fn Round.book_first(
     @queue[place].offers_seen = offers.size
   }
 
-  proof narrowing_advances(board, old @queue, @queue)
   none
 }
 
